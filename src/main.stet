@@ -1,0 +1,74 @@
+// promise --listen HOST:PORT [--data DIR]
+//
+// A UDP server that gives a checkout the earliest delivery date that can be kept. README.md has the
+// protocol.
+import cli
+import error
+import net
+import serving
+import system
+import tasks
+import server/saved_state
+import ./protocol
+import ./service
+import ./state { database }
+
+// A shutdown gives a request that has begun this long to finish.
+const request_timeout = 5s
+
+data Options is cli.Cli {
+  listen: net.Address,  // where clients send their datagrams
+  data: cli.File?,      // the folder that holds stock and orders (data by default)
+}
+
+data Datagram { sender: net.Peer, bytes: List<u8> }
+
+fn next_datagram(socket: net.Socket) -> tasks.Next<Datagram> {
+  var bytes = List<u8>()
+
+  // A longer datagram is dropped.
+  match Udp.receive(socket, edit bytes, protocol.max_request_size) {
+    :ok(_, sender) => :ok(Datagram { sender, bytes })
+    :refused | :timed_out => :not_yet
+    :closed | :canceled | :malformed => :done
+  }
+}
+
+fn answer(socket: net.Socket, datagram: Datagram) {
+  tasks.uncanceled(request_timeout, () => {
+    reply = service.respond(datagram.bytes) else return
+
+    // If this is lost, the client sends its request again.
+    _ = Udp.reply(socket, datagram.sender, reply)
+  })
+}
+
+// Gives each datagram a task of its own, so that a quote doesn't wait for someone else's write.
+// Returns true if it was canceled, and false if the socket failed.
+fn serve(socket: net.Socket) -> Bool {
+  tasks.workers<Datagram>(
+    limits: tasks.request_limits,
+    () => next_datagram(socket),
+    datagram => answer(socket, datagram),
+  )
+  tasks.is_canceled()
+}
+
+fn serve_until_stopped(address: net.Address) {
+  socket = net.listen_udp(address.host, address.port)
+  Console.line("listening on {address}")
+  was_told_to_stop = tasks.cancel_when(() => serve(socket), () => { _ = Signal.wait_for_term() })
+  if not was_told_to_stop { fail error.other("the socket failed") }
+}
+
+// The exit code is 2 for a bad setting, 3 if the data is in use, 4 if it's damaged, and 1 for any
+// other failure.
+fn main() {
+  system.private_file_modes()  // so that this machine's other users can't read what it saves
+  options = cli.read<Options>("promise")
+  data: Path = options.data?.path() else "data"
+  _serving = serving.begin()
+  with saved_state.Store = database.open_in(data) {
+    database.upkeep().run(() => serve_until_stopped(options.listen))
+  }
+}

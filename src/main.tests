@@ -1,0 +1,94 @@
+// These tests run the real main on a simulated network, disk and clock.
+import server/scenarios {
+  power_loss, send_sigterm, set_disk_fault, start, udp_connect_to, wait, write_bytes, checkpoint,
+}
+
+with scenarios
+
+fn with_server(scene: fn()) {
+  scenarios.run(main, settings: ["--listen", "127.0.0.1:8090"], scene)
+}
+
+// Sends one datagram, and returns the reply, which is empty if there wasn't one.
+fn send_raw(client: Str, datagram: [u8]) -> Text {
+  udp_connect_to(client, 8090)
+  write_bytes(client, datagram, 10s).bytes().utf8_lossy()
+}
+
+// Sends a request with these members, and returns the reply's members apart from its id.
+fn send(members: Str, client: Str = "client") -> Text {
+  id = "\"id\":\"{client}\""
+  reply = send_raw(client, "\{{id},{members}}")
+  expect reply.is_empty() or reply.contains(id)
+  reply.replace(",{id}", "").trim_prefix("\{").trim_suffix("}")
+}
+
+fn supply(item: Str, version: Int, on_hand: Int, batches: Str = "[]") -> Text {
+  send(
+    `"op":"supply","warehouse":"reno",`
+      + "\"item\":\"{item}\",\"version\":{version},\"on_hand\":{on_hand},\"batches\":{batches}"
+  )
+}
+
+fn is_error(reply: Str, name: Str) -> Bool {
+  reply.starts_with("\"result\":\"error\",\"error\":\"{name}\"")
+}
+
+test "a shelf's supply can be sent twice, but a late copy doesn't undo a newer one" {
+  with_server(() => {
+    batches = `[{"ready":"2027-03-10","units":40}]`
+    for _ in 0..2 {
+      expect supply("queen", 0, 5, batches)
+        == `"result":"shelf","version":1,"on_hand":5,"batches":[{"ready":"2027-03-10","units":40}]`
+    }
+
+    expect supply("queen", 1, 45).contains(`"version":2,"on_hand":45`)
+    expect is_error(supply("queen", 0, 5, batches), "stale_version")
+    expect is_error(supply("queen", 3, 5), "stale_version")
+  })
+}
+
+test "a confirmed write survives a power failure, and one that can't be saved is reported" {
+  with_server(() => {
+    expect supply("queen", 0, 5).contains(`"version":1`)
+    power_loss()
+    start([])
+    set_disk_fault(:full)
+    expect is_error(supply("queen", 1, 6), "try_again")
+    set_disk_fault(:ok)
+    expect supply("queen", 1, 7).contains(`"version":2,"on_hand":7`)
+  })
+}
+
+test "a malformed request is told what's wrong" {
+  with_server(() => {
+    expect is_error(send(`"op":"dance"`), "bad_request")
+    expect supply("queen", 0, -1).contains("on_hand")
+    expect supply("queen", 0, 1, `[{"ready":"2027-02-30","units":1}]`).contains("batches[0].ready")
+    expect is_error(supply("queen", 0, 1, `[],"extra":1`), "bad_request")
+  })
+}
+
+test "a datagram that isn't a request gets no reply" {
+  with_server(() => {
+    expect send_raw("client", [0, 255]) == ""
+    expect send_raw("client", `{"op":"supply"}`) == ""
+    expect send_raw("client", `{"id":"1","result":"error","error":"bad_request"}`) == ""
+  })
+}
+
+test "a shutdown waits for a write that has begun" {
+  with_server(() => {
+    set_disk_fault(:slow(1s))
+    since = checkpoint()
+    (reply, _) = tasks.all(
+      () => supply("queen", 0, 5),
+      () => {
+        wait(100ms)
+        send_sigterm()
+      },
+    )
+    expect reply.contains(`"version":1`)
+    expect since.exit_codes() == [0]
+  })
+}

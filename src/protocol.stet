@@ -1,0 +1,48 @@
+// The messages. Each is one JSON object in one datagram, and README.md has examples.
+import format
+import json { Json }
+import ./names { Name, Units }
+import ./shelves { Batch }
+
+pub const max_request_size = 8_192
+
+// Versions stay within what JavaScript's numbers hold exactly.
+pub type Version = Int where 0 <= it < 1 << 53
+
+pub type Request = supply(Supply)
+pub Request is Json { tag = :member("op") }
+
+pub data Supply {
+  warehouse: Name,
+  item: Name,
+  version: Version,
+  on_hand: Units,
+  batches: List<Batch>,
+}
+
+pub type Reply = shelf(ShelfReport) | error(Problem)
+pub Reply is Json { tag = :member("result") }
+
+pub data ShelfReport { version: Size, on_hand: Units, batches: List<Batch> }
+pub data Problem { error: Text, message: Text }
+
+// A reply repeats its request's `id`, so that the client can match them up.
+pub data Header is Json { id: Name, op: Text }
+
+data RequestMessage is Json { id: Name, request: format.Flat<Request> }
+data ReplyMessage is Json { id: Name, reply: format.Flat<Reply> }
+
+// Returns none for anything that isn't a request. That includes our own replies, so two servers
+// can't be made to answer each other forever.
+pub fn read_header(datagram: [u8]) -> Header? { json.try_decode<Header>(try datagram.utf8()) }
+
+// An unknown field is an error, since ignoring a misspelled one could give a wrong date.
+pub fn read_request(datagram: [u8]) -> Request {
+  json.decode_strict<RequestMessage>(datagram).request.value
+}
+
+pub fn write_reply(id: Name, take reply: Reply) -> Text {
+  json.encode(ReplyMessage { id, reply: format.Flat(reply) })
+}
+
+pub fn error_reply(error: Str, message: Str) -> Reply { :error(Problem { error, message }) }

@@ -1,0 +1,39 @@
+// Turns a request into its reply. A write is answered only once it's safely on disk, and a read
+// sees only what's on disk.
+import error
+import json
+import server/rules
+import ./protocol { error_reply, Reply, Request, ShelfReport, Supply }
+import ./rejection { Rejection }
+import ./state { database, State }
+
+// Returns none if the datagram should get no reply.
+pub fn respond(datagram: [u8]) -> Text? {
+  header = try protocol.read_header(datagram)
+  reply = run(protocol.read_request(datagram)) catch e {
+    match e {
+      json.Error(mistake) => error_reply("bad_request", mistake.public_message())
+      Rejection(reason) => error_reply(reason.name, reason.message)
+      error.Error(failure) => {
+        Log.line("can't save a change: {failure}")
+        error_reply("try_again", "the change may not have been saved, so send it again")
+      }
+    }
+  }
+
+  protocol.write_reply(header.id, reply)
+}
+
+fn run(request: Request) -> Reply {
+  match request {
+    :supply(supply) =>
+      database.change(rules.no_caller(), (state, _) => set_supply(edit state, supply))
+  }
+}
+
+fn set_supply(edit state: State, supply: Supply) -> Reply {
+  var shelf = state.shelf(supply.warehouse, supply.item)
+  shelf.replace(supply.version, supply.on_hand, supply.batches)
+  state.put_shelf(supply.warehouse, supply.item, shelf)
+  :shelf(ShelfReport { version: shelf.version, on_hand: shelf.on_hand, batches: shelf.batches })
+}

@@ -1,0 +1,25 @@
+// What one warehouse has of one item, and what the factory will send it.
+import time
+import ./names { Units }
+import ./rejection { Rejection }
+
+// `ready` is the first day on which the batch's units can go on a truck.
+pub data Batch { ready: time.Date, units: Units }
+
+// Every change raises `version`, so that a write that arrives late can't undo a newer one.
+pub data Shelf { version: Size = 0, on_hand: Units = 0, batches: List<Batch> = [] }
+
+// Replaces what the shelf has, if it's still at the version that the sender saw. A repeat of the
+// latest write succeeds and changes nothing.
+pub fn Shelf.replace(edit self, seen_version: Size, on_hand: Units, batches: [Batch]) {
+  claim if succeeds {
+    @version == seen_version + 1 and @on_hand == on_hand and @batches == batches
+  }
+
+  claim if old @version != seen_version { self == old self }
+  claim if old @version == seen_version { succeeds }
+
+  replacement = Shelf { version: seen_version + 1, on_hand, batches: copy batches }
+  if @version != seen_version and self != replacement { fail Rejection.stale_version }
+  self = replacement
+}
