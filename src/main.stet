@@ -1,7 +1,7 @@
 // promise --listen HOST:PORT [--data DIR]
 //
 // A UDP server that gives a checkout the earliest delivery date that can be kept. README.md has the
-// protocol.
+// protocol. The clients' tokens are in STOREFRONT_TOKEN and WAREHOUSE_TOKEN.
 import cli
 import error
 import net
@@ -9,6 +9,7 @@ import serving
 import system
 import tasks
 import server/saved_state
+import ./access { Tokens }
 import ./protocol
 import ./service
 import ./state { database }
@@ -34,9 +35,9 @@ fn next_datagram(socket: net.Socket) -> tasks.Next<Datagram> {
   }
 }
 
-fn answer(socket: net.Socket, datagram: Datagram) {
+fn answer(tokens: Tokens, socket: net.Socket, datagram: Datagram) {
   tasks.uncanceled(request_timeout, () => {
-    reply = service.respond(datagram.bytes) else return
+    reply = service.respond(tokens, datagram.bytes) else return
 
     // If this is lost, the client sends its request again.
     _ = Udp.reply(socket, datagram.sender, reply)
@@ -45,19 +46,20 @@ fn answer(socket: net.Socket, datagram: Datagram) {
 
 // Gives each datagram a task of its own, so that a quote doesn't wait for someone else's write.
 // Returns true if it was canceled, and false if the socket failed.
-fn serve(socket: net.Socket) -> Bool {
+fn serve(tokens: Tokens, socket: net.Socket) -> Bool {
   tasks.workers<Datagram>(
     limits: tasks.request_limits,
     () => next_datagram(socket),
-    datagram => answer(socket, datagram),
+    datagram => answer(tokens, socket, datagram),
   )
   tasks.is_canceled()
 }
 
-fn serve_until_stopped(address: net.Address) {
+fn serve_until_stopped(tokens: Tokens, address: net.Address) {
   socket = net.listen_udp(address.host, address.port)
   Console.line("listening on {address}")
-  was_told_to_stop = tasks.cancel_when(() => serve(socket), () => { _ = Signal.wait_for_term() })
+  was_told_to_stop =
+    tasks.cancel_when(() => serve(tokens, socket), () => { _ = Signal.wait_for_term() })
   if not was_told_to_stop { fail error.other("the socket failed") }
 }
 
@@ -67,8 +69,9 @@ fn main() {
   system.private_file_modes()  // so that this machine's other users can't read what it saves
   options = cli.read<Options>("promise")
   data: Path = options.data?.path() else "data"
+  tokens = access.tokens_from_env()
   _serving = serving.begin()
   with saved_state.Store = database.open_in(data) {
-    database.upkeep().run(() => serve_until_stopped(options.listen))
+    database.upkeep().run(() => serve_until_stopped(tokens, options.listen))
   }
 }

@@ -5,8 +5,20 @@ import server/scenarios {
 
 with scenarios
 
+const storefront: Str = "storefront-token-for-tests"
+const warehouse: Str = "warehouse-token-for-tests"
+
 fn with_server(scene: fn()) {
-  scenarios.run(main, settings: ["--listen", "127.0.0.1:8090"], scene)
+  scenarios.run(
+    main,
+    settings: [
+      "--listen",
+      "127.0.0.1:8090",
+      "STOREFRONT_TOKEN={storefront}",
+      "WAREHOUSE_TOKEN={warehouse}",
+    ],
+    scene,
+  )
 }
 
 // Sends one datagram, and returns the reply, which is empty if there wasn't one.
@@ -16,17 +28,18 @@ fn send_raw(client: Str, datagram: [u8]) -> Text {
 }
 
 // Sends a request with these members, and returns the reply's members apart from its id.
-fn send(members: Str, client: Str = "client") -> Text {
+fn send(token: Str, members: Str, client: Str = "client") -> Text {
   id = "\"id\":\"{client}\""
-  reply = send_raw(client, "\{{id},{members}}")
+  reply = send_raw(client, "\{{id},\"token\":\"{token}\",{members}}")
   expect reply.is_empty() or reply.contains(id)
   reply.replace(",{id}", "").trim_prefix("\{").trim_suffix("}")
 }
 
 fn supply(item: Str, version: Int, on_hand: Int, batches: Str = "[]") -> Text {
   send(
+    warehouse,
     `"op":"supply","warehouse":"reno",`
-      + "\"item\":\"{item}\",\"version\":{version},\"on_hand\":{on_hand},\"batches\":{batches}"
+      + "\"item\":\"{item}\",\"version\":{version},\"on_hand\":{on_hand},\"batches\":{batches}",
   )
 }
 
@@ -62,7 +75,7 @@ test "a confirmed write survives a power failure, and one that can't be saved is
 
 test "a malformed request is told what's wrong" {
   with_server(() => {
-    expect is_error(send(`"op":"dance"`), "bad_request")
+    expect is_error(send(warehouse, `"op":"dance"`), "bad_request")
     expect supply("queen", 0, -1).contains("on_hand")
     expect supply("queen", 0, 1, `[{"ready":"2027-02-30","units":1}]`).contains("batches[0].ready")
     expect is_error(supply("queen", 0, 1, `[],"extra":1`), "bad_request")
@@ -75,6 +88,20 @@ test "a datagram that isn't a request gets no reply" {
     expect send_raw("client", `{"op":"supply"}`) == ""
     expect send_raw("client", `{"id":"1","result":"error","error":"bad_request"}`) == ""
   })
+}
+
+test "only the warehouse's token can change stock" {
+  with_server(() => {
+    request = `"op":"supply","warehouse":"reno","item":"queen","version":0,"on_hand":1,"batches":[]`
+    expect is_error(send("", request), "unauthorized")
+    expect is_error(send("{warehouse}x", request), "unauthorized")
+    expect is_error(send(storefront, request), "forbidden")
+    expect supply("queen", 0, 2).contains(`"version":1,"on_hand":2`)
+  })
+}
+
+test "a stranger can't get more bytes than they sent" {
+  with_server(() => { expect send("guess", `"op":"supply"`) == "" })
 }
 
 test "a shutdown waits for a write that has begun" {

@@ -1,6 +1,7 @@
 // The messages. Each is one JSON object in one datagram, and README.md has examples.
 import format
 import json { Json }
+import ./access { Role }
 import ./names { Name, Units }
 import ./shelves { Batch }
 
@@ -11,6 +12,12 @@ pub type Version = Int where 0 <= it < 1 << 53
 
 pub type Request = supply(Supply)
 pub Request is Json { tag = :member("op") }
+
+pub fn Request.role(self) -> Role {
+  match self {
+    :supply(_) => :warehouse
+  }
+}
 
 pub data Supply {
   warehouse: Name,
@@ -27,9 +34,9 @@ pub data ShelfReport { version: Size, on_hand: Units, batches: List<Batch> }
 pub data Problem { error: Text, message: Text }
 
 // A reply repeats its request's `id`, so that the client can match them up.
-pub data Header is Json { id: Name, op: Text }
+pub data Header is Json { id: Name, op: Text, token: Text = "" }
 
-data RequestMessage is Json { id: Name, request: format.Flat<Request> }
+data RequestMessage is Json { id: Name, token: Text, request: format.Flat<Request> }
 data ReplyMessage is Json { id: Name, reply: format.Flat<Reply> }
 
 // Returns none for anything that isn't a request. That includes our own replies, so two servers

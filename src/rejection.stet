@@ -1,4 +1,6 @@
 // Why a request was rejected. The client gets the case's name and its message.
 pub table Rejection | message: Str {
+  unauthorized      | "unknown token"
+  forbidden         | "that token can't make this request"
   stale_version     | "the shelf has changed since that version, so read it again"
 }

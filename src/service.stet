@@ -3,17 +3,28 @@
 import error
 import json
 import server/rules
+import ./access { Tokens }
 import ./protocol { error_reply, Reply, Request, ShelfReport, Supply }
 import ./rejection { Rejection }
 import ./state { database, State }
 
 // Returns none if the datagram should get no reply.
-pub fn respond(datagram: [u8]) -> Text? {
+pub fn respond(tokens: Tokens, datagram: [u8]) -> Text? {
   header = try protocol.read_header(datagram)
-  reply = run(protocol.read_request(datagram)) catch e {
+  if not tokens.is_known(header.token) {
+    // A stranger never gets more bytes than they sent.
+    refusal = protocol.write_reply(header.id, rejection_reply(:unauthorized))
+    return if refusal.size <= datagram.size { refusal } else { none }
+  }
+
+  reply = {
+    request = protocol.read_request(datagram)
+    if not tokens.grants(request.role(), header.token) { fail Rejection.forbidden }
+    run(request)
+  } catch e {
     match e {
       json.Error(mistake) => error_reply("bad_request", mistake.public_message())
-      Rejection(reason) => error_reply(reason.name, reason.message)
+      Rejection(reason) => rejection_reply(reason)
       error.Error(failure) => {
         Log.line("can't save a change: {failure}")
         error_reply("try_again", "the change may not have been saved, so send it again")
@@ -23,6 +34,8 @@ pub fn respond(datagram: [u8]) -> Text? {
 
   protocol.write_reply(header.id, reply)
 }
+
+fn rejection_reply(reason: Rejection) -> Reply { error_reply(reason.name, reason.message) }
 
 fn run(request: Request) -> Reply {
   match request {

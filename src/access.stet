@@ -1,0 +1,27 @@
+// Who may send which requests. Every request carries a token, even a quote. A sender's address can
+// be forged, so a server that answered strangers could be used to flood someone else.
+import sha256
+import server/config
+
+pub type Role = storefront | warehouse
+
+// Holds only the tokens' hashes.
+pub type Tokens { storefront: [u8; 32], warehouse: [u8; 32] }
+
+pub fn tokens_from_env() -> Tokens {
+  Tokens {
+    storefront: config.secret_hash("STOREFRONT_TOKEN"),
+    warehouse: config.secret_hash("WAREHOUSE_TOKEN"),
+  }
+}
+
+pub fn Tokens.grants(self, role: Role, token: Str) -> Bool {
+  expected = match role {
+    :storefront => @storefront
+    :warehouse => @warehouse
+  }
+
+  sha256.constant_time_eq(sha256.sha256(token), expected)
+}
+
+pub fn Tokens.is_known(self, token: Str) -> Bool { Role.all.any(role => @grants(role, token)) }
