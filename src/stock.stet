@@ -1,0 +1,116 @@
+// Projects one item's stock at one warehouse through its batches and its orders, to find how many
+// units a new order may take on each day.
+import ./calendar { Day }
+
+pub data Lot { day: Day, units: Size }
+
+// `promised` has the units that existing orders need, by the day of their truck. The lists may be
+// in any order.
+pub data Ledger { on_hand: Size = 0, batches: List<Lot> = [], promised: List<Lot> = [] }
+
+spec fn total_by(lots: [Lot], day: Int) -> Int {
+  lots.sum(lot => if lot.day <= day { lot.units } else { 0 })
+}
+
+// What's left at the end of a day. If it's negative, an order has gone without.
+pub spec fn balance(ledger: Ledger, day: Int) -> Int {
+  ledger.on_hand + total_by(ledger.batches, day) - total_by(ledger.promised, day)
+}
+
+// Taking `units` on `day` leaves enough for every order that's due then or later.
+pub spec fn can_spare(ledger: Ledger, day: Int, units: Int) -> Bool {
+  every later: Int {
+    if later >= day { units <= balance(ledger, later) }
+  }
+}
+
+pub type Projection {
+  pub readonly ledger: Ledger,
+  pub readonly first_day: Day,
+  pub readonly last_day: Day,
+  lowest: List<Int>,  // For each day from the first, the lowest balance on it or on any later day.
+}
+  claim @last_day - @first_day < @lowest.size
+  claim every at, units in @lowest {
+    can_spare(@ledger, @first_day + at, units)
+      and not can_spare(@ledger, @first_day + at, units + 1)
+  }
+
+pub fn Projection.new(take ledger: Ledger, first_day: Day, last_day: Day) -> Projection {
+  require first_day <= last_day
+  claim result.ledger == old ledger
+    and result.first_day == first_day
+    and result.last_day == last_day
+
+  // An order counts even if it's due after the last day. Once they're all gone, stock only rises.
+  var end = last_day
+  for at, lot in ledger.promised {
+    invariant end >= last_day and every earlier in ledger.promised[..at] { earlier.day <= end }
+
+    end = max(end, lot.day)
+  }
+
+  arrived = running_totals(ledger.batches, first_day, end)
+  taken = running_totals(ledger.promised, first_day, end)
+  var lowest = List.filled(arrived.size, 0)
+  for at in reverse 0..arrived.size {
+    invariant lowest.size == arrived.size
+    invariant every done in at..lowest.size {
+      can_spare(ledger, first_day + done, lowest[done])
+        and not can_spare(ledger, first_day + done, lowest[done] + 1)
+    }
+
+    left = ledger.on_hand + arrived[at] - taken[at]
+    lowest[at] = if at + 1 < lowest.size { min(left, lowest[at + 1]) } else { left }
+  }
+
+  Projection { ledger, first_day, last_day, lowest }
+}
+
+// The most units that a new order may take on this day.
+pub fn Projection.free_on(self, day: Day) -> Int {
+  require @first_day <= day <= @last_day
+  claim result >= 0
+  claim if result > 0 { can_spare(@ledger, day, result) }
+  claim not can_spare(@ledger, day, result + 1)
+
+  max(@lowest[day - @first_day], 0)
+}
+
+// For each day from the first to the last, the units in the lots of that day or earlier.
+fn running_totals(lots: [Lot], first_day: Day, last_day: Day) -> List<Int> {
+  require first_day <= last_day
+  claim result.size == last_day - first_day + 1
+  claim every at, total in result { total == total_by(lots, first_day + at) }
+
+  var totals = List.filled(last_day - first_day + 1, 0)
+  for at, lot in lots {
+    invariant totals.size == last_day - first_day + 1
+    invariant totals[0] == total_by(lots[..at], first_day)
+    invariant every i in 1..totals.size {
+      totals[i] == total_by(lots[..at], first_day + i) - total_by(lots[..at], first_day + i - 1)
+    }
+
+    if lot.day <= last_day { totals[max(lot.day - first_day, 0)] += lot.units }
+  }
+
+  for at in 1..totals.size {
+    invariant totals.size == last_day - first_day + 1
+    invariant every i in 0..at { totals[i] == total_by(lots, first_day + i) }
+    invariant every i in at..totals.size {
+      totals[i] == total_by(lots, first_day + i) - total_by(lots, first_day + i - 1)
+    }
+
+    totals[at] += totals[at - 1]
+  }
+
+  totals
+}
+
+// The harm that must never happen: an order that had its units loses them to a new one.
+pub proof fn existing_orders_stay_covered(before: Ledger, after: Ledger, lot: Lot, day: Int) {
+  require can_spare(before, lot.day, lot.units)
+  require after.on_hand == before.on_hand and after.batches == before.batches
+  require after.promised == before.promised + [lot]
+  claim balance(after, day) >= min(balance(before, day), 0)
+}
