@@ -2,5 +2,6 @@
 pub table Rejection | message: Str {
   unauthorized      | "unknown token"
   forbidden         | "that token can't make this request"
+  unknown_product   | "the basket has something that's neither an item nor a bundle"
   stale_version     | "the shelf has changed since that version, so read it again"
 }
