@@ -1,4 +1,4 @@
-// promise --listen HOST:PORT [--data DIR]
+// promise --listen HOST:PORT --network FILE [--data DIR]
 //
 // A UDP server that gives a checkout the earliest delivery date that can be kept. README.md has the
 // protocol. The clients' tokens are in STOREFRONT_TOKEN and WAREHOUSE_TOKEN.
@@ -9,9 +9,10 @@ import serving
 import system
 import tasks
 import server/saved_state
-import ./access { Tokens }
+import ./access
+import ./network
 import ./protocol
-import ./service
+import ./service { Service }
 import ./state { database }
 
 // A shutdown gives a request that has begun this long to finish.
@@ -19,6 +20,7 @@ const request_timeout = 5s
 
 data Options is cli.Cli {
   listen: net.Address,  // where clients send their datagrams
+  network: cli.File,    // the catalog, and the warehouses, trucks and crews
   data: cli.File?,      // the folder that holds stock and orders (data by default)
 }
 
@@ -35,9 +37,9 @@ fn next_datagram(socket: net.Socket) -> tasks.Next<Datagram> {
   }
 }
 
-fn answer(tokens: Tokens, socket: net.Socket, datagram: Datagram) {
+fn answer(service: Service, socket: net.Socket, datagram: Datagram) {
   tasks.uncanceled(request_timeout, () => {
-    reply = service.respond(tokens, datagram.bytes) else return
+    reply = service.respond(datagram.bytes) else return
 
     // If this is lost, the client sends its request again.
     _ = Udp.reply(socket, datagram.sender, reply)
@@ -46,20 +48,20 @@ fn answer(tokens: Tokens, socket: net.Socket, datagram: Datagram) {
 
 // Gives each datagram a task of its own, so that a quote doesn't wait for someone else's write.
 // Returns true if it was canceled, and false if the socket failed.
-fn serve(tokens: Tokens, socket: net.Socket) -> Bool {
+fn serve(service: Service, socket: net.Socket) -> Bool {
   tasks.workers<Datagram>(
     limits: tasks.request_limits,
     () => next_datagram(socket),
-    datagram => answer(tokens, socket, datagram),
+    datagram => answer(service, socket, datagram),
   )
   tasks.is_canceled()
 }
 
-fn serve_until_stopped(tokens: Tokens, address: net.Address) {
+fn serve_until_stopped(service: Service, address: net.Address) {
   socket = net.listen_udp(address.host, address.port)
   Console.line("listening on {address}")
   was_told_to_stop =
-    tasks.cancel_when(() => serve(tokens, socket), () => { _ = Signal.wait_for_term() })
+    tasks.cancel_when(() => serve(service, socket), () => { _ = Signal.wait_for_term() })
   if not was_told_to_stop { fail error.other("the socket failed") }
 }
 
@@ -69,9 +71,13 @@ fn main() {
   system.private_file_modes()  // so that this machine's other users can't read what it saves
   options = cli.read<Options>("promise")
   data: Path = options.data?.path() else "data"
-  tokens = access.tokens_from_env()
+  service = Service {
+    network: network.load(options.network.path()),
+    tokens: access.tokens_from_env(),
+  }
+
   _serving = serving.begin()
   with saved_state.Store = database.open_in(data) {
-    database.upkeep().run(() => serve_until_stopped(tokens, options.listen))
+    database.upkeep().run(() => serve_until_stopped(service, options.listen))
   }
 }

@@ -5,6 +5,7 @@ import server/scenarios {
 
 with scenarios
 
+const example_network: Str = embed "../example/network.json"
 const storefront: Str = "storefront-token-for-tests"
 const warehouse: Str = "warehouse-token-for-tests"
 
@@ -14,9 +15,12 @@ fn with_server(scene: fn()) {
     settings: [
       "--listen",
       "127.0.0.1:8090",
+      "--network",
+      "network.json",
       "STOREFRONT_TOKEN={storefront}",
       "WAREHOUSE_TOKEN={warehouse}",
     ],
+    files: [("network.json", example_network)],
     scene,
   )
 }
@@ -76,6 +80,7 @@ test "a confirmed write survives a power failure, and one that can't be saved is
 test "a malformed request is told what's wrong" {
   with_server(() => {
     expect is_error(send(warehouse, `"op":"dance"`), "bad_request")
+    expect is_error(supply("queen-set", 0, 1), "unknown_item")
     expect supply("queen", 0, -1).contains("on_hand")
     expect supply("queen", 0, 1, `[{"ready":"2027-02-30","units":1}]`).contains("batches[0].ready")
     expect is_error(supply("queen", 0, 1, `[],"extra":1`), "bad_request")

@@ -3,5 +3,7 @@ pub table Rejection | message: Str {
   unauthorized      | "unknown token"
   forbidden         | "that token can't make this request"
   unknown_product   | "the basket has something that's neither an item nor a bundle"
+  unknown_item      | "there's no such item"
+  unknown_warehouse | "there's no such warehouse"
   stale_version     | "the shelf has changed since that version, so read it again"
 }

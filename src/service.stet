@@ -4,14 +4,17 @@ import error
 import json
 import server/rules
 import ./access { Tokens }
+import ./network { Network }
 import ./protocol { error_reply, Reply, Request, ShelfReport, Supply }
 import ./rejection { Rejection }
 import ./state { database, State }
 
+pub data Service { network: Network, tokens: Tokens }
+
 // Returns none if the datagram should get no reply.
-pub fn respond(tokens: Tokens, datagram: [u8]) -> Text? {
+pub fn Service.respond(self, datagram: [u8]) -> Text? {
   header = try protocol.read_header(datagram)
-  if not tokens.is_known(header.token) {
+  if not @tokens.is_known(header.token) {
     // A stranger never gets more bytes than they sent.
     refusal = protocol.write_reply(header.id, rejection_reply(:unauthorized))
     return if refusal.size <= datagram.size { refusal } else { none }
@@ -19,8 +22,8 @@ pub fn respond(tokens: Tokens, datagram: [u8]) -> Text? {
 
   reply = {
     request = protocol.read_request(datagram)
-    if not tokens.grants(request.role(), header.token) { fail Rejection.forbidden }
-    run(request)
+    if not @tokens.grants(request.role(), header.token) { fail Rejection.forbidden }
+    run(@network, request)
   } catch e {
     match e {
       json.Error(mistake) => error_reply("bad_request", mistake.public_message())
@@ -37,14 +40,15 @@ pub fn respond(tokens: Tokens, datagram: [u8]) -> Text? {
 
 fn rejection_reply(reason: Rejection) -> Reply { error_reply(reason.name, reason.message) }
 
-fn run(request: Request) -> Reply {
+fn run(network: Network, request: Request) -> Reply {
   match request {
     :supply(supply) =>
-      database.change(rules.no_caller(), (state, _) => set_supply(edit state, supply))
+      database.change(rules.no_caller(), (state, _) => set_supply(edit state, network, supply))
   }
 }
 
-fn set_supply(edit state: State, supply: Supply) -> Reply {
+fn set_supply(edit state: State, network: Network, supply: Supply) -> Reply {
+  _ = network.warehouse_for(supply.warehouse, supply.item)
   var shelf = state.shelf(supply.warehouse, supply.item)
   shelf.replace(supply.version, supply.on_hand, supply.batches)
   state.put_shelf(supply.warehouse, supply.item, shelf)

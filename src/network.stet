@@ -1,0 +1,123 @@
+// The operator's file: what's for sale, and the warehouses, trucks and crews that deliver it.
+import json { Json }
+import settings
+import server/config
+import ./calendar { TimeZone }
+import ./catalog { Catalog }
+import ./crews { Crew }
+import ./names { Name, Quantity }
+import ./rejection { Rejection }
+import ./trucks { Route, Warehouse }
+
+pub type PostalCode = Text where 1 <= it.size <= 16, "must be 1 to 16 characters"
+
+// How many days ahead a delivery can be promised.
+pub type Horizon = Int where 1 <= it <= 1_000
+
+// Where a crew starts its day. Goods come from the first of `trucks` that has them in time.
+pub data Depot {
+  time_zone: TimeZone,
+  postal_prefixes: List<PostalCode>,
+  trucks: List<Route>,
+  crew: Crew,
+}
+
+pub data NetworkFile is Json {
+  horizon_days: Horizon = 365,
+  items: Set<Name>,
+  bundles: Map<Name, Map<Name, Quantity>> = Map(),
+  warehouses: Map<Name, Warehouse>,
+  depots: Map<Name, Depot>,
+}
+
+// Every name in a Network refers to something that's in it.
+pub type Network {
+  pub readonly horizon_days: Horizon,
+  pub readonly catalog: Catalog,
+  pub readonly warehouses: Map<Name, Warehouse>,
+  pub readonly depots: Map<Name, Depot>,
+  depot_by_prefix: Map<Text, Name>,
+}
+
+pub data Mistake { message: LogLine }
+
+pub fn Network.new(take file: NetworkFile) -> Network fails Mistake {
+  catalog = Catalog { items: file.items, bundles: file.bundles }
+  check_bundles(catalog)
+  for name, depot in file.depots { check_trucks(name, depot, file.warehouses) }
+
+  Network {
+    horizon_days: file.horizon_days,
+    catalog,
+    warehouses: file.warehouses,
+    depots: file.depots,
+    depot_by_prefix: index_prefixes(file.depots),
+  }
+}
+
+pub fn load(path: Path) -> Network {
+  Network(settings.json_file<NetworkFile>(path)) catch Mistake { message } {
+    fail config.invalid("--network", message)
+  }
+}
+
+fn check_bundles(catalog: Catalog) {
+  for bundle, parts in catalog.bundles {
+    if catalog.items.has(bundle) {
+      fail Mistake { message: "{bundle} is both an item and a bundle" }
+    }
+
+    if parts.is_empty() { fail Mistake { message: "the bundle {bundle} is empty" } }
+    for item, _ in parts {
+      if not catalog.items.has(item) {
+        fail Mistake { message: "the bundle {bundle} has {item}, which isn't an item" }
+      }
+    }
+  }
+}
+
+fn check_trucks(name: Name, depot: Depot, warehouses: Map<Name, Warehouse>) {
+  var seen = Set<Name>()
+  for route in depot.trucks {
+    if not warehouses.has(route.from) {
+      fail Mistake { message: "{name} has trucks from {route.from}, which isn't a warehouse" }
+    }
+
+    // With two routes, that warehouse's stock would be counted twice.
+    if not seen.add(route.from) {
+      fail Mistake { message: "{name} lists the trucks from {route.from} twice" }
+    }
+  }
+}
+
+fn index_prefixes(depots: Map<Name, Depot>) -> Map<Text, Name> {
+  var index = Map<Text, Name>()
+  for name, depot in depots {
+    for prefix in depot.postal_prefixes {
+      key = prefix.upper_ascii()
+      if index.has(key) {
+        fail Mistake { message: "the postal prefix {prefix} is listed twice" }
+      }
+
+      index[key] = name
+    }
+  }
+
+  index
+}
+
+// The depot with the longest prefix that matches. Case and surrounding spaces are ignored.
+pub fn Network.depot_for(self, postal_code: PostalCode) -> Name? {
+  code = postal_code.trim().upper_ascii()
+  for size in reverse 1..=code.size {
+    if @depot_by_prefix.get(code.first_bytes(size)) is some(depot) { return depot }
+  }
+
+  none
+}
+
+// The warehouse that a request about one of its shelves names.
+pub fn Network.warehouse_for(self, warehouse: Name, item: Name) -> read Warehouse {
+  if not @catalog.items.has(item) { fail Rejection.unknown_item }
+  @warehouses.get(warehouse) else fail Rejection.unknown_warehouse
+}
