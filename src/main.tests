@@ -1,6 +1,7 @@
 // These tests run the real main on a simulated network, disk and clock.
 import server/scenarios {
-  power_loss, send_sigterm, set_disk_fault, start, udp_connect_to, wait, write_bytes, checkpoint,
+  move_clock, power_loss, send_sigterm, set_disk_fault, start, udp_connect_to, wait, write_bytes,
+  checkpoint,
 }
 
 with scenarios
@@ -49,6 +50,37 @@ fn supply(item: Str, version: Int, on_hand: Int, batches: Str = "[]") -> Text {
 
 fn is_error(reply: Str, name: Str) -> Bool {
   reply.starts_with("\"result\":\"error\",\"error\":\"{name}\"")
+}
+
+// Scenes start on Monday, March 1, at 1 in the morning in California.
+fn quote(basket: Str) -> Text {
+  send(
+    storefront,
+    "\"op\":\"quote\",\"postal_code\":\"94110\",\"basket\":{basket},\"collect\":true",
+  )
+}
+
+test "a quote follows the stock and the clock, and writes nothing" {
+  with_server(() => {
+    expect quote(`{"queen":1}`).starts_with(`"result":"unavailable"`)
+    _ = supply("queen", 0, 1)
+    set_disk_fault(:full)
+    expect is_error(supply("queen", 1, 0), "try_again")
+    for _ in 0..3 {
+      expect quote(`{"queen":1}`).starts_with(`"result":"quote","date":"2027-03-02"`)
+    }
+
+    move_clock(13h)
+    expect quote(`{"queen":1}`).starts_with(`"result":"quote","date":"2027-03-06"`)
+  })
+}
+
+test "a basket can't have a product twice, or none of one" {
+  with_server(() => {
+    _ = supply("queen", 0, 1)
+    expect is_error(quote(`{"queen":1,"queen":1}`), "bad_request")
+    expect is_error(quote(`{"queen":0}`), "bad_request")
+  })
 }
 
 test "a shelf's supply can be sent twice, but a late copy doesn't undo a newer one" {

@@ -1,8 +1,11 @@
 // The messages. Each is one JSON object in one datagram, and README.md has examples.
 import format
 import json { Json }
+import time
 import ./access { Role }
+import ./catalog { Basket }
 import ./names { Name, Units }
+import ./network { PostalCode }
 import ./shelves { Batch }
 
 pub const max_request_size = 8_192
@@ -10,14 +13,17 @@ pub const max_request_size = 8_192
 // Versions stay within what JavaScript's numbers hold exactly.
 pub type Version = Int where 0 <= it < 1 << 53
 
-pub type Request = supply(Supply)
+pub type Request = quote(Question) | supply(Supply)
 pub Request is Json { tag = :member("op") }
 
 pub fn Request.role(self) -> Role {
   match self {
+    :quote(_) => :storefront
     :supply(_) => :warehouse
   }
 }
+
+pub data Question { postal_code: PostalCode, basket: Basket, collect: Bool }
 
 pub data Supply {
   warehouse: Name,
@@ -27,9 +33,10 @@ pub data Supply {
   batches: List<Batch>,
 }
 
-pub type Reply = shelf(ShelfReport) | error(Problem)
+pub type Reply = quote(Offer) | unavailable | shelf(ShelfReport) | error(Problem)
 pub Reply is Json { tag = :member("result") }
 
+pub data Offer { date: time.Date }
 pub data ShelfReport { version: Size, on_hand: Units, batches: List<Batch> }
 pub data Problem { error: Text, message: Text }
 

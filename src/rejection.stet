@@ -2,6 +2,8 @@
 pub table Rejection | message: Str {
   unauthorized      | "unknown token"
   forbidden         | "that token can't make this request"
+  not_served        | "no crew delivers to that postal code"
+  empty_basket      | "there's nothing to deliver"
   unknown_product   | "the basket has something that's neither an item nor a bundle"
   unknown_item      | "there's no such item"
   unknown_warehouse | "there's no such warehouse"

@@ -3,9 +3,11 @@
 import error
 import json
 import server/rules
+import server/saved_state
 import ./access { Tokens }
 import ./network { Network }
 import ./protocol { error_reply, Reply, Request, ShelfReport, Supply }
+import ./quotes
 import ./rejection { Rejection }
 import ./state { database, State }
 
@@ -41,7 +43,11 @@ pub fn Service.respond(self, datagram: [u8]) -> Text? {
 fn rejection_reply(reason: Rejection) -> Reply { error_reply(reason.name, reason.message) }
 
 fn run(network: Network, request: Request) -> Reply {
+  // Asking reserves nothing.
+  claim if request is :quote(_) { saved_state.Database.change never called }
+
   match request {
+    :quote(question) => quotes.quote(network, database.state(), question, Clock.now())
     :supply(supply) =>
       database.change(rules.no_caller(), (state, _) => set_supply(edit state, network, supply))
   }

@@ -1,7 +1,9 @@
 // What one warehouse has of one item, and what the factory will send it.
 import time
+import ./calendar { Day }
 import ./names { Units }
 import ./rejection { Rejection }
+import ./stock { Lot }
 
 // `ready` is the first day on which the batch's units can go on a truck.
 pub data Batch { ready: time.Date, units: Units }
@@ -22,4 +24,12 @@ pub fn Shelf.replace(edit self, seen_version: Size, on_hand: Units, batches: [Ba
   replacement = Shelf { version: seen_version + 1, on_hand, batches: copy batches }
   if @version != seen_version and self != replacement { fail Rejection.stale_version }
   self = replacement
+}
+
+// A batch that's still listed after its day is overdue. Nobody knows when it will come, so it isn't
+// counted until it's received or given a new date.
+pub fn Shelf.expected_lots(self, today: Day) -> List<Lot> {
+  @batches
+    .map(batch => Lot { day: batch.ready.day_number(), units: batch.units })
+    .filter(lot => lot.day >= today)
 }

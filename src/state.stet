@@ -1,8 +1,10 @@
 // The saved data, and the rules that every change to it has to follow.
 import server/saved_state
 import server/store
+import ./calendar { Day }
 import ./names { Name, Units }
 import ./shelves { Batch, Shelf }
+import ./stock { Ledger }
 
 pub type State {
   shelves: store.Table<(Name, Name), Shelf> = store.Table(),  // by warehouse and item
@@ -11,6 +13,8 @@ pub type State {
 pub State is store.Tables
 
 pub const database = saved_state.Database<State>.new()
+
+pub fn State.new() -> State { State {} }
 
 pub State is saved_state.Stored {
   // This runs after every change, and nothing is saved if a rule is broken.
@@ -23,4 +27,9 @@ pub fn State.shelf(self, warehouse: Name, item: Name) -> Shelf {
 
 pub fn State.put_shelf(edit self, warehouse: Name, item: Name, take shelf: Shelf) {
   @shelves.put((warehouse, item), shelf)
+}
+
+pub fn State.ledger(self, warehouse: Name, item: Name, today: Day) -> Ledger {
+  shelf = @shelf(warehouse, item)
+  Ledger { on_hand: shelf.on_hand, batches: shelf.expected_lots(today) }
 }

@@ -1,0 +1,64 @@
+// A helper for tests: the example network and a State, with no sockets or disk.
+import json
+import time
+import ./catalog { Basket }
+import ./names { Name, Quantity, Units }
+import ./network { Network, NetworkFile }
+import ./protocol { Question, Reply }
+import ./quotes
+import ./shelves { Batch, Shelf }
+import ./state { State }
+
+const example_network: Str = embed "../example/network.json"
+
+pub data Desk { network: Network, state: State, now: Moment }
+
+// It starts on Monday, March 1, at 9 in the morning in California, with empty shelves.
+pub fn Desk.new() -> Desk {
+  file = json.decode_strict<NetworkFile>(example_network) catch e { panic("{e}") }
+  network = Network(file) catch e { panic("{e.message}") }
+  Desk { network, state: State(), now: march(1).start_of_day() + 17h }
+}
+
+pub fn march(day: Int) -> time.Date { time.Date.of(2027, 3, day) else panic("not in March") }
+
+// Each batch is a day in March and its units.
+pub fn Desk.stock(
+  edit self,
+  warehouse: Name,
+  item: Name,
+  on_hand: Units,
+  batches: [(Int, Units)] = [],
+) {
+  shelf = Shelf {
+    on_hand,
+    batches: batches.map(((day, units)) => Batch { ready: march(day), units }),
+  }
+
+  @state.put_shelf(warehouse, item, shelf)
+}
+
+// Reads a basket such as "queen-set pillow*2".
+pub fn basket(text: Str) -> Basket {
+  var products = Map<Name, Quantity>()
+  for word in text.words() {
+    (product, quantity) = word.cut('*')
+    products[product] = (quantity else "1").to_int() else panic("not a quantity")
+  }
+
+  products
+}
+
+pub fn Desk.quote(self, products: Str, collect: Bool = false, postal_code: Str = "94110") -> Reply {
+  quotes.quote(@network, @state, Question { postal_code, basket: basket(products), collect }, @now)
+}
+
+// The day of the month that's offered for everything together.
+pub fn Desk.earliest(
+  self,
+  products: Str,
+  collect: Bool = false,
+  postal_code: Str = "94110",
+) -> Int? {
+  if @quote(products, collect, postal_code) is :quote(offer) { offer.date.day } else { none }
+}

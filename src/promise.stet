@@ -1,0 +1,69 @@
+// Finds the earliest day on which a basket can be delivered. Nothing here reads a clock or the
+// store, or changes anything.
+import ./calendar { Day }
+import ./catalog { Needs }
+import ./crews { Diary, has_room }
+import ./names { Name }
+import ./stock { can_spare, Projection }
+import ./trucks { Timetable }
+
+// A warehouse that sends trucks to the depot. `stock` has each item that the basket needs.
+pub data Source { warehouse: Name, trucks: Timetable, stock: Map<Name, Projection> }
+
+// All that decides when one depot can deliver one basket, from `today` through `last_day`.
+pub data Outlook { today: Day, last_day: Day, diary: Diary, sources: List<Source> }
+
+// The most units of an item that this warehouse can get to the crew for a delivery on `day`.
+pub fn Source.units_for(self, item: Name, day: Day) -> Int {
+  claim result >= 0
+
+  // They can go on a truck that's in time, and no existing order needs them.
+  claim if result > 0 {
+    @trucks.last_truck_for(day) is some(truck) and can_spare(@stock[item].ledger, truck, result)
+  }
+
+  // No truck that's in time could take more.
+  claim every truck in @trucks.departures {
+    if truck + @trucks.transit_days <= day { not can_spare(@stock[item].ledger, truck, result + 1) }
+  }
+
+  truck = @trucks.last_truck_for(day) else return 0
+  @stock[item].free_on(truck)
+}
+
+pub fn Outlook.units_for(self, item: Name, day: Day) -> Int {
+  @sources.sum(source => source.units_for(item, day))
+}
+
+pub fn Outlook.has_goods(self, needs: Needs, day: Day) -> Bool {
+  claim result == every item, units in needs { units <= @units_for(item, day) }
+
+  needs.all((item, units) => units <= @units_for(item, day))
+}
+
+pub fn Outlook.can_deliver(self, needs: Needs, collect: Bool, day: Day) -> Bool {
+  claim result
+    == (@today <= day <= @last_day and has_room(@diary, day, collect) and @has_goods(needs, day))
+
+  @today <= day <= @last_day and @diary.obstacle(day, collect) is none and @has_goods(needs, day)
+}
+
+pub fn Outlook.earliest(self, needs: Needs, collect: Bool) -> Day? {
+  claim if result is some(day) {
+    has_room(@diary, day, collect) and @can_deliver(needs, collect, day)
+  }
+
+  claim every other: Day {
+    if @can_deliver(needs, collect, other) { result is some(day) and day <= other }
+  }
+
+  for day in @today..@last_day + 1 {
+    invariant every earlier: Day {
+      if earlier < day { not @can_deliver(needs, collect, earlier) }
+    }
+
+    if @can_deliver(needs, collect, day) { return day }
+  }
+
+  none
+}

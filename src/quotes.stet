@@ -1,0 +1,16 @@
+// Answers a checkout's question. It only reads the state, so asking reserves nothing.
+import ./calendar { date_of }
+import ./network { Network }
+import ./outlooks
+import ./protocol { Offer, Question, Reply }
+import ./rejection { Rejection }
+import ./state { State }
+
+pub fn quote(network: Network, state: State, question: Question, now: Moment) -> Reply {
+  if question.basket.is_empty() { fail Rejection.empty_basket }
+  needs = network.catalog.needs(question.basket)
+  depot = network.depot_for(question.postal_code) else fail Rejection.not_served
+  outlook = outlooks.gather(network, state, depot, needs, now)
+  day = outlook.earliest(needs, question.collect) else return :unavailable
+  :quote(Offer { date: date_of(day) })
+}
