@@ -3,16 +3,18 @@ import time
 import ./calendar { date_of, Day, Weekday, weekday_of }
 
 // A visit takes one stop. If it takes an old mattress away, it takes one collection too.
+pub data Capacity { stops: Size, collections: Size }
 pub data Workload { stops: Size, collections: Size }
 
+const day_off: Capacity = Capacity { stops: 0, collections: 0 }
 pub const no_work: Workload = Workload { stops: 0, collections: 0 }
 
 // An entry in `dates` replaces the usual week's. The crew is off on a day that's in neither.
-pub data Crew { week: Map<Weekday, Workload>, dates: Map<time.Date, Workload> = Map() }
+pub data Crew { week: Map<Weekday, Capacity>, dates: Map<time.Date, Capacity> = Map() }
 
-pub fn Crew.capacity(self, day: Day) -> Workload {
+pub fn Crew.capacity(self, day: Day) -> Capacity {
   date = date_of(day)
-  @dates.get(date) else @week.get(weekday_of(date)) else no_work
+  @dates.get(date) else @week.get(weekday_of(date)) else day_off
 }
 
 // A crew's schedule, with the visits that are already on it.

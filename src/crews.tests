@@ -2,7 +2,7 @@ const monday: Day = 4  // January 5, 1970
 
 fn diary_with(stops: Size, collections: Size) -> Diary {
   Diary {
-    crew: Crew { week: Map.of_pairs([(Weekday.mon, Workload { stops: 3, collections: 1 })]) },
+    crew: Crew { week: Map.of_pairs([(Weekday.mon, Capacity { stops: 3, collections: 1 })]) },
     booked: Map.of_pairs([(monday, Workload { stops, collections })]),
   }
 }
@@ -18,9 +18,9 @@ test "a visit needs a stop, and a collection needs room of its own" {
 
 test "a date's own capacity replaces the week's, even if more than that is booked" {
   var diary = diary_with(2, 0)
-  diary.crew.dates[date_of(monday)] = Workload { stops: 1, collections: 1 }
-  diary.crew.dates[date_of(monday + 1)] = Workload { stops: 1, collections: 1 }
-  diary.crew.dates[date_of(monday + 7)] = no_work
+  diary.crew.dates[date_of(monday)] = Capacity { stops: 1, collections: 1 }
+  diary.crew.dates[date_of(monday + 1)] = Capacity { stops: 1, collections: 1 }
+  diary.crew.dates[date_of(monday + 7)] = day_off
   expect diary.obstacle(monday, false) == :crew_full
   expect diary.obstacle(monday + 1, true) is none
   expect diary.obstacle(monday + 7, false) == :crew_off

@@ -1,13 +1,15 @@
 // A helper for tests: the example network and a State, with no sockets or disk.
 import json
 import time
+import server/saved_state
 import ./catalog { Basket }
 import ./names { Name, Quantity, Units }
 import ./network { Network, NetworkFile }
+import ./orders
 import ./protocol { Question, Reply }
 import ./quotes
 import ./shelves { Batch, Shelf }
-import ./state { State }
+import ./state { State, Visit }
 
 const example_network: Str = embed "../example/network.json"
 
@@ -62,3 +64,24 @@ pub fn Desk.earliest(
 ) -> Int? {
   if @quote(products, collect, postal_code) is :quote(offer) { offer.date.day } else { none }
 }
+
+// Changes a draft as the store would, and fails the test if that breaks one of the store's rules.
+fn Desk.change<E>(edit self, make_edit: fn(edit State) fails E) fails E {
+  var draft = copy @state, tx = saved_state.fake_tx("", @now)
+  make_edit(edit draft)
+  saved_state.run_rules(@state, draft, edit tx)
+  expect tx.broken_rule is none
+  @state = draft
+}
+
+pub fn visit(day: Int, products: Str, collect: Bool = false) -> Visit {
+  Visit { date: march(day), basket: basket(products), collect }
+}
+
+pub fn Desk.book(edit self, order: Name, visits: [Visit], postal_code: Str = "94110") {
+  network = copy @network
+  now = @now
+  @change(state => orders.book(edit state, network, order, postal_code, visits, now))
+}
+
+pub fn Desk.cancel(edit self, order: Name) { @change(state => orders.cancel(edit state, order)) }

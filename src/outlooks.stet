@@ -33,5 +33,6 @@ pub fn gather(
     Source { warehouse: route.from, trucks: Timetable(route, warehouse, now, last_day), stock }
   })
 
-  Outlook { today, last_day, diary: Diary { crew: depot.crew }, sources }
+  diary = Diary { crew: depot.crew, booked: state.workloads_from(depot_name, today) }
+  Outlook { today, last_day, diary, sources }
 }

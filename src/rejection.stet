@@ -5,6 +5,9 @@ pub table Rejection | message: Str {
   not_served        | "no crew delivers to that postal code"
   empty_basket      | "there's nothing to deliver"
   unknown_product   | "the basket has something that's neither an item nor a bundle"
+  date_gone         | "that date can't be kept, so ask for a new quote"
+  order_exists      | "a different order has that name"
+  order_canceled    | "that order was canceled"
   unknown_item      | "there's no such item"
   unknown_warehouse | "there's no such warehouse"
   stale_version     | "the shelf has changed since that version, so read it again"

@@ -1,13 +1,38 @@
 // The saved data, and the rules that every change to it has to follow.
+import time { Date }
 import server/saved_state
 import server/store
-import ./calendar { Day }
-import ./names { Name, Units }
-import ./shelves { Batch, Shelf }
-import ./stock { Ledger }
+import ./calendar { date_of, Day }
+import ./catalog { Basket }
+import ./crews { no_work, Workload }
+import ./names { Name }
+import ./network { PostalCode }
+import ./shelves { Shelf }
+import ./stock { Ledger, Lot }
+
+// A canceled order is remembered, so that a late copy of its booking doesn't bring it back.
+pub type Order = booked(Booking) | canceled
+
+pub data Booking { postal_code: PostalCode, depot: Name, visits: List<Visit> }
+
+// One call at the customer's door.
+pub data Visit { date: Date, basket: Basket, collect: Bool }
+
+// Units that an order needs to be on a truck, and that haven't left the warehouse yet.
+pub data Pick { warehouse: Name, item: Name, truck: Date, units: Size }
+
+type PickKey = (Name, Name, Date, Name)  // order, warehouse, truck and item
+
+data Total { units: Size }
 
 pub type State {
   shelves: store.Table<(Name, Name), Shelf> = store.Table(),  // by warehouse and item
+  orders: store.Table<Name, Order> = store.Table(),
+  picks: store.Table<PickKey, Pick> = store.Table(),
+
+  // These add up the picks and the visits, so that a quote doesn't have to read every order.
+  promised: store.Table<(Name, Name, Date), Total> = store.Table(),  // by warehouse, item and truck
+  workloads: store.Table<(Name, Date), Workload> = store.Table(),    // by depot and day
 }
 
 pub State is store.Tables
@@ -18,8 +43,26 @@ pub fn State.new() -> State { State {} }
 
 pub State is saved_state.Stored {
   // This runs after every change, and nothing is saved if a rule is broken.
-  fn rules(_before: State, _after: State, edit _tx: saved_state.Tx) {}
+  fn rules(before: State, after: State, edit tx: saved_state.Tx) {
+    totals_match = after.picks.totals_match(
+      before.picks,
+      pick => (pick.warehouse, pick.item, pick.truck),
+      pick => pick.units,
+      after.promised,
+      before.promised,
+      total => total.units,
+    )
+    tx.guard_rule("the promised units are the sum of the orders' picks", totals_match)
+
+    cancels_are_final = after.orders.all_changes(before.orders, (_, was, now) => {
+      now is not none and (was is not some(:canceled) or now is some(:canceled))
+    })
+
+    tx.guard_rule("an order is never forgotten, and a canceled one stays so", cancels_are_final)
+  }
 }
+
+// ## Stock
 
 pub fn State.shelf(self, warehouse: Name, item: Name) -> Shelf {
   @shelves.get((warehouse, item)) else Shelf {}
@@ -29,7 +72,57 @@ pub fn State.put_shelf(edit self, warehouse: Name, item: Name, take shelf: Shelf
   @shelves.put((warehouse, item), shelf)
 }
 
+// A pick counts until it's shipped or canceled, even if its truck has gone.
 pub fn State.ledger(self, warehouse: Name, item: Name, today: Day) -> Ledger {
   shelf = @shelf(warehouse, item)
-  Ledger { on_hand: shelf.on_hand, batches: shelf.expected_lots(today) }
+  promised = @promised.all()
+    .under((warehouse, item))
+    .map(row => Lot { day: row.key().2.day_number(), units: row.value().units })
+  Ledger { on_hand: shelf.on_hand, batches: shelf.expected_lots(today), promised }
+}
+
+// ## Orders
+
+pub fn State.order(self, order: Name) -> Order? { @orders.get(order) }
+pub fn State.put_order(edit self, order: Name, take value: Order) { @orders.put(order, value) }
+
+pub fn State.picks_of(self, order: Name) -> List<Pick> { @picks.all().under(order).values() }
+
+// Both visits of a split may use the same truck, and then they share a pick.
+pub fn State.add_pick(edit self, order: Name, pick: Pick) {
+  key: PickKey = (order, pick.warehouse, pick.truck, pick.item)
+  @picks.put(key, Pick { ..pick, units: (@picks.get(key)?.units else 0) + pick.units })
+  @add_to_promised(pick, pick.units)
+}
+
+pub fn State.remove_pick(edit self, order: Name, pick: Pick) {
+  @picks.remove((order, pick.warehouse, pick.truck, pick.item))
+  @add_to_promised(pick, -pick.units)
+}
+
+fn State.add_to_promised(edit self, pick: Pick, change: Int) {
+  key = (pick.warehouse, pick.item, pick.truck)
+  units = (@promised.get(key)?.units else 0) + change
+  if units == 0 { @promised.remove(key) } else { @promised.put(key, Total { units }) }
+}
+
+// ## Crews
+
+pub fn State.workloads_from(self, depot: Name, first_day: Day) -> Map<Day, Workload> {
+  rows = @workloads.all().under(depot).from((depot, date_of(first_day)))
+  Map.of_pairs(rows.map(row => (row.key().1.day_number(), copy row.value())))
+}
+
+pub fn State.add_stop(edit self, depot: Name, visit: Visit) { @add_to_workload(depot, visit, 1) }
+
+pub fn State.remove_stop(edit self, depot: Name, visit: Visit) {
+  @add_to_workload(depot, visit, -1)
+}
+
+fn State.add_to_workload(edit self, depot: Name, visit: Visit, change: Int) {
+  key = (depot, visit.date)
+  var workload = @workloads.get(key) else no_work
+  workload.stops += change
+  if visit.collect { workload.collections += change }
+  if workload == no_work { @workloads.remove(key) } else { @workloads.put(key, workload) }
 }

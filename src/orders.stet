@@ -1,0 +1,66 @@
+// Books and cancels orders. Each function edits a draft of the State, which is discarded if it
+// fails. Datagrams can be repeated or overtake each other, so each is safe to run again, and late.
+import ./calendar { date_of }
+import ./names { Name }
+import ./network { Network, PostalCode }
+import ./outlooks
+import ./rejection { Rejection }
+import ./state { Booking, Pick, State, Visit }
+
+// A quote holds nothing, so the dates are checked again here.
+pub fn book(
+  edit state: State,
+  network: Network,
+  order: Name,
+  postal_code: PostalCode,
+  visits: [Visit],
+  now: Moment,
+) {
+  match state.order(order) {
+    none => {}
+    some(:canceled) => fail Rejection.order_canceled
+    some(:booked(booking)) => {
+      if booking.postal_code == postal_code and booking.visits == visits { return }
+      fail Rejection.order_exists
+    }
+  }
+
+  if visits.all(visit => visit.basket.is_empty()) { fail Rejection.empty_basket }
+  depot = network.depot_for(postal_code) else fail Rejection.not_served
+
+  // The earlier visit has fewer trucks to choose from, so it picks first.
+  for visit in visits.sorted_by(visit => visit.date) {
+    if visit.basket.is_empty() and not visit.collect { fail Rejection.empty_basket }
+    needs = network.catalog.needs(visit.basket)
+    outlook = outlooks.gather(network, state, depot, needs, now)
+    day = visit.date.day_number()
+    if not outlook.can_deliver(needs, visit.collect, day) { fail Rejection.date_gone }
+
+    state.add_stop(depot, visit)
+    for item, units in needs {
+      for at, share in outlook.shares(item, units, day) {
+        if share == 0 { continue }
+        source = outlook.sources[at]
+        truck = source.trucks.last_truck_for(day) else panic("a share has a truck")
+        state.add_pick(order, Pick {
+          warehouse: source.warehouse,
+          item,
+          truck: date_of(truck),
+          units: share,
+        })
+      }
+    }
+  }
+
+  state.put_order(order, :booked(Booking { postal_code, depot, visits: copy visits }))
+}
+
+// An unknown order is recorded as canceled too, since its booking may still be on its way.
+pub fn cancel(edit state: State, order: Name) {
+  if state.order(order) is some(:booked(booking)) {
+    for visit in booking.visits { state.remove_stop(booking.depot, visit) }
+    for pick in state.picks_of(order) { state.remove_pick(order, pick) }
+  }
+
+  state.put_order(order, :canceled)
+}
