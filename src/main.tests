@@ -83,6 +83,59 @@ test "a basket can't have a product twice, or none of one" {
   })
 }
 
+fn book(order: Str, client: Str = "client") -> Text {
+  visits = `[{"date":"2027-03-02","basket":{"queen":1},"collect":false}]`
+  send(
+    storefront,
+    "\"op\":\"book\",\"order\":\"{order}\",\"postal_code\":\"94110\",\"visits\":{visits}",
+    client,
+  )
+}
+
+fn cancel(order: Str, client: Str = "client") -> Text {
+  send(storefront, "\"op\":\"cancel\",\"order\":\"{order}\"", client)
+}
+
+const booked: Str = `"result":"booked"`
+
+test "checkouts that book at once can't share the last unit or the last stop" {
+  // The crew has two stops that day.
+  (on_hand, winners) = each((1, 1), (9, 2))
+  with_server(() => {
+    _ = supply("queen", 0, on_hand)
+    replies = simulate(only: [], () => tasks.map_index(3, i => book("order-{i}", "client-{i}")))
+    expect replies.count(reply => reply == booked) == winners
+    expect replies.count(reply => is_error(reply, "date_gone")) == 3 - winners
+  })
+}
+
+test "a cancel wins whether it arrives before, between or after copies of its booking" {
+  with_server(() => {
+    _ = supply("queen", 0, 1)
+    _ = simulate(only: [], () => tasks.map_index(3, i => {
+      if i == 1 { cancel("a", "client-{i}") } else { book("a", "client-{i}") }
+    }))
+
+    expect is_error(book("a"), "order_canceled")
+    expect book("b") == booked
+  })
+}
+
+// This runs many times, with a crash, a power loss or a disk fault at each step in turn.
+test "whatever fails, a confirmed order is kept, and sending it again books it once" {
+  with_server(() => {
+    _ = supply("queen", 0, 2)
+    reply = simulate(() => book("a", "first-try"))
+    if reply == booked { expect quote(`{"queen":2}`).contains("unavailable") }
+
+    expect book("a") == booked
+    power_loss()
+    start([])
+    expect quote(`{"queen":2}`).contains("unavailable")
+    expect book("b") == booked
+  })
+}
+
 test "a shelf's supply can be sent twice, but a late copy doesn't undo a newer one" {
   with_server(() => {
     batches = `[{"ready":"2027-03-10","units":40}]`

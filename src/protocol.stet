@@ -7,23 +7,28 @@ import ./catalog { Basket }
 import ./names { Name, Units }
 import ./network { PostalCode }
 import ./shelves { Batch }
+import ./state { Visit }
 
 pub const max_request_size = 8_192
 
 // Versions stay within what JavaScript's numbers hold exactly.
 pub type Version = Int where 0 <= it < 1 << 53
 
-pub type Request = quote(Question) | supply(Supply)
+pub type Request = quote(Question) | book(NewOrder) | cancel(OrderName) | supply(Supply)
 pub Request is Json { tag = :member("op") }
 
 pub fn Request.role(self) -> Role {
   match self {
-    :quote(_) => :storefront
+    :quote(_) | :book(_) | :cancel(_) => :storefront
     :supply(_) => :warehouse
   }
 }
 
 pub data Question { postal_code: PostalCode, basket: Basket, collect: Bool }
+
+pub type Visits = List<Visit> where 1 <= it.size <= 2, "must have one visit, or two for a split"
+pub data NewOrder { order: Name, postal_code: PostalCode, visits: Visits }
+pub data OrderName { order: Name }
 
 pub data Supply {
   warehouse: Name,
@@ -33,7 +38,14 @@ pub data Supply {
   batches: List<Batch>,
 }
 
-pub type Reply = quote(Offer) | unavailable | shelf(ShelfReport) | error(Problem)
+pub type Reply =
+  | quote(Offer)
+  | unavailable
+  | booked
+  | canceled
+  | shelf(ShelfReport)
+  | error(Problem)
+
 pub Reply is Json { tag = :member("result") }
 
 pub data Offer { date: time.Date }

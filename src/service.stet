@@ -6,6 +6,7 @@ import server/rules
 import server/saved_state
 import ./access { Tokens }
 import ./network { Network }
+import ./orders
 import ./protocol { error_reply, Reply, Request, ShelfReport, Supply }
 import ./quotes
 import ./rejection { Rejection }
@@ -48,9 +49,21 @@ fn run(network: Network, request: Request) -> Reply {
 
   match request {
     :quote(question) => quotes.quote(network, database.state(), question, Clock.now())
-    :supply(supply) =>
-      database.change(rules.no_caller(), (state, _) => set_supply(edit state, network, supply))
+    :book(new) => save((state, now) => {
+      orders.book(edit state, network, new.order, new.postal_code, new.visits, now)
+      :booked
+    })
+    :cancel(name) => save((state, _) => {
+      orders.cancel(edit state, name.order)
+      :canceled
+    })
+    :supply(supply) => save((state, _) => set_supply(edit state, network, supply))
   }
+}
+
+// Changes run one at a time, so what `make_edit` checks still holds when it's saved.
+fn save(make_edit: pure fn(edit State, Moment) -> Reply fails Rejection) -> Reply {
+  database.change(rules.no_caller(), (state, tx) => make_edit(edit state, tx.now))
 }
 
 fn set_supply(edit state: State, network: Network, supply: Supply) -> Reply {
