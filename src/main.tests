@@ -141,12 +141,18 @@ test "a shelf's supply can be sent twice, but a late copy doesn't undo a newer o
     batches = `[{"ready":"2027-03-10","units":40}]`
     for _ in 0..2 {
       expect supply("queen", 0, 5, batches)
-        == `"result":"shelf","version":1,"on_hand":5,"batches":[{"ready":"2027-03-10","units":40}]`
+        == `"result":"shelf","version":1,"on_hand":5,"batches":[{"ready":"2027-03-10","units":40}],"promised":0`
     }
 
     expect supply("queen", 1, 45).contains(`"version":2,"on_hand":45`)
     expect is_error(supply("queen", 0, 5, batches), "stale_version")
     expect is_error(supply("queen", 3, 5), "stale_version")
+    expect send(warehouse, `"op":"stock","warehouse":"reno","item":"queen"`)
+      == `"result":"shelf","version":2,"on_hand":45,"batches":[],"promised":0`
+    expect is_error(
+      send(warehouse, `"op":"stock","warehouse":"waco","item":"queen"`),
+      "unknown_warehouse",
+    )
   })
 }
 

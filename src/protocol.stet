@@ -14,13 +14,19 @@ pub const max_request_size = 8_192
 // Versions stay within what JavaScript's numbers hold exactly.
 pub type Version = Int where 0 <= it < 1 << 53
 
-pub type Request = quote(Question) | book(NewOrder) | cancel(OrderName) | supply(Supply)
+pub type Request =
+  | quote(Question)
+  | book(NewOrder)
+  | cancel(OrderName)
+  | stock(ShelfName)
+  | supply(Supply)
+
 pub Request is Json { tag = :member("op") }
 
 pub fn Request.role(self) -> Role {
   match self {
     :quote(_) | :book(_) | :cancel(_) => :storefront
-    :supply(_) => :warehouse
+    :stock(_) | :supply(_) => :warehouse
   }
 }
 
@@ -29,6 +35,8 @@ pub data Question { postal_code: PostalCode, basket: Basket, collect: Bool }
 pub type Visits = List<Visit> where 1 <= it.size <= 2, "must have one visit, or two for a split"
 pub data NewOrder { order: Name, postal_code: PostalCode, visits: Visits }
 pub data OrderName { order: Name }
+
+pub data ShelfName { warehouse: Name, item: Name }
 
 pub data Supply {
   warehouse: Name,
@@ -49,7 +57,15 @@ pub type Reply =
 pub Reply is Json { tag = :member("result") }
 
 pub data Offer { date: time.Date }
-pub data ShelfReport { version: Size, on_hand: Units, batches: List<Batch> }
+
+pub data ShelfReport {
+  version: Size,
+  on_hand: Units,
+  batches: List<Batch>,
+  promised: Int,
+  short_on: time.Date?,  // The first day on which there won't be enough for the orders.
+}
+
 pub data Problem { error: Text, message: Text }
 
 // A reply repeats its request's `id`, so that the client can match them up.

@@ -5,6 +5,7 @@ import json
 import server/rules
 import server/saved_state
 import ./access { Tokens }
+import ./inventory
 import ./network { Network }
 import ./orders
 import ./protocol { error_reply, Reply, Request, ShelfReport, Supply }
@@ -57,19 +58,14 @@ fn run(network: Network, request: Request) -> Reply {
       orders.cancel(edit state, name.order)
       :canceled
     })
-    :supply(supply) => save((state, _) => set_supply(edit state, network, supply))
+    :stock(shelf) =>
+      :shelf(inventory.report(network, database.state(), shelf.warehouse, shelf.item, Clock.now()))
+    :supply(supply) =>
+      save((state, now) => :shelf(inventory.set_supply(edit state, network, supply, now)))
   }
 }
 
 // Changes run one at a time, so what `make_edit` checks still holds when it's saved.
 fn save(make_edit: pure fn(edit State, Moment) -> Reply fails Rejection) -> Reply {
   database.change(rules.no_caller(), (state, tx) => make_edit(edit state, tx.now))
-}
-
-fn set_supply(edit state: State, network: Network, supply: Supply) -> Reply {
-  _ = network.warehouse_for(supply.warehouse, supply.item)
-  var shelf = state.shelf(supply.warehouse, supply.item)
-  shelf.replace(supply.version, supply.on_hand, supply.batches)
-  state.put_shelf(supply.warehouse, supply.item, shelf)
-  :shelf(ShelfReport { version: shelf.version, on_hand: shelf.on_hand, batches: shelf.batches })
 }

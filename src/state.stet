@@ -44,6 +44,16 @@ pub fn State.new() -> State { State {} }
 pub State is saved_state.Stored {
   // This runs after every change, and nothing is saved if a rule is broken.
   fn rules(before: State, after: State, edit tx: saved_state.Tx) {
+    // This doesn't know the warehouse's date, so it's more lenient than a quote about late batches.
+    takes_only_spare_units = after.promised.all_changes(
+      before.promised,
+      ((warehouse, item, truck), was, now) => {
+        (now?.units else 0) <= (was?.units else 0)
+          or after.ledger(warehouse, item, 0).first_shortage(truck.day_number()) is none
+      },
+    )
+    tx.guard_rule("no order takes units that another needs", takes_only_spare_units)
+
     totals_match = after.picks.totals_match(
       before.picks,
       pick => (pick.warehouse, pick.item, pick.truck),

@@ -42,26 +42,17 @@ pub fn Projection.new(take ledger: Ledger, first_day: Day, last_day: Day) -> Pro
     and result.first_day == first_day
     and result.last_day == last_day
 
-  // An order counts even if it's due after the last day. Once they're all gone, stock only rises.
-  var end = last_day
-  for at, lot in ledger.promised {
-    invariant end >= last_day and every earlier in ledger.promised[..at] { earlier.day <= end }
-
-    end = max(end, lot.day)
-  }
-
-  arrived = running_totals(ledger.batches, first_day, end)
-  taken = running_totals(ledger.promised, first_day, end)
-  var lowest = List.filled(arrived.size, 0)
-  for at in reverse 0..arrived.size {
-    invariant lowest.size == arrived.size
-    invariant every done in at..lowest.size {
+  var lowest = ledger.balances(first_day, last_day)
+  spec size = lowest.size
+  for at in reverse 0..lowest.size - 1 {
+    invariant lowest.size == size
+    invariant every ahead in 0..at { lowest[ahead] == balance(ledger, first_day + ahead) }
+    invariant every done in at..size {
       can_spare(ledger, first_day + done, lowest[done])
         and not can_spare(ledger, first_day + done, lowest[done] + 1)
     }
 
-    left = ledger.on_hand + arrived[at] - taken[at]
-    lowest[at] = if at + 1 < lowest.size { min(left, lowest[at + 1]) } else { left }
+    lowest[at] = min(lowest[at], lowest[at + 1])
   }
 
   Projection { ledger, first_day, last_day, lowest }
@@ -75,6 +66,34 @@ pub fn Projection.free_on(self, day: Day) -> Int {
   claim not can_spare(@ledger, day, result + 1)
 
   max(@lowest[day - @first_day], 0)
+}
+
+// The first day, from `day` on, when there isn't enough for the orders that are due by then.
+pub fn Ledger.first_shortage(self, day: Day) -> Day? {
+  claim (result is none) == can_spare(self, day, 0)
+  claim if result is some(short) { short >= day and balance(self, short) < 0 }
+
+  day + try @balances(day, day).find_where(units => units < 0)
+}
+
+// Each day's balance from `first_day` on. The list goes past `last_day` if an order is due later,
+// since after the last order the balance can only rise.
+fn Ledger.balances(self, first_day: Day, last_day: Day) -> List<Int> {
+  require first_day <= last_day
+  claim result.size > last_day - first_day
+  claim every at, units in result { units == balance(self, first_day + at) }
+  claim can_spare(self, first_day + result.size - 1, result[result.size - 1])
+
+  var end = last_day
+  for at, lot in @promised {
+    invariant end >= last_day and every earlier in @promised[..at] { earlier.day <= end }
+
+    end = max(end, lot.day)
+  }
+
+  arrived = running_totals(@batches, first_day, end)
+  taken = running_totals(@promised, first_day, end)
+  List.filled_by(arrived.size, at => @on_hand + arrived[at] - taken[at])
 }
 
 // For each day from the first to the last, the units in the lots of that day or earlier.

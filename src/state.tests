@@ -1,0 +1,34 @@
+// These tests break each rule in `State.rules` on purpose, which the requests never do.
+
+fn pick(day: Day, units: Size) -> Pick {
+  Pick { warehouse: "reno", item: "queen", truck: date_of(day), units }
+}
+
+// Whether the rules allow this edit, when there are two units and day 9's truck needs one.
+fn is_allowed(make_edit: fn(edit State)) -> Bool {
+  var before = State()
+  before.put_shelf("reno", "queen", Shelf { on_hand: 2 })
+  before.add_pick("later", pick(9, 1))
+  before.put_order("gone", :canceled)
+
+  var after = copy before, tx = saved_state.fake_tx("", Moment.epoch())
+  make_edit(edit after)
+  saved_state.run_rules(before, after, edit tx)
+  tx.broken_rule is none
+}
+
+test "an order can't take a unit that a later order needs" {
+  expect is_allowed(state => state.add_pick("sooner", pick(1, 1)))
+  expect not is_allowed(state => state.add_pick("sooner", pick(1, 2)))
+}
+
+test "a pick can't go without its total" {
+  expect is_allowed(state => state.remove_pick("later", pick(9, 1)))
+  expect not is_allowed(state => state.picks.clear())
+}
+
+test "a canceled order can't be forgotten or booked" {
+  expect not is_allowed(state => state.orders.remove("gone"))
+  booking = Booking { postal_code: "94110", depot: "oakland", visits: [] }
+  expect not is_allowed(state => state.put_order("gone", :booked(booking)))
+}
