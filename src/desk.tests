@@ -3,10 +3,11 @@ import json
 import time
 import server/saved_state
 import ./catalog { Basket }
+import ./inventory
 import ./names { Name, Quantity, Units }
 import ./network { Network, NetworkFile }
 import ./orders
-import ./protocol { Question, Reply }
+import ./protocol { Question, Reply, Shipment }
 import ./quotes
 import ./shelves { Batch, Shelf }
 import ./state { State, Visit }
@@ -85,3 +86,8 @@ pub fn Desk.book(edit self, order: Name, visits: [Visit], postal_code: Str = "94
 }
 
 pub fn Desk.cancel(edit self, order: Name) { @change(state => orders.cancel(edit state, order)) }
+
+pub fn Desk.ship(edit self, order: Name, truck: time.Date, warehouse: Name = "reno") {
+  now = @now
+  @change(state => inventory.ship(edit state, Shipment { order, warehouse, truck }, now))
+}

@@ -2,8 +2,11 @@
 import ./calendar { date_of }
 import ./names { Name }
 import ./network { Network }
-import ./protocol { ShelfReport, Supply }
+import ./protocol { PickLine, PickList, PickQuery, ShelfReport, Shipment, Supply }
+import ./rejection { Rejection }
 import ./state { State }
+
+const picks_per_page = 20
 
 pub fn report(
   network: Network,
@@ -30,4 +33,37 @@ pub fn set_supply(edit state: State, network: Network, supply: Supply, now: Mome
   shelf.replace(supply.version, supply.on_hand, supply.batches)
   state.put_shelf(supply.warehouse, supply.item, shelf)
   report(network, state, supply.warehouse, supply.item, now)
+}
+
+pub fn list_picks(network: Network, state: State, query: PickQuery) -> PickList {
+  if not network.warehouses.has(query.warehouse) { fail Rejection.unknown_warehouse }
+  page = state.picks_through(query.warehouse, query.through, query.cursor, picks_per_page)
+  picks = page.items.map(((order, pick)) => PickLine {
+    order,
+    truck: pick.truck,
+    depot: pick.depot,
+    item: pick.item,
+    units: pick.units,
+  })
+
+  PickList { picks, next: page.next }
+}
+
+// The units leave the shelf and stop being promised in the same change, so they're never counted
+// twice or missed.
+pub fn ship(edit state: State, shipment: Shipment, now: Moment) {
+  Shipment { order, warehouse, truck } = shipment
+  if state.has_shipped(order, warehouse, truck) { return }
+  if state.order(order) is some(:canceled) { fail Rejection.order_canceled }
+  picks = state.picks_of(order).filter(pick => pick.warehouse == warehouse and pick.truck == truck)
+  if picks.is_empty() { fail Rejection.no_such_pick }
+
+  for pick in picks {
+    var shelf = state.shelf(warehouse, pick.item)
+    shelf.take_out(pick.units)
+    state.put_shelf(warehouse, pick.item, shelf)
+    state.remove_pick(order, pick)
+  }
+
+  state.mark_shipped(order, warehouse, truck, now)
 }

@@ -14,3 +14,52 @@ test "a shelf's report says when a batch that slips or is overdue leaves an orde
   desk.now += 24h * 9
   expect desk.queens().short_on == march(10)
 }
+
+test "a shipment leaves the shelf once, and doesn't change what's free" {
+  var desk = Desk()
+  desk.stock("reno", "queen", 3)
+  desk.book("a", [visit(2, "queen*2")])
+  for _ in 0..2 { desk.ship("a", march(1)) }
+  expect desk.queens().on_hand == 1 and desk.queens().promised == 0
+  expect desk.earliest("queen") == 2 and desk.earliest("queen*2") is none
+
+  // A count from before the shipment would put its units back.
+  count = Supply { warehouse: "reno", item: "queen", version: 0, on_hand: 3, batches: [] }
+  expect set_supply(edit desk.state, desk.network, count, desk.now) fails :stale_version
+}
+
+test "a cancel frees only what hasn't been shipped" {
+  var desk = Desk()
+  desk.stock("reno", "queen", 2)
+  desk.book("a", [visit(2, "queen"), visit(9, "queen")])
+  desk.ship("a", march(1))
+  desk.cancel("a")
+  desk.ship("a", march(1))
+  expect desk.ship("a", march(8)) fails :order_canceled
+  expect desk.earliest("queen") == 2 and desk.earliest("queen*2") is none
+}
+
+test "only an order's own picks can be shipped, and only from the shelf" {
+  var desk = Desk()
+  desk.stock("reno", "queen", 0, [(1, 1)])
+  desk.book("a", [visit(2, "queen")])
+  expect desk.ship("b", march(1)) fails :no_such_pick
+  expect desk.ship("a", march(4)) fails :no_such_pick
+  expect desk.ship("a", march(1), "dallas") fails :no_such_pick
+  expect desk.ship("a", march(1)) fails :not_on_hand
+}
+
+test "a warehouse's picks are listed in pages, earliest truck first" {
+  var desk = Desk()
+  for item in ["queen", "base", "pillow"] { desk.stock("reno", item, 99) }
+  for i in 0..8 { desk.book("{i}", [visit(6, "queen-set")]) }
+  desk.book("first", [visit(2, "queen")])
+  desk.book("too-late", [visit(9, "queen")])
+
+  query = PickQuery { warehouse: "reno", through: march(4) }
+  first = list_picks(desk.network, desk.state, query)
+  second = list_picks(desk.network, desk.state, PickQuery { ..query, cursor: first.next else "" })
+  expect first.picks[0]
+    == PickLine { order: "first", truck: march(1), depot: "oakland", item: "queen", units: 1 }
+  expect (first.picks + second.picks).sum(pick => pick.units) == 33 and second.next is none
+}

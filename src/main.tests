@@ -136,6 +136,25 @@ test "whatever fails, a confirmed order is kept, and sending it again books it o
   })
 }
 
+test "a shipment that's sent twice at once, and races a cancel, leaves the shelf at most once" {
+  with_server(() => {
+    _ = supply("queen", 0, 5)
+    expect book("a") == booked
+    expect send(warehouse, `"op":"picks","warehouse":"reno","through":"2027-03-01"`)
+      == `"result":"picks","picks":[{"order":"a","truck":"2027-03-01","depot":"oakland","item":"queen","units":1}]`
+
+    ship = `"op":"ship","order":"a","warehouse":"reno","truck":"2027-03-01"`
+    replies = simulate(only: [], () => tasks.map_index(3, i => {
+      if i == 1 { cancel("a", "client-{i}") } else { send(warehouse, ship, "client-{i}") }
+    }))
+
+    expect replies[0] == replies[2]
+    left = if replies[0] == `"result":"shipped"` { 4 } else { 5 }
+    expect send(warehouse, `"op":"stock","warehouse":"reno","item":"queen"`)
+      .ends_with("\"on_hand\":{left},\"batches\":[],\"promised\":0")
+  })
+}
+
 test "a shelf's supply can be sent twice, but a late copy doesn't undo a newer one" {
   with_server(() => {
     batches = `[{"ready":"2027-03-10","units":40}]`

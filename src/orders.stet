@@ -44,6 +44,7 @@ pub fn book(
         truck = source.trucks.last_truck_for(day) else panic("a share has a truck")
         state.add_pick(order, Pick {
           warehouse: source.warehouse,
+          depot,
           item,
           truck: date_of(truck),
           units: share,

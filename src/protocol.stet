@@ -20,13 +20,15 @@ pub type Request =
   | cancel(OrderName)
   | stock(ShelfName)
   | supply(Supply)
+  | picks(PickQuery)
+  | ship(Shipment)
 
 pub Request is Json { tag = :member("op") }
 
 pub fn Request.role(self) -> Role {
   match self {
     :quote(_) | :book(_) | :cancel(_) => :storefront
-    :stock(_) | :supply(_) => :warehouse
+    :stock(_) | :supply(_) | :picks(_) | :ship(_) => :warehouse
   }
 }
 
@@ -46,12 +48,17 @@ pub data Supply {
   batches: List<Batch>,
 }
 
+pub data PickQuery { warehouse: Name, through: time.Date, cursor: Text = "" }
+pub data Shipment { order: Name, warehouse: Name, truck: time.Date }
+
 pub type Reply =
   | quote(Offer)
   | unavailable
   | booked
   | canceled
   | shelf(ShelfReport)
+  | picks(PickList)
+  | shipped
   | error(Problem)
 
 pub Reply is Json { tag = :member("result") }
@@ -66,6 +73,8 @@ pub data ShelfReport {
   short_on: time.Date?,  // The first day on which there won't be enough for the orders.
 }
 
+pub data PickList { picks: List<PickLine>, next: Text? }
+pub data PickLine { order: Name, truck: time.Date, depot: Name, item: Name, units: Size }
 pub data Problem { error: Text, message: Text }
 
 // A reply repeats its request's `id`, so that the client can match them up.

@@ -10,5 +10,7 @@ pub table Rejection | message: Str {
   order_canceled    | "that order was canceled"
   unknown_item      | "there's no such item"
   unknown_warehouse | "there's no such warehouse"
+  no_such_pick      | "that order has nothing on that truck"
+  not_on_hand       | "the shelf doesn't have those units, so send its supply first"
   stale_version     | "the shelf has changed since that version, so read it again"
 }

@@ -62,6 +62,11 @@ fn run(network: Network, request: Request) -> Reply {
       :shelf(inventory.report(network, database.state(), shelf.warehouse, shelf.item, Clock.now()))
     :supply(supply) =>
       save((state, now) => :shelf(inventory.set_supply(edit state, network, supply, now)))
+    :picks(query) => :picks(inventory.list_picks(network, database.state(), query))
+    :ship(shipment) => save((state, now) => {
+      inventory.ship(edit state, shipment, now)
+      :shipped
+    })
   }
 }
 

@@ -26,6 +26,15 @@ pub fn Shelf.replace(edit self, seen_version: Size, on_hand: Units, batches: [Ba
   self = replacement
 }
 
+pub fn Shelf.take_out(edit self, units: Size) {
+  claim succeeds == (units <= old @on_hand)
+  claim if succeeds { @on_hand == old @on_hand - units and @version > old @version }
+
+  if units > @on_hand { fail Rejection.not_on_hand }
+  @on_hand -= units
+  @version += 1
+}
+
 // A batch that's still listed after its day is overdue. Nobody knows when it will come, so it isn't
 // counted until it's received or given a new date.
 pub fn Shelf.expected_lots(self, today: Day) -> List<Lot> {

@@ -19,16 +19,24 @@ pub data Booking { postal_code: PostalCode, depot: Name, visits: List<Visit> }
 pub data Visit { date: Date, basket: Basket, collect: Bool }
 
 // Units that an order needs to be on a truck, and that haven't left the warehouse yet.
-pub data Pick { warehouse: Name, item: Name, truck: Date, units: Size }
+pub data Pick { warehouse: Name, depot: Name, item: Name, truck: Date, units: Size }
 
 type PickKey = (Name, Name, Date, Name)  // order, warehouse, truck and item
+
+data PickIndexes { truck: store.Index<(Name, Date)> }
+
+PickIndexes is store.Indexes<PickKey, Pick> {
+  fn add_keys(edit self, _key: PickKey, pick: Pick) { @truck.add((pick.warehouse, pick.truck)) }
+}
 
 data Total { units: Size }
 
 pub type State {
   shelves: store.Table<(Name, Name), Shelf> = store.Table(),  // by warehouse and item
   orders: store.Table<Name, Order> = store.Table(),
-  picks: store.Table<PickKey, Pick> = store.Table(),
+  picks: store.Table<PickKey, Pick, store.InMemory, PickIndexes> = store.Table(),
+  // by order, warehouse and truck
+  shipped_at: store.Table<(Name, Name, Date), Moment> = store.Table(),
 
   // These add up the picks and the visits, so that a quote doesn't have to read every order.
   promised: store.Table<(Name, Name, Date), Total> = store.Table(),  // by warehouse, item and truck
@@ -114,6 +122,34 @@ fn State.add_to_promised(edit self, pick: Pick, change: Int) {
   key = (pick.warehouse, pick.item, pick.truck)
   units = (@promised.get(key)?.units else 0) + change
   if units == 0 { @promised.remove(key) } else { @promised.put(key, Total { units }) }
+}
+
+// ## Shipping
+
+// One page of a warehouse's picks with their orders' names, earliest truck first.
+pub fn State.picks_through(
+  self,
+  warehouse: Name,
+  last_truck: Date,
+  cursor: Str,
+  limit: Int,
+) -> store.Page<(Name, Pick)> {
+  @picks
+    .all_by(it => it.truck)
+    .under(warehouse)
+    .through((warehouse, last_truck)).page<(Name, Pick)>(
+      cursor,
+      limit,
+      (key, pick) => (key.0, pick),
+    )
+}
+
+pub fn State.has_shipped(self, order: Name, warehouse: Name, truck: Date) -> Bool {
+  @shipped_at.has((order, warehouse, truck))
+}
+
+pub fn State.mark_shipped(edit self, order: Name, warehouse: Name, truck: Date, now: Moment) {
+  @shipped_at.insert((order, warehouse, truck), now)
 }
 
 // ## Crews

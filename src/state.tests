@@ -1,7 +1,7 @@
 // These tests break each rule in `State.rules` on purpose, which the requests never do.
 
 fn pick(day: Day, units: Size) -> Pick {
-  Pick { warehouse: "reno", item: "queen", truck: date_of(day), units }
+  Pick { warehouse: "reno", depot: "oakland", item: "queen", truck: date_of(day), units }
 }
 
 // Whether the rules allow this edit, when there are two units and day 9's truck needs one.
