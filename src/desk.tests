@@ -5,7 +5,7 @@ import server/saved_state
 import ./catalog { Basket }
 import ./inventory
 import ./names { Name, Quantity, Units }
-import ./network { Network, NetworkFile }
+import ./network { Horizon, Network, NetworkFile }
 import ./orders
 import ./protocol { Question, Reply, Shipment }
 import ./quotes
@@ -18,9 +18,14 @@ pub data Desk { network: Network, state: State, now: Moment }
 
 // It starts on Monday, March 1, at 9 in the morning in California, with empty shelves.
 pub fn Desk.new() -> Desk {
+  Desk { network: example_with_horizon(365), state: State(), now: march(1).start_of_day() + 17h }
+}
+
+pub fn Desk.look_ahead(edit self, days: Horizon) { @network = example_with_horizon(days) }
+
+fn example_with_horizon(horizon_days: Horizon) -> Network {
   file = json.decode_strict<NetworkFile>(example_network) catch e { panic("{e}") }
-  network = Network(file) catch e { panic("{e.message}") }
-  Desk { network, state: State(), now: march(1).start_of_day() + 17h }
+  Network(NetworkFile { ..file, horizon_days }) catch e { panic("{e.message}") }
 }
 
 pub fn march(day: Int) -> time.Date { time.Date.of(2027, 3, day) else panic("not in March") }

@@ -62,7 +62,7 @@ fn quote(basket: Str) -> Text {
 
 test "a quote follows the stock and the clock, and writes nothing" {
   with_server(() => {
-    expect quote(`{"queen":1}`).starts_with(`"result":"unavailable"`)
+    expect quote(`{"queen":1}`) == `"result":"unavailable","cause":"stock","item":"queen"`
     _ = supply("queen", 0, 1)
     set_disk_fault(:full)
     expect is_error(supply("queen", 1, 0), "try_again")

@@ -8,6 +8,7 @@ import ./names { Name, Units }
 import ./network { PostalCode }
 import ./shelves { Batch }
 import ./state { Visit }
+import ./waits { Blocker, Wait }
 
 pub const max_request_size = 8_192
 
@@ -53,7 +54,7 @@ pub data Shipment { order: Name, warehouse: Name, truck: time.Date }
 
 pub type Reply =
   | quote(Offer)
-  | unavailable
+  | unavailable(Blocker)
   | booked
   | canceled
   | shelf(ShelfReport)
@@ -63,7 +64,7 @@ pub type Reply =
 
 pub Reply is Json { tag = :member("result") }
 
-pub data Offer { date: time.Date }
+pub data Offer { date: time.Date, waits: List<Wait> }
 
 pub data ShelfReport {
   version: Size,

@@ -5,12 +5,14 @@ import ./outlooks
 import ./protocol { Offer, Question, Reply }
 import ./rejection { Rejection }
 import ./state { State }
+import ./waits
 
 pub fn quote(network: Network, state: State, question: Question, now: Moment) -> Reply {
   if question.basket.is_empty() { fail Rejection.empty_basket }
   needs = network.catalog.needs(question.basket)
   depot = network.depot_for(question.postal_code) else fail Rejection.not_served
   outlook = outlooks.gather(network, state, depot, needs, now)
-  day = outlook.earliest(needs, question.collect) else return :unavailable
-  :quote(Offer { date: date_of(day) })
+  day = outlook.earliest(needs, question.collect)
+    else return :unavailable(waits.find_blocker(outlook, needs, question.collect))
+  :quote(Offer { date: date_of(day), waits: waits.explain(outlook, needs, question.collect, day) })
 }

@@ -29,7 +29,11 @@ pub fn Route.runs_on(self, warehouse: Warehouse, day: Day) -> Bool {
 }
 
 // The trucks on one route that a new order can still catch.
-pub type Timetable { pub readonly departures: List<Day>, pub readonly transit_days: TransitDays }
+pub type Timetable {
+  pub readonly departures: List<Day>,
+  pub readonly transit_days: TransitDays,
+  pub readonly missed: Day?,  // Today's truck, if there's one and its cutoff has passed.
+}
   claim @departures.is_sorted()
 
 pub fn Timetable.new(route: Route, warehouse: Warehouse, now: Moment, last_day: Day) -> Timetable {
@@ -50,7 +54,9 @@ pub fn Timetable.new(route: Route, warehouse: Warehouse, now: Moment, last_day: 
     if route.runs_on(warehouse, day) { departures.push(day) }
   }
 
-  Timetable { departures, transit_days: route.transit_days }
+  today = warehouse.time_zone.today(now)
+  missed: Day? = if today < first_day and route.runs_on(warehouse, today) { today } else { none }
+  Timetable { departures, transit_days: route.transit_days, missed }
 }
 
 // When the last truck leaves that's in time for a delivery on `day`.
