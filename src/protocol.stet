@@ -64,7 +64,8 @@ pub type Reply =
 
 pub Reply is Json { tag = :member("result") }
 
-pub data Offer { date: time.Date, waits: List<Wait> }
+// `date` is for everything together. `split` can be sent back as a booking's visits.
+pub data Offer { date: time.Date, waits: List<Wait>, split: List<Visit>? }
 
 pub data ShelfReport {
   version: Size,
