@@ -1,0 +1,255 @@
+// Plays random histories against a slow model of Oakland's deliveries. The model has its own copy
+// of the example network, and calls none of the server's code. It learns from the server only which
+// picks an order was given, and checks those. Day 0 is Monday, March 1.
+import sim
+import time
+import ./desk { Desk, march }
+import ./catalog { Basket }
+import ./names { Name, Quantity }
+import ./shelves { Batch, Shelf }
+import ./state { Visit }
+
+const horizon = 14
+const items: [Str; 4] = ["queen", "twin", "base", "pillow"]
+const products: [Str; 4] = ["queen", "pillow", "queen-set", "twin-set"]
+
+// `summer_hour` is when daylight saving time starts there, in hours from the start of day 0 in UTC.
+table Site | transit: Int | cutoff_hour: Int | utc_offset: Int | summer_hour: Int {
+  reno     | 1            | 14               | -8              | 322
+  dallas   | 5            | 12               | -6              | 320
+}
+
+fn Site.has_truck(self, day: Int) -> Bool {
+  if self is :reno { day % 7 is 0 | 3 } else { day % 7 == 2 }
+}
+
+// The crew's stops and collections, from Monday to Sunday.
+const crew_week: [(Int, Int); 7] = [(0, 0), (2, 1), (2, 0), (0, 0), (0, 0), (8, 4), (0, 0)]
+
+fn units_needed(basket: Basket, item: Str) -> Int {
+  queen_sets = basket.get("queen-set") else 0
+  twin_sets = basket.get("twin-set") else 0
+  in_bundles = match item {
+    "twin" => twin_sets
+    "pillow" => 2 * queen_sets + twin_sets
+    else => queen_sets
+  }
+
+  in_bundles + (basket.get(item) else 0)
+}
+
+fn day_of(date: time.Date) -> Int { time.days_between(march(1), date) }
+fn date_at(day: Int) -> time.Date { march(1).plus_days(day) else panic("not a date") }
+
+// Stock on hand and batches have no order. Stock on hand has no day either.
+data Entry { site: Site, item: Text, day: Int?, units: Int, order: Text? = none }
+data Stop { order: Text, day: Int, collect: Bool }
+data Model { hour: Int = 17, entries: List<Entry> = [], stops: List<Stop> = [] }
+
+fn Model.local_hour(self, site: Site) -> Int {
+  @hour + site.utc_offset + if @hour >= site.summer_hour { 1 } else { 0 }
+}
+
+fn Model.today(self, site: Site = :reno) -> Int { @local_hour(site) / 24 }
+
+fn Model.balance(self, site: Site, item: Str, day: Int) -> Int {
+  @entries.sum(entry => {
+    if entry.site != site or entry.item != item { return 0 }
+    due = entry.day else return entry.units
+    if due > day { return 0 }
+    if entry.order is not none { return -entry.units }
+    if due < @today(site) { 0 } else { entry.units }
+  })
+}
+
+fn Model.can_catch(self, site: Site, truck: Int, delivery: Int) -> Bool {
+  site.has_truck(truck)
+    and @local_hour(site) < truck * 24 + site.cutoff_hour
+    and truck + site.transit <= delivery
+}
+
+fn Model.most_from(self, site: Site, item: Str, delivery: Int) -> Int {
+  var most = 0
+  for truck in 0..delivery {
+    if not @can_catch(site, truck, delivery) { continue }
+    var spare = @balance(site, item, truck)
+    for day in truck..=@today() + horizon { spare = min(spare, @balance(site, item, day)) }
+    most = max(most, spare)
+  }
+
+  most
+}
+
+fn Model.can_deliver(self, basket: Basket, collect: Bool, day: Int) -> Bool {
+  (stops, collections) = crew_week[day % 7]
+  booked = @stops.filter(stop => stop.day == day)
+  booked.size < stops
+    and (not collect or booked.count(stop => stop.collect) < collections)
+    and items.all(item => {
+      needed = units_needed(basket, item)
+      needed == 0 or needed <= Site.all.sum(site => @most_from(site, item, day))
+    })
+}
+
+fn Model.first_day(self, test: fn(Int) -> Bool) -> Int? {
+  for day in @today()..=@today() + horizon {
+    if test(day) { return day }
+  }
+
+  none
+}
+
+data Game { desk: Desk, model: Model = Model {}, orders: Int = 0 }
+
+fn Game.restock(edit self, site: Site, item: Str) {
+  @model.entries.retain(
+    entry => entry.site != site or entry.item != item or entry.order is not none
+  )
+  var shelf = Shelf { on_hand: Sim.below(6) }
+  @model.entries.push(Entry { site, item, day: none, units: shelf.on_hand })
+  for _ in 0..Sim.below(3) {
+    (day, units) = (@model.today() - 1 + Sim.below(horizon), 1 + Sim.below(6))
+    shelf.batches.push(Batch { ready: date_at(day), units })
+    @model.entries.push(Entry { site, item, day, units })
+  }
+
+  @desk.state.put_shelf(site.name, item, shelf)
+}
+
+// Checks a quote, and then books its date, its split or a day at random.
+fn Game.shop(edit self) {
+  text =
+    List.filled_by(1 + Sim.below(3), _ => "{sim.one_of(products)}*{1 + Sim.below(2)}").join(" ")
+  (basket, collect) = (desk.basket(text), Sim.below(2) == 0)
+  expected = @model.first_day(day => @model.can_deliver(basket, collect, day))
+  :quote(offer) = @desk.quote(text, collect) else {
+    expect expected is none
+    return
+  }
+
+  together = day_of(offer.date)
+  expect together == expected
+  expect offer.waits.sum(wait => wait.days) == together - @model.today()
+
+  sooner = @model.first_day(day => {
+    day < together
+      and basket.any((product, _) => @model.can_deliver(desk.basket(product), false, day))
+  })
+
+  expect offer.split.map(visits => day_of(visits[0].date)) == sooner
+
+  if offer.split is some(visits) and Sim.below(2) == 0 {
+    expect visits[1].date == offer.date and visits[1].collect == collect and not visits[0].collect
+    for product in products {
+      expect visits.sum(visit => visit.basket.get(product) else 0) == (basket.get(product) else 0)
+    }
+
+    return @book(visits)
+  }
+
+  day = if Sim.below(2) == 0 { together } else { @model.today() + Sim.below(horizon + 1) }
+  visits = [Visit { date: date_at(day), basket, collect }]
+  if @model.can_deliver(basket, collect, day) { return @book(visits) }
+  expect @desk.book("refused", visits) fails :date_gone
+}
+
+fn Game.book(edit self, visits: [Visit]) {
+  @orders += 1
+  order: Name = "{@orders}"
+  before = copy @model
+  @desk.book(order, visits)
+
+  var picks = List<Entry>()
+  for pick in @desk.state.picks_of(order) {
+    site = Site.from_name(pick.warehouse) else panic("not a warehouse")
+    picks.push(Entry { site, item: pick.item, day: day_of(pick.truck), units: pick.units, order })
+  }
+
+  // Each visit's goods are on trucks that can be caught, and that arrive in time.
+  for at, visit in visits {
+    day = day_of(visit.date)
+    expect before.can_deliver(visit.basket, visit.collect, day)
+    @model.stops.push(Stop { order, day, collect: visit.collect })
+    in_time = picks.filter(pick => before.can_catch(pick.site, pick.day else 0, day))
+    for item in items {
+      expect in_time.sum(pick => if pick.item == item { pick.units } else { 0 })
+        >= visits[..=at].sum(each => units_needed(each.basket, item))
+    }
+  }
+
+  // It takes nothing extra, and nothing that another order needs.
+  expect picks.sum(pick => pick.units)
+    == visits.sum(visit => items.sum(item => units_needed(visit.basket, item)))
+  @model.entries.extend(picks)
+  for pick in picks {
+    for day in (pick.day else 0)..=before.today() + horizon {
+      expect @model.balance(pick.site, pick.item, day) >= 0
+    }
+  }
+}
+
+fn Game.cancel(edit self) {
+  if @orders == 0 { return }
+  order: Name = "{1 + Sim.below(@orders)}"
+  @desk.cancel(order)
+  @model.entries.retain(entry => entry.order != order)
+  @model.stops.retain(stop => stop.order != order)
+}
+
+// Ships the oldest order's first load, if the shelf has it.
+fn Game.ship(edit self) {
+  first = copy @model.entries.first_where(entry => entry.order is not none) else return
+  load = @model.entries.filter(entry => is_same_load(entry, first))
+  (order, truck) = (first.order else "", date_at(first.day else 0))
+  on_hand = load.map(pick => {
+    @model.entries.sum(entry => {
+      if entry.site == pick.site and entry.item == pick.item and entry.day is none {
+        entry.units
+      } else {
+        0
+      }
+    }) - pick.units
+  })
+
+  if on_hand.any(left => left < 0) {
+    expect @desk.ship(order, truck, first.site.name) fails :not_on_hand
+    return
+  }
+
+  @desk.ship(order, truck, first.site.name)
+  @model.entries.retain(entry => not is_same_load(entry, first))
+  for pick in load {
+    @model.entries.push(Entry { site: pick.site, item: pick.item, day: none, units: -pick.units })
+  }
+}
+
+fn is_same_load(a: Entry, b: Entry) -> Bool {
+  a.order == b.order and a.site == b.site and a.day == b.day
+}
+
+fn Game.pass_time(edit self) {
+  hours = Sim.below(72)
+  @model.hour += hours
+  @desk.now += 1h * hours
+}
+
+test "quotes and bookings agree with the model" {
+  set_time_limit(120s)
+  simulate(() => {
+    var game = Game { desk: Desk() }
+    game.desk.look_ahead(horizon)
+    for site in Site.all {
+      for item in items { game.restock(site, item) }
+    }
+
+    for _ in 0..60 {
+      match Sim.below(10) {
+        0 | 1 => game.restock(sim.one_of(Site.all), sim.one_of(items))
+        2 | 3 => game.pass_time()
+        4 => game.cancel()
+        5 => game.ship()
+        else => game.shop()
+      }
+    }
+  })
+}
