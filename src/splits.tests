@@ -33,6 +33,7 @@ test "an early visit doesn't give one pillow to two bundles" {
   desk.stock("reno", "pillow", 2, [(8, 2)])
   expect desk.split("twin-set queen-set pillow")
     == [visit(2, "twin-set pillow"), visit(9, "queen-set")]
+  expect desk.split("queen-set twin-set") == [visit(2, "queen-set"), visit(9, "twin-set")]
 }
 
 test "when only the collection has to wait, it gets a visit of its own" {
