@@ -12,7 +12,7 @@ import ./quotes
 import ./shelves { Batch, Shelf }
 import ./state { State, Visit }
 
-const example_network: Str = embed "../example/network.json"
+pub const example_network: Str = embed "../example/network.json"
 
 pub data Desk { network: Network, state: State, now: Moment }
 

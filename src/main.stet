@@ -8,6 +8,7 @@ import net
 import serving
 import system
 import tasks
+import server/config
 import server/saved_state
 import ./access
 import ./network
@@ -78,6 +79,10 @@ fn main() {
 
   _serving = serving.begin()
   with saved_state.Store = database.open_in(data) {
+    if database.state().name_missing_from(service.network, Clock.now()) is some(name) {
+      fail config.invalid("--network", "it doesn't have {name}, which open orders use")
+    }
+
     database.upkeep().run(() => serve_until_stopped(service, options.listen))
   }
 }

@@ -6,7 +6,7 @@ import ./calendar { date_of, Day }
 import ./catalog { Basket }
 import ./crews { no_work, Workload }
 import ./names { Name }
-import ./network { PostalCode }
+import ./network { Network, PostalCode }
 import ./shelves { Shelf }
 import ./stock { Ledger, Lot }
 
@@ -78,6 +78,23 @@ pub State is saved_state.Stored {
 
     tx.guard_rule("an order is never forgotten, and a canceled one stays so", cancels_are_final)
   }
+}
+
+// A warehouse, an item or a depot that open orders use, and that the network doesn't have. If it
+// had been renamed, quotes would overlook those orders.
+pub fn State.name_missing_from(self, network: Network, now: Moment) -> Name? {
+  for (warehouse, item, _) in @promised.all().keys() {
+    if not network.warehouses.has(warehouse) { return warehouse }
+    if not network.catalog.items.has(item) { return item }
+  }
+
+  // The depot's time zone is gone with it, and its date may be a day behind UTC's.
+  earliest_today = time.date(now - 24h)
+  for (depot, date) in @workloads.all().keys() {
+    if date >= earliest_today and not network.depots.has(depot) { return depot }
+  }
+
+  none
 }
 
 // ## Stock

@@ -1,4 +1,8 @@
-// These tests break each rule in `State.rules` on purpose, which the requests never do.
+import json
+import ./desk { Desk, march, visit }
+import ./network { NetworkFile }
+
+// The first tests break each rule in `State.rules` on purpose, which the requests never do.
 
 fn pick(day: Day, units: Size) -> Pick {
   Pick { warehouse: "reno", depot: "oakland", item: "queen", truck: date_of(day), units }
@@ -31,4 +35,21 @@ test "a canceled order can't be forgotten or booked" {
   expect not is_allowed(state => state.orders.remove("gone"))
   booking = Booking { postal_code: "94110", depot: "oakland", visits: [] }
   expect not is_allowed(state => state.put_order("gone", :booked(booking)))
+}
+
+fn Desk.missing_after_renaming(self, name: Str) -> Name? {
+  renamed = desk.example_network.replace("\"{name}\"", `"renamed"`)
+  @state.name_missing_from(Network(json.decode<NetworkFile>(renamed)), @now)
+}
+
+test "a name can leave the network only once no open order uses it" {
+  name = each("reno", "queen", "oakland")
+  var office = Desk()
+  office.stock("reno", "queen", 1)
+  office.book("a", [visit(2, "queen")])
+  expect office.missing_after_renaming(name) == name
+
+  office.ship("a", march(1))
+  office.now += 72h
+  expect office.missing_after_renaming(name) is none
 }
