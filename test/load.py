@@ -1,0 +1,140 @@
+#!/usr/bin/env python3
+"""Runs the built server on real sockets, with the largest requests and many clients at once."""
+import concurrent.futures
+import datetime
+import json
+import os
+import socket
+import subprocess
+import time
+
+PORT = int(os.environ["PORT"])
+STOREFRONT, WAREHOUSE = "storefront-token-for-tests", "warehouse-token-for-tests"
+WEEKDAYS = ["mon", "tue", "wed", "thu", "fri", "sat", "sun"]
+MAX_REQUEST_SIZE = 8192
+
+# The most products that a basket can have, with the longest names, each a bundle of four items.
+ITEMS = [f"item-{i}" for i in range(200)]
+BUNDLES = {f"{i:064}": {item: 1 for item in ITEMS[4 * i : 4 * i + 4]} for i in range(50)}
+WAREHOUSES = [f"warehouse-{i}" for i in range(5)]
+
+
+def write_network(depot="depot"):
+    network = {
+        "horizon_days": 1000,
+        "items": ITEMS + ["mattress"],
+        "bundles": BUNDLES,
+        "warehouses": {name: {"time_zone": "UTC", "cutoff": "12:00"} for name in WAREHOUSES},
+        "depots": {
+            depot: {
+                "time_zone": "UTC",
+                "postal_prefixes": ["9"],
+                "trucks": [{"from": w, "days": WEEKDAYS, "transit_days": 1} for w in WAREHOUSES],
+                "crew": {"week": {day: {"stops": 1000, "collections": 1000} for day in WEEKDAYS}},
+            }
+        },
+    }
+    with open("network.json", "w") as file:
+        json.dump(network, file)
+
+
+def start():
+    return subprocess.Popen(
+        [os.environ["PROGRAM"], "--listen", f"127.0.0.1:{PORT}", "--network", "network.json"],
+        env={**os.environ, "STOREFRONT_TOKEN": STOREFRONT, "WAREHOUSE_TOKEN": WAREHOUSE},
+        stdout=subprocess.PIPE,
+    )
+
+
+def ask(token, tries=10, padded_size=0, **request):
+    """Returns the reply, or None if there wasn't one."""
+    datagram = json.dumps({"id": "1", "token": token, **request}, separators=(",", ":")).encode()
+    with socket.socket(socket.AF_INET, socket.SOCK_DGRAM) as client:
+        client.settimeout(2)
+        for _ in range(tries):
+            client.sendto(datagram.ljust(padded_size), ("127.0.0.1", PORT))
+            try:
+                return json.loads(client.recv(65536))
+            except TimeoutError:
+                pass
+
+
+def days_from_now(days):
+    return str(datetime.datetime.now(datetime.timezone.utc).date() + datetime.timedelta(days))
+
+
+def quote(basket, **options):
+    return ask(STOREFRONT, op="quote", postal_code="94110", basket=basket, collect=True, **options)
+
+
+def book(order, visits):
+    return ask(STOREFRONT, op="book", order=order, postal_code="94110", visits=visits)
+
+
+def supply(warehouse, item, on_hand, batches):
+    shelf = {"warehouse": warehouse, "item": item, "on_hand": on_hand, "batches": batches}
+    assert ask(WAREHOUSE, op="supply", version=0, **shelf)["result"] == "shelf"
+
+
+def timed(label, work):
+    began = time.monotonic()
+    result = work()
+    print(f"{label}: {time.monotonic() - began:.3f} s")
+    return result
+
+
+def check_largest_basket(pool):
+    # Every item needs all five warehouses, and half of its units come at the end of the horizon.
+    batches = [{"ready": days_from_now(day), "units": 10} for day in range(891, 991)]
+    shelves = [(warehouse, item) for warehouse in WAREHOUSES for item in ITEMS]
+    list(pool.map(lambda shelf: supply(*shelf, 1000, batches), shelves))
+
+    basket = {bundle: 9999 for bundle in BUNDLES}
+    offer = timed("the largest quote", lambda: quote(basket, padded_size=MAX_REQUEST_SIZE))
+    assert offer["date"] == batches_arrive(batches), offer
+    assert [set(visit["basket"].values()) for visit in offer["split"]] == [{5000}, {4999}]
+    assert timed("the largest booking", lambda: book("big", offer["split"]))["result"] == "booked"
+    assert quote(basket)["result"] == "unavailable"
+    assert ask(STOREFRONT, op="cancel", order="big")["result"] == "canceled"
+    assert quote(basket, padded_size=MAX_REQUEST_SIZE + 1, tries=1) is None
+
+
+def batches_arrive(batches):
+    return str(datetime.date.fromisoformat(batches[-1]["ready"]) + datetime.timedelta(1))
+
+
+def check_rush(pool):
+    def buy(number):
+        visit = {"date": days_from_now(3 + number % 60), "basket": {"mattress": 1}, "collect": True}
+        return book(f"order-{number}", [visit])
+
+    supply(WAREHOUSES[0], "mattress", 2000, [])
+    replies = timed("3,000 bookings", lambda: list(pool.map(buy, range(3000))))
+    outcomes = [reply.get("error", reply["result"]) for reply in replies]
+    assert (outcomes.count("booked"), outcomes.count("date_gone")) == (2000, 1000)
+    timed("3,000 quotes", lambda: list(pool.map(lambda _: quote({"mattress": 1}), range(3000))))
+
+
+write_network()
+server = start()
+try:
+    assert server.stdout.readline().startswith(b"listening")
+    with concurrent.futures.ThreadPoolExecutor(32) as pool:
+        check_largest_basket(pool)
+        check_rush(pool)
+
+    # The orders outlast a kill.
+    server.kill()
+    server.wait()
+    server = start()
+    assert server.stdout.readline().startswith(b"listening")
+    assert ask(WAREHOUSE, op="stock", warehouse=WAREHOUSES[0], item="mattress")["promised"] == 2000
+    server.terminate()
+    assert server.wait(10) == 0
+
+    # It won't start on a network that would hide them.
+    write_network(depot="renamed")
+    server = start()
+    assert server.wait(30) == 2
+finally:
+    server.kill()
