@@ -93,6 +93,7 @@ pub fn Desk.book(edit self, order: Name, visits: [Visit], postal_code: Str = "94
 pub fn Desk.cancel(edit self, order: Name) { @change(state => orders.cancel(edit state, order)) }
 
 pub fn Desk.ship(edit self, order: Name, truck: time.Date, warehouse: Name = "reno") {
+  network = copy @network
   now = @now
-  @change(state => inventory.ship(edit state, Shipment { order, warehouse, truck }, now))
+  @change(state => inventory.ship(edit state, network, Shipment { order, warehouse, truck }, now))
 }

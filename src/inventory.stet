@@ -51,7 +51,7 @@ pub fn list_picks(network: Network, state: State, query: PickQuery) -> PickList 
 
 // The units leave the shelf and stop being promised in the same change, so they're never counted
 // twice or missed.
-pub fn ship(edit state: State, shipment: Shipment, now: Moment) {
+pub fn ship(edit state: State, network: Network, shipment: Shipment, now: Moment) {
   Shipment { order, warehouse, truck } = shipment
   if state.has_shipped(order, warehouse, truck) { return }
   if state.order(order) is some(:canceled) { fail Rejection.order_canceled }
@@ -63,6 +63,13 @@ pub fn ship(edit state: State, shipment: Shipment, now: Moment) {
     shelf.take_out(pick.units)
     state.put_shelf(warehouse, pick.item, shelf)
     state.remove_pick(order, pick)
+  }
+
+  // A load may leave ahead of its day, but not with units that an earlier truck needs.
+  today = network.warehouses[warehouse].time_zone.today(now)
+  for pick in picks {
+    shortage = state.ledger(warehouse, pick.item, today).first_shortage(today)
+    if shortage is some(day) and day < truck.day_number() { fail Rejection.needed_sooner }
   }
 
   state.mark_shipped(order, warehouse, truck, now)

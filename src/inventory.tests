@@ -49,6 +49,15 @@ test "only an order's own picks can be shipped, and only from the shelf" {
   expect desk.ship("a", march(1)) fails :not_on_hand
 }
 
+test "a load can't leave early with a unit that an earlier order needs" {
+  var desk = Desk()
+  desk.stock("reno", "queen", 1, [(8, 1)])
+  desk.book("later", [visit(9, "queen")])
+  desk.book("sooner", [visit(6, "queen")])
+  expect desk.ship("later", march(8)) fails :needed_sooner
+  desk.ship("sooner", march(4))
+}
+
 test "a warehouse's picks are listed in pages, earliest truck first" {
   var desk = Desk()
   for item in ["queen", "base", "pillow"] { desk.stock("reno", item, 99) }

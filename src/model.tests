@@ -216,6 +216,17 @@ fn Game.ship(edit self) {
     return
   }
 
+  is_needed_sooner = load.any(pick => {
+    any day in @model.today(pick.site)..day_of(truck) {
+      @model.balance(pick.site, pick.item, day) < pick.units
+    }
+  })
+
+  if is_needed_sooner {
+    expect @desk.ship(order, truck, first.site.name) fails :needed_sooner
+    return
+  }
+
   @desk.ship(order, truck, first.site.name)
   @model.entries.retain(entry => not is_same_load(entry, first))
   for pick in load {

@@ -12,5 +12,6 @@ pub table Rejection | message: Str {
   unknown_warehouse | "there's no such warehouse"
   no_such_pick      | "that order has nothing on that truck"
   not_on_hand       | "the shelf doesn't have those units, so send its supply first"
+  needed_sooner     | "an order on an earlier truck needs those units"
   stale_version     | "the shelf has changed since that version, so read it again"
 }

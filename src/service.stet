@@ -64,7 +64,7 @@ fn run(network: Network, request: Request) -> Reply {
       save((state, now) => :shelf(inventory.set_supply(edit state, network, supply, now)))
     :picks(query) => :picks(inventory.list_picks(network, database.state(), query))
     :ship(shipment) => save((state, now) => {
-      inventory.ship(edit state, shipment, now)
+      inventory.ship(edit state, network, shipment, now)
       :shipped
     })
   }
