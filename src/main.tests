@@ -65,7 +65,7 @@ test "a quote follows the stock and the clock, and writes nothing" {
     expect quote(`{"queen":1}`) == `"result":"unavailable","cause":"stock","item":"queen"`
     _ = supply("queen", 0, 1)
     set_disk_fault(:full)
-    expect is_error(supply("queen", 1, 0), "try_again")
+    expect is_error(supply("queen", 1, 0), "server_error")
     for _ in 0..3 {
       expect quote(`{"queen":1}`).starts_with(`"result":"quote","date":"2027-03-02"`)
     }
@@ -181,7 +181,7 @@ test "a confirmed write survives a power failure, and one that can't be saved is
     power_loss()
     start([])
     set_disk_fault(:full)
-    expect is_error(supply("queen", 1, 6), "try_again")
+    expect is_error(supply("queen", 1, 6), "server_error")
     set_disk_fault(:ok)
     expect supply("queen", 1, 7).contains(`"version":2,"on_hand":7`)
   })

@@ -34,7 +34,7 @@ pub fn Service.respond(self, datagram: [u8]) -> Text? {
       Rejection(reason) => rejection_reply(reason)
       error.Error(failure) => {
         Log.line("can't save a change: {failure}")
-        error_reply("try_again", "the change may not have been saved, so send it again")
+        error_reply("server_error", "the change may not have been saved, and is safe to send again")
       }
     }
   }
