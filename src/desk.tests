@@ -18,14 +18,25 @@ pub data Desk { network: Network, state: State, now: Moment }
 
 // It starts on Monday, March 1, at 9 in the morning in California, with empty shelves.
 pub fn Desk.new() -> Desk {
-  Desk { network: example_with_horizon(365), state: State(), now: march(1).start_of_day() + 17h }
+  Desk {
+    network: read_network(example_network),
+    state: State(),
+    now: march(1).start_of_day() + 17h,
+  }
 }
 
-pub fn Desk.look_ahead(edit self, days: Horizon) { @network = example_with_horizon(days) }
+pub fn Desk.look_ahead(edit self, days: Horizon) {
+  @network = read_network(example_network.replace(`"items"`, "\"horizon_days\": {days}, \"items\""))
+}
 
-fn example_with_horizon(horizon_days: Horizon) -> Network {
-  file = json.decode_strict<NetworkFile>(example_network) catch e { panic("{e}") }
-  Network(NetworkFile { ..file, horizon_days }) catch e { panic("{e.message}") }
+pub fn Desk.move_reno_to(edit self, time_zone: Str, cutoff: Str) {
+  clock = "{time_zone}\", \"cutoff\": \"{cutoff}"
+  @network = read_network(example_network.replace(`America/Los_Angeles", "cutoff": "14:00`, clock))
+}
+
+fn read_network(text: Str) -> Network {
+  file = json.decode_strict<NetworkFile>(text) catch e { panic("{e}") }
+  Network(file) catch e { panic("{e.message}") }
 }
 
 pub fn march(day: Int) -> time.Date { time.Date.of(2027, 3, day) else panic("not in March") }

@@ -50,3 +50,15 @@ test "a question that has no answer is refused" {
   expect desk.quote("king") fails :unknown_product
   expect desk.quote("queen", postal_code: "10001") fails :not_served
 }
+
+test "around midnight, each warehouse goes by its own date" {
+  var desk = Desk()
+  desk.move_reno_to("Pacific/Honolulu", cutoff: "23:30")
+  desk.stock("reno", "queen", 0, [(1, 1)])
+  desk.stock("dallas", "twin", 0, [(1, 1)])
+
+  // It's still Monday in Honolulu, where the batch isn't overdue and the truck hasn't left.
+  desk.now += 16h
+  expect desk.quote("queen") is :quote(offer) and offer.date.day == 2 and offer.waits.is_empty()
+  expect desk.earliest("twin") is none
+}
