@@ -4,6 +4,7 @@
 - **May a quote use stock on the shelf when a batch will cover a later order in time?** Here it may, because SPEC.md has stock projected through batches and orders. If that batch then slips, the later order is short. The stricter reading would set shelf stock aside for every order, and quote later dates.
 - **How do stock, batches and orders reach the server?** SPEC.md doesn't say. Here they're written over the same UDP protocol and saved, and the schedules come from a file.
 - **Which visit of a split collects the old mattress?** Here the last, so that nobody is left without a bed.
+- **Which split is wanted?** Here it's two visits, and the first is on the earliest day that anything can come, even if that's only a pillow.
 
 ## Rules that must always hold
 1. Nobody is promised units that an existing order needs, even one that's due later.
@@ -12,3 +13,17 @@
 4. The date that I'm given is the earliest that can be kept.
 5. Asking reserves nothing.
 6. A confirmed order is never lost, and a datagram that's repeated or late never books or ships anything twice.
+
+## Other rules
+- A batch's `ready` date is the first day that its units can go on a truck. If it's still listed after that day, it's overdue, and isn't counted until it's received or given a new date.
+- An order's units are needed on the day of the last truck that's in time for its visit. They stay promised until they're shipped or canceled, even if that truck has gone.
+- One delivery may combine goods from several warehouses, which are used in the order of the depot's `trucks`.
+- A split never breaks up a bundle, but may divide a product's quantity. Products that share an item get it in the basket's order. If only the collection has to wait, the second visit has an empty basket.
+- A booking may be for any day that can be kept, and not just the earliest. Orders that were taken before the server was in use are entered the same way.
+- To move an order, cancel it and book it under a new name. Names are never forgotten or reused, and canceling an unknown one refuses its booking if that arrives later.
+- A cancel frees the crew's stops and the units that haven't shipped. Units that come back are reported by `supply`.
+- A load may ship ahead of its day, unless an earlier truck needs its units.
+- Existing orders aren't replanned when a batch slips, a truck is canceled or a crew's capacity is cut. `short_on` reports the first of those, and nothing reports the others.
+- The server won't start on a network file that has lost a warehouse, an item or a depot that an open order uses.
+- Postal codes ignore case and surrounding spaces. Inner spaces count, so the prefix "E1 " doesn't match "E14 5AB".
+- A request with an unknown field is refused. One with an unknown token gets no reply if the refusal would be longer than the request.
