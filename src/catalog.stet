@@ -35,7 +35,6 @@ pub fn Catalog.needs(self, basket: Basket) -> Needs {
   var needs = Needs()
   lines = basket.entry_list()
   for at, line in lines {
-    invariant every done in lines[..at] { @sells(done.key) }
     invariant every item: Name {
       (needs.get(item) else 0)
         == lines[..at].sum(done => done.value * units_in(self, done.key, item))

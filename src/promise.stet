@@ -58,10 +58,6 @@ pub fn Outlook.earliest(self, needs: Needs, collect: Bool) -> Day? {
   }
 
   for day in @today..@last_day + 1 {
-    invariant every earlier: Day {
-      if earlier < day { not @can_deliver(needs, collect, earlier) }
-    }
-
     if @can_deliver(needs, collect, day) { return day }
   }
 

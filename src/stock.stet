@@ -45,7 +45,6 @@ pub fn Projection.new(take ledger: Ledger, first_day: Day, last_day: Day) -> Pro
   var lowest = ledger.balances(first_day, last_day)
   spec size = lowest.size
   for at in reverse 0..lowest.size - 1 {
-    invariant lowest.size == size
     invariant every ahead in 0..at { lowest[ahead] == balance(ledger, first_day + ahead) }
     invariant every done in at..size {
       can_spare(ledger, first_day + done, lowest[done])
@@ -104,8 +103,9 @@ fn running_totals(lots: [Lot], first_day: Day, last_day: Day) -> List<Int> {
 
   var totals = List.filled(last_day - first_day + 1, 0)
   for at, lot in lots {
-    invariant totals.size == last_day - first_day + 1
     invariant totals[0] == total_by(lots[..at], first_day)
+
+    // After the first, each entry has just its own day's units, for the next loop to add up.
     invariant every i in 1..totals.size {
       totals[i] == total_by(lots[..at], first_day + i) - total_by(lots[..at], first_day + i - 1)
     }
@@ -114,7 +114,6 @@ fn running_totals(lots: [Lot], first_day: Day, last_day: Day) -> List<Int> {
   }
 
   for at in 1..totals.size {
-    invariant totals.size == last_day - first_day + 1
     invariant every i in 0..at { totals[i] == total_by(lots, first_day + i) }
     invariant every i in at..totals.size {
       totals[i] == total_by(lots, first_day + i) - total_by(lots, first_day + i - 1)

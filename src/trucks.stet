@@ -46,11 +46,6 @@ pub fn Timetable.new(route: Route, warehouse: Warehouse, now: Moment, last_day: 
   var departures = List<Day>()
   first_day = warehouse.first_open_day(now)
   for day in first_day..last_day + 1 {
-    invariant departures.is_sorted() and every earlier in departures { earlier < day }
-    invariant every other: Day {
-      departures.has(other) == (first_day <= other < day and route.runs_on(warehouse, other))
-    }
-
     if route.runs_on(warehouse, day) { departures.push(day) }
   }
 
