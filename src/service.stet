@@ -8,7 +8,7 @@ import ./access { Tokens }
 import ./inventory
 import ./network { Network }
 import ./orders
-import ./protocol { error_reply, Reply, Request, ShelfReport, Supply }
+import ./protocol { error_reply, Reply, Request }
 import ./quotes
 import ./rejection { Rejection }
 import ./state { database, State }
