@@ -38,6 +38,15 @@ pub type Network {
   pub readonly depots: Map<Name, Depot>,
   depot_by_prefix: Map<Text, Name>,
 }
+  claim every _, depot in @depots { has_sound_trucks(depot, @warehouses) }
+  claim every _, depot in @depot_by_prefix { @depots.has(depot) }
+
+// Each route is from a different warehouse. With two, that warehouse's stock would be counted
+// twice.
+pub spec fn has_sound_trucks(depot: Depot, warehouses: Map<Name, Warehouse>) -> Bool {
+  depot.trucks.all_distinct(route => route.from)
+    and every route in depot.trucks { warehouses.has(route.from) }
+}
 
 pub data Mistake { message: LogLine }
 
@@ -77,13 +86,20 @@ fn check_bundles(catalog: Catalog) {
 }
 
 fn check_trucks(name: Name, depot: Depot, warehouses: Map<Name, Warehouse>) {
+  claim if succeeds { has_sound_trucks(depot, warehouses) }
+
   var seen = Set<Name>()
-  for route in depot.trucks {
+  for at, route in depot.trucks {
+    invariant every earlier in depot.trucks[..at] {
+      seen.has(earlier.from) and warehouses.has(earlier.from)
+    }
+
+    invariant depot.trucks[..at].all_distinct(earlier => earlier.from)
+
     if not warehouses.has(route.from) {
       fail Mistake { message: "{name} has trucks from {route.from}, which isn't a warehouse" }
     }
 
-    // With two routes, that warehouse's stock would be counted twice.
     if not seen.add(route.from) {
       fail Mistake { message: "{name} lists the trucks from {route.from} twice" }
     }
@@ -91,6 +107,10 @@ fn check_trucks(name: Name, depot: Depot, warehouses: Map<Name, Warehouse>) {
 }
 
 fn index_prefixes(depots: Map<Name, Depot>) -> Map<Text, Name> {
+  claim if succeeds {
+    every _, depot in result { depots.has(depot) }
+  }
+
   var index = Map<Text, Name>()
   for name, depot in depots {
     for prefix in depot.postal_prefixes {
@@ -108,6 +128,8 @@ fn index_prefixes(depots: Map<Name, Depot>) -> Map<Text, Name> {
 
 // The depot with the longest prefix that matches. Case and surrounding spaces are ignored.
 pub fn Network.depot_for(self, postal_code: PostalCode) -> Name? {
+  claim if result is some(depot) { @depots.has(depot) }
+
   code = postal_code.trim().upper_ascii()
   for size in reverse 1..=code.size {
     if @depot_by_prefix.get(code.first_bytes(size)) is some(depot) { return depot }

@@ -7,7 +7,7 @@ import ./network { Network }
 import ./promise { Outlook, Source }
 import ./state { State }
 import ./stock { Projection }
-import ./trucks { Timetable }
+import ./trucks { Route, Timetable }
 
 pub fn gather(
   network: Network,
@@ -19,20 +19,32 @@ pub fn gather(
   depot = network.depots[depot_name]
   today = depot.time_zone.today(now)
   last_day: Day = today + network.horizon_days
-  sources = depot.trucks.map(route => {
-    warehouse = network.warehouses[route.from]
-
-    // Around midnight, the warehouse's date may differ from the depot's.
-    warehouse_today = warehouse.time_zone.today(now)
-    var stock = Map<Name, Projection>()
-    for item, _ in needs {
-      ledger = state.ledger(route.from, item, warehouse_today)
-      stock[item] = Projection(ledger, min(today, warehouse_today), last_day)
-    }
-
-    Source { warehouse: route.from, trucks: Timetable(route, warehouse, now, last_day), stock }
-  })
-
+  sources =
+    depot.trucks.map(route => gather_source(network, state, route, needs, now, today, last_day))
   diary = Diary { crew: depot.crew, booked: state.workloads_from(depot_name, today) }
-  Outlook { today, last_day, diary, sources }
+  Outlook(today, last_day, diary, sources)
+}
+
+fn gather_source(
+  network: Network,
+  state: State,
+  route: Route,
+  needs: Needs,
+  now: Moment,
+  today: Day,
+  last_day: Day,
+) -> Source {
+  claim result.warehouse == route.from
+
+  warehouse = network.warehouses[route.from]
+
+  // Around midnight, the warehouse's date may differ from the depot's.
+  warehouse_today = warehouse.time_zone.today(now)
+  var stock = Map<Name, Projection>()
+  for item, _ in needs {
+    ledger = state.ledger(route.from, item, warehouse_today)
+    stock[item] = Projection(ledger, min(today, warehouse_today), last_day)
+  }
+
+  Source { warehouse: route.from, trucks: Timetable(route, warehouse, now, last_day), stock }
 }

@@ -11,7 +11,25 @@ import ./trucks { Timetable }
 pub data Source { warehouse: Name, trucks: Timetable, stock: Map<Name, Projection> }
 
 // All that decides when one depot can deliver one basket, from `today` through `last_day`.
-pub data Outlook { today: Day, last_day: Day, diary: Diary, sources: List<Source> }
+pub type Outlook {
+  pub readonly today: Day,
+  pub readonly last_day: Day,
+  pub readonly diary: Diary,
+  pub readonly sources: List<Source>,
+}
+  // `units_for` adds up the sources, so a warehouse that came twice would be counted twice.
+  claim @sources.all_distinct(source => source.warehouse)
+
+pub fn Outlook.new(
+  today: Day,
+  last_day: Day,
+  take diary: Diary,
+  take sources: List<Source>,
+) -> Outlook {
+  proved require sources.all_distinct(source => source.warehouse)
+
+  Outlook { today, last_day, diary, sources }
+}
 
 // The most units of an item that this warehouse can get to the crew for a delivery on `day`.
 pub fn Source.units_for(self, item: Name, day: Day) -> Int {
