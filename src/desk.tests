@@ -34,7 +34,7 @@ pub fn Desk.move_reno_to(edit self, time_zone: Str, cutoff: Str) {
   @network = read_network(example_network.replace(`America/Los_Angeles", "cutoff": "14:00`, clock))
 }
 
-fn read_network(text: Str) -> Network {
+pub fn read_network(text: Str) -> Network {
   file = json.decode_strict<NetworkFile>(text) catch e { panic("{e}") }
   Network(file) catch e { panic("{e.message}") }
 }

@@ -1,6 +1,7 @@
-// Plays random histories against a slow model of Oakland's deliveries. The model has its own copy
-// of the example network, and calls none of the server's code. It learns from the server only which
-// picks an order was given, and checks those. Day 0 is Monday, March 1.
+// Plays random histories against a slow model, in which three depots compete for two warehouses'
+// stock. The model has its own copy of model-network.json, and calls none of the server's code. It
+// learns from the server only which picks an order was given, and checks those. Day 0 is Monday,
+// March 1.
 import sim
 import time
 import ./desk { Desk, march }
@@ -9,22 +10,55 @@ import ./names { Name, Quantity }
 import ./shelves { Batch, Shelf }
 import ./state { Visit }
 
+const network: Str = embed "model-network.json"
 const horizon = 14
 const items: [Str; 4] = ["queen", "twin", "base", "pillow"]
 const products: [Str; 4] = ["queen", "pillow", "queen-set", "twin-set"]
 
 // `summer_hour` is when daylight saving time starts there, in hours from the start of day 0 in UTC.
-table Site | transit: Int | cutoff_hour: Int | utc_offset: Int | summer_hour: Int {
-  reno     | 1            | 14               | -8              | 322
-  dallas   | 5            | 12               | -6              | 320
+table Site | cutoff_hour: Int | utc_offset: Int | summer_hour: Int {
+  reno     | 14               | -8              | 322
+  dallas   | 12               | -6              | 320
 }
 
-fn Site.has_truck(self, day: Int) -> Bool {
-  if self is :reno { day % 7 is 0 | 3 } else { day % 7 == 2 }
+// A depot's clocks show the same time as those of the warehouse in `clock`.
+table Depot | postal_code: Str | clock: Site {
+  oakland   | "94110"          | :reno
+  napa      | "94558"          | :reno
+  austin    | "78701"          | :dallas
 }
 
-// The crew's stops and collections, from Monday to Sunday.
-const crew_week: [(Int, Int); 7] = [(0, 0), (2, 1), (2, 0), (0, 0), (0, 0), (8, 4), (0, 0)]
+table transit(site: Site, depot: Depot) -> Int {
+  :dallas | :oakland => 5
+  :reno   | :austin  => 2
+  _       | _        => 1
+}
+
+fn has_truck(site: Site, depot: Depot, day: Int) -> Bool {
+  if site is :reno and day == 10 { return false }
+  match (site, depot) {
+    (:reno, :oakland) => day % 7 is 0 | 3
+    (:reno, :napa) => day % 7 == 3
+    (:reno, :austin) => day % 7 is 0 | 3 and day != 14
+    (:dallas, :oakland) => day % 7 == 2
+    (:dallas, :napa) => false
+    (:dallas, :austin) => day % 7 == 4
+  }
+}
+
+// The crew's stops and collections.
+fn Depot.capacity(self, day: Int) -> (Int, Int) {
+  if self is :austin and day == 16 { return (0, 0) }
+  if self is :austin and day == 20 { return (1, 1) }
+  match (self, day % 7) {
+    (:oakland, 1) | (:austin, 5) => (2, 1)
+    (:oakland, 2) => (2, 0)
+    (:oakland, 5) => (8, 4)
+    (:napa, 4) => (4, 0)
+    (:austin, 2) => (1, 1)
+    else => (0, 0)
+  }
+}
 
 fn units_needed(basket: Basket, item: Str) -> Int {
   queen_sets = basket.get("queen-set") else 0
@@ -43,14 +77,17 @@ fn date_at(day: Int) -> time.Date { march(1).plus_days(day) else panic("not a da
 
 // Stock on hand and batches have no order. Stock on hand has no day either.
 data Entry { site: Site, item: Text, day: Int?, units: Int, order: Text? = none }
-data Stop { order: Text, day: Int, collect: Bool }
+data Stop { order: Text, depot: Depot, day: Int, collect: Bool }
 data Model { hour: Int = 17, entries: List<Entry> = [], stops: List<Stop> = [] }
 
 fn Model.local_hour(self, site: Site) -> Int {
   @hour + site.utc_offset + if @hour >= site.summer_hour { 1 } else { 0 }
 }
 
-fn Model.today(self, site: Site = :reno) -> Int { @local_hour(site) / 24 }
+fn Model.today(self, site: Site) -> Int { @local_hour(site) / 24 }
+
+// No order is for a later day than this, at any depot.
+fn Model.last_day(self) -> Int { @today(:dallas) + horizon }
 
 fn Model.balance(self, site: Site, item: Str, day: Int) -> Int {
   @entries.sum(entry => {
@@ -62,37 +99,41 @@ fn Model.balance(self, site: Site, item: Str, day: Int) -> Int {
   })
 }
 
-fn Model.can_catch(self, site: Site, truck: Int, delivery: Int) -> Bool {
-  site.has_truck(truck)
+fn Model.can_catch(self, site: Site, depot: Depot, truck: Int, delivery: Int) -> Bool {
+  has_truck(site, depot, truck)
     and @local_hour(site) < truck * 24 + site.cutoff_hour
-    and truck + site.transit <= delivery
+    and truck + transit(site, depot) <= delivery
 }
 
-fn Model.most_from(self, site: Site, item: Str, delivery: Int) -> Int {
+// The units that can leave on this day, with enough left for every order.
+fn Model.spare(self, site: Site, item: Str, day: Int) -> Int {
+  var spare = @balance(site, item, day)
+  for later in day..=@last_day() { spare = min(spare, @balance(site, item, later)) }
+  spare
+}
+
+fn Model.most_from(self, site: Site, depot: Depot, item: Str, delivery: Int) -> Int {
   var most = 0
   for truck in 0..delivery {
-    if not @can_catch(site, truck, delivery) { continue }
-    var spare = @balance(site, item, truck)
-    for day in truck..=@today() + horizon { spare = min(spare, @balance(site, item, day)) }
-    most = max(most, spare)
+    if @can_catch(site, depot, truck, delivery) { most = max(most, @spare(site, item, truck)) }
   }
 
   most
 }
 
-fn Model.can_deliver(self, basket: Basket, collect: Bool, day: Int) -> Bool {
-  (stops, collections) = crew_week[day % 7]
-  booked = @stops.filter(stop => stop.day == day)
+fn Model.can_deliver(self, depot: Depot, basket: Basket, collect: Bool, day: Int) -> Bool {
+  (stops, collections) = depot.capacity(day)
+  booked = @stops.filter(stop => stop.depot == depot and stop.day == day)
   booked.size < stops
     and (not collect or booked.count(stop => stop.collect) < collections)
     and items.all(item => {
       needed = units_needed(basket, item)
-      needed == 0 or needed <= Site.all.sum(site => @most_from(site, item, day))
+      needed == 0 or needed <= Site.all.sum(site => @most_from(site, depot, item, day))
     })
 }
 
-fn Model.first_day(self, test: fn(Int) -> Bool) -> Int? {
-  for day in @today()..=@today() + horizon {
+fn Model.first_day(self, depot: Depot, test: fn(Int) -> Bool) -> Int? {
+  for day in @today(depot.clock)..=@today(depot.clock) + horizon {
     if test(day) { return day }
   }
 
@@ -108,7 +149,7 @@ fn Game.restock(edit self, site: Site, item: Str) {
   var shelf = Shelf { on_hand: Sim.below(6) }
   @model.entries.push(Entry { site, item, day: none, units: shelf.on_hand })
   for _ in 0..Sim.below(3) {
-    (day, units) = (@model.today() - 1 + Sim.below(horizon), 1 + Sim.below(6))
+    (day, units) = (@model.today(site) - 1 + Sim.below(horizon), 1 + Sim.below(6))
     shelf.batches.push(Batch { ready: date_at(day), units })
     @model.entries.push(Entry { site, item, day, units })
   }
@@ -117,23 +158,24 @@ fn Game.restock(edit self, site: Site, item: Str) {
 }
 
 // Checks a quote, and then books its date, its split or a day at random.
-fn Game.shop(edit self) {
+fn Game.shop(edit self, depot: Depot) {
+  today = @model.today(depot.clock)
   text =
     List.filled_by(1 + Sim.below(3), _ => "{sim.one_of(products)}*{1 + Sim.below(2)}").join(" ")
   (basket, collect) = (desk.basket(text), Sim.below(2) == 0)
-  expected = @model.first_day(day => @model.can_deliver(basket, collect, day))
-  :quote(offer) = @desk.quote(text, collect) else {
+  expected = @model.first_day(depot, day => @model.can_deliver(depot, basket, collect, day))
+  :quote(offer) = @desk.quote(text, collect, depot.postal_code) else {
     expect expected is none
     return
   }
 
   together = day_of(offer.date)
   expect together == expected
-  expect offer.waits.sum(wait => wait.days) == together - @model.today()
+  expect offer.waits.sum(wait => wait.days) == together - today
 
-  sooner = @model.first_day(day => {
+  sooner = @model.first_day(depot, day => {
     day < together
-      and basket.any((product, _) => @model.can_deliver(desk.basket(product), false, day))
+      and basket.any((product, _) => @model.can_deliver(depot, desk.basket(product), false, day))
   })
 
   expect offer.split.map(visits => day_of(visits[0].date)) == sooner
@@ -144,33 +186,34 @@ fn Game.shop(edit self) {
       expect visits.sum(visit => visit.basket.get(product) else 0) == (basket.get(product) else 0)
     }
 
-    return @book(visits)
+    return @book(depot, visits)
   }
 
-  day = if Sim.below(2) == 0 { together } else { @model.today() + Sim.below(horizon + 1) }
+  day = if Sim.below(2) == 0 { together } else { today + Sim.below(horizon + 1) }
   visits = [Visit { date: date_at(day), basket, collect }]
-  if @model.can_deliver(basket, collect, day) { return @book(visits) }
-  expect @desk.book("refused", visits) fails :date_gone
+  if @model.can_deliver(depot, basket, collect, day) { return @book(depot, visits) }
+  expect @desk.book("refused", visits, depot.postal_code) fails :date_gone
 }
 
-fn Game.book(edit self, visits: [Visit]) {
+fn Game.book(edit self, depot: Depot, visits: [Visit]) {
   @orders += 1
   order: Name = "{@orders}"
   before = copy @model
-  @desk.book(order, visits)
+  @desk.book(order, visits, depot.postal_code)
 
   var picks = List<Entry>()
   for pick in @desk.state.picks_of(order) {
     site = Site.from_name(pick.warehouse) else panic("not a warehouse")
+    expect pick.depot == depot.name
     picks.push(Entry { site, item: pick.item, day: day_of(pick.truck), units: pick.units, order })
   }
 
   // Each visit's goods are on trucks that can be caught, and that arrive in time.
   for at, visit in visits {
     day = day_of(visit.date)
-    expect before.can_deliver(visit.basket, visit.collect, day)
-    @model.stops.push(Stop { order, day, collect: visit.collect })
-    in_time = picks.filter(pick => before.can_catch(pick.site, pick.day else 0, day))
+    expect before.can_deliver(depot, visit.basket, visit.collect, day)
+    @model.stops.push(Stop { order, depot, day, collect: visit.collect })
+    in_time = picks.filter(pick => before.can_catch(pick.site, depot, pick.day else 0, day))
     for item in items {
       expect in_time.sum(pick => if pick.item == item { pick.units } else { 0 })
         >= visits[..=at].sum(each => units_needed(each.basket, item))
@@ -182,7 +225,7 @@ fn Game.book(edit self, visits: [Visit]) {
     == visits.sum(visit => items.sum(item => units_needed(visit.basket, item)))
   @model.entries.extend(picks)
   for pick in picks {
-    for day in (pick.day else 0)..=before.today() + horizon {
+    for day in (pick.day else 0)..=before.last_day() {
       expect @model.balance(pick.site, pick.item, day) >= 0
     }
   }
@@ -248,18 +291,18 @@ test "quotes and bookings agree with the model" {
   set_time_limit(120s)
   simulate(() => {
     var game = Game { desk: Desk() }
-    game.desk.look_ahead(horizon)
+    game.desk.network = desk.read_network(network)
     for site in Site.all {
       for item in items { game.restock(site, item) }
     }
 
-    for _ in 0..60 {
+    for _ in 0..120 {
       match Sim.below(10) {
         0 | 1 => game.restock(sim.one_of(Site.all), sim.one_of(items))
         2 | 3 => game.pass_time()
         4 => game.cancel()
         5 => game.ship()
-        else => game.shop()
+        else => game.shop(sim.one_of(Depot.all))
       }
     }
   })
