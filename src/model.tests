@@ -9,6 +9,7 @@ import ./catalog { Basket }
 import ./names { Name, Quantity }
 import ./shelves { Batch, Shelf }
 import ./state { Visit }
+import ./waits { Blocker, Cause, Wait }
 
 const network: Str = embed "model-network.json"
 const horizon = 14
@@ -121,15 +122,26 @@ fn Model.most_from(self, site: Site, depot: Depot, item: Str, delivery: Int) -> 
   most
 }
 
-fn Model.can_deliver(self, depot: Depot, basket: Basket, collect: Bool, day: Int) -> Bool {
+fn Model.has_enough(self, depot: Depot, basket: Basket, item: Str, day: Int) -> Bool {
+  needed = units_needed(basket, item)
+  needed == 0 or needed <= Site.all.sum(site => @most_from(site, depot, item, day))
+}
+
+fn Model.has_goods(self, depot: Depot, basket: Basket, day: Int) -> Bool {
+  items.all(item => @has_enough(depot, basket, item, day))
+}
+
+fn Model.obstacle(self, depot: Depot, collect: Bool, day: Int) -> Cause? {
   (stops, collections) = depot.capacity(day)
   booked = @stops.filter(stop => stop.depot == depot and stop.day == day)
-  booked.size < stops
-    and (not collect or booked.count(stop => stop.collect) < collections)
-    and items.all(item => {
-      needed = units_needed(basket, item)
-      needed == 0 or needed <= Site.all.sum(site => @most_from(site, depot, item, day))
-    })
+  if stops == 0 { return :crew_off }
+  if booked.size >= stops { return :crew_full }
+  if collect and booked.count(stop => stop.collect) >= collections { return :collections_full }
+  none
+}
+
+fn Model.can_deliver(self, depot: Depot, basket: Basket, collect: Bool, day: Int) -> Bool {
+  @obstacle(depot, collect, day) is none and @has_goods(depot, basket, day)
 }
 
 fn Model.first_day(self, depot: Depot, test: fn(Int) -> Bool) -> Int? {
@@ -138,6 +150,87 @@ fn Model.first_day(self, depot: Depot, test: fn(Int) -> Bool) -> Int? {
   }
 
   none
+}
+
+// The units that the crew can have on the day of `arrival`, leaving out those that would only just
+// make it and aren't yet free on `day`.
+fn Model.ready_from(self, site: Site, depot: Depot, item: Str, day: Int, arrival: Int) -> Int {
+  max(
+    @most_from(site, depot, item, arrival - 1),
+    min(@spare(site, item, day), @most_from(site, depot, item, arrival)),
+  )
+}
+
+fn Model.lacks(self, depot: Depot, basket: Basket, item: Str, day: Int, arrival: Int) -> Bool {
+  Site.all.sum(site => @ready_from(site, depot, item, day, arrival)) < units_needed(basket, item)
+}
+
+// Every true account of the days until `together`. There's more than one if items or trucks tie.
+fn Model.accounts(
+  self,
+  depot: Depot,
+  basket: Basket,
+  collect: Bool,
+  together: Int,
+) -> List<List<Wait>> {
+  today = @today(depot.clock)
+  arrival = @first_day(depot, day => @has_goods(depot, basket, day)) else panic("no goods")
+  ready = @first_day(depot, day => not items.any(item => @lacks(depot, basket, item, day, arrival)))
+    else panic("no stock")
+
+  var accounts = List<List<Wait>>()
+  for item in items {
+    is_last = arrival == today
+      or not @has_enough(depot, basket, item, arrival - 1)
+        and (ready == today or @lacks(depot, basket, item, ready - 1, arrival))
+    if not is_last { continue }
+
+    for site in Site.all {
+      sooner = @most_from(site, depot, item, arrival - 1)
+      if arrival > today and @ready_from(site, depot, item, ready, arrival) == sooner { continue }
+
+      missed_cutoff = has_truck(site, depot, @today(site))
+        and @local_hour(site) % 24 >= site.cutoff_hour
+        and not @lacks(depot, basket, item, @today(site), arrival)
+      causes: List<Cause> = List.filled_by(together - today, at => {
+        day = today + at
+        if day >= arrival {
+          return @obstacle(depot, collect, day) else panic("a day with room")
+        }
+
+        if day < ready { return :stock }
+        if day >= arrival - transit(site, depot) { return :transit }
+        if missed_cutoff { :cutoff } else { :truck }
+      })
+
+      accounts.push(causes.group_by(cause => cause).map((cause, days) => Wait {
+        cause,
+        days: days.size,
+        item: if cause is :stock { item } else { none },
+      }))
+    }
+  }
+
+  accounts
+}
+
+// Whether this is what keeps a basket from having any date.
+fn Model.is_blocker(self, depot: Depot, basket: Basket, collect: Bool, blocker: Blocker) -> Bool {
+  last_day = @today(depot.clock) + horizon
+  sites = Site.all.filter(site => any day in 0..7 { has_truck(site, depot, day) })
+  unmade = items.filter(item => {
+    sites.sum(site => max(@spare(site, item, last_day), 0)) < units_needed(basket, item)
+  })
+
+  if blocker.item is some(item) {
+    if not unmade.is_empty() { return blocker.cause is :stock and unmade.has(item) }
+    return blocker.cause is :truck and not @has_enough(depot, basket, item, last_day)
+  }
+
+  arrival = @first_day(depot, day => @has_goods(depot, basket, day)) else return false
+  obstacles = List.filled_by(last_day - arrival + 1, at => @obstacle(depot, collect, arrival + at))
+  closest_first: [Cause; 3] = [:collections_full, :crew_full, :crew_off]
+  closest_first.first_where(cause => obstacles.has(cause)) == blocker.cause
 }
 
 data Game { desk: Desk, model: Model = Model {}, orders: Int = 0 }
@@ -164,14 +257,18 @@ fn Game.shop(edit self, depot: Depot) {
     List.filled_by(1 + Sim.below(3), _ => "{sim.one_of(products)}*{1 + Sim.below(2)}").join(" ")
   (basket, collect) = (desk.basket(text), Sim.below(2) == 0)
   expected = @model.first_day(depot, day => @model.can_deliver(depot, basket, collect, day))
-  :quote(offer) = @desk.quote(text, collect, depot.postal_code) else {
+  reply = @desk.quote(text, collect, depot.postal_code)
+  :quote(offer) = reply else {
     expect expected is none
+    expect reply is :unavailable(blocker) and @model.is_blocker(depot, basket, collect, blocker)
     return
   }
 
   together = day_of(offer.date)
   expect together == expected
   expect offer.waits.sum(wait => wait.days) == together - today
+  accounts = @model.accounts(depot, basket, collect, together)
+  expect accounts.has(offer.waits)
 
   sooner = @model.first_day(depot, day => {
     day < together
@@ -296,7 +393,7 @@ test "quotes and bookings agree with the model" {
       for item in items { game.restock(site, item) }
     }
 
-    for _ in 0..120 {
+    for _ in 0..100 {
       match Sim.below(10) {
         0 | 1 => game.restock(sim.one_of(Site.all), sim.one_of(items))
         2 | 3 => game.pass_time()

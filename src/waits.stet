@@ -81,16 +81,33 @@ fn arrival_day(outlook: Outlook, needs: Needs) -> Day? {
 fn find_holdup(outlook: Outlook, needs: Needs, arrival: Day) -> Holdup {
   var holdups = List<Holdup>()
   for item, units in needs {
-    if outlook.units_for(item, arrival - 1) >= units { continue }
-    for at, share in outlook.shares(item, units, arrival) {
-      source = outlook.sources[at]
-      if share > source.units_for(item, arrival - 1) {
-        holdups.push(Holdup(source, item, share, arrival))
-      }
+    var missing = units - outlook.units_for(item, arrival - 1)
+    if missing <= 0 { continue }
+
+    // A batch isn't the cause if the date could be kept without it, so use what's free soonest.
+    ready = ready_day(outlook, item, units, arrival)
+    for source in outlook.sources {
+      sooner = source.units_for(item, arrival - 1)
+      late = min(missing, units_ready(source, item, ready, arrival) - sooner)
+      if late > 0 { holdups.push(Holdup(source, item, sooner + late, arrival)) }
+      missing -= late
     }
   }
 
   holdups.max_by(holdup => holdup.ready) else panic("something was missing the day before")
+}
+
+// The first day on which the warehouses together have `units` ready for `arrival`.
+fn ready_day(outlook: Outlook, item: Name, units: Int, arrival: Day) -> Day {
+  outlook.today + (arrival - outlook.today).partition_point(days => {
+    outlook.sources.sum(source => units_ready(source, item, outlook.today + days, arrival)) < units
+  })
+}
+
+// The units that can be there before `arrival`, or that are free on `day` and can be there by then.
+fn units_ready(source: Source, item: Name, day: Day, arrival: Day) -> Int {
+  in_time = min(source.stock[item].free_on(day), source.units_for(item, arrival))
+  max(source.units_for(item, arrival - 1), in_time)
 }
 
 fn Holdup.new(source: Source, item: Name, units: Int, arrival: Day) -> Holdup {

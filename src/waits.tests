@@ -42,6 +42,21 @@ test "a batch isn't blamed when a slower truck is the holdup" {
   expect desk.why("queen pillow") == "2 truck, 5 transit, 1 crew_off"
 }
 
+test "a batch isn't blamed if the units that came before it are enough" {
+  var desk = Desk()
+  desk.stock("reno", "queen", 0, [(9, 1), (11, 4)])
+  desk.stock("dallas", "queen", 4)
+  expect desk.why("queen*5") == "8 stock queen, 2 truck, 1 transit, 1 crew_off"
+}
+
+test "a batch isn't blamed if another warehouse's shelf gives the same date" {
+  var office = Desk()
+  office.network = desk.read_network(desk.example_network.replace(`days": 5`, `days": 6`))
+  office.stock("reno", "queen", 0, [(6, 1)])
+  office.stock("dallas", "queen", 1)
+  expect office.why("queen") == "2 truck, 6 transit"
+}
+
 test "a busy crew is told apart from one that can't collect" {
   var desk = Desk()
   desk.stock("reno", "queen", 9)
