@@ -72,6 +72,9 @@ pub State is saved_state.Stored {
     )
     tx.guard_rule("the promised units are the sum of the orders' picks", totals_match)
 
+    workloads_match = after.workloads_follow_orders(before)
+    tx.guard_rule("the workloads are the sum of the booked visits", workloads_match)
+
     cancels_are_final = after.orders.all_changes(before.orders, (_, was, now) => {
       now is not none and (was is not some(:canceled) or now is some(:canceled))
     })
@@ -79,6 +82,35 @@ pub State is saved_state.Stored {
     tx.guard_rule("an order is never forgotten, and a canceled one stays so", cancels_are_final)
   }
 }
+
+// Whether each day's workload has moved by as much as the visits of the orders that changed.
+fn State.workloads_follow_orders(self, before: State) -> Bool {
+  var gaps = Map<(Name, Date), Gap>()
+  _ = @orders.all_changes(before.orders, (_, was, now) => {
+    for (order, sign) in [(was, -1), (now, 1)] {
+      some(:booked(booking)) = order else continue
+      for visit in booking.visits {
+        edit gap = gaps.get_or_insert((booking.depot, visit.date), Gap {})
+        gap.stops += sign
+        if visit.collect { gap.collections += sign }
+      }
+    }
+
+    true
+  })
+
+  _ = @workloads.all_changes(before.workloads, (key, was, now) => {
+    edit gap = gaps.get_or_insert(key, Gap {})
+    gap.stops -= (now?.stops else 0) - (was?.stops else 0)
+    gap.collections -= (now?.collections else 0) - (was?.collections else 0)
+    true
+  })
+
+  gaps.all((_, gap) => gap == Gap {})
+}
+
+// How much more a change added to a day's visits than to its workload.
+data Gap { stops: Int = 0, collections: Int = 0 }
 
 // A warehouse, an item or a depot that open orders use, and that the network doesn't have. If it
 // had been renamed, quotes would overlook those orders.

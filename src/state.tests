@@ -13,6 +13,8 @@ fn is_allowed(make_edit: fn(edit State)) -> Bool {
   var before = State()
   before.put_shelf("reno", "queen", Shelf { on_hand: 2 })
   before.add_pick("later", pick(9, 1))
+  before.put_order("later", booked([visit(30, "queen")]))
+  before.add_stop("oakland", visit(30, "queen"))
   before.put_order("gone", :canceled)
 
   var after = copy before, tx = saved_state.fake_tx("", Moment.epoch())
@@ -35,6 +37,45 @@ test "a canceled order can't be forgotten or booked" {
   expect not is_allowed(state => state.orders.remove("gone"))
   booking = Booking { postal_code: "94110", depot: "oakland", visits: [] }
   expect not is_allowed(state => state.put_order("gone", :booked(booking)))
+}
+
+fn booked(visits: [Visit], depot: Name = "oakland") -> Order {
+  :booked(Booking { postal_code: "94110", depot, visits: copy visits })
+}
+
+test "a workload has a stop for each booked visit, and a collection for each that collects" {
+  plain = visit(2, "queen")
+  collecting = visit(2, "queen", collect: true)
+  cases: List<(List<Visit>, List<Visit>, Bool)> = [
+    ([plain, collecting], [collecting, plain], true),
+    ([plain], [], false),
+    ([], [plain], false),
+    ([plain, plain], [plain], false),
+    ([collecting], [plain], false),
+    ([plain], [collecting], false),
+    ([plain], [visit(3, "queen")], false),
+  ]
+
+  for (visits, stops, is_right) in cases {
+    expect is_right == is_allowed(state => {
+      state.put_order("new", booked(visits))
+      for stop in stops { state.add_stop("oakland", stop) }
+    })
+  }
+
+  expect not is_allowed(state => {
+    state.put_order("new", booked([plain], "napa"))
+    state.add_stop("oakland", plain)
+  })
+}
+
+test "a cancel has to free its stop" {
+  is_freed = each(true, false)
+  expect is_freed == is_allowed(state => {
+    state.put_order("later", :canceled)
+    state.remove_pick("later", pick(9, 1))
+    if is_freed { state.remove_stop("oakland", visit(30, "queen")) }
+  })
 }
 
 fn Desk.missing_after_renaming(self, name: Str) -> Name? {
