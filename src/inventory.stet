@@ -52,6 +52,15 @@ pub fn list_picks(network: Network, state: State, query: PickQuery) -> PickList 
 // The units leave the shelf and stop being promised in the same change, so they're never counted
 // twice or missed.
 pub fn ship(edit state: State, network: Network, shipment: Shipment, now: Moment) {
+  claim if succeeds {
+    state.has_shipped(shipment.order, shipment.warehouse, shipment.truck)
+  }
+
+  // A copy that's repeated or late changes nothing.
+  claim if (old state).has_shipped(shipment.order, shipment.warehouse, shipment.truck) {
+    succeeds and identical(state, old state)
+  }
+
   Shipment { order, warehouse, truck } = shipment
   if state.has_shipped(order, warehouse, truck) { return }
   if state.order(order) is some(:canceled) { fail Rejection.order_canceled }
@@ -59,6 +68,9 @@ pub fn ship(edit state: State, network: Network, shipment: Shipment, now: Moment
   if picks.is_empty() { fail Rejection.no_such_pick }
 
   for pick in picks {
+    invariant state.only_drops_load(order, warehouse, truck, old state)
+    invariant state.versions_rise_from(old state)
+
     var shelf = state.shelf(warehouse, pick.item)
     shelf.take_out(pick.units)
     state.put_shelf(warehouse, pick.item, shelf)

@@ -1,9 +1,11 @@
 // Books and cancels orders. Each function edits a draft of the State, which is discarded if it
 // fails. Datagrams can be repeated or overtake each other, so each is safe to run again, and late.
-import ./calendar { date_of }
+import ./calendar { date_of, Day }
+import ./catalog { Needs }
 import ./names { Name }
 import ./network { Network, PostalCode }
 import ./outlooks
+import ./promise { Outlook }
 import ./rejection { Rejection }
 import ./state { Booking, Pick, State, Visit }
 
@@ -16,6 +18,17 @@ pub fn book(
   visits: [Visit],
   now: Moment,
 ) {
+  claim if succeeds {
+    state.order(order) is some(:booked(booking))
+      and booking.postal_code == postal_code
+      and booking.visits == visits
+  }
+
+  claim state.only_adds_picks_to(order, old state)
+
+  // A copy that's repeated or late changes nothing.
+  claim if (old state).order(order) is not none { identical(state, old state) }
+
   match state.order(order) {
     none => {}
     some(:canceled) => fail Rejection.order_canceled
@@ -30,37 +43,71 @@ pub fn book(
 
   // The earlier visit has fewer trucks to choose from, so it picks first.
   for visit in visits.sorted_by(visit => visit.date) {
-    if visit.basket.is_empty() and not visit.collect { fail Rejection.empty_basket }
-    needs = network.catalog.needs(visit.basket)
-    outlook = outlooks.gather(network, state, depot, needs, now)
-    day = visit.date.day_number()
-    if not outlook.can_deliver(needs, visit.collect, day) { fail Rejection.date_gone }
+    invariant state.only_adds_picks_to(order, old state)
 
-    state.add_stop(depot, visit)
-    for item, units in needs {
-      for at, share in outlook.shares(item, units, day) {
-        if share == 0 { continue }
-        source = outlook.sources[at]
-        truck = source.trucks.last_truck_for(day) else panic("a share has a truck")
-        state.add_pick(order, Pick {
-          warehouse: source.warehouse,
-          depot,
-          item,
-          truck: date_of(truck),
-          units: share,
-        })
-      }
-    }
+    book_visit(edit state, network, order, depot, visit, now)
   }
 
   state.put_order(order, :booked(Booking { postal_code, depot, visits: copy visits }))
 }
 
+fn book_visit(
+  edit state: State,
+  network: Network,
+  order: Name,
+  depot: Name,
+  visit: Visit,
+  now: Moment,
+) {
+  claim state.only_adds_picks_to(order, old state)
+
+  if visit.basket.is_empty() and not visit.collect { fail Rejection.empty_basket }
+  needs = network.catalog.needs(visit.basket)
+  outlook = outlooks.gather(network, state, depot, needs, now)
+  day = visit.date.day_number()
+  if not outlook.can_deliver(needs, visit.collect, day) { fail Rejection.date_gone }
+
+  state.add_stop(depot, visit)
+  for pick in plan_picks(outlook, depot, needs, day) {
+    invariant state.only_adds_picks_to(order, old state)
+
+    state.add_pick(order, pick)
+  }
+}
+
+// What has to go on which truck, for a delivery on `day`.
+fn plan_picks(outlook: Outlook, depot: Name, needs: Needs, day: Day) -> List<Pick> {
+  var picks = List<Pick>()
+  for item, units in needs {
+    for at, share in outlook.shares(item, units, day) {
+      if share == 0 { continue }
+      source = outlook.sources[at]
+      truck = source.trucks.last_truck_for(day) else panic("a share has a truck")
+      picks.push(Pick {
+        warehouse: source.warehouse,
+        depot,
+        item,
+        truck: date_of(truck),
+        units: share,
+      })
+    }
+  }
+
+  picks
+}
+
 // An unknown order is recorded as canceled too, since its booking may still be on its way.
 pub fn cancel(edit state: State, order: Name) {
+  claim state.order(order) is some(:canceled)
+  claim state.only_drops_picks_of(order, old state)
+
   if state.order(order) is some(:booked(booking)) {
     for visit in booking.visits { state.remove_stop(booking.depot, visit) }
-    for pick in state.picks_of(order) { state.remove_pick(order, pick) }
+    for pick in state.picks_of(order) {
+      invariant state.only_drops_picks_of(order, old state)
+
+      state.remove_pick(order, pick)
+    }
   }
 
   state.put_order(order, :canceled)

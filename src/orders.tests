@@ -51,6 +51,15 @@ test "a repeated booking takes nothing more, and a different one is refused" {
   expect desk.earliest("queen") == 2
 }
 
+test "a late copy of a refused booking can't add to the one that replaced it" {
+  var desk = desk_with_queens(9)
+  for order in ["a", "b"] { desk.book(order, [visit(2, "queen")]) }
+  expect desk.book("c", [visit(2, "queen")]) fails :date_gone
+  desk.book("c", [visit(3, "queen")])
+  desk.cancel("a")
+  expect desk.book("c", [visit(2, "queen")]) fails :order_exists
+}
+
 test "a booking that arrives after its cancel is refused" {
   var desk = desk_with_queens(2)
   desk.book("a", [visit(2, "queen")])

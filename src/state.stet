@@ -75,11 +75,44 @@ pub State is saved_state.Stored {
     workloads_match = after.workloads_follow_orders(before)
     tx.guard_rule("the workloads are the sum of the booked visits", workloads_match)
 
-    cancels_are_final = after.orders.all_changes(before.orders, (_, was, now) => {
-      now is not none and (was is not some(:canceled) or now is some(:canceled))
+    // The rest are why a datagram that's repeated or late can't do anything twice.
+    orders_are_final = after.orders.all_changes(before.orders, (_, was, now) => {
+      was is none or now is some(:canceled)
     })
 
-    tx.guard_rule("an order is never forgotten, and a canceled one stays so", cancels_are_final)
+    kept_orders =
+      tx.keeps_rule("an order is never forgotten, and can only be canceled", orders_are_final)
+    proved require kept_orders
+
+    picks_are_final = after.picks.all_changes(
+      before.picks,
+      ((order, warehouse, truck, _), _, now) => {
+        if now is not none {
+          return before.order(order) is none and after.order(order) is some(:booked(_))
+        }
+
+        after.order(order) is some(:canceled)
+          or after.has_shipped(order, warehouse, truck)
+            and not before.has_shipped(order, warehouse, truck)
+      },
+    )
+
+    kept_picks = tx.keeps_rule(
+      "a pick comes with a new order, and stays until it's shipped or canceled",
+      picks_are_final,
+    )
+    proved require kept_picks
+
+    shipments_are_final = after.shipped_at.all_old_rows(before.shipped_at, _ => false)
+    kept_shipments = tx.keeps_rule("a shipment is never forgotten", shipments_are_final)
+    proved require kept_shipments
+
+    versions_rise = after.shelves.all_changes(before.shelves, (_, was, now) => {
+      (now?.version else 0) > (was?.version else 0)
+    })
+
+    kept_versions = tx.keeps_rule("each change to a shelf raises its version", versions_rise)
+    proved require kept_versions
   }
 }
 
@@ -135,6 +168,14 @@ pub fn State.shelf(self, warehouse: Name, item: Name) -> Shelf {
   @shelves.get((warehouse, item)) else Shelf {}
 }
 
+// Each shelf that has changed since `before` has a higher version.
+pub spec fn State.versions_rise_from(self, before: State) -> Bool {
+  every key: (Name, Name) {
+    identical(@shelves.row(key), before.shelves.row(key))
+      or (@shelves.row(key)?.version else 0) > (before.shelves.row(key)?.version else 0)
+  }
+}
+
 pub fn State.put_shelf(edit self, warehouse: Name, item: Name, take shelf: Shelf) {
   @shelves.put((warehouse, item), shelf)
 }
@@ -154,6 +195,33 @@ pub fn State.order(self, order: Name) -> Order? { @orders.get(order) }
 pub fn State.put_order(edit self, order: Name, take value: Order) { @orders.put(order, value) }
 
 pub fn State.picks_of(self, order: Name) -> List<Pick> { @picks.all().under(order).values() }
+
+// Since `before`, this order may have been given picks, and no other pick has changed.
+pub spec fn State.only_adds_picks_to(self, order: Name, before: State) -> Bool {
+  every key: PickKey {
+    identical(@picks.row(key), before.picks.row(key))
+      or key.0 == order and @picks.row(key) is not none
+  }
+}
+
+pub spec fn State.only_drops_picks_of(self, order: Name, before: State) -> Bool {
+  every key: PickKey {
+    identical(@picks.row(key), before.picks.row(key)) or key.0 == order and @picks.row(key) is none
+  }
+}
+
+pub spec fn State.only_drops_load(
+  self,
+  order: Name,
+  warehouse: Name,
+  truck: Date,
+  before: State,
+) -> Bool {
+  every key: PickKey {
+    identical(@picks.row(key), before.picks.row(key))
+      or (key.0, key.1, key.2) == (order, warehouse, truck) and @picks.row(key) is none
+  }
+}
 
 // Both visits of a split may use the same truck, and then they share a pick.
 pub fn State.add_pick(edit self, order: Name, pick: Pick) {

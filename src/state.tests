@@ -8,14 +8,19 @@ fn pick(day: Day, units: Size) -> Pick {
   Pick { warehouse: "reno", depot: "oakland", item: "queen", truck: date_of(day), units }
 }
 
+fn booked(visits: [Visit], depot: Name = "oakland") -> Order {
+  :booked(Booking { postal_code: "94110", depot, visits: copy visits })
+}
+
 // Whether the rules allow this edit, when there are two units and day 9's truck needs one.
 fn is_allowed(make_edit: fn(edit State)) -> Bool {
   var before = State()
-  before.put_shelf("reno", "queen", Shelf { on_hand: 2 })
+  before.put_shelf("reno", "queen", Shelf { version: 1, on_hand: 2 })
   before.add_pick("later", pick(9, 1))
   before.put_order("later", booked([visit(30, "queen")]))
   before.add_stop("oakland", visit(30, "queen"))
   before.put_order("gone", :canceled)
+  before.mark_shipped("gone", "reno", date_of(9), Moment.epoch())
 
   var after = copy before, tx = saved_state.fake_tx("", Moment.epoch())
   make_edit(edit after)
@@ -24,23 +29,40 @@ fn is_allowed(make_edit: fn(edit State)) -> Bool {
 }
 
 test "an order can't take a unit that a later order needs" {
-  expect is_allowed(state => state.add_pick("sooner", pick(1, 1)))
-  expect not is_allowed(state => state.add_pick("sooner", pick(1, 2)))
+  units = each(1, 2)
+  expect (units == 1) == is_allowed(state => {
+    state.put_order("sooner", booked([]))
+    state.add_pick("sooner", pick(1, units))
+  })
 }
 
 test "a pick can't go without its total" {
-  expect is_allowed(state => state.remove_pick("later", pick(9, 1)))
-  expect not is_allowed(state => state.picks.clear())
+  has_total = each(true, false)
+  expect has_total == is_allowed(state => {
+    state.mark_shipped("later", "reno", date_of(9), Moment.epoch())
+    if has_total { state.remove_pick("later", pick(9, 1)) } else { state.picks.clear() }
+  })
 }
 
-test "a canceled order can't be forgotten or booked" {
+test "a canceled order can't be forgotten or booked, and a booked one can't be edited" {
   expect not is_allowed(state => state.orders.remove("gone"))
-  booking = Booking { postal_code: "94110", depot: "oakland", visits: [] }
-  expect not is_allowed(state => state.put_order("gone", :booked(booking)))
+  expect not is_allowed(state => state.put_order("gone", booked([])))
+  expect not is_allowed(state => state.put_order("later", booked([visit(30, "twin")])))
 }
 
-fn booked(visits: [Visit], depot: Name = "oakland") -> Order {
-  :booked(Booking { postal_code: "94110", depot, visits: copy visits })
+test "only a new order is given picks, and an open one doesn't lose any" {
+  for order in ["later", "gone", "unknown"] {
+    expect not is_allowed(state => state.add_pick(order, pick(9, 1)))
+  }
+
+  expect not is_allowed(state => state.remove_pick("later", pick(9, 1)))
+}
+
+test "a shipment can't be forgotten" { expect not is_allowed(state => state.shipped_at.clear()) }
+
+test "a shelf can't change without a higher version" {
+  version = each(0, 1, 2)
+  expect (version == 2) == is_allowed(state => state.put_shelf("reno", "queen", Shelf { version }))
 }
 
 test "a workload has a stop for each booked visit, and a collection for each that collects" {
