@@ -5,6 +5,9 @@ import zone
 
 pub type Day = time.DayNumber
 
+pub const first_possible_day: Day = -719_528  // January 1 of the year 0
+pub const last_possible_day: Day = 2_932_896  // December 31, 9999
+
 pub fn date_of(day: Day) -> time.Date { time.Date.from_day_number(day) }
 
 pub type Weekday = mon | tue | wed | thu | fri | sat | sun

@@ -3,7 +3,7 @@ import time
 import ./calendar { Day }
 import ./names { Units }
 import ./rejection { Rejection }
-import ./stock { Lot }
+import ./stock { Lot, total_by }
 
 // `ready` is the first day on which the batch's units can go on a truck.
 pub data Batch { ready: time.Date, units: Units }
@@ -38,6 +38,14 @@ pub fn Shelf.take_out(edit self, units: Size) {
 // A batch that's still listed after its day is overdue. Nobody knows when it will come, so it isn't
 // counted until it's received or given a new date.
 pub fn Shelf.expected_lots(self, today: Day) -> List<Lot> {
+  claim every day: Int {
+    total_by(result, day) == @batches.sum(batch => if today <= batch.ready.day_number() <= day {
+      batch.units
+    } else {
+      0
+    })
+  }
+
   @batches
     .map(batch => Lot { day: batch.ready.day_number(), units: batch.units })
     .filter(lot => lot.day >= today)

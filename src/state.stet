@@ -1,14 +1,16 @@
 // The saved data, and the rules that every change to it has to follow.
+part books, proofs/books
+
 import time { Date }
 import server/saved_state
 import server/store
-import ./calendar { date_of, Day }
+import ./calendar { date_of, Day, first_possible_day, last_possible_day }
 import ./catalog { Basket }
 import ./crews { no_work, Workload }
 import ./names { Name }
 import ./network { Network, PostalCode }
 import ./shelves { Shelf }
-import ./stock { Ledger, Lot }
+import ./stock { balance, can_spare, Ledger, Lot, total_by }
 
 // A canceled order is remembered, so that a late copy of its booking doesn't bring it back.
 pub type Order = booked(Booking) | canceled
@@ -29,6 +31,15 @@ PickIndexes is store.Indexes<PickKey, Pick> {
   fn add_keys(edit self, _key: PickKey, pick: Pick) { @truck.add((pick.warehouse, pick.truck)) }
 }
 
+// The rows are in this order already, but a proof can't follow a walk that starts from a Date.
+data WorkloadIndexes { day: store.Index<(Name, Int)> }
+
+WorkloadIndexes is store.Indexes<(Name, Date), Workload> {
+  fn add_keys(edit self, key: (Name, Date), _workload: Workload) {
+    @day.add((key.0, key.1.day_number()))
+  }
+}
+
 data Total { units: Size }
 
 pub type State {
@@ -40,7 +51,8 @@ pub type State {
 
   // These add up the picks and the visits, so that a quote doesn't have to read every order.
   promised: store.Table<(Name, Name, Date), Total> = store.Table(),  // by warehouse, item and truck
-  workloads: store.Table<(Name, Date), Workload> = store.Table(),    // by depot and day
+  // by depot and day
+  workloads: store.Table<(Name, Date), Workload, store.InMemory, WorkloadIndexes> = store.Table(),
 }
 
 pub State is store.Tables
@@ -180,13 +192,51 @@ pub fn State.put_shelf(edit self, warehouse: Name, item: Name, take shelf: Shelf
   @shelves.put((warehouse, item), shelf)
 }
 
+pub spec fn State.books(self) -> Books {
+  Books { shelves: @shelves.contents(), promised: @promised.contents() }
+}
+
 // A pick counts until it's shipped or canceled, even if its truck has gone.
 pub fn State.ledger(self, warehouse: Name, item: Name, today: Day) -> Ledger {
+  claim @books().agree_with(result, warehouse, item, today)
+  claim every day: Day {
+    can_spare(result, day, @books().spare(warehouse, item, today, day))
+      and not can_spare(result, day, @books().spare(warehouse, item, today, day) + 1)
+  } by {
+    spare_is_the_most(@books(), result, warehouse, item, today, day)
+  }
+
   shelf = @shelf(warehouse, item)
-  promised = @promised.all()
-    .under((warehouse, item))
-    .map(row => Lot { day: row.key().2.day_number(), units: row.value().units })
-  Ledger { on_hand: shelf.on_hand, batches: shelf.expected_lots(today), promised }
+  batches = shelf.expected_lots(today)
+  promised = @promised_lots(warehouse, item)
+  prove every day: Int {
+    total_by(promised, day) == @books().promised_by(warehouse, item, day)
+  } by {
+    lots_add_up(@books(), promised, warehouse, item, day)
+  }
+
+  prove every day: Int {
+    shelf.on_hand + total_by(batches, day) == @books().supplied_by(warehouse, item, today, day)
+  }
+
+  Ledger { on_hand: shelf.on_hand, batches, promised }
+}
+
+fn State.promised_lots(self, warehouse: Name, item: Name) -> List<Lot> {
+  claim @books().are_listed_in(result, warehouse, item)
+
+  rows = @promised.all().under((warehouse, item)).to_list()
+  prove every row in rows { row.0.0 == warehouse and row.0.1 == item }
+  prove every i in 0..rows.size {
+    every j in 0..i { rows[i].0.2 != rows[j].0.2 }
+  }
+
+  prove every day: Day {
+    @promised.row((warehouse, item, date_of(day))) is none
+      or any row in rows { row.0.2 == date_of(day) }
+  }
+
+  rows.map(((key, total)) => Lot { day: key.2.day_number(), units: total.units })
 }
 
 // ## Orders
@@ -272,8 +322,25 @@ pub fn State.mark_shipped(edit self, order: Name, warehouse: Name, truck: Date, 
 // ## Crews
 
 pub fn State.workloads_from(self, depot: Name, first_day: Day) -> Map<Day, Workload> {
-  rows = @workloads.all().under(depot).from((depot, date_of(first_day)))
-  Map.of_pairs(rows.map(row => (row.key().1.day_number(), copy row.value())))
+  claim every day: Day {
+    if day >= first_day {
+      (result.get(day) else no_work) == @workload(depot, date_of(day))
+    }
+  }
+
+  rows = @workloads.all_by(it => it.day).from((depot, first_day)).under(depot).to_list()
+  prove every row in rows { row.0.0 == depot }
+  prove every day: Day {
+    day < first_day
+      or @workloads.row((depot, date_of(day))) is none
+      or any row in rows { row.0.1 == date_of(day) }
+  }
+
+  Map.of_pairs(rows.map(((key, workload)) => (key.1.day_number(), workload)))
+}
+
+pub spec fn State.workload(self, depot: Name, date: Date) -> Workload {
+  @workloads.row((depot, date)) else no_work
 }
 
 pub fn State.add_stop(edit self, depot: Name, visit: Visit) { @add_to_workload(depot, visit, 1) }

@@ -8,7 +8,7 @@ pub data Lot { day: Day, units: Size }
 // in any order.
 pub data Ledger { on_hand: Size = 0, batches: List<Lot> = [], promised: List<Lot> = [] }
 
-spec fn total_by(lots: [Lot], day: Int) -> Int {
+pub spec fn total_by(lots: [Lot], day: Int) -> Int {
   lots.sum(lot => if lot.day <= day { lot.units } else { 0 })
 }
 
