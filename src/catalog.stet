@@ -14,22 +14,22 @@ pub type Needs = Map<Name, Int>
 pub data Catalog { items: Set<Name>, bundles: Map<Name, Map<Name, Quantity>> }
 
 // How many units of an item there are in one of a product.
-spec fn units_in(catalog: Catalog, product: Name, item: Name) -> Int {
+pub spec fn units_in(catalog: Catalog, product: Name, item: Name) -> Int {
   if catalog.bundles.get(product) is some(parts) { return parts.get(item) else 0 }
   if product == item { 1 } else { 0 }
+}
+
+// An item is counted in full, wherever in the basket it appears.
+pub spec fn Catalog.units_needed(self, basket: Basket, item: Name) -> Int {
+  basket.entry_list().sum(line => line.value * units_in(self, line.key, item))
 }
 
 pub fn Catalog.sells(self, product: Name) -> Bool { @items.has(product) or @bundles.has(product) }
 
 pub fn Catalog.needs(self, basket: Basket) -> Needs {
   claim succeeds == every product, _ in basket { @sells(product) }
-
-  // An item is counted in full, wherever in the basket it appears.
   claim if succeeds {
-    every item: Name {
-      (result.get(item) else 0)
-        == basket.entry_list().sum(line => line.value * units_in(self, line.key, item))
-    }
+    every item: Name { (result.get(item) else 0) == @units_needed(basket, item) }
   }
 
   var needs = Needs()

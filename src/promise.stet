@@ -31,9 +31,29 @@ pub fn Outlook.new(
   Outlook { today, last_day, diary, sources }
 }
 
+pub spec fn Source.most(self, item: Name, day: Day) -> Int {
+  claim result >= 0
+
+  truck = @trucks.last_truck_for(day) else return 0
+  stock = @stock.get(item) else return 0
+  stock.free(truck)
+}
+
+pub spec fn Outlook.most(self, item: Name, day: Day) -> Int {
+  claim result >= 0
+
+  @sources.sum(source => source.most(item, day))
+}
+
+pub spec fn Outlook.allows(self, needs: Needs, collect: Bool, day: Day) -> Bool {
+  @today <= day <= @last_day
+    and has_room(@diary, day, collect)
+    and every item, units in needs { units <= @most(item, day) }
+}
+
 // The most units of an item that this warehouse can get to the crew for a delivery on `day`.
 pub fn Source.units_for(self, item: Name, day: Day) -> Int {
-  claim result >= 0
+  claim result >= 0 and result == @most(item, day)
 
   // They can go on a truck that's in time, and no existing order needs them.
   claim if result > 0 {
@@ -50,29 +70,27 @@ pub fn Source.units_for(self, item: Name, day: Day) -> Int {
 }
 
 pub fn Outlook.units_for(self, item: Name, day: Day) -> Int {
+  claim result == @most(item, day)
+
   @sources.sum(source => source.units_for(item, day))
 }
 
 pub fn Outlook.has_goods(self, needs: Needs, day: Day) -> Bool {
-  claim result == every item, units in needs { units <= @units_for(item, day) }
+  claim result == every item, units in needs { units <= @most(item, day) }
 
   needs.all((item, units) => units <= @units_for(item, day))
 }
 
 pub fn Outlook.can_deliver(self, needs: Needs, collect: Bool, day: Day) -> Bool {
-  claim result
-    == (@today <= day <= @last_day and has_room(@diary, day, collect) and @has_goods(needs, day))
+  claim result == @allows(needs, collect, day)
 
   @today <= day <= @last_day and @diary.obstacle(day, collect) is none and @has_goods(needs, day)
 }
 
 pub fn Outlook.earliest(self, needs: Needs, collect: Bool) -> Day? {
-  claim if result is some(day) {
-    has_room(@diary, day, collect) and @can_deliver(needs, collect, day)
-  }
-
+  claim if result is some(day) { @allows(needs, collect, day) }
   claim every other: Day {
-    if @can_deliver(needs, collect, other) { result is some(day) and day <= other }
+    if @allows(needs, collect, other) { result is some(day) and day <= other }
   }
 
   for day in @today..@last_day + 1 {

@@ -57,10 +57,16 @@ pub fn Projection.new(take ledger: Ledger, first_day: Day, last_day: Day) -> Pro
   Projection { ledger, first_day, last_day, lowest }
 }
 
+pub spec fn Projection.free(self, day: Int) -> Int {
+  claim result >= 0
+
+  if @first_day <= day <= @last_day { max(@lowest[day - @first_day], 0) } else { 0 }
+}
+
 // The most units that a new order may take on this day.
 pub fn Projection.free_on(self, day: Day) -> Int {
   require @first_day <= day <= @last_day
-  claim result >= 0
+  claim result >= 0 and result == @free(day)
   claim if result > 0 { can_spare(@ledger, day, result) }
   claim not can_spare(@ledger, day, result + 1)
 
