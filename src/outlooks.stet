@@ -2,14 +2,14 @@
 part proofs/outlooks
 
 import ./calendar { Day, first_possible_day, last_possible_day }
-import ./catalog { Needs }
+import ./catalog { Basket, Needs }
 import ./crews { Diary, has_room }
 import ./names { Name }
 import ./network { Network }
 import ./promise { Outlook, Source }
 import ./state { Books, State }
 import ./stock { Projection }
-import ./terms { available, can_catch, is_open, most_by, most_from }
+import ./terms { available, can_catch, can_keep, is_open, most_by, most_from }
 import ./trucks { Route, Timetable, Warehouse }
 
 // The outlook has room on just the days that the saved workloads leave open, and for each item

@@ -48,6 +48,20 @@ fn run(network: Network, request: Request) -> Reply {
   // Asking reserves nothing.
   claim if request is :quote(_) { saved_state.Database.change never called }
 
+  // A quote's reply is the answer to the question that was asked.
+  claim before quotes.quote(_, _, question, _) {
+    request is :quote(asked) and identical(question, asked)
+  }
+
+  claim if succeeds and request is :quote(_) {
+    last quotes.quote returned reply and identical(reply, result)
+  }
+
+  // A write is confirmed only once it's saved.
+  claim if succeeds and request is :book(_) | :cancel(_) | :supply(_) | :ship(_) {
+    saved_state.Database.change returned _
+  }
+
   match request {
     :quote(question) => quotes.quote(network, database.state(), question, Clock.now())
     :book(new) => save((state, now) => {

@@ -14,6 +14,7 @@ data Line { product: Name, quantity: Quantity, parts: Needs }
 
 // Looks for the first day before `together` on which anything can be delivered.
 pub fn find(catalog: Catalog, outlook: Outlook, basket: Basket, together: Day) -> Split? {
+  claim succeeds == every product, _ in basket { catalog.sells(product) }
   claim if succeeds and result is some(split) {
     outlook.today <= split.day < together and has_room(outlook.diary, split.day, false)
   }

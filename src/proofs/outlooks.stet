@@ -130,3 +130,23 @@ proof fn source_has_most(
     none => no_truck_takes_nothing(books, route, warehouse, now, item, day - route.transit_days)
   }
 }
+
+pub proof fn allows_what_can_be_kept(
+  outlook: Outlook,
+  network: Network,
+  state: State,
+  name: Name,
+  needs: Needs,
+  now: Moment,
+  basket: Basket,
+  collect: Bool,
+  day: Day,
+) {
+  require is_faithful(outlook, network, state, name, needs, now)
+  require every item: Name {
+    (needs.get(item) else 0) == network.catalog.units_needed(basket, item)
+  }
+
+  claim outlook.allows(needs, collect, day)
+    == can_keep(network, state, name, now, basket, collect, day)
+}
