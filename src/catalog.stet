@@ -20,7 +20,9 @@ pub spec fn units_in(catalog: Catalog, product: Name, item: Name) -> Int {
 }
 
 // An item is counted in full, wherever in the basket it appears.
-pub spec fn Catalog.units_needed(self, basket: Basket, item: Name) -> Int {
+pub spec fn Catalog.units_needed(self, basket: Map<Name, Quantity>, item: Name) -> Int {
+  claim result >= 0
+
   basket.entry_list().sum(line => line.value * units_in(self, line.key, item))
 }
 
@@ -58,4 +60,14 @@ fn Catalog.add_product(self, edit needs: Needs, product: Name, quantity: Quantit
   } else {
     needs.get_or_insert(product, 0) += quantity
   }
+}
+
+pub proof fn basket_needs_each_product(
+  catalog: Catalog,
+  basket: Basket,
+  product: Name,
+  item: Name,
+) {
+  require basket.has(product)
+  claim units_in(catalog, product, item) <= catalog.units_needed(basket, item)
 }

@@ -1,12 +1,18 @@
 // Answers a checkout's question. It only reads the state, so asking reserves nothing.
+part proofs/quotes
+
 import ./calendar { date_of, Day }
+import ./catalog { basket_needs_each_product, Needs, units_in }
+import ./crews { has_room }
+import ./names { Name }
 import ./network { Network }
 import ./outlooks
+import ./promise { Outlook }
 import ./protocol { Offer, Question, Reply }
 import ./rejection { Rejection }
 import ./splits { Split }
 import ./state { State, Visit }
-import ./terms { can_keep }
+import ./terms { available, can_keep, can_keep_all, can_keep_part }
 import ./waits
 
 pub fn quote(network: Network, state: State, question: Question, now: Moment) -> Reply {
@@ -39,6 +45,25 @@ pub fn quote(network: Network, state: State, question: Question, now: Moment) ->
     }
   }
 
+  // A split is the same order in two visits, and both can be kept.
+  claim if succeeds
+      and network.depot_for(question.postal_code) is some(depot)
+      and result is :quote(offer)
+      and offer.split is some(visits) {
+    is_split_of(network, question, offer.date.day_number(), visits)
+      and can_keep_all(network, state, depot, now, visits)
+  }
+
+  // No part of the basket can come before the first visit that's offered.
+  claim if succeeds
+      and network.depot_for(question.postal_code) is some(depot)
+      and result is :quote(offer) {
+    every day: Day {
+      day >= first_day_of(offer.split, offer.date.day_number())
+        or not can_keep_part(network, state, depot, now, question.basket, day)
+    }
+  }
+
   if question.basket.is_empty() { fail Rejection.empty_basket }
   needs = network.catalog.needs(question.basket)
   depot = network.depot_for(question.postal_code) else fail Rejection.not_served
@@ -55,11 +80,39 @@ pub fn quote(network: Network, state: State, question: Question, now: Moment) ->
   day = outlook.earliest(needs, question.collect)
     else return :unavailable(waits.find_blocker(outlook, needs, question.collect))
   split = splits.find(network.catalog, outlook, question.basket, day)
+  visits = split.map(parts => visits_of(parts, day, question.collect))
+  proof {
+    if split is some(parts) and visits is some(both) {
+      split_can_be_kept(network, state, depot, now, question, outlook, needs, day, parts, both)
+    }
+  }
+
+  prove every sooner: Day {
+    sooner >= first_day_of(visits, day)
+      or not can_keep_part(network, state, depot, now, question.basket, sooner)
+  } by {
+    part_is_in_outlook(network, state, depot, now, question, outlook, needs, sooner)
+  }
+
   :quote(Offer {
     date: date_of(day),
     waits: waits.explain(outlook, needs, question.collect, day),
-    split: split.map(parts => visits_of(parts, day, question.collect)),
+    split: visits,
   })
+}
+
+spec fn is_split_of(network: Network, question: Question, together: Day, visits: [Visit]) -> Bool {
+  [first, last] = visits else return false
+  splits.add_up_to(network.catalog, first.basket, last.basket, question.basket)
+    and not first.basket.is_empty()
+    and not first.collect
+    and last.date.day_number() == together
+    and last.collect == question.collect
+    and (last.collect or not last.basket.is_empty())
+}
+
+spec fn first_day_of(split: List<Visit>?, together: Day) -> Day {
+  if split is some(visits) and visits.size > 0 { visits[0].date.day_number() } else { together }
 }
 
 // The old mattress goes on the last visit, so that nobody is left without a bed.

@@ -1,6 +1,6 @@
 // Finds the part of a basket that can come sooner than the whole.
 import ./calendar { Day }
-import ./catalog { Basket, Catalog, Needs }
+import ./catalog { Basket, Catalog, Needs, units_in }
 import ./crews { has_room }
 import ./names { Name, Quantity }
 import ./promise { Outlook }
@@ -12,42 +12,189 @@ pub data Split { day: Day, early: Basket, rest: Basket }
 // `parts` is what one of the product needs.
 data Line { product: Name, quantity: Quantity, parts: Needs }
 
+spec fn Line.is_from(self, catalog: Catalog) -> Bool {
+  every item: Name {
+    (@parts.get(item) else 0) == units_in(catalog, @product, item)
+  }
+}
+
+// Nothing is added or lost, whether it's counted by product or by item.
+pub spec fn add_up_to(catalog: Catalog, early: Basket, rest: Basket, basket: Basket) -> Bool {
+  (every product: Name {
+    (early.get(product) else 0) + (rest.get(product) else 0) == (basket.get(product) else 0)
+  })
+    and every item: Name {
+      catalog.units_needed(early, item) + catalog.units_needed(rest, item)
+        == catalog.units_needed(basket, item)
+    }
+}
+
+pub spec fn can_send(catalog: Catalog, outlook: Outlook, basket: Basket, day: Day) -> Bool {
+  every item: Name {
+    catalog.units_needed(basket, item) <= outlook.most(item, day)
+  }
+}
+
+pub spec fn can_send_one(catalog: Catalog, outlook: Outlook, product: Name, day: Day) -> Bool {
+  every item: Name { units_in(catalog, product, item) <= outlook.most(item, day) }
+}
+
 // Looks for the first day before `together` on which anything can be delivered.
 pub fn find(catalog: Catalog, outlook: Outlook, basket: Basket, together: Day) -> Split? {
   claim succeeds == every product, _ in basket { catalog.sells(product) }
   claim if succeeds and result is some(split) {
-    outlook.today <= split.day < together and has_room(outlook.diary, split.day, false)
+    outlook.today <= split.day < together
+      and has_room(outlook.diary, split.day, false)
+      and not split.early.is_empty()
+      and add_up_to(catalog, split.early, split.rest, basket)
+      and can_send(catalog, outlook, split.early, split.day)
   }
 
-  lines = basket.map((product, quantity) => Line {
-    product,
-    quantity,
-    parts: catalog.needs(Map.of_pairs([(product, 1)])),
-  })
+  claim if succeeds {
+    every day in outlook.today..together {
+      (result is some(split) and split.day <= day)
+        or not has_room(outlook.diary, day, false)
+        or every product, _ in basket { not can_send_one(catalog, outlook, product, day) }
+    }
+  }
 
+  lines = basket.map((product, quantity) => Line(catalog, product, quantity))
   for day in outlook.today..together {
+    invariant every past in outlook.today..day {
+      not has_room(outlook.diary, past, false)
+        or every product, _ in basket { not can_send_one(catalog, outlook, product, past) }
+    }
+
     if outlook.diary.obstacle(day, false) is not none { continue }
-    (early, rest) = divide(outlook, lines, day)
+    (early, rest) = divide(outlook, lines, day, proof_only(catalog), proof_only(basket))
     if not early.is_empty() { return Split { day, early, rest } }
   }
 
   none
 }
 
+fn Line.new(catalog: Catalog, product: Name, quantity: Quantity) -> Line {
+  claim succeeds == catalog.sells(product)
+  claim if succeeds {
+    result.product == product and result.quantity == quantity and result.is_from(catalog)
+  }
+
+  var one = Map<Name, Quantity>()
+  one[product] = 1
+  Line { product, quantity, parts: catalog.needs(one) }
+}
+
 // Returns what can be delivered on `day`, and what can't. A bundle stays whole, and products that
 // share an item get it in the basket's order.
-fn divide(outlook: Outlook, lines: [Line], day: Day) -> (Basket, Basket) {
+fn divide(
+  outlook: Outlook,
+  lines: [Line],
+  day: Day,
+  catalog: ProofOnly<Catalog>,
+  basket: ProofOnly<Basket>,
+) -> (Basket, Basket) {
+  proved require lines.size == basket.size
+  proved require every at, line in lines {
+    line.is_from(catalog)
+      and line.product == basket.entry_list()[at].key
+      and line.quantity == basket.entry_list()[at].value
+  }
+
+  claim add_up_to(catalog, result.0, result.1, basket) and can_send(catalog, outlook, result.0, day)
+  claim if result.0.is_empty() {
+    every product, _ in basket { not can_send_one(catalog, outlook, product, day) }
+  }
+
   var early = Map<Name, Quantity>(), rest = Map<Name, Quantity>(), taken = Needs()
-  for line in lines {
-    var count: Int = line.quantity
-    for item, units in line.parts {
-      count = min(count, (outlook.units_for(item, day) - (taken.get(item) else 0)) / units)
+  spec entries = basket.entry_list()
+  for at, line in lines {
+    invariant early.size <= at and rest.size <= at
+    invariant every product: Name {
+      if early.has(product) or rest.has(product) {
+        any i in 0..at { entries[i].key == product }
+      }
     }
 
-    for item, units in line.parts { taken.get_or_insert(item, 0) += count * units }
-    if count > 0 { early[line.product] = count }
-    if count < line.quantity { rest[line.product] = line.quantity - count }
+    invariant every i in 0..at {
+      (early.get(entries[i].key) else 0) + (rest.get(entries[i].key) else 0) == entries[i].value
+    }
+
+    invariant every item: Name {
+      (taken.get(item) else 0) == catalog.units_needed(early, item)
+    }
+
+    invariant every item: Name { (taken.get(item) else 0) <= outlook.most(item, day) }
+    invariant every item: Name {
+      catalog.units_needed(early, item) + catalog.units_needed(rest, item)
+        == entries[..at].sum(done => done.value * units_in(catalog, done.key, item))
+    }
+
+    invariant if early.is_empty() {
+      every i in 0..at { not can_send_one(catalog, outlook, entries[i].key, day) }
+    }
+
+    prove not early.has(line.product) and not rest.has(line.product)
+    count = line.take_units(outlook, edit taken, day)
+    add_line(edit early, line.product, count, catalog)
+    add_line(edit rest, line.product, line.quantity - count, catalog)
+    prove every item: Name {
+      entries[..at + 1].sum(done => done.value * units_in(catalog, done.key, item))
+        == entries[..at].sum(done => done.value * units_in(catalog, done.key, item))
+          + line.quantity * units_in(catalog, line.product, item)
+    }
   }
 
   (early, rest)
+}
+
+fn add_line(
+  edit basket: Map<Name, Quantity>,
+  product: Name,
+  count: Int,
+  catalog: ProofOnly<Catalog>,
+) {
+  proved require count >= 0 and not basket.has(product)
+  claim basket.size == (old basket).size + min(count, 1)
+  claim (basket.get(product) else 0) == count
+  claim every other: Name {
+    other == product or basket.get(other) == (old basket).get(other)
+  }
+
+  claim every item: Name {
+    catalog.units_needed(basket, item)
+      == catalog.units_needed(old basket, item) + count * units_in(catalog, product, item)
+  }
+
+  if count > 0 { basket[product] = count }
+}
+
+// Adds to `taken` the units of as many of the product as there's stock for, and returns how many.
+fn Line.take_units(self, outlook: Outlook, edit taken: Needs, day: Day) -> Int {
+  proved require every item: Name { (taken.get(item) else 0) <= outlook.most(item, day) }
+  proved require every _, units in @parts { units >= 0 }
+  claim 0 <= result <= @quantity
+  claim every item: Name {
+    (taken.get(item) else 0) == ((old taken).get(item) else 0) + result * (@parts.get(item) else 0)
+      and (taken.get(item) else 0) <= outlook.most(item, day)
+  }
+
+  claim result > 0 or any item, units in @parts {
+    ((old taken).get(item) else 0) + units > outlook.most(item, day)
+  }
+
+  var count: Int = @quantity
+  for item, units in @parts {
+    invariant 0 <= count <= @quantity
+    invariant every done, each in @parts {
+      _rest.has(done) or (taken.get(done) else 0) + count * each <= outlook.most(done, day)
+    }
+
+    invariant count > 0
+      or any short, each in @parts { (taken.get(short) else 0) + each > outlook.most(short, day) }
+
+    count = min(count, (outlook.units_for(item, day) - (taken.get(item) else 0)) / units)
+  }
+
+  for item, units in @parts { taken.get_or_insert(item, 0) += count * units }
+  count
 }

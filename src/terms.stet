@@ -1,10 +1,10 @@
 // SPEC.md's rules, in terms of the network, the saved rows and the time. Only claims use this. It
 // knows nothing of projections, timetables or outlooks, which are proved to agree with it.
 import ./calendar { date_of, Day, first_possible_day, last_possible_day, weekday_of }
-import ./catalog { Basket }
+import ./catalog { Basket, units_in }
 import ./names { Name }
 import ./network { Depot, Network }
-import ./state { Books, State }
+import ./state { Books, State, Visit }
 import ./trucks { Route, Warehouse }
 
 // A truck leaves on this day, and its cutoff hasn't passed.
@@ -95,5 +95,43 @@ pub spec fn can_keep(
   is_open(network, state, name, now, collect, day) and every item: Name {
     network.catalog.units_needed(basket, item)
       <= available(network, state.books(), depot, now, item, day)
+  }
+}
+
+// Each visit is on a later day than the one before. It can be kept even if all the units of those
+// before it are gone.
+pub spec fn can_keep_all(
+  network: Network,
+  state: State,
+  name: Name,
+  now: Moment,
+  visits: [Visit],
+) -> Bool {
+  depot = network.depots.get(name) else return false
+  every at, visit in visits {
+    is_open(network, state, name, now, visit.collect, visit.date.day_number())
+      and (every i in 0..at { visits[i].date.day_number() < visit.date.day_number() })
+      and every item: Name {
+        visits[..at + 1].sum(each => network.catalog.units_needed(each.basket, item))
+          <= available(network, state.books(), depot, now, item, visit.date.day_number())
+      }
+  }
+}
+
+// One of some product in the basket could be delivered on this day, with no collection.
+pub spec fn can_keep_part(
+  network: Network,
+  state: State,
+  name: Name,
+  now: Moment,
+  basket: Basket,
+  day: Day,
+) -> Bool {
+  depot = network.depots.get(name) else return false
+  is_open(network, state, name, now, false, day) and any product, _ in basket {
+    every item: Name {
+      units_in(network.catalog, product, item)
+        <= available(network, state.books(), depot, now, item, day)
+    }
   }
 }
