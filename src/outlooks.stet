@@ -9,27 +9,19 @@ import ./network { Network }
 import ./promise { Outlook, Source }
 import ./state { Books, State }
 import ./stock { Projection }
-import ./terms { available, can_catch, can_keep, is_open, most_by, most_from }
-import ./trucks { Route, Timetable, Warehouse }
+import ./terms { Lane, Setting }
+import ./trucks { Route, Timetable }
 
 // The outlook has room on just the days that the saved workloads leave open, and for each item
 // that's needed, just the units that are available.
-pub spec fn is_faithful(
-  outlook: Outlook,
-  network: Network,
-  state: State,
-  name: Name,
-  needs: Needs,
-  now: Moment,
-) -> Bool {
-  depot = network.depots.get(name) else return false
+pub spec fn is_faithful(outlook: Outlook, setting: Setting, state: State, needs: Needs) -> Bool {
   (every day: Day, collect: Bool {
-    is_open(network, state, name, now, collect, day)
+    setting.is_open(state, collect, day)
       == (outlook.today <= day <= outlook.last_day and has_room(outlook.diary, day, collect))
   })
     and every item: Name, day: Day {
       if needs.has(item) and day <= outlook.last_day {
-        outlook.most(item, day) == available(network, state.books(), depot, now, item, day)
+        outlook.most(item, day) == setting.available(state.books(), item, day)
       }
     }
 }
@@ -41,7 +33,8 @@ pub fn gather(
   needs: Needs,
   now: Moment,
 ) -> Outlook {
-  claim is_faithful(result, network, state, depot_name, needs, now)
+  spec setting = Setting.at(network, depot_name, now)
+  claim is_faithful(result, setting, state, needs)
 
   depot = network.depots[depot_name]
   today = depot.time_zone.today(now)
@@ -50,12 +43,11 @@ pub fn gather(
     depot.trucks.map(route => gather_source(network, state, route, needs, now, today, last_day))
   prove every item: Name, day: Day {
     if needs.has(item) and day <= last_day {
-      sources.sum(source => source.most(item, day))
-        == available(network, state.books(), depot, now, item, day)
+      sources.sum(source => source.most(item, day)) == setting.available(state.books(), item, day)
     }
   } by {
     prove every at, source in sources {
-      source.most(item, day) == most_from(network, state.books(), depot.trucks[at], now, item, day)
+      source.most(item, day) == setting.most_from(state.books(), depot.trucks[at], item, day)
     }
   }
 
@@ -72,11 +64,15 @@ fn gather_source(
   today: Day,
   last_day: Day,
 ) -> Source {
+  proved require network.warehouses.has(route.from)
+  spec lane = Lane { route, warehouse: network.warehouses[route.from], now }
   claim result.warehouse == route.from
   claim every item: Name, day: Day {
     if needs.has(item) and day <= last_day {
-      result.most(item, day) == most_from(network, state.books(), route, now, item, day)
+      result.most(item, day) == lane.most_by(state.books(), item, day - route.transit_days)
     }
+  } by {
+    source_has_most(result, lane, state.books(), item, day, last_day)
   }
 
   warehouse = network.warehouses[route.from]
@@ -85,46 +81,19 @@ fn gather_source(
   warehouse_today = warehouse.time_zone.today(now)
   var stock = Map<Name, Projection>()
   for item, _ in needs {
-    invariant every done: Name {
-      if needs.has(done) and not _rest.has(done) { stock.has(done) }
-    }
-
+    invariant every done, _ in needs { _rest.has(done) or stock.has(done) }
     invariant every done, projection in stock {
-      is_projected(projection, state.books(), route.from, done, warehouse_today, last_day)
+      projection.last_day == last_day
+        and is_projected(projection, state.books(), route.from, done, warehouse_today)
     }
 
-    stock[item] =
-      project(state, route.from, item, warehouse_today, min(today, warehouse_today), last_day)
+    ledger = state.ledger(route.from, item, warehouse_today)
+    projection = Projection(ledger, min(today, warehouse_today), last_day)
+    prove is_projected(projection, state.books(), route.from, item, warehouse_today)
+    stock[item] = projection
   }
 
-  source = Source {
-    warehouse: route.from,
-    trucks: Timetable(route, warehouse, now, last_day),
-    stock,
-  }
-
-  prove lists_trucks(source.trucks, route, warehouse, now, last_day)
-  prove every item: Name, day: Day {
-    if needs.has(item) and day <= last_day {
-      source.most(item, day) == most_from(network, state.books(), route, now, item, day)
-    }
-  } by {
-    source_has_most(source, state.books(), route, warehouse, now, item, day, last_day)
-  }
-
-  source
-}
-
-fn project(
-  state: State,
-  warehouse: Name,
-  item: Name,
-  today: Day,
-  first_day: Day,
-  last_day: Day,
-) -> Projection {
-  require first_day <= today
-  claim is_projected(result, state.books(), warehouse, item, today, last_day)
-
-  Projection(state.ledger(warehouse, item, today), first_day, last_day)
+  trucks = Timetable(route, warehouse, now, last_day)
+  prove lists_trucks(trucks, lane, last_day)
+  Source { warehouse: route.from, trucks, stock }
 }

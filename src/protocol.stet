@@ -67,6 +67,8 @@ pub Reply is Json { tag = :member("result") }
 // `date` is for everything together. `split` can be sent back as a booking's visits.
 pub data Offer { date: time.Date, waits: List<Wait>, split: List<Visit>? }
 
+pub spec fn Offer.day(self) -> time.DayNumber { @date.day_number() }
+
 pub data ShelfReport {
   version: Size,
   on_hand: Units,

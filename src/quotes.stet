@@ -2,7 +2,7 @@
 part proofs/quotes
 
 import ./calendar { date_of, Day }
-import ./catalog { basket_needs_each_product, Needs, units_in }
+import ./catalog { Basket, basket_needs_each_product, Needs, units_in }
 import ./crews { has_room }
 import ./names { Name }
 import ./network { Network }
@@ -12,7 +12,7 @@ import ./protocol { Offer, Question, Reply }
 import ./rejection { Rejection }
 import ./splits { Split }
 import ./state { State, Visit }
-import ./terms { available, can_keep, can_keep_all, can_keep_part }
+import ./terms { Setting }
 import ./waits
 
 pub fn quote(network: Network, state: State, question: Question, now: Moment) -> Reply {
@@ -21,46 +21,30 @@ pub fn quote(network: Network, state: State, question: Question, now: Moment) ->
       and network.depot_for(question.postal_code) is not none
       and every product, _ in question.basket { network.catalog.sells(product) })
 
+  spec setting = Setting.at(network, network.depot_for(question.postal_code) else "none", now)
+  spec basket = question.basket
+  spec collect = question.collect
+
   // The date can be kept, and no earlier one can. There's no date only if none can be kept.
-  claim if succeeds and network.depot_for(question.postal_code) is some(depot) {
+  claim if succeeds {
     match result {
-      :quote(offer) => can_keep(
-        network,
-        state,
-        depot,
-        now,
-        question.basket,
-        question.collect,
-        offer.date.day_number(),
-      )
-        and every day: Day {
-          if day < offer.date.day_number() {
-            not can_keep(network, state, depot, now, question.basket, question.collect, day)
-          }
-        }
-      :unavailable(_) => every day: Day {
-        not can_keep(network, state, depot, now, question.basket, question.collect, day)
+      :quote(offer) => setting.can_keep(state, basket, collect, offer.day()) and every day: Day {
+        day >= offer.day() or not setting.can_keep(state, basket, collect, day)
       }
+      :unavailable(_) => every day: Day { not setting.can_keep(state, basket, collect, day) }
       else => false
     }
   }
 
   // A split is the same order in two visits, and both can be kept.
-  claim if succeeds
-      and network.depot_for(question.postal_code) is some(depot)
-      and result is :quote(offer)
-      and offer.split is some(visits) {
-    is_split_of(network, question, offer.date.day_number(), visits)
-      and can_keep_all(network, state, depot, now, visits)
+  claim if succeeds and result is :quote(offer) and offer.split is some(visits) {
+    is_split_of(network, question, offer.day(), visits) and setting.can_keep_all(state, visits)
   }
 
   // No part of the basket can come before the first visit that's offered.
-  claim if succeeds
-      and network.depot_for(question.postal_code) is some(depot)
-      and result is :quote(offer) {
+  claim if succeeds and result is :quote(offer) {
     every day: Day {
-      day >= first_day_of(offer.split, offer.date.day_number())
-        or not can_keep_part(network, state, depot, now, question.basket, day)
+      day >= first_day_of(offer.split, offer.day()) or not setting.can_keep_part(state, basket, day)
     }
   }
 
@@ -68,30 +52,21 @@ pub fn quote(network: Network, state: State, question: Question, now: Moment) ->
   needs = network.catalog.needs(question.basket)
   depot = network.depot_for(question.postal_code) else fail Rejection.not_served
   outlook = outlooks.gather(network, state, depot, needs, now)
-  prove every day: Day {
-    outlook.allows(needs, question.collect, day)
-      == can_keep(network, state, depot, now, question.basket, question.collect, day)
-  } by {
-    outlooks.allows_what_can_be_kept(
-      outlook, network, state, depot, needs, now, question.basket, question.collect, day,
-    )
-  }
-
+  proof outlooks.allows_what_can_be_kept(outlook, setting, state, needs, basket)
   day = outlook.earliest(needs, question.collect)
     else return :unavailable(waits.find_blocker(outlook, needs, question.collect))
   split = splits.find(network.catalog, outlook, question.basket, day)
   visits = split.map(parts => visits_of(parts, day, question.collect))
   proof {
     if split is some(parts) and visits is some(both) {
-      split_can_be_kept(network, state, depot, now, question, outlook, needs, day, parts, both)
+      split_can_be_kept(setting, state, question, outlook, needs, day, parts, both)
     }
   }
 
   prove every sooner: Day {
-    sooner >= first_day_of(visits, day)
-      or not can_keep_part(network, state, depot, now, question.basket, sooner)
+    sooner >= first_day_of(visits, day) or not setting.can_keep_part(state, basket, sooner)
   } by {
-    part_is_in_outlook(network, state, depot, now, question, outlook, needs, sooner)
+    part_is_in_outlook(setting, state, basket, outlook, needs, sooner)
   }
 
   :quote(Offer {
@@ -106,13 +81,13 @@ spec fn is_split_of(network: Network, question: Question, together: Day, visits:
   splits.add_up_to(network.catalog, first.basket, last.basket, question.basket)
     and not first.basket.is_empty()
     and not first.collect
-    and last.date.day_number() == together
+    and last.day() == together
     and last.collect == question.collect
     and (last.collect or not last.basket.is_empty())
 }
 
 spec fn first_day_of(split: List<Visit>?, together: Day) -> Day {
-  if split is some(visits) and visits.size > 0 { visits[0].date.day_number() } else { together }
+  if split is some(visits) and visits.size > 0 { visits[0].day() } else { together }
 }
 
 // The old mattress goes on the last visit, so that nobody is left without a bed.

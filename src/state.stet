@@ -20,6 +20,8 @@ pub data Booking { postal_code: PostalCode, depot: Name, visits: List<Visit> }
 // One call at the customer's door.
 pub data Visit { date: Date, basket: Basket, collect: Bool }
 
+pub spec fn Visit.day(self) -> Day { @date.day_number() }
+
 // Units that an order needs to be on a truck, and that haven't left the warehouse yet.
 pub data Pick { warehouse: Name, depot: Name, item: Name, truck: Date, units: Size }
 
