@@ -49,3 +49,23 @@ spec fn Books.agree_with(self, ledger: Ledger, warehouse: Name, item: Name, toda
     balance(ledger, day) == @left_on(warehouse, item, today, day)
   }
 }
+
+pub spec fn Pick.day(self) -> Day { @truck.day_number() }
+
+pub spec fn Pick.units_of(self, item: Name) -> Int {
+  if @item == item { @units } else { 0 }
+}
+
+pub spec fn Pick.units_from(self, warehouse: Name, item: Name) -> Int {
+  if @warehouse == warehouse { @units_of(item) } else { 0 }
+}
+
+// Since `before`, what's left has gone down by the pick's units from the day of its truck on, and
+// has changed in no other way.
+pub spec fn Books.take_just(self, pick: Pick, before: Books) -> Bool {
+  every warehouse: Name, item: Name, today: Day, day: Int {
+    @left_on(warehouse, item, today, day)
+      == before.left_on(warehouse, item, today, day)
+        - if pick.day() <= day { pick.units_from(warehouse, item) } else { 0 }
+  }
+}

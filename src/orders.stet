@@ -1,13 +1,12 @@
 // Books and cancels orders. Each function edits a draft of the State, which is discarded if it
 // fails. Datagrams can be repeated or overtake each other, so each is safe to run again, and late.
-import ./calendar { date_of, Day }
-import ./catalog { Needs }
 import ./names { Name }
 import ./network { Network, PostalCode }
 import ./outlooks
-import ./promise { Outlook }
+import ./picking
 import ./rejection { Rejection }
-import ./state { Booking, Pick, State, Visit }
+import ./state { Booking, State, Visit }
+import ./terms { Setting }
 
 // A quote holds nothing, so the dates are checked again here.
 pub fn book(
@@ -24,7 +23,7 @@ pub fn book(
       and booking.visits == visits
   }
 
-  claim state.only_adds_picks_to(order, old state)
+  claim state.only_adds_picks_to(order, old state) and state.keeps_other_orders(order, old state)
 
   // A copy that's repeated or late changes nothing.
   claim if (old state).order(order) is not none { identical(state, old state) }
@@ -68,32 +67,15 @@ fn book_visit(
   if not outlook.can_deliver(needs, visit.collect, day) { fail Rejection.date_gone }
 
   state.add_stop(depot, visit)
-  for pick in plan_picks(outlook, depot, needs, day) {
-    invariant state.only_adds_picks_to(order, old state)
-
-    state.add_pick(order, pick)
-  }
-}
-
-// What has to go on which truck, for a delivery on `day`.
-fn plan_picks(outlook: Outlook, depot: Name, needs: Needs, day: Day) -> List<Pick> {
-  var picks = List<Pick>()
-  for item, units in needs {
-    for at, share in outlook.shares(item, units, day) {
-      if share == 0 { continue }
-      source = outlook.sources[at]
-      truck = source.trucks.last_truck_for(day) else panic("a share has a truck")
-      picks.push(Pick {
-        warehouse: source.warehouse,
-        depot,
-        item,
-        truck: date_of(truck),
-        units: share,
-      })
-    }
-  }
-
-  picks
+  picking.reserve(
+    edit state,
+    order,
+    depot,
+    outlook,
+    needs,
+    day,
+    proof_only(Setting.at(network, depot, now)),
+  )
 }
 
 // An unknown order is recorded as canceled too, since its booking may still be on its way.

@@ -26,6 +26,23 @@ pub spec fn is_faithful(outlook: Outlook, setting: Setting, state: State, needs:
     }
 }
 
+// Each truck that the source offers is in time, and has just its warehouse's spare units.
+pub spec fn has_true_loads(
+  source: Source,
+  setting: Setting,
+  books: Books,
+  needs: Needs,
+  last_day: Day,
+) -> Bool {
+  every item: Name, day: Day {
+    if needs.has(item) and day <= last_day and source.trucks.last_truck_for(day) is some(truck) {
+      setting.is_in_time(source.warehouse, truck, day)
+        and source.most(item, day)
+          == max(books.spare(source.warehouse, item, setting.today_at(source.warehouse), truck), 0)
+    }
+  }
+}
+
 pub fn gather(
   network: Network,
   state: State,
@@ -35,6 +52,9 @@ pub fn gather(
 ) -> Outlook {
   spec setting = Setting.at(network, depot_name, now)
   claim is_faithful(result, setting, state, needs)
+  claim every source in result.sources {
+    has_true_loads(source, setting, state.books(), needs, result.last_day)
+  }
 
   depot = network.depots[depot_name]
   today = depot.time_zone.today(now)
@@ -67,6 +87,12 @@ fn gather_source(
   proved require network.warehouses.has(route.from)
   spec lane = Lane { route, warehouse: network.warehouses[route.from], now }
   claim result.warehouse == route.from
+  claim every name, depot in network.depots {
+    if any each in depot.trucks { identical(each, route) } {
+      has_true_loads(result, Setting.at(network, name, now), state.books(), needs, last_day)
+    }
+  }
+
   claim every item: Name, day: Day {
     if needs.has(item) and day <= last_day {
       result.most(item, day) == lane.most_by(state.books(), item, day - route.transit_days)

@@ -104,13 +104,13 @@ pub fn Outlook.earliest(self, needs: Needs, collect: Bool) -> Day? {
 pub fn Outlook.shares(self, item: Name, units: Int, day: Day) -> List<Int> {
   require 0 <= units <= @units_for(item, day)
   claim result.size == @sources.size and result.sum() == units
-  claim every at, share in result { 0 <= share <= @sources[at].units_for(item, day) }
+  claim every at, share in result { 0 <= share <= @sources[at].most(item, day) }
 
   var shares = List<Int>(), missing = units
   for at, source in @sources {
     invariant shares.size == at and shares.sum() + missing == units
-    invariant missing == max(units - @sources[..at].sum(done => done.units_for(item, day)), 0)
-    invariant every i, share in shares { 0 <= share <= @sources[i].units_for(item, day) }
+    invariant missing == max(units - @sources[..at].sum(done => done.most(item, day)), 0)
+    invariant every i, share in shares { 0 <= share <= @sources[i].most(item, day) }
 
     share = min(missing, source.units_for(item, day))
     shares.push(share)

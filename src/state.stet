@@ -11,6 +11,7 @@ import ./names { Name }
 import ./network { Network, PostalCode }
 import ./shelves { Shelf }
 import ./stock { balance, can_spare, Ledger, Lot, total_by }
+import ./terms { units_picked }
 
 // A canceled order is remembered, so that a late copy of its booking doesn't bring it back.
 pub type Order = booked(Booking) | canceled
@@ -248,6 +249,14 @@ pub fn State.put_order(edit self, order: Name, take value: Order) { @orders.put(
 
 pub fn State.picks_of(self, order: Name) -> List<Pick> { @picks.all().under(order).values() }
 
+pub spec fn State.keeps_other_orders(self, order: Name, before: State) -> Bool {
+  every other: Name {
+    other == order or identical(@orders.row(other), before.orders.row(other))
+  }
+}
+
+pub spec fn State.pick_rows(self) -> List<((Name, Name, Date, Name), Pick)> { @picks.entries() }
+
 // Since `before`, this order may have been given picks, and no other pick has changed.
 pub spec fn State.only_adds_picks_to(self, order: Name, before: State) -> Bool {
   every key: PickKey {
@@ -277,9 +286,22 @@ pub spec fn State.only_drops_load(
 
 // Both visits of a split may use the same truck, and then they share a pick.
 pub fn State.add_pick(edit self, order: Name, pick: Pick) {
+  claim @books().take_just(pick, (old self).books())
+  claim every item: Name {
+    units_picked(self, order, item) == units_picked(old self, order, item) + pick.units_of(item)
+  }
+
+  spec before = @books()
   key: PickKey = (order, pick.warehouse, pick.truck, pick.item)
   @picks.put(key, Pick { ..pick, units: (@picks.get(key)?.units else 0) + pick.units })
   @add_to_promised(pick, pick.units)
+  prove every warehouse: Name, item: Name, day: Int {
+    @books().promised_by(warehouse, item, day)
+      == before.promised_by(warehouse, item, day)
+        + if pick.day() <= day { pick.units_from(warehouse, item) } else { 0 }
+  } by {
+    pick_raises_promised(before, @books(), pick, warehouse, item, day)
+  }
 }
 
 pub fn State.remove_pick(edit self, order: Name, pick: Pick) {

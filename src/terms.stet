@@ -1,5 +1,6 @@
 // SPEC.md's rules, in terms of the network, the saved rows and the time. Only claims use this. It
 // knows nothing of projections, timetables or outlooks, which are proved to agree with it.
+import time { Date }
 import ./calendar { date_of, Day, first_possible_day, last_possible_day, weekday_of }
 import ./catalog { Basket, units_in }
 import ./names { Name }
@@ -106,4 +107,51 @@ pub spec fn Setting.can_keep_part(self, state: State, basket: Basket, day: Day) 
       units_in(@network.catalog, product, item) <= @available(state.books(), item, day)
     }
   }
+}
+
+// ## What a booking does
+
+pub spec fn Setting.today_at(self, warehouse: Name) -> Day {
+  if @network.warehouses.get(warehouse) is some(found) { found.time_zone.today(@now) } else { 0 }
+}
+
+// No order that had its units has lost them, and none that was short is any shorter.
+pub spec fn Setting.orders_stay_covered(self, before: Books, after: Books) -> Bool {
+  every warehouse: Name, item: Name, day: Day {
+    after.left_on(warehouse, item, @today_at(warehouse), day)
+      >= min(before.left_on(warehouse, item, @today_at(warehouse), day), 0)
+  }
+}
+
+// A truck from this warehouse can still be caught on the day of `truck`, and arrives by `day`.
+pub spec fn Setting.is_in_time(self, from: Name, truck: Day, day: Day) -> Bool {
+  opaque
+  any route in @routes() {
+    route.from == from
+      and @lane(route) is some(lane)
+      and lane.can_catch(truck)
+      and truck + route.transit_days <= day
+  }
+}
+
+// All of an item's units in the order's picks.
+pub spec fn units_picked(state: State, order: Name, item: Name) -> Int {
+  state.pick_rows().sum(row => if row.0.0 == order and row.0.3 == item { row.1.units } else { 0 })
+}
+
+// Those of them that are in time for `day`.
+pub spec fn Setting.units_in_time(self, state: State, order: Name, item: Name, day: Day) -> Int {
+  state.pick_rows().sum(row => if @brings(row.0, order, item, day) { row.1.units } else { 0 })
+}
+
+// A pick's key is its order, warehouse, truck and item.
+pub spec fn Setting.brings(
+  self,
+  key: (Name, Name, Date, Name),
+  order: Name,
+  item: Name,
+  day: Day,
+) -> Bool {
+  opaque
+  key.0 == order and key.3 == item and @is_in_time(key.1, key.2.day_number(), day)
 }

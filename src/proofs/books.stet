@@ -56,3 +56,27 @@ proof fn lots_add_up(books: Books, lots: [Lot], warehouse: Name, item: Name, day
     lot_of_a_day(lots, day)
   }
 }
+
+proof fn pick_raises_promised(
+  before: Books,
+  after: Books,
+  pick: Pick,
+  warehouse: Name,
+  item: Name,
+  day: Int,
+) {
+  require every other: Day {
+    after.promised_on(warehouse, item, other)
+      == before.promised_on(warehouse, item, other)
+        + if pick.day() == other { pick.units_from(warehouse, item) } else { 0 }
+  }
+
+  decreases day - first_possible_day + 1
+  claim after.promised_by(warehouse, item, day)
+    == before.promised_by(warehouse, item, day)
+      + if pick.day() <= day { pick.units_from(warehouse, item) } else { 0 }
+
+  if day >= first_possible_day {
+    pick_raises_promised(before, after, pick, warehouse, item, day - 1)
+  }
+}
