@@ -12,9 +12,14 @@ import server/config
 import server/saved_state
 import ./access
 import ./network
+import ./orders
 import ./protocol
 import ./service { Service }
-import ./state { database }
+import ./state { database, State }
+
+// Only a booking takes units or a crew's stops, so its claims cover every way to take them.
+claim never uses State.add_pick except [orders.book]
+claim never uses State.add_stop except [orders.book]
 
 // A shutdown gives a request that has begun this long to finish.
 const request_timeout = 5s

@@ -70,6 +70,14 @@ pub spec fn Setting.needed(self, basket: Basket, item: Name) -> Int {
   @network.catalog.units_needed(basket, item)
 }
 
+pub spec fn Setting.needed_for(self, visits: [Visit], item: Name) -> Int {
+  visits.sum(visit => @needed(visit.basket, item))
+}
+
+pub spec fn Setting.needed_by(self, visits: [Visit], item: Name, day: Day) -> Int {
+  visits.sum(visit => if visit.day() <= day { @needed(visit.basket, item) } else { 0 })
+}
+
 // The day is within the horizon, and the crew has room for one more visit on it.
 pub spec fn Setting.is_open(self, state: State, collect: Bool, day: Day) -> Bool {
   depot = @network.depots.get(@depot) else return false
@@ -94,8 +102,7 @@ pub spec fn Setting.can_keep_all(self, state: State, visits: [Visit]) -> Bool {
     @is_open(state, visit.collect, visit.day())
       and (every earlier in visits[..at] { earlier.day() < visit.day() })
       and every item: Name {
-        visits[..at + 1].sum(each => @needed(each.basket, item))
-          <= @available(state.books(), item, visit.day())
+        @needed_for(visits[..at + 1], item) <= @available(state.books(), item, visit.day())
       }
   }
 }
@@ -154,4 +161,48 @@ pub spec fn Setting.brings(
 ) -> Bool {
   opaque
   key.0 == order and key.3 == item and @is_in_time(key.1, key.2.day_number(), day)
+}
+
+// The order has been given just the visits' units, each in time for its visit, and no other order
+// has lost anything by it.
+pub spec fn Setting.has_goods_for(
+  self,
+  order: Name,
+  before: State,
+  after: State,
+  visits: [Visit],
+) -> Bool {
+  @orders_stay_covered(before.books(), after.books())
+    and (every item: Name {
+      units_picked(after, order, item)
+        == units_picked(before, order, item) + @needed_for(visits, item)
+    })
+    and every item: Name, day: Day {
+      @units_in_time(after, order, item, day)
+        >= @units_in_time(before, order, item, day) + @needed_by(visits, item, day)
+    }
+}
+
+// Just these visits have been added to the crew's schedule, on open days, and they fit.
+pub spec fn Setting.has_stops_for(self, before: State, after: State, visits: [Visit]) -> Bool {
+  (every depot: Name, date: Date {
+    after.workload(depot, date).stops
+        == before.workload(depot, date).stops
+          + visits.count(visit => depot == @depot and visit.date == date)
+      and after.workload(depot, date).collections
+        == before.workload(depot, date).collections
+          + visits.count(visit => depot == @depot and visit.date == date and visit.collect)
+  })
+    and every visit in visits {
+      @is_open(before, visit.collect, visit.day()) and @fits(after, visit)
+    }
+}
+
+// The visit's day is within the crew's stops, and if it collects, within its collections.
+pub spec fn Setting.fits(self, state: State, visit: Visit) -> Bool {
+  depot = @network.depots.get(@depot) else return false
+  capacity = depot.crew.capacity(visit.day())
+  booked = state.workload(@depot, visit.date)
+  booked.stops <= capacity.stops
+    and (not visit.collect or booked.collections <= capacity.collections)
 }
