@@ -39,7 +39,18 @@ pub type Network {
   depot_by_prefix: Map<Text, Name>,
 }
   claim every _, depot in @depots { has_sound_trucks(depot, @warehouses) }
-  claim every _, depot in @depot_by_prefix { @depots.has(depot) }
+  claim is_index_of(@depot_by_prefix, @depots)
+
+spec fn Depot.lists(self, key: Str) -> Bool {
+  any prefix in @postal_prefixes { prefix.upper_ascii() == key }
+}
+
+spec fn is_index_of(index: Map<Text, Name>, depots: Map<Name, Depot>) -> Bool {
+  (every key, name in index { depots.get(name) is some(depot) and depot.lists(key) })
+    and every _, depot in depots {
+      every prefix in depot.postal_prefixes { index.has(prefix.upper_ascii()) }
+    }
+}
 
 // Each route is from a different warehouse. With two, that warehouse's stock would be counted
 // twice.
@@ -107,13 +118,21 @@ fn check_trucks(name: Name, depot: Depot, warehouses: Map<Name, Warehouse>) {
 }
 
 fn index_prefixes(depots: Map<Name, Depot>) -> Map<Text, Name> {
-  claim if succeeds {
-    every _, depot in result { depots.has(depot) }
-  }
+  claim if succeeds { is_index_of(result, depots) }
 
   var index = Map<Text, Name>()
   for name, depot in depots {
-    for prefix in depot.postal_prefixes {
+    invariant every key, owner in index { depots.get(owner) is some(found) and found.lists(key) }
+    invariant every other, done in depots {
+      _rest.has(other) or every prefix in done.postal_prefixes { index.has(prefix.upper_ascii()) }
+    }
+
+    spec before = index
+    for at, prefix in depot.postal_prefixes {
+      invariant every key, owner in index { depots.get(owner) is some(found) and found.lists(key) }
+      invariant every key, _ in before { index.has(key) }
+      invariant every done in depot.postal_prefixes[..at] { index.has(done.upper_ascii()) }
+
       key = prefix.upper_ascii()
       if index.has(key) {
         fail Mistake { message: "the postal prefix {prefix} is listed twice" }
@@ -128,10 +147,27 @@ fn index_prefixes(depots: Map<Name, Depot>) -> Map<Text, Name> {
 
 // The depot with the longest prefix that matches. Case and surrounding spaces are ignored.
 pub fn Network.depot_for(self, postal_code: PostalCode) -> Name? {
-  claim if result is some(depot) { @depots.has(depot) }
+  spec plain = postal_code.trim().upper_ascii()
+  claim if result is some(name) {
+    @depots.get(name) is some(depot) and any size in 1..=plain.size {
+      depot.lists(plain.first_bytes(size)) and every longer in size + 1..=plain.size {
+        every _, other in @depots { not other.lists(plain.first_bytes(longer)) }
+      }
+    }
+  }
+
+  claim if result is none {
+    every size in 1..=plain.size {
+      every _, depot in @depots { not depot.lists(plain.first_bytes(size)) }
+    }
+  }
 
   code = postal_code.trim().upper_ascii()
-  for size in reverse 1..=code.size {
+  for size in reverse 1..code.size + 1 {
+    invariant every longer in size..code.size + 1 {
+      not @depot_by_prefix.has(code.first_bytes(longer))
+    }
+
     if @depot_by_prefix.get(code.first_bytes(size)) is some(depot) { return depot }
   }
 
