@@ -96,7 +96,12 @@ fn cancel(order: Str, client: Str = "client") -> Text {
   send(storefront, "\"op\":\"cancel\",\"order\":\"{order}\"", client)
 }
 
+fn queens() -> Text {
+  send(warehouse, `"op":"stock","warehouse":"reno","item":"queen"`)
+}
+
 const booked: Str = `"result":"booked"`
+const ship_a: Str = `"op":"ship","order":"a","warehouse":"reno","truck":"2027-03-01"`
 
 test "checkouts that book at once can't share the last unit or the last stop" {
   // The crew has two stops that day.
@@ -143,9 +148,8 @@ test "a shipment that's sent twice at once, and races a cancel, leaves the shelf
     expect send(warehouse, `"op":"picks","warehouse":"reno","through":"2027-03-01"`)
       == `"result":"picks","picks":[{"order":"a","truck":"2027-03-01","depot":"oakland","item":"queen","units":1}]`
 
-    ship = `"op":"ship","order":"a","warehouse":"reno","truck":"2027-03-01"`
     replies = simulate(only: [], () => tasks.map_index(3, i => {
-      if i == 1 { cancel("a", "client-{i}") } else { send(warehouse, ship, "client-{i}") }
+      if i == 1 { cancel("a", "client-{i}") } else { send(warehouse, ship_a, "client-{i}") }
     }))
 
     expect replies[0] == replies[2]
@@ -212,6 +216,28 @@ test "only the warehouse's token can change stock" {
     expect is_error(send("{warehouse}x", request), "unauthorized")
     expect is_error(send(storefront, request), "forbidden")
     expect supply("queen", 0, 2).contains(`"version":1,"on_hand":2`)
+  })
+}
+
+test "no request is carried out for the other role's token" {
+  with_server(() => {
+    _ = supply("queen", 0, 2)
+    expect book("a") == booked
+    for (token, members) in [
+      (warehouse, `"op":"quote","postal_code":"94110","basket":{"queen":1},"collect":false`),
+      (
+        warehouse,
+        `"op":"book","order":"b","postal_code":"94110","visits":[{"date":"2027-03-02","basket":{"queen":1},"collect":false}]`,
+      ),
+      (warehouse, `"op":"cancel","order":"a"`),
+      (storefront, `"op":"stock","warehouse":"reno","item":"queen"`),
+      (storefront, `"op":"picks","warehouse":"reno","through":"2027-03-01"`),
+      (storefront, ship_a),
+    ] {
+      expect is_error(send(token, members), "forbidden")
+    }
+
+    expect queens().ends_with(`"on_hand":2,"batches":[],"promised":1`)
   })
 }
 

@@ -17,6 +17,9 @@ pub data Service { network: Network, tokens: Tokens }
 
 // Returns none if the datagram should get no reply.
 pub fn Service.respond(self, datagram: [u8]) -> Text? {
+  // A request is carried out only for the token of its own role.
+  claim before run(_, request) { access.Tokens.grants(_, request.role(), _) returned true }
+
   header = try protocol.read_header(datagram)
   if not @tokens.is_known(header.token) {
     // A stranger never gets more bytes than they sent.
