@@ -141,6 +141,37 @@ test "whatever fails, a confirmed order is kept, and sending it again books it o
   })
 }
 
+test "whatever fails, a confirmed shipment is kept, and sending it again ships it once" {
+  with_server(() => {
+    _ = supply("queen", 0, 5)
+    expect book("a") == booked
+    shipped = `"on_hand":4,"batches":[],"promised":0`
+    reply = simulate(() => send(warehouse, ship_a, "first-try"))
+    expect queens().ends_with(shipped)
+      or reply != `"result":"shipped"`
+        and queens().ends_with(`"on_hand":5,"batches":[],"promised":1`)
+
+    expect send(warehouse, ship_a) == `"result":"shipped"`
+    power_loss()
+    start([])
+    expect send(warehouse, ship_a) == `"result":"shipped"` and book("a") == booked
+    expect queens().ends_with(shipped)
+  })
+}
+
+test "a crew's full day and a canceled order are remembered after a power failure" {
+  with_server(() => {
+    _ = supply("queen", 0, 9)
+    expect book("a") == booked and book("b") == booked
+    expect cancel("c") == `"result":"canceled"`
+    power_loss()
+    start([])
+    expect is_error(book("c"), "order_canceled") and is_error(book("d"), "date_gone")
+    _ = cancel("a")
+    expect book("d") == booked
+  })
+}
+
 test "a shipment that's sent twice at once, and races a cancel, leaves the shelf at most once" {
   with_server(() => {
     _ = supply("queen", 0, 5)

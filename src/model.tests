@@ -6,6 +6,7 @@ import sim
 import time
 import ./desk { Desk, march }
 import ./catalog { Basket }
+import ./inventory
 import ./names { Name, Quantity }
 import ./shelves { Batch, Shelf }
 import ./state { Visit }
@@ -233,7 +234,16 @@ fn Model.is_blocker(self, depot: Depot, basket: Basket, collect: Bool, blocker: 
   closest_first.first_where(cause => obstacles.has(cause)) == blocker.cause
 }
 
-data Game { desk: Desk, model: Model = Model {}, orders: Int = 0 }
+data Game {
+  desk: Desk,
+  model: Model = Model {},
+  orders: Int = 0,
+  sent: List<Sent> = [],
+  canceled: Set<Name> = Set(),
+}
+
+// A request that was carried out, and whose datagram may come again at any time.
+type Sent = booking(Name, Depot, List<Visit>) | shipment(Name, time.Date, Site)
 
 fn Game.restock(edit self, site: Site, item: Str) {
   @model.entries.retain(
@@ -297,6 +307,7 @@ fn Game.book(edit self, depot: Depot, visits: [Visit]) {
   order: Name = "{@orders}"
   before = copy @model
   @desk.book(order, visits, depot.postal_code)
+  @sent.push(:booking(order, depot, copy visits))
 
   var picks = List<Entry>()
   for pick in @desk.state.picks_of(order) {
@@ -332,6 +343,7 @@ fn Game.cancel(edit self) {
   if @orders == 0 { return }
   order: Name = "{1 + Sim.below(@orders)}"
   @desk.cancel(order)
+  @canceled.add(order)
   @model.entries.retain(entry => entry.order != order)
   @model.stops.retain(stop => stop.order != order)
 }
@@ -368,6 +380,7 @@ fn Game.ship(edit self) {
   }
 
   @desk.ship(order, truck, first.site.name)
+  @sent.push(:shipment(order, truck, first.site))
   @model.entries.retain(entry => not is_same_load(entry, first))
   for pick in load {
     @model.entries.push(Entry { site: pick.site, item: pick.item, day: none, units: -pick.units })
@@ -376,6 +389,35 @@ fn Game.ship(edit self) {
 
 fn is_same_load(a: Entry, b: Entry) -> Bool {
   a.order == b.order and a.site == b.site and a.day == b.day
+}
+
+// The model ignores a late copy, so the server has to as well.
+fn Game.repeat(edit self) {
+  if @sent.is_empty() { return }
+  match copy @sent[Sim.below(@sent.size)] {
+    :booking(order, depot, visits) if @canceled.has(order) => {
+      expect @desk.book(order, visits, depot.postal_code) fails :order_canceled
+    }
+    :booking(order, depot, visits) => @desk.book(order, visits, depot.postal_code)
+    :shipment(order, truck, site) => @desk.ship(order, truck, site.name)
+  }
+}
+
+// Each shelf's report has the model's units, and the first day on which its orders are short.
+fn Game.audit(self) {
+  for site in Site.all {
+    for item in items {
+      report = inventory.report(@desk.network, @desk.state, site.name, item, @desk.now)
+      entries = @model.entries.filter(entry => entry.site == site and entry.item == item)
+      expect report.on_hand == entries.sum(entry => if entry.day is none { entry.units } else { 0 })
+      expect report.promised
+        == entries.sum(entry => if entry.order is none { 0 } else { entry.units })
+      short_on = List
+        .filled_by(@model.last_day() - @model.today(site) + 1, at => @model.today(site) + at)
+        .first_where(day => @model.balance(site, item, day) < 0)
+      expect report.short_on.map(date => day_of(date)) == short_on
+    }
+  }
 }
 
 fn Game.pass_time(edit self) {
@@ -393,14 +435,17 @@ test "quotes and bookings agree with the model" {
       for item in items { game.restock(site, item) }
     }
 
-    for _ in 0..100 {
-      match Sim.below(10) {
+    for step in 0..100 {
+      match Sim.below(11) {
         0 | 1 => game.restock(sim.one_of(Site.all), sim.one_of(items))
         2 | 3 => game.pass_time()
         4 => game.cancel()
         5 => game.ship()
+        6 => game.repeat()
         else => game.shop(sim.one_of(Depot.all))
       }
+
+      if step % 20 == 19 { game.audit() }
     }
   })
 }
