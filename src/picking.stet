@@ -1,12 +1,13 @@
 // Chooses the warehouses and trucks for a visit's goods, and promises those units to its order.
 part proofs/picking
 
+import time { Date }
 import ./calendar { date_of, Day, first_possible_day, last_possible_day }
 import ./catalog { Needs }
 import ./names { Name }
 import ./outlooks { has_true_loads }
 import ./promise { Outlook }
-import ./state { Books, Pick, State }
+import ./state { Books, Pick, PickRow, raises_row, State }
 import ./terms { Lane, Setting, units_picked }
 import ./trucks { Route }
 
@@ -79,14 +80,8 @@ fn reserve_pick(edit state: State, order: Name, pick: Pick, day: Day, setting: P
   claim others_stay_spare(setting, (old state).books(), state.books(), pick)
 
   spec before = state
-  spec key = (order, pick.warehouse, pick.truck, pick.item)
   state.add_pick(order, pick)
-  prove every item: Name, due: Day {
-    setting.units_in_time(state, order, item, due)
-      == setting.units_in_time(before, order, item, due)
-        + if setting.brings(key, order, item, due) { pick.units } else { 0 }
-  }
-
+  proof pick_is_counted(setting, order, before, state, pick)
   proof spare_pick_harms_nobody(setting, before.books(), state.books(), pick)
   proof pick_is_brought(setting, order, pick, day)
 }

@@ -11,7 +11,6 @@ import ./names { Name }
 import ./network { Network, PostalCode }
 import ./shelves { Shelf }
 import ./stock { balance, can_spare, Ledger, Lot, total_by }
-import ./terms { units_picked }
 
 // A canceled order is remembered, so that a late copy of its booking doesn't bring it back.
 pub type Order = booked(Booking) | canceled
@@ -255,7 +254,26 @@ pub spec fn State.keeps_other_orders(self, order: Name, before: State) -> Bool {
   }
 }
 
-pub spec fn State.pick_rows(self) -> List<((Name, Name, Date, Name), Pick)> { @picks.entries() }
+pub type PickRow = ((Name, Name, Date, Name), Pick)
+
+// The row under `key` is new or has been raised, by `units`, and the others are as they were.
+pub spec fn raises_row(
+  before: [PickRow],
+  after: [PickRow],
+  key: (Name, Name, Date, Name),
+  units: Int,
+) -> Bool {
+  any at, row in after {
+    row.0 == key
+      and (identical(before, after.without(at)) and row.1.units == units
+        or before.size == after.size
+          and identical(before, after.with_item_at(at, before[at]))
+          and before[at].0 == key
+          and row.1.units == before[at].1.units + units)
+  }
+}
+
+pub spec fn State.pick_rows(self) -> List<PickRow> { @picks.entries() }
 
 // Since `before`, this order may have been given picks, and no other pick has changed.
 pub spec fn State.only_adds_picks_to(self, order: Name, before: State) -> Bool {
@@ -287,9 +305,12 @@ pub spec fn State.only_drops_load(
 // Both visits of a split may use the same truck, and then they share a pick.
 pub fn State.add_pick(edit self, order: Name, pick: Pick) {
   claim @books().take_just(pick, (old self).books())
-  claim every item: Name {
-    units_picked(self, order, item) == units_picked(old self, order, item) + pick.units_of(item)
-  }
+  claim raises_row(
+    (old self).pick_rows(),
+    @pick_rows(),
+    (order, pick.warehouse, pick.truck, pick.item),
+    pick.units,
+  )
 
   spec before = @books()
   key: PickKey = (order, pick.warehouse, pick.truck, pick.item)

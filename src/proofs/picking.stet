@@ -141,6 +141,51 @@ proof fn spare_pick_harms_nobody(setting: Setting, before: Books, after: Books, 
   }
 }
 
+proof fn row_raises_sum(
+  before: [PickRow],
+  after: [PickRow],
+  key: (Name, Name, Date, Name),
+  units: Int,
+  counts: fn((Name, Name, Date, Name)) -> Bool,
+) {
+  require raises_row(before, after, key, units)
+  claim after.sum(row => if counts(row.0) { row.1.units } else { 0 })
+    == before.sum(row => if counts(row.0) { row.1.units } else { 0 })
+      + if counts(key) { units } else { 0 }
+}
+
+proof fn pick_is_counted(setting: Setting, order: Name, before: State, after: State, pick: Pick) {
+  spec key = (order, pick.warehouse, pick.truck, pick.item)
+
+  require raises_row(before.pick_rows(), after.pick_rows(), key, pick.units)
+
+  claim every item: Name {
+    units_picked(after, order, item) == units_picked(before, order, item) + pick.units_of(item)
+  } by {
+    row_raises_sum(
+      before.pick_rows(),
+      after.pick_rows(),
+      key,
+      pick.units,
+      other => other.0 == order and other.3 == item,
+    )
+  }
+
+  claim every item: Name, due: Day {
+    setting.units_in_time(after, order, item, due)
+      == setting.units_in_time(before, order, item, due)
+        + if setting.brings(key, order, item, due) { pick.units } else { 0 }
+  } by {
+    row_raises_sum(
+      before.pick_rows(),
+      after.pick_rows(),
+      key,
+      pick.units,
+      other => setting.brings(other, order, item, due),
+    )
+  }
+}
+
 proof fn pick_is_brought(setting: Setting, order: Name, pick: Pick, day: Day) {
   require setting.is_in_time(pick.warehouse, pick.day(), day)
   claim every due: Day {
