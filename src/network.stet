@@ -123,13 +123,9 @@ fn index_prefixes(depots: Map<Name, Depot>) -> Map<Text, Name> {
   var index = Map<Text, Name>()
   for name, depot in depots {
     invariant every key, owner in index { depots.get(owner) is some(found) and found.lists(key) }
-    invariant every other, done in depots {
-      _rest.has(other) or every prefix in done.postal_prefixes { index.has(prefix.upper_ascii()) }
-    }
 
     spec before = index
     for at, prefix in depot.postal_prefixes {
-      invariant every key, owner in index { depots.get(owner) is some(found) and found.lists(key) }
       invariant every key, _ in before { index.has(key) }
       invariant every done in depot.postal_prefixes[..at] { index.has(done.upper_ascii()) }
 

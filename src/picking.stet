@@ -54,7 +54,6 @@ pub fn reserve(
   claim has_reserved(setting, order, old state, state, day, item => needs.get(item) else 0)
 
   picks = plan_picks(outlook, depot, needs, day)
-  prove every pick in picks { setting.is_in_time(pick.warehouse, pick.day(), day) }
   for at, pick in picks {
     invariant every later in at..picks.size { is_spare(setting, state.books(), picks[later]) }
     invariant has_reserved(
@@ -100,12 +99,6 @@ fn plan_picks(outlook: Outlook, depot: Name, needs: Needs, day: Day) -> List<Pic
       needs.has(pick.item) and not _rest.has(pick.item) and is_from(outlook, day, pick)
     }
 
-    invariant picks.all_distinct(pick => (pick.warehouse, pick.item))
-    invariant every each: Name {
-      picks.sum(pick => pick.units_of(each))
-        == if _rest.has(each) { 0 } else { needs.get(each) else 0 }
-    }
-
     picks.append(plan_item(outlook, depot, item, units, day))
   }
 
@@ -122,12 +115,10 @@ fn plan_item(outlook: Outlook, depot: Name, item: Name, units: Int, day: Day) ->
   var picks = List<Pick>()
   shares = outlook.shares(item, units, day)
   for at, share in shares {
-    invariant every pick in picks { pick.item == item and is_from(outlook, day, pick) }
     invariant every pick in picks {
       every later in at..shares.size { outlook.sources[later].warehouse != pick.warehouse }
     }
 
-    invariant picks.all_distinct(pick => pick.warehouse)
     invariant every each: Name {
       picks.sum(pick => pick.units_of(each)) == if each == item { shares[..at].sum() } else { 0 }
     }

@@ -110,7 +110,6 @@ pub fn Outlook.shares(self, item: Name, units: Int, day: Day) -> List<Int> {
   for at, source in @sources {
     invariant shares.size == at and shares.sum() + missing == units
     invariant missing == max(units - @sources[..at].sum(done => done.most(item, day)), 0)
-    invariant every i, share in shares { 0 <= share <= @sources[i].most(item, day) }
 
     share = min(missing, source.units_for(item, day))
     shares.push(share)

@@ -60,11 +60,6 @@ pub fn find(catalog: Catalog, outlook: Outlook, basket: Basket, together: Day) -
 
   lines = basket.map((product, quantity) => Line(catalog, product, quantity))
   for day in outlook.today..together {
-    invariant every past in outlook.today..day {
-      not has_room(outlook.diary, past, false)
-        or every product, _ in basket { not can_send_one(catalog, outlook, product, past) }
-    }
-
     if outlook.diary.obstacle(day, false) is not none { continue }
     (early, rest) = divide(outlook, lines, day, proof_only(catalog), proof_only(basket))
     if not early.is_empty() { return Split { day, early, rest } }
@@ -184,13 +179,9 @@ fn Line.take_units(self, outlook: Outlook, edit taken: Needs, day: Day) -> Int {
 
   var count: Int = @quantity
   for item, units in @parts {
-    invariant 0 <= count <= @quantity
     invariant every done, each in @parts {
       _rest.has(done) or (taken.get(done) else 0) + count * each <= outlook.most(done, day)
     }
-
-    invariant count > 0
-      or any short, each in @parts { (taken.get(short) else 0) + each > outlook.most(short, day) }
 
     count = min(count, (outlook.units_for(item, day) - (taken.get(item) else 0)) / units)
   }

@@ -14,14 +14,8 @@ proof fn spare_is_the_most(
   claim can_spare(ledger, day, books.spare(warehouse, item, today, day))
   claim not can_spare(ledger, day, books.spare(warehouse, item, today, day) + 1)
 
-  prove balance(ledger, day) == books.left_on(warehouse, item, today, day)
-
   if day < last_possible_day {
     spare_is_the_most(books, ledger, warehouse, item, today, day + 1)
-  } else {
-    prove every later: Int {
-      if later >= day { balance(ledger, later) == balance(ledger, day) }
-    }
   }
 }
 
@@ -34,27 +28,12 @@ spec fn Books.are_listed_in(self, lots: [Lot], warehouse: Name, item: Name) -> B
     }
 }
 
-proof fn lot_of_a_day(lots: [Lot], day: Int) {
-  require lots.all_distinct(lot => lot.day)
-  decreases lots.size
-  claim every lot in lots {
-    if lot.day == day { total_by(lots, day) == total_by(lots, day - 1) + lot.units }
-  }
-
-  claim if every lot in lots { lot.day != day } { total_by(lots, day) == total_by(lots, day - 1) }
-
-  if lots.size > 0 { lot_of_a_day(lots[..lots.size - 1], day) }
-}
-
 proof fn lots_add_up(books: Books, lots: [Lot], warehouse: Name, item: Name, day: Int) {
   require books.are_listed_in(lots, warehouse, item)
   decreases day - first_possible_day + 1
   claim total_by(lots, day) == books.promised_by(warehouse, item, day)
 
-  if day >= first_possible_day {
-    lots_add_up(books, lots, warehouse, item, day - 1)
-    lot_of_a_day(lots, day)
-  }
+  if day >= first_possible_day { lots_add_up(books, lots, warehouse, item, day - 1) }
 }
 
 proof fn pick_raises_promised(

@@ -53,9 +53,6 @@ proof fn next_visit_fits(setting: Setting, first: State, state: State, visits: [
 
   if setting.can_keep_all(first, visits) {
     prove every earlier in visits[..at] { earlier.date != visits[at].date }
-    prove state.workload(setting.depot, visits[at].date)
-      == first.workload(setting.depot, visits[at].date)
-    prove setting.is_open(state, visits[at].collect, visits[at].day())
     prove every item: Name {
       setting.needed_for(visits[..at + 1], item)
         == setting.needed_for(visits[..at], item) + setting.needed(visits[at].basket, item)

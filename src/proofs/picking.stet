@@ -82,9 +82,6 @@ proof fn pick_lowers_routes(
     if setting.lane(route) is some(lane) {
       pick_lowers_most(lane, before, after, pick, item, day - route.transit_days)
     }
-
-    prove setting.most_from(after, route, item, day)
-      >= setting.most_from(before, route, item, day) - pick.units_from(route.from, item)
   }
 }
 
@@ -161,14 +158,6 @@ proof fn pick_is_counted(setting: Setting, order: Name, before: State, after: St
 
   claim every item: Name {
     units_picked(after, order, item) == units_picked(before, order, item) + pick.units_of(item)
-  } by {
-    row_raises_sum(
-      before.pick_rows(),
-      after.pick_rows(),
-      key,
-      pick.units,
-      other => other.0 == order and other.3 == item,
-    )
   }
 
   claim every item: Name, due: Day {
@@ -191,10 +180,6 @@ proof fn pick_is_brought(setting: Setting, order: Name, pick: Pick, day: Day) {
   claim every due: Day {
     due < day
       or setting.brings((order, pick.warehouse, pick.truck, pick.item), order, pick.item, due)
-  }
-
-  prove every due: Day {
-    due < day or setting.is_in_time(pick.warehouse, pick.day(), due)
   }
 }
 

@@ -33,11 +33,8 @@ proof fn split_can_be_kept(
     and setting.can_keep_all(state, visits)
 
   prove together <= outlook.last_day
-  prove setting.is_open(state, false, split.day)
   prove every item: Name {
     setting.needed(split.early, item) <= setting.available(state.books(), item, split.day)
-  } by {
-    cases needs.has(item)
   }
 
   prove every item: Name {
@@ -52,8 +49,6 @@ proof fn split_can_be_kept(
   prove if split.rest.is_empty() {
     every item: Name { setting.needed(split.rest, item) == 0 }
   }
-
-  prove question.collect or not split.rest.is_empty()
 }
 
 proof fn part_is_in_outlook(
