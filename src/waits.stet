@@ -4,6 +4,7 @@ import ./catalog { Needs }
 import ./crews { Obstacle }
 import ./names { Name }
 import ./promise { Outlook, Source }
+import ./stock { Projection }
 
 pub type Cause =
   | stock             // The units aren't made yet, or other orders need those that are.
@@ -85,11 +86,17 @@ fn find_holdup(outlook: Outlook, needs: Needs, arrival: Day) -> Holdup {
     if missing <= 0 { continue }
 
     // A batch isn't the cause if the date could be kept without it, so use what's free soonest.
-    ready = ready_day(outlook, item, units, arrival)
-    for source in outlook.sources {
-      sooner = source.units_for(item, arrival - 1)
-      late = min(missing, units_ready(source, item, ready, arrival) - sooner)
-      if late > 0 { holdups.push(Holdup(source, item, sooner + late, arrival)) }
+    supplies = outlook.sources.map(source => Supply(source, item, arrival))
+    ready: Day = outlook.today + (arrival - outlook.today).partition_point(days => {
+      supplies.sum(supply => supply.ready_on(outlook.today + days)) < units
+    })
+
+    for at, supply in supplies {
+      late = min(missing, supply.ready_on(ready) - supply.sooner)
+      if late > 0 {
+        holdups.push(Holdup(outlook.sources[at], item, supply.sooner + late, arrival))
+      }
+
       missing -= late
     }
   }
@@ -97,18 +104,19 @@ fn find_holdup(outlook: Outlook, needs: Needs, arrival: Day) -> Holdup {
   holdups.max_by(holdup => holdup.ready) else panic("something was missing the day before")
 }
 
-// The first day on which the warehouses together have `units` ready for `arrival`.
-fn ready_day(outlook: Outlook, item: Name, units: Int, arrival: Day) -> Day {
-  outlook.today + (arrival - outlook.today).partition_point(days => {
-    outlook.sources.sum(source => units_ready(source, item, outlook.today + days, arrival)) < units
-  })
+// What one warehouse can get to the crew by the day before the goods arrive, and by that day.
+type Supply { stock: read Projection, sooner: Int, in_time: Int }
+
+fn Supply.new(source: Source, item: Name, arrival: Day) -> Supply {
+  Supply {
+    stock: source.stock[item],
+    sooner: source.units_for(item, arrival - 1),
+    in_time: source.units_for(item, arrival),
+  }
 }
 
-// The units that can be there before `arrival`, or that are free on `day` and can be there by then.
-fn units_ready(source: Source, item: Name, day: Day, arrival: Day) -> Int {
-  in_time = min(source.stock[item].free_on(day), source.units_for(item, arrival))
-  max(source.units_for(item, arrival - 1), in_time)
-}
+// Units that could come sooner always count, and the rest count once they're free.
+fn Supply.ready_on(self, day: Day) -> Int { max(@sooner, min(@stock.free_on(day), @in_time)) }
 
 fn Holdup.new(source: Source, item: Name, units: Int, arrival: Day) -> Holdup {
   truck = source.trucks.last_truck_for(arrival) else panic("units that arrive have a truck")
