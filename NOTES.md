@@ -5,6 +5,7 @@
 - **How do stock, batches and orders reach the server?** SPEC.md doesn't say. Here they're written over the same UDP protocol and saved, and the schedules come from a file.
 - **Which visit of a split collects the old mattress?** Here the last, so that nobody is left without a bed.
 - **Which split is wanted?** Here it's two visits, and the first is on the earliest day that anything can come, even if that's only a pillow.
+- **Should a refused booking use up its order's name?** Here it doesn't, so the storefront can try another date under that name. If it uses a new name and doesn't cancel the old one, a delayed copy of the refused booking can succeed once there's room, and the customer then has two orders.
 
 ## Rules that must always hold
 1. Nobody is promised units that an existing order needs, even one that's due later.
@@ -13,6 +14,8 @@
 4. The date that I'm given is the earliest that can be kept.
 5. Asking reserves nothing.
 6. A confirmed order is never lost, and a datagram that's repeated or late never books or ships anything twice.
+7. A split delivers just what I ordered, and both of its visits can be kept.
+8. A booking takes just its own goods and stops, and never puts a crew over its capacity.
 
 ## Other rules
 - A batch's `ready` date is the first day that its units can go on a truck. If it's still listed after that day, it's overdue, and isn't counted until it's received or given a new date.

@@ -40,6 +40,8 @@ A request is one JSON object in one datagram of up to 8,192 bytes. It has an `id
 
 Any request can get the result `error`, with an `error` and a `message`. The errors are `bad_request`, `server_error`, and those in src/rejection.stet.
 
+A refused booking isn't remembered, so a delayed copy of it could still succeed. After `date_gone`, book the new date under the same `order`, or `cancel` that order if the customer leaves.
+
 The `waits` account for each day from today until the date:
 
 | `cause` | The order is waiting because |
@@ -60,15 +62,26 @@ example/network.json shows the format. The server reads the file when it starts.
 - `horizon_days`, which is optional, is how far ahead a date is offered. It's 365 by default, and 1,000 at most.
 
 ## What's proved
-- The units that are free on a day are the most that leave enough for every existing order, however late it's due. Taking them never leaves an order short.
-- A basket needs the full combined quantity of each item, across its bundles and loose items.
-- The date for everything together has room on the crew's schedule, and enough free units on trucks that arrive in time. No earlier day has both.
-- A split's first visit is before that date, on a day when the crew has a stop.
+These hold for any network, saved data and time. src/terms.stet and src/books.stet say exactly what "can be kept" and "spare" mean.
+
+**Quotes**
+- The date in a reply can be kept for the basket, the collection and the postal code that were asked about, and no earlier one can. There's no date only if none within the horizon can be kept, and a question is refused only if its basket is empty, has an unknown product or is outside every depot's area.
+- On a date that can be kept, the crew has a stop, and room for the collection. Every item can be there, in its full combined quantity, on trucks whose cutoffs haven't passed. None of those units is needed by an order for any depot, however late it's due, or comes from an overdue batch. No warehouse is counted twice.
+- A split's two visits add up to the basket. The second is on the date for everything together and has the collection, and it can be kept even once the first has taken its units. No product can come before the first visit, or before the date if there's no split.
+- A postal code goes to the depot with the longest prefix that matches.
 - Answering a quote makes no change to the saved data.
-- A stock count that's out of date doesn't change a shelf.
 
-Those are about the calculations, given their inputs. Gathering the inputs is only tested. That includes reading the orders and batches from the store, time zones and cutoffs, and which days the network file gives a truck or a crew.
+**Orders**
+- A booking's picks have exactly the units of its baskets, on trucks that can be caught and are in time for each visit. No existing order is left short by it, or any shorter than it was.
+- A booking adds just its own stops and collections, and leaves those days within the crew's capacity. Nothing but a booking takes units or stops.
+- A new order for a quote's date or its split isn't turned down, if the data and the time are still the same.
+- Once an order is booked or canceled, another booking under its name changes nothing. Nor does another shipment of a load that has shipped, or a stock count that's out of date.
+- No request forgets an order or a shipment, edits an order except to cancel it, gives an old order more picks, drops a pick that isn't shipped or canceled, or changes a shelf without raising its version.
+- A request is carried out only after its role's token has been checked, and a write succeeds only after the store has accepted it.
 
-Three rules are checked at every write, which isn't saved if it breaks one. No booking takes units that another order needs from the shelf or its listed batches, the promised totals match the orders' picks, and a canceled order stays canceled.
+**Where the proofs stop**
+- They read two tables of totals, the promised units and the crews' workloads, and not each order. That those are the sums of the orders' picks and visits is checked at every write, which isn't saved if it breaks the rule. As a second line of defense, so is the rule that no order takes units that another needs.
+- They take the store's word for what it reads and saves, and say nothing about a request that panics.
+- They take these as given, and tests cover them: a place's date and time of day, a date's weekday, a crew's capacity on a date, the comparison of tokens, and reading and writing JSON. That a quote is given the latest data and time, and a write its request's own fields, is only tested too.
 
-The rest is only tested: what goes in each visit of a split, the causes of a wait, booking and shipping, tokens, and that confirmed writes survive crashes and repeats. The tests compare random histories with a slow model, race clients against each other, inject disk faults, and run the built server with the largest basket.
+Also only tested: the causes of a wait or of having no date, how much of the basket goes in a split's first visit, which units a shipment takes off the shelf and when it may leave early, what a cancel frees, the `stock` and `picks` replies, and that confirmed writes survive crashes. The tests compare random histories of three depots and two warehouses with a slow model, race clients against each other, inject disk faults, and run the built server with the largest basket.
