@@ -73,7 +73,7 @@ These hold for any network, saved data and time. src/terms.stet and src/books.st
 
 **Orders**
 - A booking's picks have exactly the units of its baskets, on trucks that can be caught and are in time for each visit. No existing order is left short by it, or any shorter than it was.
-- A booking adds just its own stops and collections, and leaves those days within the crew's capacity. Nothing but a booking takes units or stops.
+- A booking adds just its own stops and collections, and leaves those days within the crew's capacity. No other request can use the code that adds picks and stops.
 - A new order for a quote's date or its split isn't turned down, if the data and the time are still the same.
 - Once an order is booked or canceled, another booking under its name changes nothing. Nor does another shipment of a load that has shipped, or a stock count that's out of date.
 - No request forgets an order or a shipment, edits an order except to cancel it, gives an old order more picks, drops a pick that isn't shipped or canceled, or changes a shelf without raising its version.
@@ -82,6 +82,6 @@ These hold for any network, saved data and time. src/terms.stet and src/books.st
 **Where the proofs stop**
 - They read two tables of totals, the promised units and the crews' workloads, and not each order. That those are the sums of the orders' picks and visits is checked at every write, which isn't saved if it breaks the rule. As a second line of defense, so is the rule that no order takes units that another needs.
 - They take the store's word for what it reads and saves, and say nothing about a request that panics.
-- They take these as given, and tests cover them: a place's date and time of day, a date's weekday, a crew's capacity on a date, the comparison of tokens, and reading and writing JSON. That a quote is given the latest data and time, and a write its request's own fields, is only tested too.
+- They take these as given, and tests cover them: a place's date and time of day, a date's weekday, a crew's capacity on a date, which token a request needs and whether it has it, and reading and writing JSON. That a quote is given the latest data and time, and a write its request's own fields, is only tested too.
 
 Also only tested: the causes of a wait or of having no date, how much of the basket goes in a split's first visit, which units a shipment takes off the shelf and when it may leave early, what a cancel frees, the `stock` and `picks` replies, and that confirmed writes survive crashes. The tests compare random histories of three depots and two warehouses with a slow model, race clients against each other, inject disk faults, and run the built server with the largest basket.

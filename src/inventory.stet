@@ -29,6 +29,10 @@ pub fn report(
 
 // Bad news is accepted even if it leaves orders short, since quotes have to know about it.
 pub fn set_supply(edit state: State, network: Network, supply: Supply, now: Moment) -> ShelfReport {
+  // A count that's repeated or late changes nothing.
+  spec before = (old state).shelf(supply.warehouse, supply.item)
+  claim if before.version != supply.version { state.shelf(supply.warehouse, supply.item) == before }
+
   var shelf = state.shelf(supply.warehouse, supply.item)
   shelf.replace(supply.version, supply.on_hand, supply.batches)
   state.put_shelf(supply.warehouse, supply.item, shelf)
