@@ -72,3 +72,14 @@ test "a warehouse's picks are listed in pages, earliest truck first" {
     == PickLine { order: "first", truck: march(1), depot: "oakland", item: "queen", units: 1 }
   expect (first.picks + second.picks).sum(pick => pick.units) == 33 and second.next is none
 }
+
+test "a count from before a shipment is refused, even if it matches what the shipment left" {
+  var desk = Desk()
+  desk.stock("reno", "queen", 5)
+  desk.book("a", [visit(2, "queen")])
+
+  // One of the five is found damaged. Another ships before that count arrives, which leaves three.
+  count = Supply { warehouse: "reno", item: "queen", version: 0, on_hand: 4, batches: [] }
+  desk.ship("a", march(1))
+  expect set_supply(edit desk.state, desk.network, count, desk.now) fails :stale_version
+}
