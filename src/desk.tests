@@ -7,7 +7,7 @@ import ./inventory
 import ./names { Name, Quantity, Units }
 import ./network { Horizon, Network, NetworkFile }
 import ./orders
-import ./protocol { Question, Reply, Shipment }
+import ./protocol { Question, Reply, Shipment, Supply }
 import ./quotes
 import ./shelves { Batch, Shelf }
 import ./state { State, Visit }
@@ -107,4 +107,10 @@ pub fn Desk.ship(edit self, order: Name, truck: time.Date, warehouse: Name = "re
   network = copy @network
   now = @now
   @change(state => inventory.ship(edit state, network, Shipment { order, warehouse, truck }, now))
+}
+
+pub fn Desk.supply(edit self, count: Supply) {
+  network = copy @network
+  now = @now
+  @change(state => { _ = inventory.set_supply(edit state, network, count, now) })
 }

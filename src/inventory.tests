@@ -1,4 +1,6 @@
+import sim
 import ./desk { Desk, march, visit }
+import ./shelves { Batch }
 
 fn Desk.queens(self) -> ShelfReport { report(@network, @state, "reno", "queen", @now) }
 
@@ -81,5 +83,46 @@ test "a count from before a shipment is refused, even if it matches what the shi
   // One of the five is found damaged. Another ships before that count arrives, which leaves three.
   count = Supply { warehouse: "reno", item: "queen", version: 0, on_hand: 4, batches: [] }
   desk.ship("a", march(1))
-  expect set_supply(edit desk.state, desk.network, count, desk.now) fails :stale_version
+  expect desk.supply(count) fails :stale_version
+}
+
+test "a count is confirmed only if nothing but its own copy has changed the shelf since it was read" {
+  simulate(() => {
+    var desk = Desk(), on_hand = 0
+    var writes = List<Supply?>()  // Each raised the version by one. A shipment is none.
+    for step in 0..40 {
+      if on_hand > 0 and Sim.below(3) == 0 {
+        desk.book("{step}", [visit(2, "queen")])
+        desk.ship("{step}", march(1))
+        desk.cancel("{step}")  // This frees the crew for the next one.
+        writes.push(none)
+        on_hand -= 1
+        continue
+      }
+
+      // There are few different counts, so they often match the shelf by chance.
+      count = Supply {
+        warehouse: "reno",
+        item: "queen",
+        version: max(writes.size + 1 - Sim.below(4), 0),
+        on_hand: Sim.below(3),
+        batches: List.filled(Sim.below(2), Batch { ready: march(9), units: 1 }),
+      }
+
+      is_current = count.version == writes.size
+      if is_current or writes.last() is some(some(latest)) and latest == count {
+        desk.supply(count)
+        expect desk.queens().batches == count.batches
+      } else {
+        expect desk.supply(count) fails :stale_version
+      }
+
+      if is_current {
+        writes.push(count)
+        on_hand = count.on_hand
+      }
+
+      expect desk.queens().on_hand == on_hand and desk.queens().version == writes.size
+    }
+  })
 }

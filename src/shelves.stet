@@ -35,6 +35,20 @@ pub fn Shelf.take_out(edit self, units: Size) {
   @version += 1
 }
 
+// A count from before a shipment may include the units that left. If it were confirmed, nobody
+// would count again.
+proof fn shipments_outdate_counts(shelf: Shelf, units: Size, seen: Size, count: Shelf) {
+  require seen <= shelf.version
+  claim not confirms_after_shipping(shelf, units, seen, count)
+}
+
+spec fn confirms_after_shipping(shelf: Shelf, units: Size, seen: Size, count: Shelf) -> Bool {
+  var after = copy shelf
+  after.take_out(units) catch _ { return false }
+  after.replace(seen, count.on_hand, count.batches) catch _ { return false }
+  true
+}
+
 // A batch that's still listed after its day is overdue. Nobody knows when it will come, so it isn't
 // counted until it's received or given a new date.
 pub fn Shelf.expected_lots(self, today: Day) -> List<Lot> {
