@@ -34,7 +34,7 @@ A request is one JSON object in one datagram of up to 8,192 bytes. It has an `id
 | `book` | storefront | `order`, `postal_code`, and `visits`, which is one visit or a quote's `split` | `booked`. A quote reserves nothing, so this can get the error `date_gone` |
 | `cancel` | storefront | `order` | `canceled` |
 | `stock` | warehouse | `warehouse`, `item` | `shelf`, with `version`, `on_hand`, `batches`, `promised`, and `short_on` if orders will run short |
-| `supply` | warehouse | `warehouse`, `item`, the `version` last seen (0 at first), `on_hand`, `batches` | `shelf`. It replaces the count and all the batches, so when a batch comes in, move its units to `on_hand` |
+| `supply` | warehouse | `warehouse`, `item`, the `version` last seen (0 at first), `on_hand`, `batches` | `shelf`. It replaces the count and all the batches, so when a batch comes in, move its units to `on_hand`. After `stale_version`, read the shelf and count again |
 | `picks` | warehouse | `warehouse`, `through` (a date), and for a later page `cursor` | `picks`, which lists what has to go on each truck, with the `next` cursor if there's more |
 | `ship` | warehouse | `order`, `warehouse`, `truck` (its date) | `shipped`, which takes those units off the shelf. Get this before you load them |
 
@@ -76,6 +76,7 @@ These hold for any network, saved data and time. src/terms.stet and src/books.st
 - A booking adds just its own stops and collections, and leaves those days within the crew's capacity. No other request can use the code that adds picks and stops.
 - A new order for a quote's date or its split isn't turned down, if the data and the time are still the same.
 - Once an order is booked or canceled, another booking under its name changes nothing. Nor does another shipment of a load that has shipped, or a stock count that's out of date.
+- A stock count that's confirmed is what the shelf has. One from before a shipment took units off that shelf is refused, whatever its numbers.
 - No request forgets an order or a shipment, edits an order except to cancel it, gives an old order more picks, drops a pick that isn't shipped or canceled, or changes a shelf without raising its version.
 - A request is carried out only after its role's token has been checked, and a write succeeds only after the store has accepted it.
 

@@ -33,6 +33,12 @@ pub fn set_supply(edit state: State, network: Network, supply: Supply, now: Mome
   spec before = (old state).shelf(supply.warehouse, supply.item)
   claim if before.version != supply.version { state.shelf(supply.warehouse, supply.item) == before }
 
+  // One that's confirmed is what the shelf has.
+  claim if succeeds {
+    state.shelf(supply.warehouse, supply.item).on_hand == supply.on_hand
+      and state.shelf(supply.warehouse, supply.item).batches == supply.batches
+  }
+
   var shelf = state.shelf(supply.warehouse, supply.item)
   shelf.replace(supply.version, supply.on_hand, supply.batches)
   state.put_shelf(supply.warehouse, supply.item, shelf)

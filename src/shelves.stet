@@ -9,10 +9,15 @@ import ./stock { Lot, total_by }
 pub data Batch { ready: time.Date, units: Units }
 
 // Every change raises `version`, so that a write that arrives late can't undo a newer one.
-pub data Shelf { version: Size = 0, on_hand: Units = 0, batches: List<Batch> = [] }
+pub data Shelf {
+  version: Size = 0,
+  on_hand: Units = 0,
+  batches: List<Batch> = [],
+  is_fresh_count: Bool = false,  // This version came from a count, and not from a shipment.
+}
 
 // Replaces what the shelf has, if it's still at the version that the sender saw. A repeat of the
-// latest write succeeds and changes nothing.
+// count that made the current version succeeds and changes nothing.
 pub fn Shelf.replace(edit self, seen_version: Size, on_hand: Units, batches: [Batch]) {
   claim if succeeds {
     @version == seen_version + 1 and @on_hand == on_hand and @batches == batches
@@ -21,7 +26,13 @@ pub fn Shelf.replace(edit self, seen_version: Size, on_hand: Units, batches: [Ba
   claim if old @version != seen_version { self == old self }
   claim if old @version == seen_version { succeeds }
 
-  replacement = Shelf { version: seen_version + 1, on_hand, batches: copy batches }
+  replacement = Shelf {
+    version: seen_version + 1,
+    on_hand,
+    batches: copy batches,
+    is_fresh_count: true,
+  }
+
   if @version != seen_version and self != replacement { fail Rejection.stale_version }
   self = replacement
 }
@@ -33,16 +44,17 @@ pub fn Shelf.take_out(edit self, units: Size) {
   if units > @on_hand { fail Rejection.not_on_hand }
   @on_hand -= units
   @version += 1
+  @is_fresh_count = false
 }
 
 // A count from before a shipment may include the units that left. If it were confirmed, nobody
 // would count again.
-proof fn shipments_outdate_counts(shelf: Shelf, units: Size, seen: Size, count: Shelf) {
-  require seen <= shelf.version
+pub proof fn shipments_outdate_counts(shelf: Shelf, units: Size, seen: Size, count: Shelf) {
+  require seen <= shelf.version < 1 << 53  // No request can name a higher version.
   claim not confirms_after_shipping(shelf, units, seen, count)
 }
 
-spec fn confirms_after_shipping(shelf: Shelf, units: Size, seen: Size, count: Shelf) -> Bool {
+fn confirms_after_shipping(shelf: Shelf, units: Size, seen: Size, count: Shelf) -> Bool {
   var after = copy shelf
   after.take_out(units) catch _ { return false }
   after.replace(seen, count.on_hand, count.batches) catch _ { return false }
