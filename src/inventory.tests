@@ -126,3 +126,15 @@ test "a count is confirmed only if nothing but its own copy has changed the shel
     }
   })
 }
+
+test "shipping the orders on one page doesn't hide the rest of their goods" {
+  var desk = Desk()
+  for item in ["queen", "base", "pillow"] { desk.stock("reno", item, 99) }
+  for i in 0..7 { desk.book("{i}", [visit(6, "queen-set")]) }
+
+  query = PickQuery { warehouse: "reno", through: march(4) }
+  first = list_picks(desk.network, desk.state, query)
+  for pick in first.picks { desk.ship(pick.order, pick.truck) }
+  second = list_picks(desk.network, desk.state, PickQuery { ..query, cursor: first.next else "" })
+  expect (first.picks + second.picks).count(pick => pick.item == "queen") == 7
+}
