@@ -138,3 +138,45 @@ test "shipping the orders on one page doesn't hide the rest of their goods" {
   second = list_picks(desk.network, desk.state, PickQuery { ..query, cursor: first.next else "" })
   expect (first.picks + second.picks).count(pick => pick.item == "queen") == 7
 }
+
+// A desk that also sells this many items, named "0", "1" and so on, with plenty of each.
+fn desk_with_items(count: Size) -> Desk {
+  var office = Desk()
+  names = List.filled_by(count, item => "\"{item}\", ").join("")
+  office.network =
+    desk.read_network(desk.example_network.replace(`"items": [`, "\"items\": [{names}"))
+  for item in 0..count { office.stock("reno", "{item}", 99) }
+  office
+}
+
+test "a warehouse sees each pick once, whatever it ships between pages" {
+  simulate(() => {
+    var office = desk_with_items(30), expected = List<(Text, Text)>()
+    for order in 0..8 {
+      // Each of these Saturdays has a truck of its own.
+      visits = [6, 13, 20][Sim.below(3)..].first_items(1 + Sim.below(2)).map(day => {
+        items = List.filled_by(1 + Sim.below(sim.one_of([4, 30])), item => "{item}")
+        visit(day, items.join(" "))
+      })
+
+      office.book("{order}", visits)
+      for each in visits {
+        for item, _ in each.basket { expected.push(("{order}", item)) }
+      }
+    }
+
+    var query = PickQuery { warehouse: "reno", through: march(31) }, seen = List<(Text, Text)>()
+    loop {
+      page = list_picks(office.network, office.state, query)
+      expect not page.picks.is_empty()
+      for pick in page.picks {
+        seen.push((pick.order, pick.item))
+        if Sim.below(4) == 0 { office.ship(pick.order, pick.truck) }
+      }
+
+      query.cursor = page.next else break
+    }
+
+    expect seen.sorted() == expected.sorted()
+  })
+}
