@@ -40,6 +40,8 @@ A request is one JSON object in one datagram of up to 8,192 bytes. It has an `id
 
 Any request can get the result `error`, with an `error` and a `message`. The errors are `bad_request`, `server_error`, and those in src/rejection.stet.
 
+A load is all of an order's picks for one truck. A page of `picks` has whole loads, so you can ship them before you ask for the next page. The exception is a load of over 200 different items: if a page has 200 lines, read on to the end of that load before you ship it.
+
 A refused booking isn't remembered, so a delayed copy of it could still succeed. After `date_gone`, book the new date under the same `order`, or `cancel` that order if the customer leaves.
 
 The `waits` account for each day from today until the date:

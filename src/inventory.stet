@@ -8,6 +8,9 @@ import ./state { State }
 
 const picks_per_page = 20
 
+// A larger load gets a page to itself. This many lines fit in a datagram with the longest names.
+const max_picks_per_page = 200
+
 pub fn report(
   network: Network,
   state: State,
@@ -45,9 +48,18 @@ pub fn set_supply(edit state: State, network: Network, supply: Supply, now: Mome
   report(network, state, supply.warehouse, supply.item, now)
 }
 
+// A page ends between loads, since shipping a load takes all of its picks off the list, including
+// any that the warehouse hasn't seen yet.
 pub fn list_picks(network: Network, state: State, query: PickQuery) -> PickList {
   if not network.warehouses.has(query.warehouse) { fail Rejection.unknown_warehouse }
-  page = state.picks_through(query.warehouse, query.through, query.cursor, picks_per_page)
+  ahead = state.picks_through(query.warehouse, query.through, query.cursor, max_picks_per_page)
+  var size = 0
+  for load in ahead.items.chunks_by(((order, pick)) => (order, pick.truck)) {
+    if size > 0 and size + load.size > picks_per_page { break }
+    size += load.size
+  }
+
+  page = state.picks_through(query.warehouse, query.through, query.cursor, size)
   picks = page.items.map(((order, pick)) => PickLine {
     order,
     truck: pick.truck,

@@ -1,6 +1,7 @@
 import sim
 import ./desk { Desk, march, visit }
 import ./shelves { Batch }
+import ./state { Pick }
 
 fn Desk.queens(self) -> ShelfReport { report(@network, @state, "reno", "queen", @now) }
 
@@ -179,4 +180,22 @@ test "a warehouse sees each pick once, whatever it ships between pages" {
 
     expect seen.sorted() == expected.sorted()
   })
+}
+
+test "only a load that's too long for a datagram goes on to another page" {
+  items = each(200, 201)
+  var desk = Desk()
+  pick = Pick { warehouse: "reno", depot: "oakland", item: "queen", truck: march(1), units: 1 }
+  desk.state.add_pick("a", pick)
+  for item in 0..items { desk.state.add_pick("b", Pick { ..pick, item: "{item}" }) }
+
+  var query = PickQuery { warehouse: "reno", through: march(1) }, sizes = List<Int>()
+  loop {
+    page = list_picks(desk.network, desk.state, query)
+    sizes.push(page.picks.size)
+    query.cursor = page.next else break
+  }
+
+  expected: List<Int> = if items == 200 { [1, 200] } else { [1, 200, 1] }
+  expect sizes == expected
 }

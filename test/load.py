@@ -14,12 +14,12 @@ WEEKDAYS = ["mon", "tue", "wed", "thu", "fri", "sat", "sun"]
 MAX_REQUEST_SIZE = 8192
 
 # The most products that a basket can have, with the longest names, each a bundle of four items.
-ITEMS = [f"item-{i}" for i in range(200)]
+ITEMS = [f"item-{i:059}" for i in range(200)]
 BUNDLES = {f"{i:064}": {item: 1 for item in ITEMS[4 * i : 4 * i + 4]} for i in range(50)}
 WAREHOUSES = [f"warehouse-{i}" for i in range(5)]
 
 
-def write_network(depot="depot"):
+def write_network(depot="d" * 64):
     network = {
         "horizon_days": 1000,
         "items": ITEMS + ["mattress"],
@@ -93,9 +93,12 @@ def check_largest_basket(pool):
     offer = timed("the largest quote", lambda: quote(basket, padded_size=MAX_REQUEST_SIZE))
     assert offer["date"] == batches_arrive(batches), offer
     assert [set(visit["basket"].values()) for visit in offer["split"]] == [{5000}, {4999}]
-    assert timed("the largest booking", lambda: book("big", offer["split"]))["result"] == "booked"
+    order = "o" * 64
+    assert timed("the largest booking", lambda: book(order, offer["split"]))["result"] == "booked"
+    page = ask(WAREHOUSE, op="picks", warehouse=WAREHOUSES[0], through=offer["date"])
+    assert [pick["item"] for pick in page["picks"]] == ITEMS and "next" in page
     assert quote(basket)["result"] == "unavailable"
-    assert ask(STOREFRONT, op="cancel", order="big")["result"] == "canceled"
+    assert ask(STOREFRONT, op="cancel", order=order)["result"] == "canceled"
     assert quote(basket, padded_size=MAX_REQUEST_SIZE + 1, tries=1) is None
 
 
