@@ -116,3 +116,11 @@ test "a name can leave the network only once no open order uses it" {
   office.now += 72h
   expect office.missing_after_renaming(name) is none
 }
+
+test "a depot can't leave the network while an overdue order's goods still have to go there" {
+  var office = Desk()
+  office.stock("reno", "queen", 1)
+  office.book("a", [visit(2, "queen")])
+  office.now += 72h
+  expect office.missing_after_renaming("oakland") == "oakland"
+}
