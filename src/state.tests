@@ -107,14 +107,19 @@ fn Desk.missing_after_renaming(self, name: Str) -> Name? {
 
 test "a name can leave the network only once no open order uses it" {
   name = each("reno", "queen", "oakland")
+  (is_shipped, is_canceled, is_past) = (each(false, true), each(false, true), each(false, true))
   var office = Desk()
   office.stock("reno", "queen", 1)
   office.book("a", [visit(2, "queen")])
-  expect office.missing_after_renaming(name) == name
+  if is_shipped { office.ship("a", march(1)) }
+  if is_canceled { office.cancel("a") }
+  if is_past { office.now += 72h }
 
-  office.ship("a", march(1))
-  office.now += 72h
-  expect office.missing_after_renaming(name) is none
+  // Goods that haven't shipped use all three names, and a visit that's still to come uses its
+  // depot.
+  is_used = not is_canceled and (not is_shipped or name == "oakland" and not is_past)
+  expected: Name? = if is_used { name } else { none }
+  expect office.missing_after_renaming(name) == expected
 }
 
 test "a depot can't leave the network while an overdue order's goods still have to go there" {
