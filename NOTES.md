@@ -28,6 +28,6 @@
 - A cancel frees the crew's stops and the units that haven't shipped. Units that come back are reported by `supply`.
 - A load may ship ahead of its day, unless an earlier truck needs its units.
 - Existing orders aren't replanned when a batch slips, a truck is canceled or a crew's capacity is cut. `short_on` reports the first of those, and nothing reports the others.
-- The server won't start on a network file that has lost a warehouse, an item or a depot that an open order uses.
+- The server won't start on a network file that has lost a warehouse, an item or a depot that an open order uses. Goods that haven't shipped keep an order open, even after its date.
 - Postal codes ignore case and surrounding spaces. Inner spaces count, so the prefix "E1 " doesn't match "E14 5AB".
 - A request with an unknown field is refused. One with an unknown token gets no reply if the refusal would be longer than the request.

@@ -167,6 +167,10 @@ pub fn State.name_missing_from(self, network: Network, now: Moment) -> Name? {
     if not network.catalog.items.has(item) { return item }
   }
 
+  for pick in @picks.all().values() {
+    if not network.depots.has(pick.depot) { return pick.depot }
+  }
+
   // The depot's time zone is gone with it, and its date may be a day behind UTC's.
   earliest_today = time.date(now - 24h)
   for (depot, date) in @workloads.all().keys() {
