@@ -141,6 +141,16 @@ test "whatever fails, a confirmed order is kept, and sending it again books it o
   })
 }
 
+test "whatever fails, a copy of a booking isn't confirmed before the first is saved" {
+  with_server(() => {
+    _ = supply("queen", 0, 2)
+    replies = simulate(() => tasks.map_index(2, i => book("a", "client-{i}")))
+    power_loss()
+    start([])
+    if replies.any(reply => reply == booked) { expect queens().ends_with(`"promised":1`) }
+  })
+}
+
 test "whatever fails, a confirmed shipment is kept, and sending it again ships it once" {
   with_server(() => {
     _ = supply("queen", 0, 5)
