@@ -1,11 +1,14 @@
 # Notes
 
 ## Open questions
-- **May a quote use stock on the shelf when a batch will cover a later order in time?** Here it may, because SPEC.md has stock projected through batches and orders. If that batch then slips, the later order is short. The stricter reading would set shelf stock aside for every order, and quote later dates.
+- **May a quote use stock on the shelf when a batch will cover a later order in time?** Here it may, because SPEC.md has stock projected through batches and orders. If that batch then slips, the later order is short, even though it was booked first and its unit was on the shelf at the time. The stricter reading would set shelf stock aside for every order, and quote later dates.
 - **How do stock, batches and orders reach the server?** SPEC.md doesn't say. Here they're written over the same UDP protocol and saved, and the schedules come from a file.
 - **Which visit of a split collects the old mattress?** Here the last, so that nobody is left without a bed.
 - **Which split is wanted?** Here it's two visits, and the first is on the earliest day that anything can come, even if that's only a pillow.
 - **Should a refused booking use up its order's name?** Here it doesn't, so the storefront can try another date under that name. If it uses a new name and doesn't cancel the old one, a delayed copy of the refused booking can succeed once there's room, and the customer then has two orders.
+- **Should a refused shipment be remembered?** Here it isn't. A delayed copy can succeed once the units are in, and the load then leaves the `picks` list without anyone being told to load it. No request lists what has shipped.
+- **What should happen to booked orders when a truck is canceled, a warehouse closes or a crew is cut?** Here nothing happens, and nobody is told. An order's picks stay on the canceled truck, so the shelf units that could save it on an earlier one may be offered to someone else. The server could list such orders when it starts, or plan them again.
+- **Should an order be recorded even if it can't be kept?** Here it's refused. So an order from before the server was in use can't be entered if it's short of stock or beyond the horizon, and quotes then overlook it. Nor can an order be moved safely: someone else may take its units between the cancel and the new booking, and those that have shipped aren't counted for the new one.
 
 ## Rules that must always hold
 1. Nobody is promised units that an existing order needs, even one that's due later.
@@ -16,6 +19,7 @@
 6. A confirmed order is never lost, and a datagram that's repeated or late never books or ships anything twice.
 7. A split delivers just what I ordered, and both of its visits can be kept.
 8. A booking takes just its own goods and stops, and never puts a crew over its capacity.
+9. A stock count is refused if the shelf has shipped anything since the version that it names.
 
 ## Other rules
 - A batch's `ready` date is the first day that its units can go on a truck. If it's still listed after that day, it's overdue, and isn't counted until it's received or given a new date.
@@ -26,8 +30,9 @@
 - A booking may be for any day that can be kept, and not just the earliest. Orders that were taken before the server was in use are entered the same way.
 - To move an order, cancel it and book it under a new name. Names are never forgotten or reused, and canceling an unknown one refuses its booking if that arrives later.
 - A cancel frees the crew's stops and the units that haven't shipped. Units that come back are reported by `supply`.
+- A count that's the same as the one that made a shelf's current version, and names the same earlier version, is taken as a repeat, whoever sent it.
 - A load may ship ahead of its day, unless an earlier truck needs its units.
-- Existing orders aren't replanned when a batch slips, a truck is canceled or a crew's capacity is cut. `short_on` reports the first of those, and nothing reports the others.
+- Existing orders aren't replanned when a batch slips, and `short_on` reports it.
 - The server won't start on a network file that has lost a warehouse, an item or a depot that an open order uses. Goods that haven't shipped keep an order open, even after its date.
 - Postal codes ignore case and surrounding spaces. Inner spaces count, so the prefix "E1 " doesn't match "E14 5AB".
 - A request with an unknown field is refused. One with an unknown token gets no reply if the refusal would be longer than the request.
