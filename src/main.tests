@@ -1,7 +1,7 @@
 // These tests run the real main on a simulated network, disk and clock.
 import server/scenarios {
   move_clock, power_loss, send_sigterm, set_disk_fault, start, udp_connect_to, wait, write_bytes,
-  checkpoint,
+  checkpoint, start_command,
 }
 
 with scenarios
@@ -280,6 +280,21 @@ test "no request is carried out for the other role's token" {
 
     expect queens().ends_with(`"on_hand":2,"batches":[],"promised":1`)
   })
+}
+
+test "the server won't start with one token for both roles" {
+  scenarios.run(
+    main,
+    autostart: false,
+    settings: ["STOREFRONT_TOKEN=storefront-secret", "WAREHOUSE_TOKEN=storefront-secret"],
+    files: [("network.json", example_network)],
+    () => {
+      server = start_command("--listen 127.0.0.1:8090 --network network.json")
+      expect server.wait_for_exit(10s) == 2
+      expect server.stderr().contains("must differ")
+      expect not (server.stdout() + server.stderr()).contains("storefront-secret")
+    },
+  )
 }
 
 test "a stranger can't get more bytes than they sent" {
