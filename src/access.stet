@@ -7,6 +7,7 @@ pub type Role = storefront | warehouse
 
 // Holds only the tokens' hashes.
 pub type Tokens { storefront: [u8; 32], warehouse: [u8; 32] }
+  claim @storefront != @warehouse
 
 pub fn tokens_from_env() -> Tokens {
   Tokens {
@@ -25,3 +26,7 @@ pub fn Tokens.grants(self, role: Role, token: Str) -> Bool {
 }
 
 pub fn Tokens.is_known(self, token: Str) -> Bool { Role.all.any(role => @grants(role, token)) }
+
+pub proof fn no_token_has_both_roles(tokens: Tokens, token: Str) {
+  claim not (tokens.grants(:storefront, token) and tokens.grants(:warehouse, token))
+}
