@@ -6,7 +6,7 @@ A UDP server that gives a checkout the earliest delivery date that the company c
     export STOREFRONT_TOKEN=storefront-secret WAREHOUSE_TOKEN=warehouse-secret
     tmp/main --listen 127.0.0.1:9000 --network example/network.json --data data &
 
-Stock and orders are saved in the `--data` folder. Use long random tokens, and keep the server on a private network, since datagrams aren't encrypted.
+Stock and orders are saved in the `--data` folder. The two tokens must differ, or the server exits with code 2. Use long random ones, and keep the server on a private network, since datagrams aren't encrypted.
 
 This Bash session ran on the evening of Thursday, January 7, 2027, in California. On another day, change the dates to suit.
 
@@ -80,7 +80,7 @@ These hold for any network, saved data and time. src/terms.stet and src/books.st
 - Once an order is booked or canceled, another booking under its name changes nothing. Nor does another shipment of a load that has shipped, or a stock count that's out of date.
 - A stock count that's confirmed is what the shelf has. One from before a shipment took units off that shelf is refused, whatever its numbers.
 - No request forgets an order or a shipment, edits an order except to cancel it, gives an old order more picks, drops a pick that isn't shipped or canceled, or changes a shelf without raising its version.
-- A request is carried out only after its role's token has been checked, and a write succeeds only after the store has accepted it.
+- A request is carried out only after its role's token has been checked, and no token has both roles. A write succeeds only after the store has accepted it.
 
 **Where the proofs stop**
 - They read two tables of totals, the promised units and the crews' workloads, and not each order. That those are the sums of the orders' picks and visits is checked at every write, which isn't saved if it breaks the rule. As a second line of defense, so is the rule that no order takes units that another needs.

@@ -10,10 +10,13 @@ pub type Tokens { storefront: [u8; 32], warehouse: [u8; 32] }
   claim @storefront != @warehouse
 
 pub fn tokens_from_env() -> Tokens {
-  Tokens {
-    storefront: config.secret_hash("STOREFRONT_TOKEN"),
-    warehouse: config.secret_hash("WAREHOUSE_TOKEN"),
+  storefront = config.secret_hash("STOREFRONT_TOKEN")
+  warehouse = config.secret_hash("WAREHOUSE_TOKEN")
+  if storefront == warehouse {
+    fail config.invalid("WAREHOUSE_TOKEN", "it must differ from STOREFRONT_TOKEN")
   }
+
+  Tokens { storefront, warehouse }
 }
 
 pub fn Tokens.grants(self, role: Role, token: Str) -> Bool {
