@@ -1,7 +1,7 @@
 // These tests run the real main on a simulated network, disk and clock.
 import server/scenarios {
   move_clock, power_loss, send_sigterm, set_disk_fault, start, udp_connect_to, wait, write_bytes,
-  checkpoint, start_command,
+  checkpoint, start_command, write_file,
 }
 
 with scenarios
@@ -314,5 +314,40 @@ test "a shutdown waits for a write that has begun" {
     )
     expect reply.contains(`"version":1`)
     expect since.exit_codes() == [0]
+  })
+}
+
+// Starts on Thursday, January 7, at 8 in the evening in California.
+fn in_january(scene: fn()) {
+  with_server(() => {
+    move_clock(-(24h * 52 + 5h))
+    scene()
+  })
+}
+
+// Restarts on the example network with one edit.
+fn restart_with(from: Str, to: Str) {
+  expect example_network.contains(from)
+  write_file("network.json", example_network.replace(from, to))
+  start([])
+}
+
+fn book_visits(order: Str, visits: Str, postal_code: Str = "94110") -> Text {
+  send(
+    storefront,
+    "\"op\":\"book\",\"order\":\"{order}\",\"postal_code\":\"{postal_code}\",\"visits\":[{visits}]",
+  )
+}
+
+const queen_on_the_23rd: Str = `{"date":"2027-01-23","basket":{"queen":1},"collect":false}`
+
+test "a booking that's repeated with its postal code spelled differently is the same order" {
+  in_january(() => {
+    restart_with(`"946"`, `"946", "E1 "`)
+    _ = supply("queen", 0, 5)
+    expect book_visits("A", queen_on_the_23rd, "E1 6AN") == booked
+    expect book_visits("A", queen_on_the_23rd, " e1 6an ") == booked
+    expect queens().ends_with(`"promised":1`)
+    expect is_error(book_visits("A", queen_on_the_23rd, "E1 6AB"), "order_exists")
   })
 }
