@@ -12,7 +12,7 @@ import ./protocol { Question }
 import ./quotes
 import ./rejection { Rejection }
 import ./state { Booking, Books, State, Visit }
-import ./terms { Setting }
+import ./terms { is_same_code, Setting }
 
 spec fn is_well_formed(catalog: Catalog, visit: Visit) -> Bool {
   (visit.collect or not visit.basket.is_empty())
@@ -73,6 +73,11 @@ pub fn book(
 
   // A copy that's repeated or late changes nothing.
   claim if not is_new { identical(state, old state) }
+
+  // It's confirmed however its postal code is spelled, and a different order isn't.
+  claim if (old state).order(order) is some(:booked(booking)) {
+    succeeds == (is_same_code(booking.postal_code, postal_code) and booking.visits == visits)
+  }
 
   match state.order(order) {
     none => {}

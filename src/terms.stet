@@ -4,7 +4,7 @@ import time { Date }
 import ./calendar { date_of, Day, first_possible_day, last_possible_day, weekday_of }
 import ./catalog { Basket, units_in }
 import ./names { Name }
-import ./network { Network }
+import ./network { Network, PostalCode }
 import ./state { Books, State, Visit }
 import ./trucks { Route, Warehouse }
 
@@ -117,6 +117,10 @@ pub spec fn Setting.can_keep_part(self, state: State, basket: Basket, day: Day) 
 }
 
 // ## What a booking does
+
+pub spec fn is_same_code(a: PostalCode, b: PostalCode) -> Bool {
+  a.trim().upper_ascii() == b.trim().upper_ascii()
+}
 
 pub spec fn Setting.today_at(self, warehouse: Name) -> Day {
   if @network.warehouses.get(warehouse) is some(found) { found.time_zone.today(@now) } else { 0 }
