@@ -34,5 +34,5 @@
 - A load may ship ahead of its day, unless an earlier truck needs its units.
 - Existing orders aren't replanned when a batch slips, and `short_on` reports it.
 - The server won't start on a network file that has lost a warehouse, an item or a depot that an open order uses. Goods that haven't shipped keep an order open, even after its date.
-- Postal codes ignore case and surrounding spaces. Inner spaces count, so the prefix "E1 " doesn't match "E14 5AB".
+- Postal codes ignore case and surrounding spaces, in a repeated booking too. Inner spaces count, so the prefix "E1 " doesn't match "E14 5AB".
 - A request with an unknown field is refused. One with an unknown token gets no reply if the refusal would be longer than the request.

@@ -78,6 +78,7 @@ These hold for any network, saved data and time. src/terms.stet and src/books.st
 - A booking adds just its own stops and collections, and leaves those days within the crew's capacity. No other request can use the code that adds picks and stops.
 - A new order for a quote's date or its split isn't turned down, if the data and the time are still the same.
 - Once an order is booked or canceled, another booking under its name changes nothing. Nor does another shipment of a load that has shipped, or a stock count that's out of date.
+- A booking under a booked order's name is confirmed just when it has the same visits and postal code, ignoring the code's case and surrounding spaces.
 - A stock count that's confirmed is what the shelf has. One from before a shipment took units off that shelf is refused, whatever its numbers.
 - No request forgets an order or a shipment, edits an order except to cancel it, gives an old order more picks, drops a pick that isn't shipped or canceled, or changes a shelf without raising its version.
 - A request is carried out only after its role's token has been checked, and no token has both roles. A write succeeds only after the store has accepted it.

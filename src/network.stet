@@ -11,6 +11,9 @@ import ./trucks { Route, Warehouse }
 
 pub type PostalCode = Text where 1 <= it.size <= 16, "must be 1 to 16 characters"
 
+// The form in which postal codes are compared.
+pub fn plain_code(postal_code: PostalCode) -> Text { postal_code.trim().upper_ascii() }
+
 // How many days ahead a delivery can be promised.
 pub type Horizon = Int where 1 <= it <= 1_000
 
@@ -158,7 +161,7 @@ pub fn Network.depot_for(self, postal_code: PostalCode) -> Name? {
     }
   }
 
-  code = postal_code.trim().upper_ascii()
+  code = plain_code(postal_code)
   for size in reverse 1..code.size + 1 {
     invariant every longer in size..code.size + 1 {
       not @depot_by_prefix.has(code.first_bytes(longer))

@@ -5,7 +5,7 @@ part proofs/orders
 import ./calendar { Day }
 import ./catalog { Catalog }
 import ./names { Name }
-import ./network { Network, PostalCode }
+import ./network { Network, plain_code, PostalCode }
 import ./outlooks
 import ./picking
 import ./protocol { Question }
@@ -53,9 +53,8 @@ pub fn book(
   spec is_new = (old state).order(order) is none
   claim if succeeds {
     state.order(order) is some(:booked(booking))
-      and booking.postal_code == postal_code
       and booking.visits == visits
-      and (not is_new or booking.depot == setting.depot)
+      and (not is_new or booking.postal_code == postal_code and booking.depot == setting.depot)
   }
 
   claim if succeeds and is_new {
@@ -83,7 +82,8 @@ pub fn book(
     none => {}
     some(:canceled) => fail Rejection.order_canceled
     some(:booked(booking)) => {
-      if booking.postal_code == postal_code and booking.visits == visits { return }
+      is_same_place = plain_code(booking.postal_code) == plain_code(postal_code)
+      if is_same_place and booking.visits == visits { return }
       fail Rejection.order_exists
     }
   }
