@@ -351,3 +351,21 @@ test "a booking that's repeated with its postal code spelled differently is the 
     expect is_error(book_visits("A", queen_on_the_23rd, "E1 6AB"), "order_exists")
   })
 }
+
+fn supply_pillows_then_queens_then_bases() {
+  _ = supply("pillow", 0, 20)
+  _ = supply("queen", 0, 0, `[{"ready":"2027-01-13","units":5}]`)
+  _ = supply("base", 0, 0, `[{"ready":"2027-03-12","units":5}]`)
+}
+
+test "the old mattress can't be collected before the first goods come" {
+  in_january(() => {
+    supply_pillows_then_queens_then_bases()
+    collection = `{"date":"2027-01-12","basket":{},"collect":true}`
+    expect is_error(book_visits("A", "{collection},{queen_on_the_23rd}"), "collection_too_early")
+
+    queen = `{"date":"2027-01-16","basket":{"queen":1},"collect":true}`
+    base = `{"date":"2027-03-16","basket":{"base":1},"collect":false}`
+    expect book_visits("A", "{queen},{base}") == booked
+  })
+}
