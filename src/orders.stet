@@ -12,7 +12,7 @@ import ./protocol { Question }
 import ./quotes
 import ./rejection { Rejection }
 import ./state { Booking, Books, State, Visit }
-import ./terms { is_same_code, Setting }
+import ./terms { collects_after_goods, is_same_code, Setting }
 
 spec fn is_well_formed(catalog: Catalog, visit: Visit) -> Bool {
   (visit.collect or not visit.basket.is_empty())
@@ -22,6 +22,7 @@ spec fn is_well_formed(catalog: Catalog, visit: Visit) -> Bool {
 spec fn is_bookable(setting: Setting, state: State, visits: [Visit]) -> Bool {
   (any visit in visits { not visit.basket.is_empty() })
     and (every visit in visits { is_well_formed(setting.network.catalog, visit) })
+    and collects_after_goods(visits)
     and setting.can_keep_all(state, visits)
 }
 
@@ -61,6 +62,8 @@ pub fn book(
     setting.has_goods_for(order, old state, state, visits)
       and setting.has_stops_for(old state, state, visits)
   }
+
+  claim if succeeds and is_new { collects_after_goods(visits) }
 
   claim if is_new
       and network.depot_for(postal_code) is not none

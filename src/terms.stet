@@ -122,6 +122,15 @@ pub spec fn is_same_code(a: PostalCode, b: PostalCode) -> Bool {
   a.trim().upper_ascii() == b.trim().upper_ascii()
 }
 
+// Some goods have come by the day of each collection.
+pub spec fn collects_after_goods(visits: [Visit]) -> Bool {
+  every visit in visits {
+    not visit.collect or any other in visits {
+      not other.basket.is_empty() and other.day() <= visit.day()
+    }
+  }
+}
+
 pub spec fn Setting.today_at(self, warehouse: Name) -> Day {
   if @network.warehouses.get(warehouse) is some(found) { found.time_zone.today(@now) } else { 0 }
 }
