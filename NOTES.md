@@ -20,6 +20,7 @@
 7. A split delivers just what I ordered, and both of its visits can be kept.
 8. A booking takes just its own goods and stops, and never puts a crew over its capacity.
 9. A stock count is refused if the shelf has shipped anything since the version that it names.
+10. A new order's old mattress is never collected before its first goods come.
 
 ## Other rules
 - A batch's `ready` date is the first day that its units can go on a truck. If it's still listed after that day, it's overdue, and isn't counted until it's received or given a new date.

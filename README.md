@@ -31,7 +31,7 @@ A request is one JSON object in one datagram of up to 8,192 bytes. It has an `id
 | `op` | Token | Other fields | `result` |
 |-|-|-|-|
 | `quote` | storefront | `postal_code`, `basket`, `collect` | `quote`, with `date`, `waits` and perhaps `split`. Or `unavailable`, with a `cause` and perhaps an `item` |
-| `book` | storefront | `order`, `postal_code`, and `visits`, which is one visit or a quote's `split` | `booked`. A quote reserves nothing, so this can get the error `date_gone` |
+| `book` | storefront | `order`, `postal_code`, and `visits`, which is one visit or a quote's `split` | `booked`. A quote reserves nothing, so this can get the error `date_gone`. Ahead of that, a new order gets `collection_too_early` if its collection is dated before its first goods |
 | `cancel` | storefront | `order` | `canceled` |
 | `stock` | warehouse | `warehouse`, `item` | `shelf`, with `version`, `on_hand`, `batches`, `promised`, and `short_on` if orders will run short |
 | `supply` | warehouse | `warehouse`, `item`, the `version` last seen (0 at first), `on_hand`, `batches` | `shelf`. It replaces the count and all the batches, so when a batch comes in, move its units to `on_hand`. After `stale_version`, read the shelf and count again |
@@ -76,6 +76,7 @@ These hold for any network, saved data and time. src/terms.stet and src/books.st
 **Orders**
 - A booking's picks have exactly the units of its baskets, on trucks that can be caught and are in time for each visit. No existing order is left short by it, or any shorter than it was.
 - A booking adds just its own stops and collections, and leaves those days within the crew's capacity. No other request can use the code that adds picks and stops.
+- No new order's collection is dated before its first goods.
 - A new order for a quote's date or its split isn't turned down, if the data and the time are still the same.
 - Once an order is booked or canceled, another booking under its name changes nothing. Nor does another shipment of a load that has shipped, or a stock count that's out of date.
 - A booking under a booked order's name is confirmed just when it has the same visits and postal code, ignoring the code's case and surrounding spaces.

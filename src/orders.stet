@@ -93,6 +93,7 @@ pub fn book(
 
   if visits.all(visit => visit.basket.is_empty()) { fail Rejection.empty_basket }
   depot = network.depot_for(postal_code) else fail Rejection.not_served
+  if collects_too_early(visits) { fail Rejection.collection_too_early }
 
   // The earlier visit has fewer trucks to choose from, so it picks first.
   by_date = visits.sorted_by(visit => visit.date.day_number())
@@ -115,6 +116,16 @@ pub fn book(
 
   proof order_is_ignored(setting, order, old state, state, by_date, visits)
   state.put_order(order, :booked(Booking { postal_code, depot, visits: copy visits }))
+}
+
+fn collects_too_early(visits: [Visit]) -> Bool {
+  claim result == not collects_after_goods(visits)
+
+  visits.any(visit => {
+    visit.collect and visits.all(other => {
+      other.basket.is_empty() or visit.date.day_number() < other.date.day_number()
+    })
+  })
 }
 
 fn book_visit(

@@ -81,3 +81,28 @@ test "a day that has passed, is beyond the horizon or has nothing to do can't be
   expect desk.book("a", [visit(2, "", collect: true)]) fails :empty_basket
   expect desk.book("a", [visit(2, "queen"), visit(3, "")]) fails :empty_basket
 }
+
+test "a collection may be on the day of the first goods or later, whichever is listed first" {
+  var desk = desk_with_queens(1)
+  day = each(2, 6, 9)
+  var visits = [visit(6, "queen"), visit(day, "", collect: true)]
+  if each(false, true) { visits.reverse() }
+  if day < 6 {
+    expect desk.book("a", visits) fails :collection_too_early
+  } else {
+    desk.book("a", visits)
+  }
+}
+
+test "an early collection is reported ahead of a date that's gone" {
+  var desk = desk_with_queens(0)
+  visits = [visit(1, "", collect: true), visit(6, "queen")]
+  expect desk.book("a", visits) fails :collection_too_early
+}
+
+test "a saved order with an early collection is still confirmed when it's repeated" {
+  var desk = Desk()
+  visits: List<Visit> = [visit(2, "", collect: true), visit(6, "queen")]
+  desk.state.put_order("a", :booked(Booking { postal_code: "94110", depot: "oakland", visits }))
+  desk.book("a", visits)
+}

@@ -125,9 +125,8 @@ pub spec fn is_same_code(a: PostalCode, b: PostalCode) -> Bool {
 // Some goods have come by the day of each collection.
 pub spec fn collects_after_goods(visits: [Visit]) -> Bool {
   every visit in visits {
-    not visit.collect or any other in visits {
-      not other.basket.is_empty() and other.day() <= visit.day()
-    }
+    not visit.collect
+      or any other in visits { not other.basket.is_empty() and other.day() <= visit.day() }
   }
 }
 
