@@ -369,3 +369,20 @@ test "the old mattress can't be collected before the first goods come" {
     expect book_visits("A", "{queen},{base}") == booked
   })
 }
+
+test "a split's first visit waits for the first product that can come sooner" {
+  in_january(() => {
+    supply_pillows_then_queens_then_bases()
+    for basket in [`{"queen":1,"base":1,"pillow":2}`, `{"base":1,"queen":1,"pillow":2}`] {
+      reply = quote(basket)
+      expect reply.starts_with(`"result":"quote","date":"2027-03-16"`)
+      expect reply.ends_with(
+        `"split":[{"date":"2027-01-16","basket":{"queen":1,"pillow":2},"collect":false},`
+          + `{"date":"2027-03-16","basket":{"base":1},"collect":true}]`
+      )
+    }
+
+    expect quote(`{"pillow":2,"queen":1,"base":1}`)
+      .contains(`"split":[{"date":"2027-01-12","basket":{"pillow":2},"collect":false},`)
+  })
+}
