@@ -153,6 +153,28 @@ fn Model.first_day(self, depot: Depot, test: fn(Int) -> Bool) -> Int? {
   none
 }
 
+// A split's first visit, if anything can come before `together`.
+fn Model.first_visit(self, depot: Depot, basket: Basket, together: Int) -> Visit? {
+  for lead, _ in basket {
+    day = @first_day(depot, sooner => {
+      sooner < together and @can_deliver(depot, desk.basket(lead), false, sooner)
+    }) else continue
+
+    var early = Map<Name, Quantity>()
+    for product, quantity in basket {
+      for count in 1..=quantity {
+        var more = copy early
+        more[product] = count
+        if @has_goods(depot, more, day) { early = more }
+      }
+    }
+
+    return Visit { date: date_at(day), basket: early, collect: false }
+  }
+
+  none
+}
+
 // The units that the crew can have on the day of `arrival`, leaving out those that would only just
 // make it and aren't yet free on `day`.
 fn Model.ready_from(self, site: Site, depot: Depot, item: Str, day: Int, arrival: Int) -> Int {
@@ -280,12 +302,7 @@ fn Game.shop(edit self, depot: Depot) {
   accounts = @model.accounts(depot, basket, collect, together)
   expect accounts.has(offer.waits)
 
-  sooner = @model.first_day(depot, day => {
-    day < together
-      and basket.any((product, _) => @model.can_deliver(depot, desk.basket(product), false, day))
-  })
-
-  expect offer.split.map(visits => day_of(visits[0].date)) == sooner
+  expect offer.split.map(visits => copy visits[0]) == @model.first_visit(depot, basket, together)
 
   if offer.split is some(visits) and Sim.below(2) == 0 {
     expect visits[1].date == offer.date and visits[1].collect == collect and not visits[0].collect

@@ -41,10 +41,15 @@ pub fn quote(network: Network, state: State, question: Question, now: Moment) ->
     is_split_of(network, question, offer.day(), visits) and setting.can_keep_all(state, visits)
   }
 
-  // No part of the basket can come before the first visit that's offered.
+  // There's a split if any product can come sooner, and none waits for one that's listed after it.
   claim if succeeds and result is :quote(offer) {
-    every day: Day {
-      day >= first_day_of(offer.split, offer.day()) or not setting.can_keep_part(state, basket, day)
+    every at, line in basket.entry_list() {
+      every day: Day {
+        if day < offer.day() and setting.can_keep_one(state, line.key, day) {
+          offer.split is some([first, _])
+            and splits.puts_first(basket, at, day, first.basket, first.day())
+        }
+      }
     }
   }
 
@@ -63,11 +68,7 @@ pub fn quote(network: Network, state: State, question: Question, now: Moment) ->
     }
   }
 
-  prove every sooner: Day {
-    sooner >= first_day_of(visits, day) or not setting.can_keep_part(state, basket, sooner)
-  } by {
-    part_is_in_outlook(setting, state, basket, outlook, needs, sooner)
-  }
+  proof parts_are_in_outlook(setting, state, basket, outlook, needs)
 
   :quote(Offer {
     date: date_of(day),
@@ -84,10 +85,6 @@ spec fn is_split_of(network: Network, question: Question, together: Day, visits:
     and last.day() == together
     and last.collect == question.collect
     and (last.collect or not last.basket.is_empty())
-}
-
-spec fn first_day_of(split: List<Visit>?, together: Day) -> Day {
-  if split is some(visits) and visits.size > 0 { visits[0].day() } else { together }
 }
 
 // The old mattress goes on the last visit, so that nobody is left without a bed.

@@ -39,6 +39,14 @@ pub spec fn can_send_one(catalog: Catalog, outlook: Outlook, product: Name, day:
   every item: Name { units_in(catalog, product, item) <= outlook.most(item, day) }
 }
 
+// A first visit of `early` on `first_day` brings the basket's product at `at` by `day`, or else
+// brings one that's listed before it.
+pub spec fn puts_first(basket: Basket, at: Int, day: Day, early: Basket, first_day: Day) -> Bool {
+  any lead, line in basket.entry_list() {
+    early.has(line.key) and (lead < at or lead == at and first_day <= day)
+  }
+}
+
 // Looks for the first day before `together` on which anything can be delivered.
 pub fn find(catalog: Catalog, outlook: Outlook, basket: Basket, together: Day) -> Split? {
   claim succeeds == every product, _ in basket { catalog.sells(product) }

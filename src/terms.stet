@@ -107,12 +107,10 @@ pub spec fn Setting.can_keep_all(self, state: State, visits: [Visit]) -> Bool {
   }
 }
 
-// One of some product in the basket could be delivered on this day, with no collection.
-pub spec fn Setting.can_keep_part(self, state: State, basket: Basket, day: Day) -> Bool {
-  @is_open(state, false, day) and any product, _ in basket {
-    every item: Name {
-      units_in(@network.catalog, product, item) <= @available(state.books(), item, day)
-    }
+// One of the product could be delivered on this day, with no collection.
+pub spec fn Setting.can_keep_one(self, state: State, product: Name, day: Day) -> Bool {
+  @is_open(state, false, day) and every item: Name {
+    units_in(@network.catalog, product, item) <= @available(state.books(), item, day)
   }
 }
 

@@ -51,20 +51,23 @@ proof fn split_can_be_kept(
   }
 }
 
-proof fn part_is_in_outlook(
+proof fn parts_are_in_outlook(
   setting: Setting,
   state: State,
   basket: Basket,
   outlook: Outlook,
   needs: Needs,
-  day: Day,
 ) {
   require outlooks.is_faithful(outlook, setting, state, needs)
   require every item: Name { (needs.get(item) else 0) == setting.needed(basket, item) }
 
-  claim if setting.can_keep_part(state, basket, day) {
-    outlook.today <= day and has_room(outlook.diary, day, false) and any product, _ in basket {
-      splits.can_send_one(setting.network.catalog, outlook, product, day)
+  claim every line in basket.entry_list() {
+    every day: Day {
+      if setting.can_keep_one(state, line.key, day) {
+        outlook.today <= day
+          and has_room(outlook.diary, day, false)
+          and splits.can_send_one(setting.network.catalog, outlook, line.key, day)
+      }
     }
   }
 
