@@ -4,7 +4,6 @@
 - **May a quote use stock on the shelf when a batch will cover a later order in time?** Here it may, because SPEC.md has stock projected through batches and orders. If that batch then slips, the later order is short, even though it was booked first and its unit was on the shelf at the time. The stricter reading would set shelf stock aside for every order, and quote later dates.
 - **How do stock, batches and orders reach the server?** SPEC.md doesn't say. Here they're written over the same UDP protocol and saved, and the schedules come from a file.
 - **Which visit of a split collects the old mattress?** Here the last, so that nobody is left without a bed.
-- **Which split is wanted?** Here it's two visits, and the first is on the earliest day that anything can come, even if that's only a pillow.
 - **Should a refused booking use up its order's name?** Here it doesn't, so the storefront can try another date under that name. If it uses a new name and doesn't cancel the old one, a delayed copy of the refused booking can succeed once there's room, and the customer then has two orders.
 - **Should a refused shipment be remembered?** Here it isn't. A delayed copy can succeed once the units are in, and the load then leaves the `picks` list without anyone being told to load it. No request lists what has shipped.
 - **What should happen to booked orders when a truck is canceled, a warehouse closes or a crew is cut?** Here nothing happens, and nobody is told. An order's picks stay on the canceled truck, so the shelf units that could save it on an earlier one may be offered to someone else. The server could list such orders when it starts, or plan them again.
@@ -17,7 +16,7 @@
 4. The date that I'm given is the earliest that can be kept.
 5. Asking reserves nothing.
 6. A confirmed order is never lost, and a datagram that's repeated or late never books or ships anything twice.
-7. A split delivers just what I ordered, and both of its visits can be kept.
+7. A split delivers just what I ordered, both of its visits can be kept, and there's one whenever anything can come sooner.
 8. A booking takes just its own goods and stops, and never puts a crew over its capacity.
 9. A stock count is refused if the shelf has shipped anything since the version that it names.
 10. A new order's old mattress is never collected before its first goods come.

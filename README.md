@@ -40,6 +40,8 @@ A request is one JSON object in one datagram of up to 8,192 bytes. It has an `id
 
 Any request can get the result `error`, with an `error` and a `message`. The errors are `bad_request`, `server_error`, and those in src/rejection.stet.
 
+List a basket's products with what matters most first. A split's first visit is on the earliest day for the first product of which at least one can come before the `date`, and brings whatever else can come then.
+
 A load is all of an order's picks for one truck. A page of `picks` has whole loads, so you can ship them before you ask for the next page. The exception is a load of over 200 different items: if a page has 200 lines, read on to the end of that load before you ship it.
 
 A refused booking isn't remembered, so a delayed copy of it could still succeed. After `date_gone`, book the new date under the same `order`, or `cancel` that order if the customer leaves.
@@ -69,7 +71,7 @@ These hold for any network, saved data and time. src/terms.stet and src/books.st
 **Quotes**
 - The date in a reply can be kept for the basket, the collection and the postal code that were asked about, and no earlier one can. There's no date only if none within the horizon can be kept, and a question is refused only if its basket is empty, has an unknown product or is outside every depot's area.
 - On a date that can be kept, the crew has a stop, and room for the collection. Every item can be there, in its full combined quantity, on trucks whose cutoffs haven't passed. None of those units is needed by an order for any depot, however late it's due, or comes from an overdue batch. No warehouse is counted twice.
-- A split's two visits add up to the basket. The second is on the date for everything together and has the collection, and it can be kept even once the first has taken its units. No product can come before the first visit, or before the date if there's no split.
+- A split's two visits add up to the basket. The second is on the date for everything together and has the collection, and it can be kept even once the first has taken its units. There's a split whenever any product can come sooner. Its first visit has at least one of the first such product in the basket, on the earliest day that one can come.
 - A postal code goes to the depot with the longest prefix that matches.
 - Answering a quote makes no change to the saved data.
 
@@ -89,4 +91,4 @@ These hold for any network, saved data and time. src/terms.stet and src/books.st
 - They take the store's word for what it reads and saves, and say nothing about a request that panics.
 - They take these as given, and tests cover them: a place's date and time of day, a date's weekday, a crew's capacity on a date, which token a request needs and whether it has it, and reading and writing JSON. That a quote is given the latest data and time, and a write its request's own fields, is only tested too.
 
-Also only tested: the causes of a wait or of having no date, how much of the basket goes in a split's first visit, which units a shipment takes off the shelf and when it may leave early, what a cancel frees, the `stock` and `picks` replies, and that confirmed writes survive crashes. The tests compare random histories of three depots and two warehouses with a slow model, race clients against each other, inject disk faults, and run the built server with the largest basket.
+Also only tested: the causes of a wait or of having no date, how much more of the basket goes in a split's first visit, which units a shipment takes off the shelf and when it may leave early, what a cancel frees, the `stock` and `picks` replies, and that confirmed writes survive crashes. The tests compare random histories of three depots and two warehouses with a slow model, race clients against each other, inject disk faults, and run the built server with the largest basket.

@@ -47,8 +47,10 @@ pub spec fn puts_first(basket: Basket, at: Int, day: Day, early: Basket, first_d
   }
 }
 
-// Looks for the first day before `together` on which anything can be delivered.
+// A basket lists what matters most first. The split is on the earliest day for the first product
+// that can come before `together`.
 pub fn find(catalog: Catalog, outlook: Outlook, basket: Basket, together: Day) -> Split? {
+  proved require together <= outlook.last_day
   claim succeeds == every product, _ in basket { catalog.sells(product) }
   claim if succeeds and result is some(split) {
     outlook.today <= split.day < together
@@ -59,21 +61,43 @@ pub fn find(catalog: Catalog, outlook: Outlook, basket: Basket, together: Day) -
   }
 
   claim if succeeds {
-    every day in outlook.today..together {
-      (result is some(split) and split.day <= day)
-        or not has_room(outlook.diary, day, false)
-        or every product, _ in basket { not can_send_one(catalog, outlook, product, day) }
+    every at, line in basket.entry_list() {
+      every day in outlook.today..together {
+        if has_room(outlook.diary, day, false) and can_send_one(catalog, outlook, line.key, day) {
+          result is some(split) and puts_first(basket, at, day, split.early, split.day)
+        }
+      }
     }
   }
 
   lines = basket.map((product, quantity) => Line(catalog, product, quantity))
-  for day in outlook.today..together {
-    if outlook.diary.obstacle(day, false) is not none { continue }
-    (early, rest) = divide(outlook, lines, day, proof_only(catalog), proof_only(basket))
-    if not early.is_empty() { return Split { day, early, rest } }
+  for at, line in lines {
+    invariant every done in 0..at {
+      every day in outlook.today..together {
+        not has_room(outlook.diary, day, false)
+          or not can_send_one(catalog, outlook, basket.entry_list()[done].key, day)
+      }
+    }
+
+    proof parts_are_one_product(catalog, outlook, line)
+    if outlook.earliest(line.parts, false) is some(day) and day < together {
+      (early, rest) = divide(outlook, lines, day, proof_only(catalog), proof_only(basket))
+      prove puts_first(basket, at, day, early, day)
+      return Split { day, early, rest }
+    }
   }
 
   none
+}
+
+proof fn parts_are_one_product(catalog: Catalog, outlook: Outlook, line: Line) {
+  require line.is_from(catalog)
+  claim every day: Day {
+    outlook.allows(line.parts, false, day)
+      == (outlook.today <= day <= outlook.last_day
+        and has_room(outlook.diary, day, false)
+        and can_send_one(catalog, outlook, line.product, day))
+  }
 }
 
 fn Line.new(catalog: Catalog, product: Name, quantity: Quantity) -> Line {
@@ -104,8 +128,8 @@ fn divide(
   }
 
   claim add_up_to(catalog, result.0, result.1, basket) and can_send(catalog, outlook, result.0, day)
-  claim if result.0.is_empty() {
-    every product, _ in basket { not can_send_one(catalog, outlook, product, day) }
+  claim every at, line in basket.entry_list() {
+    if can_send_one(catalog, outlook, line.key, day) { puts_first(basket, at, day, result.0, day) }
   }
 
   var early = Map<Name, Quantity>(), rest = Map<Name, Quantity>(), taken = Needs()
@@ -132,13 +156,24 @@ fn divide(
         == entries[..at].sum(done => done.value * units_in(catalog, done.key, item))
     }
 
-    invariant if early.is_empty() {
-      every i in 0..at { not can_send_one(catalog, outlook, entries[i].key, day) }
+    invariant every i in 0..at {
+      if can_send_one(catalog, outlook, entries[i].key, day) {
+        puts_first(basket, i, day, early, day)
+      }
     }
 
     prove not early.has(line.product) and not rest.has(line.product)
     count = line.take_units(outlook, edit taken, day)
+    prove if early.is_empty() and can_send_one(catalog, outlook, line.product, day) { count > 0 }
+    prove early.is_empty() or early.has(early.entry_list()[0].key)
+    prove early.is_empty() or puts_first(basket, at, day, early, day)
+    spec before = early
     add_line(edit early, line.product, count, catalog)
+    prove every i in 0..=at {
+      if puts_first(basket, i, day, before, day) { puts_first(basket, i, day, early, day) }
+    }
+
+    prove count == 0 or puts_first(basket, at, day, early, day)
     add_line(edit rest, line.product, line.quantity - count, catalog)
     prove every item: Name {
       entries[..at + 1].sum(done => done.value * units_in(catalog, done.key, item))
