@@ -1,4 +1,5 @@
 // These tests run the real main on a simulated network, disk and clock.
+import json
 import server/scenarios {
   move_clock, power_loss, send_sigterm, set_disk_fault, start, udp_connect_to, wait, write_bytes,
   checkpoint, start_command, write_file,
@@ -325,11 +326,17 @@ fn in_january(scene: fn()) {
   })
 }
 
-// Restarts on the example network with one edit.
-fn restart_with(from: Str, to: Str) {
-  expect example_network.contains(from)
-  write_file("network.json", example_network.replace(from, to))
+// Returns the lines in which the server names orders as it starts.
+fn restart_on(network: Str) -> List<Text> {
+  since = checkpoint()
+  write_file("network.json", network)
   start([])
+  since.log_lines().filter(line => line.contains("stranded") or line.contains("overbooked"))
+}
+
+fn example_with(from: Str, to: Str) -> Text {
+  expect example_network.contains(from)
+  example_network.replace(from, to)
 }
 
 fn book_visits(order: Str, visits: Str, postal_code: Str = "94110") -> Text {
@@ -343,7 +350,7 @@ const queen_on_the_23rd: Str = `{"date":"2027-01-23","basket":{"queen":1},"colle
 
 test "a booking that's repeated with its postal code spelled differently is the same order" {
   in_january(() => {
-    restart_with(`"946"`, `"946", "E1 "`)
+    _ = restart_on(example_with(`"946"`, `"946", "E1 "`))
     _ = supply("queen", 0, 5)
     expect book_visits("A", queen_on_the_23rd, "E1 6AN") == booked
     expect book_visits("A", queen_on_the_23rd, " e1 6an ") == booked
@@ -384,5 +391,68 @@ test "a split's first visit waits for the first product that can come sooner" {
 
     expect quote(`{"pillow":2,"queen":1,"base":1}`)
       .contains(`"split":[{"date":"2027-01-12","basket":{"pillow":2},"collect":false},`)
+  })
+}
+
+fn supply_one_at_dallas(item: Str) {
+  members = `"op":"supply","warehouse":"dallas","version":0,"on_hand":1,"batches":[]`
+  expect send(warehouse, "{members},\"item\":\"{item}\"").contains(`"version":1`)
+}
+
+// A warehouse's picks in January, as in "A queen*1 on 21".
+fn picks_at(site: Str) -> Text {
+  reply = send(warehouse, "\"op\":\"picks\",\"warehouse\":\"{site}\",\"through\":\"2027-01-31\"")
+  some(:picks(page)) = json.try_decode<protocol.Reply>("\{{reply}}") else panic("not a list")
+  page.picks.map(pick => "{pick.order} {pick.item}*{pick.units} on {pick.truck.day}").join(", ")
+}
+
+fn without_the_truck_of_the_21st() -> Text {
+  example_with(`["mon", "thu"],`, `["mon", "thu"], "canceled": ["2027-01-21"],`)
+}
+
+test "an order on a canceled truck gets the shelf's unit before another shopper can" {
+  in_january(() => {
+    _ = supply("queen", 0, 1, `[{"ready":"2027-01-20","units":1}]`)
+    expect book_visits("A", queen_on_the_23rd) == booked
+    expect restart_on(without_the_truck_of_the_21st()) == []
+    expect picks_at("reno") == "A queen*1 on 18"
+    expect send(
+      storefront,
+      `"op":"quote","postal_code":"94110","basket":{"queen":1},"collect":false`,
+    ).starts_with(`"result":"quote","date":"2027-01-26"`)
+    shipment = `"op":"ship","order":"A","warehouse":"reno","truck":"2027-01-21"`
+    expect is_error(send(warehouse, shipment), "no_such_pick")
+
+    expect restart_on(example_network) == []
+    expect picks_at("reno") == "A queen*1 on 18"
+  })
+}
+
+test "an order that can't be picked again is named, and is tried again at the next start" {
+  in_january(() => {
+    _ = supply("queen", 0, 1, `[{"ready":"2027-01-20","units":1}]`)
+    for order in ["B", "A"] { expect book_visits(order, queen_on_the_23rd) == booked }
+    closed = example_with("2027-07-05", "2027-01-21")
+    expect restart_on(closed) == ["stranded: B"]
+    expect picks_at("reno") == "A queen*1 on 18, B queen*1 on 21"
+
+    supply_one_at_dallas("queen")
+    expect restart_on(closed) == []
+    expect picks_at("reno") == "A queen*1 on 18" and picks_at("dallas") == "B queen*1 on 13"
+  })
+}
+
+test "a load that's no longer in time is picked again, and one that has shipped isn't" {
+  in_january(() => {
+    _ = supply("queen", 0, 1)
+    supply_one_at_dallas("base")
+    both = `{"date":"2027-01-23","basket":{"queen":1,"base":1},"collect":false}`
+    expect book_visits("A", both) == booked
+    expect send(warehouse, `"op":"ship","order":"A","warehouse":"dallas","truck":"2027-01-13"`)
+      == `"result":"shipped"`
+
+    slower = example_with(`"mon", "thu"], "transit_days": 1`, `"mon", "thu"], "transit_days": 3`)
+    expect restart_on(slower) == []
+    expect picks_at("reno") == "A queen*1 on 18" and picks_at("dallas") == ""
   })
 }
