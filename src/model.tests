@@ -1,18 +1,19 @@
 // Plays random histories against a slow model, in which three depots compete for two warehouses'
 // stock. The model has its own copy of model-network.json, and calls none of the server's code. It
-// learns from the server only which picks an order was given, and checks those. Day 0 is Monday,
-// March 1.
+// makes its own picks, and checks the server's against them. Day 0 is Monday, March 1.
+import json
 import sim
 import time
 import ./desk { Desk, march }
 import ./catalog { Basket }
 import ./inventory
 import ./names { Name, Quantity }
+import ./network { Network, NetworkFile }
 import ./shelves { Batch, Shelf }
 import ./state { Visit }
 import ./waits { Blocker, Cause, Wait }
 
-const network: Str = embed "model-network.json"
+const usual_network: Str = embed "model-network.json"
 const horizon = 14
 const items: [Str; 4] = ["queen", "twin", "base", "pillow"]
 const products: [Str; 4] = ["queen", "pillow", "queen-set", "twin-set"]
@@ -30,13 +31,20 @@ table Depot | postal_code: Str | clock: Site {
   austin    | "78701"          | :dallas
 }
 
-table transit(site: Site, depot: Depot) -> Int {
+// In the order in which their stock is used.
+table sites_of(depot: Depot) -> List<Site> {
+  :oakland => [:reno, :dallas]
+  :napa    => [:reno]
+  :austin  => [:dallas, :reno]
+}
+
+table usual_transit(site: Site, depot: Depot) -> Int {
   :dallas | :oakland => 5
   :reno   | :austin  => 2
   _       | _        => 1
 }
 
-fn has_truck(site: Site, depot: Depot, day: Int) -> Bool {
+fn has_usual_truck(site: Site, depot: Depot, day: Int) -> Bool {
   if site is :reno and day == 10 { return false }
   match (site, depot) {
     (:reno, :oakland) => day % 7 is 0 | 3
@@ -77,10 +85,58 @@ fn units_needed(basket: Basket, item: Str) -> Int {
 fn day_of(date: time.Date) -> Int { time.days_between(march(1), date) }
 fn date_at(day: Int) -> time.Date { march(1).plus_days(day) else panic("not a date") }
 
-// Stock on hand and batches have no order. Stock on hand has no day either.
-data Entry { site: Site, item: Text, day: Int?, units: Int, order: Text? = none }
+// A way in which the operator's file differs from the usual one.
+type Upset =
+  | canceled(Site, Depot, Int)
+  | closed(Site, Int)
+  | a_day_slower(Site, Depot)
+  | no_route(Site, Depot)
+
+fn network_with(upsets: [Upset]) -> Network {
+  var file = json.decode_strict<NetworkFile>(usual_network)
+  for upset in upsets {
+    match upset {
+      :canceled(site, depot, day) => for edit route in file.depots[depot.name].trucks {
+        if route.from == site.name { _ = route.canceled.add(date_at(day)) }
+      }
+      :closed(site, day) => _ = file.warehouses[site.name].closed.add(date_at(day))
+      :a_day_slower(site, depot) => for edit route in file.depots[depot.name].trucks {
+        if route.from == site.name { route.transit_days += 1 }
+      }
+      :no_route(site, depot) =>
+        file.depots[depot.name].trucks.retain(route => route.from != site.name)
+    }
+  }
+
+  Network(file)
+}
+
+// Stock on hand and batches have no order or visit. Stock on hand has no day either.
+data Entry { site: Site, item: Text, day: Int?, units: Int, order: Text? = none, visit: Int = 0 }
 data Stop { order: Text, depot: Depot, day: Int, collect: Bool }
-data Model { hour: Int = 17, entries: List<Entry> = [], stops: List<Stop> = [] }
+
+data Model {
+  hour: Int = 17,
+  entries: List<Entry> = [],
+  stops: List<Stop> = [],
+  shipped: List<Entry> = [],
+  upsets: List<Upset> = [],
+}
+
+fn Model.sites(self, depot: Depot) -> List<Site> {
+  sites_of(depot).filter(site => not @upsets.has(:no_route(site, depot)))
+}
+
+fn Model.has_truck(self, site: Site, depot: Depot, day: Int) -> Bool {
+  has_usual_truck(site, depot, day)
+    and not @upsets.has(:no_route(site, depot))
+    and not @upsets.has(:canceled(site, depot, day))
+    and not @upsets.has(:closed(site, day))
+}
+
+fn Model.transit(self, site: Site, depot: Depot) -> Int {
+  usual_transit(site, depot) + @upsets.count(upset => upset == :a_day_slower(site, depot))
+}
 
 fn Model.local_hour(self, site: Site) -> Int {
   @hour + site.utc_offset + if @hour >= site.summer_hour { 1 } else { 0 }
@@ -102,9 +158,9 @@ fn Model.balance(self, site: Site, item: Str, day: Int) -> Int {
 }
 
 fn Model.can_catch(self, site: Site, depot: Depot, truck: Int, delivery: Int) -> Bool {
-  has_truck(site, depot, truck)
+  @has_truck(site, depot, truck)
     and @local_hour(site) < truck * 24 + site.cutoff_hour
-    and truck + transit(site, depot) <= delivery
+    and truck + @transit(site, depot) <= delivery
 }
 
 // The units that can leave on this day, with enough left for every order.
@@ -212,7 +268,7 @@ fn Model.accounts(
       sooner = @most_from(site, depot, item, arrival - 1)
       if arrival > today and @ready_from(site, depot, item, ready, arrival) == sooner { continue }
 
-      missed_cutoff = has_truck(site, depot, @today(site))
+      missed_cutoff = @has_truck(site, depot, @today(site))
         and @local_hour(site) % 24 >= site.cutoff_hour
         and not @lacks(depot, basket, item, @today(site), arrival)
       causes: List<Cause> = List.filled_by(together - today, at => {
@@ -222,7 +278,7 @@ fn Model.accounts(
         }
 
         if day < ready { return :stock }
-        if day >= arrival - transit(site, depot) { return :transit }
+        if day >= arrival - @transit(site, depot) { return :transit }
         if missed_cutoff { :cutoff } else { :truck }
       })
 
@@ -240,7 +296,7 @@ fn Model.accounts(
 // Whether this is what keeps a basket from having any date.
 fn Model.is_blocker(self, depot: Depot, basket: Basket, collect: Bool, blocker: Blocker) -> Bool {
   last_day = @today(depot.clock) + horizon
-  sites = Site.all.filter(site => any day in 0..7 { has_truck(site, depot, day) })
+  sites = @sites(depot)
   unmade = items.filter(item => {
     sites.sum(site => max(@spare(site, item, last_day), 0)) < units_needed(basket, item)
   })
@@ -254,6 +310,64 @@ fn Model.is_blocker(self, depot: Depot, basket: Basket, collect: Bool, blocker: 
   obstacles = List.filled_by(last_day - arrival + 1, at => @obstacle(depot, collect, arrival + at))
   closest_first: [Cause; 3] = [:collections_full, :crew_full, :crew_off]
   closest_first.first_where(cause => obstacles.has(cause)) == blocker.cause
+}
+
+// Takes the units from each warehouse in turn, on its last truck that's in time and that the order
+// hasn't shipped. Returns false if there aren't enough.
+fn Model.pick(edit self, order: Str, depot: Depot, item: Str, units: Int, visit: Int) -> Bool {
+  var missing = units
+  for site in @sites(depot) {
+    for truck in reverse 0..visit {
+      if missing == 0 or not @can_catch(site, depot, truck, visit) { continue }
+      share = min(missing, @spare(site, item, truck))
+      pick = Entry { site, item, day: truck, units: share, order, visit }
+      if @shipped.any(gone => is_same_load(gone, pick)) { continue }
+      if share > 0 {
+        @entries.push(pick)
+        missing -= share
+      }
+
+      break
+    }
+  }
+
+  missing == 0
+}
+
+fn Model.depot_of(self, order: Str) -> Depot {
+  @stops.first_where(stop => stop.order == order)?.depot else panic("not an order")
+}
+
+fn Model.is_stranded(self, entry: Entry) -> Bool {
+  depot = @depot_of(entry.order else return false)
+  truck = entry.day else panic("a pick has a truck")
+  truck >= @today(entry.site)
+    and (not @has_truck(entry.site, depot, truck)
+      or truck + @transit(entry.site, depot) > entry.visit)
+}
+
+// Returns the orders that stay stranded.
+fn Model.pick_again(edit self) -> List<Text> {
+  var orders = List<Text>(), named = List<Text>()
+  loads = @entries.filter(entry => @is_stranded(entry))
+  for load in loads.sorted_by(entry => (entry.day else 0, entry.order else "")) {
+    orders.push_unique(load.order else "")
+  }
+
+  for order in orders {
+    lost = loads.filter(load => load.order == order).sorted_by(load => load.visit)
+    var draft = copy self, is_placed = true
+    draft.entries.retain(entry => not lost.has(entry))
+    for pick in lost {
+      if not draft.pick(order, @depot_of(order), pick.item, pick.units, pick.visit) {
+        is_placed = false
+      }
+    }
+
+    if is_placed { self = draft } else { named.push(order) }
+  }
+
+  named
 }
 
 data Game {
@@ -348,10 +462,58 @@ fn Game.book(edit self, depot: Depot, visits: [Visit]) {
   // It takes nothing extra, and nothing that another order needs.
   expect picks.sum(pick => pick.units)
     == visits.sum(visit => items.sum(item => units_needed(visit.basket, item)))
-  @model.entries.extend(picks)
+  for visit in visits {
+    for item in items {
+      expect @model.pick(order, depot, item, units_needed(visit.basket, item), day_of(visit.date))
+    }
+  }
+
+  @compare_picks(order)
   for pick in picks {
     for day in (pick.day else 0)..=before.last_day() {
       expect @model.balance(pick.site, pick.item, day) >= 0
+    }
+  }
+}
+
+fn Game.compare_picks(self, order: Name) {
+  var expected = Map<(Text, Int, Text), Int>(), found = Map<(Text, Int, Text), Int>()
+  for entry in @model.entries {
+    if entry.order != order { continue }
+    expected.get_or_insert((entry.site.name, entry.day else 0, entry.item), 0) += entry.units
+  }
+
+  for pick in @desk.state.picks_of(order) {
+    found[(pick.warehouse, day_of(pick.truck), pick.item)] = pick.units
+  }
+
+  expect found == expected
+}
+
+// The operator may undo the earlier upsets, adds some more, and starts the server again.
+fn Game.restart(edit self) {
+  if Sim.below(3) > 0 { @model.upsets.clear() }
+  for _ in 0..Sim.below(8) {
+    (site, depot) = (sim.one_of(Site.all), sim.one_of(Depot.all))
+    day = @model.today(site) - 1 + Sim.below(horizon)
+    @model.upsets.push(match Sim.below(8) {
+      0..=2 => :canceled(site, depot, day)
+      3 | 4 => :closed(site, day)
+      5 | 6 => :a_day_slower(site, depot)
+      else => :no_route(site, depot)
+    })
+  }
+
+  before = copy @model
+  @desk.network = network_with(@model.upsets)
+  expect @desk.restart() == @model.pick_again().map(order => "stranded: {order}")
+  for order in 1..=@orders { @compare_picks("{order}") }
+
+  // Nobody is short because of it.
+  for pick in @model.entries.filter(entry => not before.entries.has(entry)) {
+    for day in before.today(pick.site)..=before.last_day() {
+      expect @model.balance(pick.site, pick.item, day)
+        >= min(before.balance(pick.site, pick.item, day), 0)
     }
   }
 }
@@ -365,9 +527,11 @@ fn Game.cancel(edit self) {
   @model.stops.retain(stop => stop.order != order)
 }
 
-// Ships the oldest order's first load, if the shelf has it.
+// Ships any load, if the shelf has it.
 fn Game.ship(edit self) {
-  first = copy @model.entries.first_where(entry => entry.order is not none) else return
+  picks = @model.entries.filter(entry => entry.order is not none)
+  if picks.is_empty() { return }
+  first = sim.one_of(picks)
   load = @model.entries.filter(entry => is_same_load(entry, first))
   (order, truck) = (first.order else "", date_at(first.day else 0))
   on_hand = load.map(pick => {
@@ -398,6 +562,7 @@ fn Game.ship(edit self) {
 
   @desk.ship(order, truck, first.site.name)
   @sent.push(:shipment(order, truck, first.site))
+  @model.shipped.push(first)
   @model.entries.retain(entry => not is_same_load(entry, first))
   for pick in load {
     @model.entries.push(Entry { site: pick.site, item: pick.item, day: none, units: -pick.units })
@@ -443,26 +608,47 @@ fn Game.pass_time(edit self) {
   @desk.now += 1h * hours
 }
 
+fn Game.new() -> Game {
+  var game = Game { desk: Desk() }
+  game.desk.network = desk.read_network(usual_network)
+  for site in Site.all {
+    for item in items { game.restock(site, item) }
+  }
+
+  game
+}
+
+fn Game.take_step(edit self) {
+  match Sim.below(11) {
+    0 | 1 => @restock(sim.one_of(Site.all), sim.one_of(items))
+    2 | 3 => @pass_time()
+    4 => @cancel()
+    5 => @ship()
+    6 => @repeat()
+    else => @shop(sim.one_of(Depot.all))
+  }
+}
+
 test "quotes and bookings agree with the model" {
   set_time_limit(120s)
   simulate(() => {
-    var game = Game { desk: Desk() }
-    game.desk.network = desk.read_network(network)
-    for site in Site.all {
-      for item in items { game.restock(site, item) }
-    }
-
+    var game = Game()
     for step in 0..100 {
-      match Sim.below(11) {
-        0 | 1 => game.restock(sim.one_of(Site.all), sim.one_of(items))
-        2 | 3 => game.pass_time()
-        4 => game.cancel()
-        5 => game.ship()
-        6 => game.repeat()
-        else => game.shop(sim.one_of(Depot.all))
-      }
-
+      game.take_step()
       if step % 20 == 19 { game.audit() }
     }
+  })
+}
+
+test "restarts on other schedules agree with the model" {
+  set_time_limit(120s)
+  simulate(() => {
+    var game = Game()
+    for step in 0..60 {
+      game.take_step()
+      if step % 5 == 4 { game.restart() }
+    }
+
+    game.audit()
   })
 }
