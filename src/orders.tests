@@ -44,6 +44,13 @@ test "an order's two visits can't use the same unit" {
   expect desk.earliest("queen") is none
 }
 
+test "a pick that two visits share says how many units are for each" {
+  var desk = desk_with_queens(3)
+  desk.book("a", [visit(3, "queen"), visit(2, "queen*2")])
+  expect desk.state.picks_of("a") is [pick]
+    and pick.portions.map(portion => (portion.visit.day, portion.units)) is [(2, 2), (3, 1)]
+}
+
 test "a repeated booking takes nothing more, and a different one is refused" {
   var desk = desk_with_queens(2)
   for _ in 0..2 { desk.book("a", [visit(2, "queen")]) }

@@ -7,7 +7,7 @@ import ./catalog { Needs }
 import ./names { Name }
 import ./outlooks { has_true_loads }
 import ./promise { Outlook }
-import ./state { Books, Pick, PickRow, raises_row, State }
+import ./state { Books, Pick, PickRow, Portion, raises_row, State }
 import ./terms { Lane, Setting, units_picked }
 import ./trucks { Route }
 
@@ -132,6 +132,7 @@ fn plan_item(outlook: Outlook, depot: Name, item: Name, units: Int, day: Day) ->
       item,
       truck: date_of(truck),
       units: share,
+      portions: [Portion { visit: date_of(day), units: share }],
     })
   }
 

@@ -23,7 +23,17 @@ pub data Visit { date: Date, basket: Basket, collect: Bool }
 pub spec fn Visit.day(self) -> Day { @date.day_number() }
 
 // Units that an order needs to be on a truck, and that haven't left the warehouse yet.
-pub data Pick { warehouse: Name, depot: Name, item: Name, truck: Date, units: Size }
+pub data Pick {
+  warehouse: Name,
+  depot: Name,
+  item: Name,
+  truck: Date,
+  units: Size,
+  portions: List<Portion> = [],  // They add up to `units`, but older builds saved none.
+}
+
+// The units of a pick that are for the visit on one date.
+pub data Portion { visit: Date, units: Size }
 
 type PickKey = (Name, Name, Date, Name)  // order, warehouse, truck and item
 
@@ -318,7 +328,9 @@ pub fn State.add_pick(edit self, order: Name, pick: Pick) {
 
   spec before = @books()
   key: PickKey = (order, pick.warehouse, pick.truck, pick.item)
-  @picks.put(key, Pick { ..pick, units: (@picks.get(key)?.units else 0) + pick.units })
+  earlier = @picks.get(key) else Pick { ..pick, units: 0, portions: [] }
+  portions = earlier.portions + pick.portions
+  @picks.put(key, Pick { ..pick, units: earlier.units + pick.units, portions })
   @add_to_promised(pick, pick.units)
   prove every warehouse: Name, item: Name, day: Int {
     @books().promised_by(warehouse, item, day)
