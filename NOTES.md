@@ -6,7 +6,6 @@
 - **Which visit of a split collects the old mattress?** Here the last, so that nobody is left without a bed.
 - **Should a refused booking use up its order's name?** Here it doesn't, so the storefront can try another date under that name. If it uses a new name and doesn't cancel the old one, a delayed copy of the refused booking can succeed once there's room, and the customer then has two orders.
 - **Should a refused shipment be remembered?** Here it isn't. A delayed copy can succeed once the units are in, and the load then leaves the `picks` list without anyone being told to load it. No request lists what has shipped.
-- **What should happen to booked orders when a truck is canceled, a warehouse closes or a crew is cut?** Here nothing happens, and nobody is told. An order's picks stay on the canceled truck, so the shelf units that could save it on an earlier one may be offered to someone else. The server could list such orders when it starts, or plan them again.
 - **Should an order be recorded even if it can't be kept?** Here it's refused. So an order from before the server was in use can't be entered if it's short of stock or beyond the horizon, and quotes then overlook it. Nor can an order be moved safely: someone else may take its units between the cancel and the new booking, and those that have shipped aren't counted for the new one.
 
 ## Rules that must always hold
@@ -20,6 +19,8 @@
 8. A booking takes just its own goods and stops, and never puts a crew over its capacity.
 9. A stock count is refused if the shelf has shipped anything since the version that it names.
 10. A new order's old mattress is never collected before its first goods come.
+11. Picking again never changes an order's dates or its units of any item, and never leaves another order short, or shorter than it was. Nothing else moves a pick.
+12. After start-up, every stranded load has been put on trucks that can be caught and are in time, or its order has been named.
 
 ## Other rules
 - A batch's `ready` date is the first day that its units can go on a truck. If it's still listed after that day, it's overdue, and isn't counted until it's received or given a new date.
@@ -33,6 +34,10 @@
 - A count that's the same as the one that made a shelf's current version, and names the same earlier version, is taken as a repeat, whoever sent it.
 - A load may ship ahead of its day, unless an earlier truck needs its units.
 - Existing orders aren't replanned when a batch slips, and `short_on` reports it.
+- A truck no longer runs if it's canceled, its warehouse is closed, or its weekday or its whole route has gone. A cutoff that has passed strands nothing.
+- Picking again doesn't ask whether the crew has room, or whether the visit is still within the horizon.
+- Each stranded order is tried once at each start. Units that a later order frees by moving don't help it until the next.
+- An order whose new picks can't be saved is named as stranded. If a line that names an order can't be written, the server exits with code 1.
 - The server won't start on a network file that has lost a warehouse, an item or a depot that an open order uses. Goods that haven't shipped keep an order open, even after its date.
 - Postal codes ignore case and surrounding spaces, in a repeated booking too. Inner spaces count, so the prefix "E1 " doesn't match "E14 5AB".
 - A request with an unknown field is refused. One with an unknown token gets no reply if the refusal would be longer than the request.

@@ -65,6 +65,14 @@ example/network.json shows the format. The server reads the file when it starts.
 - A crew has `stops` and `collections` for each day of the `week`, which `dates` can override.
 - `horizon_days`, which is optional, is how far ahead a date is offered. It's 365 by default, and 1,000 at most.
 
+## When the schedules change
+Edit the network file and restart. An unshipped load is *stranded* if its truck is dated today or later at its warehouse, and no longer runs or is no longer in time for its visit.
+
+Before it answers anything, the server picks stranded units again, as a booking for that visit would, from any of the depot's warehouses. If the order has already shipped a load for a truck, it uses the truck before that. The order's visits, stops and other picks stay. Orders are taken by their earliest stranded truck, and then by name. Warehouses should read `picks` again after a restart, since a load may have moved or grown.
+
+It writes a line to standard error for each thing that needs a person, and then starts:
+- `stranded: ORDER` means that some of its stranded units can't be placed, so the whole order is as it was. Supply the stock or restore the truck and restart, or cancel the order.
+
 ## What's proved
 These hold for any network, saved data and time. src/terms.stet and src/books.stet say exactly what "can be kept" and "spare" mean.
 
@@ -86,9 +94,14 @@ These hold for any network, saved data and time. src/terms.stet and src/books.st
 - No request forgets an order or a shipment, edits an order except to cancel it, gives an old order more picks, drops a pick that isn't shipped or canceled, or changes a shelf without raising its version.
 - A request is carried out only after its role's token has been checked, and no token has both roles. A write succeeds only after the store has accepted it.
 
+**Picking again**
+- An order that's picked again has the same units of each item, and no order is left short by it, or any shorter than it was. No visit, stop, shelf, shipment or other order's pick changes.
+- Each unit that's placed goes on a truck that can be caught and is in time for the date that it's placed for. No request can move a pick.
+- Finding the stranded units and their visits, the order in which they're taken, the choice among trucks, and naming an order and leaving it as it was are only tested. That no pick joins a load that has shipped is checked at every write.
+
 **Where the proofs stop**
 - They read two tables of totals, the promised units and the crews' workloads, and not each order. That those are the sums of the orders' picks and visits is checked at every write, which isn't saved if it breaks the rule. As a second line of defense, so is the rule that no order takes units that another needs.
 - They take the store's word for what it reads and saves, and say nothing about a request that panics.
 - They take these as given, and tests cover them: a place's date and time of day, a date's weekday, a crew's capacity on a date, which token a request needs and whether it has it, and reading and writing JSON. That a quote is given the latest data and time, and a write its request's own fields, is only tested too.
 
-Also only tested: the causes of a wait or of having no date, how much more of the basket goes in a split's first visit, which units a shipment takes off the shelf and when it may leave early, what a cancel frees, the `stock` and `picks` replies, and that confirmed writes survive crashes. The tests compare random histories of three depots and two warehouses with a slow model, race clients against each other, inject disk faults, and run the built server with the largest basket.
+Also only tested: the causes of a wait or of having no date, how much more of the basket goes in a split's first visit, which units a shipment takes off the shelf and when it may leave early, what a cancel frees, the `stock` and `picks` replies, and that confirmed writes survive crashes. The tests compare random histories of three depots and two warehouses with a slow model, change the schedules between restarts, race clients against each other, inject disk faults, and run the built server with the largest basket.

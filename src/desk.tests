@@ -11,6 +11,7 @@ import ./protocol { Question, Reply, Shipment, Supply }
 import ./quotes
 import ./shelves { Batch, Shelf }
 import ./state { State, Visit }
+import ./stranded
 
 pub const example_network: Str = embed "../example/network.json"
 
@@ -116,4 +117,15 @@ pub fn Desk.supply(edit self, count: Supply) {
 }
 
 // Does to the orders what the server does as it starts, and returns the lines that name any.
-pub fn Desk.restart(self) -> List<Text> { [] }
+pub fn Desk.restart(edit self) -> List<Text> {
+  network = copy @network
+  now = @now
+  var lines = List<Text>()
+  for order in stranded.orders(network, @state, now) {
+    @change(state => stranded.pick_again(edit state, network, order, now)) catch _ {
+      lines.push("stranded: {order}")
+    }
+  }
+
+  lines
+}

@@ -15,10 +15,12 @@ import ./network
 import ./orders
 import ./protocol
 import ./service { Service }
+import ./startup
 import ./state { database, State }
+import ./stranded
 
-// Only a booking takes units or a crew's stops, so its claims cover every way to take them.
-claim never uses State.add_pick except [orders.book]
+// Only these take units or a crew's stops, so their claims cover every way to take them.
+claim never uses State.add_pick except [orders.book, stranded.pick_again]
 claim never uses State.add_stop except [orders.book]
 
 // A shutdown gives a request that has begun this long to finish.
@@ -55,6 +57,9 @@ fn answer(service: Service, socket: net.Socket, datagram: Datagram) {
 // Gives each datagram a task of its own, so that a quote doesn't wait for someone else's write.
 // Returns true if it was canceled, and false if the socket failed.
 fn serve(service: Service, socket: net.Socket) -> Bool {
+  // No request moves a pick.
+  claim never uses State.begin_repick
+
   tasks.workers<Datagram>(
     limits: tasks.request_limits,
     () => next_datagram(socket),
@@ -88,6 +93,9 @@ fn main() {
       fail config.invalid("--network", "it doesn't have {name}, which open orders use")
     }
 
-    database.upkeep().run(() => serve_until_stopped(service, options.listen))
+    database.upkeep().run(() => {
+      startup.check_orders(service.network)
+      serve_until_stopped(service, options.listen)
+    })
   }
 }

@@ -178,3 +178,7 @@ pub fn Network.warehouse_for(self, warehouse: Name, item: Name) -> read Warehous
   if not @catalog.items.has(item) { fail Rejection.unknown_item }
   @warehouses.get(warehouse) else fail Rejection.unknown_warehouse
 }
+
+pub fn Network.route(self, warehouse: Name, depot: Name) -> read Route? {
+  @depots[depot].trucks.first_where(route => route.from == warehouse)
+}

@@ -75,6 +75,31 @@ pub fn gather(
   Outlook(today, last_day, diary, sources)
 }
 
+// For picking more units for an order's visit on `day`, even if that's now beyond the horizon. A
+// load ships only once, so this leaves out the trucks for which the order has shipped one.
+pub fn gather_for_order(
+  network: Network,
+  state: State,
+  order: Name,
+  depot_name: Name,
+  needs: Needs,
+  now: Moment,
+  day: Day,
+) -> Outlook {
+  claim result.last_day == day
+  claim every source in result.sources {
+    has_true_loads(source, Setting.at(network, depot_name, now), state.books(), needs, day)
+  }
+
+  depot = network.depots[depot_name]
+  sources = depot.trucks.map(route => {
+    rest = route.without(state.shipped_trucks(order, route.from))
+    gather_source(network, state, rest, needs, now, day, day)
+  })
+
+  Outlook(day, day, Diary { crew: depot.crew }, sources)
+}
+
 fn gather_source(
   network: Network,
   state: State,
@@ -88,7 +113,7 @@ fn gather_source(
   spec lane = Lane { route, warehouse: network.warehouses[route.from], now }
   claim result.warehouse == route.from
   claim every name, depot in network.depots {
-    if any each in depot.trucks { identical(each, route) } {
+    if any each in depot.trucks { route.is_part_of(each) } {
       has_true_loads(result, Setting.at(network, name, now), state.books(), needs, last_day)
     }
   }

@@ -65,6 +65,9 @@ pub type State {
   promised: store.Table<(Name, Name, Date), Total> = store.Table(),  // by warehouse, item and truck
   // by depot and day
   workloads: store.Table<(Name, Date), Workload, store.InMemory, WorkloadIndexes> = store.Table(),
+
+  // How often each order has been picked again. The rules only look at whether a change raised it.
+  repicks: store.Table<Name, Size, store.Unsaved> = store.Table(),
 }
 
 pub State is store.Tables
@@ -99,6 +102,13 @@ pub State is saved_state.Stored {
     workloads_match = after.workloads_follow_orders(before)
     tx.guard_rule("the workloads are the sum of the booked visits", workloads_match)
 
+    picks_can_ship = after.picks.all_changes(
+      before.picks,
+      ((order, warehouse, truck, _), _, now) => now is none
+        or not after.has_shipped(order, warehouse, truck),
+    )
+    tx.guard_rule("no pick joins a load that has shipped", picks_can_ship)
+
     // The rest are why a datagram that's repeated or late can't do anything twice.
     orders_are_final = after.orders.all_changes(before.orders, (_, was, now) => {
       was is none or now is some(:canceled)
@@ -111,6 +121,7 @@ pub State is saved_state.Stored {
     picks_are_final = after.picks.all_changes(
       before.picks,
       ((order, warehouse, truck, _), _, now) => {
+        if after.is_repicked(order, before) { return true }
         if now is not none {
           return before.order(order) is none and after.order(order) is some(:booked(_))
         }
@@ -122,7 +133,7 @@ pub State is saved_state.Stored {
     )
 
     kept_picks = tx.keeps_rule(
-      "a pick comes with a new order, and stays until it's shipped or canceled",
+      "a pick comes with a new order, and stays until it's shipped, canceled or picked again",
       picks_are_final,
     )
     proved require kept_picks
@@ -262,6 +273,12 @@ pub fn State.put_order(edit self, order: Name, take value: Order) { @orders.put(
 
 pub fn State.picks_of(self, order: Name) -> List<Pick> { @picks.all().under(order).values() }
 
+pub fn State.orders_with_picks(self) -> Set<Name> {
+  var orders = Set<Name>()
+  for row in @picks.all() { orders.add(row.key().0) }
+  orders
+}
+
 pub spec fn State.keeps_other_orders(self, order: Name, before: State) -> Bool {
   every other: Name {
     other == order or identical(@orders.row(other), before.orders.row(other))
@@ -346,6 +363,59 @@ pub fn State.remove_pick(edit self, order: Name, pick: Pick) {
   @add_to_promised(pick, -pick.units)
 }
 
+// Lets this change move the order's picks.
+pub fn State.begin_repick(edit self, order: Name) {
+  @repicks.put(order, (@repicks.get(order) else 0) + 1)
+}
+
+pub fn State.is_repicked(self, order: Name, before: State) -> Bool {
+  @repicks.get(order) != before.repicks.get(order)
+}
+
+// Since `before`, nothing has changed but this order's picks and their totals.
+pub spec fn State.only_repicks(self, order: Name, before: State) -> Bool {
+  identical(self, State { ..before, picks: @picks, promised: @promised, repicks: @repicks })
+    and every key: PickKey {
+      key.0 == order or identical(@picks.row(key), before.picks.row(key))
+    }
+}
+
+// Takes `units` out of one of the order's picks, and leaves it with `portions`.
+pub fn State.reduce_pick(
+  edit self,
+  order: Name,
+  pick: Pick,
+  units: Size,
+  take portions: List<Portion>,
+) {
+  spec freed = Pick { ..pick, units }
+  claim (old self).books().take_just(freed, @books())
+  claim raises_row(
+    @pick_rows(),
+    (old self).pick_rows(),
+    (order, pick.warehouse, pick.truck, pick.item),
+    units,
+  )
+
+  spec before = @books()
+  key: PickKey = (order, pick.warehouse, pick.truck, pick.item)
+  left = (@picks.get(key)?.units else panic("the order has this pick")) - units
+  if left == 0 {
+    @picks.remove(key)
+  } else {
+    @picks.put(key, Pick { ..pick, units: left, portions })
+  }
+
+  @add_to_promised(pick, -units)
+  prove every warehouse: Name, item: Name, day: Int {
+    before.promised_by(warehouse, item, day)
+      == @books().promised_by(warehouse, item, day)
+        + if freed.day() <= day { freed.units_from(warehouse, item) } else { 0 }
+  } by {
+    pick_raises_promised(@books(), before, freed, warehouse, item, day)
+  }
+}
+
 fn State.add_to_promised(edit self, pick: Pick, change: Int) {
   key = (pick.warehouse, pick.item, pick.truck)
   units = (@promised.get(key)?.units else 0) + change
@@ -374,6 +444,10 @@ pub fn State.picks_through(
 
 pub fn State.has_shipped(self, order: Name, warehouse: Name, truck: Date) -> Bool {
   @shipped_at.has((order, warehouse, truck))
+}
+
+pub fn State.shipped_trucks(self, order: Name, warehouse: Name) -> List<Date> {
+  @shipped_at.all().under((order, warehouse)).map(row => row.key().2)
 }
 
 pub fn State.mark_shipped(edit self, order: Name, warehouse: Name, truck: Date, now: Moment) {

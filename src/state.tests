@@ -58,6 +58,25 @@ test "only a new order is given picks, and an open one doesn't lose any" {
   expect not is_allowed(state => state.remove_pick("later", pick(9, 1)))
 }
 
+test "a pick moves only when its own order is picked again" {
+  order = each("later", "gone")
+  expect (order == "later") == is_allowed(state => {
+    state.begin_repick(order)
+    state.remove_pick("later", pick(9, 1))
+    state.add_pick("later", pick(8, 1))
+  })
+}
+
+test "a pick can't join a load that has shipped" {
+  day = each(7, 8)
+  expect (day == 7) == is_allowed(state => {
+    state.mark_shipped("later", "reno", date_of(8), Moment.epoch())
+    state.begin_repick("later")
+    state.remove_pick("later", pick(9, 1))
+    state.add_pick("later", pick(day, 1))
+  })
+}
+
 test "a shipment can't be forgotten" { expect not is_allowed(state => state.shipped_at.clear()) }
 
 test "a shelf can't change without a higher version" {

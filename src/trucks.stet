@@ -17,6 +17,16 @@ pub data Route {
   canceled: Set<time.Date> = Set(),
 }
 
+pub spec fn Route.is_part_of(self, whole: Route) -> Bool {
+  identical(self, Route { ..whole, canceled: @canceled }) and @canceled.has_all(whole.canceled)
+}
+
+pub fn Route.without(self, trucks: [time.Date]) -> Route {
+  claim result.is_part_of(self)
+
+  Route { ..self, canceled: @canceled.union(Set.of(trucks)) }
+}
+
 // The first day whose cutoff hasn't passed.
 pub fn Warehouse.first_open_day(self, now: Moment) -> Day {
   today = @time_zone.today(now)
