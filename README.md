@@ -70,7 +70,9 @@ Edit the network file and restart. An unshipped load is *stranded* if its truck 
 
 Before it answers anything, the server picks stranded units again, as a booking for that visit would, from any of the depot's warehouses. If the order has already shipped a load for a truck, it uses the truck before that. The order's visits, stops and other picks stay. Orders are taken by their earliest stranded truck, and then by name. Warehouses should read `picks` again after a restart, since a load may have moved or grown.
 
-It writes a line to standard error for each thing that needs a person, and then starts:
+A booking saves which visit each unit is for, but older builds didn't. For their splits, the first visit gets the units of each item that arrive first, up to the most that it may still need, and the second gets the rest. Shipped units count toward the first visit only if every shipped load is in time for it, and a truck that leaves on its day or later is never for it.
+
+The server writes a line to standard error for each thing that needs a person, and then starts:
 - `stranded: ORDER` means that some of its stranded units can't be placed, so the whole order is as it was. Supply the stock or restore the truck and restart, or cancel the order.
 
 ## What's proved

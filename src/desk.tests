@@ -35,6 +35,20 @@ pub fn Desk.move_reno_to(edit self, time_zone: Str, cutoff: Str) {
   @network = read_network(example_network.replace(`America/Los_Angeles", "cutoff": "14:00`, clock))
 }
 
+// Goes back to the example network, with one edit.
+pub fn Desk.edit_network(edit self, from: Str, to: Str) {
+  expect example_network.contains(from)
+  @network = read_network(example_network.replace(from, to))
+}
+
+pub fn Desk.close_reno(edit self, days: [Int]) {
+  @edit_network(`"2027-07-05"`, days.map(day => "\"{march(day)}\"").join(", "))
+}
+
+pub fn Desk.slow_reno(edit self, transit_days: Int) {
+  @edit_network(`"transit_days": 1`, "\"transit_days\": {transit_days}")
+}
+
 pub fn read_network(text: Str) -> Network {
   file = json.decode_strict<NetworkFile>(text) catch e { panic("{e}") }
   Network(file) catch e { panic("{e.message}") }
@@ -81,6 +95,13 @@ pub fn Desk.earliest(
   postal_code: Str = "94110",
 ) -> Int? {
   if @quote(products, collect, postal_code) is :quote(offer) { offer.date.day } else { none }
+}
+
+// Each pick's warehouse, truck and units, as in "reno 4 queen*1".
+pub fn Desk.picks(self, order: Name) -> Text {
+  @state.picks_of(order)
+    .map(pick => "{pick.warehouse} {pick.truck.day} {pick.item}*{pick.units}")
+    .join(", ")
 }
 
 // Changes a draft as the store would, and fails the test if that breaks one of the store's rules.

@@ -92,9 +92,10 @@ pub fn gather_for_order(
   }
 
   depot = network.depots[depot_name]
+  loads = state.shipped_loads(order)
   sources = depot.trucks.map(route => {
-    rest = route.without(state.shipped_trucks(order, route.from))
-    gather_source(network, state, rest, needs, now, day, day)
+    shipped = loads.filter(((warehouse, _)) => warehouse == route.from).map(((_, truck)) => truck)
+    gather_source(network, state, route.without(shipped), needs, now, day, day)
   })
 
   Outlook(day, day, Diary { crew: depot.crew }, sources)

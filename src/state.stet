@@ -446,8 +446,9 @@ pub fn State.has_shipped(self, order: Name, warehouse: Name, truck: Date) -> Boo
   @shipped_at.has((order, warehouse, truck))
 }
 
-pub fn State.shipped_trucks(self, order: Name, warehouse: Name) -> List<Date> {
-  @shipped_at.all().under((order, warehouse)).map(row => row.key().2)
+// Each one's warehouse and truck.
+pub fn State.shipped_loads(self, order: Name) -> List<(Name, Date)> {
+  @shipped_at.all().under(order).keys().map(((_, warehouse, truck)) => (warehouse, truck))
 }
 
 pub fn State.mark_shipped(edit self, order: Name, warehouse: Name, truck: Date, now: Moment) {

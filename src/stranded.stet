@@ -5,6 +5,7 @@ import ./names { Name }
 import ./network { Network }
 import ./outlooks
 import ./picking
+import ./portions
 import ./rejection { Rejection }
 import ./state { Pick, State }
 import ./terms { Setting, units_picked }
@@ -26,7 +27,7 @@ spec fn harms_nobody(network: Network, before: State, after: State, now: Moment)
 pub fn orders(network: Network, state: State, now: Moment) -> List<Name> {
   var found = List<(Date, Name)>()
   for order in state.orders_with_picks() {
-    trucks = state.picks_of(order)
+    trucks = portions.picks_of(network, state, order)
       .filter(pick => pick.portions.any(portion => is_stranded(network, pick, portion.visit, now)))
       .map(pick => pick.truck)
     if trucks.min() is some(truck) { found.push((truck, order)) }
@@ -81,7 +82,7 @@ fn release(edit state: State, network: Network, order: Name, now: Moment) -> Lis
   }
 
   var losses = List<Loss>()
-  for pick in state.picks_of(order) {
+  for pick in portions.picks_of(network, state, order) {
     invariant state.only_repicks(order, old state)
     invariant harms_nobody(network, old state, state, now)
     invariant every item: Name {

@@ -1,0 +1,62 @@
+// quotes.tests describes the example network.
+import ./desk { Desk, march, visit }
+
+// Leaves the order's picks as an older build saved them.
+fn Desk.forget_portions(edit self, order: Name) {
+  for pick in @state.picks_of(order) { @state.reduce_pick(order, pick, 0, []) }
+}
+
+// The second visit's truck leaves Dallas on the 3rd, before the first's leaves Reno on the 4th.
+fn desk_with_crossed_trucks() -> Desk {
+  var desk = Desk()
+  for warehouse in ["reno", "dallas"] { desk.stock(warehouse, "queen", 1) }
+  desk.book("a", [visit(9, "queen"), visit(6, "queen")])
+  desk.forget_portions("a")
+  desk
+}
+
+test "an old pick on a canceled truck is picked again for the visit that has goods" {
+  var desk = Desk()
+  desk.stock("reno", "queen", 1)
+  desk.book("a", [visit(6, "queen"), visit(13, "", collect: true)].first_items(each(1, 2)))
+  desk.forget_portions("a")
+  desk.close_reno([4])
+  expect desk.restart() == [] and desk.picks("a") == "reno 1 queen*1"
+}
+
+test "an old split stays as it is while the schedules do, whichever load has shipped" {
+  var desk = desk_with_crossed_trucks()
+  if each(false, true) { desk.ship("a", march(4)) }
+  if each(false, true) { desk.ship("a", march(3), "dallas") }
+  before = desk.picks("a")
+  expect desk.restart() == [] and desk.picks("a") == before
+}
+
+test "an old split's first load is stranded even if it's in time for the second visit" {
+  var desk = desk_with_crossed_trucks()
+  if each(false, true) { desk.ship("a", march(3), "dallas") }
+  desk.slow_reno(3)
+  expect desk.restart() == [] and desk.picks("a").ends_with("reno 1 queen*1")
+}
+
+test "an old pick that two visits share is divided by their baskets" {
+  var desk = Desk()
+  desk.stock("reno", "queen", 3)
+  desk.book("a", [visit(9, "queen*2"), visit(10, "queen")])
+  desk.forget_portions("a")
+  desk.slow_reno(2)
+  for _ in 0..2 {
+    expect desk.restart() == [] and desk.picks("a") == "reno 4 queen*2, reno 8 queen*1"
+  }
+}
+
+test "an old pick of a bundle that has gone is for the first visit after its truck" {
+  var desk = Desk()
+  for item in ["twin", "pillow"] { desk.stock("reno", item, 2) }
+  desk.book("a", [visit(6, "twin-set"), visit(13, "twin-set")])
+  desk.forget_portions("a")
+  desk.edit_network(`"twin-set"`, `"renamed"`)
+  expect picks_of(desk.network, desk.state, "a").flat_map(pick => {
+    pick.portions.map(portion => (pick.truck.day, portion.visit.day))
+  }) is [(4, 6), (4, 6), (11, 13), (11, 13)]
+}
