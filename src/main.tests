@@ -456,3 +456,37 @@ test "a load that's no longer in time is picked again, and one that has shipped 
     expect picks_at("reno") == "A queen*1 on 18" and picks_at("dallas") == ""
   })
 }
+
+test "whatever fails during a start, each order is picked again once, as a whole" {
+  in_january(() => {
+    for item in ["queen", "base"] { _ = supply(item, 0, 2) }
+    both = `{"date":"2027-01-23","basket":{"queen":1,"base":1},"collect":false}`
+    for order in ["A", "B"] { expect book_visits(order, both) == booked }
+    write_file("network.json", without_the_truck_of_the_21st())
+    send_sigterm()
+    since = checkpoint()
+    simulate(() => start([]))
+
+    picks = picks_at("reno")
+    for order in ["A", "B"] {
+      expect picks.contains("{order} base*1 on 18, {order} queen*1 on 18")
+        or picks.contains("{order} base*1 on 21, {order} queen*1 on 21")
+          and since.log_lines().has("stranded: {order}")
+    }
+
+    expect restart_on(without_the_truck_of_the_21st()) == []
+    expect picks_at("reno") == "A base*1 on 18, A queen*1 on 18, B base*1 on 18, B queen*1 on 18"
+  })
+}
+
+test "an order whose new picks can't be saved is named" {
+  in_january(() => {
+    _ = supply("queen", 0, 1)
+    expect book_visits("A", queen_on_the_23rd) == booked
+    write_file("network.json", without_the_truck_of_the_21st())
+    set_disk_fault(:full)
+    since = checkpoint()
+    start([])
+    expect since.log_lines().has("stranded: A") and picks_at("reno") == "A queen*1 on 21"
+  })
+}
