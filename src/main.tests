@@ -490,3 +490,13 @@ test "an order whose new picks can't be saved is named" {
     expect since.log_lines().has("stranded: A") and picks_at("reno") == "A queen*1 on 21"
   })
 }
+
+test "a crew day that has been cut below its bookings is named with its orders" {
+  in_january(() => {
+    _ = supply("queen", 0, 5)
+    for order in ["B", "A"] { expect book_visits(order, queen_on_the_23rd) == booked }
+    one_stop = example_with(`"2027-12-25": {"stops": 0`, `"2027-01-23": {"stops": 1`)
+    expect restart_on(one_stop) == ["overbooked: oakland 2027-01-23 A B"]
+    expect picks_at("reno") == "A queen*1 on 21, B queen*1 on 21"
+  })
+}
