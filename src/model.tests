@@ -6,6 +6,7 @@ import sim
 import time
 import ./desk { Desk, march }
 import ./catalog { Basket }
+import ./crews { Capacity }
 import ./inventory
 import ./names { Name, Quantity }
 import ./network { Network, NetworkFile }
@@ -57,7 +58,7 @@ fn has_usual_truck(site: Site, depot: Depot, day: Int) -> Bool {
 }
 
 // The crew's stops and collections.
-fn Depot.capacity(self, day: Int) -> (Int, Int) {
+fn Depot.usual_capacity(self, day: Int) -> (Int, Int) {
   if self is :austin and day == 16 { return (0, 0) }
   if self is :austin and day == 20 { return (1, 1) }
   match (self, day % 7) {
@@ -91,6 +92,7 @@ type Upset =
   | closed(Site, Int)
   | a_day_slower(Site, Depot)
   | no_route(Site, Depot)
+  | crew(Depot, Int, Capacity)
 
 fn network_with(upsets: [Upset]) -> Network {
   var file = json.decode_strict<NetworkFile>(usual_network)
@@ -99,6 +101,7 @@ fn network_with(upsets: [Upset]) -> Network {
       :canceled(site, depot, day) => for edit route in file.depots[depot.name].trucks {
         if route.from == site.name { _ = route.canceled.add(date_at(day)) }
       }
+      :crew(depot, day, capacity) => file.depots[depot.name].crew.dates[date_at(day)] = capacity
       :closed(site, day) => _ = file.warehouses[site.name].closed.add(date_at(day))
       :a_day_slower(site, depot) => for edit route in file.depots[depot.name].trucks {
         if route.from == site.name { route.transit_days += 1 }
@@ -136,6 +139,16 @@ fn Model.has_truck(self, site: Site, depot: Depot, day: Int) -> Bool {
 
 fn Model.transit(self, site: Site, depot: Depot) -> Int {
   usual_transit(site, depot) + @upsets.count(upset => upset == :a_day_slower(site, depot))
+}
+
+fn Model.capacity(self, depot: Depot, day: Int) -> (Int, Int) {
+  for upset in reverse @upsets {
+    if upset is :crew(whose, when, capacity) and (whose, when) == (depot, day) {
+      return (capacity.stops, capacity.collections)
+    }
+  }
+
+  depot.usual_capacity(day)
 }
 
 fn Model.local_hour(self, site: Site) -> Int {
@@ -189,7 +202,7 @@ fn Model.has_goods(self, depot: Depot, basket: Basket, day: Int) -> Bool {
 }
 
 fn Model.obstacle(self, depot: Depot, collect: Bool, day: Int) -> Cause? {
-  (stops, collections) = depot.capacity(day)
+  (stops, collections) = @capacity(depot, day)
   booked = @stops.filter(stop => stop.depot == depot and stop.day == day)
   if stops == 0 { return :crew_off }
   if booked.size >= stops { return :crew_full }
@@ -370,6 +383,22 @@ fn Model.pick_again(edit self) -> List<Text> {
   named
 }
 
+fn Model.overbooked(self) -> List<Text> {
+  var lines = List<Text>()
+  for depot in Depot.all {
+    for day in @today(depot.clock)..=@last_day() {
+      (stops, collections) = @capacity(depot, day)
+      booked = @stops.filter(stop => stop.depot == depot and stop.day == day)
+      if booked.size > stops or booked.count(stop => stop.collect) > collections {
+        orders = booked.map(stop => copy stop.order).sorted().join(" ")
+        lines.push("overbooked: {depot} {date_at(day)} {orders}")
+      }
+    }
+  }
+
+  lines.sorted()
+}
+
 data Game {
   desk: Desk,
   model: Model = Model {},
@@ -493,20 +522,22 @@ fn Game.compare_picks(self, order: Name) {
 // The operator may undo the earlier upsets, adds some more, and starts the server again.
 fn Game.restart(edit self) {
   if Sim.below(3) > 0 { @model.upsets.clear() }
-  for _ in 0..Sim.below(8) {
+  for _ in 0..Sim.below(12) {
     (site, depot) = (sim.one_of(Site.all), sim.one_of(Depot.all))
     day = @model.today(site) - 1 + Sim.below(horizon)
-    @model.upsets.push(match Sim.below(8) {
+    @model.upsets.push(match Sim.below(12) {
       0..=2 => :canceled(site, depot, day)
       3 | 4 => :closed(site, day)
       5 | 6 => :a_day_slower(site, depot)
-      else => :no_route(site, depot)
+      7 => :no_route(site, depot)
+      else => :crew(depot, day, Capacity { stops: Sim.below(3), collections: Sim.below(2) })
     })
   }
 
   before = copy @model
   @desk.network = network_with(@model.upsets)
-  expect @desk.restart() == @model.pick_again().map(order => "stranded: {order}")
+  expect @desk.restart()
+    == @model.pick_again().map(order => "stranded: {order}") + @model.overbooked()
   for order in 1..=@orders { @compare_picks("{order}") }
 
   // Nobody is short because of it.
