@@ -74,6 +74,7 @@ A booking saves which visit each unit is for, but older builds didn't. For their
 
 The server writes a line to standard error for each thing that needs a person, and then starts:
 - `stranded: ORDER` means that some of its stranded units can't be placed, so the whole order is as it was. Supply the stock or restore the truck and restart, or cancel the order.
+- `overbooked: DEPOT DATE ORDER ORDER …` is a crew day, today or later at its depot, with more stops or collections than its capacity. All of that day's orders follow, sorted by name, and they stay booked.
 
 ## What's proved
 These hold for any network, saved data and time. src/terms.stet and src/books.stet say exactly what "can be kept" and "spare" mean.
@@ -106,4 +107,4 @@ These hold for any network, saved data and time. src/terms.stet and src/books.st
 - They take the store's word for what it reads and saves, and say nothing about a request that panics.
 - They take these as given, and tests cover them: a place's date and time of day, a date's weekday, a crew's capacity on a date, which token a request needs and whether it has it, and reading and writing JSON. That a quote is given the latest data and time, and a write its request's own fields, is only tested too.
 
-Also only tested: the causes of a wait or of having no date, how much more of the basket goes in a split's first visit, which units a shipment takes off the shelf and when it may leave early, what a cancel frees, the `stock` and `picks` replies, and that confirmed writes survive crashes. The tests compare random histories of three depots and two warehouses with a slow model, change the schedules between restarts, race clients against each other, inject disk faults, and run the built server with the largest basket.
+Also only tested: the causes of a wait or of having no date, how much more of the basket goes in a split's first visit, which units a shipment takes off the shelf and when it may leave early, what a cancel frees, the `stock` and `picks` replies, which days are overbooked, and that confirmed writes survive crashes. The tests compare random histories of three depots and two warehouses with a slow model, change the schedules between restarts, race clients against each other, inject disk faults, and run the built server with the largest basket.

@@ -7,6 +7,7 @@ import ./inventory
 import ./names { Name, Quantity, Units }
 import ./network { Horizon, Network, NetworkFile }
 import ./orders
+import ./overbooked
 import ./protocol { Question, Reply, Shipment, Supply }
 import ./quotes
 import ./shelves { Batch, Shelf }
@@ -148,5 +149,5 @@ pub fn Desk.restart(edit self) -> List<Text> {
     }
   }
 
-  lines
+  lines + overbooked.days(network, @state, now).map(day => "overbooked: {day}")
 }

@@ -572,7 +572,7 @@ fn Game.ship(edit self) {
       } else {
         0
       }
-    }) - pick.units
+    }) - units_in(load, pick.item)
   })
 
   if on_hand.any(left => left < 0) {
@@ -582,7 +582,7 @@ fn Game.ship(edit self) {
 
   is_needed_sooner = load.any(pick => {
     any day in @model.today(pick.site)..day_of(truck) {
-      @model.balance(pick.site, pick.item, day) < pick.units
+      @model.balance(pick.site, pick.item, day) < units_in(load, pick.item)
     }
   })
 
@@ -598,6 +598,11 @@ fn Game.ship(edit self) {
   for pick in load {
     @model.entries.push(Entry { site: pick.site, item: pick.item, day: none, units: -pick.units })
   }
+}
+
+// A load has an entry for each visit, so an item may be in it twice.
+fn units_in(load: [Entry], item: Str) -> Int {
+  load.sum(pick => if pick.item == item { pick.units } else { 0 })
 }
 
 fn is_same_load(a: Entry, b: Entry) -> Bool {

@@ -4,6 +4,7 @@ import error
 import unix { Stderr }
 import server/rules
 import ./network { Network }
+import ./overbooked
 import ./state { database }
 import ./stranded
 
@@ -17,6 +18,8 @@ pub fn check_orders(network: Network) {
       report("stranded: {order}")
     }
   }
+
+  for day in overbooked.days(network, database.state(), Clock.now()) { report("overbooked: {day}") }
 }
 
 // The log would quote a long name and cut a long line short, and it may drop lines.

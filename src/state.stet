@@ -271,6 +271,12 @@ fn State.promised_lots(self, warehouse: Name, item: Name) -> List<Lot> {
 pub fn State.order(self, order: Name) -> Order? { @orders.get(order) }
 pub fn State.put_order(edit self, order: Name, take value: Order) { @orders.put(order, value) }
 
+pub fn State.each_booking(self, look_at: fn(Name, Booking)) {
+  for row in @orders.all() {
+    if row.value() is :booked(booking) { look_at(row.key(), booking) }
+  }
+}
+
 pub fn State.picks_of(self, order: Name) -> List<Pick> { @picks.all().under(order).values() }
 
 pub fn State.orders_with_picks(self) -> Set<Name> {
