@@ -19,7 +19,7 @@ BUNDLES = {f"{i:064}": {item: 1 for item in ITEMS[4 * i : 4 * i + 4]} for i in r
 WAREHOUSES = [f"warehouse-{i}" for i in range(5)]
 
 
-def write_network(depot="d" * 64):
+def write_network(depot="d" * 64, transit_days=1, stops=1000):
     network = {
         "horizon_days": 1000,
         "items": ITEMS + ["mattress"],
@@ -29,8 +29,10 @@ def write_network(depot="d" * 64):
             depot: {
                 "time_zone": "UTC",
                 "postal_prefixes": ["9"],
-                "trucks": [{"from": w, "days": WEEKDAYS, "transit_days": 1} for w in WAREHOUSES],
-                "crew": {"week": {day: {"stops": 1000, "collections": 1000} for day in WEEKDAYS}},
+                "trucks": [
+                    {"from": w, "days": WEEKDAYS, "transit_days": transit_days} for w in WAREHOUSES
+                ],
+                "crew": {"week": {day: {"stops": stops, "collections": 1000} for day in WEEKDAYS}},
             }
         },
     }
@@ -38,11 +40,12 @@ def write_network(depot="d" * 64):
         json.dump(network, file)
 
 
-def start():
+def start(stderr=None):
     return subprocess.Popen(
         [os.environ["PROGRAM"], "--listen", f"127.0.0.1:{PORT}", "--network", "network.json"],
         env={**os.environ, "STOREFRONT_TOKEN": STOREFRONT, "WAREHOUSE_TOKEN": WAREHOUSE},
         stdout=subprocess.PIPE,
+        stderr=stderr,
     )
 
 
@@ -118,6 +121,42 @@ def check_rush(pool):
     timed("3,000 quotes", lambda: list(pool.map(lambda _: quote({"mattress": 1}), range(3000))))
 
 
+def restart(**schedules):
+    """Returns the words of each line that names orders."""
+    global server
+    server.terminate()
+    assert server.wait(10) == 0
+    write_network(**schedules)
+    server = start(stderr=subprocess.STDOUT)
+    lines = []
+    for line in server.stdout:
+        if line.startswith(b"listening"):
+            return lines
+        if line.startswith((b"stranded: ", b"overbooked: ")):
+            lines.append(line.decode().split())
+    raise AssertionError("the server didn't start")
+
+
+def check_new_schedules():
+    largest, date = "z" * 64, days_from_now(300)
+    visit = {"date": date, "basket": {bundle: 5000 for bundle in BUNDLES}, "collect": False}
+    assert book(largest, [visit])["result"] == "booked"
+    supply(WAREHOUSES[1], "mattress", 999, [])
+    others = [f"{number:064}" for number in range(999)]
+    for order in others:
+        assert book(order, [{**visit, "basket": {"mattress": 1}}])["result"] == "booked"
+
+    assert timed("picking 3,000 orders again", lambda: restart(transit_days=2)) == []
+    page = ask(WAREHOUSE, op="picks", warehouse=WAREHOUSES[4], through=date)
+    truck = str(datetime.date.fromisoformat(date) - datetime.timedelta(2))
+    assert [(pick["truck"], pick["units"]) for pick in page["picks"]] == [(truck, 1000)] * 200
+
+    # No line is dropped or cut short, and no name is quoted.
+    lines = timed("naming 3,000 orders", lambda: restart(transit_days=365, stops=999))
+    assert len(lines) == 3001 and lines[-2] == ["stranded:", largest]
+    assert lines[-1] == ["overbooked:", "d" * 64, date, *others, largest]
+
+
 write_network()
 server = start()
 try:
@@ -132,6 +171,7 @@ try:
     server = start()
     assert server.stdout.readline().startswith(b"listening")
     assert ask(WAREHOUSE, op="stock", warehouse=WAREHOUSES[0], item="mattress")["promised"] == 2000
+    check_new_schedules()
     server.terminate()
     assert server.wait(10) == 0
 
