@@ -1,12 +1,8 @@
 # Notes
 
 ## Open questions
-- **May a quote use stock on the shelf when a batch will cover a later order in time?** Here it may, because SPEC.md has stock projected through batches and orders. If that batch then slips, the later order is short, even though it was booked first and its unit was on the shelf at the time. The stricter reading would set shelf stock aside for every order, and quote later dates.
-- **How do stock, batches and orders reach the server?** SPEC.md doesn't say. Here they're written over the same UDP protocol and saved, and the schedules come from a file.
-- **Which visit of a split collects the old mattress?** Here the last, so that nobody is left without a bed.
-- **Should a refused booking use up its order's name?** Here it doesn't, so the storefront can try another date under that name. If it uses a new name and doesn't cancel the old one, a delayed copy of the refused booking can succeed once there's room, and the customer then has two orders.
-- **Should a refused shipment be remembered?** Here it isn't. A delayed copy can succeed once the units are in, and the load then leaves the `picks` list without anyone being told to load it. No request lists what has shipped.
-- **Should an order be recorded even if it can't be kept?** Here it's refused. So an order from before the server was in use can't be entered if it's short of stock or beyond the horizon, and quotes then overlook it. Nor can an order be moved safely: someone else may take its units between the cancel and the new booking, and those that have shipped aren't counted for the new one.
+- **Should a collection wait for the new mattress itself?** Here any goods will do, since the catalog doesn't say which items are mattresses. So `book` accepts pillows and the collection first, with the queen later, though no quote offers that.
+- **Should an order be named if its truck's day has passed and it hasn't shipped?** Here it isn't stranded, so it's neither moved nor named. A canceled truck has to be in the network file, and the server restarted, by the end of that truck's day.
 
 ## Rules that must always hold
 1. Nobody is promised units that an existing order needs, even one that's due later.
@@ -23,6 +19,11 @@
 12. After start-up, every stranded load has been put on trucks that can be caught and are in time, or its order has been named.
 
 ## Other rules
+- Shelf stock may be quoted when a batch covers a later order in time. If that batch then slips, the later order is short.
+- Stock, batches and orders arrive over the same UDP protocol as quotes.
+- A quote's last visit collects the old mattress. A booking may collect on the day of its first goods or later.
+- An order that can't be kept is refused, even one from before the server was in use.
+- Refused bookings and shipments aren't remembered, so a delayed copy of one may still succeed.
 - A batch's `ready` date is the first day that its units can go on a truck. If it's still listed after that day, it's overdue, and isn't counted until it's received or given a new date.
 - An order's units are needed on the day of the last truck that's in time for its visit. They stay promised until they're shipped or canceled, even if that truck has gone.
 - One delivery may combine goods from several warehouses, which are used in the order of the depot's `trucks`.

@@ -46,6 +46,8 @@ A load is all of an order's picks for one truck. A page of `picks` has whole loa
 
 A refused booking isn't remembered, so a delayed copy of it could still succeed. After `date_gone`, book the new date under the same `order`, or `cancel` that order if the customer leaves.
 
+A refused shipment isn't remembered either. A delayed copy could succeed once the units are in, and the load would then leave `picks` with nobody told to load it. So a warehouse has to keep track of each refused load itself, and send `ship` again until it gets `shipped`. After `order_canceled`, drop the load. After `no_such_pick`, read `picks` again, since a restart may have moved it.
+
 The `waits` account for each day from today until the date:
 
 | `cause` | The order is waiting because |
