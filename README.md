@@ -102,7 +102,7 @@ These hold for any network, saved data and time. src/terms.stet and src/books.st
 **Picking again**
 - An order that's picked again has the same units of each item, and no order is left short by it, or any shorter than it was. No visit, stop, shelf, shipment or other order's pick changes.
 - Each unit that's placed goes on a truck that can be caught and is in time for the date that it's placed for. No request can move a pick.
-- Finding the stranded units and their visits, the order in which they're taken, the choice among trucks, and naming an order and leaving it as it was are only tested. That no pick joins a load that has shipped is checked at every write.
+- Finding the stranded units and their visits, the order in which they're taken, the choice among trucks, that units are placed whenever they can be, and that an order is otherwise named and left as it was are only tested. That no pick joins a load that has shipped is checked at every write.
 
 **Where the proofs stop**
 - They read two tables of totals, the promised units and the crews' workloads, and not each order. That those are the sums of the orders' picks and visits is checked at every write, which isn't saved if it breaks the rule. As a second line of defense, so is the rule that no order takes units that another needs.

@@ -1,4 +1,6 @@
 // Finds the part of a basket that can come sooner than the whole.
+part proofs/splits
+
 import ./calendar { Day }
 import ./catalog { Basket, Catalog, Needs, units_in }
 import ./crews { has_room }
@@ -90,16 +92,6 @@ pub fn find(catalog: Catalog, outlook: Outlook, basket: Basket, together: Day) -
   none
 }
 
-proof fn parts_are_one_product(catalog: Catalog, outlook: Outlook, line: Line) {
-  require line.is_from(catalog)
-  claim every day: Day {
-    outlook.allows(line.parts, false, day)
-      == (outlook.today <= day <= outlook.last_day
-        and has_room(outlook.diary, day, false)
-        and can_send_one(catalog, outlook, line.product, day))
-  }
-}
-
 fn Line.new(catalog: Catalog, product: Name, quantity: Quantity) -> Line {
   claim succeeds == catalog.sells(product)
   claim if succeeds {
@@ -156,6 +148,7 @@ fn divide(
         == entries[..at].sum(done => done.value * units_in(catalog, done.key, item))
     }
 
+    // A product that could be sent is left out only if one before it has taken its units.
     invariant every i in 0..at {
       if can_send_one(catalog, outlook, entries[i].key, day) {
         puts_first(basket, i, day, early, day)
@@ -166,14 +159,12 @@ fn divide(
     count = line.take_units(outlook, edit taken, day)
     prove if early.is_empty() and can_send_one(catalog, outlook, line.product, day) { count > 0 }
     prove early.is_empty() or early.has(early.entry_list()[0].key)
-    prove early.is_empty() or puts_first(basket, at, day, early, day)
     spec before = early
     add_line(edit early, line.product, count, catalog)
     prove every i in 0..=at {
       if puts_first(basket, i, day, before, day) { puts_first(basket, i, day, early, day) }
     }
 
-    prove count == 0 or puts_first(basket, at, day, early, day)
     add_line(edit rest, line.product, line.quantity - count, catalog)
     prove every item: Name {
       entries[..at + 1].sum(done => done.value * units_in(catalog, done.key, item))

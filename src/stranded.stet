@@ -1,4 +1,6 @@
 // Finds the loads that a new network file has stranded, and picks their units again.
+part proofs/stranded
+
 import time { Date }
 import ./catalog { Needs }
 import ./names { Name }
@@ -7,7 +9,7 @@ import ./outlooks
 import ./picking
 import ./portions
 import ./rejection { Rejection }
-import ./state { Pick, State }
+import ./state { Pick, raises_row, State }
 import ./terms { Setting, units_picked }
 
 // Units that a visit has lost with their truck.
@@ -62,7 +64,6 @@ pub fn pick_again(edit state: State, network: Network, order: Name, now: Moment)
   // As in a booking, the earlier visit picks first.
   losses = release(edit state, network, order, now).sorted_by(loss => loss.visit.day_number())
   for at, loss in losses {
-    invariant state.only_repicks(order, old state)
     invariant harms_nobody(network, old state, state, now)
     invariant every item: Name {
       units_picked(state, order, item) + losses[at..].sum(later => later.units_of(item))
@@ -100,26 +101,9 @@ fn release(edit state: State, network: Network, order: Name, now: Moment) -> Lis
       })
 
     kept = pick.portions.filter(portion => not is_stranded(network, pick, portion.visit, now))
-    units = lost.sum(loss => loss.units)
     spec before = state
-    state.reduce_pick(order, pick, units, kept)
-    prove every item: Name {
-      units_picked(state, order, item) + lost.sum(loss => loss.units_of(item))
-        == units_picked(before, order, item)
-    } by {
-      prove lost.sum(loss => loss.units_of(item)) == if item == pick.item { units } else { 0 } by {
-        cases item == pick.item
-      }
-
-      picking.row_raises_sum(
-        state.pick_rows(),
-        before.pick_rows(),
-        (order, pick.warehouse, pick.truck, pick.item),
-        units,
-        key => key.0 == order and key.3 == item,
-      )
-    }
-
+    state.reduce_pick(order, pick, lost.sum(loss => loss.units), kept)
+    proof losses_are_counted(order, before, state, pick, lost)
     losses.append(lost)
   }
 

@@ -165,6 +165,7 @@ proof fn pick_is_counted(setting: Setting, order: Name, before: State, after: St
       == setting.units_in_time(before, order, item, due)
         + if setting.brings(key, order, item, due) { pick.units } else { 0 }
   } by {
+    // Without this, the proof takes a long search.
     row_raises_sum(
       before.pick_rows(),
       after.pick_rows(),
