@@ -25,7 +25,7 @@
 - An order that can't be kept is refused, even one from before the server was in use.
 - Refused bookings and shipments aren't remembered, so a delayed copy of one may still succeed.
 - A batch's `ready` date is the first day that its units can go on a truck. If it's still listed after that day, it's overdue, and isn't counted until it's received or given a new date.
-- An order's units are needed on the day of the last truck that's in time for its visit. They stay promised until they're shipped or canceled, even if that truck has gone.
+- An order's units are needed on the day of the last truck that's in time for its visit when they're picked, even if a later one is then added or restored. They stay promised until they're shipped or canceled, even if that truck has gone.
 - One delivery may combine goods from several warehouses, which are used in the order of the depot's `trucks`.
 - A wait is blamed on `stock` only until enough units are free to keep the date, at any of the depot's warehouses, even if a booking would take a later batch from the first of them.
 - A split never breaks up a bundle, but may divide a product's quantity. Products that share an item get it in the basket's order. If only the collection has to wait, the second visit has an empty basket.
