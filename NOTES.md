@@ -1,8 +1,8 @@
 # Notes
 
 ## Open questions
-- **Should a collection wait for the new mattress itself?** Here any goods will do, since the catalog doesn't say which items are mattresses. So `book` accepts pillows and the collection first, with the queen later, though no quote offers that.
-- **Should an order be named if its truck's day has passed and it hasn't shipped?** Here it isn't stranded, so it's neither moved nor named. A canceled truck has to be in the network file, and the server restarted, by the end of that truck's day.
+- **When does a shipped load arrive, if its route's `transit_days` has changed since?** Here it's the later of the two days, so a slower route can refuse a move to the date that the visit already has.
+- **How should `shipped` list a load that's too large for a datagram?** That takes over 800 different items with the longest names. Here it leaves `items` out, since the warehouse would otherwise never hear that the load had shipped.
 
 ## Rules that must always hold
 1. Nobody is promised units that an existing order needs, even one that's due later.
@@ -15,27 +15,36 @@
 8. A booking takes just its own goods and stops, and never puts a crew over its capacity.
 9. A stock count is refused if the shelf has shipped anything since the version that it names.
 10. A new order's old mattress is never collected before its first goods come.
-11. Picking again never changes an order's dates or its units of any item, and never leaves another order short, or shorter than it was. Nothing else moves a pick.
+11. Picking again never changes an order's dates or its units of any item, and never leaves another order short, or shorter than it was. Only that and a `move` can move a pick.
 12. After start-up, every stranded load has been put on trucks that can be caught and are in time, or its order has been named.
+13. A move happens whole or not at all, to a date that can be kept. It never changes what I ordered, overfills a crew, or leaves another order short or shorter.
+14. Goods that were due by a collection's day stay due by it.
+15. A repeated or late datagram never moves an order twice, or undoes a later move.
+16. `at_risk` lists every visit that has one of its causes, and no other.
 
 ## Other rules
 - Shelf stock may be quoted when a batch covers a later order in time. If that batch then slips, the later order is short.
 - Stock, batches and orders arrive over the same UDP protocol as quotes.
-- A quote's last visit collects the old mattress. A booking may collect on the day of its first goods or later.
+- A quote's last visit collects the old mattress. A booking may collect on the day of its first goods or later, and any goods count, even pillows.
 - An order that can't be kept is refused, even one from before the server was in use.
-- Refused bookings and shipments aren't remembered, so a delayed copy of one may still succeed.
+- Refused bookings, moves and shipments aren't remembered, so a delayed copy of one may still succeed.
 - A batch's `ready` date is the first day that its units can go on a truck. If it's still listed after that day, it's overdue, and isn't counted until it's received or given a new date.
 - An order's units are needed on the day of the last truck that's in time for its visit when they're picked, even if a later one is then added or restored. They stay promised until they're shipped or canceled, even if that truck has gone.
 - One delivery may combine goods from several warehouses, which are used in the order of the depot's `trucks`.
 - A wait is blamed on `stock` only until enough units are free to keep the date, at any of the depot's warehouses, even if a booking would take a later batch from the first of them.
 - A split never breaks up a bundle, but may divide a product's quantity. Products that share an item get it in the basket's order. If only the collection has to wait, the second visit has an empty basket.
 - A booking may be for any day that can be kept, and not just the earliest. Orders that were taken before the server was in use are entered the same way.
-- To move an order, cancel it and book it under a new name. Names are never forgotten or reused, and canceling an unknown one refuses its booking if that arrives later.
+- Orders' names are never forgotten or reused, and canceling an unknown one refuses its booking if that arrives later.
 - A cancel frees the crew's stops and the units that haven't shipped. Units that come back are reported by `supply`.
 - A count that's the same as the one that made a shelf's current version, and names the same earlier version, is taken as a repeat, whoever sent it.
 - A load may ship ahead of its day, unless an earlier truck needs its units.
-- Existing orders aren't replanned when a batch slips, and `short_on` reports it.
-- A truck no longer runs if it's canceled, its warehouse is closed, or its weekday or its whole route has gone. A cutoff that has passed strands nothing.
+- Existing orders aren't replanned when a batch slips, and `short_on` and `at_risk` report it.
+- A move takes the units that the visit gave up, even if its bundles have changed or gone since it was booked.
+- A move needs a day from today through the horizon, and room on the crew, even if `to` equals `from` or everything has shipped. A visit whose depot has left the network has no such day.
+- Once a move has put both of an order's visits on one date, they can't be parted.
+- A pick that two visits share puts both at risk if its shelf is short.
+- A `cursor` that can't be read gets the first page.
+- A truck no longer runs if it's canceled, its warehouse is closed, or its weekday or its whole route has gone. A cutoff that has passed strands nothing. Start-up neither moves nor names a load whose truck's day has passed.
 - Picking again doesn't ask whether the crew has room, or whether the visit is still within the horizon.
 - Each stranded order is tried once at each start. Units that a later order frees by moving don't help it until the next.
 - An order whose new picks can't be saved is named as stranded. If a line that names an order can't be written, the server exits with code 1.
