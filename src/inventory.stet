@@ -2,9 +2,9 @@
 import ./calendar { date_of }
 import ./names { Name }
 import ./network { Network }
-import ./protocol { PickLine, PickList, PickQuery, ShelfReport, Shipment, Supply }
+import ./protocol { PickLine, PickList, PickQuery, Receipt, ShelfReport, Shipment, Supply }
 import ./rejection { Rejection }
-import ./state { State }
+import ./state { Load, State }
 
 const picks_per_page = 20
 
@@ -107,4 +107,12 @@ pub fn ship(edit state: State, network: Network, shipment: Shipment, now: Moment
   }
 
   state.mark_shipped(order, warehouse, truck, now)
+  state.add_load(order, warehouse, truck, Load {
+    items: Map.of(picks, pick => (pick.item, Int(pick.units))),
+  })
+}
+
+// What a shipment took. It's read from what was saved, so that a repeat gets the same reply.
+pub fn receipt(state: State, shipment: Shipment) -> Receipt {
+  Receipt { items: state.load(shipment.order, shipment.warehouse, shipment.truck)?.items }
 }

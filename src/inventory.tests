@@ -1,5 +1,6 @@
 import sim
 import ./desk { Desk, march, visit }
+import ./catalog { Needs }
 import ./shelves { Batch }
 import ./state { Pick }
 
@@ -198,4 +199,21 @@ test "only a load that's too long for a datagram goes on to another page" {
 
   expected: List<Int> = if items == 200 { [1, 200] } else { [1, 200, 1] }
   expect sizes == expected
+}
+
+test "a shipment that an older build saved is confirmed without its items" {
+  var desk = Desk()
+  desk.state.mark_shipped("a", "reno", march(1), desk.now)
+  desk.ship("a", march(1))
+  found = receipt(desk.state, Shipment { order: "a", warehouse: "reno", truck: march(1) })
+  expect protocol.write_reply("1", :shipped(found)) == `{"result":"shipped","id":"1"}`
+}
+
+test "a load that's too long for a datagram is still confirmed" {
+  count = each(948, 949)
+  var items = Needs()
+  for item in 0..count { items[item.zero_pad(64)] = 1 }
+  reply = protocol.write_reply("1", :shipped(Receipt { items }))
+  expect reply.starts_with(`{"result":"shipped"`) and reply.size <= 65_507
+  expect reply.contains("items") == (count == 948)
 }

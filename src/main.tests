@@ -103,6 +103,7 @@ fn queens() -> Text {
 
 const booked: Str = `"result":"booked"`
 const ship_a: Str = `"op":"ship","order":"a","warehouse":"reno","truck":"2027-03-01"`
+const shipped_a: Str = `"result":"shipped","items":{"queen":1}`
 
 test "checkouts that book at once can't share the last unit or the last stop" {
   // The crew has two stops that day.
@@ -159,13 +160,12 @@ test "whatever fails, a confirmed shipment is kept, and sending it again ships i
     shipped = `"on_hand":4,"batches":[],"promised":0`
     reply = simulate(() => send(warehouse, ship_a, "first-try"))
     expect queens().ends_with(shipped)
-      or reply != `"result":"shipped"`
-        and queens().ends_with(`"on_hand":5,"batches":[],"promised":1`)
+      or reply != shipped_a and queens().ends_with(`"on_hand":5,"batches":[],"promised":1`)
 
-    expect send(warehouse, ship_a) == `"result":"shipped"`
+    expect send(warehouse, ship_a) == shipped_a
     power_loss()
     start([])
-    expect send(warehouse, ship_a) == `"result":"shipped"` and book("a") == booked
+    expect send(warehouse, ship_a) == shipped_a and book("a") == booked
     expect queens().ends_with(shipped)
   })
 }
@@ -195,7 +195,7 @@ test "a shipment that's sent twice at once, and races a cancel, leaves the shelf
     }))
 
     expect replies[0] == replies[2]
-    left = if replies[0] == `"result":"shipped"` { 4 } else { 5 }
+    left = if replies[0] == shipped_a { 4 } else { 5 }
     expect send(warehouse, `"op":"stock","warehouse":"reno","item":"queen"`)
       .ends_with("\"on_hand\":{left},\"batches\":[],\"promised\":0")
   })
@@ -449,7 +449,7 @@ test "a load that's no longer in time is picked again, and one that has shipped 
     both = `{"date":"2027-01-23","basket":{"queen":1,"base":1},"collect":false}`
     expect book_visits("A", both) == booked
     expect send(warehouse, `"op":"ship","order":"A","warehouse":"dallas","truck":"2027-01-13"`)
-      == `"result":"shipped"`
+      == `"result":"shipped","items":{"base":1}`
 
     slower = example_with(`"mon", "thu"], "transit_days": 1`, `"mon", "thu"], "transit_days": 3`)
     expect restart_on(slower) == []

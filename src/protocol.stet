@@ -3,7 +3,7 @@ import format
 import json { Json }
 import time
 import ./access { Role }
-import ./catalog { Basket }
+import ./catalog { Basket, Needs }
 import ./names { Name, Units }
 import ./network { PostalCode }
 import ./shelves { Batch }
@@ -11,6 +11,7 @@ import ./state { Visit }
 import ./waits { Blocker, Wait }
 
 pub const max_request_size = 8_192
+const max_reply_size = 65_507  // the most that a datagram holds
 
 // Versions stay within what JavaScript's numbers hold exactly.
 pub type Version = Int where 0 <= it < 1 << 53
@@ -59,7 +60,7 @@ pub type Reply =
   | canceled
   | shelf(ShelfReport)
   | picks(PickList)
-  | shipped
+  | shipped(Receipt)
   | error(Problem)
 
 pub Reply is Json { tag = :member("result") }
@@ -79,6 +80,7 @@ pub data ShelfReport {
 
 pub data PickList { picks: List<PickLine>, next: Text? }
 pub data PickLine { order: Name, truck: time.Date, depot: Name, item: Name, units: Size }
+pub data Receipt { items: Needs? }
 pub data Problem { error: Text, message: Text }
 
 // A reply repeats its request's `id`, so that the client can match them up.
@@ -97,7 +99,15 @@ pub fn read_request(datagram: [u8]) -> Request {
 }
 
 pub fn write_reply(id: Name, take reply: Reply) -> Text {
-  json.encode(ReplyMessage { id, reply: format.Flat(reply) })
+  has_items = reply is :shipped(Receipt { items: some(_) })
+  text = json.encode(ReplyMessage { id, reply: format.Flat(reply) })
+
+  // A warehouse has to hear that its load has shipped, even if the list can't be sent.
+  if has_items and text.size > max_reply_size {
+    return write_reply(id, :shipped(Receipt { items: none }))
+  }
+
+  text
 }
 
 pub fn error_reply(error: Str, message: Str) -> Reply { :error(Problem { error, message }) }

@@ -82,7 +82,7 @@ fn run(network: Network, request: Request) -> Reply {
     :picks(query) => :picks(inventory.list_picks(network, database.state(), query))
     :ship(shipment) => save((state, now) => {
       inventory.ship(edit state, network, shipment, now)
-      :shipped
+      :shipped(inventory.receipt(state, shipment))
     })
   }
 }

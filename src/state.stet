@@ -5,7 +5,7 @@ import time { Date }
 import server/saved_state
 import server/store
 import ./calendar { date_of, Day, first_possible_day, last_possible_day }
-import ./catalog { Basket }
+import ./catalog { Basket, Needs }
 import ./crews { no_work, Workload }
 import ./names { Name }
 import ./network { Network, PostalCode }
@@ -35,6 +35,9 @@ pub data Pick {
 // The units of a pick that are for the visit on one date.
 pub data Portion { visit: Date, units: Size }
 
+// What an order has shipped on one truck.
+pub data Load { items: Needs }
+
 type PickKey = (Name, Name, Date, Name)  // order, warehouse, truck and item
 
 data PickIndexes { truck: store.Index<(Name, Date)> }
@@ -60,6 +63,7 @@ pub type State {
   picks: store.Table<PickKey, Pick, store.InMemory, PickIndexes> = store.Table(),
   // by order, warehouse and truck
   shipped_at: store.Table<(Name, Name, Date), Moment> = store.Table(),
+  loads: store.Table<(Name, Name, Date), Load> = store.Table(),  // Older builds saved none.
 
   // These add up the picks and the visits, so that a quote doesn't have to read every order.
   promised: store.Table<(Name, Name, Date), Total> = store.Table(),  // by warehouse, item and truck
@@ -139,6 +143,7 @@ pub State is saved_state.Stored {
     proved require kept_picks
 
     shipments_are_final = after.shipped_at.all_old_rows(before.shipped_at, _ => false)
+      and after.loads.all_old_rows(before.loads, _ => false)
     kept_shipments = tx.keeps_rule("a shipment is never forgotten", shipments_are_final)
     proved require kept_shipments
 
@@ -459,6 +464,14 @@ pub fn State.shipped_loads(self, order: Name) -> List<(Name, Date)> {
 
 pub fn State.mark_shipped(edit self, order: Name, warehouse: Name, truck: Date, now: Moment) {
   @shipped_at.insert((order, warehouse, truck), now)
+}
+
+pub fn State.load(self, order: Name, warehouse: Name, truck: Date) -> Load? {
+  @loads.get((order, warehouse, truck))
+}
+
+pub fn State.add_load(edit self, order: Name, warehouse: Name, truck: Date, take load: Load) {
+  @loads.insert((order, warehouse, truck), load)
 }
 
 // ## Crews

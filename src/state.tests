@@ -21,6 +21,7 @@ fn is_allowed(make_edit: fn(edit State)) -> Bool {
   before.add_stop("oakland", visit(30, "queen"))
   before.put_order("gone", :canceled)
   before.mark_shipped("gone", "reno", date_of(9), Moment.epoch())
+  before.add_load("gone", "reno", date_of(9), Load { items: Map() })
 
   var after = copy before, tx = saved_state.fake_tx("", Moment.epoch())
   make_edit(edit after)
@@ -77,7 +78,10 @@ test "a pick can't join a load that has shipped" {
   })
 }
 
-test "a shipment can't be forgotten" { expect not is_allowed(state => state.shipped_at.clear()) }
+test "a shipment can't be forgotten" {
+  expect not is_allowed(state => state.shipped_at.clear())
+  expect not is_allowed(state => state.loads.clear())
+}
 
 test "a shelf can't change without a higher version" {
   version = each(0, 1, 2)
