@@ -1,29 +1,15 @@
 // Finds the loads that a new network file has stranded, and picks their units again.
-part proofs/stranded
-
 import time { Date }
 import ./catalog { Needs }
+import ./losses { harms_nobody, Loss, release }
 import ./names { Name }
 import ./network { Network }
 import ./outlooks
 import ./picking
 import ./portions
 import ./rejection { Rejection }
-import ./state { Pick, raises_row, State }
+import ./state { Pick, State }
 import ./terms { Setting, units_picked }
-
-// Units that a visit has lost with their truck.
-data Loss { depot: Name, visit: Date, item: Name, units: Size }
-
-spec fn Loss.units_of(self, item: Name) -> Int {
-  if @item == item { @units } else { 0 }
-}
-
-spec fn harms_nobody(network: Network, before: State, after: State, now: Moment) -> Bool {
-  every depot: Name {
-    Setting.at(network, depot, now).orders_stay_covered(before.books(), after.books())
-  }
-}
 
 // The orders that have a stranded load, by their earliest stranded truck and then by name.
 pub fn orders(network: Network, state: State, now: Moment) -> List<Name> {
@@ -62,7 +48,12 @@ pub fn pick_again(edit state: State, network: Network, order: Name, now: Moment)
   state.begin_repick(order)
 
   // As in a booking, the earlier visit picks first.
-  losses = release(edit state, network, order, now).sorted_by(loss => loss.visit.day_number())
+  losses = release(
+    edit state,
+    network,
+    order,
+    (pick, visit) => is_stranded(network, pick, visit, now),
+  ).sorted_by(loss => loss.visit.day_number())
   for at, loss in losses {
     invariant harms_nobody(network, old state, state, now)
     invariant every item: Name {
@@ -72,42 +63,6 @@ pub fn pick_again(edit state: State, network: Network, order: Name, now: Moment)
 
     place(edit state, network, order, loss, now)
   }
-}
-
-// Takes the order's stranded units off their trucks.
-fn release(edit state: State, network: Network, order: Name, now: Moment) -> List<Loss> {
-  claim state.only_repicks(order, old state) and harms_nobody(network, old state, state, now)
-  claim every item: Name {
-    units_picked(state, order, item) + result.sum(loss => loss.units_of(item))
-      == units_picked(old state, order, item)
-  }
-
-  var losses = List<Loss>()
-  for pick in portions.picks_of(network, state, order) {
-    invariant state.only_repicks(order, old state)
-    invariant harms_nobody(network, old state, state, now)
-    invariant every item: Name {
-      units_picked(state, order, item) + losses.sum(loss => loss.units_of(item))
-        == units_picked(old state, order, item)
-    }
-
-    lost = pick.portions
-      .filter(portion => is_stranded(network, pick, portion.visit, now))
-      .map(portion => Loss {
-        depot: pick.depot,
-        visit: portion.visit,
-        item: pick.item,
-        units: portion.units,
-      })
-
-    kept = pick.portions.filter(portion => not is_stranded(network, pick, portion.visit, now))
-    spec before = state
-    state.reduce_pick(order, pick, lost.sum(loss => loss.units), kept)
-    proof losses_are_counted(order, before, state, pick, lost)
-    losses.append(lost)
-  }
-
-  losses
 }
 
 fn place(edit state: State, network: Network, order: Name, loss: Loss, now: Moment) {

@@ -1,5 +1,5 @@
 // Why the units that leave an order's picks are just those of its losses.
-part of stranded
+part of losses
 
 proof fn losses_are_counted(order: Name, before: State, after: State, pick: Pick, lost: [Loss]) {
   spec key = (order, pick.warehouse, pick.truck, pick.item)
