@@ -272,6 +272,7 @@ test "no request is carried out for the other role's token" {
         `"op":"book","order":"b","postal_code":"94110","visits":[{"date":"2027-03-02","basket":{"queen":1},"collect":false}]`,
       ),
       (warehouse, `"op":"cancel","order":"a"`),
+      (warehouse, `"op":"order","order":"a"`),
       (storefront, `"op":"stock","warehouse":"reno","item":"queen"`),
       (storefront, `"op":"picks","warehouse":"reno","through":"2027-03-01"`),
       (storefront, ship_a),
@@ -498,5 +499,22 @@ test "a crew day that has been cut below its bookings is named with its orders" 
     one_stop = example_with(`"2027-12-25": {"stops": 0`, `"2027-01-23": {"stops": 1`)
     expect restart_on(one_stop) == ["overbooked: oakland 2027-01-23 A B"]
     expect picks_at("reno") == "A queen*1 on 21, B queen*1 on 21"
+  })
+}
+
+fn look_up(order: Str) -> Text { send(storefront, "\"op\":\"order\",\"order\":\"{order}\"") }
+
+test "an order is given with its visits by date, until it's canceled" {
+  in_january(() => {
+    _ = supply("queen", 0, 1)
+    expect is_error(look_up("A"), "unknown_order")
+    collection = `{"date":"2027-01-26","basket":{},"collect":true}`
+    expect book_visits("A", "{collection},{queen_on_the_23rd}") == booked
+    expect look_up("A")
+      == `"result":"order","revision":0,"postal_code":"94110",`
+        + "\"visits\":[{queen_on_the_23rd},{collection}]"
+
+    _ = cancel("A")
+    expect is_error(look_up("A"), "order_canceled")
   })
 }

@@ -8,7 +8,7 @@ import ./names { Name }
 import ./network { Network, plain_code, PostalCode }
 import ./outlooks
 import ./picking
-import ./protocol { Question }
+import ./protocol { OrderReport, Question }
 import ./quotes
 import ./rejection { Rejection }
 import ./state { Booking, Books, State, Visit }
@@ -54,8 +54,11 @@ pub fn book(
   spec is_new = (old state).order(order) is none
   claim if succeeds {
     state.order(order) is some(:booked(booking))
-      and booking.visits == visits
-      and (not is_new or booking.postal_code == postal_code and booking.depot == setting.depot)
+      and booking.first_visits() == visits
+      and (not is_new
+        or booking.moved is none
+          and booking.postal_code == postal_code
+          and booking.depot == setting.depot)
   }
 
   claim if succeeds and is_new {
@@ -76,9 +79,11 @@ pub fn book(
   // A copy that's repeated or late changes nothing.
   claim if not is_new { identical(state, old state) }
 
-  // It's confirmed however its postal code is spelled, and a different order isn't.
+  // It's confirmed however its postal code is spelled and wherever its visits have moved, and a
+  // different order isn't.
   claim if (old state).order(order) is some(:booked(booking)) {
-    succeeds == (is_same_code(booking.postal_code, postal_code) and booking.visits == visits)
+    succeeds
+      == (is_same_code(booking.postal_code, postal_code) and booking.first_visits() == visits)
   }
 
   match state.order(order) {
@@ -86,7 +91,7 @@ pub fn book(
     some(:canceled) => fail Rejection.order_canceled
     some(:booked(booking)) => {
       is_same_place = plain_code(booking.postal_code) == plain_code(postal_code)
-      if is_same_place and booking.visits == visits { return }
+      if is_same_place and booking.first_visits() == visits { return }
       fail Rejection.order_exists
     }
   }
@@ -174,4 +179,21 @@ pub fn cancel(edit state: State, order: Name) {
   }
 
   state.put_order(order, :canceled)
+}
+
+pub fn find(state: State, order: Name) -> Booking {
+  match state.order(order) {
+    none => fail Rejection.unknown_order
+    some(:canceled) => fail Rejection.order_canceled
+    some(:booked(booking)) => booking
+  }
+}
+
+pub fn report(state: State, order: Name) -> OrderReport {
+  booking = find(state, order)
+  OrderReport {
+    revision: booking.revision(),
+    postal_code: booking.postal_code,
+    visits: booking.visits.sorted_by(visit => visit.date),
+  }
 }

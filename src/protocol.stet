@@ -20,6 +20,7 @@ pub type Request =
   | quote(Question)
   | book(NewOrder)
   | cancel(OrderName)
+  | order(OrderName)
   | stock(ShelfName)
   | supply(Supply)
   | picks(PickQuery)
@@ -29,7 +30,7 @@ pub Request is Json { tag = :member("op") }
 
 pub fn Request.role(self) -> Role {
   match self {
-    :quote(_) | :book(_) | :cancel(_) => :storefront
+    :quote(_) | :book(_) | :cancel(_) | :order(_) => :storefront
     :stock(_) | :supply(_) | :picks(_) | :ship(_) => :warehouse
   }
 }
@@ -58,6 +59,7 @@ pub type Reply =
   | unavailable(Blocker)
   | booked
   | canceled
+  | order(OrderReport)
   | shelf(ShelfReport)
   | picks(PickList)
   | shipped(Receipt)
@@ -69,6 +71,8 @@ pub Reply is Json { tag = :member("result") }
 pub data Offer { date: time.Date, waits: List<Wait>, split: List<Visit>? }
 
 pub spec fn Offer.day(self) -> time.DayNumber { @date.day_number() }
+
+pub data OrderReport { revision: Size, postal_code: PostalCode, visits: List<Visit> }
 
 pub data ShelfReport {
   version: Size,

@@ -8,6 +8,7 @@ pub table Rejection    | message: Str {
   collection_too_early | "the old mattress can't be collected before the first goods come"
   date_gone            | "that date can't be kept, so ask for a new quote"
   order_exists         | "a different order has that name"
+  unknown_order        | "there's no such order"
   order_canceled       | "that order was canceled"
   unknown_item         | "there's no such item"
   unknown_warehouse    | "there's no such warehouse"

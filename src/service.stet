@@ -75,6 +75,7 @@ fn run(network: Network, request: Request) -> Reply {
       orders.cancel(edit state, name.order)
       :canceled
     })
+    :order(name) => :order(orders.report(database.state(), name.order))
     :stock(shelf) =>
       :shelf(inventory.report(network, database.state(), shelf.warehouse, shelf.item, Clock.now()))
     :supply(supply) =>

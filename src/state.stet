@@ -15,7 +15,40 @@ import ./stock { balance, can_spare, Ledger, Lot, total_by }
 // A canceled order is remembered, so that a late copy of its booking doesn't bring it back.
 pub type Order = booked(Booking) | canceled
 
-pub data Booking { postal_code: PostalCode, depot: Name, visits: List<Visit> }
+pub data Booking { postal_code: PostalCode, depot: Name, visits: List<Visit>, moved: Moved? = none }
+
+// An order's latest move, with the revision that it made, and the visits as they were first booked.
+pub data Moved { revision: Size, from: Date, to: Date, first_visits: List<Visit> }
+
+pub fn Booking.revision(self) -> Size { @moved?.revision else 0 }
+
+pub fn Booking.first_visits(self) -> [Visit] {
+  if @moved is some(moved) { moved.first_visits } else { @visits }
+}
+
+// Each visit keeps its position in the list.
+pub fn Booking.after_move(self, from: Date, to: Date) -> Booking {
+  Booking {
+    ..self,
+    visits: @visits.map(visit => Visit {
+      ..visit,
+      date: if visit.date == from { to } else { visit.date },
+    }),
+    moved: Moved { revision: @revision() + 1, from, to, first_visits: copy @first_visits() },
+  }
+}
+
+// It's the next revision, and differs in nothing else but its dates.
+pub fn Booking.is_move_of(self, before: Booking) -> Bool {
+  @revision() == before.revision() + 1
+    and @postal_code == before.postal_code
+    and @depot == before.depot
+    and @first_visits() == before.first_visits()
+    and @visits.size == before.visits.size
+    and every at, visit in @visits {
+      visit.basket == before.visits[at].basket and visit.collect == before.visits[at].collect
+    }
+}
 
 // One call at the customer's door.
 pub data Visit { date: Date, basket: Basket, collect: Bool }
@@ -115,17 +148,26 @@ pub State is saved_state.Stored {
 
     // The rest are why a datagram that's repeated or late can't do anything twice.
     orders_are_final = after.orders.all_changes(before.orders, (_, was, now) => {
-      was is none or now is some(:canceled)
+      was is none
+        or now is some(:canceled)
+        or was is some(:booked(earlier))
+          and now is some(:booked(later))
+          and later.is_move_of(earlier)
     })
 
-    kept_orders =
-      tx.keeps_rule("an order is never forgotten, and can only be canceled", orders_are_final)
+    kept_orders = tx.keeps_rule(
+      "an order is never forgotten, and can only be moved or canceled",
+      orders_are_final,
+    )
     proved require kept_orders
 
     picks_are_final = after.picks.all_changes(
       before.picks,
       ((order, warehouse, truck, _), _, now) => {
-        if after.is_repicked(order, before) { return true }
+        if after.is_repicked(order, before) or after.revision(order) > before.revision(order) {
+          return true
+        }
+
         if now is not none {
           return before.order(order) is none and after.order(order) is some(:booked(_))
         }
@@ -137,7 +179,7 @@ pub State is saved_state.Stored {
     )
 
     kept_picks = tx.keeps_rule(
-      "a pick comes with a new order, and stays until it's shipped, canceled or picked again",
+      "a pick comes with a new order, and stays until it's shipped, canceled, moved or picked again",
       picks_are_final,
     )
     proved require kept_picks
@@ -275,6 +317,10 @@ fn State.promised_lots(self, warehouse: Name, item: Name) -> List<Lot> {
 
 pub fn State.order(self, order: Name) -> Order? { @orders.get(order) }
 pub fn State.put_order(edit self, order: Name, take value: Order) { @orders.put(order, value) }
+
+pub fn State.revision(self, order: Name) -> Size {
+  if @order(order) is some(:booked(booking)) { booking.revision() } else { 0 }
+}
 
 pub fn State.each_booking(self, look_at: fn(Name, Booking)) {
   for row in @orders.all() {

@@ -68,6 +68,30 @@ test "a pick moves only when its own order is picked again" {
   })
 }
 
+test "a move may change an order's dates and picks, but nothing else, and raises its revision by one" {
+  first = Booking { postal_code: "94110", depot: "oakland", visits: [visit(30, "queen")] }
+  right = first.after_move(march(30), march(27))
+  moved = right.moved else panic("it has moved")
+  for booking in [
+    right,
+    Booking { ..right, postal_code: "94111" },
+    Booking { ..right, visits: [visit(27, "twin")] },
+    Booking { ..right, visits: [visit(27, "queen", collect: true)] },
+    Booking { ..right, visits: [] },
+    Booking { ..right, moved: none },
+    Booking { ..right, moved: Moved { ..moved, revision: 2 } },
+    Booking { ..right, moved: Moved { ..moved, first_visits: right.visits } },
+  ] {
+    expect (booking == right) == is_allowed(state => {
+      state.put_order("later", :booked(booking))
+      state.remove_stop("oakland", visit(30, "queen"))
+      for stop in booking.visits { state.add_stop("oakland", stop) }
+      state.remove_pick("later", pick(9, 1))
+      state.add_pick("later", pick(8, 1))
+    })
+  }
+}
+
 test "a pick can't join a load that has shipped" {
   day = each(7, 8)
   expect (day == 7) == is_allowed(state => {
