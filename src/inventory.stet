@@ -1,10 +1,11 @@
 // The warehouse's requests. Those that write edit a draft of the State, as in orders.stet.
+import ./arrivals { Trip }
 import ./calendar { date_of }
 import ./names { Name }
 import ./network { Network }
 import ./protocol { PickLine, PickList, PickQuery, Receipt, ShelfReport, Shipment, Supply }
 import ./rejection { Rejection }
-import ./state { Load, State }
+import ./state { Load, Pick, State }
 
 const picks_per_page = 20
 
@@ -107,9 +108,16 @@ pub fn ship(edit state: State, network: Network, shipment: Shipment, now: Moment
   }
 
   state.mark_shipped(order, warehouse, truck, now)
-  state.add_load(order, warehouse, truck, Load {
+  state.add_load(order, warehouse, truck, load_of(network, state, shipment, picks))
+}
+
+fn load_of(network: Network, state: State, shipment: Shipment, picks: [Pick]) -> Load {
+  some(:booked(booking)) = state.order(shipment.order) else panic("an order with picks is booked")
+  trip = Trip { warehouse: shipment.warehouse, depot: booking.depot, truck: shipment.truck }
+  Load {
     items: Map.of(picks, pick => (pick.item, Int(pick.units))),
-  })
+    arrivals: trip.arrivals(network, booking.visits, picks.flat_map(pick => pick.portions)),
+  }
 }
 
 // What a shipment took. It's read from what was saved, so that a repeat gets the same reply.

@@ -69,7 +69,10 @@ pub data Pick {
 pub data Portion { visit: Date, units: Size }
 
 // What an order has shipped on one truck.
-pub data Load { items: Needs }
+pub data Load { items: Needs, arrivals: Arrivals }
+
+// When a load reaches the crew, by the position in its booking of each visit that it's for.
+pub type Arrivals = Map<Size, Date>
 
 type PickKey = (Name, Name, Date, Name)  // order, warehouse, truck and item
 

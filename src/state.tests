@@ -21,7 +21,7 @@ fn is_allowed(make_edit: fn(edit State)) -> Bool {
   before.add_stop("oakland", visit(30, "queen"))
   before.put_order("gone", :canceled)
   before.mark_shipped("gone", "reno", date_of(9), Moment.epoch())
-  before.add_load("gone", "reno", date_of(9), Load { items: Map() })
+  before.add_load("gone", "reno", date_of(9), Load { items: Map(), arrivals: Map() })
 
   var after = copy before, tx = saved_state.fake_tx("", Moment.epoch())
   make_edit(edit after)
