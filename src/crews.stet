@@ -40,3 +40,11 @@ pub fn Diary.obstacle(self, day: Day, collect: Bool) -> Obstacle? {
   if collect and booked.collections >= capacity.collections { return :collections_full }
   none
 }
+
+// As for one visit, the day's collections matter only if there's one to add.
+pub fn Diary.has_room_for(self, day: Day, stops: Size, collections: Size) -> Bool {
+  capacity = @crew.capacity(day)
+  booked = @booked.get(day) else no_work
+  booked.stops + stops <= capacity.stops
+    and (collections == 0 or booked.collections + collections <= capacity.collections)
+}

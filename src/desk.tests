@@ -4,11 +4,12 @@ import time
 import server/saved_state
 import ./catalog { Basket }
 import ./inventory
+import ./moves
 import ./names { Name, Quantity, Units }
 import ./network { Horizon, Network, NetworkFile }
 import ./orders
 import ./overbooked
-import ./protocol { Question, Reply, Shipment, Supply }
+import ./protocol { Move, Question, Reply, Shipment, Supply }
 import ./quotes
 import ./shelves { Batch, Shelf }
 import ./state { State, Visit }
@@ -125,6 +126,19 @@ pub fn Desk.book(edit self, order: Name, visits: [Visit], postal_code: Str = "94
 }
 
 pub fn Desk.cancel(edit self, order: Name) { @change(state => orders.cancel(edit state, order)) }
+
+pub fn Desk.send_move(edit self, request: Move) -> Size {
+  network = copy @network
+  now = @now
+  var revision: Size = 0
+  @change(state => { revision = moves.move(edit state, network, request, now) })
+  revision
+}
+
+// Moves between two days in March, at the order's current revision.
+pub fn Desk.move(edit self, order: Name, from: Int, to: Int) -> Size {
+  @send_move(Move { order, revision: @state.revision(order), from: march(from), to: march(to) })
+}
 
 pub fn Desk.ship(edit self, order: Name, truck: time.Date, warehouse: Name = "reno") {
   network = copy @network

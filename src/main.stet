@@ -11,6 +11,7 @@ import tasks
 import server/config
 import server/saved_state
 import ./access
+import ./moves
 import ./network
 import ./orders
 import ./protocol
@@ -20,8 +21,8 @@ import ./state { database, State }
 import ./stranded
 
 // Only these take units or a crew's stops, so their claims cover every way to take them.
-claim never uses State.add_pick except [orders.book, stranded.pick_again]
-claim never uses State.add_stop except [orders.book]
+claim never uses State.add_pick except [orders.book, moves.move, stranded.pick_again]
+claim never uses State.add_stop except [orders.book, moves.move]
 
 // A shutdown gives a request that has begun this long to finish.
 const request_timeout = 5s
@@ -57,7 +58,7 @@ fn answer(service: Service, socket: net.Socket, datagram: Datagram) {
 // Gives each datagram a task of its own, so that a quote doesn't wait for someone else's write.
 // Returns true if it was canceled, and false if the socket failed.
 fn serve(service: Service, socket: net.Socket) -> Bool {
-  // No request moves a pick.
+  // No request moves a pick without raising its order's revision.
   claim never uses State.begin_repick
 
   tasks.workers<Datagram>(

@@ -273,6 +273,7 @@ test "no request is carried out for the other role's token" {
       ),
       (warehouse, `"op":"cancel","order":"a"`),
       (warehouse, `"op":"order","order":"a"`),
+      (warehouse, `"op":"move","order":"a","revision":0,"from":"2027-03-02","to":"2027-03-06"`),
       (storefront, `"op":"stock","warehouse":"reno","item":"queen"`),
       (storefront, `"op":"picks","warehouse":"reno","through":"2027-03-01"`),
       (storefront, ship_a),
@@ -516,5 +517,39 @@ test "an order is given with its visits by date, until it's canceled" {
 
     _ = cancel("A")
     expect is_error(look_up("A"), "order_canceled")
+  })
+}
+
+// The dates are in 2027, as in "01-23".
+fn move(order: Str, revision: Int, from: Str, to: Str, client: Str = "client") -> Text {
+  dates = "\"from\":\"2027-{from}\",\"to\":\"2027-{to}\""
+  send(storefront, "\"op\":\"move\",\"order\":\"{order}\",\"revision\":{revision},{dates}", client)
+}
+
+fn moved(revision: Int) -> Text { "\"result\":\"moved\",\"revision\":{revision}" }
+
+test "a repeated or late datagram never moves an order twice, or undoes a later move" {
+  in_january(() => {
+    _ = supply("queen", 0, 5)
+    expect book_visits("A", queen_on_the_23rd) == booked
+    expect move("A", 0, "01-23", "01-26") == moved(1)
+    expect restart_on(example_network) == []
+    expect move("A", 0, "01-23", "01-26") == moved(1)
+    expect move("A", 1, "01-26", "01-23") == moved(2)
+    expect is_error(move("A", 0, "01-23", "01-26"), "stale_revision")
+    expect is_error(move("A", 2, "01-26", "01-30"), "no_such_visit")
+    expect move("A", 2, "01-23", "01-30") == moved(3)
+
+    on_the_30th = queen_on_the_23rd.replace("01-23", "01-30")
+    expect book_visits("A", queen_on_the_23rd) == booked
+    expect is_error(book_visits("A", on_the_30th), "order_exists")
+    expect look_up("A")
+      .ends_with("\"revision\":3,\"postal_code\":\"94110\",\"visits\":[{on_the_30th}]")
+    expect queens().ends_with(`"promised":1`)
+
+    _ = cancel("A")
+    expect queens().ends_with(`"promised":0`)
+    expect is_error(move("A", 2, "01-23", "01-30"), "order_canceled")
+    expect is_error(look_up("Z"), "unknown_order")
   })
 }

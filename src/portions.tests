@@ -60,3 +60,9 @@ test "an old pick of a bundle that has gone is for the first visit after its tru
     pick.portions.map(portion => (pick.truck.day, portion.visit.day))
   }) is [(4, 6), (4, 6), (11, 13), (11, 13)]
 }
+
+test "an old split's visit moves without the other's units" {
+  var desk = desk_with_crossed_trucks()
+  expect desk.move("a", 6, 20) == 1 and desk.picks("a") == "dallas 3 queen*1, reno 18 queen*1"
+  expect desk.move("a", 9, 16) == 2 and desk.picks("a") == "dallas 10 queen*1, reno 18 queen*1"
+}

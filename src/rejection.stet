@@ -10,6 +10,8 @@ pub table Rejection    | message: Str {
   order_exists         | "a different order has that name"
   unknown_order        | "there's no such order"
   order_canceled       | "that order was canceled"
+  stale_revision       | "that isn't the order's revision, so read the order again"
+  no_such_visit        | "that order has no visit on that date"
   unknown_item         | "there's no such item"
   unknown_warehouse    | "there's no such warehouse"
   no_such_pick         | "that order has nothing on that truck"

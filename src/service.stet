@@ -6,9 +6,10 @@ import server/rules
 import server/saved_state
 import ./access { Tokens }
 import ./inventory
+import ./moves
 import ./network { Network }
 import ./orders
-import ./protocol { error_reply, Reply, Request }
+import ./protocol { error_reply, NewRevision, Reply, Request }
 import ./quotes
 import ./rejection { Rejection }
 import ./state { database, State }
@@ -61,7 +62,7 @@ fn run(network: Network, request: Request) -> Reply {
   }
 
   // A write is confirmed only once it's saved.
-  claim if succeeds and request is :book(_) | :cancel(_) | :supply(_) | :ship(_) {
+  claim if succeeds and request is :book(_) | :cancel(_) | :move(_) | :supply(_) | :ship(_) {
     saved_state.Database.change returned _
   }
 
@@ -76,6 +77,9 @@ fn run(network: Network, request: Request) -> Reply {
       :canceled
     })
     :order(name) => :order(orders.report(database.state(), name.order))
+    :move(move) => save((state, now) => {
+      :moved(NewRevision { revision: moves.move(edit state, network, move, now) })
+    })
     :stock(shelf) =>
       :shelf(inventory.report(network, database.state(), shelf.warehouse, shelf.item, Clock.now()))
     :supply(supply) =>

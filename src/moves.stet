@@ -1,0 +1,113 @@
+// Moves an order's visits to another date. A move edits a draft of the State, which is discarded if
+// it fails, so the visits never lose their old place without getting the new one.
+import time { Date }
+import ./arrivals
+import ./calendar { Day }
+import ./catalog { Needs }
+import ./crews { Diary }
+import ./losses
+import ./names { Name }
+import ./network { Network }
+import ./orders
+import ./outlooks
+import ./picking
+import ./promise { Outlook }
+import ./protocol { Move }
+import ./rejection { Rejection }
+import ./state { Booking, State, Visit }
+import ./terms { Setting }
+
+// Returns the order's new revision.
+pub fn move(edit state: State, network: Network, request: Move, now: Moment) -> Size {
+  Move { order, revision, from, to } = request
+  booking = orders.find(state, order)
+  if booking.moved is some(latest)
+      and (latest.revision - 1, latest.from, latest.to) == (revision, from, to) {
+    return latest.revision
+  }
+
+  if revision != booking.revision() { fail Rejection.stale_revision }
+  visits = visits_on(booking, from)
+  if collects_before_goods(booking, from, to) or delivers_after_collection(booking, from, to) {
+    fail Rejection.collection_too_early
+  }
+
+  needs = give_up(edit state, network, order, booking.depot, visits, from)
+  options =
+    find_options(network, state, order, booking, from, needs, now) else fail Rejection.date_gone
+  day = to.day_number()
+  if not options.allow(visits, needs, day) { fail Rejection.date_gone }
+
+  spec setting = Setting.at(network, booking.depot, now)
+  picking.reserve(edit state, order, booking.depot, options.goods, needs, day, proof_only(setting))
+  for visit in visits { state.add_stop(booking.depot, Visit { ..visit, date: to }) }
+  state.put_order(order, :booked(booking.after_move(from, to)))
+  state.revision(order)
+}
+
+fn visits_on(booking: Booking, date: Date) -> List<Visit> {
+  visits = booking.visits.filter(visit => visit.date == date)
+  if visits.is_empty() { fail Rejection.no_such_visit }
+  visits
+}
+
+// A collection would move ahead of goods that were due before it.
+fn collects_before_goods(booking: Booking, from: Date, to: Date) -> Bool {
+  booking.visits.any(visit => visit.date == from and visit.collect)
+    and booking.visits.any(other => not other.basket.is_empty() and to < other.date < from)
+}
+
+// Goods would move past a collection that was due after them.
+fn delivers_after_collection(booking: Booking, from: Date, to: Date) -> Bool {
+  booking.visits.any(visit => visit.date == from and not visit.basket.is_empty())
+    and booking.visits.any(other => other.collect and from < other.date < to)
+}
+
+// Frees the stops and the unshipped units of the visits on `date`. They need those same units
+// again, whatever is in their bundles now.
+fn give_up(
+  edit state: State,
+  network: Network,
+  order: Name,
+  depot: Name,
+  visits: [Visit],
+  date: Date,
+) -> Needs {
+  for visit in visits { state.remove_stop(depot, visit) }
+  var needs = Needs()
+  for loss in losses.release(edit state, network, order, (_, visit) => visit == date) {
+    needs.get_or_insert(loss.item, 0) += loss.units
+  }
+
+  needs
+}
+
+// All that decides where visits can go, once they've given up their place.
+data Options { first_day: Day, goods: Outlook, diary: Diary }
+
+// Returns none if the depot has left the network, as it may once its orders have been delivered.
+fn find_options(
+  network: Network,
+  state: State,
+  order: Name,
+  booking: Booking,
+  from: Date,
+  needs: Needs,
+  now: Moment,
+) -> Options? {
+  depot = try network.depots.get(booking.depot)
+  today = depot.time_zone.today(now)
+  last_day: Day = today + network.horizon_days
+  arrival = arrivals.latest(network, state, order, booking, from)
+  Options {
+    first_day: max(today, arrival?.day_number() else today),
+    goods: outlooks.gather_for_order(network, state, order, booking.depot, needs, now, last_day),
+    diary: Diary { crew: depot.crew, booked: state.workloads_from(booking.depot, today) },
+  }
+}
+
+fn Options.allow(self, visits: [Visit], needs: Needs, day: Day) -> Bool {
+  @first_day <= day <= @goods.last_day
+    and @diary.has_room_for(day, visits.size, visits.count(visit => visit.collect))
+    and @goods.has_goods(needs, day)
+}

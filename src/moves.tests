@@ -1,0 +1,89 @@
+// quotes.tests describes the example network.
+import ./desk { Desk, march, visit }
+import ./names { Units }
+
+// The order is named "a".
+fn desk_with(queens: Units, visits: [Visit]) -> Desk {
+  var desk = Desk()
+  desk.stock("reno", "queen", queens)
+  desk.book("a", visits)
+  desk
+}
+
+test "a refused move keeps the visit's units and collection, and isn't remembered" {
+  var desk = desk_with(2, [visit(9, "queen", collect: true)])
+  desk.book("b", [visit(16, "queen", collect: true)])
+  expect desk.move("a", 9, 16) fails :date_gone
+  expect desk.picks("a") == "reno 8 queen*1"
+  expect desk.move("b", 16, 9) fails :date_gone
+  desk.cancel("b")
+  expect desk.move("a", 9, 16) == 1 and desk.picks("a") == "reno 15 queen*1"
+}
+
+test "an order that's short gets the unit that a move gives up" {
+  var desk = desk_with(2, [visit(6, "queen")])
+  desk.book("b", [visit(20, "queen")])
+  desk.stock("reno", "queen", 1)
+  expect desk.move("a", 6, each(2, 6, 13, 27)) fails :date_gone
+}
+
+test "visits on one date move together, and need a stop and a collection each" {
+  collect = each(false, true)
+  var desk = desk_with(3, [visit(6, "queen", collect), visit(6, "queen", collect)])
+  if not collect { desk.book("b", [visit(9, "queen")]) }
+  expect desk.move("a", 6, 9) fails :date_gone
+  expect desk.move("a", 6, 13) == 1 and desk.picks("a") == "reno 11 queen*2"
+}
+
+test "a move takes the units that were ordered, though the bundle has changed or gone" {
+  var desk = Desk()
+  for item in ["twin", "pillow"] { desk.stock("reno", item, 9) }
+  desk.book("a", [visit(9, "twin-set"), visit(10, "pillow*2")])
+  desk.edit_network(`"twin-set": {"twin": 1`, each(`"twin-set": {"twin": 2`, `"other": {"twin": 1`))
+  expect desk.move("a", 9, 6) == 1
+  expect desk.picks("a") == "reno 4 pillow*1, reno 4 twin*1, reno 8 pillow*2"
+}
+
+test "a visit that has shipped can move from its arrival, or from today, through the horizon" {
+  var desk = desk_with(1, [visit(9, "queen")])
+  desk.ship("a", march(8))
+  desk.look_ahead(12)
+  for day in [6, 16] { expect desk.move("a", 9, day) fails :date_gone }
+  expect desk.move("a", 9, 13) == 1 and desk.picks("a") == ""
+  desk.now += 24h * 9
+  expect desk.move("a", 13, 9) fails :date_gone
+  expect desk.move("a", 13, 10) == 2
+}
+
+test "a date that's far away is refused" {
+  var desk = desk_with(1, [visit(9, "queen")])
+  to = each(Date { year: 0, month: 1, day: 1 }, Date { year: 9999, month: 12, day: 31 })
+  expect desk.send_move(Move { order: "a", revision: 0, from: march(9), to }) fails :date_gone
+}
+
+test "a delivered order can't move once its depot has gone" {
+  var desk = desk_with(1, [visit(2, "queen")])
+  desk.ship("a", march(1))
+  desk.now += 72h
+  desk.edit_network("oakland", "renamed")
+  expect desk.move("a", 2, 6) fails :date_gone
+}
+
+test "goods that come after the collection may move either way, until they're due by it" {
+  var desk = desk_with(2, [visit(9, "queen", collect: true), visit(13, "queen")])
+  expect desk.move("a", 13, 20) == 1 and desk.move("a", 20, 6) == 2
+  expect desk.move("a", 6, 13) fails :collection_too_early
+  expect desk.move("a", 6, 9) == 3 and desk.move("a", 9, 13) == 4
+}
+
+test "a move's errors come in order" {
+  // Nothing can be delivered on the 1st.
+  var desk = desk_with(1, [visit(6, "queen"), visit(9, "", collect: true)])
+  request = Move { order: "a", revision: each(-1, 1), from: march(7), to: march(1) }
+  expect desk.send_move(Move { ..request, order: "b" }) fails :unknown_order
+  expect desk.send_move(request) fails :stale_revision
+  expect desk.move("a", 7, 1) fails :no_such_visit
+  expect desk.move("a", 9, 1) fails :collection_too_early
+  desk.cancel("a")
+  expect desk.send_move(request) fails :order_canceled
+}
