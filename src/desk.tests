@@ -140,6 +140,11 @@ pub fn Desk.move(edit self, order: Name, from: Int, to: Int) -> Size {
   @send_move(Move { order, revision: @state.revision(order), from: march(from), to: march(to) })
 }
 
+// The day of the month that's offered for the visit on a day in March.
+pub fn Desk.requote(self, order: Name, from: Int) -> Int? {
+  moves.requote(@network, @state, order, march(from), @now).map(date => Int(date.day))
+}
+
 pub fn Desk.ship(edit self, order: Name, truck: time.Date, warehouse: Name = "reno") {
   network = copy @network
   now = @now

@@ -273,6 +273,7 @@ test "no request is carried out for the other role's token" {
       ),
       (warehouse, `"op":"cancel","order":"a"`),
       (warehouse, `"op":"order","order":"a"`),
+      (warehouse, `"op":"requote","order":"a","from":"2027-03-02"`),
       (warehouse, `"op":"move","order":"a","revision":0,"from":"2027-03-02","to":"2027-03-06"`),
       (storefront, `"op":"stock","warehouse":"reno","item":"queen"`),
       (storefront, `"op":"picks","warehouse":"reno","through":"2027-03-01"`),
@@ -551,5 +552,79 @@ test "a repeated or late datagram never moves an order twice, or undoes a later 
     expect queens().ends_with(`"promised":0`)
     expect is_error(move("A", 2, "01-23", "01-30"), "order_canceled")
     expect is_error(look_up("Z"), "unknown_order")
+  })
+}
+
+fn requote(order: Str, from: Str) -> Text {
+  send(storefront, "\"op\":\"requote\",\"order\":\"{order}\",\"from\":\"2027-{from}\"")
+}
+
+fn offer_of(date: Str) -> Text { "\"result\":\"requote\",\"date\":\"2027-{date}\"" }
+
+fn ship(order: Str, site: Str, truck: Str, client: Str = "client") -> Text {
+  load = "\"order\":\"{order}\",\"warehouse\":\"{site}\",\"truck\":\"2027-{truck}\""
+  send(warehouse, "\"op\":\"ship\",{load}", client)
+}
+
+fn one_on(item: Str, date: Str, collect: Bool = false) -> Text {
+  "\{\"date\":\"2027-{date}\",\"basket\":\{\"{item}\":1},\"collect\":{collect}}"
+}
+
+test "a requote writes nothing, and leaves out the date if there's none" {
+  in_january(() => {
+    _ = supply("queen", 0, 1)
+    expect book_visits("A", queen_on_the_23rd) == booked
+    expect requote("A", "01-23") == offer_of("01-12") and picks_at("reno") == "A queen*1 on 21"
+    _ = supply("queen", 1, 0)
+    set_disk_fault(:full, optional: true)
+    expect requote("A", "01-23") == `"result":"requote"`
+  })
+}
+
+test "a move waits for the units that have shipped, and doesn't pick them again" {
+  in_january(() => {
+    _ = supply("queen", 0, 1)
+    supply_one_at_dallas("base")
+    both = `{"date":"2027-01-23","basket":{"queen":1,"base":1},"collect":false}`
+    expect book_visits("A", both) == booked
+    receipt = `"result":"shipped","items":{"base":1}`
+    expect ship("A", "dallas", "01-13") == receipt
+    expect requote("A", "01-23") == offer_of("01-19")
+    expect is_error(move("A", 0, "01-23", "01-16"), "date_gone")
+
+    expect move("A", 0, "01-23", "01-26") == moved(1)
+    expect picks_at("reno") == "A queen*1 on 25" and picks_at("dallas") == ""
+    expect is_error(ship("A", "reno", "01-21"), "no_such_pick")
+    expect ship("A", "dallas", "01-13") == receipt
+  })
+}
+
+test "a collection has to move before the goods that are due by it" {
+  in_january(() => {
+    for item in ["queen", "base"] { _ = supply(item, 0, 5) }
+    expect book_visits("A", "{one_on("queen", "01-16")},{one_on("base", "01-23", true)}") == booked
+    expect is_error(move("A", 0, "01-16", "01-26"), "collection_too_early")
+    expect is_error(move("A", 0, "01-23", "01-12"), "collection_too_early")
+    expect requote("A", "01-23") == offer_of("01-16")
+    expect move("A", 0, "01-23", "01-30") == moved(1) and move("A", 1, "01-16", "01-26") == moved(2)
+    expect picks_at("reno") == "A queen*1 on 25, A base*1 on 28"
+
+    _ = supply("queen", 1, 0, `[{"ready":"2027-02-08","units":5}]`)
+    expect requote("A", "01-26") == offer_of("02-09")
+  })
+}
+
+test "a move passes over a truck that the order has shipped a load for, and may join one that it hasn't" {
+  in_january(() => {
+    _ = supply("queen", 0, 5)
+    expect book_visits("A", "{one_on("queen", "01-19")},{queen_on_the_23rd}") == booked
+    _ = ship("A", "reno", "01-18")
+    expect move("A", 0, "01-23", "01-20") == moved(1) and picks_at("reno") == "A queen*1 on 14"
+    expect restart_on(example_with("2027-07-05", "2027-01-14")) == []
+    expect picks_at("reno") == "A queen*1 on 11" and look_up("A").contains(`"revision":1,`)
+
+    expect book_visits("B", "{one_on("queen", "01-16")},{one_on("queen", "01-20")}") == booked
+    expect move("B", 0, "01-16", "01-19") == moved(1)
+    expect ship("B", "reno", "01-18") == `"result":"shipped","items":{"queen":2}`
   })
 }

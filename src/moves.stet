@@ -2,7 +2,7 @@
 // it fails, so the visits never lose their old place without getting the new one.
 import time { Date }
 import ./arrivals
-import ./calendar { Day }
+import ./calendar { date_of, Day }
 import ./catalog { Needs }
 import ./crews { Diary }
 import ./losses
@@ -43,6 +43,25 @@ pub fn move(edit state: State, network: Network, request: Move, now: Moment) -> 
   for visit in visits { state.add_stop(booking.depot, Visit { ..visit, date: to }) }
   state.put_order(order, :booked(booking.after_move(from, to)))
   state.revision(order)
+}
+
+// The earliest date that `move` would accept, once the other visit's collection is out of the way.
+pub fn requote(network: Network, state: State, order: Name, from: Date, now: Moment) -> Date? {
+  booking = orders.find(state, order)
+  visits = visits_on(booking, from)
+  var draft = copy state
+
+  // allow(lost-edit): asking reserves nothing, and frees nothing
+  needs = give_up(edit draft, network, order, booking.depot, visits, from)
+  options = try find_options(network, draft, order, booking, from, needs, now)
+  for day in options.first_day..=options.goods.last_day {
+    to = date_of(day)
+    if options.allow(visits, needs, day) and not collects_before_goods(booking, from, to) {
+      return to
+    }
+  }
+
+  none
 }
 
 fn visits_on(booking: Booking, date: Date) -> List<Visit> {

@@ -25,6 +25,7 @@ test "an order that's short gets the unit that a move gives up" {
   desk.book("b", [visit(20, "queen")])
   desk.stock("reno", "queen", 1)
   expect desk.move("a", 6, each(2, 6, 13, 27)) fails :date_gone
+  expect desk.requote("a", 6) is none
 }
 
 test "visits on one date move together, and need a stop and a collection each" {
@@ -67,6 +68,7 @@ test "a delivered order can't move once its depot has gone" {
   desk.now += 72h
   desk.edit_network("oakland", "renamed")
   expect desk.move("a", 2, 6) fails :date_gone
+  expect desk.requote("a", 2) is none
 }
 
 test "goods that come after the collection may move either way, until they're due by it" {
@@ -86,4 +88,12 @@ test "a move's errors come in order" {
   expect desk.move("a", 9, 1) fails :collection_too_early
   desk.cancel("a")
   expect desk.send_move(request) fails :order_canceled
+}
+
+test "a requote needs an open order with a visit on that date" {
+  var desk = desk_with(1, [visit(6, "queen")])
+  expect desk.requote("b", 7) fails :unknown_order
+  expect desk.requote("a", 7) fails :no_such_visit
+  desk.cancel("a")
+  expect desk.requote("a", 7) fails :order_canceled
 }

@@ -21,6 +21,7 @@ pub type Request =
   | book(NewOrder)
   | cancel(OrderName)
   | order(OrderName)
+  | requote(VisitName)
   | move(Move)
   | stock(ShelfName)
   | supply(Supply)
@@ -31,7 +32,7 @@ pub Request is Json { tag = :member("op") }
 
 pub fn Request.role(self) -> Role {
   match self {
-    :quote(_) | :book(_) | :cancel(_) | :order(_) | :move(_) => :storefront
+    :quote(_) | :book(_) | :cancel(_) | :order(_) | :requote(_) | :move(_) => :storefront
     :stock(_) | :supply(_) | :picks(_) | :ship(_) => :warehouse
   }
 }
@@ -41,6 +42,7 @@ pub data Question { postal_code: PostalCode, basket: Basket, collect: Bool }
 pub type Visits = List<Visit> where 1 <= it.size <= 2, "must have one visit, or two for a split"
 pub data NewOrder { order: Name, postal_code: PostalCode, visits: Visits }
 pub data OrderName { order: Name }
+pub data VisitName { order: Name, from: time.Date }
 pub data Move { order: Name, revision: Int, from: time.Date, to: time.Date }
 
 pub data ShelfName { warehouse: Name, item: Name }
@@ -62,6 +64,7 @@ pub type Reply =
   | booked
   | canceled
   | order(OrderReport)
+  | requote(NewDate)
   | moved(NewRevision)
   | shelf(ShelfReport)
   | picks(PickList)
@@ -76,6 +79,7 @@ pub data Offer { date: time.Date, waits: List<Wait>, split: List<Visit>? }
 pub spec fn Offer.day(self) -> time.DayNumber { @date.day_number() }
 
 pub data OrderReport { revision: Size, postal_code: PostalCode, visits: List<Visit> }
+pub data NewDate { date: time.Date? }
 pub data NewRevision { revision: Size }
 
 pub data ShelfReport {

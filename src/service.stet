@@ -9,7 +9,7 @@ import ./inventory
 import ./moves
 import ./network { Network }
 import ./orders
-import ./protocol { error_reply, NewRevision, Reply, Request }
+import ./protocol { error_reply, NewDate, NewRevision, Reply, Request }
 import ./quotes
 import ./rejection { Rejection }
 import ./state { database, State }
@@ -50,7 +50,9 @@ fn rejection_reply(reason: Rejection) -> Reply { error_reply(reason.name, reason
 
 fn run(network: Network, request: Request) -> Reply {
   // Asking reserves nothing.
-  claim if request is :quote(_) { saved_state.Database.change never called }
+  claim if request is :quote(_) | :order(_) | :requote(_) {
+    saved_state.Database.change never called
+  }
 
   // A quote's reply is the answer to the question that was asked.
   claim before quotes.quote(_, _, question, _) {
@@ -77,6 +79,9 @@ fn run(network: Network, request: Request) -> Reply {
       :canceled
     })
     :order(name) => :order(orders.report(database.state(), name.order))
+    :requote(visit) => :requote(NewDate {
+      date: moves.requote(network, database.state(), visit.order, visit.from, Clock.now()),
+    })
     :move(move) => save((state, now) => {
       :moved(NewRevision { revision: moves.move(edit state, network, move, now) })
     })
