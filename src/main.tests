@@ -272,6 +272,7 @@ test "no request is carried out for the other role's token" {
         `"op":"book","order":"b","postal_code":"94110","visits":[{"date":"2027-03-02","basket":{"queen":1},"collect":false}]`,
       ),
       (warehouse, `"op":"cancel","order":"a"`),
+      (warehouse, `"op":"at_risk"`),
       (warehouse, `"op":"order","order":"a"`),
       (warehouse, `"op":"requote","order":"a","from":"2027-03-02"`),
       (warehouse, `"op":"move","order":"a","revision":0,"from":"2027-03-02","to":"2027-03-06"`),
@@ -402,9 +403,9 @@ fn supply_one_at_dallas(item: Str) {
   expect send(warehouse, "{members},\"item\":\"{item}\"").contains(`"version":1`)
 }
 
-// A warehouse's picks in January, as in "A queen*1 on 21".
+// A warehouse's picks through February 8, as in "A queen*1 on 21".
 fn picks_at(site: Str) -> Text {
-  reply = send(warehouse, "\"op\":\"picks\",\"warehouse\":\"{site}\",\"through\":\"2027-01-31\"")
+  reply = send(warehouse, "\"op\":\"picks\",\"warehouse\":\"{site}\",\"through\":\"2027-02-08\"")
   some(:picks(page)) = json.try_decode<protocol.Reply>("\{{reply}}") else panic("not a list")
   page.picks.map(pick => "{pick.order} {pick.item}*{pick.units} on {pick.truck.day}").join(", ")
 }
@@ -626,5 +627,72 @@ test "a move passes over a truck that the order has shipped a load for, and may 
     expect book_visits("B", "{one_on("queen", "01-16")},{one_on("queen", "01-20")}") == booked
     expect move("B", 0, "01-16", "01-19") == moved(1)
     expect ship("B", "reno", "01-18") == `"result":"shipped","items":{"queen":2}`
+  })
+}
+
+fn at_risk() -> Text {
+  send(storefront, `"op":"at_risk"`).trim_prefix(`"result":"at_risk","visits":`)
+}
+
+fn let_a_batch_slip() {
+  _ = supply("queen", 0, 1, `[{"ready":"2027-01-20","units":5}]`)
+  for order in ["B", "A"] { expect book_visits(order, queen_on_the_23rd) == booked }
+  expect at_risk() == "[]"
+  _ = supply("queen", 1, 1, `[{"ready":"2027-02-08","units":5}]`)
+  expect at_risk()
+    == `[{"order":"A","date":"2027-01-23","causes":["stock"]},`
+      + `{"order":"B","date":"2027-01-23","causes":["stock"]}]`
+}
+
+test "when a batch slips, moving one order saves the other" {
+  in_january(() => {
+    let_a_batch_slip()
+    expect requote("A", "01-23") == offer_of("02-09")
+    expect is_error(move("A", 0, "01-23", "01-26"), "date_gone")
+    expect picks_at("reno") == "A queen*1 on 21, B queen*1 on 21"
+    expect move("A", 0, "01-23", "02-09") == moved(1)
+    expect picks_at("reno") == "B queen*1 on 21, A queen*1 on 8" and at_risk() == "[]"
+  })
+}
+
+test "when a batch slips, another warehouse can save the date" {
+  in_january(() => {
+    let_a_batch_slip()
+    supply_one_at_dallas("queen")
+    expect requote("A", "01-23") == offer_of("01-19")
+    expect move("A", 0, "01-23", "01-23") == moved(1) and at_risk() == "[]"
+    expect picks_at("dallas") == "A queen*1 on 13" and picks_at("reno") == "B queen*1 on 21"
+  })
+}
+
+test "a visit's own stop is free for it, unless its day is overbooked" {
+  in_january(() => {
+    _ = supply("queen", 0, 5)
+    for order in ["B", "A"] {
+      expect book_visits(order, one_on("queen", "01-12")) == booked
+    }
+
+    expect requote("A", "01-12") == offer_of("01-12")
+    _ = restart_on(example_with(`"2027-12-25": {"stops": 0`, `"2027-01-12": {"stops": 1`))
+    expect at_risk()
+      == `[{"order":"A","date":"2027-01-12","causes":["crew"]},`
+        + `{"order":"B","date":"2027-01-12","causes":["crew"]}]`
+    expect requote("A", "01-12") == offer_of("01-13")
+    expect move("A", 0, "01-12", "01-13") == moved(1) and at_risk() == "[]"
+  })
+}
+
+test "a visit whose load never shipped is at risk, and can move though its date has passed" {
+  in_january(() => {
+    _ = supply("queen", 0, 1)
+    expect book_visits("A", one_on("queen", "01-12")) == booked
+    move_clock(24h * 4)
+    expect at_risk() == "[]"
+    move_clock(37h)
+    expect restart_on(example_network) == []
+    expect at_risk() == `[{"order":"A","date":"2027-01-12","causes":["truck"]}]`
+    expect requote("A", "01-12") == offer_of("01-16")
+    expect move("A", 0, "01-12", "01-16") == moved(1)
+    expect picks_at("reno") == "A queen*1 on 14" and at_risk() == "[]"
   })
 }

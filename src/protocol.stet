@@ -20,6 +20,7 @@ pub type Request =
   | quote(Question)
   | book(NewOrder)
   | cancel(OrderName)
+  | at_risk(RiskQuery)
   | order(OrderName)
   | requote(VisitName)
   | move(Move)
@@ -32,7 +33,8 @@ pub Request is Json { tag = :member("op") }
 
 pub fn Request.role(self) -> Role {
   match self {
-    :quote(_) | :book(_) | :cancel(_) | :order(_) | :requote(_) | :move(_) => :storefront
+    :quote(_) | :book(_) | :cancel(_) | :at_risk(_) | :order(_) | :requote(_) | :move(_) =>
+      :storefront
     :stock(_) | :supply(_) | :picks(_) | :ship(_) => :warehouse
   }
 }
@@ -42,6 +44,7 @@ pub data Question { postal_code: PostalCode, basket: Basket, collect: Bool }
 pub type Visits = List<Visit> where 1 <= it.size <= 2, "must have one visit, or two for a split"
 pub data NewOrder { order: Name, postal_code: PostalCode, visits: Visits }
 pub data OrderName { order: Name }
+pub data RiskQuery { cursor: Text = "" }
 pub data VisitName { order: Name, from: time.Date }
 pub data Move { order: Name, revision: Int, from: time.Date, to: time.Date }
 
@@ -63,6 +66,7 @@ pub type Reply =
   | unavailable(Blocker)
   | booked
   | canceled
+  | at_risk(RiskList)
   | order(OrderReport)
   | requote(NewDate)
   | moved(NewRevision)
@@ -77,6 +81,10 @@ pub Reply is Json { tag = :member("result") }
 pub data Offer { date: time.Date, waits: List<Wait>, split: List<Visit>? }
 
 pub spec fn Offer.day(self) -> time.DayNumber { @date.day_number() }
+
+pub data RiskList { visits: List<VisitAtRisk>, next: Text? }
+pub data VisitAtRisk { order: Name, date: time.Date, causes: List<Risk> }
+pub type Risk = stock | truck | crew
 
 pub data OrderReport { revision: Size, postal_code: PostalCode, visits: List<Visit> }
 pub data NewDate { date: time.Date? }

@@ -12,6 +12,7 @@ import ./orders
 import ./protocol { error_reply, NewDate, NewRevision, Reply, Request }
 import ./quotes
 import ./rejection { Rejection }
+import ./risks
 import ./state { database, State }
 
 pub data Service { network: Network, tokens: Tokens }
@@ -50,7 +51,7 @@ fn rejection_reply(reason: Rejection) -> Reply { error_reply(reason.name, reason
 
 fn run(network: Network, request: Request) -> Reply {
   // Asking reserves nothing.
-  claim if request is :quote(_) | :order(_) | :requote(_) {
+  claim if request is :quote(_) | :at_risk(_) | :order(_) | :requote(_) {
     saved_state.Database.change never called
   }
 
@@ -78,6 +79,7 @@ fn run(network: Network, request: Request) -> Reply {
       orders.cancel(edit state, name.order)
       :canceled
     })
+    :at_risk(query) => :at_risk(risks.list(network, database.state(), query.cursor, Clock.now()))
     :order(name) => :order(orders.report(database.state(), name.order))
     :requote(visit) => :requote(NewDate {
       date: moves.requote(network, database.state(), visit.order, visit.from, Clock.now()),

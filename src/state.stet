@@ -55,6 +55,16 @@ pub data Visit { date: Date, basket: Basket, collect: Bool }
 
 pub spec fn Visit.day(self) -> Day { @date.day_number() }
 
+// An order's visits, by date, order and depot.
+data OrderIndexes { visit: store.Index<(Date, Name, Name)> }
+
+OrderIndexes is store.Indexes<Name, Order> {
+  fn add_keys(edit self, name: Name, order: Order) {
+    :booked(booking) = order else return
+    for visit in booking.visits { @visit.add((visit.date, name, booking.depot)) }
+  }
+}
+
 // Units that an order needs to be on a truck, and that haven't left the warehouse yet.
 pub data Pick {
   warehouse: Name,
@@ -95,7 +105,7 @@ data Total { units: Size }
 
 pub type State {
   shelves: store.Table<(Name, Name), Shelf> = store.Table(),  // by warehouse and item
-  orders: store.Table<Name, Order> = store.Table(),
+  orders: store.Table<Name, Order, store.InMemory, OrderIndexes> = store.Table(),
   picks: store.Table<PickKey, Pick, store.InMemory, PickIndexes> = store.Table(),
   // by order, warehouse and truck
   shipped_at: store.Table<(Name, Name, Date), Moment> = store.Table(),
@@ -329,6 +339,15 @@ pub fn State.each_booking(self, look_at: fn(Name, Booking)) {
   for row in @orders.all() {
     if row.value() is :booked(booking) { look_at(row.key(), booking) }
   }
+}
+
+// An order's visits on one date come just once.
+pub fn State.visits_after(
+  self,
+  start: (Date, Name)?,
+) -> store.Iter<Name, Order, store.InMemory, store.ByIndex<(Date, Name, Name)>> {
+  visits = @orders.all_by(it => it.visit)
+  if start is some(key) { visits.after(key) } else { visits }
 }
 
 pub fn State.picks_of(self, order: Name) -> List<Pick> { @picks.all().under(order).values() }

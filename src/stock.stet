@@ -81,6 +81,14 @@ pub fn Ledger.first_shortage(self, day: Day) -> Day? {
   day + try @balances(day, day).find_where(units => units < 0)
 }
 
+// The days of the trucks by which more has been promised than there is, even those that have gone.
+pub fn Ledger.short_trucks(self) -> Set<Day> {
+  trucks = @promised.map(lot => lot.day)
+  first = trucks.min() else return Set()
+  balances = @balances(first, trucks.max() else first)
+  Set.of(trucks.filter(truck => balances[truck - first] < 0))
+}
+
 // Each day's balance from `first_day` on. The list goes past `last_day` if an order is due later,
 // since after the last order the balance can only rise.
 fn Ledger.balances(self, first_day: Day, last_day: Day) -> List<Int> {

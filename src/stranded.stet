@@ -25,7 +25,7 @@ pub fn orders(network: Network, state: State, now: Moment) -> List<Name> {
 }
 
 // The cutoff doesn't matter here, since the pick was in before it.
-fn is_stranded(network: Network, pick: Pick, visit: Date, now: Moment) -> Bool {
+pub fn is_stranded(network: Network, pick: Pick, visit: Date, now: Moment) -> Bool {
   warehouse = network.warehouses[pick.warehouse]
   truck = pick.truck.day_number()
   if truck < warehouse.time_zone.today(now) { return false }
