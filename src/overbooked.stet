@@ -11,25 +11,18 @@ pub CrewDay is Shown {
   fn text(self) -> Text { "{@depot} {@date} {@orders.join(" ")}" }
 }
 
-// Those from today on, by depot and then by date.
-pub fn crew_days(network: Network, state: State, now: Moment) -> Set<(Name, Date)> {
-  var found = Set<(Name, Date)>()
+// Those from today on, by depot and then by date. Each one's orders are sorted by name.
+pub fn days(network: Network, state: State, now: Moment) -> List<CrewDay> {
+  var found = Map<(Name, Date), Set<Name>>()
   for name in network.depots.keys().sorted() {
     depot = network.depots[name]
     for day, booked in state.workloads_from(name, depot.time_zone.today(now)) {
       capacity = depot.crew.capacity(day)
       if booked.stops > capacity.stops or booked.collections > capacity.collections {
-        found.add((name, date_of(day)))
+        found[(name, date_of(day))] = Set()
       }
     }
   }
-
-  found
-}
-
-// The same days, each with its orders sorted by name.
-pub fn days(network: Network, state: State, now: Moment) -> List<CrewDay> {
-  var found = Map.of(crew_days(network, state, now).keys(), day => (day, Set<Name>()))
 
   // Most starts needn't read every order.
   if found.is_empty() { return [] }

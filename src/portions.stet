@@ -8,10 +8,14 @@ import ./state { Pick, Portion, State, Visit }
 // An order's first and last visits that bring goods, which may be the same one.
 data Plan { depot: Name, first: Visit, last: Visit }
 
-// The order's picks, each with its portions. Picking again saves those of all its picks, so an
-// order never has a mix.
+// The order's picks, each with its portions. Releasing any units saves those of all its picks, so
+// an order never has a mix.
 pub fn picks_of(network: Network, state: State, order: Name) -> List<Pick> {
-  var picks = state.picks_of(order)
+  fill_in(network, state, order, state.picks_of(order))
+}
+
+// The same, for a caller that has already read all of the order's picks.
+pub fn fill_in(network: Network, state: State, order: Name, take picks: List<Pick>) -> List<Pick> {
   if picks.all(pick => not pick.portions.is_empty()) { return picks }
 
   some(:booked(booking)) = state.order(order) else panic("an order with picks is booked")

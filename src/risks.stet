@@ -1,4 +1,5 @@
 // Lists the visits that may not be kept. Nothing about them is saved, so the list can't be stale.
+// Each page reads the tables straight through, which is much faster than looking up visits by date.
 import time { Date }
 import ./calendar { Day }
 import ./names { Name }
@@ -6,29 +7,28 @@ import ./network { Network }
 import ./overbooked
 import ./portions
 import ./protocol { Risk, RiskList, VisitAtRisk }
-import ./state { Pick, State }
-import ./stranded { is_stranded }
+import ./state { State }
+import ./stranded { misses_visit }
 
-// With the longest names, a page is still no larger than a request may be.
-const visits_per_page = 50
+// This many fit in a datagram with the longest names.
+const visits_per_page = 200
 
 // A cursor is the date and order of its page's last visit, so it holds its place whatever moves.
-pub fn list(network: Network, state: State, cursor: Str, now: Moment) -> RiskList {
-  var survey = Survey { now, overbooked: overbooked.crew_days(network, state, now) }
-  var visits = List<VisitAtRisk>()
-  for row in state.visits_after(read_cursor(cursor)) {
-    (date, order, depot) = row.walk_key()
-    causes = survey.causes(network, state, order, depot, date)
-    if causes.is_empty() { continue }
-    if visits.size == visits_per_page {
-      last = visits[visits.size - 1]
-      return RiskList { visits, next: "{last.date}/{last.order}" }
-    }
+pub fn list(
+  network: Network,
+  state: State,
+  cursor: Str,
+  now: Moment,
+  limit: Size = visits_per_page,
+) -> RiskList {
+  // One more than a page shows whether there's another.
+  var found = Shortlist { after: read_cursor(cursor), limit: limit + 1 }
+  check_picks(edit found, network, state, now)
+  check_crews(edit found, network, state, now)
+  if found.visits.size <= limit { return RiskList { visits: found.visits, next: none } }
 
-    visits.push(VisitAtRisk { order, date, causes })
-  }
-
-  RiskList { visits, next: none }
+  last = found.visits[limit - 1]
+  RiskList { visits: copy found.visits[..limit], next: "{last.date}/{last.order}" }
 }
 
 fn read_cursor(cursor: Str) -> (Date, Name)? {
@@ -36,43 +36,47 @@ fn read_cursor(cursor: Str) -> (Date, Name)? {
   (try Date.parse(date), try Name.of(try order))
 }
 
-// What one request has worked out, so that it projects each shelf only once.
-data Survey {
-  now: Moment,
-  overbooked: Set<(Name, Date)>,
-  short_trucks: Map<(Name, Name), Set<Day>> = Map(),  // by warehouse and item
+fn check_picks(edit found: Shortlist, network: Network, state: State, now: Moment) {
+  today_at = Map.of_pairs(network.warehouses.map((name, site) => (name, site.time_zone.today(now))))
+  var short_trucks = Map<(Name, Name), Set<Day>>()  // by warehouse and item
+  state.each_order_with_picks((order, picks) => {
+    for pick in portions.fill_in(network, state, order, picks) {
+      (today, truck) = (today_at[pick.warehouse], pick.truck.day_number())
+      is_short = short_trucks
+        .get_or_insert_by((pick.warehouse, pick.item), () => {
+          state.ledger(pick.warehouse, pick.item, today).short_trucks()
+        })
+        .has(truck)
+
+      for portion in pick.portions {
+        if is_short { found.add(portion.visit, order, :stock) }
+        if truck < today or misses_visit(network, pick, portion.visit) {
+          found.add(portion.visit, order, :truck)
+        }
+      }
+    }
+  })
 }
 
-fn Survey.causes(
-  edit self,
-  network: Network,
-  state: State,
-  order: Name,
-  depot: Name,
-  date: Date,
-) -> List<Risk> {
-  var is_short = false, has_no_truck = false
-  for pick in portions.picks_of(network, state, order) {
-    if not pick.portions.any(portion => portion.visit == date) { continue }
-    today = network.warehouses[pick.warehouse].time_zone.today(@now)
-    if @is_short(state, pick, today) { is_short = true }
-    if pick.truck.day_number() < today or is_stranded(network, pick, date, @now) {
-      has_no_truck = true
-    }
+fn check_crews(edit found: Shortlist, network: Network, state: State, now: Moment) {
+  for day in overbooked.days(network, state, now) {
+    for order in day.orders { found.add(day.date, order, :crew) }
+  }
+}
+
+// The first `limit` visits after a cursor, by date and then by order.
+data Shortlist { after: (Date, Name)?, limit: Int, visits: List<VisitAtRisk> = [] }
+
+fn Shortlist.add(edit self, date: Date, order: Name, risk: Risk) {
+  place = (date, order[..])
+  if @after is some((last_date, last_order)) and place <= (last_date, last_order[..]) { return }
+  at = @visits.partition_point(visit => (visit.date, visit.order[..]) < place)
+  if at == @limit { return }
+
+  if at == @visits.size or (@visits[at].date, @visits[at].order[..]) != place {
+    @visits.insert(at, VisitAtRisk { order, date, causes: [] })
+    @visits.truncate(@limit)
   }
 
-  var causes = List<Risk>()
-  if is_short { causes.push(:stock) }
-  if has_no_truck { causes.push(:truck) }
-  if @overbooked.has((depot, date)) { causes.push(:crew) }
-  causes
-}
-
-fn Survey.is_short(edit self, state: State, pick: Pick, today: Day) -> Bool {
-  @short_trucks
-    .get_or_insert_by(
-      (pick.warehouse, pick.item),
-      () => state.ledger(pick.warehouse, pick.item, today).short_trucks(),
-    )
-    .has(pick.truck.day_number())
+  @visits[at].causes = Risk.all.filter(cause => cause == risk or @visits[at].causes.has(cause))
 }

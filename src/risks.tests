@@ -52,7 +52,7 @@ test "moving the orders on one page skips no others" {
 
   var cursor = "not a cursor", seen = List<(Date, Text)>()
   loop {
-    page = list(desk.network, desk.state, cursor, desk.now)
+    page = list(desk.network, desk.state, cursor, desk.now, limit: 50)
     expect 1 <= page.visits.size <= 50
     for each in page.visits {
       seen.push((each.date, each.order))

@@ -1,5 +1,6 @@
 // Turns a request into its reply. A write is answered only once it's safely on disk, and a read
 // sees only what's on disk.
+import cores
 import error
 import json
 import server/rules
@@ -79,7 +80,7 @@ fn run(network: Network, request: Request) -> Reply {
       orders.cancel(edit state, name.order)
       :canceled
     })
-    :at_risk(query) => :at_risk(risks.list(network, database.state(), query.cursor, Clock.now()))
+    :at_risk(query) => list_risks(network, query.cursor)
     :order(name) => :order(orders.report(database.state(), name.order))
     :requote(visit) => :requote(NewDate {
       date: moves.requote(network, database.state(), visit.order, visit.from, Clock.now()),
@@ -97,6 +98,14 @@ fn run(network: Network, request: Request) -> Reply {
       :shipped(inventory.receipt(state, shipment))
     })
   }
+}
+
+// This may read every order, so it lets other requests be answered meanwhile.
+fn list_risks(network: Network, cursor: Str) -> Reply {
+  (state, now) = (database.state(), Clock.now())
+  page = cores.compute(() => risks.list(network, state, cursor, now))
+    else return error_reply("server_error", "the server is busy, so send that again")
+  :at_risk(page)
 }
 
 // Changes run one at a time, so what `make_edit` checks still holds when it's saved.

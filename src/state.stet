@@ -55,16 +55,6 @@ pub data Visit { date: Date, basket: Basket, collect: Bool }
 
 pub spec fn Visit.day(self) -> Day { @date.day_number() }
 
-// An order's visits, by date, order and depot.
-data OrderIndexes { visit: store.Index<(Date, Name, Name)> }
-
-OrderIndexes is store.Indexes<Name, Order> {
-  fn add_keys(edit self, name: Name, order: Order) {
-    :booked(booking) = order else return
-    for visit in booking.visits { @visit.add((visit.date, name, booking.depot)) }
-  }
-}
-
 // Units that an order needs to be on a truck, and that haven't left the warehouse yet.
 pub data Pick {
   warehouse: Name,
@@ -105,7 +95,7 @@ data Total { units: Size }
 
 pub type State {
   shelves: store.Table<(Name, Name), Shelf> = store.Table(),  // by warehouse and item
-  orders: store.Table<Name, Order, store.InMemory, OrderIndexes> = store.Table(),
+  orders: store.Table<Name, Order> = store.Table(),
   picks: store.Table<PickKey, Pick, store.InMemory, PickIndexes> = store.Table(),
   // by order, warehouse and truck
   shipped_at: store.Table<(Name, Name, Date), Moment> = store.Table(),
@@ -341,21 +331,24 @@ pub fn State.each_booking(self, look_at: fn(Name, Booking)) {
   }
 }
 
-// An order's visits on one date come just once.
-pub fn State.visits_after(
-  self,
-  start: (Date, Name)?,
-) -> store.Iter<Name, Order, store.InMemory, store.ByIndex<(Date, Name, Name)>> {
-  visits = @orders.all_by(it => it.visit)
-  if start is some(key) { visits.after(key) } else { visits }
-}
-
 pub fn State.picks_of(self, order: Name) -> List<Pick> { @picks.all().under(order).values() }
 
 pub fn State.orders_with_picks(self) -> Set<Name> {
   var orders = Set<Name>()
   for row in @picks.all() { orders.add(row.key().0) }
   orders
+}
+
+pub fn State.each_order_with_picks(self, look_at: fn(Name, take List<Pick>)) {
+  var order: Name? = none, picks = List<Pick>()
+  for row in @picks.all() {
+    owner = row.key().0
+    if order is some(previous) and previous != owner { look_at(previous, replace(edit picks, [])) }
+    order = owner
+    picks.push(row.value())
+  }
+
+  if order is some(last) { look_at(last, picks) }
 }
 
 pub spec fn State.keeps_other_orders(self, order: Name, before: State) -> Bool {

@@ -25,10 +25,15 @@ pub fn orders(network: Network, state: State, now: Moment) -> List<Name> {
 }
 
 // The cutoff doesn't matter here, since the pick was in before it.
-pub fn is_stranded(network: Network, pick: Pick, visit: Date, now: Moment) -> Bool {
+fn is_stranded(network: Network, pick: Pick, visit: Date, now: Moment) -> Bool {
+  pick.truck.day_number() >= network.warehouses[pick.warehouse].time_zone.today(now)
+    and misses_visit(network, pick, visit)
+}
+
+// The pick's truck no longer runs, or is no longer in time.
+pub fn misses_visit(network: Network, pick: Pick, visit: Date) -> Bool {
   warehouse = network.warehouses[pick.warehouse]
   truck = pick.truck.day_number()
-  if truck < warehouse.time_zone.today(now) { return false }
   route = network.route(pick.warehouse, pick.depot) else return true
   not route.runs_on(warehouse, truck) or truck + route.transit_days > visit.day_number()
 }
