@@ -101,8 +101,20 @@ def check_largest_basket(pool):
     page = ask(WAREHOUSE, op="picks", warehouse=WAREHOUSES[0], through=offer["date"])
     assert [pick["item"] for pick in page["picks"]] == ITEMS and "next" in page
     assert quote(basket)["result"] == "unavailable"
+    check_largest_move(order, *[visit["date"] for visit in offer["split"]])
     assert ask(STOREFRONT, op="cancel", order=order)["result"] == "canceled"
     assert quote(basket, padded_size=MAX_REQUEST_SIZE + 1, tries=1) is None
+
+
+def check_largest_move(order, first, last):
+    def send(op, date, **members):
+        request = {"op": op, "order": order, "from": date, **members}
+        return timed(f"the largest {op}", lambda: ask(STOREFRONT, **request))
+
+    assert send("move", first, revision=0, to=last)["revision"] == 1
+    assert send("requote", last)["date"] == last
+    assert send("move", last, revision=1, to=days_from_now(999))["revision"] == 2
+    assert len(ask(STOREFRONT, op="order", order=order)["visits"]) == 2
 
 
 def batches_arrive(batches):
@@ -155,6 +167,21 @@ def check_new_schedules():
     lines = timed("naming 3,000 orders", lambda: restart(transit_days=365, stops=999))
     assert len(lines) == 3001 and lines[-2] == ["stranded:", largest]
     assert lines[-1] == ["overbooked:", "d" * 64, date, *others, largest]
+
+    at_risk = timed("listing 3,000 visits at risk", visits_at_risk)
+    assert [visit["order"] for visit in at_risk] == [line[1] for line in lines[:-1]]
+    assert at_risk[-1] == {"order": largest, "date": date, "causes": ["truck", "crew"]}
+    receipt = ask(WAREHOUSE, op="ship", order=largest, warehouse=WAREHOUSES[4], truck=truck)
+    assert receipt["items"] == {item: 1000 for item in ITEMS}
+
+
+def visits_at_risk():
+    visits, cursor = [], ""
+    while cursor is not None:
+        page = ask(STOREFRONT, op="at_risk", cursor=cursor)
+        visits += page["visits"]
+        cursor = page.get("next")
+    return visits
 
 
 write_network()
