@@ -8,8 +8,12 @@ import ./desk { Desk, march }
 import ./catalog { Basket }
 import ./crews { Capacity }
 import ./inventory
+import ./moves
 import ./names { Name, Quantity }
 import ./network { Network, NetworkFile }
+import ./orders
+import ./protocol { Move, Risk, Shipment, VisitAtRisk }
+import ./risks
 import ./shelves { Batch, Shelf }
 import ./state { Visit }
 import ./waits { Blocker, Cause, Wait }
@@ -116,13 +120,16 @@ fn network_with(upsets: [Upset]) -> Network {
 
 // Stock on hand and batches have no order or visit. Stock on hand has no day either.
 data Entry { site: Site, item: Text, day: Int?, units: Int, order: Text? = none, visit: Int = 0 }
-data Stop { order: Text, depot: Depot, day: Int, collect: Bool }
+data Stop { order: Text, depot: Depot, day: Int, collect: Bool, basket: Basket }
+
+// A pick that has shipped, and when it was then due at the depot.
+data Shipped { pick: Entry, arrival: Int }
 
 data Model {
   hour: Int = 17,
   entries: List<Entry> = [],
   stops: List<Stop> = [],
-  shipped: List<Entry> = [],
+  shipped: List<Shipped> = [],
   upsets: List<Upset> = [],
 }
 
@@ -334,7 +341,7 @@ fn Model.pick(edit self, order: Str, depot: Depot, item: Str, units: Int, visit:
       if missing == 0 or not @can_catch(site, depot, truck, visit) { continue }
       share = min(missing, @spare(site, item, truck))
       pick = Entry { site, item, day: truck, units: share, order, visit }
-      if @shipped.any(gone => is_same_load(gone, pick)) { continue }
+      if @shipped.any(gone => is_same_load(gone.pick, pick)) { continue }
       if share > 0 {
         @entries.push(pick)
         missing -= share
@@ -383,13 +390,18 @@ fn Model.pick_again(edit self) -> List<Text> {
   named
 }
 
+fn Model.is_overbooked(self, depot: Depot, day: Int) -> Bool {
+  (stops, collections) = @capacity(depot, day)
+  booked = @stops.filter(stop => stop.depot == depot and stop.day == day)
+  booked.size > stops or booked.count(stop => stop.collect) > collections
+}
+
 fn Model.overbooked(self) -> List<Text> {
   var lines = List<Text>()
   for depot in Depot.all {
     for day in @today(depot.clock)..=@last_day() {
-      (stops, collections) = @capacity(depot, day)
-      booked = @stops.filter(stop => stop.depot == depot and stop.day == day)
-      if booked.size > stops or booked.count(stop => stop.collect) > collections {
+      if @is_overbooked(depot, day) {
+        booked = @stops.filter(stop => stop.depot == depot and stop.day == day)
         orders = booked.map(stop => copy stop.order).sorted().join(" ")
         lines.push("overbooked: {depot} {date_at(day)} {orders}")
       }
@@ -397,6 +409,90 @@ fn Model.overbooked(self) -> List<Text> {
   }
 
   lines.sorted()
+}
+
+fn Model.stops_of(self, order: Str) -> List<Stop> { @stops.filter(stop => stop.order == order) }
+
+// By the routes as they are now.
+fn Model.arrival(self, pick: Entry) -> Int? {
+  depot = @depot_of(try pick.order)
+  if @sites(depot).has(pick.site) { (try pick.day) + @transit(pick.site, depot) } else { none }
+}
+
+fn Model.collects_too_early(self, order: Str, from: Int, to: Int) -> Bool {
+  moved = @stops_of(order).map(stop => (stop, if stop.day == from { to } else { stop.day }))
+  moved.any(((goods, due)) => moved.any(((collection, collected)) => {
+    not goods.basket.is_empty()
+      and collection.collect
+      and goods.day <= collection.day
+      and due > collected
+  }))
+}
+
+// Returns none if the date can't be kept.
+fn Model.after_move(self, order: Str, from: Int, to: Int) -> Model? {
+  depot = @depot_of(order)
+  if not (0 <= to - @today(depot.clock) <= horizon) { return none }
+
+  // Each stop is put aside, and then has to find room as a new one would.
+  aside = -99
+  var after = copy self
+  for edit stop in after.stops {
+    if stop.order == order and stop.day == from { stop.day = aside }
+  }
+
+  for at, stop in @stops {
+    if after.stops[at].day != aside { continue }
+    if after.obstacle(depot, stop.collect, to) is not none { return none }
+    after.stops[at].day = to
+  }
+
+  for edit gone in after.shipped {
+    if gone.pick.order != order or gone.pick.visit != from { continue }
+    if to < gone.arrival or to < (@arrival(gone.pick) else to) { return none }
+    gone.pick.visit = to
+  }
+
+  lost = @entries.filter(entry => entry.order == order and entry.visit == from)
+  after.entries.retain(entry => not lost.has(entry))
+  for pick in lost {
+    if not after.pick(order, depot, pick.item, pick.units, to) { return none }
+  }
+
+  after
+}
+
+fn Model.leaves_nobody_shorter(self, before: Model) -> Bool {
+  @entries.filter(entry => not before.entries.has(entry)).all(pick => {
+    every day in @today(pick.site)..=@last_day() {
+      @balance(pick.site, pick.item, day) >= min(before.balance(pick.site, pick.item, day), 0)
+    }
+  })
+}
+
+fn Model.at_risk(self) -> List<VisitAtRisk> {
+  var visits = List<VisitAtRisk>()
+  for stop in @stops.sorted_by(stop => (stop.day, stop.order[..])) {
+    picks = @entries.filter(entry => entry.order == stop.order and entry.visit == stop.day)
+    var causes = List<Risk>()
+    if picks.any(pick => @balance(pick.site, pick.item, pick.day else 0) < 0) {
+      causes.push(:stock)
+    }
+
+    if picks.any(pick => @is_stranded(pick) or (pick.day else 0) < @today(pick.site)) {
+      causes.push(:truck)
+    }
+
+    if stop.day >= @today(stop.depot.clock) and @is_overbooked(stop.depot, stop.day) {
+      causes.push(:crew)
+    }
+
+    if not causes.is_empty() {
+      visits.push_unique(VisitAtRisk { order: stop.order, date: date_at(stop.day), causes })
+    }
+  }
+
+  visits
 }
 
 data Game {
@@ -408,7 +504,7 @@ data Game {
 }
 
 // A request that was carried out, and whose datagram may come again at any time.
-type Sent = booking(Name, Depot, List<Visit>) | shipment(Name, time.Date, Site)
+type Sent = booking(Name, Depot, List<Visit>) | shipment(Name, time.Date, Site) | move(Move)
 
 fn Game.restock(edit self, site: Site, item: Str) {
   @model.entries.retain(
@@ -480,7 +576,7 @@ fn Game.book(edit self, depot: Depot, visits: [Visit]) {
   for at, visit in visits {
     day = day_of(visit.date)
     expect before.can_deliver(depot, visit.basket, visit.collect, day)
-    @model.stops.push(Stop { order, depot, day, collect: visit.collect })
+    @model.stops.push(Stop { order, depot, day, collect: visit.collect, basket: visit.basket })
     in_time = picks.filter(pick => before.can_catch(pick.site, depot, pick.day else 0, day))
     for item in items {
       expect in_time.sum(pick => if pick.item == item { pick.units } else { 0 })
@@ -539,14 +635,7 @@ fn Game.restart(edit self) {
   expect @desk.restart()
     == @model.pick_again().map(order => "stranded: {order}") + @model.overbooked()
   for order in 1..=@orders { @compare_picks("{order}") }
-
-  // Nobody is short because of it.
-  for pick in @model.entries.filter(entry => not before.entries.has(entry)) {
-    for day in before.today(pick.site)..=before.last_day() {
-      expect @model.balance(pick.site, pick.item, day)
-        >= min(before.balance(pick.site, pick.item, day), 0)
-    }
-  }
+  expect @model.leaves_nobody_shorter(before)
 }
 
 fn Game.cancel(edit self) {
@@ -593,7 +682,11 @@ fn Game.ship(edit self) {
 
   @desk.ship(order, truck, first.site.name)
   @sent.push(:shipment(order, truck, first.site))
-  @model.shipped.push(first)
+  for pick in load {
+    @model.shipped.push(Shipped { pick, arrival: @model.arrival(pick) else pick.visit })
+  }
+
+  @compare_receipt(order, truck, first.site)
   @model.entries.retain(entry => not is_same_load(entry, first))
   for pick in load {
     @model.entries.push(Entry { site: pick.site, item: pick.item, day: none, units: -pick.units })
@@ -617,8 +710,84 @@ fn Game.repeat(edit self) {
       expect @desk.book(order, visits, depot.postal_code) fails :order_canceled
     }
     :booking(order, depot, visits) => @desk.book(order, visits, depot.postal_code)
-    :shipment(order, truck, site) => @desk.ship(order, truck, site.name)
+    :shipment(order, truck, site) => {
+      @desk.ship(order, truck, site.name)
+      @compare_receipt(order, truck, site)
+    }
+    :move(request) if @canceled.has(request.order) => {
+      expect @desk.send_move(request) fails :order_canceled
+    }
+    :move(request) if request.revision + 1 == @revision(request.order) => {
+      expect @desk.send_move(request) == request.revision + 1
+    }
+    :move(request) => { expect @desk.send_move(request) fails :stale_revision }
   }
+}
+
+fn Game.compare_receipt(self, order: Name, truck: time.Date, site: Site) {
+  var expected = Map<Name, Int>()
+  for Shipped { pick, .. } in @model.shipped {
+    if pick.order == order and pick.site == site and pick.day == day_of(truck) {
+      expected.get_or_insert(pick.item, 0) += pick.units
+    }
+  }
+
+  expect inventory.receipt(@desk.state, Shipment { order, warehouse: site.name, truck }).items
+    == expected
+}
+
+fn Game.revision(self, order: Name) -> Int {
+  @sent.count(sent => sent is :move(request) and request.order == order)
+}
+
+// Checks a visit's requote, and then moves it to that date, to one of its order's or to any day.
+fn Game.move(edit self) {
+  if @model.stops.is_empty() { return }
+  stop = sim.one_of(@model.stops)
+  (order, from): (Name, Int) = (stop.order, stop.day)
+  earliest = @model.first_day(stop.depot, day => {
+    (day >= from or not @model.collects_too_early(order, from, day))
+      and @model.after_move(order, from, day) is not none
+  })
+
+  expect moves.requote(@desk.network, @desk.state, order, date_at(from), @desk.now)
+    == earliest.map(day => date_at(day))
+
+  to = match Sim.below(3) {
+    0 => earliest else from
+    1 => sim.one_of(@model.stops_of(order)).day
+    else => @model.today(stop.depot.clock) - 1 + Sim.below(horizon + 3)
+  }
+
+  request = Move { order, revision: @revision(order), from: date_at(from), to: date_at(to) }
+  if @model.collects_too_early(order, from, to) {
+    expect @desk.send_move(request) fails :collection_too_early
+  } else if @model.after_move(order, from, to) is some(after) {
+    expect @desk.send_move(request) == request.revision + 1
+    expect after.leaves_nobody_shorter(@model)
+    @sent.push(:move(request))
+    @model = after
+  } else {
+    expect @desk.send_move(request) fails :date_gone
+  }
+
+  @compare_picks(order)
+  report = orders.report(@desk.state, order)
+  expect report.revision == @revision(order)
+  expect report.visits == @model.stops_of(order).sorted_by(each => each.day).map(each => {
+    Visit { date: date_at(each.day), basket: each.basket, collect: each.collect }
+  })
+}
+
+fn Game.compare_risks(self) {
+  var found = List<VisitAtRisk>(), cursor = ""
+  loop {
+    page = risks.list(@desk.network, @desk.state, cursor, @desk.now, limit: 2)
+    found.extend(page.visits)
+    cursor = page.next else break
+  }
+
+  expect found == @model.at_risk()
 }
 
 // Each shelf's report has the model's units, and the first day on which its orders are short.
@@ -683,6 +852,21 @@ test "restarts on other schedules agree with the model" {
     for step in 0..60 {
       game.take_step()
       if step % 5 == 4 { game.restart() }
+    }
+
+    game.audit()
+  })
+}
+
+test "moves, requotes and the visits at risk agree with the model" {
+  set_time_limit(120s)
+  simulate(() => {
+    var game = Game()
+    for step in 0..50 {
+      game.take_step()
+      if step % 10 == 9 { game.restart() }
+      if step % 2 == 1 { game.move() }
+      game.compare_risks()
     }
 
     game.audit()
