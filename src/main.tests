@@ -696,3 +696,69 @@ test "a visit whose load never shipped is at risk, and can move though its date 
     expect picks_at("reno") == "A queen*1 on 14" and at_risk() == "[]"
   })
 }
+
+test "moves and a booking at once can't share the last stop, and a loser keeps its place" {
+  in_january(() => {
+    _ = supply("queen", 0, 9)
+    expect book_visits("X", one_on("queen", "01-26")) == booked
+    for order in ["0", "1"] { expect book_visits(order, queen_on_the_23rd) == booked }
+    replies = simulate(only: [], () => tasks.map_index(3, i => {
+      if i == 2 { return book_visits("2", one_on("queen", "01-26")) }
+      move("{i}", 0, "01-23", "01-26", "client-{i}")
+    }))
+
+    expect replies.count(reply => is_error(reply, "date_gone")) == 2
+    for i in 0..2 {
+      expect picks_at("reno")
+        .contains("{i} queen*1 on {if replies[i] == moved(1) { 25 } else { 21 }}")
+    }
+  })
+}
+
+test "of two moves at one revision, one wins, along with its copy" {
+  in_january(() => {
+    _ = supply("queen", 0, 9)
+    expect book_visits("A", queen_on_the_23rd) == booked
+    dates = ["01-26", "01-30", "01-26"]
+    replies = simulate(
+      only: [],
+      () => tasks.map_index(3, i => move("A", 0, "01-23", dates[i], "client-{i}")),
+    )
+    winner = replies.find(moved(1)) else panic("no move won")
+    expect replies[0] == replies[2] and is_error(replies[1 - winner], "stale_revision")
+    expect look_up("A").contains(dates[winner]) and queens().ends_with(`"promised":1`)
+  })
+}
+
+test "a shipment that races a move takes just the items that it gives" {
+  in_january(() => {
+    _ = supply("queen", 0, 2)
+    expect book_visits("A", "{one_on("queen", "01-19")},{queen_on_the_23rd}") == booked
+    replies = simulate(only: [], () => tasks.map_index(2, i => {
+      if i == 0 {
+        move("A", 0, "01-23", "01-20", "shop")
+      } else {
+        ship("A", "reno", "01-18", "dock")
+      }
+    }))
+
+    left = if picks_at("reno") == "" { 0 } else { 1 }
+    expect replies == [moved(1), "\"result\":\"shipped\",\"items\":\{\"queen\":{2 - left}}"]
+    expect queens().ends_with("\"on_hand\":{left},\"batches\":[],\"promised\":{left}")
+  })
+}
+
+test "whatever fails, a move happens whole or not at all, and sending it again moves once" {
+  in_january(() => {
+    _ = supply("queen", 0, 1)
+    expect book_visits("A", queen_on_the_23rd) == booked
+    reply = simulate(() => move("A", 0, "01-23", "01-26", "first-try"))
+    power_loss()
+    start([])
+    (order, picks) = (look_up("A"), picks_at("reno"))
+    expect order.contains("01-26") and picks == "A queen*1 on 25"
+      or reply != moved(1) and order.contains("01-23") and picks == "A queen*1 on 21"
+
+    expect move("A", 0, "01-23", "01-26") == moved(1) and picks_at("reno") == "A queen*1 on 25"
+  })
+}
