@@ -1,11 +1,13 @@
 // Moves an order's visits to another date. A move edits a draft of the State, which is discarded if
 // it fails, so the visits never lose their old place without getting the new one.
+part proofs/moves
+
 import time { Date }
 import ./arrivals
 import ./calendar { date_of, Day }
 import ./catalog { Needs }
-import ./crews { Diary }
-import ./losses
+import ./crews { Diary, no_work }
+import ./losses { harms_nobody }
 import ./names { Name }
 import ./network { Network }
 import ./orders
@@ -15,10 +17,53 @@ import ./promise { Outlook }
 import ./protocol { Move }
 import ./rejection { Rejection }
 import ./state { Booking, State, Visit }
-import ./terms { Setting }
+import ./terms { goods_stay_due, moves_just, Setting, units_picked }
+
+spec fn is_latest(state: State, request: Move) -> Bool {
+  state.order(request.order) is some(:booked(booking))
+    and booking.moved is some(latest)
+    and latest.revision == request.revision + 1
+    and latest.from == request.from
+    and latest.to == request.to
+}
 
 // Returns the order's new revision.
 pub fn move(edit state: State, network: Network, request: Move, now: Moment) -> Size {
+  spec is_current = request.revision == (old state).revision(request.order)
+  claim if succeeds {
+    result == request.revision + 1 and result == state.revision(request.order)
+  }
+
+  // A copy that's repeated or late changes nothing, and only one of the latest move is confirmed.
+  claim if not is_current {
+    identical(state, old state) and succeeds == is_latest(old state, request)
+  }
+
+  claim if succeeds { is_latest(state, request) }
+
+  claim if succeeds and is_current {
+    (old state).order(request.order) is some(:booked(before))
+      and state.order(request.order) is some(:booked(after))
+      and after.is_move_of(before)
+      and moves_just(before.visits, after.visits, request.from, request.to)
+      and goods_stay_due(before.visits, request.from, request.to)
+      and Setting.at(network, before.depot, now)
+        .has_moved_stops(old state, state, before.visits, request.from, request.to)
+  }
+
+  claim if succeeds {
+    every item: Name {
+      units_picked(state, request.order, item) == units_picked(old state, request.order, item)
+    }
+  }
+
+  // `reserve` claims that its trucks can be caught, and are in time for this day.
+  claim before picking.reserve(_, _, _, _, _, due, _) { due == request.to.day_number() }
+
+  claim harms_nobody(network, old state, state, now)
+  claim state.keeps_other_orders(request.order, old state)
+  claim state.keeps_other_picks(request.order, old state)
+
   Move { order, revision, from, to } = request
   booking = orders.find(state, order)
   if booking.moved is some(latest)
@@ -40,7 +85,7 @@ pub fn move(edit state: State, network: Network, request: Move, now: Moment) -> 
 
   spec setting = Setting.at(network, booking.depot, now)
   picking.reserve(edit state, order, booking.depot, options.goods, needs, day, proof_only(setting))
-  for visit in visits { state.add_stop(booking.depot, Visit { ..visit, date: to }) }
+  add_stops(edit state, booking.depot, visits, to)
   state.put_order(order, :booked(booking.after_move(from, to)))
   state.revision(order)
 }
@@ -92,13 +137,40 @@ fn give_up(
   visits: [Visit],
   date: Date,
 ) -> Needs {
-  for visit in visits { state.remove_stop(depot, visit) }
+  claim state.keeps_other_picks(order, old state) and adds_no_stops(old state, state)
+  claim every now: Moment { harms_nobody(network, old state, state, now) }
+  claim every item: Name {
+    units_picked(state, order, item) + (result.get(item) else 0)
+      == units_picked(old state, order, item)
+  }
+
+  for visit in visits {
+    invariant adds_no_stops(old state, state)
+
+    state.remove_stop(depot, visit)
+  }
+
+  lost = losses.release(edit state, network, order, (_, visit) => visit == date)
   var needs = Needs()
-  for loss in losses.release(edit state, network, order, (_, visit) => visit == date) {
+  for at, loss in lost {
+    invariant every item: Name {
+      (needs.get(item) else 0) == lost[..at].sum(done => done.units_of(item))
+    }
+
     needs.get_or_insert(loss.item, 0) += loss.units
   }
 
   needs
+}
+
+fn add_stops(edit state: State, depot: Name, visits: [Visit], to: Date) {
+  claim has_added_stops(old state, state, depot, visits, to)
+
+  for at, visit in visits {
+    invariant has_added_stops(old state, state, depot, visits[..at], to)
+
+    state.add_stop(depot, Visit { ..copy visit, date: to })
+  }
 }
 
 // All that decides where visits can go, once they've given up their place.
@@ -114,6 +186,10 @@ fn find_options(
   needs: Needs,
   now: Moment,
 ) -> Options? {
+  claim if result is some(options) {
+    options.are_true_of(Setting.at(network, booking.depot, now), state, needs)
+  }
+
   depot = try network.depots.get(booking.depot)
   today = depot.time_zone.today(now)
   last_day: Day = today + network.horizon_days

@@ -120,14 +120,18 @@ pub fn read_request(datagram: [u8]) -> Request {
 
 pub fn write_reply(id: Name, take reply: Reply) -> Text {
   has_items = reply is :shipped(Receipt { items: some(_) })
-  text = json.encode(ReplyMessage { id, reply: format.Flat(reply) })
+  text = encode(id, reply)
 
   // A warehouse has to hear that its load has shipped, even if the list can't be sent.
   if has_items and text.size > max_reply_size {
-    return write_reply(id, :shipped(Receipt { items: none }))
+    return encode(id, :shipped(Receipt { items: none }))
   }
 
   text
+}
+
+fn encode(id: Name, take reply: Reply) -> Text {
+  json.encode(ReplyMessage { id, reply: format.Flat(reply) })
 }
 
 pub fn error_reply(error: Str, message: Str) -> Reply { :error(Problem { error, message }) }

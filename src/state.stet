@@ -447,9 +447,13 @@ pub fn State.is_repicked(self, order: Name, before: State) -> Bool {
 // Since `before`, nothing has changed but this order's picks and their totals.
 pub spec fn State.only_repicks(self, order: Name, before: State) -> Bool {
   identical(self, State { ..before, picks: @picks, promised: @promised, repicks: @repicks })
-    and every key: PickKey {
-      key.0 == order or identical(@picks.row(key), before.picks.row(key))
-    }
+    and @keeps_other_picks(order, before)
+}
+
+pub spec fn State.keeps_other_picks(self, order: Name, before: State) -> Bool {
+  every key: PickKey {
+    key.0 == order or identical(@picks.row(key), before.picks.row(key))
+  }
 }
 
 // Takes `units` out of one of the order's picks, and leaves it with `portions`.

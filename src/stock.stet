@@ -83,6 +83,8 @@ pub fn Ledger.first_shortage(self, day: Day) -> Day? {
 
 // The days of the trucks by which more has been promised than there is, even those that have gone.
 pub fn Ledger.short_trucks(self) -> Set<Day> {
+  claim every lot in @promised { result.has(lot.day) == (balance(self, lot.day) < 0) }
+
   trucks = @promised.map(lot => lot.day)
   first = trucks.min() else return Set()
   balances = @balances(first, trucks.max() else first)

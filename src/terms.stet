@@ -216,3 +216,46 @@ pub spec fn Setting.fits(self, state: State, visit: Visit) -> Bool {
   booked.stops <= capacity.stops
     and (not visit.collect or booked.collections <= capacity.collections)
 }
+
+// ## What a move does
+
+spec fn day_after_move(visit: Visit, from: Date, to: Date) -> Day {
+  if visit.date == from { to.day_number() } else { visit.day() }
+}
+
+pub spec fn moves_just(before: [Visit], after: [Visit], from: Date, to: Date) -> Bool {
+  before.size == after.size
+    and every at, visit in before { after[at].day() == day_after_move(visit, from, to) }
+}
+
+// Goods that were due by a collection's day still are.
+pub spec fn goods_stay_due(visits: [Visit], from: Date, to: Date) -> Bool {
+  every goods in visits {
+    every other in visits {
+      if other.collect and not goods.basket.is_empty() and goods.day() <= other.day() {
+        day_after_move(goods, from, to) <= day_after_move(other, from, to)
+      }
+    }
+  }
+}
+
+// The new day is within the horizon, the moved visits fit on it, and no other day has more to do.
+pub spec fn Setting.has_moved_stops(
+  self,
+  before: State,
+  after: State,
+  visits: [Visit],
+  from: Date,
+  to: Date,
+) -> Bool {
+  home = @network.depots.get(@depot) else return false
+  0 <= to.day_number() - home.time_zone.today(@now) <= @network.horizon_days
+    and (every visit in visits {
+      visit.date != from or @fits(after, Visit { ..visit, date: to })
+    })
+    and every depot: Name, date: Date {
+      depot == @depot and date == to
+        or after.workload(depot, date).stops <= before.workload(depot, date).stops
+          and after.workload(depot, date).collections <= before.workload(depot, date).collections
+    }
+}
