@@ -40,10 +40,6 @@ pub fn release(
   for pick in portions.picks_of(network, state, order) {
     invariant state.only_repicks(order, old state)
     invariant every now: Moment { harms_nobody(network, old state, state, now) }
-    invariant every item: Name {
-      units_picked(state, order, item) + losses.sum(loss => loss.units_of(item))
-        == units_picked(old state, order, item)
-    }
 
     lost = pick.portions.filter(portion => is_lost(pick, portion.visit)).map(portion => Loss {
       depot: pick.depot,

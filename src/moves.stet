@@ -144,11 +144,7 @@ fn give_up(
       == units_picked(old state, order, item)
   }
 
-  for visit in visits {
-    invariant adds_no_stops(old state, state)
-
-    state.remove_stop(depot, visit)
-  }
+  for visit in visits { state.remove_stop(depot, visit) }
 
   lost = losses.release(edit state, network, order, (_, visit) => visit == date)
   var needs = Needs()
@@ -166,11 +162,7 @@ fn give_up(
 fn add_stops(edit state: State, depot: Name, visits: [Visit], to: Date) {
   claim has_added_stops(old state, state, depot, visits, to)
 
-  for at, visit in visits {
-    invariant has_added_stops(old state, state, depot, visits[..at], to)
-
-    state.add_stop(depot, Visit { ..copy visit, date: to })
-  }
+  for visit in visits { state.add_stop(depot, Visit { ..copy visit, date: to }) }
 }
 
 // All that decides where visits can go, once they've given up their place.

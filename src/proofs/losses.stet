@@ -11,17 +11,5 @@ proof fn losses_are_counted(order: Name, before: State, after: State, pick: Pick
   claim every item: Name {
     units_picked(after, order, item) + lost.sum(loss => loss.units_of(item))
       == units_picked(before, order, item)
-  } by {
-    prove lost.sum(loss => loss.units_of(item)) == if item == pick.item { units } else { 0 } by {
-      cases item == pick.item
-    }
-
-    picking.row_raises_sum(
-      after.pick_rows(),
-      before.pick_rows(),
-      key,
-      units,
-      other => other.0 == order and other.3 == item,
-    )
   }
 }

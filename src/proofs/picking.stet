@@ -138,7 +138,7 @@ proof fn spare_pick_harms_nobody(setting: Setting, before: Books, after: Books, 
   }
 }
 
-pub proof fn row_raises_sum(
+proof fn row_raises_sum(
   before: [PickRow],
   after: [PickRow],
   key: (Name, Name, Date, Name),
