@@ -9,6 +9,7 @@ pub data Trip { warehouse: Name, depot: Name, truck: Date }
 
 // Returns none if the route has gone.
 fn Trip.arrival(self, network: Network) -> Date? {
+  if not network.depots.has(@depot) { return none }
   route = try network.route(@warehouse, @depot)
   date_of(@truck.day_number() + route.transit_days)
 }
@@ -28,15 +29,17 @@ pub fn Trip.arrivals(self, network: Network, visits: [Visit], portions: [Portion
   arrivals
 }
 
-// The date by which all that has shipped for the visits on `date` is there, if anything has.
+// The date by which all that has shipped for the visits on `date` is there, if anything has. This
+// looks at their picks, so ask before those are given up.
 pub fn latest(network: Network, state: State, order: Name, booking: Booking, date: Date) -> Date? {
   var dates = List<Date>()
   for (warehouse, truck) in state.shipped_loads(order) {
     trip = Trip { warehouse, depot: booking.depot, truck }
 
     // A load that wasn't saved is from an older build, and so from before any move.
-    arrivals = state.load(order, warehouse, truck)?.arrivals
-      else trip.arrivals(network, booking.first_visits(), [])
+    saved = state.load(order, warehouse, truck)
+    if saved is none and has_shipped_nothing(state, order, booking, date) { continue }
+    arrivals = saved?.arrivals else trip.arrivals(network, booking.first_visits(), [])
     for at, arrival in arrivals {
       // The route may have become slower since the load shipped.
       if booking.visits[at].date == date {
@@ -46,4 +49,21 @@ pub fn latest(network: Network, state: State, order: Name, booking: Booking, dat
   }
 
   dates.max()
+}
+
+// The picks for the visits on `date` still hold their whole baskets. That's never so of a bundle,
+// which may have had other items when it was booked.
+fn has_shipped_nothing(state: State, order: Name, booking: Booking, date: Date) -> Bool {
+  var missing = Map<Name, Int>()
+  for visit in booking.visits.filter(visit => visit.date == date) {
+    for product, quantity in visit.basket { missing.get_or_insert(product, 0) += quantity }
+  }
+
+  for pick in state.picks_of(order) {
+    for portion in pick.portions {
+      if portion.visit == date { missing.get_or_insert(pick.item, 0) -= portion.units }
+    }
+  }
+
+  missing.all((_, units) => units == 0)
 }

@@ -19,7 +19,7 @@ fn Desk.drop_the_dallas_route(edit self) {
 // The base leaves Dallas on the 3rd and arrives on the 8th.
 fn desk_with_base_on_the_9th(other: Visit) -> Desk {
   var desk = Desk()
-  desk.stock("reno", "queen", 1)
+  for item in ["queen", "twin", "pillow"] { desk.stock("reno", item, 1) }
   desk.stock("dallas", "base", 1)
   desk.book("a", [visit(9, "base"), other])
   desk
@@ -53,16 +53,40 @@ test "a load that ships after its route has gone arrives on its visit's date" {
   expect desk.arrivals() == [9, 0]
 }
 
+// Ships as an older build did, which saved nothing about the load.
+fn Desk.ship_the_old_way(edit self, warehouse: Name) {
+  for pick in @state.picks_of("a").filter(pick => pick.warehouse == warehouse) {
+    @state.remove_pick("a", pick)
+    @state.mark_shipped("a", warehouse, pick.truck, @now)
+  }
+}
+
 test "an old load counts for each visit that brings goods after its truck's day" {
   (other, by_route, with_no_route) = each(
-    (visit(13, "queen"), 8, 13),
-    (visit(6, "queen"), 8, 6),
-    (visit(3, "queen"), 0, 0),
+    (visit(13, "twin-set"), 8, 13),
+    (visit(6, "twin-set"), 8, 6),
+    (visit(3, "twin-set"), 0, 0),
     (visit(13, "", collect: true), 0, 0),
   )
   var desk = desk_with_base_on_the_9th(other)
-  desk.state.mark_shipped("a", "dallas", march(3), desk.now)
+  desk.ship_the_old_way("dallas")
   expect desk.arrivals() == [8, by_route]
   desk.drop_the_dallas_route()
   expect desk.arrivals() == [9, with_no_route]
+}
+
+test "an old load doesn't hold back a visit whose items are all still to ship" {
+  var desk = desk_with_base_on_the_9th(visit(6, "queen"))
+  desk.ship_the_old_way("dallas")
+  expect desk.requote("a", 6) == 2 and desk.move("a", 6, 6) == 1
+  expect desk.move("a", 9, 6) fails :date_gone
+  expect desk.move("a", 9, 20) == 2 and desk.requote("a", 20) == 9
+}
+
+test "an old load holds back two visits on one date, though the picks would fill either" {
+  var desk = Desk()
+  for warehouse in ["reno", "dallas"] { desk.stock(warehouse, "queen", 1) }
+  desk.book("a", [visit(9, "queen"), visit(9, "queen")])
+  desk.ship_the_old_way("dallas")
+  expect desk.arrivals() == [8, 8]
 }

@@ -77,9 +77,10 @@ pub fn move(edit state: State, network: Network, request: Move, now: Moment) -> 
     fail Rejection.collection_too_early
   }
 
+  arrival = arrivals.latest(network, state, order, booking, from)
   needs = give_up(edit state, network, order, booking.depot, visits, from)
   options =
-    find_options(network, state, order, booking, from, needs, now) else fail Rejection.date_gone
+    find_options(network, state, order, booking, arrival, needs, now) else fail Rejection.date_gone
   day = to.day_number()
   if not options.allow(visits, needs, day) { fail Rejection.date_gone }
 
@@ -94,11 +95,12 @@ pub fn move(edit state: State, network: Network, request: Move, now: Moment) -> 
 pub fn requote(network: Network, state: State, order: Name, from: Date, now: Moment) -> Date? {
   booking = orders.find(state, order)
   visits = visits_on(booking, from)
+  arrival = arrivals.latest(network, state, order, booking, from)
   var draft = copy state
 
   // allow(lost-edit): asking reserves nothing, and frees nothing
   needs = give_up(edit draft, network, order, booking.depot, visits, from)
-  options = try find_options(network, draft, order, booking, from, needs, now)
+  options = try find_options(network, draft, order, booking, arrival, needs, now)
   for day in options.first_day..=options.goods.last_day {
     to = date_of(day)
     if options.allow(visits, needs, day) and not collects_before_goods(booking, from, to) {
@@ -174,7 +176,7 @@ fn find_options(
   state: State,
   order: Name,
   booking: Booking,
-  from: Date,
+  arrival: Date?,
   needs: Needs,
   now: Moment,
 ) -> Options? {
@@ -185,7 +187,6 @@ fn find_options(
   depot = try network.depots.get(booking.depot)
   today = depot.time_zone.today(now)
   last_day: Day = today + network.horizon_days
-  arrival = arrivals.latest(network, state, order, booking, from)
   Options {
     first_day: max(today, arrival?.day_number() else today),
     goods: outlooks.gather_for_order(network, state, order, booking.depot, needs, now, last_day),
