@@ -33,20 +33,24 @@ A request is one JSON object in one datagram of up to 8,192 bytes. It has an `id
 | `quote` | storefront | `postal_code`, `basket`, `collect` | `quote`, with `date`, `waits` and perhaps `split`. Or `unavailable`, with a `cause` and perhaps an `item` |
 | `book` | storefront | `order`, `postal_code`, and `visits`, which is one visit or a quote's `split` | `booked`. A quote reserves nothing, so this can get the error `date_gone`. Ahead of that, a new order gets `collection_too_early` if its collection is dated before its first goods |
 | `cancel` | storefront | `order` | `canceled` |
+| `at_risk` | storefront | for a later page, `cursor` | `at_risk`, with `visits` by date and then order, each with its `order`, `date` and `causes`, and the `next` cursor if there's more |
+| `order` | storefront | `order` | `order`, with `revision`, `postal_code` and the current `visits`, by date. The revision starts at 0, and each move adds one |
+| `requote` | storefront | `order`, `from` (a visit's date) | `requote`, with the earliest `date` that the visit can move to, if there's one. It reserves nothing |
+| `move` | storefront | `order`, its `revision`, and the dates `from` and `to` | `moved`, with the new `revision` |
 | `stock` | warehouse | `warehouse`, `item` | `shelf`, with `version`, `on_hand`, `batches`, `promised`, and `short_on` if orders will run short |
 | `supply` | warehouse | `warehouse`, `item`, the `version` last seen (0 at first), `on_hand`, `batches` | `shelf`. It replaces the count and all the batches, so when a batch comes in, move its units to `on_hand`. After `stale_version`, read the shelf and count again |
 | `picks` | warehouse | `warehouse`, `through` (a date), and for a later page `cursor` | `picks`, which lists what has to go on each truck, with the `next` cursor if there's more |
-| `ship` | warehouse | `order`, `warehouse`, `truck` (its date) | `shipped`, which takes those units off the shelf. Get this before you load them |
+| `ship` | warehouse | `order`, `warehouse`, `truck` (its date) | `shipped`, with the `items` that it took off the shelf. Get this first, and load those, since a move may have changed the load since you read `picks` |
 
 Any request can get the result `error`, with an `error` and a `message`. The errors are `bad_request`, `server_error`, and those in src/rejection.stet.
 
 List a basket's products with what matters most first. A split's first visit is on the earliest day for the first product of which at least one can come before the `date`, and brings whatever else can come then.
 
-A load is all of an order's picks for one truck. A page of `picks` has whole loads, so you can ship them before you ask for the next page. The exception is a load of over 200 different items: if a page has 200 lines, read on to the end of that load before you ship it.
+A load is all of an order's picks for one truck. A page of `picks` has whole loads, so you can ship them before you ask for the next page. The exception is a load of over 200 different items: if a page has 200 lines, read on to the end of that load before you ship it. A repeated `ship` gives the same `items`. They're left out if an older build saved the shipment, or if they don't fit in a datagram, which takes over 800 different items.
 
 A refused booking isn't remembered, so a delayed copy of it could still succeed. After `date_gone`, book the new date under the same `order`, or `cancel` that order if the customer leaves.
 
-A refused shipment isn't remembered either. A delayed copy could succeed once the units are in, and the load would then leave `picks` with nobody told to load it. So a warehouse has to keep track of each refused load itself, and send `ship` again until it gets `shipped`. After `order_canceled`, drop the load. After `no_such_pick`, read `picks` again, since a restart may have moved it.
+A refused shipment isn't remembered either. A delayed copy could succeed once the units are in, and the load would then leave `picks` with nobody told to load it. So a warehouse has to keep track of each refused load itself, and send `ship` again until it gets `shipped`. After `order_canceled`, drop the load. After `no_such_pick`, read `picks` again, since a restart or a move may have put it on another truck.
 
 The `waits` account for each day from today until the date:
 
@@ -58,6 +62,41 @@ The `waits` account for each day from today until the date:
 | `transit` | it's on the road |
 | `crew_off`, `crew_full` | the crew doesn't work that day, or has no stops left |
 | `collections_full` | the crew has a stop, but can't take an old mattress |
+
+## Moving an order
+`at_risk` lists each visit that has any of these causes, in this order. You can move the orders on one page before you ask for the next.
+
+| Cause | The visit |
+|-|-|
+| `stock` | has a pick whose shelf can't cover all the picks due by that truck's day. Moving some of these may save the rest, so ask again |
+| `truck` | has an unshipped pick that's stranded, or whose truck's day has passed at its warehouse |
+| `crew` | is on an overbooked day, today or later |
+
+To go on with the session above, the queens slip to February 8, and the storefront moves the order that needed one. Each `#` line is a reply.
+
+    ask '{"id":"5","token":"warehouse-secret","op":"supply","warehouse":"reno","item":"queen","version":1,"on_hand":0,"batches":[{"ready":"2027-02-08","units":40}]}'
+    # {"result":"shelf","id":"5","version":2,"on_hand":0,"batches":[{"ready":"2027-02-08","units":40}],"promised":1,"short_on":"2027-01-21"}
+    ask '{"id":"6","token":"storefront-secret","op":"at_risk"}'
+    # {"result":"at_risk","id":"6","visits":[{"order":"A-1001","date":"2027-01-23","causes":["stock"]}]}
+    ask '{"id":"7","token":"storefront-secret","op":"order","order":"A-1001"}'
+    # {"result":"order","id":"7","revision":0,"postal_code":"94110","visits":[{"date":"2027-01-23","basket":{"queen":1,"pillow":2},"collect":true}]}
+    ask '{"id":"8","token":"storefront-secret","op":"requote","order":"A-1001","from":"2027-01-23"}'
+    # {"result":"requote","id":"8","date":"2027-02-09"}
+    ask '{"id":"9","token":"storefront-secret","op":"move","order":"A-1001","revision":0,"from":"2027-01-23","to":"2027-02-09"}'
+    # {"result":"moved","id":"9","revision":1}
+    ask '{"id":"10","token":"storefront-secret","op":"at_risk"}'
+    # {"result":"at_risk","id":"10","visits":[]}
+
+The visit on `from`, even a past one, gives up its stop, its collection and its unshipped units, and takes them again for `to` as a booking would, so orders that are short come first. The other visit's picks stay.
+- `to` may equal `from`, so another warehouse can save the date.
+- An order's visits on one date share an `at_risk` entry and move together, with a stop each.
+- Shipped units aren't picked again, and `to` can't be before they arrive. If the order has shipped a load for a truck, the one before it is used.
+- Goods that were due by a collection's day must stay due by it. `requote` may offer a date after the other visit's collection, which then has to move first.
+- A repeat of the order's latest move gets the same reply. Otherwise, any revision but the current one is stale.
+- Errors come in this order: `unknown_order`, `order_canceled`, `stale_revision`, `no_such_visit`, `collection_too_early`, `date_gone`. `order` and `requote` share those that apply.
+- A refused move changes nothing and isn't remembered, so a delayed copy could still succeed until the order's next move.
+
+Older builds didn't save which visit a shipped load was for. **Such a load counts for every visit that it could have been for,** which is each that brings goods and was first booked for after the truck's day, unless the visit has no bundle and its own picks still hold its whole basket. The same goes for a load of old picks that don't name their visit. A load arrives its route's `transit_days` after its truck's day, or if no route says, on the date that the visit had when it shipped.
 
 ## The network file
 example/network.json shows the format. The server reads the file when it starts.
@@ -75,8 +114,8 @@ Before it answers anything, the server picks stranded units again, as a booking 
 A booking saves which visit each unit is for, but older builds didn't. For their splits, the first visit gets the units of each item that arrive first, up to the most that it may still need, and the second gets the rest. Shipped units count toward the first visit only if every shipped load is in time for it, and a truck that leaves on its day or later is never for it.
 
 The server writes a line to standard error for each thing that needs a person, and then starts:
-- `stranded: ORDER` means that some of its stranded units can't be placed, so the whole order is as it was. Supply the stock or restore the truck and restart, or cancel the order.
-- `overbooked: DEPOT DATE ORDER ORDER …` is a crew day, today or later at its depot, with more stops or collections than its capacity. All of that day's orders follow, sorted by name, and they stay booked.
+- `stranded: ORDER` means that some of its stranded units can't be placed, so the whole order is as it was. Supply the stock or restore the truck and restart, or move or cancel the order.
+- `overbooked: DEPOT DATE ORDER ORDER …` is a crew day, today or later at its depot, with more stops or collections than its capacity. All of that day's orders follow, sorted by name, and they stay booked until you move them.
 
 ## What's proved
 These hold for any network, saved data and time. src/terms.stet and src/books.stet say exactly what "can be kept" and "spare" mean.
@@ -90,18 +129,26 @@ These hold for any network, saved data and time. src/terms.stet and src/books.st
 
 **Orders**
 - A booking's picks have exactly the units of its baskets, on trucks that can be caught and are in time for each visit. No existing order is left short by it, or any shorter than it was.
-- A booking adds just its own stops and collections, and leaves those days within the crew's capacity. No other request can use the code that adds picks and stops.
+- A booking adds just its own stops and collections, and leaves those days within the crew's capacity. No other request but `move` can use the code that adds picks and stops.
 - No new order's collection is dated before its first goods.
 - A new order for a quote's date or its split isn't turned down, if the data and the time are still the same.
 - Once an order is booked or canceled, another booking under its name changes nothing. Nor does another shipment of a load that has shipped, or a stock count that's out of date.
-- A booking under a booked order's name is confirmed just when it has the same visits and postal code, ignoring the code's case and surrounding spaces.
+- A booking under a booked order's name is confirmed just when it has the visits and postal code that were first booked, ignoring the code's case and surrounding spaces.
 - A stock count that's confirmed is what the shelf has. One from before a shipment took units off that shelf is refused, whatever its numbers.
-- No request forgets an order or a shipment, edits an order except to cancel it, gives an old order more picks, drops a pick that isn't shipped or canceled, or changes a shelf without raising its version.
+- No request forgets an order or a shipment, edits an order except to move or cancel it, or changes a shelf without raising its version. Unless it raises an order's revision, it neither gives an old order more picks nor drops a pick that isn't shipped or canceled.
 - A request is carried out only after its role's token has been checked, and no token has both roles. A write succeeds only after the store has accepted it.
+
+**Moves**
+- A move raises the revision by one, and changes just the date of the visits on `from`. The order keeps its baskets, its collections and its unshipped units of each item. No other order or its picks change, and none is left short by it, or any shorter than it was.
+- The new date is from today through the horizon, and the crew has room for the moved stops and collections. No other day gets more work. Each unit that's picked goes on a truck that can be caught and is in time.
+- Goods that were due by a collection's day stay due by it.
+- A move at any revision but the current one changes nothing, and is confirmed just when it repeats an open order's latest move.
+- `at_risk`, `order` and `requote` make no change to the saved data.
+- Which units a visit gives up, that `to` isn't before its shipped units arrive, that a move is accepted whenever it can be, the order of its errors, `requote`'s date and what `at_risk` lists are only tested. That a refused move leaves nothing behind rests on the store, and is tested too.
 
 **Picking again**
 - An order that's picked again has the same units of each item, and no order is left short by it, or any shorter than it was. No visit, stop, shelf, shipment or other order's pick changes.
-- Each unit that's placed goes on a truck that can be caught and is in time for the date that it's placed for. No request can move a pick.
+- Each unit that's placed goes on a truck that can be caught and is in time for the date that it's placed for.
 - Finding the stranded units and their visits, the order in which they're taken, the choice among trucks, that units are placed whenever they can be, and that an order is otherwise named and left as it was are only tested. That no pick joins a load that has shipped is checked at every write.
 
 **Where the proofs stop**
@@ -109,4 +156,4 @@ These hold for any network, saved data and time. src/terms.stet and src/books.st
 - They take the store's word for what it reads and saves, and say nothing about a request that panics.
 - They take these as given, and tests cover them: a place's date and time of day, a date's weekday, a crew's capacity on a date, which token a request needs and whether it has it, and reading and writing JSON. That a quote is given the latest data and time, and a write its request's own fields, is only tested too.
 
-Also only tested: the causes of a wait or of having no date, how much more of the basket goes in a split's first visit, which units a shipment takes off the shelf and when it may leave early, what a cancel frees, the `stock` and `picks` replies, which days are overbooked, and that confirmed writes survive crashes. The tests compare random histories of three depots and two warehouses with a slow model, change the schedules between restarts, race clients against each other, inject disk faults, and run the built server with the largest basket.
+Also only tested: the causes of a wait or of having no date, how much more of the basket goes in a split's first visit, which units a shipment takes off the shelf and when it may leave early, what a cancel frees, the `stock`, `picks`, `order` and `shipped` replies, which days are overbooked, and that confirmed writes survive crashes. The tests compare random histories of three depots and two warehouses with a slow model, change the schedules between restarts, race clients against each other, inject disk faults, and run the built server with the largest basket. slow/many_orders.py times a slipped batch's recovery with 100,000 orders.
