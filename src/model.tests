@@ -402,7 +402,7 @@ fn Model.overbooked(self) -> List<Text> {
     for day in @today(depot.clock)..=@last_day() {
       if @is_overbooked(depot, day) {
         booked = @stops.filter(stop => stop.depot == depot and stop.day == day)
-        orders = booked.map(stop => copy stop.order).sorted().join(" ")
+        orders = Set.of(booked.map(stop => copy stop.order)).keys().sorted().join(" ")
         lines.push("overbooked: {depot} {date_at(day)} {orders}")
       }
     }
