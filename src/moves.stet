@@ -59,6 +59,7 @@ pub fn move(edit state: State, network: Network, request: Move, now: Moment) -> 
 
   // `reserve` claims that its trucks can be caught, and are in time for this day.
   claim before picking.reserve(_, _, _, _, _, due, _) { due == request.to.day_number() }
+  claim never uses State.add_pick except [picking.reserve]
 
   claim harms_nobody(network, old state, state, now)
   claim state.keeps_other_orders(request.order, old state)
