@@ -1,8 +1,7 @@
 # Notes
 
 ## Open questions
-- **When does a shipped load arrive, if its route's `transit_days` has changed since?** Here it's the later of the two days, so a slower route can refuse a move to the date that the visit already has.
-- **How should `shipped` list a load that's too large for a datagram?** That takes over 800 different items with the longest names. Here it leaves `items` out, since the warehouse would otherwise never hear that the load had shipped.
+- **What should a move without `to` do if its first possible day is after the other visit's collection?** The ticket would move it there, which breaks rule 14. Here it gets `collection_too_early`, and the collection has to move first, as for a move with `to`.
 
 ## Rules that must always hold
 1. Nobody is promised units that an existing order needs, even one that's due later.
@@ -21,6 +20,8 @@
 14. Goods that were due by a collection's day stay due by it.
 15. A repeated or late datagram never moves an order twice, or undoes a later move.
 16. `at_risk` lists every visit that has one of its causes, and no other.
+17. A move without `to` never brings my visit forward, and delays it no longer than it has to.
+18. The `date` in a `moved` reply is the date that my visit now has.
 
 ## Other rules
 - Shelf stock may be quoted when a batch covers a later order in time. If that batch then slips, the later order is short.
@@ -41,6 +42,9 @@
 - Existing orders aren't replanned when a batch slips, and `short_on` and `at_risk` report it.
 - A move takes the units that the visit gave up, even if its bundles have changed or gone since it was booked.
 - A move needs a day from today through the horizon, and room on the crew, even if `to` equals `from` or everything has shipped. A visit whose depot has left the network has no such day.
+- A move without `to` takes the first day, on or after `from`, with room on the crew and its goods there. If there's none from today through the horizon, it gets `date_gone`.
+- A move without `to` is a repeat if it has the `revision` and `from` of the order's latest move, even if that one had a `to`. A move with `to` also needs the date that the latest move led to, even if that one had no `to`.
+- If a route's `transit_days` changes after a load ships, the load arrives on the later of the two days. So a slower route can refuse a move to the date that the visit already has.
 - Once a move has put both of an order's visits on one date, they can't be parted.
 - A pick that two visits share puts both at risk if its shelf is short.
 - A `cursor` that can't be read gets the first page.
