@@ -36,7 +36,7 @@ A request is one JSON object in one datagram of up to 8,192 bytes. It has an `id
 | `at_risk` | storefront | for a later page, `cursor` | `at_risk`, with `visits` by date and then order, each with its `order`, `date` and `causes`, and the `next` cursor if there's more |
 | `order` | storefront | `order` | `order`, with `revision`, `postal_code` and the current `visits`, by date. The revision starts at 0, and each move adds one |
 | `requote` | storefront | `order`, `from` (a visit's date) | `requote`, with the earliest `date` that the visit can move to, if there's one. It reserves nothing |
-| `move` | storefront | `order`, its `revision`, and the dates `from` and `to` | `moved`, with the new `revision` |
+| `move` | storefront | `order`, its `revision`, and the dates `from` and `to` | `moved`, with the new `revision` and the visit's new `date` |
 | `stock` | warehouse | `warehouse`, `item` | `shelf`, with `version`, `on_hand`, `batches`, `promised`, and `short_on` if orders will run short |
 | `supply` | warehouse | `warehouse`, `item`, the `version` last seen (0 at first), `on_hand`, `batches` | `shelf`. It replaces the count and all the batches, so when a batch comes in, move its units to `on_hand`. After `stale_version`, read the shelf and count again |
 | `picks` | warehouse | `warehouse`, `through` (a date), and for a later page `cursor` | `picks`, which lists what has to go on each truck, with the `next` cursor if there's more |
@@ -83,7 +83,7 @@ To go on with the session above, the queens slip to February 8, and the storefro
     ask '{"id":"8","token":"storefront-secret","op":"requote","order":"A-1001","from":"2027-01-23"}'
     # {"result":"requote","id":"8","date":"2027-02-09"}
     ask '{"id":"9","token":"storefront-secret","op":"move","order":"A-1001","revision":0,"from":"2027-01-23","to":"2027-02-09"}'
-    # {"result":"moved","id":"9","revision":1}
+    # {"result":"moved","id":"9","revision":1,"date":"2027-02-09"}
     ask '{"id":"10","token":"storefront-secret","op":"at_risk"}'
     # {"result":"at_risk","id":"10","visits":[]}
 

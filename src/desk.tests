@@ -9,7 +9,7 @@ import ./names { Name, Quantity, Units }
 import ./network { Horizon, Network, NetworkFile }
 import ./orders
 import ./overbooked
-import ./protocol { Move, Question, Reply, Shipment, Supply }
+import ./protocol { Move, MoveReport, Question, Reply, Shipment, Supply }
 import ./quotes
 import ./shelves { Batch, Shelf }
 import ./state { State, Visit }
@@ -127,17 +127,20 @@ pub fn Desk.book(edit self, order: Name, visits: [Visit], postal_code: Str = "94
 
 pub fn Desk.cancel(edit self, order: Name) { @change(state => orders.cancel(edit state, order)) }
 
-pub fn Desk.send_move(edit self, request: Move) -> Size {
+pub fn Desk.send_move(edit self, request: Move) -> MoveReport {
   network = copy @network
   now = @now
-  var revision: Size = 0
-  @change(state => { revision = moves.move(edit state, network, request, now) })
-  revision
+  var report: MoveReport? = none
+  @change(state => { report = moves.move(edit state, network, request, now) })
+  report else panic("the move was made")
 }
 
-// Moves between two days in March, at the order's current revision.
+// Moves between two days in March, at the order's current revision, and returns the new one.
 pub fn Desk.move(edit self, order: Name, from: Int, to: Int) -> Size {
-  @send_move(Move { order, revision: @state.revision(order), from: march(from), to: march(to) })
+  report =
+    @send_move(Move { order, revision: @state.revision(order), from: march(from), to: march(to) })
+  expect report.date == march(to)
+  report.revision
 }
 
 // The day of the month that's offered for the visit on a day in March.

@@ -528,19 +528,21 @@ fn move(order: Str, revision: Int, from: Str, to: Str, client: Str = "client") -
   send(storefront, "\"op\":\"move\",\"order\":\"{order}\",\"revision\":{revision},{dates}", client)
 }
 
-fn moved(revision: Int) -> Text { "\"result\":\"moved\",\"revision\":{revision}" }
+fn moved(revision: Int, date: Str) -> Text {
+  "\"result\":\"moved\",\"revision\":{revision},\"date\":\"2027-{date}\""
+}
 
 test "a repeated or late datagram never moves an order twice, or undoes a later move" {
   in_january(() => {
     _ = supply("queen", 0, 5)
     expect book_visits("A", queen_on_the_23rd) == booked
-    expect move("A", 0, "01-23", "01-26") == moved(1)
+    expect move("A", 0, "01-23", "01-26") == moved(1, "01-26")
     expect restart_on(example_network) == []
-    expect move("A", 0, "01-23", "01-26") == moved(1)
-    expect move("A", 1, "01-26", "01-23") == moved(2)
+    expect move("A", 0, "01-23", "01-26") == moved(1, "01-26")
+    expect move("A", 1, "01-26", "01-23") == moved(2, "01-23")
     expect is_error(move("A", 0, "01-23", "01-26"), "stale_revision")
     expect is_error(move("A", 2, "01-26", "01-30"), "no_such_visit")
-    expect move("A", 2, "01-23", "01-30") == moved(3)
+    expect move("A", 2, "01-23", "01-30") == moved(3, "01-30")
 
     on_the_30th = queen_on_the_23rd.replace("01-23", "01-30")
     expect book_visits("A", queen_on_the_23rd) == booked
@@ -593,7 +595,7 @@ test "a move waits for the units that have shipped, and doesn't pick them again"
     expect requote("A", "01-23") == offer_of("01-19")
     expect is_error(move("A", 0, "01-23", "01-16"), "date_gone")
 
-    expect move("A", 0, "01-23", "01-26") == moved(1)
+    expect move("A", 0, "01-23", "01-26") == moved(1, "01-26")
     expect picks_at("reno") == "A queen*1 on 25" and picks_at("dallas") == ""
     expect is_error(ship("A", "reno", "01-21"), "no_such_pick")
     expect ship("A", "dallas", "01-13") == receipt
@@ -607,7 +609,8 @@ test "a collection has to move before the goods that are due by it" {
     expect is_error(move("A", 0, "01-16", "01-26"), "collection_too_early")
     expect is_error(move("A", 0, "01-23", "01-12"), "collection_too_early")
     expect requote("A", "01-23") == offer_of("01-16")
-    expect move("A", 0, "01-23", "01-30") == moved(1) and move("A", 1, "01-16", "01-26") == moved(2)
+    expect move("A", 0, "01-23", "01-30") == moved(1, "01-30")
+      and move("A", 1, "01-16", "01-26") == moved(2, "01-26")
     expect picks_at("reno") == "A queen*1 on 25, A base*1 on 28"
 
     _ = supply("queen", 1, 0, `[{"ready":"2027-02-08","units":5}]`)
@@ -620,12 +623,13 @@ test "a move passes over a truck that the order has shipped a load for, and may 
     _ = supply("queen", 0, 5)
     expect book_visits("A", "{one_on("queen", "01-19")},{queen_on_the_23rd}") == booked
     _ = ship("A", "reno", "01-18")
-    expect move("A", 0, "01-23", "01-20") == moved(1) and picks_at("reno") == "A queen*1 on 14"
+    expect move("A", 0, "01-23", "01-20") == moved(1, "01-20")
+      and picks_at("reno") == "A queen*1 on 14"
     expect restart_on(example_with("2027-07-05", "2027-01-14")) == []
     expect picks_at("reno") == "A queen*1 on 11" and look_up("A").contains(`"revision":1,`)
 
     expect book_visits("B", "{one_on("queen", "01-16")},{one_on("queen", "01-20")}") == booked
-    expect move("B", 0, "01-16", "01-19") == moved(1)
+    expect move("B", 0, "01-16", "01-19") == moved(1, "01-19")
     expect ship("B", "reno", "01-18") == `"result":"shipped","items":{"queen":2}`
   })
 }
@@ -650,7 +654,7 @@ test "when a batch slips, moving one order saves the other" {
     expect requote("A", "01-23") == offer_of("02-09")
     expect is_error(move("A", 0, "01-23", "01-26"), "date_gone")
     expect picks_at("reno") == "A queen*1 on 21, B queen*1 on 21"
-    expect move("A", 0, "01-23", "02-09") == moved(1)
+    expect move("A", 0, "01-23", "02-09") == moved(1, "02-09")
     expect picks_at("reno") == "B queen*1 on 21, A queen*1 on 8" and at_risk() == "[]"
   })
 }
@@ -660,7 +664,7 @@ test "when a batch slips, another warehouse can save the date" {
     let_a_batch_slip()
     supply_one_at_dallas("queen")
     expect requote("A", "01-23") == offer_of("01-19")
-    expect move("A", 0, "01-23", "01-23") == moved(1) and at_risk() == "[]"
+    expect move("A", 0, "01-23", "01-23") == moved(1, "01-23") and at_risk() == "[]"
     expect picks_at("dallas") == "A queen*1 on 13" and picks_at("reno") == "B queen*1 on 21"
   })
 }
@@ -678,7 +682,7 @@ test "a visit's own stop is free for it, unless its day is overbooked" {
       == `[{"order":"A","date":"2027-01-12","causes":["crew"]},`
         + `{"order":"B","date":"2027-01-12","causes":["crew"]}]`
     expect requote("A", "01-12") == offer_of("01-13")
-    expect move("A", 0, "01-12", "01-13") == moved(1) and at_risk() == "[]"
+    expect move("A", 0, "01-12", "01-13") == moved(1, "01-13") and at_risk() == "[]"
   })
 }
 
@@ -692,7 +696,7 @@ test "a visit whose load never shipped is at risk, and can move though its date 
     expect restart_on(example_network) == []
     expect at_risk() == `[{"order":"A","date":"2027-01-12","causes":["truck"]}]`
     expect requote("A", "01-12") == offer_of("01-16")
-    expect move("A", 0, "01-12", "01-16") == moved(1)
+    expect move("A", 0, "01-12", "01-16") == moved(1, "01-16")
     expect picks_at("reno") == "A queen*1 on 14" and at_risk() == "[]"
   })
 }
@@ -710,7 +714,7 @@ test "moves and a booking at once can't share the last stop, and a loser keeps i
     expect replies.count(reply => is_error(reply, "date_gone")) == 2
     for i in 0..2 {
       expect picks_at("reno")
-        .contains("{i} queen*1 on {if replies[i] == moved(1) { 25 } else { 21 }}")
+        .contains("{i} queen*1 on {if replies[i] == moved(1, "01-26") { 25 } else { 21 }}")
     }
   })
 }
@@ -724,7 +728,8 @@ test "of two moves at one revision, one wins, along with its copy" {
       only: [],
       () => tasks.map_index(3, i => move("A", 0, "01-23", dates[i], "client-{i}")),
     )
-    winner = replies.find(moved(1)) else panic("no move won")
+    winner = if replies[0] == moved(1, dates[0]) { 0 } else { 1 }
+    expect replies[winner] == moved(1, dates[winner])
     expect replies[0] == replies[2] and is_error(replies[1 - winner], "stale_revision")
     expect look_up("A").contains(dates[winner]) and queens().ends_with(`"promised":1`)
   })
@@ -743,7 +748,8 @@ test "a shipment that races a move takes just the items that it gives" {
     }))
 
     left = if picks_at("reno") == "" { 0 } else { 1 }
-    expect replies == [moved(1), "\"result\":\"shipped\",\"items\":\{\"queen\":{2 - left}}"]
+    expect replies
+      == [moved(1, "01-20"), "\"result\":\"shipped\",\"items\":\{\"queen\":{2 - left}}"]
     expect queens().ends_with("\"on_hand\":{left},\"batches\":[],\"promised\":{left}")
   })
 }
@@ -757,8 +763,9 @@ test "whatever fails, a move happens whole or not at all, and sending it again m
     start([])
     (order, picks) = (look_up("A"), picks_at("reno"))
     expect order.contains("01-26") and picks == "A queen*1 on 25"
-      or reply != moved(1) and order.contains("01-23") and picks == "A queen*1 on 21"
+      or reply != moved(1, "01-26") and order.contains("01-23") and picks == "A queen*1 on 21"
 
-    expect move("A", 0, "01-23", "01-26") == moved(1) and picks_at("reno") == "A queen*1 on 25"
+    expect move("A", 0, "01-23", "01-26") == moved(1, "01-26")
+      and picks_at("reno") == "A queen*1 on 25"
   })
 }

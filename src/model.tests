@@ -12,7 +12,7 @@ import ./moves
 import ./names { Name, Quantity }
 import ./network { Network, NetworkFile }
 import ./orders
-import ./protocol { Move, Risk, Shipment, VisitAtRisk }
+import ./protocol { Move, MoveReport, Risk, Shipment, VisitAtRisk }
 import ./risks
 import ./shelves { Batch, Shelf }
 import ./state { Visit }
@@ -718,7 +718,8 @@ fn Game.repeat(edit self) {
       expect @desk.send_move(request) fails :order_canceled
     }
     :move(request) if request.revision + 1 == @revision(request.order) => {
-      expect @desk.send_move(request) == request.revision + 1
+      expect @desk.send_move(request)
+        == MoveReport { revision: request.revision + 1, date: request.to }
     }
     :move(request) => { expect @desk.send_move(request) fails :stale_revision }
   }
@@ -763,7 +764,8 @@ fn Game.move(edit self) {
   if @model.collects_too_early(order, from, to) {
     expect @desk.send_move(request) fails :collection_too_early
   } else if @model.after_move(order, from, to) is some(after) {
-    expect @desk.send_move(request) == request.revision + 1
+    expect @desk.send_move(request)
+      == MoveReport { revision: request.revision + 1, date: request.to }
     expect after.leaves_nobody_shorter(@model)
     @sent.push(:move(request))
     @model = after

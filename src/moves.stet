@@ -14,7 +14,7 @@ import ./orders
 import ./outlooks
 import ./picking
 import ./promise { Outlook }
-import ./protocol { Move }
+import ./protocol { Move, MoveReport }
 import ./rejection { Rejection }
 import ./state { Booking, State, Visit }
 import ./terms { goods_stay_due, moves_just, Setting, units_picked }
@@ -27,12 +27,13 @@ spec fn is_latest(state: State, request: Move) -> Bool {
     and latest.to == request.to
 }
 
-// Returns the order's new revision.
-pub fn move(edit state: State, network: Network, request: Move, now: Moment) -> Size {
+pub fn move(edit state: State, network: Network, request: Move, now: Moment) -> MoveReport {
   spec is_current = request.revision == (old state).revision(request.order)
   claim if succeeds {
-    result == request.revision + 1 and result == state.revision(request.order)
+    result.revision == request.revision + 1 and result.revision == state.revision(request.order)
   }
+
+  claim if succeeds { result.date == request.to }
 
   // A copy that's repeated or late changes nothing, and only one of the latest move is confirmed.
   claim if not is_current {
@@ -69,7 +70,7 @@ pub fn move(edit state: State, network: Network, request: Move, now: Moment) -> 
   booking = orders.find(state, order)
   if booking.moved is some(latest)
       and (latest.revision - 1, latest.from, latest.to) == (revision, from, to) {
-    return latest.revision
+    return MoveReport { revision: latest.revision, date: latest.to }
   }
 
   if revision != booking.revision() { fail Rejection.stale_revision }
@@ -89,7 +90,7 @@ pub fn move(edit state: State, network: Network, request: Move, now: Moment) -> 
   picking.reserve(edit state, order, booking.depot, options.goods, needs, day, proof_only(setting))
   add_stops(edit state, booking.depot, visits, to)
   state.put_order(order, :booked(booking.after_move(from, to)))
-  state.revision(order)
+  MoveReport { revision: state.revision(order), date: to }
 }
 
 // The earliest date that `move` would accept, once the other visit's collection is out of the way.

@@ -69,7 +69,7 @@ pub type Reply =
   | at_risk(RiskList)
   | order(OrderReport)
   | requote(NewDate)
-  | moved(NewRevision)
+  | moved(MoveReport)
   | shelf(ShelfReport)
   | picks(PickList)
   | shipped(Receipt)
@@ -88,7 +88,7 @@ pub type Risk = stock | truck | crew
 
 pub data OrderReport { revision: Size, postal_code: PostalCode, visits: List<Visit> }
 pub data NewDate { date: time.Date? }
-pub data NewRevision { revision: Size }
+pub data MoveReport { revision: Size, date: time.Date }
 
 pub data ShelfReport {
   version: Size,

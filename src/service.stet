@@ -10,7 +10,7 @@ import ./inventory
 import ./moves
 import ./network { Network }
 import ./orders
-import ./protocol { error_reply, NewDate, NewRevision, Reply, Request }
+import ./protocol { error_reply, NewDate, Reply, Request }
 import ./quotes
 import ./rejection { Rejection }
 import ./risks
@@ -85,9 +85,7 @@ fn run(network: Network, request: Request) -> Reply {
     :requote(visit) => :requote(NewDate {
       date: moves.requote(network, database.state(), visit.order, visit.from, Clock.now()),
     })
-    :move(move) => save((state, now) => {
-      :moved(NewRevision { revision: moves.move(edit state, network, move, now) })
-    })
+    :move(move) => save((state, now) => :moved(moves.move(edit state, network, move, now)))
     :stock(shelf) =>
       :shelf(inventory.report(network, database.state(), shelf.warehouse, shelf.item, Clock.now()))
     :supply(supply) =>
