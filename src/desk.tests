@@ -143,6 +143,11 @@ pub fn Desk.move(edit self, order: Name, from: Int, to: Int) -> Size {
   report.revision
 }
 
+// Moves the visit on a day in March without a `to`, and returns the day of the month that it gets.
+pub fn Desk.move_on(edit self, order: Name, from: Int) -> Int {
+  @send_move(Move { order, revision: @state.revision(order), from: march(from) }).date.day
+}
+
 // The day of the month that's offered for the visit on a day in March.
 pub fn Desk.requote(self, order: Name, from: Int) -> Int? {
   moves.requote(@network, @state, order, march(from), @now).map(date => Int(date.day))

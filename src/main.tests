@@ -638,11 +638,11 @@ fn at_risk() -> Text {
   send(storefront, `"op":"at_risk"`).trim_prefix(`"result":"at_risk","visits":`)
 }
 
-fn let_a_batch_slip() {
+fn let_a_batch_slip(batches: Str = `[{"ready":"2027-02-08","units":5}]`) {
   _ = supply("queen", 0, 1, `[{"ready":"2027-01-20","units":5}]`)
   for order in ["B", "A"] { expect book_visits(order, queen_on_the_23rd) == booked }
   expect at_risk() == "[]"
-  _ = supply("queen", 1, 1, `[{"ready":"2027-02-08","units":5}]`)
+  _ = supply("queen", 1, 1, batches)
   expect at_risk()
     == `[{"order":"A","date":"2027-01-23","causes":["stock"]},`
       + `{"order":"B","date":"2027-01-23","causes":["stock"]}]`
@@ -767,5 +767,88 @@ test "whatever fails, a move happens whole or not at all, and sending it again m
 
     expect move("A", 0, "01-23", "01-26") == moved(1, "01-26")
       and picks_at("reno") == "A queen*1 on 25"
+  })
+}
+
+// A move without `to`.
+fn move_on(order: Str, revision: Int, from: Str, client: Str = "client") -> Text {
+  visit = "\"order\":\"{order}\",\"revision\":{revision},\"from\":\"2027-{from}\""
+  send(storefront, "\"op\":\"move\",{visit}", client)
+}
+
+test "when a batch slips, a move without a date waits for it, and saves the other order" {
+  in_january(() => {
+    let_a_batch_slip()
+    to = each("", `,"to":null`)
+    expect send(storefront, `"op":"move","order":"A","revision":0,"from":"2027-01-23"` + to)
+      == `"result":"moved","revision":1,"date":"2027-02-09"`
+    expect picks_at("reno") == "B queen*1 on 21, A queen*1 on 8" and at_risk() == "[]"
+  })
+}
+
+test "a repeated move without a date gets the same reply, though the stock has changed" {
+  in_january(() => {
+    let_a_batch_slip()
+    expect move_on("A", 0, "01-23") == moved(1, "02-09")
+    expect supply("queen", 2, 10).contains(`"on_hand":10`)
+    expect restart_on(example_network) == []
+    expect move_on("A", 0, "01-23") == moved(1, "02-09")
+    expect move("A", 1, "02-09", "01-26") == moved(2, "01-26")
+    expect is_error(move_on("A", 0, "01-23"), "stale_revision")
+    expect is_error(move_on("A", 2, "01-23"), "no_such_visit")
+  })
+}
+
+test "a move without a date keeps the date if it can, and doesn't take a sooner one" {
+  in_january(() => {
+    let_a_batch_slip()
+    supply_one_at_dallas("queen")
+    expect requote("A", "01-23") == offer_of("01-19")
+    expect move_on("A", 0, "01-23") == moved(1, "01-23") and at_risk() == "[]"
+    expect picks_at("dallas") == "A queen*1 on 13" and picks_at("reno") == "B queen*1 on 21"
+  })
+}
+
+test "when a batch is withdrawn, a move without a date is refused and changes nothing" {
+  in_january(() => {
+    let_a_batch_slip(batches: "[]")
+    risks = at_risk()
+    expect is_error(move_on("A", 0, "01-23"), "date_gone")
+    expect look_up("A").contains(`"revision":0,`)
+    expect picks_at("reno") == "A queen*1 on 21, B queen*1 on 21" and at_risk() == risks
+  })
+}
+
+test "a move without a date waits for a stop, and for room for its collection" {
+  in_january(() => {
+    _ = supply("queen", 0, 5)
+    expect book_visits("A", one_on("queen", "01-19", collect: true)) == booked
+    expect book_visits("B", one_on("queen", "01-19")) == booked
+    _ = restart_on(example_with("2027-12-25", "2027-01-19"))
+    expect requote("A", "01-19") == offer_of("01-12")
+    expect move_on("A", 0, "01-19") == moved(1, "01-23")
+    expect move_on("B", 0, "01-19") == moved(1, "01-20")
+  })
+}
+
+test "a visit whose date has passed moves to its first possible day from today" {
+  in_january(() => {
+    _ = supply("queen", 0, 1)
+    expect book_visits("A", one_on("queen", "01-12")) == booked
+    move_clock(24h * 5 + 13h)
+    expect move_on("A", 0, "01-12") == moved(1, "01-16") and picks_at("reno") == "A queen*1 on 14"
+  })
+}
+
+test "a move without a date may pass the other visit, and gives its own visit's date" {
+  in_january(() => {
+    _ = supply("base", 0, 1)
+    _ = supply("queen", 0, 0, `[{"ready":"2027-01-14","units":5}]`)
+    base = one_on("base", "01-23")
+    expect book_visits("A", "{one_on("queen", "01-16")},{base}") == booked
+    _ = supply("queen", 1, 0, `[{"ready":"2027-01-25","units":5}]`)
+    for _ in 0..2 { expect move_on("A", 0, "01-16") == moved(1, "01-26") }
+    expect look_up("A").ends_with("\"visits\":[{base},{one_on("queen", "01-26")}]")
+    expect picks_at("reno") == "A base*1 on 21, A queen*1 on 25"
   })
 }

@@ -718,8 +718,10 @@ fn Game.repeat(edit self) {
       expect @desk.send_move(request) fails :order_canceled
     }
     :move(request) if request.revision + 1 == @revision(request.order) => {
-      expect @desk.send_move(request)
-        == MoveReport { revision: request.revision + 1, date: request.to }
+      expect @desk.send_move(request) == MoveReport {
+        revision: request.revision + 1,
+        date: request.to else panic("it has a date"),
+      }
     }
     :move(request) => { expect @desk.send_move(request) fails :stale_revision }
   }
@@ -765,7 +767,7 @@ fn Game.move(edit self) {
     expect @desk.send_move(request) fails :collection_too_early
   } else if @model.after_move(order, from, to) is some(after) {
     expect @desk.send_move(request)
-      == MoveReport { revision: request.revision + 1, date: request.to }
+      == MoveReport { revision: request.revision + 1, date: date_at(to) }
     expect after.leaves_nobody_shorter(@model)
     @sent.push(:move(request))
     @model = after

@@ -24,7 +24,7 @@ spec fn is_latest(state: State, request: Move) -> Bool {
     and booking.moved is some(latest)
     and latest.revision == request.revision + 1
     and latest.from == request.from
-    and latest.to == request.to
+    and (request.to is none or request.to == latest.to)
 }
 
 pub fn move(edit state: State, network: Network, request: Move, now: Moment) -> MoveReport {
@@ -33,7 +33,7 @@ pub fn move(edit state: State, network: Network, request: Move, now: Moment) -> 
     result.revision == request.revision + 1 and result.revision == state.revision(request.order)
   }
 
-  claim if succeeds { result.date == request.to }
+  claim if succeeds and request.to is some(asked) { result.date == asked }
 
   // A copy that's repeated or late changes nothing, and only one of the latest move is confirmed.
   claim if not is_current {
@@ -46,10 +46,10 @@ pub fn move(edit state: State, network: Network, request: Move, now: Moment) -> 
     (old state).order(request.order) is some(:booked(before))
       and state.order(request.order) is some(:booked(after))
       and after.is_move_of(before)
-      and moves_just(before.visits, after.visits, request.from, request.to)
-      and goods_stay_due(before.visits, request.from, request.to)
+      and moves_just(before.visits, after.visits, request.from, result.date)
+      and goods_stay_due(before.visits, request.from, result.date)
       and Setting.at(network, before.depot, now)
-        .has_moved_stops(old state, state, before.visits, request.from, request.to)
+        .has_moved_stops(old state, state, before.visits, request.from, result.date)
   }
 
   claim if succeeds {
@@ -59,22 +59,29 @@ pub fn move(edit state: State, network: Network, request: Move, now: Moment) -> 
   }
 
   // `reserve` claims that its trucks can be caught, and are in time for this day.
-  claim before picking.reserve(_, _, _, _, _, due, _) { due == request.to.day_number() }
+  claim before picking.reserve(_, _, _, _, _, due, _) {
+    request.to is none or request.to?.day_number() == due
+  }
+
   claim never uses State.add_pick except [picking.reserve]
 
   claim harms_nobody(network, old state, state, now)
   claim state.keeps_other_orders(request.order, old state)
   claim state.keeps_other_picks(request.order, old state)
 
-  Move { order, revision, from, to } = request
+  Move { order, revision, from, .. } = request
   booking = orders.find(state, order)
   if booking.moved is some(latest)
-      and (latest.revision - 1, latest.from, latest.to) == (revision, from, to) {
+      and (latest.revision - 1, latest.from, latest.to)
+        == (revision, from, request.to else latest.to) {
     return MoveReport { revision: latest.revision, date: latest.to }
   }
 
   if revision != booking.revision() { fail Rejection.stale_revision }
   visits = visits_on(booking, from)
+  to = request.to
+    else first_possible_date(network, state, order, booking, from, now, date => date >= from)
+    else fail Rejection.date_gone
   if collects_before_goods(booking, from, to) or delivers_after_collection(booking, from, to) {
     fail Rejection.collection_too_early
   }
@@ -96,6 +103,21 @@ pub fn move(edit state: State, network: Network, request: Move, now: Moment) -> 
 // The earliest date that `move` would accept, once the other visit's collection is out of the way.
 pub fn requote(network: Network, state: State, order: Name, from: Date, now: Moment) -> Date? {
   booking = orders.find(state, order)
+  first_possible_date(network, state, order, booking, from, now, date => {
+    not collects_before_goods(booking, from, date)
+  })
+}
+
+// The first suitable date with room on the crew for the visits on `from`, and their goods there.
+fn first_possible_date(
+  network: Network,
+  state: State,
+  order: Name,
+  booking: Booking,
+  from: Date,
+  now: Moment,
+  is_suitable: pure fn(Date) -> Bool,
+) -> Date? {
   visits = visits_on(booking, from)
   arrival = arrivals.latest(network, state, order, booking, from)
   var draft = copy state
@@ -105,9 +127,7 @@ pub fn requote(network: Network, state: State, order: Name, from: Date, now: Mom
   options = try find_options(network, draft, order, booking, arrival, needs, now)
   for day in options.first_day..=options.goods.last_day {
     to = date_of(day)
-    if options.allow(visits, needs, day) and not collects_before_goods(booking, from, to) {
-      return to
-    }
+    if is_suitable(to) and options.allow(visits, needs, day) { return to }
   }
 
   none

@@ -68,6 +68,7 @@ test "a delivered order can't move once its depot has gone" {
   desk.now += 72h
   desk.edit_network("oakland", "renamed")
   expect desk.move("a", 2, 6) fails :date_gone
+  expect desk.move_on("a", 2) fails :date_gone
   expect desk.requote("a", 2) is none
 }
 
@@ -81,7 +82,7 @@ test "goods that come after the collection may move either way, until they're du
 test "a move's errors come in order" {
   // Nothing can be delivered on the 1st.
   var desk = desk_with(1, [visit(6, "queen"), visit(9, "", collect: true)])
-  request = Move { order: "a", revision: each(-1, 1), from: march(7), to: march(1) }
+  request = Move { order: "a", revision: each(-1, 1), from: march(7), to: each(march(1), none) }
   expect desk.send_move(Move { ..request, order: "b" }) fails :unknown_order
   expect desk.send_move(request) fails :stale_revision
   expect desk.move("a", 7, 1) fails :no_such_visit
@@ -96,4 +97,38 @@ test "a requote needs an open order with a visit on that date" {
   expect desk.requote("a", 7) fails :no_such_visit
   desk.cancel("a")
   expect desk.requote("a", 7) fails :order_canceled
+}
+
+test "a move without a date may take goods up to the other visit's collection, but not past it" {
+  var desk = desk_with(1, [visit(6, "queen"), visit(9, "", collect: true)])
+  desk.stock("reno", "queen", 0)
+  expect desk.move_on("a", 6) fails :date_gone
+  desk.stock("reno", "queen", 0, [(11, 1)])
+  expect desk.move_on("a", 6) fails :collection_too_early
+  expect desk.move("a", 9, 13) == 1 and desk.move_on("a", 6) == 13
+}
+
+test "a move without a date goes as far as the horizon, and not back inside it" {
+  var desk = desk_with(1, [visit(13, "queen")])
+  desk.look_ahead(11)
+  expect desk.move_on("a", 13) fails :date_gone
+  desk.look_ahead(12)
+  expect desk.move_on("a", 13) == 13
+}
+
+test "a move without a date waits for a shipped load whose route has become slower" {
+  var desk = desk_with(1, [visit(9, "queen")])
+  desk.ship("a", march(8))
+  desk.slow_reno(3)
+  expect desk.move_on("a", 9) == 13 and desk.picks("a") == ""
+}
+
+test "a repeat may leave out the latest move's date or name it, but can't name another" {
+  var desk = desk_with(1, [visit(9, "queen")])
+  request = Move { order: "a", revision: 0, from: march(9) }
+  first = desk.send_move(Move { ..request, to: each(none, march(6), march(13)) })
+  expect desk.send_move(request) == first
+  expect desk.send_move(Move { ..request, to: first.date }) == first
+  expect desk.send_move(Move { ..request, to: march(20) }) fails :stale_revision
+  expect desk.send_move(Move { ..request, from: march(20) }) fails :stale_revision
 }

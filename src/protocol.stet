@@ -46,7 +46,9 @@ pub data NewOrder { order: Name, postal_code: PostalCode, visits: Visits }
 pub data OrderName { order: Name }
 pub data RiskQuery { cursor: Text = "" }
 pub data VisitName { order: Name, from: time.Date }
-pub data Move { order: Name, revision: Int, from: time.Date, to: time.Date }
+
+// Without `to`, the visit goes to its first possible day on or after `from`.
+pub data Move { order: Name, revision: Int, from: time.Date, to: time.Date? = none }
 
 pub data ShelfName { warehouse: Name, item: Name }
 
