@@ -122,6 +122,11 @@ def check_recovery():
     assert timed(op="order", order=orders[0])["visits"][1]["date"] == day(991)
     assert timed(op="at_risk")["visits"] == []
 
+    supply("queen", 2, ORDERS - 2, [{"ready": day(990), "units": 2}])
+    visit = {"order": orders[1], "from": day(519)}
+    assert timed(op="move", revision=0, **visit)["date"] == day(991)
+    assert timed(op="at_risk")["visits"] == []
+
 
 def check_every_visit_at_risk():
     supply("pillow", 1, 0, [])

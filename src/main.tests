@@ -852,3 +852,40 @@ test "a move without a date may pass the other visit, and gives its own visit's 
     expect picks_at("reno") == "A base*1 on 21, A queen*1 on 25"
   })
 }
+
+test "moves without a date that race for a day's last stop each get the first that's left" {
+  in_january(() => {
+    _ = supply("queen", 0, 9)
+    expect book_visits("X", one_on("queen", "01-20")) == booked
+    for order in ["0", "1"] {
+      expect book_visits(order, one_on("queen", "01-19")) == booked
+    }
+
+    _ = restart_on(example_with("2027-12-25", "2027-01-19"))
+
+    // The third is a copy of the first.
+    replies = simulate(
+      only: [],
+      () => tasks.map_index(3, i => move_on("{i % 2}", 0, "01-19", "client-{i}")),
+    )
+    dates = if replies[0] == moved(1, "01-20") { ["01-20", "01-23"] } else { ["01-23", "01-20"] }
+    for i, reply in replies { expect reply == moved(1, dates[i % 2]) }
+    for i, date in dates { expect look_up("{i}").contains(date) }
+    expect at_risk() == "[]"
+  })
+}
+
+test "whatever fails, a move without a date keeps the date that it confirmed, and moves once" {
+  in_january(() => {
+    let_a_batch_slip()
+    reply = simulate(() => move_on("A", 0, "01-23", "first-try"))
+    power_loss()
+    start([])
+    is_saved = look_up("A").contains("02-09")
+    expect is_saved or not reply.contains("moved")
+
+    // A move that's made only now can keep the old date.
+    expect supply("queen", 2, 10).contains(`"on_hand":10`)
+    expect move_on("A", 0, "01-23") == moved(1, if is_saved { "02-09" } else { "01-23" })
+  })
+}

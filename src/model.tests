@@ -504,7 +504,10 @@ data Game {
 }
 
 // A request that was carried out, and whose datagram may come again at any time.
-type Sent = booking(Name, Depot, List<Visit>) | shipment(Name, time.Date, Site) | move(Move)
+type Sent =
+  | booking(Name, Depot, List<Visit>)
+  | shipment(Name, time.Date, Site)
+  | move(Move, time.Date)
 
 fn Game.restock(edit self, site: Site, item: Str) {
   @model.entries.retain(
@@ -714,16 +717,16 @@ fn Game.repeat(edit self) {
       @desk.ship(order, truck, site.name)
       @compare_receipt(order, truck, site)
     }
-    :move(request) if @canceled.has(request.order) => {
-      expect @desk.send_move(request) fails :order_canceled
-    }
-    :move(request) if request.revision + 1 == @revision(request.order) => {
-      expect @desk.send_move(request) == MoveReport {
-        revision: request.revision + 1,
-        date: request.to else panic("it has a date"),
+    :move(request, date) => {
+      again = Move { ..request, to: if Sim.below(2) == 0 { request.to } else { none } }
+      if @canceled.has(request.order) {
+        expect @desk.send_move(again) fails :order_canceled
+      } else if request.revision + 1 == @revision(request.order) {
+        expect @desk.send_move(again) == MoveReport { revision: request.revision + 1, date }
+      } else {
+        expect @desk.send_move(again) fails :stale_revision
       }
     }
-    :move(request) => { expect @desk.send_move(request) fails :stale_revision }
   }
 }
 
@@ -740,10 +743,11 @@ fn Game.compare_receipt(self, order: Name, truck: time.Date, site: Site) {
 }
 
 fn Game.revision(self, order: Name) -> Int {
-  @sent.count(sent => sent is :move(request) and request.order == order)
+  @sent.count(sent => sent is :move(request, _) and request.order == order)
 }
 
-// Checks a visit's requote, and then moves it to that date, to one of its order's or to any day.
+// Checks a visit's requote, and then moves it to that date, to one of its order's, to any day or
+// without a `to`.
 fn Game.move(edit self) {
   if @model.stops.is_empty() { return }
   stop = sim.one_of(@model.stops)
@@ -756,20 +760,31 @@ fn Game.move(edit self) {
   expect moves.requote(@desk.network, @desk.state, order, date_at(from), @desk.now)
     == earliest.map(day => date_at(day))
 
-  to = match Sim.below(3) {
+  asked: Int? = match Sim.below(5) {
     0 => earliest else from
     1 => sim.one_of(@model.stops_of(order)).day
-    else => @model.today(stop.depot.clock) - 1 + Sim.below(horizon + 3)
+    2 => @model.today(stop.depot.clock) - 1 + Sim.below(horizon + 3)
+    else => none
   }
 
-  request = Move { order, revision: @revision(order), from: date_at(from), to: date_at(to) }
-  if @model.collects_too_early(order, from, to) {
+  request = Move {
+    order,
+    revision: @revision(order),
+    from: date_at(from),
+    to: asked.map(day => date_at(day)),
+  }
+
+  target = asked else @model.first_day(stop.depot, day => {
+    day >= from and @model.after_move(order, from, day) is not none
+  })
+
+  if target is some(to) and @model.collects_too_early(order, from, to) {
     expect @desk.send_move(request) fails :collection_too_early
-  } else if @model.after_move(order, from, to) is some(after) {
-    expect @desk.send_move(request)
-      == MoveReport { revision: request.revision + 1, date: date_at(to) }
+  } else if target is some(to) and @model.after_move(order, from, to) is some(after) {
+    date = date_at(to)
+    expect @desk.send_move(request) == MoveReport { revision: request.revision + 1, date }
     expect after.leaves_nobody_shorter(@model)
-    @sent.push(:move(request))
+    @sent.push(:move(request, date))
     @model = after
   } else {
     expect @desk.send_move(request) fails :date_gone

@@ -74,9 +74,9 @@ def book(order, visits):
     return ask(STOREFRONT, op="book", order=order, postal_code="94110", visits=visits)
 
 
-def supply(warehouse, item, on_hand, batches):
+def supply(warehouse, item, on_hand, batches, version=0):
     shelf = {"warehouse": warehouse, "item": item, "on_hand": on_hand, "batches": batches}
-    assert ask(WAREHOUSE, op="supply", version=0, **shelf)["result"] == "shelf"
+    assert ask(WAREHOUSE, op="supply", version=version, **shelf)["result"] == "shelf"
 
 
 def timed(label, work):
@@ -101,19 +101,30 @@ def check_largest_basket(pool):
     page = ask(WAREHOUSE, op="picks", warehouse=WAREHOUSES[0], through=offer["date"])
     assert [pick["item"] for pick in page["picks"]] == ITEMS and "next" in page
     assert quote(basket)["result"] == "unavailable"
-    check_largest_move(order, *[visit["date"] for visit in offer["split"]])
+    check_largest_move(order, batches, *[visit["date"] for visit in offer["split"]])
     assert ask(STOREFRONT, op="cancel", order=order)["result"] == "canceled"
     assert quote(basket, padded_size=MAX_REQUEST_SIZE + 1, tries=1) is None
 
 
-def check_largest_move(order, first, last):
+def check_largest_move(order, batches, first, last):
     def send(op, date, **members):
         request = {"op": op, "order": order, "from": date, **members}
         return timed(f"the largest {op}", lambda: ask(STOREFRONT, **request))
 
-    assert send("move", first, revision=0, to=last)["revision"] == 1
+    assert send("move", first, revision=0)["date"] == first
+
+    # Only the last item slips, so the search looks at every item on every day.
+    late = [{"ready": days_from_now(989), "units": 2000}]
+    for warehouse in WAREHOUSES:
+        supply(warehouse, ITEMS[-1], 0, late, version=1)
+    slipped = batches_arrive(late)
+    assert send("move", first, revision=1)["date"] == slipped
+    for warehouse in WAREHOUSES:
+        supply(warehouse, ITEMS[-1], 1000, batches, version=2)
+
+    assert send("move", slipped, revision=2, to=last)["revision"] == 3
     assert send("requote", last)["date"] == last
-    assert send("move", last, revision=1, to=days_from_now(999))["revision"] == 2
+    assert send("move", last, revision=3, to=days_from_now(999))["revision"] == 4
     assert len(ask(STOREFRONT, op="order", order=order)["visits"]) == 2
 
 
