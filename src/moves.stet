@@ -35,12 +35,40 @@ pub fn move(edit state: State, network: Network, request: Move, now: Moment) -> 
 
   claim if succeeds and request.to is some(asked) { result.date == asked }
 
+  // There's a visit on `from`, and `moves_just` below says that it gets the reply's date.
+  claim if succeeds and is_current {
+    (old state).order(request.order) is some(:booked(before))
+      and any visit in before.visits { visit.date == request.from }
+  }
+
+  // Without `to`, the visit isn't brought forward.
+  claim if succeeds and is_current and request.to is none { result.date >= request.from }
+
+  // Nor is a day that could be kept passed over. If there's one, only a collection stops the move.
+  claim if is_current
+      and request.to is none
+      and (old state).order(request.order) is some(:booked(before))
+      and vacate(network, old state, request.order, before, request.from) returns vacancy {
+    every day: Day {
+      if day >= request.from.day_number()
+          and vacancy.fits(Setting.at(network, before.depot, now), request.order, day) {
+        if succeeds {
+          result.date.day_number() <= day
+        } else {
+          fails Rejection.collection_too_early
+            and not goods_stay_due(before.visits, request.from, date_of(day))
+        }
+      }
+    }
+  }
+
   // A copy that's repeated or late changes nothing, and only one of the latest move is confirmed.
   claim if not is_current {
     identical(state, old state) and succeeds == is_latest(old state, request)
   }
 
-  claim if succeeds { is_latest(state, request) }
+  // The order keeps the reply's date, for a repeat to give.
+  claim if succeeds { is_latest(state, Move { ..request, to: result.date }) }
 
   claim if succeeds and is_current {
     (old state).order(request.order) is some(:booked(before))
@@ -59,8 +87,8 @@ pub fn move(edit state: State, network: Network, request: Move, now: Moment) -> 
   }
 
   // `reserve` claims that its trucks can be caught, and are in time for this day.
-  claim before picking.reserve(_, _, _, _, _, due, _) {
-    request.to is none or request.to?.day_number() == due
+  claim if succeeds {
+    every picking.reserve(_, _, _, _, _, due, _) returned _ { due == result.date.day_number() }
   }
 
   claim never uses State.add_pick except [picking.reserve]
@@ -118,19 +146,52 @@ fn first_possible_date(
   now: Moment,
   is_suitable: pure fn(Date) -> Bool,
 ) -> Date? {
-  visits = visits_on(booking, from)
-  arrival = arrivals.latest(network, state, order, booking, from)
-  var draft = copy state
+  spec setting = Setting.at(network, booking.depot, now)
+  claim if succeeds and result is some(date) { is_suitable(date) }
+  claim if vacate(network, state, order, booking, from) returns vacancy {
+    succeeds and if result is some(date) { vacancy.fits(setting, order, date.day_number()) }
+  }
 
-  // allow(lost-edit): asking reserves nothing, and frees nothing
-  needs = give_up(edit draft, network, order, booking.depot, visits, from)
-  options = try find_options(network, draft, order, booking, arrival, needs, now)
-  for day in options.first_day..=options.goods.last_day {
+  claim if succeeds and vacate(network, state, order, booking, from) returns vacancy {
+    every day: Day {
+      if is_suitable(date_of(day)) and vacancy.fits(setting, order, day) {
+        result is some(date) and date.day_number() <= day
+      }
+    }
+  }
+
+  Vacancy { visits, arrival, needs, rest } = vacate(network, state, order, booking, from)
+  options = try find_options(network, rest, order, booking, arrival, needs, now)
+  for day in options.first_day..options.goods.last_day + 1 {
+    invariant every sooner: Day {
+      sooner >= day
+        or not is_suitable(date_of(sooner))
+        or not options.would_allow(visits, needs, sooner)
+    }
+
     to = date_of(day)
     if is_suitable(to) and options.allow(visits, needs, day) { return to }
   }
 
   none
+}
+
+// Visits that have given up their place, what they need again, and the data without them.
+data Vacancy { visits: List<Visit>, arrival: Date?, needs: Needs, rest: State }
+
+spec fn has_arrived(arrival: Date?, day: Day) -> Bool { (arrival?.day_number() else day) <= day }
+
+spec fn Vacancy.fits(self, setting: Setting, order: Name, day: Day) -> Bool {
+  has_arrived(@arrival, day) and setting.can_take(@rest, order, @visits, @needs, day)
+}
+
+// This works on a copy, so it reserves nothing, and frees nothing.
+fn vacate(network: Network, state: State, order: Name, booking: Booking, from: Date) -> Vacancy {
+  visits = visits_on(booking, from)
+  arrival = arrivals.latest(network, state, order, booking, from)
+  var rest = copy state
+  needs = give_up(edit rest, network, order, booking.depot, visits, from)
+  Vacancy { visits, arrival, needs, rest }
 }
 
 fn visits_on(booking: Booking, date: Date) -> List<Visit> {
@@ -206,6 +267,12 @@ fn find_options(
     options.are_true_of(Setting.at(network, booking.depot, now), state, needs)
   }
 
+  claim every visits: [Visit], day: Day {
+    (result is some(options) and options.would_allow(visits, needs, day))
+      == (has_arrived(arrival, day)
+        and Setting.at(network, booking.depot, now).can_take(state, order, visits, needs, day))
+  }
+
   depot = try network.depots.get(booking.depot)
   today = depot.time_zone.today(now)
   last_day: Day = today + network.horizon_days
@@ -217,6 +284,8 @@ fn find_options(
 }
 
 fn Options.allow(self, visits: [Visit], needs: Needs, day: Day) -> Bool {
+  claim result == @would_allow(visits, needs, day)
+
   @first_day <= day <= @goods.last_day
     and @diary.has_room_for(day, visits.size, visits.count(visit => visit.collect))
     and @goods.has_goods(needs, day)

@@ -91,10 +91,16 @@ pub fn gather_for_order(
     has_true_loads(source, Setting.at(network, depot_name, now), state.books(), needs, day)
   }
 
+  claim every item: Name, due: Day {
+    if needs.has(item) and due <= day {
+      result.most(item, due)
+        == Setting.at(network, depot_name, now).available_to(state, order, item, due)
+    }
+  }
+
   depot = network.depots[depot_name]
-  loads = state.shipped_loads(order)
   sources = depot.trucks.map(route => {
-    shipped = loads.filter(((warehouse, _)) => warehouse == route.from).map(((_, truck)) => truck)
+    shipped = state.shipped_trucks(order, route.from)
     gather_source(network, state, route.without(shipped), needs, now, day, day)
   })
 

@@ -527,6 +527,10 @@ pub fn State.shipped_loads(self, order: Name) -> List<(Name, Date)> {
   @shipped_at.all().under(order).keys().map(((_, warehouse, truck)) => (warehouse, truck))
 }
 
+pub fn State.shipped_trucks(self, order: Name, warehouse: Name) -> List<Date> {
+  @shipped_loads(order).filter(((from, _)) => from == warehouse).map(((_, truck)) => truck)
+}
+
 pub fn State.mark_shipped(edit self, order: Name, warehouse: Name, truck: Date, now: Moment) {
   @shipped_at.insert((order, warehouse, truck), now)
 }

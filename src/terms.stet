@@ -2,7 +2,7 @@
 // knows nothing of projections, timetables or outlooks, which are proved to agree with it.
 import time { Date }
 import ./calendar { date_of, Day, first_possible_day, last_possible_day, weekday_of }
-import ./catalog { Basket, units_in }
+import ./catalog { Basket, Needs, units_in }
 import ./names { Name }
 import ./network { Network, PostalCode }
 import ./state { Books, State, Visit }
@@ -258,4 +258,30 @@ pub spec fn Setting.has_moved_stops(
         or after.workload(depot, date).stops <= before.workload(depot, date).stops
           and after.workload(depot, date).collections <= before.workload(depot, date).collections
     }
+}
+
+// As `available`, but without the trucks for which the order has shipped a load.
+pub spec fn Setting.available_to(self, state: State, order: Name, item: Name, day: Day) -> Int {
+  @routes().sum(route => {
+    @most_from(state.books(), route.without(state.shipped_trucks(order, route.from)), item, day)
+  })
+}
+
+// The day is within the horizon, the crew has room for all the visits, and `needs` can be there.
+pub spec fn Setting.can_take(
+  self,
+  state: State,
+  order: Name,
+  visits: [Visit],
+  needs: Needs,
+  day: Day,
+) -> Bool {
+  home = @network.depots.get(@depot) else return false
+  capacity = home.crew.capacity(day)
+  booked = state.workload(@depot, date_of(day))
+  collections = visits.count(visit => visit.collect)
+  0 <= day - home.time_zone.today(@now) <= @network.horizon_days
+    and booked.stops + visits.size <= capacity.stops
+    and (collections == 0 or booked.collections + collections <= capacity.collections)
+    and every item, units in needs { units <= @available_to(state, order, item, day) }
 }

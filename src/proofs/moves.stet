@@ -37,3 +37,13 @@ spec fn Options.are_true_of(self, setting: Setting, state: State, needs: Needs) 
       outlooks.has_true_loads(source, setting, state.books(), needs, @goods.last_day)
     }
 }
+
+spec fn Options.would_allow(self, visits: [Visit], needs: Needs, day: Day) -> Bool {
+  capacity = @diary.crew.capacity(day)
+  booked = @diary.booked.get(day) else no_work
+  collections = visits.count(visit => visit.collect)
+  @first_day <= day <= @goods.last_day
+    and booked.stops + visits.size <= capacity.stops
+    and (collections == 0 or booked.collections + collections <= capacity.collections)
+    and every item, units in needs { units <= @goods.most(item, day) }
+}
