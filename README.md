@@ -36,7 +36,7 @@ A request is one JSON object in one datagram of up to 8,192 bytes. It has an `id
 | `at_risk` | storefront | for a later page, `cursor` | `at_risk`, with `visits` by date and then order, each with its `order`, `date` and `causes`, and the `next` cursor if there's more |
 | `order` | storefront | `order` | `order`, with `revision`, `postal_code` and the current `visits`, by date. The revision starts at 0, and each move adds one |
 | `requote` | storefront | `order`, `from` (a visit's date) | `requote`, with the earliest `date` that the visit can move to, if there's one. It reserves nothing |
-| `move` | storefront | `order`, its `revision`, and the dates `from` and `to` | `moved`, with the new `revision` and the visit's new `date` |
+| `move` | storefront | `order`, its `revision`, `from` (a visit's date), and perhaps `to` | `moved`, with the new `revision` and the visit's new `date` |
 | `stock` | warehouse | `warehouse`, `item` | `shelf`, with `version`, `on_hand`, `batches`, `promised`, and `short_on` if orders will run short |
 | `supply` | warehouse | `warehouse`, `item`, the `version` last seen (0 at first), `on_hand`, `batches` | `shelf`. It replaces the count and all the batches, so when a batch comes in, move its units to `on_hand`. After `stale_version`, read the shelf and count again |
 | `picks` | warehouse | `warehouse`, `through` (a date), and for a later page `cursor` | `picks`, which lists what has to go on each truck, with the `next` cursor if there's more |
@@ -80,19 +80,18 @@ To go on with the session above, the queens slip to February 8, and the storefro
     # {"result":"at_risk","id":"6","visits":[{"order":"A-1001","date":"2027-01-23","causes":["stock"]}]}
     ask '{"id":"7","token":"storefront-secret","op":"order","order":"A-1001"}'
     # {"result":"order","id":"7","revision":0,"postal_code":"94110","visits":[{"date":"2027-01-23","basket":{"queen":1,"pillow":2},"collect":true}]}
-    ask '{"id":"8","token":"storefront-secret","op":"requote","order":"A-1001","from":"2027-01-23"}'
-    # {"result":"requote","id":"8","date":"2027-02-09"}
-    ask '{"id":"9","token":"storefront-secret","op":"move","order":"A-1001","revision":0,"from":"2027-01-23","to":"2027-02-09"}'
-    # {"result":"moved","id":"9","revision":1,"date":"2027-02-09"}
-    ask '{"id":"10","token":"storefront-secret","op":"at_risk"}'
-    # {"result":"at_risk","id":"10","visits":[]}
+    ask '{"id":"8","token":"storefront-secret","op":"move","order":"A-1001","revision":0,"from":"2027-01-23"}'
+    # {"result":"moved","id":"8","revision":1,"date":"2027-02-09"}
+    ask '{"id":"9","token":"storefront-secret","op":"at_risk"}'
+    # {"result":"at_risk","id":"9","visits":[]}
 
 The visit on `from`, even a past one, gives up its stop, its collection and its unshipped units, and takes them again for `to` as a booking would, so orders that are short come first. The other visit's picks stay.
-- `to` may equal `from`, so another warehouse can save the date.
+- If `to` is left out or `null`, it's the first day, on or after `from`, on which the crew has room and the goods can be there. If there's none from today through the horizon, the error is `date_gone`.
+- `to` may equal `from`, so another warehouse can save the date. That still raises the revision.
 - An order's visits on one date share an `at_risk` entry and move together, with a stop each.
 - Shipped units aren't picked again, and `to` can't be before they arrive. If the order has shipped a load for a truck, the one before it is used.
-- Goods that were due by a collection's day must stay due by it. `requote` may offer a date after the other visit's collection, which then has to move first.
-- A repeat of the order's latest move gets the same reply. Otherwise, any revision but the current one is stale.
+- Goods that were due by a collection's day must stay due by it. `requote` may offer a date after the other visit's collection, which then has to move first. If the first possible day is such a date, a move without `to` gets `collection_too_early`.
+- A repeat of the order's latest move gets the same reply, even if the stock has changed. It has the same `revision` and `from`, and either no `to` or the date that the move led to. Otherwise, any revision but the current one is stale.
 - Errors come in this order: `unknown_order`, `order_canceled`, `stale_revision`, `no_such_visit`, `collection_too_early`, `date_gone`. `order` and `requote` share those that apply.
 - A refused move changes nothing and isn't remembered, so a delayed copy could still succeed until the order's next move.
 
@@ -142,9 +141,11 @@ These hold for any network, saved data and time. src/terms.stet and src/books.st
 - A move raises the revision by one, and changes just the date of the visits on `from`. The order keeps its baskets, its collections and its unshipped units of each item. No other order or its picks change, and none is left short by it, or any shorter than it was.
 - The new date is from today through the horizon, and the crew has room for the moved stops and collections. No other day gets more work. Each unit that's picked goes on a truck that can be caught and is in time.
 - Goods that were due by a collection's day stay due by it.
+- The `date` that a move gives is the one that it put the visit on, and is `to` if there was one. A repeat gives the same date.
+- A move without `to` never brings a visit forward. It passes over no day from `from` on that's within the horizon, has room on the crew and can have the visit's goods, once the visit has given up its own place. If there's such a day, the move is refused only because its goods would come after a collection that they were due by.
 - A move at any revision but the current one changes nothing, and is confirmed just when it repeats an open order's latest move.
 - `at_risk`, `order` and `requote` make no change to the saved data.
-- Which units a visit gives up, that `to` isn't before its shipped units arrive, that a move is accepted whenever it can be, the order of its errors, `requote`'s date and what `at_risk` lists are only tested. That a refused move leaves nothing behind rests on the store, and is tested too.
+- Which stops and units a visit gives up, which trucks its order has shipped for and when those loads arrive, that a move with `to` waits for them and is accepted whenever it can be, the order of its errors, `requote`'s date and what `at_risk` lists are only tested. That a refused move leaves nothing behind rests on the store, and is tested too.
 
 **Picking again**
 - An order that's picked again has the same units of each item, and no order is left short by it, or any shorter than it was. No visit, stop, shelf, shipment or other order's pick changes.
