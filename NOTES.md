@@ -42,8 +42,6 @@
 - Existing orders aren't replanned when a batch slips, and `short_on` and `at_risk` report it.
 - A move takes the units that the visit gave up, even if its bundles have changed or gone since it was booked.
 - A move needs a day from today through the horizon, and room on the crew, even if `to` equals `from` or everything has shipped. A visit whose depot has left the network has no such day.
-- A move without `to` takes the first day, on or after `from`, with room on the crew and its goods there. If there's none from today through the horizon, it gets `date_gone`.
-- A move without `to` is a repeat if it has the `revision` and `from` of the order's latest move, even if that one had a `to`. A move with `to` also needs the date that the latest move led to, even if that one had no `to`.
 - If a route's `transit_days` changes after a load ships, the load arrives on the later of the two days. So a slower route can refuse a move to the date that the visit already has.
 - Once a move has put both of an order's visits on one date, they can't be parted.
 - A pick that two visits share puts both at risk if its shelf is short.
