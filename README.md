@@ -117,44 +117,61 @@ The server writes a line to standard error for each thing that needs a person, a
 - `overbooked: DEPOT DATE ORDER ORDER …` is a crew day, today or later at its depot, with more stops or collections than its capacity. All of that day's orders follow, sorted by name, and they stay booked until you move them.
 
 ## What's proved
-These hold for any network, saved data and time. src/terms.stet and src/books.stet say exactly what "can be kept" and "spare" mean.
+These hold for any network, saved data and time. A date *can be kept* if the crew has room and the goods can be there, going by the stock and the schedules at that moment. src/terms.stet and src/books.stet say it exactly. An order is *short* if its shelf and the batches that are expected can't cover all that's due by its truck's day.
 
 **Quotes**
-- The date in a reply can be kept for the basket, the collection and the postal code that were asked about, and no earlier one can. There's no date only if none within the horizon can be kept, and a question is refused only if its basket is empty, has an unknown product or is outside every depot's area.
-- On a date that can be kept, the crew has a stop, and room for the collection. Every item can be there, in its full combined quantity, on trucks whose cutoffs haven't passed. None of those units is needed by an order for any depot, however late it's due, or comes from an overdue batch. No warehouse is counted twice.
-- A split's two visits add up to the basket. The second is on the date for everything together and has the collection, and it can be kept even once the first has taken its units. There's a split whenever any product can come sooner. Its first visit has at least one of the first such product in the basket, on the earliest day that one can come.
+- A quote's date can be kept for the basket, the collection and the postal code that were asked about, and no earlier one can. There's no date only if none within the horizon can be kept.
+- On that date, the crew has a stop, and room for the collection. Every item can be there, in its full combined quantity, on trucks whose cutoffs haven't passed.
+- Taking those units would leave no order short, at any depot, however late it's due. That order may then depend on a batch, which could slip. No overdue batch is counted, and no warehouse is counted twice.
+- A split's two visits add up to the basket. The second is on the date for everything together and has the collection, and it can be kept even once the first has taken its units.
+- There's a split whenever any product can come sooner. Its first visit has at least one of the first such product in the basket, on the earliest day that one can come.
 - A postal code goes to the depot with the longest prefix that matches.
-- Answering a quote makes no change to the saved data.
+- A well-formed quote request is refused only if its basket is empty or has an unknown product, or no depot serves its postal code.
+- A quote makes no change to the saved data, and nor do `at_risk`, `order` and `requote`.
 
 **Orders**
 - A booking's picks have exactly the units of its baskets, on trucks that can be caught and are in time for each visit. No existing order is left short by it, or any shorter than it was.
-- A booking adds just its own stops and collections, and leaves those days within the crew's capacity. No other request but `move` can use the code that adds picks and stops.
+- A booking adds just its own stops and collections, and leaves those days within the crew's capacity. No other request but `move` adds picks or stops.
 - No new order's collection is dated before its first goods.
 - A new order for a quote's date or its split isn't turned down, if the data and the time are still the same.
 - Once an order is booked or canceled, another booking under its name changes nothing. Nor does another shipment of a load that has shipped, or a stock count that's out of date.
 - A booking under a booked order's name is confirmed just when it has the visits and postal code that were first booked, ignoring the code's case and surrounding spaces.
 - A stock count that's confirmed is what the shelf has. One from before a shipment took units off that shelf is refused, whatever its numbers.
-- No request forgets an order or a shipment, edits an order except to move or cancel it, or changes a shelf without raising its version. Unless it raises an order's revision, it neither gives an old order more picks nor drops a pick that isn't shipped or canceled.
+- No request forgets an order or a shipment, edits an order except to move or cancel it, or changes a shelf without raising its version.
+- Once an order is booked, no request but a move gives it more picks, or drops one that isn't shipped or canceled.
 - A request is carried out only after its role's token has been checked, and no token has both roles. A write succeeds only after the store has accepted it.
 
 **Moves**
-- A move raises the revision by one, and changes just the date of the visits on `from`. The order keeps its baskets, its collections and its unshipped units of each item. No other order or its picks change, and none is left short by it, or any shorter than it was.
-- The new date is from today through the horizon, and the crew has room for the moved stops and collections. No other day gets more work. Each unit that's picked goes on a truck that can be caught and is in time.
+- A move raises the revision by one, and changes just the date of the visits on `from`. The order keeps its baskets, its collections and its unshipped units of each item.
+- No other order or its picks change, and none is left short by a move, or any shorter than it was.
+- The new date is from today through the horizon, and the crew has room for the moved stops and collections. No other day gets more work.
+- The units that a move picks go on trucks that can be caught and are in time. **That all of the visit's goods can be there isn't proved,** with or without `to`. It's only tested that a move picks again all of the visit's unshipped units and no others, and that it waits for the loads that have shipped. Those are taken to be on the truck that `ship` named, even if it had already left or is canceled (see REVIEWS.md).
 - Goods that were due by a collection's day stay due by it.
 - The `date` that a move gives is the one that it put the visit on, and is `to` if there was one. A repeat gives the same date.
-- A move without `to` never brings a visit forward. It passes over no day from `from` on that's within the horizon, has room on the crew and can have the visit's goods, once the visit has given up its own place. If there's such a day, the move is refused only because its goods would come after a collection that they were due by.
+- A move without `to` never brings a visit forward, and skips no day on which the visit could be booked afresh after giving up its stop and its units. That can be later than the goods it held would allow, since short orders get those units first, and a truck whose cutoff has passed can't be used again.
+- If there's such a day, a move without `to` is refused only because its goods would come after a collection that they were due by.
 - A move at any revision but the current one changes nothing, and is confirmed just when it repeats an open order's latest move.
-- `at_risk`, `order` and `requote` make no change to the saved data.
-- Which stops and units a visit gives up, which trucks its order has shipped for and when those loads arrive, that a move with `to` waits for them and is accepted whenever it can be, the order of its errors, `requote`'s date and what `at_risk` lists are only tested. That a refused move leaves nothing behind rests on the store, and is tested too.
 
 **Picking again**
 - An order that's picked again has the same units of each item, and no order is left short by it, or any shorter than it was. No visit, stop, shelf, shipment or other order's pick changes.
-- Each unit that's placed goes on a truck that can be caught and is in time for the date that it's placed for.
-- Finding the stranded units and their visits, the order in which they're taken, the choice among trucks, that units are placed whenever they can be, and that an order is otherwise named and left as it was are only tested. That no pick joins a load that has shipped is checked at every write.
+- Each unit that's placed goes on a truck that can be caught and is in time for the date that it's placed for. That this is its own visit's date is only tested.
 
-**Where the proofs stop**
-- They read two tables of totals, the promised units and the crews' workloads, and not each order. That those are the sums of the orders' picks and visits is checked at every write, which isn't saved if it breaks the rule. As a second line of defense, so is the rule that no order takes units that another needs.
-- They take the store's word for what it reads and saves, and say nothing about a request that panics.
-- They take these as given, and tests cover them: a place's date and time of day, a date's weekday, a crew's capacity on a date, which token a request needs and whether it has it, and reading and writing JSON. That a quote is given the latest data and time, and a write its request's own fields, is only tested too.
+**Checked at every write**
 
-Also only tested: the causes of a wait or of having no date, how much more of the basket goes in a split's first visit, which units a shipment takes off the shelf and when it may leave early, what a cancel frees, the `stock`, `picks`, `order` and `shipped` replies, which days are overbooked, and that confirmed writes survive crashes. The tests compare random histories of three depots and two warehouses with a slow model, change the schedules between restarts, race clients against each other, inject disk faults, and run the built server with the largest basket. slow/many_orders.py times a slipped batch's recovery with 100,000 orders.
+A write isn't saved if it breaks one of these rules.
+- The totals of promised units and of the crews' work are the sums of the orders' picks and visits. The proofs rely on this, since they read those totals and not each order.
+- No pick joins a load that has shipped.
+- No order takes units that another needs. This backs up the proofs, and is more lenient, since it counts overdue batches.
+
+**Only tested**
+
+The proofs say nothing about a request that panics. They take the store's word for what it reads and saves, and they leave these to the tests:
+- **Saving:** that confirmed writes survive crashes, and that a refused request leaves nothing behind.
+- **Messages:** reading and writing JSON, which token a request needs and whether it has it, and that a write is given its request's own fields and its answer is what's sent back.
+- **Dates:** a place's date and time of day, a date's weekday, a crew's capacity on a date, and that a request is given the latest data and time.
+- **Quotes:** the causes of a wait or of having no date, and how much more of the basket goes in a split's first visit.
+- **Orders:** which units a shipment takes off the shelf and when it may leave early, what a cancel frees, and the `stock`, `picks`, `order` and `shipped` replies.
+- **Moves:** which stops and units a visit gives up, which trucks its order has shipped for and when those loads arrive, that a move with `to` is accepted whenever it can be, the order of its errors, `requote`'s date, and what `at_risk` lists.
+- **Start-up:** finding the stranded units and the overbooked days, which order goes first, the choice among trucks, and that an order is picked again whenever it can be, or else is named and left as it was.
+
+The tests compare random histories of three depots and two warehouses with a slow model, change the schedules between restarts, race clients against each other, inject disk faults, and run the built server with the largest basket. slow/many_orders.py times a slipped batch's recovery with 100,000 orders.
