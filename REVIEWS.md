@@ -50,3 +50,39 @@ I saw each of these. They follow README.md, NOTES.md or a ticket, but could hurt
 8. **Should a new order get the shelf's unit ahead of an older one?** B is booked for January 23, with one queen on hand and one due on January 20. A then gets January 12. When the batch is withdrawn, it's B that's short.
 9. **Is three minutes without answers acceptable after a change of route?** With 100,000 open split orders, one more transit day stranded them all, and the server took 184 s to start. With 10,000 it took 16 s.
 10. **Should the server notice that its data folder has been swapped?** I renamed the folder and put a copy in its place while the server ran. A booking was confirmed, and after a restart on the copy it was `unknown_order`. Deleting the folder is noticed, and gives `server_error`.
+
+## January 8, 2027, a second look, at 6fd7a71
+I found one small bug, in the cause that a quote gives for its wait. I found no new wrong date, lost data or panic. The code hasn't changed since the review above, so its two bugs and ten questions are still open.
+
+### What I tried
+I looked where that review didn't. All but the last ran against the built server.
+- 24,000 quotes on 400 random networks, with horizons down to a day and time zones up to 25 hours apart, against a new model. About 3,100 had a date. Their `waits`, each split's first visit, the items named by `unavailable`, and the `stock` replies agreed, but for the bug below, which was in 33 quotes.
+- Paging through 7,000 picks, with shipments and restarts between pages. Each was listed once.
+- A disk that refused writes and then recovered. Each booking got `booked` and was kept, or got `server_error` and left nothing.
+- Ten kills during a start that picked 8,000 orders again, and a slow reader of standard error. The same 3,500 orders were named as in a quiet start.
+- An order of 1,000 different items from ten warehouses, 892 days ahead. A quote, a booking, a move and a restart each took under 0.5 s. With 100,000 orders, a burst of 40 `at_risk` requests didn't hold up a checkout.
+- Postal codes that aren't ASCII, a repeated booking with its basket in another order, and empty, full and oversized datagrams.
+- Days passing over missed and half-delivered orders, through `Desk` in a test that I didn't commit.
+
+The cases start with no data, on the example network, with the postal code 94110. Those in January start on the morning of Friday, January 8, 2027, and those in March on Monday, March 1.
+
+### Bug 3: a wait is blamed on stock when a unit on the shelf gives the same date
+1. Reno has eight pillows, and Dallas has one queen on hand. Book eight orders of a pillow for January 16, which fills that day.
+2. Quote a queen, with no collection. It gets January 19, after `truck` 5, `transit` 5 and `crew_off` 1, which is right.
+3. Supply Reno with a batch of one queen on January 14, and ask for the same quote.
+
+**Right answer:** January 19, with no wait for `stock`. NOTES.md says that a wait is blamed on `stock` "only until enough units are free to keep the date, at any of the depot's warehouses". Dallas's queen is free today, and keeps January 19.
+
+**What it did:** January 19, after `stock` 6 for the queen, `transit` 1, `crew_off` 3 and `crew_full` 1. So news of more stock makes the product page say that the queen is out of stock for six days.
+
+### For the owner to decide
+I saw each of these. They follow README.md, NOTES.md or a ticket, but could hurt a customer. The numbers go on from the list above.
+
+11. **Should a new order get the one unit that would save an older order's date?** A has Reno's January 20 batch, for January 23, and the January 21 truck is canceled, so A is stranded. Reno supplies a queen on hand to save it, as README.md says to. Before the restart, a checkout is offered that queen and books it for January 12. A stays stranded, and moves to January 26. Likewise, when A's batch slipped to March 1, a checkout booked Dallas's one queen for January 19, and A moved to March 2. SPEC.md says that a quote never depends on units needed for an existing order, but NOTES.md counts only the units that were picked for it.
+12. **Should a collection go ahead when its goods didn't come?** A is a queen on March 2 and a collection alone on March 6. The queen is lost, and on March 5 moving it gets `date_gone`. `at_risk` lists only March 2, so nothing warns that tomorrow's crew will take the customer's only bed.
+13. **Should a collection that's over still hold back other goods?** A is a quote's split: pillows on March 2, and the queen with the collection on March 6. The pillows miss their truck, and the queen ships. On March 8, moving the pillows gets `collection_too_early`, with or without `to`. The way out is to move the finished visit too, which takes a second stop and March 9's only collection, and `order` then says that the queen is still to come.
+14. **Should a move give today after the crew has gone home?** A's queen has shipped, and its visit on March 2 was missed. At 23:30 on March 3, `requote` and a move without `to` both give March 3. A crew has no cutoff.
+15. **Should a visit be at risk when it shares a load with one that's short?** A is pillows on January 12 and a queen on January 13, both on the January 11 truck. The queen's batch is withdrawn. `at_risk` lists only January 13, but `ship` refuses the whole load, and moving the queen gets `date_gone`. So the pillows can't leave, unless the order is canceled and booked again.
+16. **Should `ship` or `cancel` say that a shipped order was canceled?** The warehouse's `shipped` reply is lost, the customer cancels, and the warehouse sends `ship` again. It gets `shipped` with the queen, which README.md tells it to load. The storefront's `canceled` doesn't say that anything had shipped.
+17. **Should an order be named when its depot stops serving its postal code?** Book A, and restart without Oakland's prefix 941. A quote there gets `not_served`, but A isn't named or at risk, and moving it to January 30 gets `moved`.
+18. **Is a minute and a half acceptable for the whole `at_risk` list?** With 100,000 visits at risk, its 500 pages took 88 s.
