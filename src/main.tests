@@ -889,3 +889,66 @@ test "whatever fails, a move without a date keeps the date that it confirmed, an
     expect move_on("A", 0, "01-23") == moved(1, if is_saved { "02-09" } else { "01-23" })
   })
 }
+
+// Starts on Friday, January 8, at 9 in the morning in California.
+fn on_january_8(scene: fn()) {
+  in_january(() => {
+    move_clock(13h)
+    scene()
+  })
+}
+
+// Each visit at risk, as in "A 01-12 stock+truck".
+fn risks_in_short() -> Text {
+  reply = send(storefront, `"op":"at_risk"`)
+  some(:at_risk(page)) = json.try_decode<protocol.Reply>("\{{reply}}") else panic("not a list")
+  page.visits
+    .map(visit => {
+      causes = visit.causes.map(cause => cause.name).join("+")
+      "{visit.order} {"{visit.date}".trim_prefix("2027-")} {causes}"
+    })
+    .join(", ")
+}
+
+fn without_the_truck_of_the_11th() -> Text {
+  example_with(`["mon", "thu"],`, `["mon", "thu"], "canceled": ["2027-01-11"],`)
+}
+
+fn book_the_only_queen_for_the_12th() {
+  _ = supply("queen", 0, 1)
+  expect book_visits("A", one_on("queen", "01-12")) == booked
+}
+
+test "a load whose batch came after its truck's day doesn't ship, and its visit can move" {
+  on_january_8(() => {
+    _ = supply("queen", 0, 0, `[{"ready":"2027-01-11","units":1}]`)
+    expect book_visits("A", one_on("queen", "01-13")) == booked
+    move_clock(24h * 3)
+    expect is_error(ship("A", "reno", "01-11"), "not_on_hand")
+    move_clock(24h)
+    _ = supply("queen", 1, 1)
+    expect is_error(ship("A", "reno", "01-11"), "truck_gone")
+    expect queens().ends_with(`"version":2,"on_hand":1,"batches":[],"promised":1`)
+    expect risks_in_short() == "A 01-13 truck"
+    expect move_on("A", 0, "01-13") == moved(1, "01-16") and picks_at("reno") == "A queen*1 on 14"
+  })
+}
+
+test "a load ships after its truck's cutoff, and a repeat is confirmed once the truck has left" {
+  on_january_8(() => {
+    book_the_only_queen_for_the_12th()
+    move_clock(24h * 3 + 6h)
+    expect ship("A", "reno", "01-11") == shipped_a
+    move_clock(24h * 2)
+    expect ship("A", "reno", "01-11") == shipped_a and risks_in_short() == ""
+  })
+}
+
+test "a load doesn't ship on a canceled truck" {
+  on_january_8(() => {
+    book_the_only_queen_for_the_12th()
+    expect restart_on(without_the_truck_of_the_11th()) == ["stranded: A"]
+    expect is_error(ship("A", "reno", "01-11"), "truck_gone")
+    expect risks_in_short() == "A 01-12 truck"
+  })
+}
