@@ -6,6 +6,7 @@ import ./network { Network }
 import ./protocol { PickLine, PickList, PickQuery, Receipt, ShelfReport, Shipment, Supply }
 import ./rejection { Rejection }
 import ./state { Load, Pick, State }
+import ./terms { Setting }
 
 const picks_per_page = 20
 
@@ -82,6 +83,17 @@ pub fn ship(edit state: State, network: Network, shipment: Shipment, now: Moment
   // A copy that's repeated or late changes nothing.
   claim if (old state).has_shipped(shipment.order, shipment.warehouse, shipment.truck) {
     succeeds and identical(state, old state)
+  }
+
+  // A load ships only on a truck that's there to take it, and no such truck is said to have gone.
+  claim if not (old state).has_shipped(shipment.order, shipment.warehouse, shipment.truck)
+      and (old state).order(shipment.order) is some(:booked(booking)) {
+    if Setting.at(network, booking.depot, now)
+        .can_load(shipment.warehouse, shipment.truck.day_number()) {
+      never fails Rejection.truck_gone
+    } else {
+      fails and identical(state, old state)
+    }
   }
 
   Shipment { order, warehouse, truck } = shipment

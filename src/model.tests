@@ -650,13 +650,19 @@ fn Game.cancel(edit self) {
   @model.stops.retain(stop => stop.order != order)
 }
 
-// Ships any load, if the shelf has it.
+// Ships any load, if its truck is there and the shelf has it.
 fn Game.ship(edit self) {
   picks = @model.entries.filter(entry => entry.order is not none)
   if picks.is_empty() { return }
   first = sim.one_of(picks)
   load = @model.entries.filter(entry => is_same_load(entry, first))
   (order, truck) = (first.order else "", date_at(first.day else 0))
+  if day_of(truck) < @model.today(first.site)
+      or not @model.has_truck(first.site, @model.depot_of(order), day_of(truck)) {
+    expect @desk.ship(order, truck, first.site.name) fails :truck_gone
+    return
+  }
+
   on_hand = load.map(pick => {
     @model.entries.sum(entry => {
       if entry.site == pick.site and entry.item == pick.item and entry.day is none {

@@ -15,6 +15,7 @@ pub table Rejection    | message: Str {
   unknown_item         | "there's no such item"
   unknown_warehouse    | "there's no such warehouse"
   no_such_pick         | "that order has nothing on that truck"
+  truck_gone           | "that truck has left or no longer runs, so keep the load on the shelf"
   not_on_hand          | "the shelf doesn't have those units, so send its supply first"
   needed_sooner        | "an order on an earlier truck needs those units"
   stale_version        | "the shelf has changed since that version, so read it again"

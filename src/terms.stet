@@ -13,14 +13,18 @@ pub spec data Lane { route: Route, warehouse: Warehouse, now: Moment }
 
 pub spec fn Lane.today(self) -> Day { @warehouse.time_zone.today(@now) }
 
+pub spec fn Lane.has_truck(self, day: Day) -> Bool {
+  date = date_of(day)
+  @route.days.has(weekday_of(date))
+    and not @route.canceled.has(date)
+    and not @warehouse.closed.has(date)
+}
+
 // A truck leaves on this day, and its cutoff hasn't passed.
 pub spec fn Lane.can_catch(self, truck: Int) -> Bool {
   if truck < @today() or truck > last_possible_day { return false }
-  date = date_of(truck)
   (truck > @today() or @warehouse.time_zone.time_of_day(@now) < @warehouse.cutoff)
-    and @route.days.has(weekday_of(date))
-    and not @route.canceled.has(date)
-    and not @warehouse.closed.has(date)
+    and @has_truck(truck)
 }
 
 pub spec fn Lane.spare(self, books: Books, item: Name, truck: Int) -> Int {
@@ -215,6 +219,18 @@ pub spec fn Setting.fits(self, state: State, visit: Visit) -> Bool {
   booked = state.workload(@depot, visit.date)
   booked.stops <= capacity.stops
     and (not visit.collect or booked.collections <= capacity.collections)
+}
+
+// ## What a shipment does
+
+// A truck from this warehouse runs on that day, which is today or later there.
+pub spec fn Setting.can_load(self, from: Name, truck: Day) -> Bool {
+  any route in @routes() {
+    route.from == from
+      and @lane(route) is some(lane)
+      and lane.has_truck(truck)
+      and truck >= lane.today()
+  }
 }
 
 // ## What a move does
