@@ -1,7 +1,7 @@
 # Notes
 
 ## Open questions
-- **What should a move without `to` do if its first possible day is after the other visit's collection?** The ticket would move it there, which breaks rule 14. Here it gets `collection_too_early`, and the collection has to move first, as for a move with `to`.
+None.
 
 ## Rules that must always hold
 1. Nobody is promised units that an existing order needs, even one that's due later.
@@ -22,6 +22,7 @@
 16. `at_risk` lists every visit that has one of its causes, and no other.
 17. A move without `to` never brings my visit forward, and delays it no longer than it has to.
 18. The `date` in a `moved` reply is the date that my visit now has.
+19. A load never ships on a truck whose day has passed, or that no longer runs.
 
 ## Other rules
 - Shelf stock may be quoted when a batch covers a later order in time. If that batch then slips, the later order is short.

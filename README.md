@@ -50,7 +50,12 @@ A load is all of an order's picks for one truck. A page of `picks` has whole loa
 
 A refused booking isn't remembered, so a delayed copy of it could still succeed. After `date_gone`, book the new date under the same `order`, or `cancel` that order if the customer leaves.
 
-A refused shipment isn't remembered either. A delayed copy could succeed once the units are in, and the load would then leave `picks` with nobody told to load it. So a warehouse has to keep track of each refused load itself, and send `ship` again until it gets `shipped`. After `order_canceled`, drop the load. After `no_such_pick`, read `picks` again, since a restart or a move may have put it on another truck.
+A refused shipment isn't remembered either. A delayed copy could succeed once the units are in, and the load would then leave `picks` with nobody told to load it. So a warehouse has to keep track of each refused load itself, and send `ship` again until it gets `shipped` or one of these:
+- After `order_canceled`, drop the load.
+- After `no_such_pick`, read `picks` again, since a restart or a move may have put it on another truck.
+- After `truck_gone`, keep the load on the shelf, and don't put it on another truck yourself. Its truck's day has passed at your warehouse, or that truck no longer runs. The units stay promised, and the storefront sees the visit in `at_risk`. `picks` lists the load under its old truck until a move or a restart gives it another, so ship it then. If a canceled truck is restored, the same `ship` works.
+
+`truck_gone` comes after `no_such_pick` and before `not_on_hand`. A cutoff that has passed refuses nothing, so send `ship` by the end of the truck's day. A repeat of a shipment gets `shipped` on any day.
 
 The `waits` account for each day from today until the date:
 
@@ -136,6 +141,7 @@ These hold for any network, saved data and time. A date *can be kept* if the cre
 - A new order for a quote's date or its split isn't turned down, if the data and the time are still the same.
 - Once an order is booked or canceled, another booking under its name changes nothing. Nor does another shipment of a load that has shipped, or a stock count that's out of date.
 - A booking under a booked order's name is confirmed just when it has the visits and postal code that were first booked, ignoring the code's case and surrounding spaces.
+- A load ships only if its truck runs and its day hasn't passed at its warehouse, and such a truck never gets `truck_gone`.
 - A stock count that's confirmed is what the shelf has. One from before a shipment took units off that shelf is refused, whatever its numbers.
 - No request forgets an order or a shipment, edits an order except to move or cancel it, or changes a shelf without raising its version.
 - Once an order is booked, no request but a move gives it more picks, or drops one that isn't shipped or canceled.

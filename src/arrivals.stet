@@ -4,8 +4,18 @@ import ./calendar { date_of }
 import ./names { Name }
 import ./network { Network }
 import ./state { Arrivals, Booking, Portion, State, Visit }
+import ./terms { Setting }
 
 pub data Trip { warehouse: Name, depot: Name, truck: Date }
+
+// The truck runs, and its day hasn't passed. Its cutoff is for new orders, and not for loading.
+pub fn Trip.can_load(self, network: Network, now: Moment) -> Bool {
+  claim result == Setting.at(network, @depot, now).can_load(@warehouse, @truck.day_number())
+
+  route = network.route(@warehouse, @depot) else return false
+  (warehouse, truck) = (network.warehouses[@warehouse], @truck.day_number())
+  truck >= warehouse.time_zone.today(now) and route.runs_on(warehouse, truck)
+}
 
 // Returns none if the route has gone.
 fn Trip.arrival(self, network: Network) -> Date? {

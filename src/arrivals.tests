@@ -1,5 +1,6 @@
 // quotes.tests describes the example network.
 import ./desk { Desk, march, visit }
+import ./state { Load }
 
 // The day by which each visit's shipped goods are there, or 0 if it has none.
 fn Desk.arrivals(self) -> List<Int> {
@@ -46,19 +47,23 @@ test "a load that two visits share counts for both" {
   expect desk.arrivals() == [9, 9]
 }
 
-test "a load that ships after its route has gone arrives on its visit's date" {
-  var desk = desk_with_base_on_the_9th(visit(13, "queen"))
-  desk.drop_the_dallas_route()
-  desk.ship("a", march(3), "dallas")
-  expect desk.arrivals() == [9, 0]
-}
-
 // Ships as an older build did, which saved nothing about the load.
 fn Desk.ship_the_old_way(edit self, warehouse: Name) {
   for pick in @state.picks_of("a").filter(pick => pick.warehouse == warehouse) {
     @state.remove_pick("a", pick)
     @state.mark_shipped("a", warehouse, pick.truck, @now)
   }
+}
+
+test "a load that an older build shipped after its route had gone arrives on its visit's date" {
+  var desk = desk_with_base_on_the_9th(visit(13, "queen"))
+  desk.drop_the_dallas_route()
+  expect desk.ship("a", march(3), "dallas") fails :truck_gone
+
+  desk.ship_the_old_way("dallas")
+  load = Load { items: Map.of_pairs([("base", 1)]), arrivals: Map.of_pairs([(0, march(9))]) }
+  desk.state.add_load("a", "dallas", march(3), load)
+  expect desk.arrivals() == [9, 0]
 }
 
 test "an old load counts for each visit that brings goods after its truck's day" {

@@ -5,7 +5,7 @@ import ./names { Name }
 import ./network { Network }
 import ./protocol { PickLine, PickList, PickQuery, Receipt, ShelfReport, Shipment, Supply }
 import ./rejection { Rejection }
-import ./state { Load, Pick, State }
+import ./state { Load, Pick, State, Visit }
 import ./terms { Setting }
 
 const picks_per_page = 20
@@ -101,6 +101,9 @@ pub fn ship(edit state: State, network: Network, shipment: Shipment, now: Moment
   if state.order(order) is some(:canceled) { fail Rejection.order_canceled }
   picks = state.picks_of(order).filter(pick => pick.warehouse == warehouse and pick.truck == truck)
   if picks.is_empty() { fail Rejection.no_such_pick }
+  some(:booked(booking)) = state.order(order) else panic("an order with picks is booked")
+  trip = Trip { warehouse, depot: booking.depot, truck }
+  if not trip.can_load(network, now) { fail Rejection.truck_gone }
 
   for pick in picks {
     invariant state.only_drops_load(order, warehouse, truck, old state)
@@ -120,15 +123,13 @@ pub fn ship(edit state: State, network: Network, shipment: Shipment, now: Moment
   }
 
   state.mark_shipped(order, warehouse, truck, now)
-  state.add_load(order, warehouse, truck, load_of(network, state, shipment, picks))
+  state.add_load(order, warehouse, truck, load_of(network, trip, booking.visits, picks))
 }
 
-fn load_of(network: Network, state: State, shipment: Shipment, picks: [Pick]) -> Load {
-  some(:booked(booking)) = state.order(shipment.order) else panic("an order with picks is booked")
-  trip = Trip { warehouse: shipment.warehouse, depot: booking.depot, truck: shipment.truck }
+fn load_of(network: Network, trip: Trip, visits: [Visit], picks: [Pick]) -> Load {
   Load {
     items: Map.of(picks, pick => (pick.item, Int(pick.units))),
-    arrivals: trip.arrivals(network, booking.visits, picks.flat_map(pick => pick.portions)),
+    arrivals: trip.arrivals(network, visits, picks.flat_map(pick => pick.portions)),
   }
 }
 

@@ -53,6 +53,33 @@ test "only an order's own picks can be shipped, and only from the shelf" {
   expect desk.ship("a", march(1)) fails :not_on_hand
 }
 
+test "a truck that no longer runs is refused after a wrong pick, and before an empty shelf" {
+  var desk = Desk()
+  desk.stock("reno", "queen", 0, [(4, 1)])
+  desk.book("a", [visit(6, "queen")])
+  (from, to) = each(
+    (`"mon", "thu"]`, `"mon", "thu"], "canceled": ["2027-03-04"]`),
+    (`"mon", "thu"]`, `"mon"]`),
+    ("2027-07-05", "2027-03-04"),
+    (`{"from": "reno", "days": ["mon", "thu"], "transit_days": 1},`, ""),
+  )
+  desk.edit_network(from, to)
+  expect desk.ship("b", march(4)) fails :no_such_pick
+  expect desk.ship("a", march(4)) fails :truck_gone
+}
+
+test "a truck can be loaded until midnight at its warehouse" {
+  var desk = Desk()
+  desk.stock("dallas", "queen", 2)
+  for order in ["a", "b"] { desk.book(order, [visit(9, "queen")]) }
+
+  // It's a minute to midnight on the 3rd in Dallas, which is two hours ahead of the depot.
+  desk.now += 24h * 2 + 13h - 1m
+  desk.ship("a", march(3), "dallas")
+  desk.now += 1m
+  expect desk.ship("b", march(3), "dallas") fails :truck_gone
+}
+
 test "a load can't leave early with a unit that an earlier order needs" {
   var desk = Desk()
   desk.stock("reno", "queen", 1, [(8, 1)])
