@@ -952,3 +952,26 @@ test "a load doesn't ship on a canceled truck" {
     expect risks_in_short() == "A 01-12 truck"
   })
 }
+
+test "a shipped load whose truck is canceled is at risk, and a move waits for the next truck" {
+  on_january_8(() => {
+    book_the_only_queen_for_the_12th()
+    expect ship("A", "reno", "01-11") == shipped_a
+    expect restart_on(without_the_truck_of_the_11th()) == []
+    expect risks_in_short() == "A 01-12 truck"
+    expect requote("A", "01-12") == offer_of("01-16")
+    expect is_error(move("A", 0, "01-12", "01-13"), "date_gone")
+    expect move_on("A", 0, "01-12") == moved(1, "01-16")
+    expect picks_at("reno") == "" and risks_in_short() == ""
+  })
+}
+
+test "a load whose route has become too slow is still at risk once it has shipped" {
+  on_january_8(() => {
+    book_the_only_queen_for_the_12th()
+    slower = example_with(`"mon", "thu"], "transit_days": 1`, `"mon", "thu"], "transit_days": 3`)
+    expect restart_on(slower) == ["stranded: A"]
+    expect ship("A", "reno", "01-11") == shipped_a and risks_in_short() == "A 01-12 truck"
+    expect move_on("A", 0, "01-12") == moved(1, "01-16") and risks_in_short() == ""
+  })
+}
