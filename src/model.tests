@@ -96,6 +96,7 @@ type Upset =
   | closed(Site, Int)
   | a_day_slower(Site, Depot)
   | no_route(Site, Depot)
+  | no_days(Site, Depot)
   | crew(Depot, Int, Capacity)
 
 fn network_with(upsets: [Upset]) -> Network {
@@ -112,6 +113,9 @@ fn network_with(upsets: [Upset]) -> Network {
       }
       :no_route(site, depot) =>
         file.depots[depot.name].trucks.retain(route => route.from != site.name)
+      :no_days(site, depot) => for edit route in file.depots[depot.name].trucks {
+        if route.from == site.name { route.days.clear() }
+      }
     }
   }
 
@@ -140,6 +144,7 @@ fn Model.sites(self, depot: Depot) -> List<Site> {
 fn Model.has_truck(self, site: Site, depot: Depot, day: Int) -> Bool {
   has_usual_truck(site, depot, day)
     and not @upsets.has(:no_route(site, depot))
+    and not @upsets.has(:no_days(site, depot))
     and not @upsets.has(:canceled(site, depot, day))
     and not @upsets.has(:closed(site, day))
 }
@@ -413,10 +418,22 @@ fn Model.overbooked(self) -> List<Text> {
 
 fn Model.stops_of(self, order: Str) -> List<Stop> { @stops.filter(stop => stop.order == order) }
 
-// By the routes as they are now.
-fn Model.arrival(self, pick: Entry) -> Int? {
-  depot = @depot_of(try pick.order)
-  if @sites(depot).has(pick.site) { (try pick.day) + @transit(pick.site, depot) } else { none }
+// It was due by `day` when it shipped, and its truck or a later one still gets it there by then.
+fn Model.is_there_by(self, gone: Shipped, depot: Depot, day: Int) -> Bool {
+  (site, truck) = (gone.pick.site, gone.pick.day else panic("a pick has a truck"))
+  has_outlived_route = not @sites(depot).has(site) and truck < @today(site)
+  gone.arrival <= day
+    and (has_outlived_route or any next in truck..day {
+      @has_truck(site, depot, next) and next + @transit(site, depot) <= day
+    })
+}
+
+fn Model.has_late_load(self, stop: Stop) -> Bool {
+  @shipped.any(gone => {
+    gone.pick.order == stop.order
+      and gone.pick.visit == stop.day
+      and not @is_there_by(gone, stop.depot, stop.day)
+  })
 }
 
 fn Model.collects_too_early(self, order: Str, from: Int, to: Int) -> Bool {
@@ -449,7 +466,7 @@ fn Model.after_move(self, order: Str, from: Int, to: Int) -> Model? {
 
   for edit gone in after.shipped {
     if gone.pick.order != order or gone.pick.visit != from { continue }
-    if to < gone.arrival or to < (@arrival(gone.pick) else to) { return none }
+    if not @is_there_by(gone, depot, to) { return none }
     gone.pick.visit = to
   }
 
@@ -474,18 +491,18 @@ fn Model.at_risk(self) -> List<VisitAtRisk> {
   var visits = List<VisitAtRisk>()
   for stop in @stops.sorted_by(stop => (stop.day, stop.order[..])) {
     picks = @entries.filter(entry => entry.order == stop.order and entry.visit == stop.day)
+    is_ahead = stop.day >= @today(stop.depot.clock)
     var causes = List<Risk>()
     if picks.any(pick => @balance(pick.site, pick.item, pick.day else 0) < 0) {
       causes.push(:stock)
     }
 
-    if picks.any(pick => @is_stranded(pick) or (pick.day else 0) < @today(pick.site)) {
+    if picks.any(pick => @is_stranded(pick) or (pick.day else 0) < @today(pick.site))
+        or is_ahead and @has_late_load(stop) {
       causes.push(:truck)
     }
 
-    if stop.day >= @today(stop.depot.clock) and @is_overbooked(stop.depot, stop.day) {
-      causes.push(:crew)
-    }
+    if is_ahead and @is_overbooked(stop.depot, stop.day) { causes.push(:crew) }
 
     if not causes.is_empty() {
       visits.push_unique(VisitAtRisk { order: stop.order, date: date_at(stop.day), causes })
@@ -624,11 +641,12 @@ fn Game.restart(edit self) {
   for _ in 0..Sim.below(12) {
     (site, depot) = (sim.one_of(Site.all), sim.one_of(Depot.all))
     day = @model.today(site) - 1 + Sim.below(horizon)
-    @model.upsets.push(match Sim.below(12) {
+    @model.upsets.push(match Sim.below(13) {
       0..=2 => :canceled(site, depot, day)
       3 | 4 => :closed(site, day)
       5 | 6 => :a_day_slower(site, depot)
       7 => :no_route(site, depot)
+      8 => :no_days(site, depot)
       else => :crew(depot, day, Capacity { stops: Sim.below(3), collections: Sim.below(2) })
     })
   }
@@ -657,8 +675,9 @@ fn Game.ship(edit self) {
   first = sim.one_of(picks)
   load = @model.entries.filter(entry => is_same_load(entry, first))
   (order, truck) = (first.order else "", date_at(first.day else 0))
+  depot = @model.depot_of(order)
   if day_of(truck) < @model.today(first.site)
-      or not @model.has_truck(first.site, @model.depot_of(order), day_of(truck)) {
+      or not @model.has_truck(first.site, depot, day_of(truck)) {
     expect @desk.ship(order, truck, first.site.name) fails :truck_gone
     return
   }
@@ -689,11 +708,14 @@ fn Game.ship(edit self) {
     return
   }
 
+  // Shipping a load never hides that it will be late.
+  late = @visits_at_risk_for(:truck)
   @desk.ship(order, truck, first.site.name)
+  expect @visits_at_risk_for(:truck) == late
+
   @sent.push(:shipment(order, truck, first.site))
-  for pick in load {
-    @model.shipped.push(Shipped { pick, arrival: @model.arrival(pick) else pick.visit })
-  }
+  arrival = day_of(truck) + @model.transit(first.site, depot)
+  for pick in load { @model.shipped.push(Shipped { pick, arrival }) }
 
   @compare_receipt(order, truck, first.site)
   @model.entries.retain(entry => not is_same_load(entry, first))
@@ -790,6 +812,10 @@ fn Game.move(edit self) {
     date = date_at(to)
     expect @desk.send_move(request) == MoveReport { revision: request.revision + 1, date }
     expect after.leaves_nobody_shorter(@model)
+
+    // I'm never confirmed a date that my goods can't make.
+    for cause in [Risk.stock, :truck] { expect not @visits_at_risk_for(cause).has((order, to)) }
+
     @sent.push(:move(request, date))
     @model = after
   } else {
@@ -802,6 +828,13 @@ fn Game.move(edit self) {
   expect report.visits == @model.stops_of(order).sorted_by(each => each.day).map(each => {
     Visit { date: date_at(each.day), basket: each.basket, collect: each.collect }
   })
+}
+
+// Each one's order and day, as the server lists them.
+fn Game.visits_at_risk_for(self, cause: Risk) -> List<(Name, Int)> {
+  risks.list(@desk.network, @desk.state, "", @desk.now).visits
+    .filter(visit => visit.causes.has(cause))
+    .map(visit => (visit.order, day_of(visit.date)))
 }
 
 fn Game.compare_risks(self) {
@@ -895,5 +928,20 @@ test "moves, requotes and the visits at risk agree with the model" {
     }
 
     game.audit()
+  })
+}
+
+test "loads that ship while the schedules keep changing agree with the model" {
+  set_time_limit(120s)
+  simulate(() => {
+    var game = Game()
+    for _ in 0..12 {
+      game.shop(sim.one_of(Depot.all))
+      game.take_step()
+      game.restart()
+      for _ in 0..2 { game.ship() }
+      game.compare_risks()
+      game.move()
+    }
   })
 }
