@@ -23,6 +23,7 @@ None.
 17. A move without `to` never brings my visit forward, and delays it no longer than it has to.
 18. The `date` in a `moved` reply is the date that my visit now has.
 19. A load never ships on a truck whose day has passed, or that no longer runs.
+20. I'm never confirmed a date that my goods can't make, and shipping a load never hides that it will be late.
 
 ## Other rules
 - Shelf stock may be quoted when a batch covers a later order in time. If that batch then slips, the later order is short.
@@ -43,7 +44,9 @@ None.
 - Existing orders aren't replanned when a batch slips, and `short_on` and `at_risk` report it.
 - A move takes the units that the visit gave up, even if its bundles have changed or gone since it was booked.
 - A move needs a day from today through the horizon, and room on the crew, even if `to` equals `from` or everything has shipped. A visit whose depot has left the network has no such day.
-- If a route's `transit_days` changes after a load ships, the load arrives on the later of the two days. So a slower route can refuse a move to the date that the visit already has.
+- A shipped load that has become late refuses a move even to the date that the visit already has.
+- A route with no `days` hasn't gone, so its shipped loads never arrive, even once their trucks' days have passed.
+- If a shipped load's warehouse has left the network, the depot's clock says whether its truck's day has passed.
 - Once a move has put both of an order's visits on one date, they can't be parted.
 - A pick that two visits share puts both at risk if its shelf is short.
 - A `cursor` that can't be read gets the first page.

@@ -74,7 +74,7 @@ The `waits` account for each day from today until the date:
 | Cause | The visit |
 |-|-|
 | `stock` | has a pick whose shelf can't cover all the picks due by that truck's day. Moving some of these may save the rest, so ask again |
-| `truck` | has an unshipped pick that's stranded, or whose truck's day has passed at its warehouse |
+| `truck` | has an unshipped pick that's stranded, or whose truck's day has passed at its warehouse. Or it's today or later at its depot, and a load that shipped for it won't be there by then |
 | `crew` | is on an overbooked day, today or later |
 
 To go on with the session above, the queens slip to February 8, and the storefront moves the order that needed one. Each `#` line is a reply.
@@ -100,7 +100,11 @@ The visit on `from`, even a past one, gives up its stop, its collection and its 
 - Errors come in this order: `unknown_order`, `order_canceled`, `stale_revision`, `no_such_visit`, `collection_too_early`, `date_gone`. `order` and `requote` share those that apply.
 - A refused move changes nothing and isn't remembered, so a delayed copy could still succeed until the order's next move.
 
-Older builds didn't save which visit a shipped load was for. **Such a load counts for every visit that it could have been for,** which is each that brings goods and was first booked for after the truck's day, unless the visit has no bundle and its own picks still hold its whole basket. The same goes for a load of old picks that don't name their visit. A load arrives its route's `transit_days` after its truck's day, or if no route says, on the date that the visit had when it shipped.
+A shipped load arrives its route's `transit_days` after its truck's day, and never sooner than it was due when it shipped. If that truck doesn't run, by today's network file, the load is taken to go on the route's next truck that does. With none, it never arrives, so its visit can't move. But if the whole route has gone and the truck's day has passed, it arrives when it was due.
+
+**The server can't know which truck really took a load.** A load that went some other way can be listed as late and hold up a move, and so can one that left before you dropped its truck's weekday. One that missed a truck that the file says ran, or whose route you removed after its day, is taken to be on time. So leave a canceled truck in the file until its loads have been delivered.
+
+Older builds didn't save which visit a shipped load was for. **Such a load counts for every visit that it could have been for,** which is each that brings goods and was first booked for after the truck's day, unless the visit has no bundle and its own picks still hold its whole basket. The same goes for a load of old picks that don't name their visit. If no route says when an old load was due, that's the date that the visit had when it shipped.
 
 ## The network file
 example/network.json shows the format. The server reads the file when it starts.

@@ -1,6 +1,6 @@
 // When shipped loads reach the crew, which is as early as their visits can move.
 import time { Date }
-import ./calendar { date_of }
+import ./calendar { date_of, Day, first_possible_day }
 import ./names { Name }
 import ./network { Network }
 import ./state { Arrivals, Booking, Portion, State, Visit }
@@ -17,15 +17,24 @@ pub fn Trip.can_load(self, network: Network, now: Moment) -> Bool {
   truck >= warehouse.time_zone.today(now) and route.runs_on(warehouse, truck)
 }
 
-// Returns none if the route has gone.
+// A load whose truck doesn't run goes on the route's next one that does, if there's one.
 fn Trip.arrival(self, network: Network) -> Date? {
-  if not network.depots.has(@depot) { return none }
   route = try network.route(@warehouse, @depot)
-  date_of(@truck.day_number() + route.transit_days)
+  truck = try route.next_truck(network.warehouses[@warehouse], @truck.day_number())
+  date_of(truck + route.transit_days)
+}
+
+// The whole route has gone, but the truck's day has passed, so the load is taken to have left.
+fn Trip.has_outlived_route(self, network: Network, now: Moment) -> Bool {
+  if network.route(@warehouse, @depot) is not none { return false }
+
+  // The warehouse may have gone too, along with its clock.
+  clock = network.warehouses.get(@warehouse)?.time_zone else network.depots[@depot].time_zone
+  @truck.day_number() < clock.today(now)
 }
 
 // If no `portions` say which visits the load is for, it counts for each that it could be for. With
-// no route, it arrives on the visit's own date.
+// no truck, it's due on the visit's own date.
 pub fn Trip.arrivals(self, network: Network, visits: [Visit], portions: [Portion]) -> Arrivals {
   var arrivals = Arrivals()
   for at, visit in visits {
@@ -39,10 +48,19 @@ pub fn Trip.arrivals(self, network: Network, visits: [Visit], portions: [Portion
   arrivals
 }
 
-// The date by which all that has shipped for the visits on `date` is there, if anything has. This
-// looks at their picks, so ask before those are given up.
-pub fn latest(network: Network, state: State, order: Name, booking: Booking, date: Date) -> Date? {
-  var dates = List<Date>()
+// The day from which the crew has all that has shipped for the visits on `date`, or none if it
+// never will. This looks at their picks, so ask before those are given up.
+pub fn latest(
+  network: Network,
+  state: State,
+  order: Name,
+  booking: Booking,
+  date: Date,
+  now: Moment,
+) -> Day? {
+  if not network.depots.has(booking.depot) { return none }
+
+  var day = first_possible_day
   for (warehouse, truck) in state.shipped_loads(order) {
     trip = Trip { warehouse, depot: booking.depot, truck }
 
@@ -50,15 +68,16 @@ pub fn latest(network: Network, state: State, order: Name, booking: Booking, dat
     saved = state.load(order, warehouse, truck)
     if saved is none and has_shipped_nothing(state, order, booking, date) { continue }
     arrivals = saved?.arrivals else trip.arrivals(network, booking.first_visits(), [])
-    for at, arrival in arrivals {
-      // The route may have become slower since the load shipped.
-      if booking.visits[at].date == date {
-        dates.push(max(arrival, trip.arrival(network) else arrival))
-      }
+    for at, due in arrivals {
+      if booking.visits[at].date != date { continue }
+
+      // A new schedule can make a load later than it was due, but never sooner.
+      arrival = if trip.has_outlived_route(network, now) { due } else { try trip.arrival(network) }
+      day = max(day, max(due, arrival).day_number())
     }
   }
 
-  dates.max()
+  day
 }
 
 // The picks for the visits on `date` still hold their whole baskets. That's never so of a bundle,

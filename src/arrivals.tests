@@ -2,10 +2,15 @@
 import ./desk { Desk, march, visit }
 import ./state { Load }
 
+const no_truck = -1
+
 // The day by which each visit's shipped goods are there, or 0 if it has none.
 fn Desk.arrivals(self) -> List<Int> {
   some(:booked(booking)) = @state.order("a") else panic("not booked")
-  booking.visits.map(each => Int(latest(@network, @state, "a", booking, each.date)?.day else 0))
+  booking.visits.map(each => {
+    day = latest(@network, @state, "a", booking, each.date, @now) else return no_truck
+    if day == first_possible_day { 0 } else { Int(date_of(day).day) }
+  })
 }
 
 fn Desk.drop_the_dallas_route(edit self) {
@@ -33,10 +38,48 @@ test "a load counts for its own visit, and no new schedule brings it sooner" {
   expect desk.arrivals() == [8, 0]
   desk.edit_network(`"transit_days": 5`, `"transit_days": 2`)
   expect desk.arrivals() == [8, 0]
-  desk.drop_the_dallas_route()
-  expect desk.arrivals() == [8, 0]
   desk.edit_network(`"transit_days": 5`, `"transit_days": 7`)
   expect desk.arrivals() == [10, 0]
+  desk.drop_the_dallas_route()
+  desk.now += 72h
+  expect desk.arrivals() == [8, 0]
+}
+
+test "a load whose truck doesn't run goes on the next that does, even once its day has passed" {
+  (from, to, arrival) = each(
+    (`"2027-11-24"`, `"2027-03-03"`, 15),
+    (`"2027-11-24"`, `"2027-03-03", "2027-03-10"`, 22),
+    (`"12:00"`, `"12:00", "closed": ["2027-03-03"]`, 15),
+    (`["wed"]`, `["tue"]`, 14),
+    (`["wed"], "transit_days": 5`, `["thu"], "transit_days": 1`, 8),
+    (`["wed"]`, "[]", no_truck),
+  )
+  var desk = desk_with_base_on_the_9th(visit(13, "queen"))
+  desk.ship("a", march(3), "dallas")
+  desk.edit_network(from, to)
+  desk.now += each(0h, 72h)
+  expect desk.arrivals() == [arrival, 0]
+}
+
+test "a load whose route has gone never arrives, until its truck's day has passed at its warehouse" {
+  var desk = desk_with_base_on_the_9th(visit(13, "queen"))
+  desk.ship("a", march(3), "dallas")
+  desk.drop_the_dallas_route()
+  desk.now += 24h * 2 + 13h - 1m
+  expect desk.arrivals() == [no_truck, 0] and desk.requote("a", 9) is none
+  expect desk.move("a", 9, 30) fails :date_gone
+  desk.now += 1m
+  expect desk.arrivals() == [8, 0] and desk.requote("a", 9) == 9
+}
+
+test "a load whose warehouse has gone goes by its depot's clock" {
+  var desk = desk_with_base_on_the_9th(visit(13, "queen"))
+  desk.ship("a", march(3), "dallas")
+  desk.edit_network("dallas", "renamed")
+  desk.now += 24h * 2 + 15h - 1m
+  expect desk.arrivals() == [no_truck, 0]
+  desk.now += 1m
+  expect desk.arrivals() == [8, 0]
 }
 
 test "a load that two visits share counts for both" {
@@ -63,6 +106,7 @@ test "a load that an older build shipped after its route had gone arrives on its
   desk.ship_the_old_way("dallas")
   load = Load { items: Map.of_pairs([("base", 1)]), arrivals: Map.of_pairs([(0, march(9))]) }
   desk.state.add_load("a", "dallas", march(3), load)
+  desk.now += 72h
   expect desk.arrivals() == [9, 0]
 }
 
@@ -77,7 +121,15 @@ test "an old load counts for each visit that brings goods after its truck's day"
   desk.ship_the_old_way("dallas")
   expect desk.arrivals() == [8, by_route]
   desk.drop_the_dallas_route()
+  desk.now += 72h
   expect desk.arrivals() == [9, with_no_route]
+}
+
+test "an old load whose truck is canceled goes on the next one too" {
+  var desk = desk_with_base_on_the_9th(visit(13, "queen"))
+  desk.ship_the_old_way("dallas")
+  desk.edit_network("2027-11-24", "2027-03-03")
+  expect desk.arrivals() == [15, 0]
 }
 
 test "an old load doesn't hold back a visit whose items are all still to ship" {

@@ -813,8 +813,14 @@ fn Game.move(edit self) {
     expect @desk.send_move(request) == MoveReport { revision: request.revision + 1, date }
     expect after.leaves_nobody_shorter(@model)
 
-    // I'm never confirmed a date that my goods can't make.
-    for cause in [Risk.stock, :truck] { expect not @visits_at_risk_for(cause).has((order, to)) }
+    // I'm never confirmed a date that my goods can't make. A visit that this one joins keeps its
+    // own picks, and so their risks.
+    for cause in [Risk.stock, :truck] {
+      expect not @visits_at_risk_for(cause).has((order, to))
+        or to != from and @model.at_risk().any(visit => {
+          visit.order == order and visit.date == date and visit.causes.has(cause)
+        })
+    }
 
     @sent.push(:move(request, date))
     @model = after

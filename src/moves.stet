@@ -48,7 +48,7 @@ pub fn move(edit state: State, network: Network, request: Move, now: Moment) -> 
   claim if is_current
       and request.to is none
       and (old state).order(request.order) is some(:booked(before))
-      and vacate(network, old state, request.order, before, request.from) returns vacancy {
+      and vacate(network, old state, request.order, before, request.from, now) returns vacancy {
     every day: Day {
       if day >= request.from.day_number()
           and vacancy.fits(Setting.at(network, before.depot, now), request.order, day) {
@@ -114,7 +114,7 @@ pub fn move(edit state: State, network: Network, request: Move, now: Moment) -> 
     fail Rejection.collection_too_early
   }
 
-  arrival = arrivals.latest(network, state, order, booking, from)
+  arrival = arrivals.latest(network, state, order, booking, from, now)
   needs = give_up(edit state, network, order, booking.depot, visits, from)
   options =
     find_options(network, state, order, booking, arrival, needs, now) else fail Rejection.date_gone
@@ -148,11 +148,11 @@ fn first_possible_date(
 ) -> Date? {
   spec setting = Setting.at(network, booking.depot, now)
   claim if succeeds and result is some(date) { is_suitable(date) }
-  claim if vacate(network, state, order, booking, from) returns vacancy {
+  claim if vacate(network, state, order, booking, from, now) returns vacancy {
     succeeds and if result is some(date) { vacancy.fits(setting, order, date.day_number()) }
   }
 
-  claim if succeeds and vacate(network, state, order, booking, from) returns vacancy {
+  claim if succeeds and vacate(network, state, order, booking, from, now) returns vacancy {
     every day: Day {
       if is_suitable(date_of(day)) and vacancy.fits(setting, order, day) {
         result is some(date) and date.day_number() <= day
@@ -160,7 +160,7 @@ fn first_possible_date(
     }
   }
 
-  Vacancy { visits, arrival, needs, rest } = vacate(network, state, order, booking, from)
+  Vacancy { visits, arrival, needs, rest } = vacate(network, state, order, booking, from, now)
   options = try find_options(network, rest, order, booking, arrival, needs, now)
   for day in options.first_day..options.goods.last_day + 1 {
     invariant every sooner: Day {
@@ -177,18 +177,25 @@ fn first_possible_date(
 }
 
 // Visits that have given up their place, what they need again, and the data without them.
-data Vacancy { visits: List<Visit>, arrival: Date?, needs: Needs, rest: State }
+data Vacancy { visits: List<Visit>, arrival: Day?, needs: Needs, rest: State }
 
-spec fn has_arrived(arrival: Date?, day: Day) -> Bool { (arrival?.day_number() else day) <= day }
+spec fn has_arrived(arrival: Day?, day: Day) -> Bool { arrival is some(first) and first <= day }
 
 spec fn Vacancy.fits(self, setting: Setting, order: Name, day: Day) -> Bool {
   has_arrived(@arrival, day) and setting.can_take(@rest, order, @visits, @needs, day)
 }
 
 // This works on a copy, so it reserves nothing, and frees nothing.
-fn vacate(network: Network, state: State, order: Name, booking: Booking, from: Date) -> Vacancy {
+fn vacate(
+  network: Network,
+  state: State,
+  order: Name,
+  booking: Booking,
+  from: Date,
+  now: Moment,
+) -> Vacancy {
   visits = visits_on(booking, from)
-  arrival = arrivals.latest(network, state, order, booking, from)
+  arrival = arrivals.latest(network, state, order, booking, from, now)
   var rest = copy state
   needs = give_up(edit rest, network, order, booking.depot, visits, from)
   Vacancy { visits, arrival, needs, rest }
@@ -253,13 +260,14 @@ fn add_stops(edit state: State, depot: Name, visits: [Visit], to: Date) {
 // All that decides where visits can go, once they've given up their place.
 data Options { first_day: Day, goods: Outlook, diary: Diary }
 
-// Returns none if the depot has left the network, as it may once its orders have been delivered.
+// Returns none if a shipped load will never arrive, or if the depot has left the network, as it may
+// once its orders have been delivered.
 fn find_options(
   network: Network,
   state: State,
   order: Name,
   booking: Booking,
-  arrival: Date?,
+  arrival: Day?,
   needs: Needs,
   now: Moment,
 ) -> Options? {
@@ -277,7 +285,7 @@ fn find_options(
   today = depot.time_zone.today(now)
   last_day: Day = today + network.horizon_days
   Options {
-    first_day: max(today, arrival?.day_number() else today),
+    first_day: max(today, try arrival),
     goods: outlooks.gather_for_order(network, state, order, booking.depot, needs, now, last_day),
     diary: Diary { crew: depot.crew, booked: state.workloads_from(booking.depot, today) },
   }

@@ -1,6 +1,7 @@
 // Lists the visits that may not be kept. Nothing about them is saved, so the list can't be stale.
 // Each page reads the tables straight through, which is much faster than looking up visits by date.
 import time { Date }
+import ./arrivals
 import ./calendar { Day }
 import ./names { Name }
 import ./network { Network }
@@ -24,6 +25,7 @@ pub fn list(
   // One more than a page shows whether there's another.
   var found = Shortlist { after: read_cursor(cursor), limit: limit + 1 }
   check_picks(edit found, network, state, now)
+  check_loads(edit found, network, state, now)
   check_crews(edit found, network, state, now)
   if found.visits.size <= limit { return RiskList { visits: found.visits, next: none } }
 
@@ -54,6 +56,22 @@ fn check_picks(edit found: Shortlist, network: Network, state: State, now: Momen
           found.add(portion.visit, order, :truck)
         }
       }
+    }
+  })
+}
+
+fn check_loads(edit found: Shortlist, network: Network, state: State, now: Moment) {
+  today_at = Map.of_pairs(network.depots.map((name, depot) => (name, depot.time_zone.today(now))))
+  state.each_order_with_loads(order => {
+    some(:booked(booking)) = state.order(order) else return
+
+    // A depot can leave the network once its visits are over.
+    today = today_at.get(booking.depot) else return
+    for visit in booking.visits {
+      day = visit.date.day_number()
+      if day < today { continue }
+      arrival = arrivals.latest(network, state, order, booking, visit.date, now)
+      if not (arrival is some(first) and first <= day) { found.add(visit.date, order, :truck) }
     }
   })
 }

@@ -39,6 +39,23 @@ test "a shared pick is stranded only for the visit that it's late for" {
   expect desk.restart() == ["stranded: a"] and desk.at_risk() == "a 9 truck"
 }
 
+test "a shipped load is a risk for just the visit that it's late for, until that day is over" {
+  var desk = Desk()
+  desk.stock("reno", "queen", 2)
+  desk.book("a", [visit(9, "queen"), visit(10, "queen")])
+  desk.ship("a", march(8))
+  desk.slow_reno(2)
+  desk.now += 24h * 8 + 14h
+  expect desk.at_risk() == "a 9 truck"
+  match each(0..3) {
+    0 => desk.now += 1h
+    1 => desk.cancel("a")
+    else => desk.edit_network("oakland", "renamed")
+  }
+
+  expect desk.at_risk() == ""
+}
+
 test "moving the orders on one page skips no others" {
   (count, is_moving) = (each(100, 101), each(false, true))
   var desk = Desk()

@@ -527,6 +527,15 @@ pub fn State.shipped_loads(self, order: Name) -> List<(Name, Date)> {
   @shipped_at.all().under(order).keys().map(((_, warehouse, truck)) => (warehouse, truck))
 }
 
+pub fn State.each_order_with_loads(self, look_at: fn(Name)) {
+  var previous: Name? = none
+  for row in @shipped_at.all() {
+    order = row.key().0
+    if previous != order { look_at(order) }
+    previous = order
+  }
+}
+
 pub fn State.shipped_trucks(self, order: Name, warehouse: Name) -> List<Date> {
   @shipped_loads(order).filter(((from, _)) => from == warehouse).map(((_, truck)) => truck)
 }

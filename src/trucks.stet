@@ -1,6 +1,6 @@
 // When goods can leave a warehouse for a depot, and when they get there.
 import time
-import ./calendar { date_of, Day, TimeZone, Weekday, weekday_of }
+import ./calendar { date_of, Day, last_possible_day, TimeZone, Weekday, weekday_of }
 import ./names { Name }
 
 // An order has to be in before `cutoff`, on the warehouse's clock, to go on that day's trucks.
@@ -36,6 +36,21 @@ pub fn Warehouse.first_open_day(self, now: Moment) -> Day {
 pub fn Route.runs_on(self, warehouse: Warehouse, day: Day) -> Bool {
   date = date_of(day)
   @days.has(weekday_of(date)) and not @canceled.has(date) and not warehouse.closed.has(date)
+}
+
+// The first truck that runs on `day` or later, however far off that is.
+pub fn Route.next_truck(self, warehouse: Warehouse, day: Day) -> Day? {
+  claim if result is some(truck) { truck >= day and @runs_on(warehouse, truck) }
+  claim every other: Day {
+    if other >= day and @runs_on(warehouse, other) { result is some(truck) and truck <= other }
+  }
+
+  if @days.is_empty() { return none }
+  for truck in day..last_possible_day + 1 {
+    if @runs_on(warehouse, truck) { return truck }
+  }
+
+  none
 }
 
 // The trucks on one route that a new order can still catch.
