@@ -975,3 +975,21 @@ test "a load whose route has become too slow is still at risk once it has shippe
     expect move_on("A", 0, "01-12") == moved(1, "01-16") and risks_in_short() == ""
   })
 }
+
+test "a collection is at risk while the goods that are due before it are, until its day is over" {
+  on_january_8(() => {
+    _ = supply("queen", 0, 1)
+    collection = `{"date":"2027-01-16","basket":{},"collect":true}`
+    expect book_visits("A", "{one_on("queen", "01-12")},{collection}") == booked
+    _ = supply("queen", 1, 0)
+    expect risks_in_short() == "A 01-12 stock, A 01-16 goods"
+    _ = supply("queen", 2, 1)
+    expect risks_in_short() == ""
+
+    _ = supply("queen", 3, 0)
+    move_clock(24h * 7)
+    expect risks_in_short() == "A 01-12 stock+truck, A 01-16 goods"
+    move_clock(24h * 2)
+    expect risks_in_short() == "A 01-12 stock+truck"
+  })
+}
