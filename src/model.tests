@@ -504,6 +504,15 @@ fn Model.at_risk(self) -> List<VisitAtRisk> {
 
     if is_ahead and @is_overbooked(stop.depot, stop.day) { causes.push(:crew) }
 
+    collects = @stops_of(stop.order).any(each => each.day == stop.day and each.collect)
+    if is_ahead and collects and visits.any(earlier => {
+      earlier.order == stop.order
+        and day_of(earlier.date) < stop.day
+        and (earlier.causes.has(:stock) or earlier.causes.has(:truck))
+    }) {
+      causes.push(:goods)
+    }
+
     if not causes.is_empty() {
       visits.push_unique(VisitAtRisk { order: stop.order, date: date_at(stop.day), causes })
     }
@@ -576,6 +585,26 @@ fn Game.shop(edit self, depot: Depot) {
   visits = [Visit { date: date_at(day), basket, collect }]
   if @model.can_deliver(depot, basket, collect, day) { return @book(depot, visits) }
   expect @desk.book("refused", visits, depot.postal_code) fails :date_gone
+}
+
+// Unlike in a quote's split, either visit may collect, and both may be on one day.
+fn Game.book_two_visits(edit self, depot: Depot) {
+  (first, second) = (desk.basket("queen"), desk.basket(sim.one_of(["", "pillow"])))
+  collects = [Sim.below(3) == 0, second.is_empty() or Sim.below(3) > 0]
+  early =
+    @model.first_day(depot, day => @model.can_deliver(depot, first, collects[0], day)) else return
+
+  var rest = copy @model
+  rest.stops.push(Stop { order: "new", depot, day: early, collect: collects[0], basket: first })
+  from = early + Sim.below(5)
+  late = rest.first_day(depot, day => {
+    day >= from and rest.can_deliver(depot, second, collects[1], day)
+  }) else return
+
+  @book(depot, [
+    Visit { date: date_at(early), basket: first, collect: collects[0] },
+    Visit { date: date_at(late), basket: second, collect: collects[1] },
+  ])
 }
 
 fn Game.book(edit self, depot: Depot, visits: [Visit]) {
@@ -948,6 +977,21 @@ test "loads that ship while the schedules keep changing agree with the model" {
       for _ in 0..2 { game.ship() }
       game.compare_risks()
       game.move()
+    }
+  })
+}
+
+test "a collection is at risk whenever goods that were due before it are" {
+  set_time_limit(120s)
+  simulate(() => {
+    var game = Game()
+    for _ in 0..12 {
+      game.book_two_visits(sim.one_of(Depot.all))
+      game.restock(sim.one_of(Site.all), sim.one_of(items))
+      game.take_step()
+      game.ship()
+      if Sim.below(3) == 0 { game.restart() } else { game.move() }
+      game.compare_risks()
     }
   })
 }

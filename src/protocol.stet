@@ -86,7 +86,7 @@ pub spec fn Offer.day(self) -> time.DayNumber { @date.day_number() }
 
 pub data RiskList { visits: List<VisitAtRisk>, next: Text? }
 pub data VisitAtRisk { order: Name, date: time.Date, causes: List<Risk> }
-pub type Risk = stock | truck | crew
+pub type Risk = stock | truck | crew | goods
 
 pub data OrderReport { revision: Size, postal_code: PostalCode, visits: List<Visit> }
 pub data NewDate { date: time.Date? }
