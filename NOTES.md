@@ -1,7 +1,7 @@
 # Notes
 
 ## Open questions
-None.
+- **Should a collection stay at risk once the day of its late shipped goods is over?** A shipped load puts its visit at risk only through that visit's day, and `goods` follows that visit. So if a queen shipped for January 12 and can't arrive until January 19, a collection on January 16 is listed through January 12, and not after. A load that hasn't shipped keeps both listed. Until this is settled, the storefront has to act on such a visit by its day.
 
 ## Rules that must always hold
 1. Nobody is promised units that an existing order needs, even one that's due later.
@@ -24,6 +24,7 @@ None.
 18. The `date` in a `moved` reply is the date that my visit now has.
 19. A load never ships on a truck whose day has passed, or that no longer runs.
 20. I'm never confirmed a date that my goods can't make, and shipping a load never hides that it will be late.
+21. A collection is at risk whenever goods that were due before it are.
 
 ## Other rules
 - Shelf stock may be quoted when a batch covers a later order in time. If that batch then slips, the later order is short.

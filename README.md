@@ -76,6 +76,7 @@ The `waits` account for each day from today until the date:
 | `stock` | has a pick whose shelf can't cover all the picks due by that truck's day. Moving some of these may save the rest, so ask again |
 | `truck` | has an unshipped pick that's stranded, or whose truck's day has passed at its warehouse. Or it's today or later at its depot, and a load that shipped for it won't be there by then |
 | `crew` | is on an overbooked day, today or later |
+| `goods` | collects the old mattress, today or later at its depot, and its order has a visit on an earlier date that's at risk for `stock` or `truck` |
 
 To go on with the session above, the queens slip to February 8, and the storefront moves the order that needed one. Each `#` line is a reply.
 

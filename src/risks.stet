@@ -42,6 +42,7 @@ fn check_picks(edit found: Shortlist, network: Network, state: State, now: Momen
   today_at = Map.of_pairs(network.warehouses.map((name, site) => (name, site.time_zone.today(now))))
   var short_trucks = Map<(Name, Name), Set<Day>>()  // by warehouse and item
   state.each_order_with_picks((order, picks) => {
+    var goods_at_risk = List<Date>()
     for pick in portions.fill_in(network, state, order, picks) {
       (today, truck) = (today_at[pick.warehouse], pick.truck.day_number())
       is_short = short_trucks
@@ -51,11 +52,15 @@ fn check_picks(edit found: Shortlist, network: Network, state: State, now: Momen
         .has(truck)
 
       for portion in pick.portions {
+        is_late = truck < today or misses_visit(network, pick, portion.visit)
         if is_short { found.add(portion.visit, order, :stock) }
-        if truck < today or misses_visit(network, pick, portion.visit) {
-          found.add(portion.visit, order, :truck)
-        }
+        if is_late { found.add(portion.visit, order, :truck) }
+        if is_short or is_late { goods_at_risk.push(portion.visit) }
       }
+    }
+
+    if goods_at_risk.min() is some(due) {
+      check_collections(edit found, network, state, order, due, now)
     }
   })
 }
@@ -71,9 +76,31 @@ fn check_loads(edit found: Shortlist, network: Network, state: State, now: Momen
       day = visit.date.day_number()
       if day < today { continue }
       arrival = arrivals.latest(network, state, order, booking, visit.date, now)
-      if not (arrival is some(first) and first <= day) { found.add(visit.date, order, :truck) }
+      if arrival is some(first) and first <= day { continue }
+      found.add(visit.date, order, :truck)
+      check_collections(edit found, network, state, order, visit.date, now)
     }
   })
+}
+
+// The order's goods for the visit on `due` are at risk, whichever page that visit is on.
+fn check_collections(
+  edit found: Shortlist,
+  network: Network,
+  state: State,
+  order: Name,
+  due: Date,
+  now: Moment,
+) {
+  if found.ends_before(due, order) { return }
+  some(:booked(booking)) = state.order(order) else panic("an order with goods at risk is booked")
+  for visit in booking.visits {
+    if visit.collect
+        and visit.date > due
+        and visit.date.day_number() >= network.depots[booking.depot].time_zone.today(now) {
+      found.add(visit.date, order, :goods)
+    }
+  }
 }
 
 fn check_crews(edit found: Shortlist, network: Network, state: State, now: Moment) {
@@ -85,12 +112,18 @@ fn check_crews(edit found: Shortlist, network: Network, state: State, now: Momen
 // The first `limit` visits after a cursor, by date and then by order.
 data Shortlist { after: (Date, Name)?, limit: Int, visits: List<VisitAtRisk> = [] }
 
+// It's full of visits that come before this one.
+fn Shortlist.ends_before(self, date: Date, order: Name) -> Bool {
+  last = @visits.get(@limit - 1) else return false
+  (last.date, last.order[..]) < (date, order[..])
+}
+
 fn Shortlist.add(edit self, date: Date, order: Name, risk: Risk) {
   place = (date, order[..])
   if @after is some((last_date, last_order)) and place <= (last_date, last_order[..]) { return }
-  at = @visits.partition_point(visit => (visit.date, visit.order[..]) < place)
-  if at == @limit { return }
+  if @ends_before(date, order) { return }
 
+  at = @visits.partition_point(visit => (visit.date, visit.order[..]) < place)
   if at == @visits.size or (@visits[at].date, @visits[at].order[..]) != place {
     @visits.insert(at, VisitAtRisk { order, date, causes: [] })
     @visits.truncate(@limit)

@@ -1,5 +1,5 @@
 // quotes.tests describes the example network.
-import ./desk { Desk, march, visit }
+import ./desk { Desk, example_network, march, read_network, visit }
 
 // The first page, as in "a 6 stock+truck".
 fn Desk.at_risk(self) -> Text {
@@ -54,6 +54,33 @@ test "a shipped load is a risk for just the visit that it's late for, until that
   }
 
   expect desk.at_risk() == ""
+}
+
+test "a collection is at risk for goods on an earlier date, and not for its own or later ones" {
+  (visits, expected) = each(
+    ([visit(6, "queen"), visit(9, "pillow", collect: true)], "a 6 stock, a 9 goods"),
+    ([visit(9, "queen", collect: true), visit(6, "queen")], "a 6 stock, a 9 stock+goods"),
+    ([visit(6, "queen"), visit(9, "pillow")], "a 6 stock"),
+    ([visit(6, "queen"), visit(6, "", collect: true)], "a 6 stock"),
+    ([visit(6, "pillow", collect: true), visit(9, "queen")], "a 9 stock"),
+  )
+  var desk = Desk()
+  for item in ["queen", "pillow"] { desk.stock("reno", item, 2) }
+  desk.book("a", visits)
+  desk.stock("reno", "queen", 0)
+  expect desk.at_risk() == expected
+}
+
+test "a late load puts a later collection at risk, after its other causes, and a full crew doesn't" {
+  var desk = Desk()
+  desk.stock("reno", "queen", 1)
+  desk.book("a", [visit(6, "queen"), visit(13, "", collect: true)])
+  desk.ship("a", march(4))
+  desk.edit_network(`"stops": 8`, `"stops": 0`)
+  expect desk.at_risk() == "a 6 crew, a 13 crew"
+  desk.network =
+    read_network(example_network.replace(`"stops": 8`, `"stops": 0`).replace("07-05", "03-04"))
+  expect desk.at_risk() == "a 6 truck+crew, a 13 crew+goods"
 }
 
 test "moving the orders on one page skips no others" {
