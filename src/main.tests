@@ -993,3 +993,35 @@ test "a collection is at risk while the goods that are due before it are, until 
     expect risks_in_short() == "A 01-12 stock+truck"
   })
 }
+
+test "a move keeps the pillow that it had, though a later order is short of one" {
+  on_january_8(() => {
+    _ = supply("queen", 0, 0, `[{"ready":"2027-01-20","units":1}]`)
+    _ = supply("pillow", 0, 1, `[{"ready":"2027-04-18","units":5}]`)
+    both = `{"date":"2027-01-23","basket":{"queen":1,"pillow":1},"collect":false}`
+    expect book_visits("A", both) == booked
+      and book_visits("Z", one_on("pillow", "06-05")) == booked
+    _ = supply("queen", 1, 0, `[{"ready":"2027-01-25","units":1}]`)
+    _ = supply("pillow", 1, 1, `[{"ready":"2027-07-01","units":5}]`)
+    expect requote("A", "01-23") == offer_of("01-26")
+    expect move_on("A", 0, "01-23") == moved(1, "01-26")
+    expect picks_at("reno") == "A pillow*1 on 21, A queen*1 on 25"
+    expect risks_in_short() == "Z 06-05 stock"
+  })
+}
+
+test "after the cutoff, a move keeps a sound pick's place on that day's truck" {
+  on_january_8(() => {
+    _ = supply("queen", 0, 2)
+    for order in ["A", "B"] {
+      expect book_visits(order, one_on("queen", "01-12")) == booked
+    }
+
+    move_clock(24h * 3 + 6h)
+    _ = supply("queen", 1, 1, `[{"ready":"2027-01-14","units":5}]`)
+    expect risks_in_short() == "A 01-12 stock, B 01-12 stock"
+    expect move_on("A", 0, "01-12") == moved(1, "01-16")
+    expect move_on("B", 0, "01-12") == moved(1, "01-12")
+    expect picks_at("reno") == "B queen*1 on 11, A queen*1 on 14" and risks_in_short() == ""
+  })
+}
