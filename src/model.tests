@@ -446,8 +446,27 @@ fn Model.collects_too_early(self, order: Str, from: Int, to: Int) -> Bool {
   }))
 }
 
+fn Model.is_short(self, pick: Entry) -> Bool { @balance(pick.site, pick.item, pick.day else 0) < 0 }
+
+fn Model.is_off_schedule(self, pick: Entry) -> Bool {
+  @is_stranded(pick) or (pick.day else 0) < @today(pick.site)
+}
+
 // Returns none if the date can't be kept.
 fn Model.after_move(self, order: Str, from: Int, to: Int) -> Model? {
+  sound_and_in_time = @entries.filter(entry => {
+    entry.order == order
+      and entry.visit == from
+      and not @is_short(entry)
+      and not @is_off_schedule(entry)
+      and (entry.day else 0) + @transit(entry.site, @depot_of(order)) <= to
+  })
+
+  @after_move_keeping([], order, from, to)
+    else @after_move_keeping(sound_and_in_time, order, from, to)
+}
+
+fn Model.after_move_keeping(self, kept: [Entry], order: Str, from: Int, to: Int) -> Model? {
   depot = @depot_of(order)
   if not (0 <= to - @today(depot.clock) <= horizon) { return none }
 
@@ -470,8 +489,13 @@ fn Model.after_move(self, order: Str, from: Int, to: Int) -> Model? {
     gone.pick.visit = to
   }
 
-  lost = @entries.filter(entry => entry.order == order and entry.visit == from)
+  lost =
+    @entries.filter(entry => entry.order == order and entry.visit == from and not kept.has(entry))
   after.entries.retain(entry => not lost.has(entry))
+  for edit entry in after.entries {
+    if kept.has(entry) { entry.visit = to }
+  }
+
   for pick in lost {
     if not after.pick(order, depot, pick.item, pick.units, to) { return none }
   }
@@ -493,12 +517,8 @@ fn Model.at_risk(self) -> List<VisitAtRisk> {
     picks = @entries.filter(entry => entry.order == stop.order and entry.visit == stop.day)
     is_ahead = stop.day >= @today(stop.depot.clock)
     var causes = List<Risk>()
-    if picks.any(pick => @balance(pick.site, pick.item, pick.day else 0) < 0) {
-      causes.push(:stock)
-    }
-
-    if picks.any(pick => @is_stranded(pick) or (pick.day else 0) < @today(pick.site))
-        or is_ahead and @has_late_load(stop) {
+    if picks.any(pick => @is_short(pick)) { causes.push(:stock) }
+    if picks.any(pick => @is_off_schedule(pick)) or is_ahead and @has_late_load(stop) {
       causes.push(:truck)
     }
 
@@ -865,6 +885,17 @@ fn Game.move(edit self) {
   })
 }
 
+// This goes by the server's own list, and not by the model's rule for a move.
+fn Game.check_safe_visits_can_stay(self) {
+  at_risk = Risk.all.flat_map(cause => @visits_at_risk_for(cause))
+  for stop in @model.stops {
+    if stop.day < @model.today(stop.depot.clock) or at_risk.has((stop.order, stop.day)) { continue }
+    var trial = copy @desk
+    request = Move { order: stop.order, revision: @revision(stop.order), from: date_at(stop.day) }
+    expect trial.send_move(request).date == request.from
+  }
+}
+
 // Each one's order and day, as the server lists them.
 fn Game.visits_at_risk_for(self, cause: Risk) -> List<(Name, Int)> {
   risks.list(@desk.network, @desk.state, "", @desk.now).visits
@@ -991,6 +1022,22 @@ test "a collection is at risk whenever goods that were due before it are" {
       game.take_step()
       game.ship()
       if Sim.below(3) == 0 { game.restart() } else { game.move() }
+      game.compare_risks()
+    }
+  })
+}
+
+test "a move never delays a visit that has nothing wrong with it, however scarce its goods are" {
+  set_time_limit(120s)
+  simulate(() => {
+    var game = Game()
+    for step in 0..12 {
+      for _ in 0..2 { game.shop(sim.one_of(Depot.all)) }
+      for _ in 0..2 { game.restock(sim.one_of(Site.all), sim.one_of(items)) }
+      game.take_step()
+      if step % 4 == 3 { game.restart() }
+      game.check_safe_visits_can_stay()
+      game.move()
       game.compare_risks()
     }
   })
