@@ -6,7 +6,7 @@
 ## Rules that must always hold
 1. Nobody is promised units that an existing order needs, even one that's due later.
 2. An item that's in several bundles, or also ordered alone, is counted at its full combined quantity.
-3. An offered day has room on the crew's schedule, for the collection too, and the goods can reach the crew by then on a truck whose cutoff hasn't passed.
+3. An offered day has room on the crew's schedule, for the collection too, and the goods can reach the crew by then on a truck whose cutoff hasn't passed, or that they're already picked for.
 4. The date that I'm given is the earliest that can be kept.
 5. Asking reserves nothing.
 6. A confirmed order is never lost, and a datagram that's repeated or late never books or ships anything twice.
@@ -25,6 +25,7 @@
 19. A load never ships on a truck whose day has passed, or that no longer runs.
 20. I'm never confirmed a date that my goods can't make, and shipping a load never hides that it will be late.
 21. A collection is at risk whenever goods that were due before it are.
+22. A move never delays me by giving up goods that I could have kept.
 
 ## Other rules
 - Shelf stock may be quoted when a batch covers a later order in time. If that batch then slips, the later order is short.
@@ -49,6 +50,7 @@
 - A route with no `days` hasn't gone, so its shipped loads never arrive, even once their trucks' days have passed.
 - If a shipped load's warehouse has left the network, the depot's clock says whether its truck's day has passed.
 - Once a move has put both of an order's visits on one date, they can't be parted.
+- A pick that's short or late is never kept by a move, even in part, or for a day that it would be in time for.
 - A pick that two visits share puts both at risk if its shelf is short.
 - A `cursor` that can't be read gets the first page.
 - A truck no longer runs if it's canceled, its warehouse is closed, or its weekday or its whole route has gone. A cutoff that has passed strands nothing. Start-up neither moves nor names a load whose truck's day has passed.

@@ -92,6 +92,7 @@ To go on with the session above, the queens slip to February 8, and the storefro
     # {"result":"at_risk","id":"9","visits":[]}
 
 The visit on `from`, even a past one, gives up its stop, its collection and its unshipped units, and takes them again for `to` as a booking would, so orders that are short come first. The other visit's picks stay.
+- If the visit can't have a day that way, it keeps all of its *sound* picks that are in time for that day, on their trucks, and picks only the rest again. A pick is sound if, before the move, it gives its visit no cause for `at_risk`. So it can be kept after the cutoff, and ahead of a later order that's short. `requote` goes by this too.
 - If `to` is left out or `null`, it's the first day, on or after `from`, on which the crew has room and the goods can be there. If there's none from today through the horizon, the error is `date_gone`.
 - `to` may equal `from`, so another warehouse can save the date. That still raises the revision.
 - An order's visits on one date share an `at_risk` entry and move together, with a stop each.

@@ -18,7 +18,7 @@ pub fn Trip.can_load(self, network: Network, now: Moment) -> Bool {
 }
 
 // A load whose truck doesn't run goes on the route's next one that does, if there's one.
-fn Trip.arrival(self, network: Network) -> Date? {
+pub fn Trip.arrival(self, network: Network) -> Date? {
   route = try network.route(@warehouse, @depot)
   truck = try route.next_truck(network.warehouses[@warehouse], @truck.day_number())
   date_of(truck + route.transit_days)

@@ -3,7 +3,7 @@
 part proofs/moves
 
 import time { Date }
-import ./arrivals
+import ./arrivals { Trip }
 import ./calendar { date_of, Day }
 import ./catalog { Needs }
 import ./crews { Diary, no_work }
@@ -13,10 +13,13 @@ import ./network { Network }
 import ./orders
 import ./outlooks
 import ./picking
+import ./portions
 import ./promise { Outlook }
 import ./protocol { Move, MoveReport }
 import ./rejection { Rejection }
-import ./state { Booking, State, Visit }
+import ./risks
+import ./state { Booking, Pick, State, Visit }
+import ./stranded { misses_visit }
 import ./terms { goods_stay_due, moves_just, Setting, units_picked }
 
 spec fn is_latest(state: State, request: Move) -> Bool {
@@ -44,14 +47,26 @@ pub fn move(edit state: State, network: Network, request: Move, now: Moment) -> 
   // Without `to`, the visit isn't brought forward.
   claim if succeeds and is_current and request.to is none { result.date >= request.from }
 
-  // Nor is a day that could be kept passed over. If there's one, only a collection stops the move.
+  // Nor is a day passed over that could be kept, with new picks or with the sound ones that the
+  // visit has. If there's one, only a collection stops the move.
   claim if is_current
       and request.to is none
       and (old state).order(request.order) is some(:booked(before))
-      and vacate(network, old state, request.order, before, request.from, now) returns vacancy {
+      and risks.sound_picks(network, old state, request.order, request.from, now) returns held
+      and vacate(network, old state, request.order, before, request.from, [], now) returns afresh
+      and vacate(
+        network,
+        old state,
+        request.order,
+        before,
+        request.from,
+        held,
+        now,
+      ) returns keeping {
     every day: Day {
       if day >= request.from.day_number()
-          and vacancy.fits(Setting.at(network, before.depot, now), request.order, day) {
+          and (afresh.fits(Setting.at(network, before.depot, now), request.order, day)
+            or keeping.fits(Setting.at(network, before.depot, now), request.order, day)) {
         if succeeds {
           result.date.day_number() <= day
         } else {
@@ -107,15 +122,20 @@ pub fn move(edit state: State, network: Network, request: Move, now: Moment) -> 
 
   if revision != booking.revision() { fail Rejection.stale_revision }
   visits = visits_on(booking, from)
+  sound = risks.sound_picks(network, state, order, from, now)
   to = request.to
-    else first_possible_date(network, state, order, booking, from, now, date => date >= from)
+    else next_possible_date(network, state, order, booking, from, sound, now)
     else fail Rejection.date_gone
   if collects_before_goods(booking, from, to) or delivers_after_collection(booking, from, to) {
     fail Rejection.collection_too_early
   }
 
+  // Everything is picked again if that works.
+  afresh = first_possible_date(network, state, order, booking, from, [], now, date => date == to)
+  kept: List<Pick> = if afresh is none { in_time_for(network, sound, to) } else { [] }
+
   arrival = arrivals.latest(network, state, order, booking, from, now)
-  needs = give_up(edit state, network, order, booking.depot, visits, from)
+  needs = give_up(edit state, network, order, booking.depot, visits, from, kept)
   options =
     find_options(network, state, order, booking, arrival, needs, now) else fail Rejection.date_gone
   day = to.day_number()
@@ -123,6 +143,7 @@ pub fn move(edit state: State, network: Network, request: Move, now: Moment) -> 
 
   spec setting = Setting.at(network, booking.depot, now)
   picking.reserve(edit state, order, booking.depot, options.goods, needs, day, proof_only(setting))
+  portions.redate(edit state, order, from, to)
   add_stops(edit state, booking.depot, visits, to)
   state.put_order(order, :booked(booking.after_move(from, to)))
   MoveReport { revision: state.revision(order), date: to }
@@ -131,28 +152,70 @@ pub fn move(edit state: State, network: Network, request: Move, now: Moment) -> 
 // The earliest date that `move` would accept, once the other visit's collection is out of the way.
 pub fn requote(network: Network, state: State, order: Name, from: Date, now: Moment) -> Date? {
   booking = orders.find(state, order)
-  first_possible_date(network, state, order, booking, from, now, date => {
+  var first = first_possible_date(network, state, order, booking, from, [], now, date => {
     not collects_before_goods(booking, from, date)
   })
+
+  // Each time that a sound pick arrives, there's more that the visit could keep.
+  sound = risks.sound_picks(network, state, order, from, now)
+  trips =
+    sound.map(pick => Trip { warehouse: pick.warehouse, depot: pick.depot, truck: pick.truck })
+  for arrival in Set.of(trips.filter_map(trip => trip.arrival(network))).keys().sorted() {
+    if first is some(date) and date <= arrival { break }
+    kept = in_time_for(network, sound, arrival)
+    keeping = first_possible_date(network, state, order, booking, from, kept, now, date => {
+      date >= arrival and not collects_before_goods(booking, from, date)
+    })
+
+    first = earlier(first, keeping)
+  }
+
+  first
+}
+
+// For a move without `to`. Every sound pick is in time for `from`, and so for any later date.
+fn next_possible_date(
+  network: Network,
+  state: State,
+  order: Name,
+  booking: Booking,
+  from: Date,
+  sound: [Pick],
+  now: Moment,
+) -> Date? {
+  earlier(
+    first_possible_date(network, state, order, booking, from, [], now, date => date >= from),
+    first_possible_date(network, state, order, booking, from, sound, now, date => date >= from),
+  )
+}
+
+fn earlier(a: Date?, b: Date?) -> Date? {
+  if a is some(first) and b is some(second) { min(first, second) } else { a else b }
+}
+
+fn in_time_for(network: Network, picks: [Pick], date: Date) -> List<Pick> {
+  picks.filter(pick => not misses_visit(network, pick, date))
 }
 
 // The first suitable date with room on the crew for the visits on `from`, and their goods there.
+// The picks in `kept` stay on their trucks, so only dates that they're in time for may be suitable.
 fn first_possible_date(
   network: Network,
   state: State,
   order: Name,
   booking: Booking,
   from: Date,
+  kept: [Pick],
   now: Moment,
   is_suitable: pure fn(Date) -> Bool,
 ) -> Date? {
   spec setting = Setting.at(network, booking.depot, now)
   claim if succeeds and result is some(date) { is_suitable(date) }
-  claim if vacate(network, state, order, booking, from, now) returns vacancy {
+  claim if vacate(network, state, order, booking, from, kept, now) returns vacancy {
     succeeds and if result is some(date) { vacancy.fits(setting, order, date.day_number()) }
   }
 
-  claim if succeeds and vacate(network, state, order, booking, from, now) returns vacancy {
+  claim if succeeds and vacate(network, state, order, booking, from, kept, now) returns vacancy {
     every day: Day {
       if is_suitable(date_of(day)) and vacancy.fits(setting, order, day) {
         result is some(date) and date.day_number() <= day
@@ -160,7 +223,7 @@ fn first_possible_date(
     }
   }
 
-  Vacancy { visits, arrival, needs, rest } = vacate(network, state, order, booking, from, now)
+  Vacancy { visits, arrival, needs, rest } = vacate(network, state, order, booking, from, kept, now)
   options = try find_options(network, rest, order, booking, arrival, needs, now)
   for day in options.first_day..options.goods.last_day + 1 {
     invariant every sooner: Day {
@@ -192,12 +255,13 @@ fn vacate(
   order: Name,
   booking: Booking,
   from: Date,
+  kept: [Pick],
   now: Moment,
 ) -> Vacancy {
   visits = visits_on(booking, from)
   arrival = arrivals.latest(network, state, order, booking, from, now)
   var rest = copy state
-  needs = give_up(edit rest, network, order, booking.depot, visits, from)
+  needs = give_up(edit rest, network, order, booking.depot, visits, from, kept)
   Vacancy { visits, arrival, needs, rest }
 }
 
@@ -219,8 +283,8 @@ fn delivers_after_collection(booking: Booking, from: Date, to: Date) -> Bool {
     and booking.visits.any(other => other.collect and from < other.date < to)
 }
 
-// Frees the stops and the unshipped units of the visits on `date`. They need those same units
-// again, whatever is in their bundles now.
+// Frees the stops of the visits on `date`, and their unshipped units that aren't in `kept`. They
+// need those same units again, whatever is in their bundles now.
 fn give_up(
   edit state: State,
   network: Network,
@@ -228,6 +292,7 @@ fn give_up(
   depot: Name,
   visits: [Visit],
   date: Date,
+  kept: [Pick],
 ) -> Needs {
   claim state.keeps_other_picks(order, old state) and adds_no_stops(old state, state)
   claim every now: Moment { harms_nobody(network, old state, state, now) }
@@ -238,7 +303,11 @@ fn give_up(
 
   for visit in visits { state.remove_stop(depot, visit) }
 
-  lost = losses.release(edit state, network, order, (_, visit) => visit == date)
+  staying = Set.of(kept)
+  lost = losses.release(edit state, network, order, (pick, visit) => {
+    visit == date and not staying.has(pick)
+  })
+
   var needs = Needs()
   for at, loss in lost {
     invariant every item: Name {

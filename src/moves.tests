@@ -22,10 +22,58 @@ test "a refused move keeps the visit's units and collection, and isn't remembere
 
 test "an order that's short gets the unit that a move gives up" {
   var desk = desk_with(2, [visit(6, "queen")])
-  desk.book("b", [visit(20, "queen")])
+  desk.book("b", [visit(6, "queen")])
   desk.stock("reno", "queen", 1)
   expect desk.move("a", 6, each(2, 6, 13, 27)) fails :date_gone
   expect desk.requote("a", 6) is none
+}
+
+test "a sound pick is kept ahead of a later order that's short, on any day that it's in time for" {
+  var desk = desk_with(2, [visit(6, "queen")])
+  desk.book("b", [visit(20, "queen")])
+  desk.stock("reno", "queen", 1)
+  expect desk.move("a", 6, 2) fails :date_gone
+  expect desk.requote("a", 6) == 6
+  to = each(6, 13, 27)
+  expect desk.move("a", 6, to) == 1 and desk.picks("a") == "reno 4 queen*1"
+
+  // The pick is now for the new date.
+  desk.ship("a", march(4))
+  desk.slow_reno(3)
+  expect desk.move("a", to, 6) fails :date_gone
+}
+
+test "a visit that moves forward keeps the picks that are in time, and picks the others again" {
+  var desk = Desk()
+  desk.stock("reno", "queen", 1)
+  desk.stock("dallas", "base", 2)
+  desk.book("b", [visit(13, "queen base")])
+  desk.book("c", [visit(20, "base")])
+  desk.stock("dallas", "base", 1)
+  expect desk.picks("b") == "dallas 3 base*1, reno 11 queen*1"
+  expect desk.move("b", 13, 6) fails :date_gone
+  expect desk.requote("b", 13) == 9 and desk.move("b", 13, 9) == 1
+  expect desk.picks("b") == "dallas 3 base*1, reno 8 queen*1"
+}
+
+test "a visit keeps all of its sound picks or none" {
+  var desk = Desk()
+  for item in ["queen", "base"] { desk.stock("reno", item, 2) }
+  desk.book("a", [visit(6, "queen base")])
+  desk.book("b", [visit(20, "queen")])
+  is_scarce = each(false, true)
+  if is_scarce { desk.stock("reno", "queen", 1) }
+  truck = if is_scarce { 4 } else { 11 }
+  expect desk.move("a", 6, 13) == 1
+  expect desk.picks("a") == "reno {truck} base*1, reno {truck} queen*1"
+}
+
+test "a pick that's late for its visit isn't kept, though it's in time for the new date" {
+  var desk = desk_with(2, [visit(6, "queen")])
+  desk.book("b", [visit(20, "queen")])
+  desk.stock("reno", "queen", 1)
+  desk.slow_reno(3)
+  expect desk.move("a", 6, 13) fails :date_gone
 }
 
 test "visits on one date move together, and need a stop and a collection each" {

@@ -1,4 +1,5 @@
-// Older builds didn't save which visit a pick is for. This works it out, by the rule in README.md.
+// Which visit each of a pick's units is for. Older builds didn't save that, so this works it out,
+// by the rule in README.md.
 import time { Date }
 import ./catalog { Needs }
 import ./names { Name }
@@ -35,6 +36,18 @@ pub fn fill_in(network: Network, state: State, order: Name, take picks: List<Pic
   }
 
   picks
+}
+
+// The units that were for the visit on `from` stay on their trucks, and are for the one on `to`.
+pub fn redate(edit state: State, order: Name, from: Date, to: Date) {
+  for pick in state.picks_of(order) {
+    portions = pick.portions.map(portion => Portion {
+      ..portion,
+      visit: if portion.visit == from { to } else { portion.visit },
+    })
+
+    if portions != pick.portions { state.reduce_pick(order, pick, 0, portions) }
+  }
 }
 
 // How late a truck is for the first visit. One whose route has gone was just in time, if it could

@@ -66,3 +66,15 @@ test "an old split's visit moves without the other's units" {
   expect desk.move("a", 6, 20) == 1 and desk.picks("a") == "dallas 3 queen*1, reno 18 queen*1"
   expect desk.move("a", 9, 16) == 2 and desk.picks("a") == "dallas 10 queen*1, reno 18 queen*1"
 }
+
+test "a visit keeps its part of a shared pick for its new date, even of an old one" {
+  var desk = Desk()
+  desk.stock("reno", "queen", 4)
+  desk.book("a", [visit(2, "queen*2"), visit(3, "queen")])
+  desk.book("b", [visit(27, "queen")])
+  if each(false, true) { desk.forget_portions("a") }
+  desk.stock("reno", "queen", 3)
+  expect desk.move("a", 2, 13) == 1 and desk.picks("a") == "reno 1 queen*3"
+  expect desk.state.picks_of("a")[0].portions
+    == [Portion { visit: march(13), units: 2 }, Portion { visit: march(3), units: 1 }]
+}

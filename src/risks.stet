@@ -8,7 +8,7 @@ import ./network { Network }
 import ./overbooked
 import ./portions
 import ./protocol { Risk, RiskList, VisitAtRisk }
-import ./state { State }
+import ./state { Pick, State }
 import ./stranded { misses_visit }
 
 // This many fit in a datagram with the longest names.
@@ -38,24 +38,68 @@ fn read_cursor(cursor: Str) -> (Date, Name)? {
   (try Date.parse(date), try Name.of(try order))
 }
 
-fn check_picks(edit found: Shortlist, network: Network, state: State, now: Moment) {
+// The picks for the order's visits on `date` that give them no cause to be at risk.
+pub fn sound_picks(
+  network: Network,
+  state: State,
+  order: Name,
+  date: Date,
+  now: Moment,
+) -> List<Pick> {
+  claim every pick in result { not misses_visit(network, pick, date) }
+
+  var inspector = Inspector(network, now), sound = List<Pick>()
+  for pick in portions.picks_of(network, state, order) {
+    if pick.portions.any(portion => portion.visit == date)
+        and inspector.causes(network, state, pick, date).is_empty() {
+      sound.push(pick)
+    }
+  }
+
+  sound
+}
+
+// Finds what's wrong with picks, and works out each shelf's shortages only once.
+type Inspector {
+  today_at: Map<Name, Day>,
+  short_trucks: Map<(Name, Name), Set<Day>> = Map(),  // by warehouse and item
+}
+
+fn Inspector.new(network: Network, now: Moment) -> Inspector {
   today_at = Map.of_pairs(network.warehouses.map((name, site) => (name, site.time_zone.today(now))))
-  var short_trucks = Map<(Name, Name), Set<Day>>()  // by warehouse and item
+  Inspector { today_at }
+}
+
+fn Inspector.causes(
+  edit self,
+  network: Network,
+  state: State,
+  pick: Pick,
+  visit: Date,
+) -> List<Risk> {
+  (today, truck) = (@today_at[pick.warehouse], pick.truck.day_number())
+  is_short = @short_trucks
+    .get_or_insert_by((pick.warehouse, pick.item), () => {
+      state.ledger(pick.warehouse, pick.item, today).short_trucks()
+    })
+    .has(truck)
+
+  var causes = List<Risk>()
+  if is_short { causes.push(:stock) }
+  if truck < today or misses_visit(network, pick, visit) { causes.push(:truck) }
+  causes
+}
+
+fn check_picks(edit found: Shortlist, network: Network, state: State, now: Moment) {
+  var inspector = Inspector(network, now)
   state.each_order_with_picks((order, picks) => {
     var goods_at_risk = List<Date>()
     for pick in portions.fill_in(network, state, order, picks) {
-      (today, truck) = (today_at[pick.warehouse], pick.truck.day_number())
-      is_short = short_trucks
-        .get_or_insert_by((pick.warehouse, pick.item), () => {
-          state.ledger(pick.warehouse, pick.item, today).short_trucks()
-        })
-        .has(truck)
-
       for portion in pick.portions {
-        is_late = truck < today or misses_visit(network, pick, portion.visit)
-        if is_short { found.add(portion.visit, order, :stock) }
-        if is_late { found.add(portion.visit, order, :truck) }
-        if is_short or is_late { goods_at_risk.push(portion.visit) }
+        for cause in inspector.causes(network, state, pick, portion.visit) {
+          found.add(portion.visit, order, cause)
+          goods_at_risk.push(portion.visit)
+        }
       }
     }
 
