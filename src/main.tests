@@ -1025,3 +1025,21 @@ test "after the cutoff, a move keeps a sound pick's place on that day's truck" {
     expect picks_at("reno") == "B queen*1 on 11, A queen*1 on 14" and risks_in_short() == ""
   })
 }
+
+test "news of a batch doesn't blame stock for a date that another warehouse's shelf keeps" {
+  on_january_8(() => {
+    _ = supply("pillow", 0, 8)
+    supply_one_at_dallas("queen")
+    for order in 0..8 {
+      expect book_visits("{order}", one_on("pillow", "01-16")) == booked
+    }
+
+    _ = supply("queen", 0, 0, `[{"ready":"2027-01-14","units":1}]`)
+    expect send(
+      storefront,
+      `"op":"quote","postal_code":"94110","basket":{"queen":1},"collect":false`,
+    )
+      == `"result":"quote","date":"2027-01-19","waits":[{"cause":"truck","days":5},`
+        + `{"cause":"transit","days":5},{"cause":"crew_off","days":1}]`
+  })
+}
