@@ -256,20 +256,50 @@ fn Model.first_visit(self, depot: Depot, basket: Basket, together: Int) -> Visit
   none
 }
 
+// The first day on which enough of an item is free, anywhere, for a delivery on `together`.
+fn Model.day_in_stock(self, depot: Depot, basket: Basket, item: Str, together: Int) -> Int {
+  @first_day(depot, day => {
+    Site.all.sum(site => @free_from(site, depot, item, day, together)) >= units_needed(basket, item)
+  }) else panic("no stock")
+}
+
+// The units that are free on `day`, and that the crew can have by `delivery`.
+fn Model.free_from(self, site: Site, depot: Depot, item: Str, day: Int, delivery: Int) -> Int {
+  min(max(@spare(site, item, day), 0), @most_from(site, depot, item, delivery))
+}
+
 // The units that the crew can have on the day of `arrival`, leaving out those that would only just
-// make it and aren't yet free on `day`.
-fn Model.ready_from(self, site: Site, depot: Depot, item: Str, day: Int, arrival: Int) -> Int {
+// make it and aren't yet free on `day`. None count that aren't free by `limit`.
+fn Model.ready_from(
+  self,
+  site: Site,
+  depot: Depot,
+  item: Str,
+  day: Int,
+  arrival: Int,
+  limit: Int,
+) -> Int {
   max(
-    @most_from(site, depot, item, arrival - 1),
-    min(@spare(site, item, day), @most_from(site, depot, item, arrival)),
+    @free_from(site, depot, item, limit, arrival - 1),
+    @free_from(site, depot, item, min(day, limit), arrival),
   )
 }
 
-fn Model.lacks(self, depot: Depot, basket: Basket, item: Str, day: Int, arrival: Int) -> Bool {
-  Site.all.sum(site => @ready_from(site, depot, item, day, arrival)) < units_needed(basket, item)
+fn Model.lacks(
+  self,
+  depot: Depot,
+  basket: Basket,
+  item: Str,
+  day: Int,
+  arrival: Int,
+  limit: Int,
+) -> Bool {
+  Site.all.sum(site => @ready_from(site, depot, item, day, arrival, limit))
+    < units_needed(basket, item)
 }
 
-// Every true account of the days until `together`. There's more than one if items or trucks tie.
+// Every true account of the days until `together`. It follows the units that come first, unless
+// that would blame an item that's in stock for the date, and then it follows those in stock first.
 fn Model.accounts(
   self,
   depot: Depot,
@@ -277,25 +307,54 @@ fn Model.accounts(
   collect: Bool,
   together: Int,
 ) -> List<List<Wait>> {
+  in_stock = Map.of(items, item => (Text(item), @day_in_stock(depot, basket, item, together)))
+  unlimited = Map.of(items, item => (Text(item), @last_day()))
+  soonest = @accounts_of(depot, basket, collect, together, unlimited).filter(waits => {
+    waits.all(
+      wait => wait.item is not some(item) or @today(depot.clock) + wait.days <= in_stock[item]
+    )
+  })
+
+  if not soonest.is_empty() { return soonest }
+  @accounts_of(depot, basket, collect, together, in_stock)
+}
+
+// Those of the units that are free by their item's `limit`. There's more than one if items or
+// trucks tie.
+fn Model.accounts_of(
+  self,
+  depot: Depot,
+  basket: Basket,
+  collect: Bool,
+  together: Int,
+  limits: Map<Text, Int>,
+) -> List<List<Wait>> {
   today = @today(depot.clock)
-  arrival = @first_day(depot, day => @has_goods(depot, basket, day)) else panic("no goods")
-  ready = @first_day(depot, day => not items.any(item => @lacks(depot, basket, item, day, arrival)))
-    else panic("no stock")
+  arrival = @first_day(depot, day => {
+    not items.any(item => @lacks(depot, basket, item, limits[item], day, limits[item]))
+  }) else panic("no goods")
+
+  ready = @first_day(depot, day => {
+    not items.any(item => @lacks(depot, basket, item, day, arrival, limits[item]))
+  }) else panic("no stock")
 
   var accounts = List<List<Wait>>()
   for item in items {
+    last = limits[item]
     is_last = arrival == today
-      or not @has_enough(depot, basket, item, arrival - 1)
-        and (ready == today or @lacks(depot, basket, item, ready - 1, arrival))
+      or @lacks(depot, basket, item, last, arrival - 1, last)
+        and (ready == today or @lacks(depot, basket, item, ready - 1, arrival, last))
     if not is_last { continue }
 
     for site in Site.all {
-      sooner = @most_from(site, depot, item, arrival - 1)
-      if arrival > today and @ready_from(site, depot, item, ready, arrival) == sooner { continue }
+      sooner = @free_from(site, depot, item, last, arrival - 1)
+      if arrival > today and @ready_from(site, depot, item, ready, arrival, last) == sooner {
+        continue
+      }
 
       missed_cutoff = @has_truck(site, depot, @today(site))
         and @local_hour(site) % 24 >= site.cutoff_hour
-        and not @lacks(depot, basket, item, @today(site), arrival)
+        and not @lacks(depot, basket, item, @today(site), arrival, last)
       causes: List<Cause> = List.filled_by(together - today, at => {
         day = today + at
         if day >= arrival {
@@ -587,6 +646,13 @@ fn Game.shop(edit self, depot: Depot) {
   together = day_of(offer.date)
   expect together == expected
   expect offer.waits.sum(wait => wait.days) == together - today
+
+  // On the last day that an item is blamed for, what's free of it couldn't keep the date.
+  for wait in offer.waits {
+    item = wait.item else continue
+    expect today + wait.days <= @model.day_in_stock(depot, basket, item, together)
+  }
+
   accounts = @model.accounts(depot, basket, collect, together)
   expect accounts.has(offer.waits)
 
@@ -1039,6 +1105,27 @@ test "a move never delays a visit that has nothing wrong with it, however scarce
       game.check_safe_visits_can_stay()
       game.move()
       game.compare_risks()
+    }
+  })
+}
+
+test "waits agree with the model when the crews are off for long enough for slow trucks to come" {
+  set_time_limit(120s)
+  simulate(() => {
+    var game = Game()
+    for _ in 0..12 {
+      game.pass_time()
+      depot = sim.one_of([Depot.oakland, :austin])
+      today = game.model.today(depot.clock)
+      day_off = Capacity { stops: 0, collections: 0 }
+      game.model.upsets =
+        List.filled_by(Sim.below(horizon), days => :crew(depot, today + days, day_off))
+      game.desk.network = network_with(game.model.upsets)
+      for site in Site.all {
+        for item in items { game.restock(site, item) }
+      }
+
+      for _ in 0..4 { game.shop(depot) }
     }
   })
 }
