@@ -36,7 +36,7 @@
 - A batch's `ready` date is the first day that its units can go on a truck. If it's still listed after that day, it's overdue, and isn't counted until it's received or given a new date.
 - An order's units are needed on the day of the last truck that's in time for its visit when they're picked, even if a later one is then added or restored. They stay promised until they're shipped or canceled, even if that truck has gone.
 - One delivery may combine goods from several warehouses, which are used in the order of the depot's `trucks`.
-- A wait is blamed on `stock` only until enough units are free to keep the date, at any of the depot's warehouses, even if a booking would take a later batch from the first of them.
+- A wait is blamed on `stock` only until enough units of its `item` are free to keep the date, at any of the depot's warehouses, even if other units would reach the depot sooner, or a booking would take a later batch from the first of them. An item isn't blamed at all while another's slower truck is the holdup.
 - A split never breaks up a bundle, but may divide a product's quantity. Products that share an item get it in the basket's order. If only the collection has to wait, the second visit has an empty basket.
 - A booking may be for any day that can be kept, and not just the earliest. Orders that were taken before the server was in use are entered the same way.
 - Orders' names are never forgotten or reused, and canceling an unknown one refuses its booking if that arrives later.

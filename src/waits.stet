@@ -21,22 +21,30 @@ pub data Wait { cause: Cause, days: Int, item: Name? = none }
 // Why there's no date within the horizon. `item` is one that can't reach the crew.
 pub data Blocker { cause: Cause, item: Name? = none }
 
+// What an order needs of one item. Only the units that are free by `free_by` count toward it.
+data Part { item: Name, units: Int, free_by: Day }
+
 // The part of an order that reaches the crew last.
-data Holdup { item: Name, ready: Day, truck: Day, missed_cutoff: Bool }
+data Holdup { part: Part, ready: Day, truck: Day, arrival: Day, missed_cutoff: Bool }
 
 // `day` is the earliest delivery day. The waits' days add up to the days from today until then.
 pub fn explain(outlook: Outlook, needs: Needs, collect: Bool, day: Day) -> List<Wait> {
-  arrival = arrival_day(outlook, needs) else panic("goods that can be delivered have arrived")
+  // Follow the units that come first, unless they wait for stock that the date doesn't need.
+  parts = parts_of(outlook, needs)
+  var found = find_holdup(outlook, parts, day)
+  if found is some(holdup) and not holdup.is_needed(outlook, day) {
+    found = find_holdup(outlook, parts.map(each => each.first_in_stock(outlook, day)), day)
+  }
+
   var waits = List<Wait>()
-  if arrival > outlook.today {
-    holdup = find_holdup(outlook, needs, arrival)
-    for waiting in outlook.today..arrival {
+  if found is some(holdup) {
+    for waiting in outlook.today..holdup.arrival {
       cause = holdup.cause_on(waiting)
-      add_day(edit waits, cause, if cause is :stock { holdup.item } else { none })
+      add_day(edit waits, cause, if cause is :stock { holdup.part.item } else { none })
     }
   }
 
-  for waiting in arrival..day {
+  for waiting in (found?.arrival else outlook.today)..day {
     obstacle = outlook.diary.obstacle(waiting, collect) else panic("no earlier day has room")
     add_day(edit waits, cause_of(obstacle), none)
   }
@@ -58,7 +66,8 @@ pub fn find_blocker(outlook: Outlook, needs: Needs, collect: Bool) -> Blocker {
   }
 
   // Name what's in the way on the day that comes closest to having room.
-  arrival = arrival_day(outlook, needs) else panic("every item has arrived by the last day")
+  arrival = arrival_day(outlook, parts_of(outlook, needs))
+    else panic("every item has arrived by the last day")
   var cause = Cause.crew_off
   for day in arrival..=last_day {
     obstacle = outlook.diary.obstacle(day, collect)
@@ -69,62 +78,94 @@ pub fn find_blocker(outlook: Outlook, needs: Needs, collect: Bool) -> Blocker {
   Blocker { cause }
 }
 
+fn parts_of(outlook: Outlook, needs: Needs) -> List<Part> {
+  needs.map((item, units) => Part { item, units, free_by: outlook.last_day })
+}
+
+fn Part.units_from(self, source: Source, day: Day) -> Int {
+  min(source.units_for(@item, day), source.stock[@item].free_on(@free_by))
+}
+
+// How many more units the crew would need on `day`.
+fn Part.missing_on(self, outlook: Outlook, day: Day) -> Int {
+  @units - outlook.sources.sum(source => @units_from(source, day))
+}
+
+// Counts just what's free on the first day when that's enough for a delivery on `day`.
+fn Part.first_in_stock(self, outlook: Outlook, day: Day) -> Part {
+  days_out = (day - outlook.today).partition_point(days => {
+    Part { ..self, free_by: outlook.today + days }.missing_on(outlook, day) > 0
+  })
+
+  Part { ..self, free_by: outlook.today + days_out }
+}
+
 // The first day on which the crew could have all the goods.
-fn arrival_day(outlook: Outlook, needs: Needs) -> Day? {
+fn arrival_day(outlook: Outlook, parts: [Part]) -> Day? {
   for day in outlook.today..=outlook.last_day {
-    if outlook.has_goods(needs, day) { return day }
+    if parts.all(each => each.missing_on(outlook, day) <= 0) { return day }
   }
 
   none
 }
 
 // Of the parts that couldn't have arrived a day sooner, this is the one whose stock is ready last.
-fn find_holdup(outlook: Outlook, needs: Needs, arrival: Day) -> Holdup {
+// There's none if the goods are there today.
+fn find_holdup(outlook: Outlook, parts: [Part], day: Day) -> Holdup? {
+  arrival = arrival_day(outlook, parts) else panic("goods that can be delivered have arrived")
+  if arrival == outlook.today { return none }
+
   var holdups = List<Holdup>()
-  for item, units in needs {
-    var missing = units - outlook.units_for(item, arrival - 1)
+  for part in parts {
+    var missing = part.missing_on(outlook, arrival - 1)
     if missing <= 0 { continue }
 
-    // A batch isn't the cause if the date could be kept without it, so use what's free soonest.
-    supplies = outlook.sources.map(source => Supply(source, item, arrival))
+    // A batch isn't the cause if the goods could arrive without it, so use what's free soonest.
+    supplies = outlook.sources.map(source => Supply(source, part, arrival))
     ready: Day = outlook.today + (arrival - outlook.today).partition_point(days => {
-      supplies.sum(supply => supply.ready_on(outlook.today + days)) < units
+      supplies.sum(supply => supply.ready_on(outlook.today + days)) < part.units
     })
 
     for at, supply in supplies {
       late = min(missing, supply.ready_on(ready) - supply.sooner)
       if late > 0 {
-        holdups.push(Holdup(outlook.sources[at], item, supply.sooner + late, arrival))
+        holdups.push(Holdup(outlook.sources[at], part, supply.sooner + late, arrival))
       }
 
       missing -= late
     }
   }
 
-  holdups.max_by(holdup => holdup.ready) else panic("something was missing the day before")
+  holdups.max_by(holdup => (holdup.ready, holdup.is_needed(outlook, day)))
+    else panic("something was missing the day before")
 }
 
 // What one warehouse can get to the crew by the day before the goods arrive, and by that day.
 type Supply { stock: read Projection, sooner: Int, in_time: Int }
 
-fn Supply.new(source: Source, item: Name, arrival: Day) -> Supply {
+fn Supply.new(source: Source, part: Part, arrival: Day) -> Supply {
   Supply {
-    stock: source.stock[item],
-    sooner: source.units_for(item, arrival - 1),
-    in_time: source.units_for(item, arrival),
+    stock: source.stock[part.item],
+    sooner: part.units_from(source, arrival - 1),
+    in_time: part.units_from(source, arrival),
   }
 }
 
 // Units that could come sooner always count, and the rest count once they're free.
 fn Supply.ready_on(self, day: Day) -> Int { max(@sooner, min(@stock.free_on(day), @in_time)) }
 
-fn Holdup.new(source: Source, item: Name, units: Int, arrival: Day) -> Holdup {
+fn Holdup.new(source: Source, part: Part, units: Int, arrival: Day) -> Holdup {
   truck = source.trucks.last_truck_for(arrival) else panic("units that arrive have a truck")
-  stock = source.stock[item]
+  stock = source.stock[part.item]
   var ready = stock.first_day
   while stock.free_on(ready) < units { ready += 1 }
   missed_cutoff = source.trucks.missed is some(missed) and ready <= missed
-  Holdup { item, ready, truck, missed_cutoff }
+  Holdup { part, ready, truck, arrival, missed_cutoff }
+}
+
+// No units that are free sooner would do for a delivery on `day`.
+fn Holdup.is_needed(self, outlook: Outlook, day: Day) -> Bool {
+  @ready <= @part.first_in_stock(outlook, day).free_by
 }
 
 fn Holdup.cause_on(self, day: Day) -> Cause {

@@ -57,6 +57,28 @@ test "a batch isn't blamed if another warehouse's shelf gives the same date" {
   expect office.why("queen") == "2 truck, 6 transit"
 }
 
+// Reno's truck of the 4th arrives on the 5th and Dallas's on the 8th, but both are for the 9th.
+fn desk_with_no_crew_on_saturdays() -> Desk {
+  var desk = Desk()
+  desk.edit_network(`"stops": 8`, `"stops": 0`)
+  desk.stock("reno", "queen", 0, [(4, 1)])
+  desk
+}
+
+test "stock is blamed until a slower warehouse's batch, if that keeps the date" {
+  var desk = desk_with_no_crew_on_saturdays()
+  expect desk.why("queen") == "3 stock queen, 1 transit, 4 crew_off"
+  desk.stock("dallas", "queen", 0, [(2, 1)])
+  expect desk.why("queen") == "1 stock queen, 1 truck, 5 transit, 1 crew_off"
+}
+
+test "an item that's in stock isn't named for a wait that it shares with one that isn't" {
+  var desk = desk_with_no_crew_on_saturdays()
+  desk.stock("dallas", "queen", 1)
+  desk.stock("reno", "base", 0, [(4, 1)])
+  expect desk.why(each("queen base", "base queen")) == "3 stock base, 1 transit, 4 crew_off"
+}
+
 test "a busy crew is told apart from one that can't collect" {
   var desk = Desk()
   desk.stock("reno", "queen", 9)
