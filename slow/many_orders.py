@@ -1,7 +1,7 @@
 #!/usr/bin/env python3
 """Lets a batch slip under 100,000 split orders, and times the requests that recover from it.
 
-Run `stet build` first. It takes a few minutes, nearly all for the bookings.
+Run `stet build` first. It takes a few minutes, nearly all for the bookings and shipments.
 """
 import contextlib
 import datetime
@@ -23,7 +23,7 @@ ZONE = "America/Los_Angeles"
 
 
 @contextlib.contextmanager
-def server(folder, stops):
+def server(folder, stops, transit_days=1):
     network = {
         "horizon_days": 1000,
         "items": ITEMS,
@@ -32,7 +32,7 @@ def server(folder, stops):
             "oakland": {
                 "time_zone": ZONE,
                 "postal_prefixes": ["9"],
-                "trucks": [{"from": "reno", "days": WEEKDAYS, "transit_days": 1}],
+                "trucks": [{"from": "reno", "days": WEEKDAYS, "transit_days": transit_days}],
                 "crew": {"week": {day: {"stops": stops, "collections": 1000} for day in WEEKDAYS}},
             }
         },
@@ -134,6 +134,24 @@ def check_every_visit_at_risk():
     assert [visit["causes"] for visit in visits] == [["stock", "crew"]] * 200
 
 
+def ship_first_visits():
+    supply("pillow", 2, 2 * ORDERS, [])
+    for first in range(0, ORDERS, 100):
+        loads = [
+            dict(op="ship", order=f"{number:064}", warehouse="reno", truck=day(9 + number % 500))
+            for number in range(first, first + 100)
+        ]
+        assert all(reply["result"] == "shipped" for reply in ask_all(WAREHOUSE, loads))
+    assert timed(op="at_risk")["visits"] == []
+
+
+def check_every_collection_at_risk():
+    # The page starts after thousands of late loads, whose collections are on it.
+    visits = timed(op="at_risk", cursor=f"{day(500)}/0")["visits"]
+    assert len(visits) == 200
+    assert {tuple(visit["causes"]) for visit in visits} == {("truck",), ("goods",)}
+
+
 if __name__ == "__main__":
     with tempfile.TemporaryDirectory() as folder:
         with server(folder, stops=1000):
@@ -141,3 +159,7 @@ if __name__ == "__main__":
             check_recovery()
         with server(folder, stops=1):
             check_every_visit_at_risk()
+        with server(folder, stops=1000):
+            ship_first_visits()
+        with server(folder, stops=1000, transit_days=2):
+            check_every_collection_at_risk()

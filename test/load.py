@@ -127,6 +127,17 @@ def check_largest_move(order, batches, first, last):
     assert send("move", last, revision=3, to=days_from_now(999))["revision"] == 4
     assert len(ask(STOREFRONT, op="order", order=order)["visits"]) == 2
 
+    # A later order is short of the last item, so the visit has to keep every pick that it has.
+    date = days_from_now(999)
+    rival = {"date": days_from_now(1000), "basket": {ITEMS[-1]: 1}, "collect": False}
+    assert book("rival", [rival])["result"] == "booked"
+    supply(WAREHOUSES[-1], ITEMS[-1], 999, batches, version=3)
+    assert send("requote", date)["date"] == date
+    assert send("move", date, revision=4)["date"] == date
+    assert [visit["order"] for visit in visits_at_risk()] == ["rival"]
+    assert ask(STOREFRONT, op="cancel", order="rival")["result"] == "canceled"
+    supply(WAREHOUSES[-1], ITEMS[-1], 1000, batches, version=4)
+
 
 def batches_arrive(batches):
     return str(datetime.date.fromisoformat(batches[-1]["ready"]) + datetime.timedelta(1))
@@ -184,6 +195,11 @@ def check_new_schedules():
     assert at_risk[-1] == {"order": largest, "date": date, "causes": ["truck", "crew"]}
     receipt = ask(WAREHOUSE, op="ship", order=largest, warehouse=WAREHOUSES[4], truck=truck)
     assert receipt["items"] == {item: 1000 for item in ITEMS}
+
+    # It's just as late once all of it has shipped.
+    for warehouse in WAREHOUSES[:4]:
+        assert "items" in ask(WAREHOUSE, op="ship", order=largest, warehouse=warehouse, truck=truck)
+    assert visits_at_risk() == at_risk
 
 
 def visits_at_risk():
