@@ -160,7 +160,7 @@ These hold for any network, saved data and time. A date *can be kept* if the cre
 - The units that a move picks go on trucks that can be caught and are in time. **That all of the visit's goods can be there isn't proved,** with or without `to`. It's only tested that a move picks again all of the visit's unshipped units and no others, and that it waits for the loads that have shipped. Those are taken to be on the truck that `ship` named, even if it had already left or is canceled (see REVIEWS.md).
 - Goods that were due by a collection's day stay due by it.
 - The `date` that a move gives is the one that it put the visit on, and is `to` if there was one. A repeat gives the same date.
-- A move without `to` never brings a visit forward, and skips no day on which the visit could be booked afresh after giving up its stop and its units. That can be later than the goods it held would allow, since short orders get those units first, and a truck whose cutoff has passed can't be used again.
+- A move without `to` never brings a visit forward, and skips no day on which the visit could be booked afresh after giving up its stop and its units, or could keep its sound picks and pick the rest again. Finding the sound picks is only tested.
 - If there's such a day, a move without `to` is refused only because its goods would come after a collection that they were due by.
 - A move at any revision but the current one changes nothing, and is confirmed just when it repeats an open order's latest move.
 

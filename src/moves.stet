@@ -20,7 +20,7 @@ import ./rejection { Rejection }
 import ./risks
 import ./state { Booking, Pick, State, Visit }
 import ./stranded { misses_visit }
-import ./terms { goods_stay_due, moves_just, Setting, units_picked }
+import ./terms { arrives_by, goods_stay_due, moves_just, Setting, units_picked }
 
 spec fn is_latest(state: State, request: Move) -> Bool {
   state.order(request.order) is some(:booked(booking))
@@ -130,10 +130,7 @@ pub fn move(edit state: State, network: Network, request: Move, now: Moment) -> 
     fail Rejection.collection_too_early
   }
 
-  // Everything is picked again if that works.
-  afresh = first_possible_date(network, state, order, booking, from, [], now, date => date == to)
-  kept: List<Pick> = if afresh is none { in_time_for(network, sound, to) } else { [] }
-
+  kept = picks_to_keep(network, state, order, booking, from, to, sound, now)
   arrival = arrivals.latest(network, state, order, booking, from, now)
   needs = give_up(edit state, network, order, booking.depot, visits, from, kept)
   options =
@@ -183,6 +180,22 @@ fn next_possible_date(
   sound: [Pick],
   now: Moment,
 ) -> Date? {
+  spec setting = Setting.at(network, booking.depot, now)
+  claim if succeeds and result is some(date) { date >= from }
+  claim if vacate(network, state, order, booking, from, [], now) returns afresh
+      and vacate(network, state, order, booking, from, sound, now) returns keeping {
+    succeeds
+      and (result is not some(date)
+        or afresh.fits(setting, order, date.day_number())
+        or keeping.fits(setting, order, date.day_number()))
+      and every day: Day {
+        if day >= from.day_number()
+            and (afresh.fits(setting, order, day) or keeping.fits(setting, order, day)) {
+          result is some(date) and date.day_number() <= day
+        }
+      }
+  }
+
   earlier(
     first_possible_date(network, state, order, booking, from, [], now, date => date >= from),
     first_possible_date(network, state, order, booking, from, sound, now, date => date >= from),
@@ -193,7 +206,38 @@ fn earlier(a: Date?, b: Date?) -> Date? {
   if a is some(first) and b is some(second) { min(first, second) } else { a else b }
 }
 
+// The sound picks that are in time for `to`, unless picking everything again works.
+fn picks_to_keep(
+  network: Network,
+  state: State,
+  order: Name,
+  booking: Booking,
+  from: Date,
+  to: Date,
+  sound: [Pick],
+  now: Moment,
+) -> List<Pick> {
+  claim if succeeds {
+    every pick in result { arrives_by(network, pick, to) }
+  }
+
+  claim if vacate(network, state, order, booking, from, [], now) returns vacancy {
+    succeeds
+      and if vacancy.fits(Setting.at(network, booking.depot, now), order, to.day_number()) {
+        result.is_empty()
+      } else {
+        identical(result, sound) or any pick in sound { not arrives_by(network, pick, to) }
+      }
+  }
+
+  afresh = first_possible_date(network, state, order, booking, from, [], now, date => date == to)
+  if afresh is none { in_time_for(network, sound, to) } else { [] }
+}
+
 fn in_time_for(network: Network, picks: [Pick], date: Date) -> List<Pick> {
+  claim every pick in result { arrives_by(network, pick, date) }
+  claim identical(result, picks) or any pick in picks { not arrives_by(network, pick, date) }
+
   picks.filter(pick => not misses_visit(network, pick, date))
 }
 

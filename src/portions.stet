@@ -1,10 +1,12 @@
 // Which visit each of a pick's units is for. Older builds didn't save that, so this works it out,
 // by the rule in README.md.
 import time { Date }
+import ./calendar { Day }
 import ./catalog { Needs }
 import ./names { Name }
 import ./network { Network }
 import ./state { Pick, Portion, State, Visit }
+import ./terms { units_picked }
 
 // An order's first and last visits that bring goods, which may be the same one.
 data Plan { depot: Name, first: Visit, last: Visit }
@@ -38,9 +40,26 @@ pub fn fill_in(network: Network, state: State, order: Name, take picks: List<Pic
   picks
 }
 
+spec fn leaves_the_same(before: State, after: State) -> Bool {
+  every warehouse: Name, item: Name, today: Day, day: Int {
+    after.books().left_on(warehouse, item, today, day)
+      == before.books().left_on(warehouse, item, today, day)
+  }
+}
+
 // The units that were for the visit on `from` stay on their trucks, and are for the one on `to`.
 pub fn redate(edit state: State, order: Name, from: Date, to: Date) {
+  claim state.only_repicks(order, old state) and leaves_the_same(old state, state)
+  claim every item: Name {
+    units_picked(state, order, item) == units_picked(old state, order, item)
+  }
+
   for pick in state.picks_of(order) {
+    invariant state.only_repicks(order, old state) and leaves_the_same(old state, state)
+    invariant every item: Name {
+      units_picked(state, order, item) == units_picked(old state, order, item)
+    }
+
     portions = pick.portions.map(portion => Portion {
       ..portion,
       visit: if portion.visit == from { to } else { portion.visit },

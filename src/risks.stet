@@ -10,6 +10,7 @@ import ./portions
 import ./protocol { Risk, RiskList, VisitAtRisk }
 import ./state { Pick, State }
 import ./stranded { misses_visit }
+import ./terms { arrives_by }
 
 // This many fit in a datagram with the longest names.
 const visits_per_page = 200
@@ -46,7 +47,7 @@ pub fn sound_picks(
   date: Date,
   now: Moment,
 ) -> List<Pick> {
-  claim every pick in result { not misses_visit(network, pick, date) }
+  claim every pick in result { arrives_by(network, pick, date) }
 
   var inspector = Inspector(network, now), sound = List<Pick>()
   for pick in portions.picks_of(network, state, order) {
@@ -77,6 +78,8 @@ fn Inspector.causes(
   pick: Pick,
   visit: Date,
 ) -> List<Risk> {
+  claim if result.is_empty() { arrives_by(network, pick, visit) }
+
   (today, truck) = (@today_at[pick.warehouse], pick.truck.day_number())
   is_short = @short_trucks
     .get_or_insert_by((pick.warehouse, pick.item), () => {

@@ -9,7 +9,7 @@ import ./picking
 import ./portions
 import ./rejection { Rejection }
 import ./state { Pick, State }
-import ./terms { Setting, units_picked }
+import ./terms { arrives_by, Setting, units_picked }
 
 // The orders that have a stranded load, by their earliest stranded truck and then by name.
 pub fn orders(network: Network, state: State, now: Moment) -> List<Name> {
@@ -32,6 +32,8 @@ fn is_stranded(network: Network, pick: Pick, visit: Date, now: Moment) -> Bool {
 
 // The pick's truck no longer runs, or is no longer in time.
 pub fn misses_visit(network: Network, pick: Pick, visit: Date) -> Bool {
+  claim result == not arrives_by(network, pick, visit)
+
   warehouse = network.warehouses[pick.warehouse]
   truck = pick.truck.day_number()
   route = network.route(pick.warehouse, pick.depot) else return true

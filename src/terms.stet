@@ -5,26 +5,26 @@ import ./calendar { date_of, Day, first_possible_day, last_possible_day, weekday
 import ./catalog { Basket, Needs, units_in }
 import ./names { Name }
 import ./network { Network, PostalCode }
-import ./state { Books, State, Visit }
+import ./state { Books, Pick, State, Visit }
 import ./trucks { Route, Warehouse }
+
+spec fn has_truck(route: Route, warehouse: Warehouse, day: Day) -> Bool {
+  date = date_of(day)
+  route.days.has(weekday_of(date))
+    and not route.canceled.has(date)
+    and not warehouse.closed.has(date)
+}
 
 // The trucks on one route, as they stand at one moment.
 pub spec data Lane { route: Route, warehouse: Warehouse, now: Moment }
 
 pub spec fn Lane.today(self) -> Day { @warehouse.time_zone.today(@now) }
 
-pub spec fn Lane.has_truck(self, day: Day) -> Bool {
-  date = date_of(day)
-  @route.days.has(weekday_of(date))
-    and not @route.canceled.has(date)
-    and not @warehouse.closed.has(date)
-}
-
 // A truck leaves on this day, and its cutoff hasn't passed.
 pub spec fn Lane.can_catch(self, truck: Int) -> Bool {
   if truck < @today() or truck > last_possible_day { return false }
   (truck > @today() or @warehouse.time_zone.time_of_day(@now) < @warehouse.cutoff)
-    and @has_truck(truck)
+    and has_truck(@route, @warehouse, truck)
 }
 
 pub spec fn Lane.spare(self, books: Books, item: Name, truck: Int) -> Int {
@@ -228,12 +228,23 @@ pub spec fn Setting.can_load(self, from: Name, truck: Day) -> Bool {
   any route in @routes() {
     route.from == from
       and @lane(route) is some(lane)
-      and lane.has_truck(truck)
+      and has_truck(route, lane.warehouse, truck)
       and truck >= lane.today()
   }
 }
 
 // ## What a move does
+
+// The pick's truck runs, and reaches the crew by `date`.
+pub spec fn arrives_by(network: Network, pick: Pick, date: Date) -> Bool {
+  depot = network.depots.get(pick.depot) else return false
+  warehouse = network.warehouses.get(pick.warehouse) else return false
+  any route in depot.trucks {
+    route.from == pick.warehouse
+      and has_truck(route, warehouse, pick.day())
+      and pick.day() + route.transit_days <= date.day_number()
+  }
+}
 
 spec fn day_after_move(visit: Visit, from: Date, to: Date) -> Day {
   if visit.date == from { to.day_number() } else { visit.day() }
