@@ -119,7 +119,7 @@ example/network.json shows the format. The server reads the file when it starts.
 ## When the schedules change
 Edit the network file and restart. An unshipped load is *stranded* if its truck is dated today or later at its warehouse, and no longer runs or is no longer in time for its visit.
 
-Before it answers anything, the server picks stranded units again, as a booking for that visit would, from any of the depot's warehouses. If the order has already shipped a load for a truck, it uses the truck before that. The order's visits, stops and other picks stay. Orders are taken by their earliest stranded truck, and then by name. Warehouses should read `picks` again after a restart, since a load may have moved or grown.
+Before it answers anything, the server picks stranded units again, as a booking for that visit would, from any of the depot's warehouses. If the order has already shipped a load for a truck, it uses the truck before that. The order's visits, stops and other picks stay. Orders are taken by their earliest stranded truck, and then by name. Warehouses should read `picks` again after a restart, since a load may have moved or grown. The storefront should read `at_risk`, since start-up doesn't name a shipped load that has become late.
 
 A booking saves which visit each unit is for, but older builds didn't. For their splits, the first visit gets the units of each item that arrive first, up to the most that it may still need, and the second gets the rest. Shipped units count toward the first visit only if every shipped load is in time for it, and a truck that leaves on its day or later is never for it.
 
@@ -157,7 +157,9 @@ These hold for any network, saved data and time. A date *can be kept* if the cre
 - A move raises the revision by one, and changes just the date of the visits on `from`. The order keeps its baskets, its collections and its unshipped units of each item.
 - No other order or its picks change, and none is left short by a move, or any shorter than it was.
 - The new date is from today through the horizon, and the crew has room for the moved stops and collections. No other day gets more work.
-- The units that a move picks go on trucks that can be caught and are in time. **That all of the visit's goods can be there isn't proved,** with or without `to`. It's only tested that a move picks again all of the visit's unshipped units and no others, and that it waits for the loads that have shipped. Those are taken to be on the truck that `ship` named, even if it had already left or is canceled (see REVIEWS.md).
+- The units that a move picks go on trucks that can be caught and are in time. The picks that it chooses to keep are on trucks that run and are in time.
+- Each load that was saved as shipping for the visit was due by the new date. Its truck or a later one runs and gets it there by then, unless its whole route has gone and its truck's day has passed.
+- **That those are all of the visit's goods isn't proved.** It's only tested that a move keeps or picks again each of the visit's unshipped units and no others, that a kept pick isn't short and its truck hasn't left, and that a load is counted for the right visits, even an older build's.
 - Goods that were due by a collection's day stay due by it.
 - The `date` that a move gives is the one that it put the visit on, and is `to` if there was one. A repeat gives the same date.
 - A move without `to` never brings a visit forward, and skips no day on which the visit could be booked afresh after giving up its stop and its units, or could keep its sound picks and pick the rest again. Finding the sound picks is only tested.
@@ -183,7 +185,7 @@ The proofs say nothing about a request that panics. They take the store's word f
 - **Dates:** a place's date and time of day, a date's weekday, a crew's capacity on a date, and that a request is given the latest data and time.
 - **Quotes:** the causes of a wait or of having no date, and how much more of the basket goes in a split's first visit.
 - **Orders:** which units a shipment takes off the shelf and when it may leave early, what a cancel frees, and the `stock`, `picks`, `order` and `shipped` replies.
-- **Moves:** which stops and units a visit gives up, which trucks its order has shipped for and when those loads arrive, that a move with `to` is accepted whenever it can be, the order of its errors, `requote`'s date, and what `at_risk` lists.
+- **Moves:** which stops and units a visit gives up or keeps, which trucks its order has shipped for, that a shipped load holds it back no longer than it must, that a move with `to` is accepted whenever it can be, the order of its errors, `requote`'s date, and what `at_risk` lists, including late loads and collections.
 - **Start-up:** finding the stranded units and the overbooked days, which order goes first, the choice among trucks, and that an order is picked again whenever it can be, or else is named and left as it was.
 
-The tests compare random histories of three depots and two warehouses with a slow model, change the schedules between restarts, race clients against each other, inject disk faults, and run the built server with the largest basket. slow/many_orders.py times a slipped batch's recovery with 100,000 orders.
+The tests compare random histories of three depots and two warehouses with a slow model, change the schedules between restarts, race clients against each other, inject disk faults, and run the built server with the largest basket. slow/many_orders.py times a slipped batch's recovery with 100,000 orders, and `at_risk` once they have shipped.

@@ -19,6 +19,11 @@ pub fn Trip.can_load(self, network: Network, now: Moment) -> Bool {
 
 // A load whose truck doesn't run goes on the route's next one that does, if there's one.
 pub fn Trip.arrival(self, network: Network) -> Date? {
+  claim every now: Moment, day: Day {
+    (result is some(date) and date.day_number() <= day)
+      == Setting.at(network, @depot, now).can_bring(@warehouse, @truck.day_number(), day)
+  }
+
   route = try network.route(@warehouse, @depot)
   truck = try route.next_truck(network.warehouses[@warehouse], @truck.day_number())
   date_of(truck + route.transit_days)
@@ -26,6 +31,9 @@ pub fn Trip.arrival(self, network: Network) -> Date? {
 
 // The whole route has gone, but the truck's day has passed, so the load is taken to have left.
 fn Trip.has_outlived_route(self, network: Network, now: Moment) -> Bool {
+  claim result
+    == Setting.at(network, @depot, now).has_outlived_route(@warehouse, @truck.day_number())
+
   if network.route(@warehouse, @depot) is not none { return false }
 
   // The warehouse may have gone too, along with its clock.
@@ -58,23 +66,62 @@ pub fn latest(
   date: Date,
   now: Moment,
 ) -> Day? {
+  spec setting = Setting.at(network, booking.depot, now)
+  claim if result is some(first) {
+    every later: Day {
+      later < first or setting.has_loads_by(state, order, booking.visits, date, later)
+    }
+  }
+
   if not network.depots.has(booking.depot) { return none }
 
   var day = first_possible_day
-  for (warehouse, truck) in state.shipped_loads(order) {
+  loads = state.shipped_loads(order)
+  for done, (warehouse, truck) in loads {
+    invariant every trip in loads[..done] {
+      if state.load(order, trip.0, trip.1) is some(load) {
+        every later: Day {
+          later < day
+            or setting.has_load_by(trip.0, trip.1, load.arrivals, booking.visits, date, later)
+        }
+      }
+    }
+
     trip = Trip { warehouse, depot: booking.depot, truck }
 
     // A load that wasn't saved is from an older build, and so from before any move.
     saved = state.load(order, warehouse, truck)
     if saved is none and has_shipped_nothing(state, order, booking, date) { continue }
     arrivals = saved?.arrivals else trip.arrivals(network, booking.first_visits(), [])
-    for at, due in arrivals {
-      if booking.visits[at].date != date { continue }
+    day = max(day, try trip.arrival_for(network, arrivals, booking.visits, date, now))
+  }
 
-      // A new schedule can make a load later than it was due, but never sooner.
-      arrival = if trip.has_outlived_route(network, now) { due } else { try trip.arrival(network) }
-      day = max(day, max(due, arrival).day_number())
+  day
+}
+
+// As `latest`, for one load.
+fn Trip.arrival_for(
+  self,
+  network: Network,
+  arrivals: Arrivals,
+  visits: [Visit],
+  date: Date,
+  now: Moment,
+) -> Day? {
+  spec setting = Setting.at(network, @depot, now)
+  claim if result is some(first) {
+    every later: Day {
+      later < first or setting.has_load_by(@warehouse, @truck, arrivals, visits, date, later)
     }
+  }
+
+  var day = first_possible_day
+  for at, due in arrivals {
+    if visits[at].date != date { continue }
+
+    // A new schedule can make a load later than it was due, but never sooner.
+    arrival = if @has_outlived_route(network, now) { due } else { try @arrival(network) }
+    day = max(day, max(due.day_number(), arrival.day_number()))
   }
 
   day

@@ -101,6 +101,18 @@ pub fn move(edit state: State, network: Network, request: Move, now: Moment) -> 
     }
   }
 
+  // What has shipped for the visit will be there, on trucks that run.
+  claim if succeeds and is_current {
+    (old state).order(request.order) is some(:booked(before))
+      and Setting.at(network, before.depot, now).has_loads_by(
+        old state,
+        request.order,
+        before.visits,
+        request.from,
+        result.date.day_number(),
+      )
+  }
+
   // `reserve` claims that its trucks can be caught, and are in time for this day.
   claim if succeeds {
     every picking.reserve(_, _, _, _, _, due, _) returned _ { due == result.date.day_number() }

@@ -5,7 +5,7 @@ import ./calendar { date_of, Day, first_possible_day, last_possible_day, weekday
 import ./catalog { Basket, Needs, units_in }
 import ./names { Name }
 import ./network { Network, PostalCode }
-import ./state { Books, Pick, State, Visit }
+import ./state { Arrivals, Books, Pick, State, Visit }
 import ./trucks { Route, Warehouse }
 
 spec fn has_truck(route: Route, warehouse: Warehouse, day: Day) -> Bool {
@@ -230,6 +230,57 @@ pub spec fn Setting.can_load(self, from: Name, truck: Day) -> Bool {
       and @lane(route) is some(lane)
       and has_truck(route, lane.warehouse, truck)
       and truck >= lane.today()
+  }
+}
+
+// A truck from this warehouse runs on the day of `truck` or later, and reaches the crew by `day`.
+pub spec fn Setting.can_bring(self, from: Name, truck: Day, day: Day) -> Bool {
+  any route in @routes() {
+    route.from == from and @lane(route) is some(lane) and any next: Day {
+      next >= truck and has_truck(route, lane.warehouse, next) and next + route.transit_days <= day
+    }
+  }
+}
+
+// The whole route has gone, and the truck's day has passed.
+pub spec fn Setting.has_outlived_route(self, from: Name, truck: Day) -> Bool {
+  home = @network.depots.get(@depot) else return false
+  clock = @network.warehouses.get(from)?.time_zone else home.time_zone
+  truck < clock.today(@now) and every route in home.trucks { route.from != from }
+}
+
+// If a load that shipped for this truck is for a visit that's now on `date`, it's there by `day`.
+pub spec fn Setting.has_load_by(
+  self,
+  from: Name,
+  truck: Date,
+  arrivals: Arrivals,
+  visits: [Visit],
+  date: Date,
+  day: Day,
+) -> Bool {
+  every at, due in arrivals {
+    if visits.get(at) is some(visit) and visit.date == date {
+      due.day_number() <= day
+        and (@can_bring(from, truck.day_number(), day)
+          or @has_outlived_route(from, truck.day_number()))
+    }
+  }
+}
+
+// That's so of each load that the order has shipped, apart from an older build's.
+pub spec fn Setting.has_loads_by(
+  self,
+  state: State,
+  order: Name,
+  visits: [Visit],
+  date: Date,
+  day: Day,
+) -> Bool {
+  every trip in state.shipped_loads(order) {
+    if state.load(order, trip.0, trip.1) is some(load) {
+      @has_load_by(trip.0, trip.1, load.arrivals, visits, date, day)
+    }
   }
 }
 
