@@ -1,4 +1,5 @@
 # Reviews
+Bugs 1 to 3 are fixed, and questions 1, 2, 3 and 12 are settled as README.md now says. The owner settled the other questions as the program had them.
 
 ## January 8, 2027, at 39e841a
 I found two bugs. In both, the server confirms a date for goods that are on no truck.
