@@ -106,7 +106,7 @@ A shipped load arrives its route's `transit_days` after its truck's day, and nev
 
 **The server can't know which truck really took a load.** A load that went some other way can be listed as late and hold up a move, and so can one that left before you dropped its truck's weekday. One that missed a truck that the file says ran, or whose route you removed after its day, is taken to be on time. So leave a canceled truck in the file until its loads have been delivered.
 
-Older builds didn't save which visit a shipped load was for. **Such a load counts for every visit that it could have been for,** which is each that brings goods and was first booked for after the truck's day, unless the visit has no bundle and its own picks still hold its whole basket. The same goes for a load of old picks that don't name their visit. If no route says when an old load was due, that's the date that the visit had when it shipped.
+Older builds didn't save which visit a shipped load was for. **Such a load counts for every visit that it could have been for,** which is each that brings goods and was first booked for after the truck's day, unless the visit has no bundle and its own picks still hold its whole basket. The same goes for a load of old picks that don't name their visit. So `at_risk` can list a split's first visit for an old load that was really for its second. If no route says when an old load was due, that's the date that the visit had when it shipped.
 
 ## The network file
 example/network.json shows the format. The server reads the file when it starts.
