@@ -66,8 +66,21 @@ pub fn latest(
   date: Date,
   now: Moment,
 ) -> Day? {
+  latest_of(network, state, order, booking, state.shipped_loads(order), date, now)
+}
+
+// The same, for a caller that has already read the order's `shipped_loads`.
+pub fn latest_of(
+  network: Network,
+  state: State,
+  order: Name,
+  booking: Booking,
+  loads: [(Name, Date)],
+  date: Date,
+  now: Moment,
+) -> Day? {
   spec setting = Setting.at(network, booking.depot, now)
-  claim if result is some(first) {
+  claim if result is some(first) and identical(loads, state.shipped_loads(order)) {
     every later: Day {
       later < first or setting.has_loads_by(state, order, booking.visits, date, later)
     }
@@ -76,7 +89,6 @@ pub fn latest(
   if not network.depots.has(booking.depot) { return none }
 
   var day = first_possible_day
-  loads = state.shipped_loads(order)
   for done, (warehouse, truck) in loads {
     invariant every trip in loads[..done] {
       if state.load(order, trip.0, trip.1) is some(load) {

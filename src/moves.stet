@@ -139,6 +139,10 @@ pub fn move(edit state: State, network: Network, request: Move, now: Moment) -> 
     else next_possible_date(network, state, order, booking, from, sound, now)
     else fail Rejection.date_gone
   if collects_before_goods(booking, from, to) or delivers_after_collection(booking, from, to) {
+    prove every day: Day {
+      day < to.day_number() or to < from or not goods_stay_due(booking.visits, from, date_of(day))
+    }
+
     fail Rejection.collection_too_early
   }
 

@@ -114,7 +114,7 @@ fn check_picks(edit found: Shortlist, network: Network, state: State, now: Momen
 
 fn check_loads(edit found: Shortlist, network: Network, state: State, now: Moment) {
   today_at = Map.of_pairs(network.depots.map((name, depot) => (name, depot.time_zone.today(now))))
-  state.each_order_with_loads(order => {
+  state.each_order_with_loads((order, loads) => {
     some(:booked(booking)) = state.order(order) else return
 
     // A depot can leave the network once its visits are over.
@@ -122,7 +122,7 @@ fn check_loads(edit found: Shortlist, network: Network, state: State, now: Momen
     for visit in booking.visits {
       day = visit.date.day_number()
       if day < today { continue }
-      arrival = arrivals.latest(network, state, order, booking, visit.date, now)
+      arrival = arrivals.latest_of(network, state, order, booking, loads, visit.date, now)
       if arrival is some(first) and first <= day { continue }
       found.add(visit.date, order, :truck)
       check_collections(edit found, network, state, order, visit.date, now)

@@ -527,13 +527,17 @@ pub fn State.shipped_loads(self, order: Name) -> List<(Name, Date)> {
   @shipped_at.all().under(order).keys().map(((_, warehouse, truck)) => (warehouse, truck))
 }
 
-pub fn State.each_order_with_loads(self, look_at: fn(Name)) {
-  var previous: Name? = none
+// Gives each order that has shipped anything, with its `shipped_loads`.
+pub fn State.each_order_with_loads(self, look_at: fn(Name, [(Name, Date)])) {
+  var order: Name? = none, loads = List<(Name, Date)>()
   for row in @shipped_at.all() {
-    order = row.key().0
-    if previous != order { look_at(order) }
-    previous = order
+    (owner, warehouse, truck) = row.key()
+    if order is some(previous) and previous != owner { look_at(previous, replace(edit loads, [])) }
+    order = owner
+    loads.push((warehouse, truck))
   }
+
+  if order is some(last) { look_at(last, loads) }
 }
 
 pub fn State.shipped_trucks(self, order: Name, warehouse: Name) -> List<Date> {
