@@ -1,31 +1,22 @@
 # Notes
 
-## Open questions
-- **Should a collection stay at risk once the day of its late shipped goods is over?** A shipped load puts its visit at risk only through that visit's day, and `goods` follows that visit. So if a queen shipped for January 12 and can't arrive until January 19, a collection on January 16 is listed through January 12, and not after. A load that hasn't shipped keeps both listed. Until this is settled, the storefront has to act on such a visit by its day.
-
 ## Rules that must always hold
 1. Nobody is promised units that an existing order needs, even one that's due later.
 2. An item that's in several bundles, or also ordered alone, is counted at its full combined quantity.
 3. An offered day has room on the crew's schedule, for the collection too, and the goods can reach the crew by then on a truck whose cutoff hasn't passed, or that they're already picked for.
 4. The date that I'm given is the earliest that can be kept.
 5. Asking reserves nothing.
-6. A confirmed order is never lost, and a datagram that's repeated or late never books or ships anything twice.
+6. A confirmed order is never lost. A datagram that's repeated or late never books, ships or moves anything twice, or undoes a later move.
 7. A split delivers just what I ordered, both of its visits can be kept, and there's one whenever anything can come sooner.
 8. A booking takes just its own goods and stops, and never puts a crew over its capacity.
 9. A stock count is refused if the shelf has shipped anything since the version that it names.
-10. A new order's old mattress is never collected before its first goods come.
+10. A new order's old mattress is never collected before its first goods come, and goods that were due by a collection's day stay due by it.
 11. Picking again never changes an order's dates or its units of any item, and never leaves another order short, or shorter than it was. Only that and a `move` can move a pick.
 12. After start-up, every stranded load has been put on trucks that can be caught and are in time, or its order has been named.
-13. A move happens whole or not at all, to a date that can be kept. It never changes what I ordered, overfills a crew, or leaves another order short or shorter.
-14. Goods that were due by a collection's day stay due by it.
-15. A repeated or late datagram never moves an order twice, or undoes a later move.
-16. `at_risk` lists every visit that has one of its causes, and no other.
-17. A move without `to` never brings my visit forward, and delays it no longer than it has to.
-18. The `date` in a `moved` reply is the date that my visit now has.
-19. A load never ships on a truck whose day has passed, or that no longer runs.
-20. I'm never confirmed a date that my goods can't make, and shipping a load never hides that it will be late.
-21. A collection is at risk whenever goods that were due before it are.
-22. A move never delays me by giving up goods that I could have kept.
+13. I'm never confirmed a date that my goods can't make. A move happens whole or not at all, and its reply has the date that my visit now has. It never changes what I ordered, overfills a crew, or leaves another order short or shorter.
+14. `at_risk` lists every visit that has one of its causes, and no other. A collection that's still to come is listed whenever goods that were due before it are.
+15. A move without `to` never brings my visit forward, and delays it no longer than it has to. No move delays me by giving up goods that I could have kept.
+16. A load never ships on a truck whose day has passed, or that no longer runs, and shipping it never hides that it will be late.
 
 ## Other rules
 - Shelf stock may be quoted when a batch covers a later order in time. If that batch then slips, the later order is short.

@@ -78,6 +78,8 @@ The `waits` account for each day from today until the date:
 | `crew` | is on an overbooked day, today or later |
 | `goods` | collects the old mattress, today or later at its depot, and its order has a visit on an earlier date that's at risk for `stock` or `truck` |
 
+**Act on a late shipped load by its visit's day.** Once that day is over, neither that visit nor a later collection is listed for that load.
+
 To go on with the session above, the queens slip to February 8, and the storefront moves the order that needed one. Each `#` line is a reply.
 
     ask '{"id":"5","token":"warehouse-secret","op":"supply","warehouse":"reno","item":"queen","version":1,"on_hand":0,"batches":[{"ready":"2027-02-08","units":40}]}'
