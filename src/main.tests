@@ -1,5 +1,6 @@
 // These tests run the real main on a simulated network, disk and clock.
 import json
+import time
 import server/scenarios {
   move_clock, power_loss, send_sigterm, set_disk_fault, start, udp_connect_to, wait, write_bytes,
   checkpoint, start_command, write_file,
@@ -11,6 +12,7 @@ const example_network: Str = embed "../example/network.json"
 const storefront: Str = "storefront-token-for-tests"
 const warehouse: Str = "warehouse-token-for-tests"
 
+// Every scene starts on Friday, January 8, 2027, at 9 in the morning in California.
 fn with_server(scene: fn()) {
   scenarios.run(
     main,
@@ -23,8 +25,17 @@ fn with_server(scene: fn()) {
       "WAREHOUSE_TOKEN={warehouse}",
     ],
     files: [("network.json", example_network)],
-    scene,
+    () => {
+      set_clock("01-08", "09:00")
+      scene()
+    },
   )
+}
+
+// To a date in the winter of 2027, and a time in California.
+fn set_clock(date: Str, time_of_day: Str) {
+  moment = time.parse("2027-{date}T{time_of_day}:00-08:00") else panic("not a time")
+  move_clock(moment - Clock.now() + 1ms)  // A move is in whole milliseconds, and could fall short.
 }
 
 // Sends one datagram, and returns the reply, which is empty if there wasn't one.
@@ -53,7 +64,6 @@ fn is_error(reply: Str, name: Str) -> Bool {
   reply.starts_with("\"result\":\"error\",\"error\":\"{name}\"")
 }
 
-// Scenes start on Monday, March 1, at 1 in the morning in California.
 fn quote(basket: Str) -> Text {
   send(
     storefront,
@@ -68,11 +78,11 @@ test "a quote follows the stock and the clock, and writes nothing" {
     set_disk_fault(:full)
     expect is_error(supply("queen", 1, 0), "server_error")
     for _ in 0..3 {
-      expect quote(`{"queen":1}`).starts_with(`"result":"quote","date":"2027-03-02"`)
+      expect quote(`{"queen":1}`).starts_with(`"result":"quote","date":"2027-01-12"`)
     }
 
-    move_clock(13h)
-    expect quote(`{"queen":1}`).starts_with(`"result":"quote","date":"2027-03-06"`)
+    set_clock("01-11", "14:00")
+    expect quote(`{"queen":1}`).starts_with(`"result":"quote","date":"2027-01-16"`)
   })
 }
 
@@ -85,7 +95,7 @@ test "a basket can't have a product twice, or none of one" {
 }
 
 fn book(order: Str, client: Str = "client") -> Text {
-  visits = `[{"date":"2027-03-02","basket":{"queen":1},"collect":false}]`
+  visits = `[{"date":"2027-01-12","basket":{"queen":1},"collect":false}]`
   send(
     storefront,
     "\"op\":\"book\",\"order\":\"{order}\",\"postal_code\":\"94110\",\"visits\":{visits}",
@@ -102,7 +112,7 @@ fn queens() -> Text {
 }
 
 const booked: Str = `"result":"booked"`
-const ship_a: Str = `"op":"ship","order":"a","warehouse":"reno","truck":"2027-03-01"`
+const ship_a: Str = `"op":"ship","order":"a","warehouse":"reno","truck":"2027-01-11"`
 const shipped_a: Str = `"result":"shipped","items":{"queen":1}`
 
 test "checkouts that book at once can't share the last unit or the last stop" {
@@ -187,8 +197,8 @@ test "a shipment that's sent twice at once, and races a cancel, leaves the shelf
   with_server(() => {
     _ = supply("queen", 0, 5)
     expect book("a") == booked
-    expect send(warehouse, `"op":"picks","warehouse":"reno","through":"2027-03-01"`)
-      == `"result":"picks","picks":[{"order":"a","truck":"2027-03-01","depot":"oakland","item":"queen","units":1}]`
+    expect send(warehouse, `"op":"picks","warehouse":"reno","through":"2027-01-11"`)
+      == `"result":"picks","picks":[{"order":"a","truck":"2027-01-11","depot":"oakland","item":"queen","units":1}]`
 
     replies = simulate(only: [], () => tasks.map_index(3, i => {
       if i == 1 { cancel("a", "client-{i}") } else { send(warehouse, ship_a, "client-{i}") }
@@ -203,10 +213,10 @@ test "a shipment that's sent twice at once, and races a cancel, leaves the shelf
 
 test "a shelf's supply can be sent twice, but a late copy doesn't undo a newer one" {
   with_server(() => {
-    batches = `[{"ready":"2027-03-10","units":40}]`
+    batches = `[{"ready":"2027-01-20","units":40}]`
     for _ in 0..2 {
       expect supply("queen", 0, 5, batches)
-        == `"result":"shelf","version":1,"on_hand":5,"batches":[{"ready":"2027-03-10","units":40}],"promised":0`
+        == `"result":"shelf","version":1,"on_hand":5,"batches":[{"ready":"2027-01-20","units":40}],"promised":0`
     }
 
     expect supply("queen", 1, 45).contains(`"version":2,"on_hand":45`)
@@ -269,15 +279,15 @@ test "no request is carried out for the other role's token" {
       (warehouse, `"op":"quote","postal_code":"94110","basket":{"queen":1},"collect":false`),
       (
         warehouse,
-        `"op":"book","order":"b","postal_code":"94110","visits":[{"date":"2027-03-02","basket":{"queen":1},"collect":false}]`,
+        `"op":"book","order":"b","postal_code":"94110","visits":[{"date":"2027-01-12","basket":{"queen":1},"collect":false}]`,
       ),
       (warehouse, `"op":"cancel","order":"a"`),
       (warehouse, `"op":"at_risk"`),
       (warehouse, `"op":"order","order":"a"`),
-      (warehouse, `"op":"requote","order":"a","from":"2027-03-02"`),
-      (warehouse, `"op":"move","order":"a","revision":0,"from":"2027-03-02","to":"2027-03-06"`),
+      (warehouse, `"op":"requote","order":"a","from":"2027-01-12"`),
+      (warehouse, `"op":"move","order":"a","revision":0,"from":"2027-01-12","to":"2027-01-16"`),
       (storefront, `"op":"stock","warehouse":"reno","item":"queen"`),
-      (storefront, `"op":"picks","warehouse":"reno","through":"2027-03-01"`),
+      (storefront, `"op":"picks","warehouse":"reno","through":"2027-01-11"`),
       (storefront, ship_a),
     ] {
       expect is_error(send(token, members), "forbidden")
@@ -322,14 +332,6 @@ test "a shutdown waits for a write that has begun" {
   })
 }
 
-// Starts on Thursday, January 7, at 8 in the evening in California.
-fn in_january(scene: fn()) {
-  with_server(() => {
-    move_clock(-(24h * 52 + 5h))
-    scene()
-  })
-}
-
 // Returns the lines in which the server names orders as it starts.
 fn restart_on(network: Str) -> List<Text> {
   since = checkpoint()
@@ -353,7 +355,7 @@ fn book_visits(order: Str, visits: Str, postal_code: Str = "94110") -> Text {
 const queen_on_the_23rd: Str = `{"date":"2027-01-23","basket":{"queen":1},"collect":false}`
 
 test "a booking that's repeated with its postal code spelled differently is the same order" {
-  in_january(() => {
+  with_server(() => {
     _ = restart_on(example_with(`"946"`, `"946", "E1 "`))
     _ = supply("queen", 0, 5)
     expect book_visits("A", queen_on_the_23rd, "E1 6AN") == booked
@@ -370,7 +372,7 @@ fn supply_pillows_then_queens_then_bases() {
 }
 
 test "the old mattress can't be collected before the first goods come" {
-  in_january(() => {
+  with_server(() => {
     supply_pillows_then_queens_then_bases()
     collection = `{"date":"2027-01-12","basket":{},"collect":true}`
     expect is_error(book_visits("A", "{collection},{queen_on_the_23rd}"), "collection_too_early")
@@ -382,7 +384,7 @@ test "the old mattress can't be collected before the first goods come" {
 }
 
 test "a split's first visit waits for the first product that can come sooner" {
-  in_january(() => {
+  with_server(() => {
     supply_pillows_then_queens_then_bases()
     for basket in [`{"queen":1,"base":1,"pillow":2}`, `{"base":1,"queen":1,"pillow":2}`] {
       reply = quote(basket)
@@ -415,7 +417,7 @@ fn without_the_truck_of_the_21st() -> Text {
 }
 
 test "an order on a canceled truck gets the shelf's unit before another shopper can" {
-  in_january(() => {
+  with_server(() => {
     _ = supply("queen", 0, 1, `[{"ready":"2027-01-20","units":1}]`)
     expect book_visits("A", queen_on_the_23rd) == booked
     expect restart_on(without_the_truck_of_the_21st()) == []
@@ -433,7 +435,7 @@ test "an order on a canceled truck gets the shelf's unit before another shopper 
 }
 
 test "an order that can't be picked again is named, and is tried again at the next start" {
-  in_january(() => {
+  with_server(() => {
     _ = supply("queen", 0, 1, `[{"ready":"2027-01-20","units":1}]`)
     for order in ["B", "A"] { expect book_visits(order, queen_on_the_23rd) == booked }
     closed = example_with("2027-07-05", "2027-01-21")
@@ -447,7 +449,7 @@ test "an order that can't be picked again is named, and is tried again at the ne
 }
 
 test "a load that's no longer in time is picked again, and one that has shipped isn't" {
-  in_january(() => {
+  with_server(() => {
     _ = supply("queen", 0, 1)
     supply_one_at_dallas("base")
     both = `{"date":"2027-01-23","basket":{"queen":1,"base":1},"collect":false}`
@@ -462,7 +464,7 @@ test "a load that's no longer in time is picked again, and one that has shipped 
 }
 
 test "whatever fails during a start, each order is picked again once, as a whole" {
-  in_january(() => {
+  with_server(() => {
     for item in ["queen", "base"] { _ = supply(item, 0, 2) }
     both = `{"date":"2027-01-23","basket":{"queen":1,"base":1},"collect":false}`
     for order in ["A", "B"] { expect book_visits(order, both) == booked }
@@ -484,7 +486,7 @@ test "whatever fails during a start, each order is picked again once, as a whole
 }
 
 test "an order whose new picks can't be saved is named" {
-  in_january(() => {
+  with_server(() => {
     _ = supply("queen", 0, 1)
     expect book_visits("A", queen_on_the_23rd) == booked
     write_file("network.json", without_the_truck_of_the_21st())
@@ -496,7 +498,7 @@ test "an order whose new picks can't be saved is named" {
 }
 
 test "a crew day that has been cut below its bookings is named with its orders" {
-  in_january(() => {
+  with_server(() => {
     _ = supply("queen", 0, 5)
     for order in ["B", "A"] { expect book_visits(order, queen_on_the_23rd) == booked }
     one_stop = example_with(`"2027-12-25": {"stops": 0`, `"2027-01-23": {"stops": 1`)
@@ -508,7 +510,7 @@ test "a crew day that has been cut below its bookings is named with its orders" 
 fn look_up(order: Str) -> Text { send(storefront, "\"op\":\"order\",\"order\":\"{order}\"") }
 
 test "an order is given with its visits by date, until it's canceled" {
-  in_january(() => {
+  with_server(() => {
     _ = supply("queen", 0, 1)
     expect is_error(look_up("A"), "unknown_order")
     collection = `{"date":"2027-01-26","basket":{},"collect":true}`
@@ -533,7 +535,7 @@ fn moved(revision: Int, date: Str) -> Text {
 }
 
 test "a repeated or late datagram never moves an order twice, or undoes a later move" {
-  in_january(() => {
+  with_server(() => {
     _ = supply("queen", 0, 5)
     expect book_visits("A", queen_on_the_23rd) == booked
     expect move("A", 0, "01-23", "01-26") == moved(1, "01-26")
@@ -574,7 +576,7 @@ fn one_on(item: Str, date: Str, collect: Bool = false) -> Text {
 }
 
 test "a requote writes nothing, and leaves out the date if there's none" {
-  in_january(() => {
+  with_server(() => {
     _ = supply("queen", 0, 1)
     expect book_visits("A", queen_on_the_23rd) == booked
     expect requote("A", "01-23") == offer_of("01-12") and picks_at("reno") == "A queen*1 on 21"
@@ -585,7 +587,7 @@ test "a requote writes nothing, and leaves out the date if there's none" {
 }
 
 test "a move waits for the units that have shipped, and doesn't pick them again" {
-  in_january(() => {
+  with_server(() => {
     _ = supply("queen", 0, 1)
     supply_one_at_dallas("base")
     both = `{"date":"2027-01-23","basket":{"queen":1,"base":1},"collect":false}`
@@ -603,7 +605,7 @@ test "a move waits for the units that have shipped, and doesn't pick them again"
 }
 
 test "a collection has to move before the goods that are due by it" {
-  in_january(() => {
+  with_server(() => {
     for item in ["queen", "base"] { _ = supply(item, 0, 5) }
     expect book_visits("A", "{one_on("queen", "01-16")},{one_on("base", "01-23", true)}") == booked
     expect is_error(move("A", 0, "01-16", "01-26"), "collection_too_early")
@@ -619,7 +621,7 @@ test "a collection has to move before the goods that are due by it" {
 }
 
 test "a move passes over a truck that the order has shipped a load for, and may join one that it hasn't" {
-  in_january(() => {
+  with_server(() => {
     _ = supply("queen", 0, 5)
     expect book_visits("A", "{one_on("queen", "01-19")},{queen_on_the_23rd}") == booked
     _ = ship("A", "reno", "01-18")
@@ -649,7 +651,7 @@ fn let_a_batch_slip(batches: Str = `[{"ready":"2027-02-08","units":5}]`) {
 }
 
 test "when a batch slips, moving one order saves the other" {
-  in_january(() => {
+  with_server(() => {
     let_a_batch_slip()
     expect requote("A", "01-23") == offer_of("02-09")
     expect is_error(move("A", 0, "01-23", "01-26"), "date_gone")
@@ -660,7 +662,7 @@ test "when a batch slips, moving one order saves the other" {
 }
 
 test "when a batch slips, another warehouse can save the date" {
-  in_january(() => {
+  with_server(() => {
     let_a_batch_slip()
     supply_one_at_dallas("queen")
     expect requote("A", "01-23") == offer_of("01-19")
@@ -670,7 +672,7 @@ test "when a batch slips, another warehouse can save the date" {
 }
 
 test "a visit's own stop is free for it, unless its day is overbooked" {
-  in_january(() => {
+  with_server(() => {
     _ = supply("queen", 0, 5)
     for order in ["B", "A"] {
       expect book_visits(order, one_on("queen", "01-12")) == booked
@@ -687,12 +689,12 @@ test "a visit's own stop is free for it, unless its day is overbooked" {
 }
 
 test "a visit whose load never shipped is at risk, and can move though its date has passed" {
-  in_january(() => {
+  with_server(() => {
     _ = supply("queen", 0, 1)
     expect book_visits("A", one_on("queen", "01-12")) == booked
-    move_clock(24h * 4)
+    set_clock("01-11", "20:00")
     expect at_risk() == "[]"
-    move_clock(37h)
+    set_clock("01-13", "09:00")
     expect restart_on(example_network) == []
     expect at_risk() == `[{"order":"A","date":"2027-01-12","causes":["truck"]}]`
     expect requote("A", "01-12") == offer_of("01-16")
@@ -702,7 +704,7 @@ test "a visit whose load never shipped is at risk, and can move though its date 
 }
 
 test "moves and a booking at once can't share the last stop, and a loser keeps its place" {
-  in_january(() => {
+  with_server(() => {
     _ = supply("queen", 0, 9)
     expect book_visits("X", one_on("queen", "01-26")) == booked
     for order in ["0", "1"] { expect book_visits(order, queen_on_the_23rd) == booked }
@@ -720,7 +722,7 @@ test "moves and a booking at once can't share the last stop, and a loser keeps i
 }
 
 test "of two moves at one revision, one wins, along with its copy" {
-  in_january(() => {
+  with_server(() => {
     _ = supply("queen", 0, 9)
     expect book_visits("A", queen_on_the_23rd) == booked
     dates = ["01-26", "01-30", "01-26"]
@@ -736,7 +738,7 @@ test "of two moves at one revision, one wins, along with its copy" {
 }
 
 test "a shipment that races a move takes just the items that it gives" {
-  in_january(() => {
+  with_server(() => {
     _ = supply("queen", 0, 2)
     expect book_visits("A", "{one_on("queen", "01-19")},{queen_on_the_23rd}") == booked
     replies = simulate(only: [], () => tasks.map_index(2, i => {
@@ -755,7 +757,7 @@ test "a shipment that races a move takes just the items that it gives" {
 }
 
 test "whatever fails, a move happens whole or not at all, and sending it again moves once" {
-  in_january(() => {
+  with_server(() => {
     _ = supply("queen", 0, 1)
     expect book_visits("A", queen_on_the_23rd) == booked
     reply = simulate(() => move("A", 0, "01-23", "01-26", "first-try"))
@@ -777,7 +779,7 @@ fn move_on(order: Str, revision: Int, from: Str, client: Str = "client") -> Text
 }
 
 test "when a batch slips, a move without a date waits for it, and saves the other order" {
-  in_january(() => {
+  with_server(() => {
     let_a_batch_slip()
     to = each("", `,"to":null`)
     expect send(storefront, `"op":"move","order":"A","revision":0,"from":"2027-01-23"` + to)
@@ -787,7 +789,7 @@ test "when a batch slips, a move without a date waits for it, and saves the othe
 }
 
 test "a repeated move without a date gets the same reply, though the stock has changed" {
-  in_january(() => {
+  with_server(() => {
     let_a_batch_slip()
     expect move_on("A", 0, "01-23") == moved(1, "02-09")
     expect supply("queen", 2, 10).contains(`"on_hand":10`)
@@ -800,7 +802,7 @@ test "a repeated move without a date gets the same reply, though the stock has c
 }
 
 test "a move without a date keeps the date if it can, and doesn't take a sooner one" {
-  in_january(() => {
+  with_server(() => {
     let_a_batch_slip()
     supply_one_at_dallas("queen")
     expect requote("A", "01-23") == offer_of("01-19")
@@ -810,7 +812,7 @@ test "a move without a date keeps the date if it can, and doesn't take a sooner 
 }
 
 test "when a batch is withdrawn, a move without a date is refused and changes nothing" {
-  in_january(() => {
+  with_server(() => {
     let_a_batch_slip(batches: "[]")
     risks = at_risk()
     expect is_error(move_on("A", 0, "01-23"), "date_gone")
@@ -820,7 +822,7 @@ test "when a batch is withdrawn, a move without a date is refused and changes no
 }
 
 test "a move without a date waits for a stop, and for room for its collection" {
-  in_january(() => {
+  with_server(() => {
     _ = supply("queen", 0, 5)
     expect book_visits("A", one_on("queen", "01-19", collect: true)) == booked
     expect book_visits("B", one_on("queen", "01-19")) == booked
@@ -832,16 +834,16 @@ test "a move without a date waits for a stop, and for room for its collection" {
 }
 
 test "a visit whose date has passed moves to its first possible day from today" {
-  in_january(() => {
+  with_server(() => {
     _ = supply("queen", 0, 1)
     expect book_visits("A", one_on("queen", "01-12")) == booked
-    move_clock(24h * 5 + 13h)
+    set_clock("01-13", "09:00")
     expect move_on("A", 0, "01-12") == moved(1, "01-16") and picks_at("reno") == "A queen*1 on 14"
   })
 }
 
 test "a move without a date may pass the other visit, and gives its own visit's date" {
-  in_january(() => {
+  with_server(() => {
     _ = supply("base", 0, 1)
     _ = supply("queen", 0, 0, `[{"ready":"2027-01-14","units":5}]`)
     base = one_on("base", "01-23")
@@ -854,7 +856,7 @@ test "a move without a date may pass the other visit, and gives its own visit's 
 }
 
 test "moves without a date that race for a day's last stop each get the first that's left" {
-  in_january(() => {
+  with_server(() => {
     _ = supply("queen", 0, 9)
     expect book_visits("X", one_on("queen", "01-20")) == booked
     for order in ["0", "1"] {
@@ -876,7 +878,7 @@ test "moves without a date that race for a day's last stop each get the first th
 }
 
 test "whatever fails, a move without a date keeps the date that it confirmed, and moves once" {
-  in_january(() => {
+  with_server(() => {
     let_a_batch_slip()
     reply = simulate(() => move_on("A", 0, "01-23", "first-try"))
     power_loss()
@@ -887,14 +889,6 @@ test "whatever fails, a move without a date keeps the date that it confirmed, an
     // A move that's made only now can keep the old date.
     expect supply("queen", 2, 10).contains(`"on_hand":10`)
     expect move_on("A", 0, "01-23") == moved(1, if is_saved { "02-09" } else { "01-23" })
-  })
-}
-
-// Starts on Friday, January 8, at 9 in the morning in California.
-fn on_january_8(scene: fn()) {
-  in_january(() => {
-    move_clock(13h)
-    scene()
   })
 }
 
@@ -920,12 +914,12 @@ fn book_the_only_queen_for_the_12th() {
 }
 
 test "a load whose batch came after its truck's day doesn't ship, and its visit can move" {
-  on_january_8(() => {
+  with_server(() => {
     _ = supply("queen", 0, 0, `[{"ready":"2027-01-11","units":1}]`)
     expect book_visits("A", one_on("queen", "01-13")) == booked
-    move_clock(24h * 3)
+    set_clock("01-11", "09:00")
     expect is_error(ship("A", "reno", "01-11"), "not_on_hand")
-    move_clock(24h)
+    set_clock("01-12", "09:00")
     _ = supply("queen", 1, 1)
     expect is_error(ship("A", "reno", "01-11"), "truck_gone")
     expect queens().ends_with(`"version":2,"on_hand":1,"batches":[],"promised":1`)
@@ -935,17 +929,17 @@ test "a load whose batch came after its truck's day doesn't ship, and its visit 
 }
 
 test "a load ships after its truck's cutoff, and a repeat is confirmed once the truck has left" {
-  on_january_8(() => {
+  with_server(() => {
     book_the_only_queen_for_the_12th()
-    move_clock(24h * 3 + 6h)
+    set_clock("01-11", "15:00")
     expect ship("A", "reno", "01-11") == shipped_a
-    move_clock(24h * 2)
+    set_clock("01-13", "15:00")
     expect ship("A", "reno", "01-11") == shipped_a and risks_in_short() == ""
   })
 }
 
 test "a load doesn't ship on a canceled truck" {
-  on_january_8(() => {
+  with_server(() => {
     book_the_only_queen_for_the_12th()
     expect restart_on(without_the_truck_of_the_11th()) == ["stranded: A"]
     expect is_error(ship("A", "reno", "01-11"), "truck_gone")
@@ -954,7 +948,7 @@ test "a load doesn't ship on a canceled truck" {
 }
 
 test "a shipped load whose truck is canceled is at risk, and a move waits for the next truck" {
-  on_january_8(() => {
+  with_server(() => {
     book_the_only_queen_for_the_12th()
     expect ship("A", "reno", "01-11") == shipped_a
     expect restart_on(without_the_truck_of_the_11th()) == []
@@ -967,7 +961,7 @@ test "a shipped load whose truck is canceled is at risk, and a move waits for th
 }
 
 test "a load whose route has become too slow is still at risk once it has shipped" {
-  on_january_8(() => {
+  with_server(() => {
     book_the_only_queen_for_the_12th()
     slower = example_with(`"mon", "thu"], "transit_days": 1`, `"mon", "thu"], "transit_days": 3`)
     expect restart_on(slower) == ["stranded: A"]
@@ -977,7 +971,7 @@ test "a load whose route has become too slow is still at risk once it has shippe
 }
 
 test "a collection is at risk while the goods that are due before it are, until its day is over" {
-  on_january_8(() => {
+  with_server(() => {
     _ = supply("queen", 0, 1)
     collection = `{"date":"2027-01-16","basket":{},"collect":true}`
     expect book_visits("A", "{one_on("queen", "01-12")},{collection}") == booked
@@ -987,15 +981,15 @@ test "a collection is at risk while the goods that are due before it are, until 
     expect risks_in_short() == ""
 
     _ = supply("queen", 3, 0)
-    move_clock(24h * 7)
+    set_clock("01-15", "09:00")
     expect risks_in_short() == "A 01-12 stock+truck, A 01-16 goods"
-    move_clock(24h * 2)
+    set_clock("01-17", "09:00")
     expect risks_in_short() == "A 01-12 stock+truck"
   })
 }
 
 test "a move keeps the pillow that it had, though a later order is short of one" {
-  on_january_8(() => {
+  with_server(() => {
     _ = supply("queen", 0, 0, `[{"ready":"2027-01-20","units":1}]`)
     _ = supply("pillow", 0, 1, `[{"ready":"2027-04-18","units":5}]`)
     both = `{"date":"2027-01-23","basket":{"queen":1,"pillow":1},"collect":false}`
@@ -1011,13 +1005,13 @@ test "a move keeps the pillow that it had, though a later order is short of one"
 }
 
 test "after the cutoff, a move keeps a sound pick's place on that day's truck" {
-  on_january_8(() => {
+  with_server(() => {
     _ = supply("queen", 0, 2)
     for order in ["A", "B"] {
       expect book_visits(order, one_on("queen", "01-12")) == booked
     }
 
-    move_clock(24h * 3 + 6h)
+    set_clock("01-11", "15:00")
     _ = supply("queen", 1, 1, `[{"ready":"2027-01-14","units":5}]`)
     expect risks_in_short() == "A 01-12 stock, B 01-12 stock"
     expect move_on("A", 0, "01-12") == moved(1, "01-16")
@@ -1027,7 +1021,7 @@ test "after the cutoff, a move keeps a sound pick's place on that day's truck" {
 }
 
 test "news of a batch doesn't blame stock for a date that another warehouse's shelf keeps" {
-  on_january_8(() => {
+  with_server(() => {
     _ = supply("pillow", 0, 8)
     supply_one_at_dallas("queen")
     for order in 0..8 {
