@@ -1,16 +1,17 @@
 // These tests run the real main on a simulated network, disk and clock.
-import json
 import time
 import server/scenarios {
-  move_clock, power_loss, send_sigterm, set_disk_fault, start, udp_connect_to, wait, write_bytes,
-  checkpoint, start_command, write_file,
+  move_clock, power_loss, send_sigterm, set_disk_fault, start, wait, checkpoint, start_command,
+  write_file,
+}
+import ./scenes/client {
+  at_risk, book, booked, cancel, is_error, look_up, move, moved, offer_of, picks_at, quote, requote,
+  send, send_raw, ship, shipped, stock, stock_up, storefront, supply, visit, warehouse,
 }
 
 with scenarios
 
 const example_network: Str = embed "../example/network.json"
-const storefront: Str = "storefront-token-for-tests"
-const warehouse: Str = "warehouse-token-for-tests"
 
 // Every scene starts on Friday, January 8, 2027, at 9 in the morning in California.
 fn with_server(scene: fn()) {
@@ -38,89 +39,39 @@ fn set_clock(date: Str, time_of_day: Str) {
   move_clock(moment - Clock.now() + 1ms)  // A move is in whole milliseconds, and could fall short.
 }
 
-// Sends one datagram, and returns the reply, which is empty if there wasn't one.
-fn send_raw(client: Str, datagram: [u8]) -> Text {
-  udp_connect_to(client, 8090)
-  write_bytes(client, datagram, 10s).bytes().utf8_lossy()
-}
-
-// Sends a request with these members, and returns the reply's members apart from its id.
-fn send(token: Str, members: Str, client: Str = "client") -> Text {
-  id = "\"id\":\"{client}\""
-  reply = send_raw(client, "\{{id},\"token\":\"{token}\",{members}}")
-  expect reply.is_empty() or reply.contains(id)
-  reply.replace(",{id}", "").trim_prefix("\{").trim_suffix("}")
-}
-
-fn supply(item: Str, version: Int, on_hand: Int, batches: Str = "[]") -> Text {
-  send(
-    warehouse,
-    `"op":"supply","warehouse":"reno",`
-      + "\"item\":\"{item}\",\"version\":{version},\"on_hand\":{on_hand},\"batches\":{batches}",
-  )
-}
-
-fn is_error(reply: Str, name: Str) -> Bool {
-  reply.starts_with("\"result\":\"error\",\"error\":\"{name}\"")
-}
-
-fn quote(basket: Str) -> Text {
-  send(
-    storefront,
-    "\"op\":\"quote\",\"postal_code\":\"94110\",\"basket\":{basket},\"collect\":true",
-  )
-}
-
 test "a quote follows the stock and the clock, and writes nothing" {
   with_server(() => {
-    expect quote(`{"queen":1}`) == `"result":"unavailable","cause":"stock","item":"queen"`
-    _ = supply("queen", 0, 1)
+    expect quote("queen", collect: true) == `"result":"unavailable","cause":"stock","item":"queen"`
+    stock_up("queen", 1)
     set_disk_fault(:full)
     expect is_error(supply("queen", 1, 0), "server_error")
     for _ in 0..3 {
-      expect quote(`{"queen":1}`).starts_with(`"result":"quote","date":"2027-01-12"`)
+      expect quote("queen", collect: true).starts_with(`"result":"quote","date":"2027-01-12"`)
     }
 
     set_clock("01-11", "14:00")
-    expect quote(`{"queen":1}`).starts_with(`"result":"quote","date":"2027-01-16"`)
+    expect quote("queen", collect: true).starts_with(`"result":"quote","date":"2027-01-16"`)
   })
 }
 
 test "a basket can't have a product twice, or none of one" {
   with_server(() => {
-    _ = supply("queen", 0, 1)
-    expect is_error(quote(`{"queen":1,"queen":1}`), "bad_request")
-    expect is_error(quote(`{"queen":0}`), "bad_request")
+    stock_up("queen", 1)
+    expect is_error(quote("queen queen", collect: true), "bad_request")
+    expect is_error(quote("queen*0", collect: true), "bad_request")
   })
 }
-
-fn book(order: Str, client: Str = "client") -> Text {
-  visits = `[{"date":"2027-01-12","basket":{"queen":1},"collect":false}]`
-  send(
-    storefront,
-    "\"op\":\"book\",\"order\":\"{order}\",\"postal_code\":\"94110\",\"visits\":{visits}",
-    client,
-  )
-}
-
-fn cancel(order: Str, client: Str = "client") -> Text {
-  send(storefront, "\"op\":\"cancel\",\"order\":\"{order}\"", client)
-}
-
-fn queens() -> Text {
-  send(warehouse, `"op":"stock","warehouse":"reno","item":"queen"`)
-}
-
-const booked: Str = `"result":"booked"`
-const ship_a: Str = `"op":"ship","order":"a","warehouse":"reno","truck":"2027-01-11"`
-const shipped_a: Str = `"result":"shipped","items":{"queen":1}`
 
 test "checkouts that book at once can't share the last unit or the last stop" {
   // The crew has two stops that day.
   (on_hand, winners) = each((1, 1), (9, 2))
   with_server(() => {
-    _ = supply("queen", 0, on_hand)
-    replies = simulate(only: [], () => tasks.map_index(3, i => book("order-{i}", "client-{i}")))
+    stock_up("queen", on_hand)
+    visits = [visit("01-12", "queen")]
+    replies = simulate(only: [], () => tasks.map_index(3, i => {
+      book("order-{i}", visits, sender: "client-{i}")
+    }))
+
     expect replies.count(reply => reply == booked) == winners
     expect replies.count(reply => is_error(reply, "date_gone")) == 3 - winners
   })
@@ -128,92 +79,100 @@ test "checkouts that book at once can't share the last unit or the last stop" {
 
 test "a cancel wins whether it arrives before, between or after copies of its booking" {
   with_server(() => {
-    _ = supply("queen", 0, 1)
+    stock_up("queen", 1)
+    visits = [visit("01-12", "queen")]
     _ = simulate(only: [], () => tasks.map_index(3, i => {
-      if i == 1 { cancel("a", "client-{i}") } else { book("a", "client-{i}") }
+      if i == 1 { cancel("a", "client-{i}") } else { book("a", visits, sender: "client-{i}") }
     }))
 
-    expect is_error(book("a"), "order_canceled")
-    expect book("b") == booked
+    expect is_error(book("a", visits), "order_canceled")
+    expect book("b", visits) == booked
   })
 }
 
 // This runs many times, with a crash, a power loss or a disk fault at each step in turn.
 test "whatever fails, a confirmed order is kept, and sending it again books it once" {
   with_server(() => {
-    _ = supply("queen", 0, 2)
-    reply = simulate(() => book("a", "first-try"))
-    if reply == booked { expect quote(`{"queen":2}`).contains("unavailable") }
+    stock_up("queen", 2)
+    visits = [visit("01-12", "queen")]
+    reply = simulate(() => book("a", visits, sender: "first-try"))
+    if reply == booked {
+      expect quote("queen*2", collect: true).contains("unavailable")
+    }
 
-    expect book("a") == booked
+    expect book("a", visits) == booked
     power_loss()
     start([])
-    expect quote(`{"queen":2}`).contains("unavailable")
-    expect book("b") == booked
+    expect quote("queen*2", collect: true).contains("unavailable")
+    expect book("b", visits) == booked
   })
 }
 
 test "whatever fails, a copy of a booking isn't confirmed before the first is saved" {
   with_server(() => {
-    _ = supply("queen", 0, 2)
-    replies = simulate(() => tasks.map_index(2, i => book("a", "client-{i}")))
+    stock_up("queen", 2)
+    visits = [visit("01-12", "queen")]
+    replies = simulate(() => tasks.map_index(2, i => book("a", visits, sender: "client-{i}")))
     power_loss()
     start([])
-    if replies.any(reply => reply == booked) { expect queens().ends_with(`"promised":1`) }
+    if replies.any(reply => reply == booked) { expect stock("queen").ends_with(`"promised":1`) }
   })
 }
 
 test "whatever fails, a confirmed shipment is kept, and sending it again ships it once" {
   with_server(() => {
-    _ = supply("queen", 0, 5)
-    expect book("a") == booked
-    shipped = `"on_hand":4,"batches":[],"promised":0`
-    reply = simulate(() => send(warehouse, ship_a, "first-try"))
-    expect queens().ends_with(shipped)
-      or reply != shipped_a and queens().ends_with(`"on_hand":5,"batches":[],"promised":1`)
+    stock_up("queen", 5)
+    visits = [visit("01-12", "queen")]
+    expect book("a", visits) == booked
+    one_gone = `"on_hand":4,"batches":[],"promised":0`
+    reply = simulate(() => ship("a", "01-11", sender: "first-try"))
+    expect stock("queen").ends_with(one_gone)
+      or reply != shipped("queen")
+        and stock("queen").ends_with(`"on_hand":5,"batches":[],"promised":1`)
 
-    expect send(warehouse, ship_a) == shipped_a
+    expect ship("a", "01-11") == shipped("queen")
     power_loss()
     start([])
-    expect send(warehouse, ship_a) == shipped_a and book("a") == booked
-    expect queens().ends_with(shipped)
+    expect ship("a", "01-11") == shipped("queen") and book("a", visits) == booked
+    expect stock("queen").ends_with(one_gone)
   })
 }
 
 test "a crew's full day and a canceled order are remembered after a power failure" {
   with_server(() => {
-    _ = supply("queen", 0, 9)
-    expect book("a") == booked and book("b") == booked
+    stock_up("queen", 9)
+    visits = [visit("01-12", "queen")]
+    expect book("a", visits) == booked and book("b", visits) == booked
     expect cancel("c") == `"result":"canceled"`
     power_loss()
     start([])
-    expect is_error(book("c"), "order_canceled") and is_error(book("d"), "date_gone")
+    expect is_error(book("c", visits), "order_canceled")
+      and is_error(book("d", visits), "date_gone")
     _ = cancel("a")
-    expect book("d") == booked
+    expect book("d", visits) == booked
   })
 }
 
 test "a shipment that's sent twice at once, and races a cancel, leaves the shelf at most once" {
   with_server(() => {
-    _ = supply("queen", 0, 5)
-    expect book("a") == booked
+    stock_up("queen", 5)
+    expect book("a", [visit("01-12", "queen")]) == booked
     expect send(warehouse, `"op":"picks","warehouse":"reno","through":"2027-01-11"`)
       == `"result":"picks","picks":[{"order":"a","truck":"2027-01-11","depot":"oakland","item":"queen","units":1}]`
 
     replies = simulate(only: [], () => tasks.map_index(3, i => {
-      if i == 1 { cancel("a", "client-{i}") } else { send(warehouse, ship_a, "client-{i}") }
+      if i == 1 { cancel("a", "client-{i}") } else { ship("a", "01-11", sender: "client-{i}") }
     }))
 
     expect replies[0] == replies[2]
-    left = if replies[0] == shipped_a { 4 } else { 5 }
-    expect send(warehouse, `"op":"stock","warehouse":"reno","item":"queen"`)
-      .ends_with("\"on_hand\":{left},\"batches\":[],\"promised\":0")
+    left = if replies[0] == shipped("queen") { 4 } else { 5 }
+    expect stock("queen").ends_with("\"on_hand\":{left},\"batches\":[],\"promised\":0")
   })
 }
 
 test "a shelf's supply can be sent twice, but a late copy doesn't undo a newer one" {
   with_server(() => {
-    batches = `[{"ready":"2027-01-20","units":40}]`
+    batches: List<(Str, Int)> = [("01-20", 40)]
     for _ in 0..2 {
       expect supply("queen", 0, 5, batches)
         == `"result":"shelf","version":1,"on_hand":5,"batches":[{"ready":"2027-01-20","units":40}],"promised":0`
@@ -222,12 +181,8 @@ test "a shelf's supply can be sent twice, but a late copy doesn't undo a newer o
     expect supply("queen", 1, 45).contains(`"version":2,"on_hand":45`)
     expect is_error(supply("queen", 0, 5, batches), "stale_version")
     expect is_error(supply("queen", 3, 5), "stale_version")
-    expect send(warehouse, `"op":"stock","warehouse":"reno","item":"queen"`)
-      == `"result":"shelf","version":2,"on_hand":45,"batches":[],"promised":0`
-    expect is_error(
-      send(warehouse, `"op":"stock","warehouse":"waco","item":"queen"`),
-      "unknown_warehouse",
-    )
+    expect stock("queen") == `"result":"shelf","version":2,"on_hand":45,"batches":[],"promised":0`
+    expect is_error(stock("queen", "waco"), "unknown_warehouse")
   })
 }
 
@@ -248,8 +203,9 @@ test "a malformed request is told what's wrong" {
     expect is_error(send(warehouse, `"op":"dance"`), "bad_request")
     expect is_error(supply("queen-set", 0, 1), "unknown_item")
     expect supply("queen", 0, -1).contains("on_hand")
-    expect supply("queen", 0, 1, `[{"ready":"2027-02-30","units":1}]`).contains("batches[0].ready")
-    expect is_error(supply("queen", 0, 1, `[],"extra":1`), "bad_request")
+    expect supply("queen", 0, 1, [("02-30", 1)]).contains("batches[0].ready")
+    count = `"op":"supply","warehouse":"reno","item":"queen","version":0,"on_hand":1,"batches":[]`
+    expect is_error(send(warehouse, "{count},\"extra\":1"), "bad_request")
   })
 }
 
@@ -273,8 +229,8 @@ test "only the warehouse's token can change stock" {
 
 test "no request is carried out for the other role's token" {
   with_server(() => {
-    _ = supply("queen", 0, 2)
-    expect book("a") == booked
+    stock_up("queen", 2)
+    expect book("a", [visit("01-12", "queen")]) == booked
     for (token, members) in [
       (warehouse, `"op":"quote","postal_code":"94110","basket":{"queen":1},"collect":false`),
       (
@@ -288,12 +244,12 @@ test "no request is carried out for the other role's token" {
       (warehouse, `"op":"move","order":"a","revision":0,"from":"2027-01-12","to":"2027-01-16"`),
       (storefront, `"op":"stock","warehouse":"reno","item":"queen"`),
       (storefront, `"op":"picks","warehouse":"reno","through":"2027-01-11"`),
-      (storefront, ship_a),
+      (storefront, `"op":"ship","order":"a","warehouse":"reno","truck":"2027-01-11"`),
     ] {
       expect is_error(send(token, members), "forbidden")
     }
 
-    expect queens().ends_with(`"on_hand":2,"batches":[],"promised":1`)
+    expect stock("queen").ends_with(`"on_hand":2,"batches":[],"promised":1`)
   })
 }
 
@@ -345,49 +301,47 @@ fn example_with(from: Str, to: Str) -> Text {
   example_network.replace(from, to)
 }
 
-fn book_visits(order: Str, visits: Str, postal_code: Str = "94110") -> Text {
-  send(
-    storefront,
-    "\"op\":\"book\",\"order\":\"{order}\",\"postal_code\":\"{postal_code}\",\"visits\":[{visits}]",
-  )
+// These two change Reno's trucks to Oakland.
+fn without_truck(date: Str) -> Text {
+  example_with(`["mon", "thu"],`, "[\"mon\", \"thu\"], \"canceled\": [\"2027-{date}\"],")
 }
 
-const queen_on_the_23rd: Str = `{"date":"2027-01-23","basket":{"queen":1},"collect":false}`
+fn with_transit_days(days: Int) -> Text {
+  example_with(`"thu"], "transit_days": 1},`, "\"thu\"], \"transit_days\": {days}},")
+}
 
 test "a booking that's repeated with its postal code spelled differently is the same order" {
   with_server(() => {
     _ = restart_on(example_with(`"946"`, `"946", "E1 "`))
-    _ = supply("queen", 0, 5)
-    expect book_visits("A", queen_on_the_23rd, "E1 6AN") == booked
-    expect book_visits("A", queen_on_the_23rd, " e1 6an ") == booked
-    expect queens().ends_with(`"promised":1`)
-    expect is_error(book_visits("A", queen_on_the_23rd, "E1 6AB"), "order_exists")
+    stock_up("queen", 5)
+    expect book("A", [visit("01-23", "queen")], "E1 6AN") == booked
+    expect book("A", [visit("01-23", "queen")], " e1 6an ") == booked
+    expect stock("queen").ends_with(`"promised":1`)
+    expect is_error(book("A", [visit("01-23", "queen")], "E1 6AB"), "order_exists")
   })
-}
-
-fn supply_pillows_then_queens_then_bases() {
-  _ = supply("pillow", 0, 20)
-  _ = supply("queen", 0, 0, `[{"ready":"2027-01-13","units":5}]`)
-  _ = supply("base", 0, 0, `[{"ready":"2027-03-12","units":5}]`)
 }
 
 test "the old mattress can't be collected before the first goods come" {
   with_server(() => {
-    supply_pillows_then_queens_then_bases()
-    collection = `{"date":"2027-01-12","basket":{},"collect":true}`
-    expect is_error(book_visits("A", "{collection},{queen_on_the_23rd}"), "collection_too_early")
+    stock_up("pillow", 20)
+    stock_up("queen", 0, [("01-13", 5)])
+    stock_up("base", 0, [("03-12", 5)])
+    collection = visit("01-12", "", collect: true)
+    expect is_error(book("A", [collection, visit("01-23", "queen")]), "collection_too_early")
 
-    queen = `{"date":"2027-01-16","basket":{"queen":1},"collect":true}`
-    base = `{"date":"2027-03-16","basket":{"base":1},"collect":false}`
-    expect book_visits("A", "{queen},{base}") == booked
+    queen = visit("01-16", "queen", collect: true)
+    base = visit("03-16", "base")
+    expect book("A", [queen, base]) == booked
   })
 }
 
 test "a split's first visit waits for the first product that can come sooner" {
   with_server(() => {
-    supply_pillows_then_queens_then_bases()
-    for basket in [`{"queen":1,"base":1,"pillow":2}`, `{"base":1,"queen":1,"pillow":2}`] {
-      reply = quote(basket)
+    stock_up("pillow", 20)
+    stock_up("queen", 0, [("01-13", 5)])
+    stock_up("base", 0, [("03-12", 5)])
+    for products in ["queen base pillow*2", "base queen pillow*2"] {
+      reply = quote(products, collect: true)
       expect reply.starts_with(`"result":"quote","date":"2027-03-16"`)
       expect reply.ends_with(
         `"split":[{"date":"2027-01-16","basket":{"queen":1,"pillow":2},"collect":false},`
@@ -395,39 +349,19 @@ test "a split's first visit waits for the first product that can come sooner" {
       )
     }
 
-    expect quote(`{"pillow":2,"queen":1,"base":1}`)
+    expect quote("pillow*2 queen base", collect: true)
       .contains(`"split":[{"date":"2027-01-12","basket":{"pillow":2},"collect":false},`)
   })
 }
 
-fn supply_one_at_dallas(item: Str) {
-  members = `"op":"supply","warehouse":"dallas","version":0,"on_hand":1,"batches":[]`
-  expect send(warehouse, "{members},\"item\":\"{item}\"").contains(`"version":1`)
-}
-
-// A warehouse's picks through February 8, as in "A queen*1 on 21".
-fn picks_at(site: Str) -> Text {
-  reply = send(warehouse, "\"op\":\"picks\",\"warehouse\":\"{site}\",\"through\":\"2027-02-08\"")
-  some(:picks(page)) = json.try_decode<protocol.Reply>("\{{reply}}") else panic("not a list")
-  page.picks.map(pick => "{pick.order} {pick.item}*{pick.units} on {pick.truck.day}").join(", ")
-}
-
-fn without_the_truck_of_the_21st() -> Text {
-  example_with(`["mon", "thu"],`, `["mon", "thu"], "canceled": ["2027-01-21"],`)
-}
-
 test "an order on a canceled truck gets the shelf's unit before another shopper can" {
   with_server(() => {
-    _ = supply("queen", 0, 1, `[{"ready":"2027-01-20","units":1}]`)
-    expect book_visits("A", queen_on_the_23rd) == booked
-    expect restart_on(without_the_truck_of_the_21st()) == []
+    stock_up("queen", 1, [("01-20", 1)])
+    expect book("A", [visit("01-23", "queen")]) == booked
+    expect restart_on(without_truck("01-21")) == []
     expect picks_at("reno") == "A queen*1 on 18"
-    expect send(
-      storefront,
-      `"op":"quote","postal_code":"94110","basket":{"queen":1},"collect":false`,
-    ).starts_with(`"result":"quote","date":"2027-01-26"`)
-    shipment = `"op":"ship","order":"A","warehouse":"reno","truck":"2027-01-21"`
-    expect is_error(send(warehouse, shipment), "no_such_pick")
+    expect quote("queen").starts_with(`"result":"quote","date":"2027-01-26"`)
+    expect is_error(ship("A", "01-21"), "no_such_pick")
 
     expect restart_on(example_network) == []
     expect picks_at("reno") == "A queen*1 on 18"
@@ -436,13 +370,13 @@ test "an order on a canceled truck gets the shelf's unit before another shopper 
 
 test "an order that can't be picked again is named, and is tried again at the next start" {
   with_server(() => {
-    _ = supply("queen", 0, 1, `[{"ready":"2027-01-20","units":1}]`)
-    for order in ["B", "A"] { expect book_visits(order, queen_on_the_23rd) == booked }
+    stock_up("queen", 1, [("01-20", 1)])
+    for order in ["B", "A"] { expect book(order, [visit("01-23", "queen")]) == booked }
     closed = example_with("2027-07-05", "2027-01-21")
     expect restart_on(closed) == ["stranded: B"]
     expect picks_at("reno") == "A queen*1 on 18, B queen*1 on 21"
 
-    supply_one_at_dallas("queen")
+    stock_up("queen", 1, site: "dallas")
     expect restart_on(closed) == []
     expect picks_at("reno") == "A queen*1 on 18" and picks_at("dallas") == "B queen*1 on 13"
   })
@@ -450,25 +384,23 @@ test "an order that can't be picked again is named, and is tried again at the ne
 
 test "a load that's no longer in time is picked again, and one that has shipped isn't" {
   with_server(() => {
-    _ = supply("queen", 0, 1)
-    supply_one_at_dallas("base")
-    both = `{"date":"2027-01-23","basket":{"queen":1,"base":1},"collect":false}`
-    expect book_visits("A", both) == booked
-    expect send(warehouse, `"op":"ship","order":"A","warehouse":"dallas","truck":"2027-01-13"`)
-      == `"result":"shipped","items":{"base":1}`
+    stock_up("queen", 1)
+    stock_up("base", 1, site: "dallas")
+    both = visit("01-23", "queen base")
+    expect book("A", [both]) == booked
+    expect ship("A", "01-13", "dallas") == shipped("base")
 
-    slower = example_with(`"mon", "thu"], "transit_days": 1`, `"mon", "thu"], "transit_days": 3`)
-    expect restart_on(slower) == []
+    expect restart_on(with_transit_days(3)) == []
     expect picks_at("reno") == "A queen*1 on 18" and picks_at("dallas") == ""
   })
 }
 
 test "whatever fails during a start, each order is picked again once, as a whole" {
   with_server(() => {
-    for item in ["queen", "base"] { _ = supply(item, 0, 2) }
-    both = `{"date":"2027-01-23","basket":{"queen":1,"base":1},"collect":false}`
-    for order in ["A", "B"] { expect book_visits(order, both) == booked }
-    write_file("network.json", without_the_truck_of_the_21st())
+    for item in ["queen", "base"] { stock_up(item, 2) }
+    both = visit("01-23", "queen base")
+    for order in ["A", "B"] { expect book(order, [both]) == booked }
+    write_file("network.json", without_truck("01-21"))
     send_sigterm()
     since = checkpoint()
     simulate(() => start([]))
@@ -480,16 +412,16 @@ test "whatever fails during a start, each order is picked again once, as a whole
           and since.log_lines().has("stranded: {order}")
     }
 
-    expect restart_on(without_the_truck_of_the_21st()) == []
+    expect restart_on(without_truck("01-21")) == []
     expect picks_at("reno") == "A base*1 on 18, A queen*1 on 18, B base*1 on 18, B queen*1 on 18"
   })
 }
 
 test "an order whose new picks can't be saved is named" {
   with_server(() => {
-    _ = supply("queen", 0, 1)
-    expect book_visits("A", queen_on_the_23rd) == booked
-    write_file("network.json", without_the_truck_of_the_21st())
+    stock_up("queen", 1)
+    expect book("A", [visit("01-23", "queen")]) == booked
+    write_file("network.json", without_truck("01-21"))
     set_disk_fault(:full)
     since = checkpoint()
     start([])
@@ -499,45 +431,33 @@ test "an order whose new picks can't be saved is named" {
 
 test "a crew day that has been cut below its bookings is named with its orders" {
   with_server(() => {
-    _ = supply("queen", 0, 5)
-    for order in ["B", "A"] { expect book_visits(order, queen_on_the_23rd) == booked }
+    stock_up("queen", 5)
+    for order in ["B", "A"] { expect book(order, [visit("01-23", "queen")]) == booked }
     one_stop = example_with(`"2027-12-25": {"stops": 0`, `"2027-01-23": {"stops": 1`)
     expect restart_on(one_stop) == ["overbooked: oakland 2027-01-23 A B"]
     expect picks_at("reno") == "A queen*1 on 21, B queen*1 on 21"
   })
 }
 
-fn look_up(order: Str) -> Text { send(storefront, "\"op\":\"order\",\"order\":\"{order}\"") }
-
 test "an order is given with its visits by date, until it's canceled" {
   with_server(() => {
-    _ = supply("queen", 0, 1)
+    stock_up("queen", 1)
     expect is_error(look_up("A"), "unknown_order")
-    collection = `{"date":"2027-01-26","basket":{},"collect":true}`
-    expect book_visits("A", "{collection},{queen_on_the_23rd}") == booked
+    collection = visit("01-26", "", collect: true)
+    expect book("A", [collection, visit("01-23", "queen")]) == booked
     expect look_up("A")
       == `"result":"order","revision":0,"postal_code":"94110",`
-        + "\"visits\":[{queen_on_the_23rd},{collection}]"
+        + "\"visits\":[{visit("01-23", "queen")},{collection}]"
 
     _ = cancel("A")
     expect is_error(look_up("A"), "order_canceled")
   })
 }
 
-// The dates are in 2027, as in "01-23".
-fn move(order: Str, revision: Int, from: Str, to: Str, client: Str = "client") -> Text {
-  dates = "\"from\":\"2027-{from}\",\"to\":\"2027-{to}\""
-  send(storefront, "\"op\":\"move\",\"order\":\"{order}\",\"revision\":{revision},{dates}", client)
-}
-
-fn moved(revision: Int, date: Str) -> Text {
-  "\"result\":\"moved\",\"revision\":{revision},\"date\":\"2027-{date}\""
-}
-
 test "a repeated or late datagram never moves an order twice, or undoes a later move" {
   with_server(() => {
-    _ = supply("queen", 0, 5)
-    expect book_visits("A", queen_on_the_23rd) == booked
+    stock_up("queen", 5)
+    expect book("A", [visit("01-23", "queen")]) == booked
     expect move("A", 0, "01-23", "01-26") == moved(1, "01-26")
     expect restart_on(example_network) == []
     expect move("A", 0, "01-23", "01-26") == moved(1, "01-26")
@@ -546,39 +466,24 @@ test "a repeated or late datagram never moves an order twice, or undoes a later 
     expect is_error(move("A", 2, "01-26", "01-30"), "no_such_visit")
     expect move("A", 2, "01-23", "01-30") == moved(3, "01-30")
 
-    on_the_30th = queen_on_the_23rd.replace("01-23", "01-30")
-    expect book_visits("A", queen_on_the_23rd) == booked
-    expect is_error(book_visits("A", on_the_30th), "order_exists")
+    on_the_30th = visit("01-30", "queen")
+    expect book("A", [visit("01-23", "queen")]) == booked
+    expect is_error(book("A", [on_the_30th]), "order_exists")
     expect look_up("A")
       .ends_with("\"revision\":3,\"postal_code\":\"94110\",\"visits\":[{on_the_30th}]")
-    expect queens().ends_with(`"promised":1`)
+    expect stock("queen").ends_with(`"promised":1`)
 
     _ = cancel("A")
-    expect queens().ends_with(`"promised":0`)
+    expect stock("queen").ends_with(`"promised":0`)
     expect is_error(move("A", 2, "01-23", "01-30"), "order_canceled")
     expect is_error(look_up("Z"), "unknown_order")
   })
 }
 
-fn requote(order: Str, from: Str) -> Text {
-  send(storefront, "\"op\":\"requote\",\"order\":\"{order}\",\"from\":\"2027-{from}\"")
-}
-
-fn offer_of(date: Str) -> Text { "\"result\":\"requote\",\"date\":\"2027-{date}\"" }
-
-fn ship(order: Str, site: Str, truck: Str, client: Str = "client") -> Text {
-  load = "\"order\":\"{order}\",\"warehouse\":\"{site}\",\"truck\":\"2027-{truck}\""
-  send(warehouse, "\"op\":\"ship\",{load}", client)
-}
-
-fn one_on(item: Str, date: Str, collect: Bool = false) -> Text {
-  "\{\"date\":\"2027-{date}\",\"basket\":\{\"{item}\":1},\"collect\":{collect}}"
-}
-
 test "a requote writes nothing, and leaves out the date if there's none" {
   with_server(() => {
-    _ = supply("queen", 0, 1)
-    expect book_visits("A", queen_on_the_23rd) == booked
+    stock_up("queen", 1)
+    expect book("A", [visit("01-23", "queen")]) == booked
     expect requote("A", "01-23") == offer_of("01-12") and picks_at("reno") == "A queen*1 on 21"
     _ = supply("queen", 1, 0)
     set_disk_fault(:full, optional: true)
@@ -588,26 +493,25 @@ test "a requote writes nothing, and leaves out the date if there's none" {
 
 test "a move waits for the units that have shipped, and doesn't pick them again" {
   with_server(() => {
-    _ = supply("queen", 0, 1)
-    supply_one_at_dallas("base")
-    both = `{"date":"2027-01-23","basket":{"queen":1,"base":1},"collect":false}`
-    expect book_visits("A", both) == booked
-    receipt = `"result":"shipped","items":{"base":1}`
-    expect ship("A", "dallas", "01-13") == receipt
+    stock_up("queen", 1)
+    stock_up("base", 1, site: "dallas")
+    both = visit("01-23", "queen base")
+    expect book("A", [both]) == booked
+    expect ship("A", "01-13", "dallas") == shipped("base")
     expect requote("A", "01-23") == offer_of("01-19")
     expect is_error(move("A", 0, "01-23", "01-16"), "date_gone")
 
     expect move("A", 0, "01-23", "01-26") == moved(1, "01-26")
     expect picks_at("reno") == "A queen*1 on 25" and picks_at("dallas") == ""
-    expect is_error(ship("A", "reno", "01-21"), "no_such_pick")
-    expect ship("A", "dallas", "01-13") == receipt
+    expect is_error(ship("A", "01-21"), "no_such_pick")
+    expect ship("A", "01-13", "dallas") == shipped("base")
   })
 }
 
 test "a collection has to move before the goods that are due by it" {
   with_server(() => {
-    for item in ["queen", "base"] { _ = supply(item, 0, 5) }
-    expect book_visits("A", "{one_on("queen", "01-16")},{one_on("base", "01-23", true)}") == booked
+    for item in ["queen", "base"] { stock_up(item, 5) }
+    expect book("A", [visit("01-16", "queen"), visit("01-23", "base", collect: true)]) == booked
     expect is_error(move("A", 0, "01-16", "01-26"), "collection_too_early")
     expect is_error(move("A", 0, "01-23", "01-12"), "collection_too_early")
     expect requote("A", "01-23") == offer_of("01-16")
@@ -615,38 +519,34 @@ test "a collection has to move before the goods that are due by it" {
       and move("A", 1, "01-16", "01-26") == moved(2, "01-26")
     expect picks_at("reno") == "A queen*1 on 25, A base*1 on 28"
 
-    _ = supply("queen", 1, 0, `[{"ready":"2027-02-08","units":5}]`)
+    _ = supply("queen", 1, 0, [("02-08", 5)])
     expect requote("A", "01-26") == offer_of("02-09")
   })
 }
 
 test "a move passes over a truck that the order has shipped a load for, and may join one that it hasn't" {
   with_server(() => {
-    _ = supply("queen", 0, 5)
-    expect book_visits("A", "{one_on("queen", "01-19")},{queen_on_the_23rd}") == booked
-    _ = ship("A", "reno", "01-18")
+    stock_up("queen", 5)
+    expect book("A", [visit("01-19", "queen"), visit("01-23", "queen")]) == booked
+    _ = ship("A", "01-18")
     expect move("A", 0, "01-23", "01-20") == moved(1, "01-20")
       and picks_at("reno") == "A queen*1 on 14"
     expect restart_on(example_with("2027-07-05", "2027-01-14")) == []
     expect picks_at("reno") == "A queen*1 on 11" and look_up("A").contains(`"revision":1,`)
 
-    expect book_visits("B", "{one_on("queen", "01-16")},{one_on("queen", "01-20")}") == booked
+    expect book("B", [visit("01-16", "queen"), visit("01-20", "queen")]) == booked
     expect move("B", 0, "01-16", "01-19") == moved(1, "01-19")
-    expect ship("B", "reno", "01-18") == `"result":"shipped","items":{"queen":2}`
+    expect ship("B", "01-18") == shipped("queen*2")
   })
 }
 
-fn at_risk() -> Text {
-  send(storefront, `"op":"at_risk"`).trim_prefix(`"result":"at_risk","visits":`)
-}
-
-fn let_a_batch_slip(batches: Str = `[{"ready":"2027-02-08","units":5}]`) {
-  _ = supply("queen", 0, 1, `[{"ready":"2027-01-20","units":5}]`)
-  for order in ["B", "A"] { expect book_visits(order, queen_on_the_23rd) == booked }
-  expect at_risk() == "[]"
+fn let_a_batch_slip(batches: [(Str, Int)] = [("02-08", 5)]) {
+  stock_up("queen", 1, [("01-20", 5)])
+  for order in ["B", "A"] { expect book(order, [visit("01-23", "queen")]) == booked }
+  expect send(storefront, `"op":"at_risk"`) == `"result":"at_risk","visits":[]`
   _ = supply("queen", 1, 1, batches)
-  expect at_risk()
-    == `[{"order":"A","date":"2027-01-23","causes":["stock"]},`
+  expect send(storefront, `"op":"at_risk"`)
+    == `"result":"at_risk","visits":[{"order":"A","date":"2027-01-23","causes":["stock"]},`
       + `{"order":"B","date":"2027-01-23","causes":["stock"]}]`
 }
 
@@ -657,59 +557,55 @@ test "when a batch slips, moving one order saves the other" {
     expect is_error(move("A", 0, "01-23", "01-26"), "date_gone")
     expect picks_at("reno") == "A queen*1 on 21, B queen*1 on 21"
     expect move("A", 0, "01-23", "02-09") == moved(1, "02-09")
-    expect picks_at("reno") == "B queen*1 on 21, A queen*1 on 8" and at_risk() == "[]"
+    expect picks_at("reno") == "B queen*1 on 21, A queen*1 on 8" and at_risk() == ""
   })
 }
 
 test "when a batch slips, another warehouse can save the date" {
   with_server(() => {
     let_a_batch_slip()
-    supply_one_at_dallas("queen")
+    stock_up("queen", 1, site: "dallas")
     expect requote("A", "01-23") == offer_of("01-19")
-    expect move("A", 0, "01-23", "01-23") == moved(1, "01-23") and at_risk() == "[]"
+    expect move("A", 0, "01-23", "01-23") == moved(1, "01-23") and at_risk() == ""
     expect picks_at("dallas") == "A queen*1 on 13" and picks_at("reno") == "B queen*1 on 21"
   })
 }
 
 test "a visit's own stop is free for it, unless its day is overbooked" {
   with_server(() => {
-    _ = supply("queen", 0, 5)
-    for order in ["B", "A"] {
-      expect book_visits(order, one_on("queen", "01-12")) == booked
-    }
+    stock_up("queen", 5)
+    for order in ["B", "A"] { expect book(order, [visit("01-12", "queen")]) == booked }
 
     expect requote("A", "01-12") == offer_of("01-12")
     _ = restart_on(example_with(`"2027-12-25": {"stops": 0`, `"2027-01-12": {"stops": 1`))
-    expect at_risk()
-      == `[{"order":"A","date":"2027-01-12","causes":["crew"]},`
-        + `{"order":"B","date":"2027-01-12","causes":["crew"]}]`
+    expect at_risk() == "A 01-12 crew, B 01-12 crew"
     expect requote("A", "01-12") == offer_of("01-13")
-    expect move("A", 0, "01-12", "01-13") == moved(1, "01-13") and at_risk() == "[]"
+    expect move("A", 0, "01-12", "01-13") == moved(1, "01-13") and at_risk() == ""
   })
 }
 
 test "a visit whose load never shipped is at risk, and can move though its date has passed" {
   with_server(() => {
-    _ = supply("queen", 0, 1)
-    expect book_visits("A", one_on("queen", "01-12")) == booked
+    stock_up("queen", 1)
+    expect book("A", [visit("01-12", "queen")]) == booked
     set_clock("01-11", "20:00")
-    expect at_risk() == "[]"
+    expect at_risk() == ""
     set_clock("01-13", "09:00")
     expect restart_on(example_network) == []
-    expect at_risk() == `[{"order":"A","date":"2027-01-12","causes":["truck"]}]`
+    expect at_risk() == "A 01-12 truck"
     expect requote("A", "01-12") == offer_of("01-16")
     expect move("A", 0, "01-12", "01-16") == moved(1, "01-16")
-    expect picks_at("reno") == "A queen*1 on 14" and at_risk() == "[]"
+    expect picks_at("reno") == "A queen*1 on 14" and at_risk() == ""
   })
 }
 
 test "moves and a booking at once can't share the last stop, and a loser keeps its place" {
   with_server(() => {
-    _ = supply("queen", 0, 9)
-    expect book_visits("X", one_on("queen", "01-26")) == booked
-    for order in ["0", "1"] { expect book_visits(order, queen_on_the_23rd) == booked }
+    stock_up("queen", 9)
+    expect book("X", [visit("01-26", "queen")]) == booked
+    for order in ["0", "1"] { expect book(order, [visit("01-23", "queen")]) == booked }
     replies = simulate(only: [], () => tasks.map_index(3, i => {
-      if i == 2 { return book_visits("2", one_on("queen", "01-26")) }
+      if i == 2 { return book("2", [visit("01-26", "queen")]) }
       move("{i}", 0, "01-23", "01-26", "client-{i}")
     }))
 
@@ -723,8 +619,8 @@ test "moves and a booking at once can't share the last stop, and a loser keeps i
 
 test "of two moves at one revision, one wins, along with its copy" {
   with_server(() => {
-    _ = supply("queen", 0, 9)
-    expect book_visits("A", queen_on_the_23rd) == booked
+    stock_up("queen", 9)
+    expect book("A", [visit("01-23", "queen")]) == booked
     dates = ["01-26", "01-30", "01-26"]
     replies = simulate(
       only: [],
@@ -733,33 +629,32 @@ test "of two moves at one revision, one wins, along with its copy" {
     winner = if replies[0] == moved(1, dates[0]) { 0 } else { 1 }
     expect replies[winner] == moved(1, dates[winner])
     expect replies[0] == replies[2] and is_error(replies[1 - winner], "stale_revision")
-    expect look_up("A").contains(dates[winner]) and queens().ends_with(`"promised":1`)
+    expect look_up("A").contains(dates[winner]) and stock("queen").ends_with(`"promised":1`)
   })
 }
 
 test "a shipment that races a move takes just the items that it gives" {
   with_server(() => {
-    _ = supply("queen", 0, 2)
-    expect book_visits("A", "{one_on("queen", "01-19")},{queen_on_the_23rd}") == booked
+    stock_up("queen", 2)
+    expect book("A", [visit("01-19", "queen"), visit("01-23", "queen")]) == booked
     replies = simulate(only: [], () => tasks.map_index(2, i => {
       if i == 0 {
         move("A", 0, "01-23", "01-20", "shop")
       } else {
-        ship("A", "reno", "01-18", "dock")
+        ship("A", "01-18", sender: "dock")
       }
     }))
 
     left = if picks_at("reno") == "" { 0 } else { 1 }
-    expect replies
-      == [moved(1, "01-20"), "\"result\":\"shipped\",\"items\":\{\"queen\":{2 - left}}"]
-    expect queens().ends_with("\"on_hand\":{left},\"batches\":[],\"promised\":{left}")
+    expect replies == [moved(1, "01-20"), shipped("queen*{2 - left}")]
+    expect stock("queen").ends_with("\"on_hand\":{left},\"batches\":[],\"promised\":{left}")
   })
 }
 
 test "whatever fails, a move happens whole or not at all, and sending it again moves once" {
   with_server(() => {
-    _ = supply("queen", 0, 1)
-    expect book_visits("A", queen_on_the_23rd) == booked
+    stock_up("queen", 1)
+    expect book("A", [visit("01-23", "queen")]) == booked
     reply = simulate(() => move("A", 0, "01-23", "01-26", "first-try"))
     power_loss()
     start([])
@@ -772,50 +667,44 @@ test "whatever fails, a move happens whole or not at all, and sending it again m
   })
 }
 
-// A move without `to`.
-fn move_on(order: Str, revision: Int, from: Str, client: Str = "client") -> Text {
-  visit = "\"order\":\"{order}\",\"revision\":{revision},\"from\":\"2027-{from}\""
-  send(storefront, "\"op\":\"move\",{visit}", client)
-}
-
 test "when a batch slips, a move without a date waits for it, and saves the other order" {
   with_server(() => {
     let_a_batch_slip()
     to = each("", `,"to":null`)
     expect send(storefront, `"op":"move","order":"A","revision":0,"from":"2027-01-23"` + to)
       == `"result":"moved","revision":1,"date":"2027-02-09"`
-    expect picks_at("reno") == "B queen*1 on 21, A queen*1 on 8" and at_risk() == "[]"
+    expect picks_at("reno") == "B queen*1 on 21, A queen*1 on 8" and at_risk() == ""
   })
 }
 
 test "a repeated move without a date gets the same reply, though the stock has changed" {
   with_server(() => {
     let_a_batch_slip()
-    expect move_on("A", 0, "01-23") == moved(1, "02-09")
+    expect move("A", 0, "01-23") == moved(1, "02-09")
     expect supply("queen", 2, 10).contains(`"on_hand":10`)
     expect restart_on(example_network) == []
-    expect move_on("A", 0, "01-23") == moved(1, "02-09")
+    expect move("A", 0, "01-23") == moved(1, "02-09")
     expect move("A", 1, "02-09", "01-26") == moved(2, "01-26")
-    expect is_error(move_on("A", 0, "01-23"), "stale_revision")
-    expect is_error(move_on("A", 2, "01-23"), "no_such_visit")
+    expect is_error(move("A", 0, "01-23"), "stale_revision")
+    expect is_error(move("A", 2, "01-23"), "no_such_visit")
   })
 }
 
 test "a move without a date keeps the date if it can, and doesn't take a sooner one" {
   with_server(() => {
     let_a_batch_slip()
-    supply_one_at_dallas("queen")
+    stock_up("queen", 1, site: "dallas")
     expect requote("A", "01-23") == offer_of("01-19")
-    expect move_on("A", 0, "01-23") == moved(1, "01-23") and at_risk() == "[]"
+    expect move("A", 0, "01-23") == moved(1, "01-23") and at_risk() == ""
     expect picks_at("dallas") == "A queen*1 on 13" and picks_at("reno") == "B queen*1 on 21"
   })
 }
 
 test "when a batch is withdrawn, a move without a date is refused and changes nothing" {
   with_server(() => {
-    let_a_batch_slip(batches: "[]")
+    let_a_batch_slip(batches: [])
     risks = at_risk()
-    expect is_error(move_on("A", 0, "01-23"), "date_gone")
+    expect is_error(move("A", 0, "01-23"), "date_gone")
     expect look_up("A").contains(`"revision":0,`)
     expect picks_at("reno") == "A queen*1 on 21, B queen*1 on 21" and at_risk() == risks
   })
@@ -823,64 +712,62 @@ test "when a batch is withdrawn, a move without a date is refused and changes no
 
 test "a move without a date waits for a stop, and for room for its collection" {
   with_server(() => {
-    _ = supply("queen", 0, 5)
-    expect book_visits("A", one_on("queen", "01-19", collect: true)) == booked
-    expect book_visits("B", one_on("queen", "01-19")) == booked
+    stock_up("queen", 5)
+    expect book("A", [visit("01-19", "queen", collect: true)]) == booked
+    expect book("B", [visit("01-19", "queen")]) == booked
     _ = restart_on(example_with("2027-12-25", "2027-01-19"))
     expect requote("A", "01-19") == offer_of("01-12")
-    expect move_on("A", 0, "01-19") == moved(1, "01-23")
-    expect move_on("B", 0, "01-19") == moved(1, "01-20")
+    expect move("A", 0, "01-19") == moved(1, "01-23")
+    expect move("B", 0, "01-19") == moved(1, "01-20")
   })
 }
 
 test "a visit whose date has passed moves to its first possible day from today" {
   with_server(() => {
-    _ = supply("queen", 0, 1)
-    expect book_visits("A", one_on("queen", "01-12")) == booked
+    stock_up("queen", 1)
+    expect book("A", [visit("01-12", "queen")]) == booked
     set_clock("01-13", "09:00")
-    expect move_on("A", 0, "01-12") == moved(1, "01-16") and picks_at("reno") == "A queen*1 on 14"
+    expect move("A", 0, "01-12") == moved(1, "01-16") and picks_at("reno") == "A queen*1 on 14"
   })
 }
 
 test "a move without a date may pass the other visit, and gives its own visit's date" {
   with_server(() => {
-    _ = supply("base", 0, 1)
-    _ = supply("queen", 0, 0, `[{"ready":"2027-01-14","units":5}]`)
-    base = one_on("base", "01-23")
-    expect book_visits("A", "{one_on("queen", "01-16")},{base}") == booked
-    _ = supply("queen", 1, 0, `[{"ready":"2027-01-25","units":5}]`)
-    for _ in 0..2 { expect move_on("A", 0, "01-16") == moved(1, "01-26") }
-    expect look_up("A").ends_with("\"visits\":[{base},{one_on("queen", "01-26")}]")
+    stock_up("base", 1)
+    stock_up("queen", 0, [("01-14", 5)])
+    base = visit("01-23", "base")
+    expect book("A", [visit("01-16", "queen"), base]) == booked
+    _ = supply("queen", 1, 0, [("01-25", 5)])
+    for _ in 0..2 { expect move("A", 0, "01-16") == moved(1, "01-26") }
+    expect look_up("A").ends_with("\"visits\":[{base},{visit("01-26", "queen")}]")
     expect picks_at("reno") == "A base*1 on 21, A queen*1 on 25"
   })
 }
 
 test "moves without a date that race for a day's last stop each get the first that's left" {
   with_server(() => {
-    _ = supply("queen", 0, 9)
-    expect book_visits("X", one_on("queen", "01-20")) == booked
-    for order in ["0", "1"] {
-      expect book_visits(order, one_on("queen", "01-19")) == booked
-    }
+    stock_up("queen", 9)
+    expect book("X", [visit("01-20", "queen")]) == booked
+    for order in ["0", "1"] { expect book(order, [visit("01-19", "queen")]) == booked }
 
     _ = restart_on(example_with("2027-12-25", "2027-01-19"))
 
     // The third is a copy of the first.
     replies = simulate(
       only: [],
-      () => tasks.map_index(3, i => move_on("{i % 2}", 0, "01-19", "client-{i}")),
+      () => tasks.map_index(3, i => move("{i % 2}", 0, "01-19", sender: "client-{i}")),
     )
     dates = if replies[0] == moved(1, "01-20") { ["01-20", "01-23"] } else { ["01-23", "01-20"] }
     for i, reply in replies { expect reply == moved(1, dates[i % 2]) }
     for i, date in dates { expect look_up("{i}").contains(date) }
-    expect at_risk() == "[]"
+    expect at_risk() == ""
   })
 }
 
 test "whatever fails, a move without a date keeps the date that it confirmed, and moves once" {
   with_server(() => {
     let_a_batch_slip()
-    reply = simulate(() => move_on("A", 0, "01-23", "first-try"))
+    reply = simulate(() => move("A", 0, "01-23", sender: "first-try"))
     power_loss()
     start([])
     is_saved = look_up("A").contains("02-09")
@@ -888,151 +775,125 @@ test "whatever fails, a move without a date keeps the date that it confirmed, an
 
     // A move that's made only now can keep the old date.
     expect supply("queen", 2, 10).contains(`"on_hand":10`)
-    expect move_on("A", 0, "01-23") == moved(1, if is_saved { "02-09" } else { "01-23" })
+    expect move("A", 0, "01-23") == moved(1, if is_saved { "02-09" } else { "01-23" })
   })
-}
-
-// Each visit at risk, as in "A 01-12 stock+truck".
-fn risks_in_short() -> Text {
-  reply = send(storefront, `"op":"at_risk"`)
-  some(:at_risk(page)) = json.try_decode<protocol.Reply>("\{{reply}}") else panic("not a list")
-  page.visits
-    .map(visit => {
-      causes = visit.causes.map(cause => cause.name).join("+")
-      "{visit.order} {"{visit.date}".trim_prefix("2027-")} {causes}"
-    })
-    .join(", ")
-}
-
-fn without_the_truck_of_the_11th() -> Text {
-  example_with(`["mon", "thu"],`, `["mon", "thu"], "canceled": ["2027-01-11"],`)
-}
-
-fn book_the_only_queen_for_the_12th() {
-  _ = supply("queen", 0, 1)
-  expect book_visits("A", one_on("queen", "01-12")) == booked
 }
 
 test "a load whose batch came after its truck's day doesn't ship, and its visit can move" {
   with_server(() => {
-    _ = supply("queen", 0, 0, `[{"ready":"2027-01-11","units":1}]`)
-    expect book_visits("A", one_on("queen", "01-13")) == booked
+    stock_up("queen", 0, [("01-11", 1)])
+    expect book("A", [visit("01-13", "queen")]) == booked
     set_clock("01-11", "09:00")
-    expect is_error(ship("A", "reno", "01-11"), "not_on_hand")
+    expect is_error(ship("A", "01-11"), "not_on_hand")
     set_clock("01-12", "09:00")
     _ = supply("queen", 1, 1)
-    expect is_error(ship("A", "reno", "01-11"), "truck_gone")
-    expect queens().ends_with(`"version":2,"on_hand":1,"batches":[],"promised":1`)
-    expect risks_in_short() == "A 01-13 truck"
-    expect move_on("A", 0, "01-13") == moved(1, "01-16") and picks_at("reno") == "A queen*1 on 14"
+    expect is_error(ship("A", "01-11"), "truck_gone")
+    expect stock("queen").ends_with(`"version":2,"on_hand":1,"batches":[],"promised":1`)
+    expect at_risk() == "A 01-13 truck"
+    expect move("A", 0, "01-13") == moved(1, "01-16") and picks_at("reno") == "A queen*1 on 14"
   })
 }
 
 test "a load ships after its truck's cutoff, and a repeat is confirmed once the truck has left" {
   with_server(() => {
-    book_the_only_queen_for_the_12th()
+    stock_up("queen", 1)
+    expect book("A", [visit("01-12", "queen")]) == booked
     set_clock("01-11", "15:00")
-    expect ship("A", "reno", "01-11") == shipped_a
+    expect ship("A", "01-11") == shipped("queen")
     set_clock("01-13", "15:00")
-    expect ship("A", "reno", "01-11") == shipped_a and risks_in_short() == ""
+    expect ship("A", "01-11") == shipped("queen") and at_risk() == ""
   })
 }
 
 test "a load doesn't ship on a canceled truck" {
   with_server(() => {
-    book_the_only_queen_for_the_12th()
-    expect restart_on(without_the_truck_of_the_11th()) == ["stranded: A"]
-    expect is_error(ship("A", "reno", "01-11"), "truck_gone")
-    expect risks_in_short() == "A 01-12 truck"
+    stock_up("queen", 1)
+    expect book("A", [visit("01-12", "queen")]) == booked
+    expect restart_on(without_truck("01-11")) == ["stranded: A"]
+    expect is_error(ship("A", "01-11"), "truck_gone")
+    expect at_risk() == "A 01-12 truck"
   })
 }
 
 test "a shipped load whose truck is canceled is at risk, and a move waits for the next truck" {
   with_server(() => {
-    book_the_only_queen_for_the_12th()
-    expect ship("A", "reno", "01-11") == shipped_a
-    expect restart_on(without_the_truck_of_the_11th()) == []
-    expect risks_in_short() == "A 01-12 truck"
+    stock_up("queen", 1)
+    expect book("A", [visit("01-12", "queen")]) == booked
+    expect ship("A", "01-11") == shipped("queen")
+    expect restart_on(without_truck("01-11")) == []
+    expect at_risk() == "A 01-12 truck"
     expect requote("A", "01-12") == offer_of("01-16")
     expect is_error(move("A", 0, "01-12", "01-13"), "date_gone")
-    expect move_on("A", 0, "01-12") == moved(1, "01-16")
-    expect picks_at("reno") == "" and risks_in_short() == ""
+    expect move("A", 0, "01-12") == moved(1, "01-16")
+    expect picks_at("reno") == "" and at_risk() == ""
   })
 }
 
 test "a load whose route has become too slow is still at risk once it has shipped" {
   with_server(() => {
-    book_the_only_queen_for_the_12th()
-    slower = example_with(`"mon", "thu"], "transit_days": 1`, `"mon", "thu"], "transit_days": 3`)
-    expect restart_on(slower) == ["stranded: A"]
-    expect ship("A", "reno", "01-11") == shipped_a and risks_in_short() == "A 01-12 truck"
-    expect move_on("A", 0, "01-12") == moved(1, "01-16") and risks_in_short() == ""
+    stock_up("queen", 1)
+    expect book("A", [visit("01-12", "queen")]) == booked
+    expect restart_on(with_transit_days(3)) == ["stranded: A"]
+    expect ship("A", "01-11") == shipped("queen") and at_risk() == "A 01-12 truck"
+    expect move("A", 0, "01-12") == moved(1, "01-16") and at_risk() == ""
   })
 }
 
 test "a collection is at risk while the goods that are due before it are, until its day is over" {
   with_server(() => {
-    _ = supply("queen", 0, 1)
-    collection = `{"date":"2027-01-16","basket":{},"collect":true}`
-    expect book_visits("A", "{one_on("queen", "01-12")},{collection}") == booked
+    stock_up("queen", 1)
+    collection = visit("01-16", "", collect: true)
+    expect book("A", [visit("01-12", "queen"), collection]) == booked
     _ = supply("queen", 1, 0)
-    expect risks_in_short() == "A 01-12 stock, A 01-16 goods"
+    expect at_risk() == "A 01-12 stock, A 01-16 goods"
     _ = supply("queen", 2, 1)
-    expect risks_in_short() == ""
+    expect at_risk() == ""
 
     _ = supply("queen", 3, 0)
     set_clock("01-15", "09:00")
-    expect risks_in_short() == "A 01-12 stock+truck, A 01-16 goods"
+    expect at_risk() == "A 01-12 stock+truck, A 01-16 goods"
     set_clock("01-17", "09:00")
-    expect risks_in_short() == "A 01-12 stock+truck"
+    expect at_risk() == "A 01-12 stock+truck"
   })
 }
 
 test "a move keeps the pillow that it had, though a later order is short of one" {
   with_server(() => {
-    _ = supply("queen", 0, 0, `[{"ready":"2027-01-20","units":1}]`)
-    _ = supply("pillow", 0, 1, `[{"ready":"2027-04-18","units":5}]`)
-    both = `{"date":"2027-01-23","basket":{"queen":1,"pillow":1},"collect":false}`
-    expect book_visits("A", both) == booked
-      and book_visits("Z", one_on("pillow", "06-05")) == booked
-    _ = supply("queen", 1, 0, `[{"ready":"2027-01-25","units":1}]`)
-    _ = supply("pillow", 1, 1, `[{"ready":"2027-07-01","units":5}]`)
+    stock_up("queen", 0, [("01-20", 1)])
+    stock_up("pillow", 1, [("04-18", 5)])
+    both = visit("01-23", "queen pillow")
+    expect book("A", [both]) == booked and book("Z", [visit("06-05", "pillow")]) == booked
+    _ = supply("queen", 1, 0, [("01-25", 1)])
+    _ = supply("pillow", 1, 1, [("07-01", 5)])
     expect requote("A", "01-23") == offer_of("01-26")
-    expect move_on("A", 0, "01-23") == moved(1, "01-26")
+    expect move("A", 0, "01-23") == moved(1, "01-26")
     expect picks_at("reno") == "A pillow*1 on 21, A queen*1 on 25"
-    expect risks_in_short() == "Z 06-05 stock"
+    expect at_risk() == "Z 06-05 stock"
   })
 }
 
 test "after the cutoff, a move keeps a sound pick's place on that day's truck" {
   with_server(() => {
-    _ = supply("queen", 0, 2)
-    for order in ["A", "B"] {
-      expect book_visits(order, one_on("queen", "01-12")) == booked
-    }
+    stock_up("queen", 2)
+    for order in ["A", "B"] { expect book(order, [visit("01-12", "queen")]) == booked }
 
     set_clock("01-11", "15:00")
-    _ = supply("queen", 1, 1, `[{"ready":"2027-01-14","units":5}]`)
-    expect risks_in_short() == "A 01-12 stock, B 01-12 stock"
-    expect move_on("A", 0, "01-12") == moved(1, "01-16")
-    expect move_on("B", 0, "01-12") == moved(1, "01-12")
-    expect picks_at("reno") == "B queen*1 on 11, A queen*1 on 14" and risks_in_short() == ""
+    _ = supply("queen", 1, 1, [("01-14", 5)])
+    expect at_risk() == "A 01-12 stock, B 01-12 stock"
+    expect move("A", 0, "01-12") == moved(1, "01-16")
+    expect move("B", 0, "01-12") == moved(1, "01-12")
+    expect picks_at("reno") == "B queen*1 on 11, A queen*1 on 14" and at_risk() == ""
   })
 }
 
 test "news of a batch doesn't blame stock for a date that another warehouse's shelf keeps" {
   with_server(() => {
-    _ = supply("pillow", 0, 8)
-    supply_one_at_dallas("queen")
-    for order in 0..8 {
-      expect book_visits("{order}", one_on("pillow", "01-16")) == booked
-    }
+    stock_up("pillow", 8)
+    stock_up("queen", 1, site: "dallas")
+    for order in 0..8 { expect book("{order}", [visit("01-16", "pillow")]) == booked }
 
-    _ = supply("queen", 0, 0, `[{"ready":"2027-01-14","units":1}]`)
-    expect send(
-      storefront,
-      `"op":"quote","postal_code":"94110","basket":{"queen":1},"collect":false`,
-    )
+    stock_up("queen", 0, [("01-14", 1)])
+    expect quote("queen")
       == `"result":"quote","date":"2027-01-19","waits":[{"cause":"truck","days":5},`
         + `{"cause":"transit","days":5},{"cause":"crew_off","days":1}]`
   })
