@@ -1,20 +1,20 @@
 // These tests run the real main on a simulated network, disk and clock.
 import time
 import server/scenarios {
-  move_clock, power_loss, send_sigterm, set_disk_fault, start, wait, checkpoint, start_command,
+  checkpoint, move_clock, power_loss, send_sigterm, set_disk_fault, start, start_command, wait,
   write_file,
 }
 import ./scenes/client {
   at_risk, book, booked, cancel, is_error, look_up, move, moved, offer_of, picks_at, quote, requote,
-  send, send_raw, ship, shipped, stock, stock_up, storefront, supply, visit, warehouse,
+  send, ship, shipped, stock, stock_up, storefront, supply, visit, warehouse,
 }
 
 with scenarios
 
-const example_network: Str = embed "../example/network.json"
+pub const example_network: Str = embed "../example/network.json"
 
 // Every scene starts on Friday, January 8, 2027, at 9 in the morning in California.
-fn with_server(scene: fn()) {
+pub fn with_server(scene: fn()) {
   scenarios.run(
     main,
     settings: [
@@ -34,89 +34,9 @@ fn with_server(scene: fn()) {
 }
 
 // To a date in the winter of 2027, and a time in California.
-fn set_clock(date: Str, time_of_day: Str) {
+pub fn set_clock(date: Str, time_of_day: Str) {
   moment = time.parse("2027-{date}T{time_of_day}:00-08:00") else panic("not a time")
   move_clock(moment - Clock.now() + 1ms)  // A move is in whole milliseconds, and could fall short.
-}
-
-test "a quote follows the stock and the clock, and writes nothing" {
-  with_server(() => {
-    expect quote("queen", collect: true) == `"result":"unavailable","cause":"stock","item":"queen"`
-    stock_up("queen", 1)
-    set_disk_fault(:full)
-    expect is_error(supply("queen", 1, 0), "server_error")
-    for _ in 0..3 {
-      expect quote("queen", collect: true).starts_with(`"result":"quote","date":"2027-01-12"`)
-    }
-
-    set_clock("01-11", "14:00")
-    expect quote("queen", collect: true).starts_with(`"result":"quote","date":"2027-01-16"`)
-  })
-}
-
-test "a basket can't have a product twice, or none of one" {
-  with_server(() => {
-    stock_up("queen", 1)
-    expect is_error(quote("queen queen", collect: true), "bad_request")
-    expect is_error(quote("queen*0", collect: true), "bad_request")
-  })
-}
-
-test "checkouts that book at once can't share the last unit or the last stop" {
-  // The crew has two stops that day.
-  (on_hand, winners) = each((1, 1), (9, 2))
-  with_server(() => {
-    stock_up("queen", on_hand)
-    visits = [visit("01-12", "queen")]
-    replies = simulate(only: [], () => tasks.map_index(3, i => {
-      book("order-{i}", visits, sender: "client-{i}")
-    }))
-
-    expect replies.count(reply => reply == booked) == winners
-    expect replies.count(reply => is_error(reply, "date_gone")) == 3 - winners
-  })
-}
-
-test "a cancel wins whether it arrives before, between or after copies of its booking" {
-  with_server(() => {
-    stock_up("queen", 1)
-    visits = [visit("01-12", "queen")]
-    _ = simulate(only: [], () => tasks.map_index(3, i => {
-      if i == 1 { cancel("a", "client-{i}") } else { book("a", visits, sender: "client-{i}") }
-    }))
-
-    expect is_error(book("a", visits), "order_canceled")
-    expect book("b", visits) == booked
-  })
-}
-
-// This runs many times, with a crash, a power loss or a disk fault at each step in turn.
-test "whatever fails, a confirmed order is kept, and sending it again books it once" {
-  with_server(() => {
-    stock_up("queen", 2)
-    visits = [visit("01-12", "queen")]
-    reply = simulate(() => book("a", visits, sender: "first-try"))
-    if reply == booked {
-      expect quote("queen*2", collect: true).contains("unavailable")
-    }
-
-    expect book("a", visits) == booked
-    power_loss()
-    start([])
-    expect quote("queen*2", collect: true).contains("unavailable")
-    expect book("b", visits) == booked
-  })
-}
-
-test "whatever fails, a copy of a booking isn't confirmed before the first is saved" {
-  with_server(() => {
-    stock_up("queen", 2)
-    visits = [visit("01-12", "queen")]
-    replies = simulate(() => tasks.map_index(2, i => book("a", visits, sender: "client-{i}")))
-    power_loss()
-    start([])
-    if replies.any(reply => reply == booked) { expect stock("queen").ends_with(`"promised":1`) }
-  })
 }
 
 test "whatever fails, a confirmed shipment is kept, and sending it again ships it once" {
@@ -135,21 +55,6 @@ test "whatever fails, a confirmed shipment is kept, and sending it again ships i
     start([])
     expect ship("a", "01-11") == shipped("queen") and book("a", visits) == booked
     expect stock("queen").ends_with(one_gone)
-  })
-}
-
-test "a crew's full day and a canceled order are remembered after a power failure" {
-  with_server(() => {
-    stock_up("queen", 9)
-    visits = [visit("01-12", "queen")]
-    expect book("a", visits) == booked and book("b", visits) == booked
-    expect cancel("c") == `"result":"canceled"`
-    power_loss()
-    start([])
-    expect is_error(book("c", visits), "order_canceled")
-      and is_error(book("d", visits), "date_gone")
-    _ = cancel("a")
-    expect book("d", visits) == booked
   })
 }
 
@@ -198,61 +103,6 @@ test "a confirmed write survives a power failure, and one that can't be saved is
   })
 }
 
-test "a malformed request is told what's wrong" {
-  with_server(() => {
-    expect is_error(send(warehouse, `"op":"dance"`), "bad_request")
-    expect is_error(supply("queen-set", 0, 1), "unknown_item")
-    expect supply("queen", 0, -1).contains("on_hand")
-    expect supply("queen", 0, 1, [("02-30", 1)]).contains("batches[0].ready")
-    count = `"op":"supply","warehouse":"reno","item":"queen","version":0,"on_hand":1,"batches":[]`
-    expect is_error(send(warehouse, "{count},\"extra\":1"), "bad_request")
-  })
-}
-
-test "a datagram that isn't a request gets no reply" {
-  with_server(() => {
-    expect send_raw("client", [0, 255]) == ""
-    expect send_raw("client", `{"op":"supply"}`) == ""
-    expect send_raw("client", `{"id":"1","result":"error","error":"bad_request"}`) == ""
-  })
-}
-
-test "only the warehouse's token can change stock" {
-  with_server(() => {
-    request = `"op":"supply","warehouse":"reno","item":"queen","version":0,"on_hand":1,"batches":[]`
-    expect is_error(send("", request), "unauthorized")
-    expect is_error(send("{warehouse}x", request), "unauthorized")
-    expect is_error(send(storefront, request), "forbidden")
-    expect supply("queen", 0, 2).contains(`"version":1,"on_hand":2`)
-  })
-}
-
-test "no request is carried out for the other role's token" {
-  with_server(() => {
-    stock_up("queen", 2)
-    expect book("a", [visit("01-12", "queen")]) == booked
-    for (token, members) in [
-      (warehouse, `"op":"quote","postal_code":"94110","basket":{"queen":1},"collect":false`),
-      (
-        warehouse,
-        `"op":"book","order":"b","postal_code":"94110","visits":[{"date":"2027-01-12","basket":{"queen":1},"collect":false}]`,
-      ),
-      (warehouse, `"op":"cancel","order":"a"`),
-      (warehouse, `"op":"at_risk"`),
-      (warehouse, `"op":"order","order":"a"`),
-      (warehouse, `"op":"requote","order":"a","from":"2027-01-12"`),
-      (warehouse, `"op":"move","order":"a","revision":0,"from":"2027-01-12","to":"2027-01-16"`),
-      (storefront, `"op":"stock","warehouse":"reno","item":"queen"`),
-      (storefront, `"op":"picks","warehouse":"reno","through":"2027-01-11"`),
-      (storefront, `"op":"ship","order":"a","warehouse":"reno","truck":"2027-01-11"`),
-    ] {
-      expect is_error(send(token, members), "forbidden")
-    }
-
-    expect stock("queen").ends_with(`"on_hand":2,"batches":[],"promised":1`)
-  })
-}
-
 test "the server won't start with one token for both roles" {
   scenarios.run(
     main,
@@ -266,10 +116,6 @@ test "the server won't start with one token for both roles" {
       expect not (server.stdout() + server.stderr()).contains("storefront-secret")
     },
   )
-}
-
-test "a stranger can't get more bytes than they sent" {
-  with_server(() => { expect send("guess", `"op":"supply"`) == "" })
 }
 
 test "a shutdown waits for a write that has begun" {
@@ -289,69 +135,25 @@ test "a shutdown waits for a write that has begun" {
 }
 
 // Returns the lines in which the server names orders as it starts.
-fn restart_on(network: Str) -> List<Text> {
+pub fn restart_on(network: Str) -> List<Text> {
   since = checkpoint()
   write_file("network.json", network)
   start([])
   since.log_lines().filter(line => line.contains("stranded") or line.contains("overbooked"))
 }
 
-fn example_with(from: Str, to: Str) -> Text {
+pub fn example_with(from: Str, to: Str) -> Text {
   expect example_network.contains(from)
   example_network.replace(from, to)
 }
 
 // These two change Reno's trucks to Oakland.
-fn without_truck(date: Str) -> Text {
+pub fn without_truck(date: Str) -> Text {
   example_with(`["mon", "thu"],`, "[\"mon\", \"thu\"], \"canceled\": [\"2027-{date}\"],")
 }
 
-fn with_transit_days(days: Int) -> Text {
+pub fn with_transit_days(days: Int) -> Text {
   example_with(`"thu"], "transit_days": 1},`, "\"thu\"], \"transit_days\": {days}},")
-}
-
-test "a booking that's repeated with its postal code spelled differently is the same order" {
-  with_server(() => {
-    _ = restart_on(example_with(`"946"`, `"946", "E1 "`))
-    stock_up("queen", 5)
-    expect book("A", [visit("01-23", "queen")], "E1 6AN") == booked
-    expect book("A", [visit("01-23", "queen")], " e1 6an ") == booked
-    expect stock("queen").ends_with(`"promised":1`)
-    expect is_error(book("A", [visit("01-23", "queen")], "E1 6AB"), "order_exists")
-  })
-}
-
-test "the old mattress can't be collected before the first goods come" {
-  with_server(() => {
-    stock_up("pillow", 20)
-    stock_up("queen", 0, [("01-13", 5)])
-    stock_up("base", 0, [("03-12", 5)])
-    collection = visit("01-12", "", collect: true)
-    expect is_error(book("A", [collection, visit("01-23", "queen")]), "collection_too_early")
-
-    queen = visit("01-16", "queen", collect: true)
-    base = visit("03-16", "base")
-    expect book("A", [queen, base]) == booked
-  })
-}
-
-test "a split's first visit waits for the first product that can come sooner" {
-  with_server(() => {
-    stock_up("pillow", 20)
-    stock_up("queen", 0, [("01-13", 5)])
-    stock_up("base", 0, [("03-12", 5)])
-    for products in ["queen base pillow*2", "base queen pillow*2"] {
-      reply = quote(products, collect: true)
-      expect reply.starts_with(`"result":"quote","date":"2027-03-16"`)
-      expect reply.ends_with(
-        `"split":[{"date":"2027-01-16","basket":{"queen":1,"pillow":2},"collect":false},`
-          + `{"date":"2027-03-16","basket":{"base":1},"collect":true}]`
-      )
-    }
-
-    expect quote("pillow*2 queen base", collect: true)
-      .contains(`"split":[{"date":"2027-01-12","basket":{"pillow":2},"collect":false},`)
-  })
 }
 
 test "an order on a canceled truck gets the shelf's unit before another shopper can" {
@@ -436,21 +238,6 @@ test "a crew day that has been cut below its bookings is named with its orders" 
     one_stop = example_with(`"2027-12-25": {"stops": 0`, `"2027-01-23": {"stops": 1`)
     expect restart_on(one_stop) == ["overbooked: oakland 2027-01-23 A B"]
     expect picks_at("reno") == "A queen*1 on 21, B queen*1 on 21"
-  })
-}
-
-test "an order is given with its visits by date, until it's canceled" {
-  with_server(() => {
-    stock_up("queen", 1)
-    expect is_error(look_up("A"), "unknown_order")
-    collection = visit("01-26", "", collect: true)
-    expect book("A", [collection, visit("01-23", "queen")]) == booked
-    expect look_up("A")
-      == `"result":"order","revision":0,"postal_code":"94110",`
-        + "\"visits\":[{visit("01-23", "queen")},{collection}]"
-
-    _ = cancel("A")
-    expect is_error(look_up("A"), "order_canceled")
   })
 }
 
@@ -883,18 +670,5 @@ test "after the cutoff, a move keeps a sound pick's place on that day's truck" {
     expect move("A", 0, "01-12") == moved(1, "01-16")
     expect move("B", 0, "01-12") == moved(1, "01-12")
     expect picks_at("reno") == "B queen*1 on 11, A queen*1 on 14" and at_risk() == ""
-  })
-}
-
-test "news of a batch doesn't blame stock for a date that another warehouse's shelf keeps" {
-  with_server(() => {
-    stock_up("pillow", 8)
-    stock_up("queen", 1, site: "dallas")
-    for order in 0..8 { expect book("{order}", [visit("01-16", "pillow")]) == booked }
-
-    stock_up("queen", 0, [("01-14", 1)])
-    expect quote("queen")
-      == `"result":"quote","date":"2027-01-19","waits":[{"cause":"truck","days":5},`
-        + `{"cause":"transit","days":5},{"cause":"crew_off","days":1}]`
   })
 }
