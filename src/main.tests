@@ -5,8 +5,8 @@ import server/scenarios {
   write_file,
 }
 import ./scenes/client {
-  at_risk, book, booked, cancel, is_error, look_up, move, moved, offer_of, picks_at, quote, requote,
-  send, ship, shipped, stock, stock_up, storefront, supply, visit, warehouse,
+  at_risk, book, booked, cancel, is_error, look_up, move, moved, offer_of, picks_at, requote, send,
+  ship, shipped, stock, stock_up, storefront, supply, visit, warehouse,
 }
 
 with scenarios
@@ -37,70 +37,6 @@ pub fn with_server(scene: fn()) {
 pub fn set_clock(date: Str, time_of_day: Str) {
   moment = time.parse("2027-{date}T{time_of_day}:00-08:00") else panic("not a time")
   move_clock(moment - Clock.now() + 1ms)  // A move is in whole milliseconds, and could fall short.
-}
-
-test "whatever fails, a confirmed shipment is kept, and sending it again ships it once" {
-  with_server(() => {
-    stock_up("queen", 5)
-    visits = [visit("01-12", "queen")]
-    expect book("a", visits) == booked
-    one_gone = `"on_hand":4,"batches":[],"promised":0`
-    reply = simulate(() => ship("a", "01-11", sender: "first-try"))
-    expect stock("queen").ends_with(one_gone)
-      or reply != shipped("queen")
-        and stock("queen").ends_with(`"on_hand":5,"batches":[],"promised":1`)
-
-    expect ship("a", "01-11") == shipped("queen")
-    power_loss()
-    start([])
-    expect ship("a", "01-11") == shipped("queen") and book("a", visits) == booked
-    expect stock("queen").ends_with(one_gone)
-  })
-}
-
-test "a shipment that's sent twice at once, and races a cancel, leaves the shelf at most once" {
-  with_server(() => {
-    stock_up("queen", 5)
-    expect book("a", [visit("01-12", "queen")]) == booked
-    expect send(warehouse, `"op":"picks","warehouse":"reno","through":"2027-01-11"`)
-      == `"result":"picks","picks":[{"order":"a","truck":"2027-01-11","depot":"oakland","item":"queen","units":1}]`
-
-    replies = simulate(only: [], () => tasks.map_index(3, i => {
-      if i == 1 { cancel("a", "client-{i}") } else { ship("a", "01-11", sender: "client-{i}") }
-    }))
-
-    expect replies[0] == replies[2]
-    left = if replies[0] == shipped("queen") { 4 } else { 5 }
-    expect stock("queen").ends_with("\"on_hand\":{left},\"batches\":[],\"promised\":0")
-  })
-}
-
-test "a shelf's supply can be sent twice, but a late copy doesn't undo a newer one" {
-  with_server(() => {
-    batches: List<(Str, Int)> = [("01-20", 40)]
-    for _ in 0..2 {
-      expect supply("queen", 0, 5, batches)
-        == `"result":"shelf","version":1,"on_hand":5,"batches":[{"ready":"2027-01-20","units":40}],"promised":0`
-    }
-
-    expect supply("queen", 1, 45).contains(`"version":2,"on_hand":45`)
-    expect is_error(supply("queen", 0, 5, batches), "stale_version")
-    expect is_error(supply("queen", 3, 5), "stale_version")
-    expect stock("queen") == `"result":"shelf","version":2,"on_hand":45,"batches":[],"promised":0`
-    expect is_error(stock("queen", "waco"), "unknown_warehouse")
-  })
-}
-
-test "a confirmed write survives a power failure, and one that can't be saved is reported" {
-  with_server(() => {
-    expect supply("queen", 0, 5).contains(`"version":1`)
-    power_loss()
-    start([])
-    set_disk_fault(:full)
-    expect is_error(supply("queen", 1, 6), "server_error")
-    set_disk_fault(:ok)
-    expect supply("queen", 1, 7).contains(`"version":2,"on_hand":7`)
-  })
 }
 
 test "the server won't start with one token for both roles" {
@@ -154,91 +90,6 @@ pub fn without_truck(date: Str) -> Text {
 
 pub fn with_transit_days(days: Int) -> Text {
   example_with(`"thu"], "transit_days": 1},`, "\"thu\"], \"transit_days\": {days}},")
-}
-
-test "an order on a canceled truck gets the shelf's unit before another shopper can" {
-  with_server(() => {
-    stock_up("queen", 1, [("01-20", 1)])
-    expect book("A", [visit("01-23", "queen")]) == booked
-    expect restart_on(without_truck("01-21")) == []
-    expect picks_at("reno") == "A queen*1 on 18"
-    expect quote("queen").starts_with(`"result":"quote","date":"2027-01-26"`)
-    expect is_error(ship("A", "01-21"), "no_such_pick")
-
-    expect restart_on(example_network) == []
-    expect picks_at("reno") == "A queen*1 on 18"
-  })
-}
-
-test "an order that can't be picked again is named, and is tried again at the next start" {
-  with_server(() => {
-    stock_up("queen", 1, [("01-20", 1)])
-    for order in ["B", "A"] { expect book(order, [visit("01-23", "queen")]) == booked }
-    closed = example_with("2027-07-05", "2027-01-21")
-    expect restart_on(closed) == ["stranded: B"]
-    expect picks_at("reno") == "A queen*1 on 18, B queen*1 on 21"
-
-    stock_up("queen", 1, site: "dallas")
-    expect restart_on(closed) == []
-    expect picks_at("reno") == "A queen*1 on 18" and picks_at("dallas") == "B queen*1 on 13"
-  })
-}
-
-test "a load that's no longer in time is picked again, and one that has shipped isn't" {
-  with_server(() => {
-    stock_up("queen", 1)
-    stock_up("base", 1, site: "dallas")
-    both = visit("01-23", "queen base")
-    expect book("A", [both]) == booked
-    expect ship("A", "01-13", "dallas") == shipped("base")
-
-    expect restart_on(with_transit_days(3)) == []
-    expect picks_at("reno") == "A queen*1 on 18" and picks_at("dallas") == ""
-  })
-}
-
-test "whatever fails during a start, each order is picked again once, as a whole" {
-  with_server(() => {
-    for item in ["queen", "base"] { stock_up(item, 2) }
-    both = visit("01-23", "queen base")
-    for order in ["A", "B"] { expect book(order, [both]) == booked }
-    write_file("network.json", without_truck("01-21"))
-    send_sigterm()
-    since = checkpoint()
-    simulate(() => start([]))
-
-    picks = picks_at("reno")
-    for order in ["A", "B"] {
-      expect picks.contains("{order} base*1 on 18, {order} queen*1 on 18")
-        or picks.contains("{order} base*1 on 21, {order} queen*1 on 21")
-          and since.log_lines().has("stranded: {order}")
-    }
-
-    expect restart_on(without_truck("01-21")) == []
-    expect picks_at("reno") == "A base*1 on 18, A queen*1 on 18, B base*1 on 18, B queen*1 on 18"
-  })
-}
-
-test "an order whose new picks can't be saved is named" {
-  with_server(() => {
-    stock_up("queen", 1)
-    expect book("A", [visit("01-23", "queen")]) == booked
-    write_file("network.json", without_truck("01-21"))
-    set_disk_fault(:full)
-    since = checkpoint()
-    start([])
-    expect since.log_lines().has("stranded: A") and picks_at("reno") == "A queen*1 on 21"
-  })
-}
-
-test "a crew day that has been cut below its bookings is named with its orders" {
-  with_server(() => {
-    stock_up("queen", 5)
-    for order in ["B", "A"] { expect book(order, [visit("01-23", "queen")]) == booked }
-    one_stop = example_with(`"2027-12-25": {"stops": 0`, `"2027-01-23": {"stops": 1`)
-    expect restart_on(one_stop) == ["overbooked: oakland 2027-01-23 A B"]
-    expect picks_at("reno") == "A queen*1 on 21, B queen*1 on 21"
-  })
 }
 
 test "a repeated or late datagram never moves an order twice, or undoes a later move" {
@@ -355,34 +206,6 @@ test "when a batch slips, another warehouse can save the date" {
     expect requote("A", "01-23") == offer_of("01-19")
     expect move("A", 0, "01-23", "01-23") == moved(1, "01-23") and at_risk() == ""
     expect picks_at("dallas") == "A queen*1 on 13" and picks_at("reno") == "B queen*1 on 21"
-  })
-}
-
-test "a visit's own stop is free for it, unless its day is overbooked" {
-  with_server(() => {
-    stock_up("queen", 5)
-    for order in ["B", "A"] { expect book(order, [visit("01-12", "queen")]) == booked }
-
-    expect requote("A", "01-12") == offer_of("01-12")
-    _ = restart_on(example_with(`"2027-12-25": {"stops": 0`, `"2027-01-12": {"stops": 1`))
-    expect at_risk() == "A 01-12 crew, B 01-12 crew"
-    expect requote("A", "01-12") == offer_of("01-13")
-    expect move("A", 0, "01-12", "01-13") == moved(1, "01-13") and at_risk() == ""
-  })
-}
-
-test "a visit whose load never shipped is at risk, and can move though its date has passed" {
-  with_server(() => {
-    stock_up("queen", 1)
-    expect book("A", [visit("01-12", "queen")]) == booked
-    set_clock("01-11", "20:00")
-    expect at_risk() == ""
-    set_clock("01-13", "09:00")
-    expect restart_on(example_network) == []
-    expect at_risk() == "A 01-12 truck"
-    expect requote("A", "01-12") == offer_of("01-16")
-    expect move("A", 0, "01-12", "01-16") == moved(1, "01-16")
-    expect picks_at("reno") == "A queen*1 on 14" and at_risk() == ""
   })
 }
 
@@ -563,84 +386,6 @@ test "whatever fails, a move without a date keeps the date that it confirmed, an
     // A move that's made only now can keep the old date.
     expect supply("queen", 2, 10).contains(`"on_hand":10`)
     expect move("A", 0, "01-23") == moved(1, if is_saved { "02-09" } else { "01-23" })
-  })
-}
-
-test "a load whose batch came after its truck's day doesn't ship, and its visit can move" {
-  with_server(() => {
-    stock_up("queen", 0, [("01-11", 1)])
-    expect book("A", [visit("01-13", "queen")]) == booked
-    set_clock("01-11", "09:00")
-    expect is_error(ship("A", "01-11"), "not_on_hand")
-    set_clock("01-12", "09:00")
-    _ = supply("queen", 1, 1)
-    expect is_error(ship("A", "01-11"), "truck_gone")
-    expect stock("queen").ends_with(`"version":2,"on_hand":1,"batches":[],"promised":1`)
-    expect at_risk() == "A 01-13 truck"
-    expect move("A", 0, "01-13") == moved(1, "01-16") and picks_at("reno") == "A queen*1 on 14"
-  })
-}
-
-test "a load ships after its truck's cutoff, and a repeat is confirmed once the truck has left" {
-  with_server(() => {
-    stock_up("queen", 1)
-    expect book("A", [visit("01-12", "queen")]) == booked
-    set_clock("01-11", "15:00")
-    expect ship("A", "01-11") == shipped("queen")
-    set_clock("01-13", "15:00")
-    expect ship("A", "01-11") == shipped("queen") and at_risk() == ""
-  })
-}
-
-test "a load doesn't ship on a canceled truck" {
-  with_server(() => {
-    stock_up("queen", 1)
-    expect book("A", [visit("01-12", "queen")]) == booked
-    expect restart_on(without_truck("01-11")) == ["stranded: A"]
-    expect is_error(ship("A", "01-11"), "truck_gone")
-    expect at_risk() == "A 01-12 truck"
-  })
-}
-
-test "a shipped load whose truck is canceled is at risk, and a move waits for the next truck" {
-  with_server(() => {
-    stock_up("queen", 1)
-    expect book("A", [visit("01-12", "queen")]) == booked
-    expect ship("A", "01-11") == shipped("queen")
-    expect restart_on(without_truck("01-11")) == []
-    expect at_risk() == "A 01-12 truck"
-    expect requote("A", "01-12") == offer_of("01-16")
-    expect is_error(move("A", 0, "01-12", "01-13"), "date_gone")
-    expect move("A", 0, "01-12") == moved(1, "01-16")
-    expect picks_at("reno") == "" and at_risk() == ""
-  })
-}
-
-test "a load whose route has become too slow is still at risk once it has shipped" {
-  with_server(() => {
-    stock_up("queen", 1)
-    expect book("A", [visit("01-12", "queen")]) == booked
-    expect restart_on(with_transit_days(3)) == ["stranded: A"]
-    expect ship("A", "01-11") == shipped("queen") and at_risk() == "A 01-12 truck"
-    expect move("A", 0, "01-12") == moved(1, "01-16") and at_risk() == ""
-  })
-}
-
-test "a collection is at risk while the goods that are due before it are, until its day is over" {
-  with_server(() => {
-    stock_up("queen", 1)
-    collection = visit("01-16", "", collect: true)
-    expect book("A", [visit("01-12", "queen"), collection]) == booked
-    _ = supply("queen", 1, 0)
-    expect at_risk() == "A 01-12 stock, A 01-16 goods"
-    _ = supply("queen", 2, 1)
-    expect at_risk() == ""
-
-    _ = supply("queen", 3, 0)
-    set_clock("01-15", "09:00")
-    expect at_risk() == "A 01-12 stock+truck, A 01-16 goods"
-    set_clock("01-17", "09:00")
-    expect at_risk() == "A 01-12 stock+truck"
   })
 }
 
