@@ -68,6 +68,20 @@ test "a collection has to move before the goods that are due by it" {
   })
 }
 
+test "a collection that's over still has to move before the goods that were due by it" {
+  with_server(() => {
+    for item in ["pillow", "queen"] { stock_up(item, 1) }
+    expect book("A", [visit("01-12", "pillow"), visit("01-16", "queen", collect: true)]) == booked
+    expect ship("A", "01-14") == shipped("queen")
+    set_clock("01-18", "09:00")
+    expect at_risk() == "A 01-12 truck" and requote("A", "01-12") == offer_of("01-19")
+    expect is_error(move("A", 0, "01-12"), "collection_too_early")
+    expect move("A", 0, "01-16") == moved(1, "01-19")
+    expect move("A", 1, "01-12") == moved(2, "01-19")
+    expect picks_at("reno") == "A pillow*1 on 18" and at_risk() == ""
+  })
+}
+
 test "a move keeps the pillow that it had, though a later order is short of one" {
   with_server(() => {
     stock_up("queen", 0, [("01-20", 1)])
@@ -115,6 +129,18 @@ test "a visit whose date has passed moves to its first possible day from today" 
     expect book("A", [visit("01-12", "queen")]) == booked
     set_clock("01-13", "09:00")
     expect move("A", 0, "01-12") == moved(1, "01-16") and picks_at("reno") == "A queen*1 on 14"
+  })
+}
+
+test "a visit whose goods are at the depot can move to today until midnight" {
+  with_server(() => {
+    stock_up("queen", 1)
+    expect book("A", [visit("01-12", "queen")]) == booked
+    expect ship("A", "01-11") == shipped("queen")
+    set_clock("01-13", "23:30")
+    expect requote("A", "01-12") == offer_of("01-13") and move("A", 0, "01-12") == moved(1, "01-13")
+    set_clock("01-14", "00:30")
+    expect requote("A", "01-13") == offer_of("01-16")
   })
 }
 

@@ -3,7 +3,10 @@ import server/scenarios { checkpoint, send_sigterm, set_disk_fault, start, write
 import ../main {
   example_network, example_with, restart_on, with_server, with_transit_days, without_truck,
 }
-import ./client { book, booked, is_error, picks_at, quote, ship, shipped, stock_up, visit }
+import ./client {
+  at_risk, book, booked, is_error, move, moved, picks_at, quote, ship, shipped, stock_up, supply,
+  visit,
+}
 
 with scenarios
 
@@ -35,6 +38,19 @@ test "an order that can't be picked again is named, and is tried again at the ne
   })
 }
 
+test "a new order can take the unit that would have saved a stranded one" {
+  with_server(() => {
+    stock_up("queen", 0, [("01-20", 1)])
+    expect book("A", [visit("01-23", "queen")]) == booked
+    expect restart_on(without_truck("01-21")) == ["stranded: A"]
+    _ = supply("queen", 1, 1, [("01-20", 1)])
+    expect book("B", [visit("01-12", "queen")]) == booked
+    expect restart_on(without_truck("01-21")) == ["stranded: A"]
+    expect move("A", 0, "01-23") == moved(1, "01-26")
+    expect picks_at("reno") == "B queen*1 on 11, A queen*1 on 25"
+  })
+}
+
 test "a load that's no longer in time is picked again, and one that has shipped isn't" {
   with_server(() => {
     stock_up("queen", 1)
@@ -55,6 +71,18 @@ test "a crew day that has been cut below its bookings is named with its orders" 
     one_stop = example_with(`"2027-12-25": {"stops": 0`, `"2027-01-23": {"stops": 1`)
     expect restart_on(one_stop) == ["overbooked: oakland 2027-01-23 A B"]
     expect picks_at("reno") == "A queen*1 on 21, B queen*1 on 21"
+  })
+}
+
+test "an order stays with its depot when that stops serving its postal code" {
+  with_server(() => {
+    stock_up("queen", 1)
+    expect book("A", [visit("01-12", "queen")]) == booked
+    expect restart_on(example_with(`"941", `, "")) == [] and at_risk() == ""
+    expect is_error(quote("queen"), "not_served")
+    expect book("A", [visit("01-12", "queen")]) == booked
+    expect move("A", 0, "01-12", "01-30") == moved(1, "01-30")
+    expect picks_at("reno") == "A queen*1 on 28"
   })
 }
 

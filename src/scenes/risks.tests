@@ -5,7 +5,7 @@ import ../main {
   without_truck,
 }
 import ./client {
-  at_risk, book, booked, is_error, move, moved, offer_of, picks_at, requote, ship, shipped,
+  at_risk, book, booked, is_error, move, moved, offer_of, picks_at, requote, ship, shipped, stock,
   stock_up, supply, visit,
 }
 
@@ -78,5 +78,32 @@ test "a collection is at risk while the goods that are due before it are, until 
     expect at_risk() == "A 01-12 stock+truck, A 01-16 goods"
     set_clock("01-17", "09:00")
     expect at_risk() == "A 01-12 stock+truck"
+  })
+}
+
+test "a late shipped load puts its visit and a later collection at risk only through its day" {
+  with_server(() => {
+    stock_up("queen", 1)
+    expect book("A", [visit("01-12", "queen"), visit("01-16", "", collect: true)]) == booked
+    expect ship("A", "01-11") == shipped("queen")
+    expect restart_on(with_transit_days(8)) == []
+    expect at_risk() == "A 01-12 truck, A 01-16 goods"
+    set_clock("01-12", "23:59")
+    expect at_risk() == "A 01-12 truck, A 01-16 goods"
+    set_clock("01-13", "00:00")
+    expect at_risk() == "" and requote("A", "01-12") == offer_of("01-19")
+  })
+}
+
+test "a visit isn't listed for sharing a load with one that's short, though that load can't ship" {
+  with_server(() => {
+    stock_up("pillow", 1)
+    stock_up("queen", 0, [("01-11", 1)])
+    expect book("A", [visit("01-12", "pillow"), visit("01-13", "queen")]) == booked
+    _ = supply("queen", 1, 0)
+    expect at_risk() == "A 01-13 stock"
+    expect is_error(ship("A", "01-11"), "not_on_hand")
+    expect stock("pillow").ends_with(`"on_hand":1,"batches":[],"promised":1`)
+    expect is_error(move("A", 0, "01-13"), "date_gone")
   })
 }

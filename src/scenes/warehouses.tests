@@ -1,7 +1,7 @@
 // Stock counts and shipments.
 import tasks
 import server/scenarios { power_loss, set_disk_fault, start }
-import ../main { restart_on, set_clock, with_server, without_truck }
+import ../main { example_network, restart_on, set_clock, with_server, without_truck }
 import ./client {
   at_risk, book, booked, cancel, is_error, move, moved, picks_at, send, ship, shipped, stock,
   stock_up, supply, visit, warehouse,
@@ -70,6 +70,17 @@ test "a load doesn't ship on a canceled truck" {
     expect restart_on(without_truck("01-11")) == ["stranded: A"]
     expect is_error(ship("A", "01-11"), "truck_gone")
     expect at_risk() == "A 01-12 truck"
+  })
+}
+
+test "a load ships once its canceled truck is restored" {
+  with_server(() => {
+    stock_up("queen", 1)
+    expect book("A", [visit("01-12", "queen")]) == booked
+    expect restart_on(without_truck("01-11")) == ["stranded: A"]
+    expect is_error(ship("A", "01-11"), "truck_gone")
+    expect restart_on(example_network) == [] and at_risk() == ""
+    expect ship("A", "01-11") == shipped("queen")
   })
 }
 
