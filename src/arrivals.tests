@@ -38,8 +38,9 @@ test "a load counts for its own visit, and no new schedule brings it sooner" {
   expect desk.arrivals() == [8, 0]
   desk.edit_network(`"transit_days": 5`, `"transit_days": 2`)
   expect desk.arrivals() == [8, 0]
-  desk.edit_network(`"transit_days": 5`, `"transit_days": 7`)
+  desk.edit_network(`"transit_days": 2`, `"transit_days": 7`)
   expect desk.arrivals() == [10, 0]
+  desk.restore_network()
   desk.drop_the_dallas_route()
   desk.now += 72h
   expect desk.arrivals() == [8, 0]

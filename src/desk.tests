@@ -15,9 +15,14 @@ import ./shelves { Batch, Shelf }
 import ./state { State, Visit }
 import ./stranded
 
-pub const example_network: Str = embed "../example/network.json"
+const example_network: Str = embed "../example/network.json"
 
-pub data Desk { network: Network, state: State, now: Moment }
+pub data Desk {
+  network: Network,
+  state: State,
+  now: Moment,
+  network_text: Text = example_network,  // with the edits so far
+}
 
 // It starts on Monday, March 1, at 9 in the morning in California, with empty shelves.
 pub fn Desk.new() -> Desk {
@@ -28,19 +33,24 @@ pub fn Desk.new() -> Desk {
   }
 }
 
+// This and the helpers that call it add to the earlier edits.
+pub fn Desk.edit_network(edit self, from: Str, to: Str) {
+  expect @network_text.contains(from)
+  @network_text = @network_text.replace(from, to)
+  @network = read_network(@network_text)
+}
+
+pub fn Desk.restore_network(edit self) {
+  @network_text = example_network
+  @network = read_network(example_network)
+}
+
 pub fn Desk.look_ahead(edit self, days: Horizon) {
-  @network = read_network(example_network.replace(`"items"`, "\"horizon_days\": {days}, \"items\""))
+  @edit_network(`"items"`, "\"horizon_days\": {days}, \"items\"")
 }
 
 pub fn Desk.move_reno_to(edit self, time_zone: Str, cutoff: Str) {
-  clock = "{time_zone}\", \"cutoff\": \"{cutoff}"
-  @network = read_network(example_network.replace(`America/Los_Angeles", "cutoff": "14:00`, clock))
-}
-
-// Goes back to the example network, with one edit.
-pub fn Desk.edit_network(edit self, from: Str, to: Str) {
-  expect example_network.contains(from)
-  @network = read_network(example_network.replace(from, to))
+  @edit_network(`America/Los_Angeles", "cutoff": "14:00`, "{time_zone}\", \"cutoff\": \"{cutoff}")
 }
 
 pub fn Desk.close_reno(edit self, days: [Int]) {
@@ -51,7 +61,7 @@ pub fn Desk.slow_reno(edit self, transit_days: Int) {
   @edit_network(`"transit_days": 1`, "\"transit_days\": {transit_days}")
 }
 
-pub fn read_network(text: Str) -> Network {
+fn read_network(text: Str) -> Network {
   file = json.decode_strict<NetworkFile>(text) catch e { panic("{e}") }
   Network(file) catch e { panic("{e.message}") }
 }

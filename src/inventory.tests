@@ -170,17 +170,16 @@ test "shipping the orders on one page doesn't hide the rest of their goods" {
 
 // A desk that also sells this many items, named "0", "1" and so on, with plenty of each.
 fn desk_with_items(count: Size) -> Desk {
-  var office = Desk()
+  var desk = Desk()
   names = List.filled_by(count, item => "\"{item}\", ").join("")
-  office.network =
-    desk.read_network(desk.example_network.replace(`"items": [`, "\"items\": [{names}"))
-  for item in 0..count { office.stock("reno", "{item}", 99) }
-  office
+  desk.edit_network(`"items": [`, "\"items\": [{names}")
+  for item in 0..count { desk.stock("reno", "{item}", 99) }
+  desk
 }
 
 test "a warehouse sees each pick once, whatever it ships between pages" {
   simulate(() => {
-    var office = desk_with_items(30), expected = List<(Text, Text)>()
+    var desk = desk_with_items(30), expected = List<(Text, Text)>()
     for order in 0..8 {
       // Each of these Saturdays has a truck of its own.
       visits = [6, 13, 20][Sim.below(3)..].first_items(1 + Sim.below(2)).map(day => {
@@ -188,7 +187,7 @@ test "a warehouse sees each pick once, whatever it ships between pages" {
         visit(day, items.join(" "))
       })
 
-      office.book("{order}", visits)
+      desk.book("{order}", visits)
       for each in visits {
         for item, _ in each.basket { expected.push(("{order}", item)) }
       }
@@ -196,11 +195,11 @@ test "a warehouse sees each pick once, whatever it ships between pages" {
 
     var query = PickQuery { warehouse: "reno", through: march(31) }, seen = List<(Text, Text)>()
     loop {
-      page = list_picks(office.network, office.state, query)
+      page = list_picks(desk.network, desk.state, query)
       expect not page.picks.is_empty()
       for pick in page.picks {
         seen.push((pick.order, pick.item))
-        if Sim.below(4) == 0 { office.ship(pick.order, pick.truck) }
+        if Sim.below(4) == 0 { desk.ship(pick.order, pick.truck) }
       }
 
       query.cursor = page.next else break

@@ -1005,7 +1005,7 @@ fn Game.pass_time(edit self) {
 
 fn Game.new() -> Game {
   var game = Game { desk: Desk() }
-  game.desk.network = desk.read_network(usual_network)
+  game.desk.network = network_with([])
   for site in Site.all {
     for item in items { game.restock(site, item) }
   }

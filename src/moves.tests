@@ -160,6 +160,7 @@ test "a move without a date goes as far as the horizon, and not back inside it" 
   var desk = desk_with(1, [visit(13, "queen")])
   desk.look_ahead(11)
   expect desk.move_on("a", 13) fails :date_gone
+  desk.restore_network()
   desk.look_ahead(12)
   expect desk.move_on("a", 13) == 13
 }

@@ -1,5 +1,5 @@
 // quotes.tests describes the example network.
-import ./desk { Desk, example_network, march, read_network, visit }
+import ./desk { Desk, march, visit }
 
 // The first page, as in "a 6 stock+truck".
 fn Desk.at_risk(self) -> Text {
@@ -78,8 +78,7 @@ test "a late load puts a later collection at risk, after its other causes, and a
   desk.ship("a", march(4))
   desk.edit_network(`"stops": 8`, `"stops": 0`)
   expect desk.at_risk() == "a 6 crew, a 13 crew"
-  desk.network =
-    read_network(example_network.replace(`"stops": 8`, `"stops": 0`).replace("07-05", "03-04"))
+  desk.close_reno([4])
   expect desk.at_risk() == "a 6 truck+crew, a 13 crew+goods"
 }
 

@@ -1,6 +1,4 @@
-import json
 import ./desk { Desk, march, visit }
-import ./network { NetworkFile }
 
 // The first tests break each rule in `State.rules` on purpose, which the requests never do.
 
@@ -148,31 +146,32 @@ test "a cancel has to free its stop" {
 }
 
 fn Desk.missing_after_renaming(self, name: Str) -> Name? {
-  renamed = desk.example_network.replace("\"{name}\"", `"renamed"`)
-  @state.name_missing_from(Network(json.decode<NetworkFile>(renamed)), @now)
+  var renamed = copy self
+  renamed.edit_network("\"{name}\"", `"renamed"`)
+  @state.name_missing_from(renamed.network, @now)
 }
 
 test "a name can leave the network only once no open order uses it" {
   name = each("reno", "queen", "oakland")
   (is_shipped, is_canceled, is_past) = (each(false, true), each(false, true), each(false, true))
-  var office = Desk()
-  office.stock("reno", "queen", 1)
-  office.book("a", [visit(2, "queen")])
-  if is_shipped { office.ship("a", march(1)) }
-  if is_canceled { office.cancel("a") }
-  if is_past { office.now += 72h }
+  var desk = Desk()
+  desk.stock("reno", "queen", 1)
+  desk.book("a", [visit(2, "queen")])
+  if is_shipped { desk.ship("a", march(1)) }
+  if is_canceled { desk.cancel("a") }
+  if is_past { desk.now += 72h }
 
   // Goods that haven't shipped use all three names, and a visit that's still to come uses its
   // depot.
   is_used = not is_canceled and (not is_shipped or name == "oakland" and not is_past)
   expected: Name? = if is_used { name } else { none }
-  expect office.missing_after_renaming(name) == expected
+  expect desk.missing_after_renaming(name) == expected
 }
 
 test "a depot can't leave the network while an overdue order's goods still have to go there" {
-  var office = Desk()
-  office.stock("reno", "queen", 1)
-  office.book("a", [visit(2, "queen")])
-  office.now += 72h
-  expect office.missing_after_renaming("oakland") == "oakland"
+  var desk = Desk()
+  desk.stock("reno", "queen", 1)
+  desk.book("a", [visit(2, "queen")])
+  desk.now += 72h
+  expect desk.missing_after_renaming("oakland") == "oakland"
 }

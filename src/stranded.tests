@@ -1,5 +1,5 @@
 // quotes.tests describes the example network.
-import ./desk { Desk, example_network, march, read_network, visit }
+import ./desk { Desk, march, visit }
 
 test "a truck that the order has shipped a load for is passed over" {
   var desk = Desk()
@@ -34,8 +34,8 @@ test "only the late visit's units leave a shared pick, even once its bundle has 
   var desk = Desk()
   for item in ["twin", "pillow"] { desk.stock("reno", item, 3) }
   desk.book("a", [visit(9, "twin-set"), visit(10, "pillow*2")])
-  desk.network =
-    read_network(example_network.replace("twin-set", "renamed").replace(`days": 1`, `days": 2`))
+  desk.edit_network("twin-set", "renamed")
+  desk.slow_reno(2)
   expect desk.restart() == []
   expect desk.picks("a") == "reno 4 pillow*1, reno 4 twin*1, reno 8 pillow*2"
 }
@@ -56,8 +56,7 @@ test "a visit is picked again though its crew is full and it's now beyond the ho
   var desk = Desk()
   desk.stock("reno", "queen", 2)
   for order in ["a", "b"] { desk.book(order, [visit(30, "queen")]) }
-  desk.network = read_network(
-    example_network.replace("07-05", "03-29").replace(`"items"`, `"horizon_days": 1, "items"`)
-  )
+  desk.close_reno([29])
+  desk.look_ahead(1)
   expect desk.restart() == [] and desk.picks("a") == "reno 25 queen*1"
 }

@@ -50,11 +50,11 @@ test "a batch isn't blamed if the units that came before it are enough" {
 }
 
 test "a batch isn't blamed if another warehouse's shelf gives the same date" {
-  var office = Desk()
-  office.network = desk.read_network(desk.example_network.replace(`days": 5`, `days": 6`))
-  office.stock("reno", "queen", 0, [(6, 1)])
-  office.stock("dallas", "queen", 1)
-  expect office.why("queen") == "2 truck, 6 transit"
+  var desk = Desk()
+  desk.edit_network(`"transit_days": 5`, `"transit_days": 6`)
+  desk.stock("reno", "queen", 0, [(6, 1)])
+  desk.stock("dallas", "queen", 1)
+  expect desk.why("queen") == "2 truck, 6 transit"
 }
 
 // Reno's truck of the 4th arrives on the 5th and Dallas's on the 8th, but both are for the 9th.
