@@ -14,7 +14,7 @@ import ./network { Network, NetworkFile }
 import ./orders
 import ./protocol { Move, MoveReport, Risk, Shipment, VisitAtRisk }
 import ./risks
-import ./shelves { Batch, Shelf }
+import ./shelves { Shelf }
 import ./state { Visit }
 import ./waits { Blocker, Cause, Wait }
 
@@ -87,6 +87,8 @@ fn units_needed(basket: Basket, item: Str) -> Int {
   in_bundles + (basket.get(item) else 0)
 }
 
+fn site_named(name: Str) -> Site { Site.from_name(name) else panic("not a warehouse") }
+
 fn day_of(date: time.Date) -> Int { time.days_between(march(1), date) }
 fn date_at(day: Int) -> time.Date { march(1).plus_days(day) else panic("not a date") }
 
@@ -122,16 +124,21 @@ fn network_with(upsets: [Upset]) -> Network {
   Network(file)
 }
 
-// Stock on hand and batches have no order or visit. Stock on hand has no day either.
-data Entry { site: Site, item: Text, day: Int?, units: Int, order: Text? = none, visit: Int = 0 }
+data Batch { site: Site, item: Text, ready: Int, units: Int }
+
+// The units of an item that go on the truck of one day, for the order's visit on another.
+data Pick { order: Text, visit: Int, site: Site, truck: Int, item: Text, units: Int }
+
 data Stop { order: Text, depot: Depot, day: Int, collect: Bool, basket: Basket }
 
 // A pick that has shipped, and when it was then due at the depot.
-data Shipped { pick: Entry, arrival: Int }
+data Shipped { pick: Pick, arrival: Int }
 
 data Model {
   hour: Int = 17,
-  entries: List<Entry> = [],
+  on_hand: Map<(Site, Text), Int> = Map(),
+  batches: List<Batch> = [],
+  picks: List<Pick> = [],
   stops: List<Stop> = [],
   shipped: List<Shipped> = [],
   upsets: List<Upset> = [],
@@ -172,14 +179,18 @@ fn Model.today(self, site: Site) -> Int { @local_hour(site) / 24 }
 // No order is for a later day than this, at any depot.
 fn Model.last_day(self) -> Int { @today(:dallas) + horizon }
 
+// An overdue batch doesn't count, but a pick whose truck has gone does.
 fn Model.balance(self, site: Site, item: Str, day: Int) -> Int {
-  @entries.sum(entry => {
-    if entry.site != site or entry.item != item { return 0 }
-    due = entry.day else return entry.units
-    if due > day { return 0 }
-    if entry.order is not none { return -entry.units }
-    if due < @today(site) { 0 } else { entry.units }
+  made = @batches.sum(batch => {
+    is_in = batch.site == site and batch.item == item and @today(site) <= batch.ready <= day
+    if is_in { batch.units } else { 0 }
   })
+
+  taken = @picks.sum(pick => {
+    if pick.site == site and pick.item == item and pick.truck <= day { pick.units } else { 0 }
+  })
+
+  @on_hand[(site, item)] + made - taken
 }
 
 fn Model.can_catch(self, site: Site, depot: Depot, truck: Int, delivery: Int) -> Bool {
@@ -404,10 +415,10 @@ fn Model.pick(edit self, order: Str, depot: Depot, item: Str, units: Int, visit:
     for truck in reverse 0..visit {
       if missing == 0 or not @can_catch(site, depot, truck, visit) { continue }
       share = min(missing, @spare(site, item, truck))
-      pick = Entry { site, item, day: truck, units: share, order, visit }
+      pick = Pick { order, visit, site, truck, item, units: share }
       if @shipped.any(gone => is_same_load(gone.pick, pick)) { continue }
       if share > 0 {
-        @entries.push(pick)
+        @picks.push(pick)
         missing -= share
       }
 
@@ -422,26 +433,25 @@ fn Model.depot_of(self, order: Str) -> Depot {
   @stops.first_where(stop => stop.order == order)?.depot else panic("not an order")
 }
 
-fn Model.is_stranded(self, entry: Entry) -> Bool {
-  depot = @depot_of(entry.order else return false)
-  truck = entry.day else panic("a pick has a truck")
-  truck >= @today(entry.site)
-    and (not @has_truck(entry.site, depot, truck)
-      or truck + @transit(entry.site, depot) > entry.visit)
+fn Model.is_stranded(self, pick: Pick) -> Bool {
+  depot = @depot_of(pick.order)
+  pick.truck >= @today(pick.site)
+    and (not @has_truck(pick.site, depot, pick.truck)
+      or pick.truck + @transit(pick.site, depot) > pick.visit)
 }
 
 // Returns the orders that stay stranded.
 fn Model.pick_again(edit self) -> List<Text> {
   var orders = List<Text>(), named = List<Text>()
-  loads = @entries.filter(entry => @is_stranded(entry))
-  for load in loads.sorted_by(entry => (entry.day else 0, entry.order else "")) {
-    orders.push_unique(load.order else "")
+  stranded = @picks.filter(pick => @is_stranded(pick))
+  for pick in stranded.sorted_by(pick => (pick.truck, pick.order[..])) {
+    orders.push_unique(pick.order)
   }
 
   for order in orders {
-    lost = loads.filter(load => load.order == order).sorted_by(load => load.visit)
+    lost = stranded.filter(pick => pick.order == order).sorted_by(pick => pick.visit)
     var draft = copy self, is_placed = true
-    draft.entries.retain(entry => not lost.has(entry))
+    draft.picks.retain(pick => not lost.has(pick))
     for pick in lost {
       if not draft.pick(order, @depot_of(order), pick.item, pick.units, pick.visit) {
         is_placed = false
@@ -479,7 +489,7 @@ fn Model.stops_of(self, order: Str) -> List<Stop> { @stops.filter(stop => stop.o
 
 // It was due by `day` when it shipped, and its truck or a later one still gets it there by then.
 fn Model.is_there_by(self, gone: Shipped, depot: Depot, day: Int) -> Bool {
-  (site, truck) = (gone.pick.site, gone.pick.day else panic("a pick has a truck"))
+  (site, truck) = (gone.pick.site, gone.pick.truck)
   has_outlived_route = not @sites(depot).has(site) and truck < @today(site)
   gone.arrival <= day
     and (has_outlived_route or any next in truck..day {
@@ -505,27 +515,29 @@ fn Model.collects_too_early(self, order: Str, from: Int, to: Int) -> Bool {
   }))
 }
 
-fn Model.is_short(self, pick: Entry) -> Bool { @balance(pick.site, pick.item, pick.day else 0) < 0 }
+fn Model.is_short(self, pick: Pick) -> Bool { @balance(pick.site, pick.item, pick.truck) < 0 }
 
-fn Model.is_off_schedule(self, pick: Entry) -> Bool {
-  @is_stranded(pick) or (pick.day else 0) < @today(pick.site)
+fn Model.is_off_schedule(self, pick: Pick) -> Bool {
+  @is_stranded(pick) or pick.truck < @today(pick.site)
+}
+
+fn Model.picks_for(self, order: Str, visit: Int) -> List<Pick> {
+  @picks.filter(pick => pick.order == order and pick.visit == visit)
 }
 
 // Returns none if the date can't be kept.
 fn Model.after_move(self, order: Str, from: Int, to: Int) -> Model? {
-  sound_and_in_time = @entries.filter(entry => {
-    entry.order == order
-      and entry.visit == from
-      and not @is_short(entry)
-      and not @is_off_schedule(entry)
-      and (entry.day else 0) + @transit(entry.site, @depot_of(order)) <= to
+  sound_and_in_time = @picks_for(order, from).filter(pick => {
+    not @is_short(pick)
+      and not @is_off_schedule(pick)
+      and pick.truck + @transit(pick.site, @depot_of(order)) <= to
   })
 
   @after_move_keeping([], order, from, to)
     else @after_move_keeping(sound_and_in_time, order, from, to)
 }
 
-fn Model.after_move_keeping(self, kept: [Entry], order: Str, from: Int, to: Int) -> Model? {
+fn Model.after_move_keeping(self, kept: [Pick], order: Str, from: Int, to: Int) -> Model? {
   depot = @depot_of(order)
   if not (0 <= to - @today(depot.clock) <= horizon) { return none }
 
@@ -548,11 +560,10 @@ fn Model.after_move_keeping(self, kept: [Entry], order: Str, from: Int, to: Int)
     gone.pick.visit = to
   }
 
-  lost =
-    @entries.filter(entry => entry.order == order and entry.visit == from and not kept.has(entry))
-  after.entries.retain(entry => not lost.has(entry))
-  for edit entry in after.entries {
-    if kept.has(entry) { entry.visit = to }
+  lost = @picks_for(order, from).filter(pick => not kept.has(pick))
+  after.picks.retain(pick => not lost.has(pick))
+  for edit pick in after.picks {
+    if kept.has(pick) { pick.visit = to }
   }
 
   for pick in lost {
@@ -563,7 +574,7 @@ fn Model.after_move_keeping(self, kept: [Entry], order: Str, from: Int, to: Int)
 }
 
 fn Model.leaves_nobody_shorter(self, before: Model) -> Bool {
-  @entries.filter(entry => not before.entries.has(entry)).all(pick => {
+  @picks.filter(pick => not before.picks.has(pick)).all(pick => {
     every day in @today(pick.site)..=@last_day() {
       @balance(pick.site, pick.item, day) >= min(before.balance(pick.site, pick.item, day), 0)
     }
@@ -573,7 +584,7 @@ fn Model.leaves_nobody_shorter(self, before: Model) -> Bool {
 fn Model.at_risk(self) -> List<VisitAtRisk> {
   var visits = List<VisitAtRisk>()
   for stop in @stops.sorted_by(stop => (stop.day, stop.order[..])) {
-    picks = @entries.filter(entry => entry.order == stop.order and entry.visit == stop.day)
+    picks = @picks_for(stop.order, stop.day)
     is_ahead = stop.day >= @today(stop.depot.clock)
     var causes = List<Risk>()
     if picks.any(pick => @is_short(pick)) { causes.push(:stock) }
@@ -615,15 +626,13 @@ type Sent =
   | move(Move, time.Date)
 
 fn Game.restock(edit self, site: Site, item: Str) {
-  @model.entries.retain(
-    entry => entry.site != site or entry.item != item or entry.order is not none
-  )
   var shelf = Shelf { on_hand: Sim.below(6) }
-  @model.entries.push(Entry { site, item, day: none, units: shelf.on_hand })
+  @model.on_hand[(site, item)] = shelf.on_hand
+  @model.batches.retain(batch => batch.site != site or batch.item != item)
   for _ in 0..Sim.below(3) {
-    (day, units) = (@model.today(site) - 1 + Sim.below(horizon), 1 + Sim.below(6))
-    shelf.batches.push(Batch { ready: date_at(day), units })
-    @model.entries.push(Entry { site, item, day, units })
+    (ready, units) = (@model.today(site) - 1 + Sim.below(horizon), 1 + Sim.below(6))
+    shelf.batches.push(shelves.Batch { ready: date_at(ready), units })
+    @model.batches.push(Batch { site, item, ready, units })
   }
 
   @desk.state.put_shelf(site.name, item, shelf)
@@ -700,19 +709,17 @@ fn Game.book(edit self, depot: Depot, visits: [Visit]) {
   @desk.book(order, visits, depot.postal_code)
   @sent.push(:booking(order, depot, copy visits))
 
-  var picks = List<Entry>()
-  for pick in @desk.state.picks_of(order) {
-    site = Site.from_name(pick.warehouse) else panic("not a warehouse")
-    expect pick.depot == depot.name
-    picks.push(Entry { site, item: pick.item, day: day_of(pick.truck), units: pick.units, order })
-  }
+  picks = @desk.state.picks_of(order)
+  expect picks.all(pick => pick.depot == depot.name)
 
   // Each visit's goods are on trucks that can be caught, and that arrive in time.
   for at, visit in visits {
     day = day_of(visit.date)
     expect before.can_deliver(depot, visit.basket, visit.collect, day)
     @model.stops.push(Stop { order, depot, day, collect: visit.collect, basket: visit.basket })
-    in_time = picks.filter(pick => before.can_catch(pick.site, depot, pick.day else 0, day))
+    in_time = picks.filter(
+      pick => before.can_catch(site_named(pick.warehouse), depot, day_of(pick.truck), day)
+    )
     for item in items {
       expect in_time.sum(pick => if pick.item == item { pick.units } else { 0 })
         >= visits[..=at].sum(each => units_needed(each.basket, item))
@@ -730,17 +737,17 @@ fn Game.book(edit self, depot: Depot, visits: [Visit]) {
 
   @compare_picks(order)
   for pick in picks {
-    for day in (pick.day else 0)..=before.last_day() {
-      expect @model.balance(pick.site, pick.item, day) >= 0
+    for day in day_of(pick.truck)..=before.last_day() {
+      expect @model.balance(site_named(pick.warehouse), pick.item, day) >= 0
     }
   }
 }
 
 fn Game.compare_picks(self, order: Name) {
   var expected = Map<(Text, Int, Text), Int>(), found = Map<(Text, Int, Text), Int>()
-  for entry in @model.entries {
-    if entry.order != order { continue }
-    expected.get_or_insert((entry.site.name, entry.day else 0, entry.item), 0) += entry.units
+  for pick in @model.picks {
+    if pick.order != order { continue }
+    expected.get_or_insert((pick.site.name, pick.truck, pick.item), 0) += pick.units
   }
 
   for pick in @desk.state.picks_of(order) {
@@ -779,73 +786,60 @@ fn Game.cancel(edit self) {
   order: Name = "{1 + Sim.below(@orders)}"
   @desk.cancel(order)
   @canceled.add(order)
-  @model.entries.retain(entry => entry.order != order)
+  @model.picks.retain(pick => pick.order != order)
   @model.stops.retain(stop => stop.order != order)
 }
 
 // Ships any load, if its truck is there and the shelf has it.
 fn Game.ship(edit self) {
-  picks = @model.entries.filter(entry => entry.order is not none)
-  if picks.is_empty() { return }
-  first = sim.one_of(picks)
-  load = @model.entries.filter(entry => is_same_load(entry, first))
-  (order, truck) = (first.order else "", date_at(first.day else 0))
-  depot = @model.depot_of(order)
-  if day_of(truck) < @model.today(first.site)
-      or not @model.has_truck(first.site, depot, day_of(truck)) {
-    expect @desk.ship(order, truck, first.site.name) fails :truck_gone
+  if @model.picks.is_empty() { return }
+  first = sim.one_of(@model.picks)
+  Pick { order, site, truck, .. } = first
+  load = @model.picks.filter(pick => is_same_load(pick, first))
+  (depot, date) = (@model.depot_of(order), date_at(truck))
+  if truck < @model.today(site) or not @model.has_truck(site, depot, truck) {
+    expect @desk.ship(order, date, site.name) fails :truck_gone
     return
   }
 
-  on_hand = load.map(pick => {
-    @model.entries.sum(entry => {
-      if entry.site == pick.site and entry.item == pick.item and entry.day is none {
-        entry.units
-      } else {
-        0
-      }
-    }) - units_in(load, pick.item)
-  })
-
-  if on_hand.any(left => left < 0) {
-    expect @desk.ship(order, truck, first.site.name) fails :not_on_hand
+  if load.any(pick => @model.on_hand[(site, pick.item)] < units_in(load, pick.item)) {
+    expect @desk.ship(order, date, site.name) fails :not_on_hand
     return
   }
 
   is_needed_sooner = load.any(pick => {
-    any day in @model.today(pick.site)..day_of(truck) {
-      @model.balance(pick.site, pick.item, day) < units_in(load, pick.item)
+    any day in @model.today(site)..truck {
+      @model.balance(site, pick.item, day) < units_in(load, pick.item)
     }
   })
 
   if is_needed_sooner {
-    expect @desk.ship(order, truck, first.site.name) fails :needed_sooner
+    expect @desk.ship(order, date, site.name) fails :needed_sooner
     return
   }
 
   // Shipping a load never hides that it will be late.
   late = @visits_at_risk_for(:truck)
-  @desk.ship(order, truck, first.site.name)
+  @desk.ship(order, date, site.name)
   expect @visits_at_risk_for(:truck) == late
 
-  @sent.push(:shipment(order, truck, first.site))
-  arrival = day_of(truck) + @model.transit(first.site, depot)
-  for pick in load { @model.shipped.push(Shipped { pick, arrival }) }
-
-  @compare_receipt(order, truck, first.site)
-  @model.entries.retain(entry => not is_same_load(entry, first))
+  @sent.push(:shipment(order, date, site))
+  @model.picks.retain(pick => not load.has(pick))
   for pick in load {
-    @model.entries.push(Entry { site: pick.site, item: pick.item, day: none, units: -pick.units })
+    @model.on_hand[(site, pick.item)] -= pick.units
+    @model.shipped.push(Shipped { pick, arrival: truck + @model.transit(site, depot) })
   }
+
+  @compare_receipt(order, date, site)
 }
 
-// A load has an entry for each visit, so an item may be in it twice.
-fn units_in(load: [Entry], item: Str) -> Int {
+// A load has a pick for each visit, so an item may be in it twice.
+fn units_in(load: [Pick], item: Str) -> Int {
   load.sum(pick => if pick.item == item { pick.units } else { 0 })
 }
 
-fn is_same_load(a: Entry, b: Entry) -> Bool {
-  a.order == b.order and a.site == b.site and a.day == b.day
+fn is_same_load(a: Pick, b: Pick) -> Bool {
+  a.order == b.order and a.site == b.site and a.truck == b.truck
 }
 
 // The model ignores a late copy, so the server has to as well.
@@ -876,7 +870,7 @@ fn Game.repeat(edit self) {
 fn Game.compare_receipt(self, order: Name, truck: time.Date, site: Site) {
   var expected = Map<Name, Int>()
   for Shipped { pick, .. } in @model.shipped {
-    if pick.order == order and pick.site == site and pick.day == day_of(truck) {
+    if pick.order == order and pick.site == site and pick.truck == day_of(truck) {
       expected.get_or_insert(pick.item, 0) += pick.units
     }
   }
@@ -985,10 +979,8 @@ fn Game.audit(self) {
   for site in Site.all {
     for item in items {
       report = inventory.report(@desk.network, @desk.state, site.name, item, @desk.now)
-      entries = @model.entries.filter(entry => entry.site == site and entry.item == item)
-      expect report.on_hand == entries.sum(entry => if entry.day is none { entry.units } else { 0 })
-      expect report.promised
-        == entries.sum(entry => if entry.order is none { 0 } else { entry.units })
+      expect report.on_hand == @model.on_hand[(site, item)]
+      expect report.promised == units_in(@model.picks.filter(pick => pick.site == site), item)
       short_on = List
         .filled_by(@model.last_day() - @model.today(site) + 1, at => @model.today(site) + at)
         .first_where(day => @model.balance(site, item, day) < 0)
