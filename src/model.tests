@@ -131,6 +131,8 @@ data Pick { order: Text, visit: Int, site: Site, truck: Int, item: Text, units: 
 
 data Stop { order: Text, depot: Depot, day: Int, collect: Bool, basket: Basket }
 
+fn Stop.is_for(self, order: Str, day: Int) -> Bool { @order == order and @day == day }
+
 // A pick that has shipped, and when it was then due at the depot.
 data Shipped { pick: Pick, arrival: Int }
 
@@ -267,46 +269,38 @@ fn Model.first_visit(self, depot: Depot, basket: Basket, together: Int) -> Visit
   none
 }
 
-// The first day on which enough of an item is free, anywhere, for a delivery on `together`.
-fn Model.day_in_stock(self, depot: Depot, basket: Basket, item: Str, together: Int) -> Int {
-  @first_day(depot, day => {
-    Site.all.sum(site => @free_from(site, depot, item, day, together)) >= units_needed(basket, item)
-  }) else panic("no stock")
+// The units of an item that a basket needs. Only those that are free by `free_by` can meet it.
+data Demand { depot: Depot, item: Text, units: Int, free_by: Int }
+
+fn Model.demand(self, depot: Depot, basket: Basket, item: Str) -> Demand {
+  Demand { depot, item, units: units_needed(basket, item), free_by: @last_day() }
 }
 
-// The units that are free on `day`, and that the crew can have by `delivery`.
-fn Model.free_from(self, site: Site, depot: Depot, item: Str, day: Int, delivery: Int) -> Int {
-  min(max(@spare(site, item, day), 0), @most_from(site, depot, item, delivery))
+// The units at one warehouse that can meet the demand, and that the crew can have by `delivery`.
+fn Model.free_from(self, site: Site, demand: Demand, delivery: Int) -> Int {
+  free = max(@spare(site, demand.item, demand.free_by), 0)
+  min(free, @most_from(site, demand.depot, demand.item, delivery))
+}
+
+fn Model.can_meet(self, demand: Demand, delivery: Int) -> Bool {
+  Site.all.sum(site => @free_from(site, demand, delivery)) >= demand.units
+}
+
+// The first day on which enough of the item is free, anywhere, for a delivery on `together`.
+fn Model.day_in_stock(self, demand: Demand, together: Int) -> Int {
+  @first_day(demand.depot, day => @can_meet(Demand { ..demand, free_by: day }, together))
+    else panic("no stock")
 }
 
 // The units that the crew can have on the day of `arrival`, leaving out those that would only just
-// make it and aren't yet free on `day`. None count that aren't free by `limit`.
-fn Model.ready_from(
-  self,
-  site: Site,
-  depot: Depot,
-  item: Str,
-  day: Int,
-  arrival: Int,
-  limit: Int,
-) -> Int {
-  max(
-    @free_from(site, depot, item, limit, arrival - 1),
-    @free_from(site, depot, item, min(day, limit), arrival),
-  )
+// make it and aren't yet free on `day`.
+fn Model.ready_from(self, site: Site, demand: Demand, arrival: Int, day: Int) -> Int {
+  so_far = Demand { ..demand, free_by: min(day, demand.free_by) }
+  max(@free_from(site, demand, arrival - 1), @free_from(site, so_far, arrival))
 }
 
-fn Model.lacks(
-  self,
-  depot: Depot,
-  basket: Basket,
-  item: Str,
-  day: Int,
-  arrival: Int,
-  limit: Int,
-) -> Bool {
-  Site.all.sum(site => @ready_from(site, depot, item, day, arrival, limit))
-    < units_needed(basket, item)
+fn Model.is_ready(self, demand: Demand, arrival: Int, day: Int) -> Bool {
+  Site.all.sum(site => @ready_from(site, demand, arrival, day)) >= demand.units
 }
 
 // Every true account of the days until `together`. It follows the units that come first, unless
@@ -318,54 +312,46 @@ fn Model.accounts(
   collect: Bool,
   together: Int,
 ) -> List<List<Wait>> {
-  in_stock = Map.of(items, item => (Text(item), @day_in_stock(depot, basket, item, together)))
-  unlimited = Map.of(items, item => (Text(item), @last_day()))
-  soonest = @accounts_of(depot, basket, collect, together, unlimited).filter(waits => {
-    waits.all(
-      wait => wait.item is not some(item) or @today(depot.clock) + wait.days <= in_stock[item]
-    )
+  demands = items.map(item => @demand(depot, basket, item))
+  in_stock = demands.map(demand => Demand { ..demand, free_by: @day_in_stock(demand, together) })
+  soonest = @accounts_of(depot, demands, collect, together).filter(waits => {
+    waits.all(wait => in_stock.all(demand => {
+      wait.item != demand.item or @today(depot.clock) + wait.days <= demand.free_by
+    }))
   })
 
   if not soonest.is_empty() { return soonest }
-  @accounts_of(depot, basket, collect, together, in_stock)
+  @accounts_of(depot, in_stock, collect, together)
 }
 
-// Those of the units that are free by their item's `limit`. There's more than one if items or
-// trucks tie.
+// There's more than one if items or trucks tie.
 fn Model.accounts_of(
   self,
   depot: Depot,
-  basket: Basket,
+  demands: [Demand],
   collect: Bool,
   together: Int,
-  limits: Map<Text, Int>,
 ) -> List<List<Wait>> {
   today = @today(depot.clock)
-  arrival = @first_day(depot, day => {
-    not items.any(item => @lacks(depot, basket, item, limits[item], day, limits[item]))
-  }) else panic("no goods")
-
-  ready = @first_day(depot, day => {
-    not items.any(item => @lacks(depot, basket, item, day, arrival, limits[item]))
-  }) else panic("no stock")
+  arrival =
+    @first_day(depot, day => demands.all(demand => @can_meet(demand, day))) else panic("no goods")
+  ready = @first_day(depot, day => demands.all(demand => @is_ready(demand, arrival, day)))
+    else panic("no stock")
 
   var accounts = List<List<Wait>>()
-  for item in items {
-    last = limits[item]
+  for demand in demands {
     is_last = arrival == today
-      or @lacks(depot, basket, item, last, arrival - 1, last)
-        and (ready == today or @lacks(depot, basket, item, ready - 1, arrival, last))
+      or not @can_meet(demand, arrival - 1)
+        and (ready == today or not @is_ready(demand, arrival, ready - 1))
     if not is_last { continue }
 
     for site in Site.all {
-      sooner = @free_from(site, depot, item, last, arrival - 1)
-      if arrival > today and @ready_from(site, depot, item, ready, arrival, last) == sooner {
-        continue
-      }
+      sooner = @free_from(site, demand, arrival - 1)
+      if arrival > today and @ready_from(site, demand, arrival, ready) == sooner { continue }
 
       missed_cutoff = @has_truck(site, depot, @today(site))
         and @local_hour(site) % 24 >= site.cutoff_hour
-        and not @lacks(depot, basket, item, @today(site), arrival, last)
+        and @is_ready(demand, arrival, @today(site))
       causes: List<Cause> = List.filled_by(together - today, at => {
         day = today + at
         if day >= arrival {
@@ -380,7 +366,7 @@ fn Model.accounts_of(
       accounts.push(causes.group_by(cause => cause).map((cause, days) => Wait {
         cause,
         days: days.size,
-        item: if cause is :stock { item } else { none },
+        item: if cause is :stock { demand.item } else { none },
       }))
     }
   }
@@ -541,17 +527,17 @@ fn Model.after_move_keeping(self, kept: [Pick], order: Str, from: Int, to: Int) 
   depot = @depot_of(order)
   if not (0 <= to - @today(depot.clock) <= horizon) { return none }
 
-  // Each stop is put aside, and then has to find room as a new one would.
-  aside = -99
-  var after = copy self
-  for edit stop in after.stops {
-    if stop.order == order and stop.day == from { stop.day = aside }
+  // The stops leave the schedule, and then each has to find room as a new one would.
+  var rest = copy self
+  rest.stops.retain(stop => not stop.is_for(order, from))
+  for stop in @stops.filter(stop => stop.is_for(order, from)) {
+    if rest.obstacle(depot, stop.collect, to) is not none { return none }
+    rest.stops.push(Stop { ..stop, day: to })
   }
 
-  for at, stop in @stops {
-    if after.stops[at].day != aside { continue }
-    if after.obstacle(depot, stop.collect, to) is not none { return none }
-    after.stops[at].day = to
+  var after = copy self
+  for edit stop in after.stops {
+    if stop.is_for(order, from) { stop.day = to }
   }
 
   for edit gone in after.shipped {
@@ -659,7 +645,7 @@ fn Game.shop(edit self, depot: Depot) {
   // On the last day that an item is blamed for, what's free of it couldn't keep the date.
   for wait in offer.waits {
     item = wait.item else continue
-    expect today + wait.days <= @model.day_in_stock(depot, basket, item, together)
+    expect today + wait.days <= @model.day_in_stock(@model.demand(depot, basket, item), together)
   }
 
   accounts = @model.accounts(depot, basket, collect, together)
