@@ -1,5 +1,5 @@
-// The saved data, and the rules that every change to it has to follow.
-part books, proofs/books
+// The saved data. state/rules.stet has the rules that every change to it has to follow.
+part books, proofs/books, state/rules
 
 import time { Date }
 import server/saved_state
@@ -115,120 +115,6 @@ pub State is store.Tables
 pub const database = saved_state.Database<State>.new()
 
 pub fn State.new() -> State { State {} }
-
-pub State is saved_state.Stored {
-  // This runs after every change, and nothing is saved if a rule is broken.
-  fn rules(before: State, after: State, edit tx: saved_state.Tx) {
-    // This doesn't know the warehouse's date, so it's more lenient than a quote about late batches.
-    takes_only_spare_units = after.promised.all_changes(
-      before.promised,
-      ((warehouse, item, truck), was, now) => {
-        (now?.units else 0) <= (was?.units else 0)
-          or after.ledger(warehouse, item, 0).first_shortage(truck.day_number()) is none
-      },
-    )
-    tx.guard_rule("no order takes units that another needs", takes_only_spare_units)
-
-    totals_match = after.picks.totals_match(
-      before.picks,
-      pick => (pick.warehouse, pick.item, pick.truck),
-      pick => pick.units,
-      after.promised,
-      before.promised,
-      total => total.units,
-    )
-    tx.guard_rule("the promised units are the sum of the orders' picks", totals_match)
-
-    workloads_match = after.workloads_follow_orders(before)
-    tx.guard_rule("the workloads are the sum of the booked visits", workloads_match)
-
-    picks_can_ship = after.picks.all_changes(
-      before.picks,
-      ((order, warehouse, truck, _), _, now) => now is none
-        or not after.has_shipped(order, warehouse, truck),
-    )
-    tx.guard_rule("no pick joins a load that has shipped", picks_can_ship)
-
-    // The rest are why a datagram that's repeated or late can't do anything twice.
-    orders_are_final = after.orders.all_changes(before.orders, (_, was, now) => {
-      was is none
-        or now is some(:canceled)
-        or was is some(:booked(earlier))
-          and now is some(:booked(later))
-          and later.is_move_of(earlier)
-    })
-
-    kept_orders = tx.keeps_rule(
-      "an order is never forgotten, and can only be moved or canceled",
-      orders_are_final,
-    )
-    proved require kept_orders
-
-    picks_are_final = after.picks.all_changes(
-      before.picks,
-      ((order, warehouse, truck, _), _, now) => {
-        if after.is_repicked(order, before) or after.revision(order) > before.revision(order) {
-          return true
-        }
-
-        if now is not none {
-          return before.order(order) is none and after.order(order) is some(:booked(_))
-        }
-
-        after.order(order) is some(:canceled)
-          or after.has_shipped(order, warehouse, truck)
-            and not before.has_shipped(order, warehouse, truck)
-      },
-    )
-
-    kept_picks = tx.keeps_rule(
-      "a pick comes with a new order, and stays until it's shipped, canceled, moved or picked again",
-      picks_are_final,
-    )
-    proved require kept_picks
-
-    shipments_are_final = after.shipped_at.all_old_rows(before.shipped_at, _ => false)
-      and after.loads.all_old_rows(before.loads, _ => false)
-    kept_shipments = tx.keeps_rule("a shipment is never forgotten", shipments_are_final)
-    proved require kept_shipments
-
-    versions_rise = after.shelves.all_changes(before.shelves, (_, was, now) => {
-      (now?.version else 0) > (was?.version else 0)
-    })
-
-    kept_versions = tx.keeps_rule("each change to a shelf raises its version", versions_rise)
-    proved require kept_versions
-  }
-}
-
-// Whether each day's workload has moved by as much as the visits of the orders that changed.
-fn State.workloads_follow_orders(self, before: State) -> Bool {
-  var gaps = Map<(Name, Date), Gap>()
-  _ = @orders.all_changes(before.orders, (_, was, now) => {
-    for (order, sign) in [(was, -1), (now, 1)] {
-      some(:booked(booking)) = order else continue
-      for visit in booking.visits {
-        edit gap = gaps.get_or_insert((booking.depot, visit.date), Gap {})
-        gap.stops += sign
-        if visit.collect { gap.collections += sign }
-      }
-    }
-
-    true
-  })
-
-  _ = @workloads.all_changes(before.workloads, (key, was, now) => {
-    edit gap = gaps.get_or_insert(key, Gap {})
-    gap.stops -= (now?.stops else 0) - (was?.stops else 0)
-    gap.collections -= (now?.collections else 0) - (was?.collections else 0)
-    true
-  })
-
-  gaps.all((_, gap) => gap == Gap {})
-}
-
-// How much more a change added to a day's visits than to its workload.
-data Gap { stops: Int = 0, collections: Int = 0 }
 
 // A warehouse, an item or a depot that open orders use, and that the network doesn't have. If it
 // had been renamed, quotes would overlook those orders.
