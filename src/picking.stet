@@ -1,13 +1,12 @@
 // Chooses the warehouses and trucks for a visit's goods, and promises those units to its order.
 part proofs/picking
 
-import time { Date }
 import ./calendar { date_of, Day, first_possible_day, last_possible_day }
 import ./catalog { Needs }
 import ./names { Name }
 import ./outlooks { has_true_loads }
 import ./promise { Outlook }
-import ./state { Books, Pick, PickRow, Portion, raises_row, State }
+import ./state { Books, Pick, PickKey, PickRow, Portion, raises_row, State }
 import ./terms { Lane, Setting, units_picked }
 import ./trucks { Route }
 

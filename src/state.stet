@@ -74,7 +74,9 @@ pub data Load { items: Needs, arrivals: Arrivals }
 // When a load reaches the crew, by the position in its booking of each visit that it's for.
 pub type Arrivals = Map<Size, Date>
 
-type PickKey = (Name, Name, Date, Name)  // order, warehouse, truck and item
+pub type PickKey = (Name, Name, Date, Name)  // order, warehouse, truck and item
+
+pub fn Pick.key(self, order: Name) -> PickKey { (order, @warehouse, @truck, @item) }
 
 data PickIndexes { truck: store.Index<(Name, Date)> }
 
@@ -219,22 +221,27 @@ pub fn State.each_booking(self, look_at: fn(Name, Booking)) {
 
 pub fn State.picks_of(self, order: Name) -> List<Pick> { @picks.all().under(order).values() }
 
-pub fn State.orders_with_picks(self) -> Set<Name> {
-  var orders = Set<Name>()
-  for row in @picks.all() { orders.add(row.key().0) }
-  orders
+// Gives each order that has any picks, with all of them.
+pub fn State.each_order_with_picks(self, look_at: fn(Name, take List<Pick>)) {
+  var walk = OrderWalk<Pick> {}
+  for row in @picks.all() { walk.add(row.key().0, row.value(), look_at) }
+  walk.end_order(look_at)
 }
 
-pub fn State.each_order_with_picks(self, look_at: fn(Name, take List<Pick>)) {
-  var order: Name? = none, picks = List<Pick>()
-  for row in @picks.all() {
-    owner = row.key().0
-    if order is some(previous) and previous != owner { look_at(previous, replace(edit picks, [])) }
-    order = owner
-    picks.push(row.value())
+// Gathers each order's rows from a table whose keys begin with the order.
+data OrderWalk<T> { order: Name? = none, rows: List<T> = [] }
+
+fn OrderWalk.add(edit self, order: Name, take row: T, look_at: fn(Name, take List<T>)) {
+  if @order != order {
+    @end_order(look_at)
+    @order = order
   }
 
-  if order is some(last) { look_at(last, picks) }
+  @rows.push(row)
+}
+
+fn OrderWalk.end_order(edit self, look_at: fn(Name, take List<T>)) {
+  if @order is some(order) { look_at(order, replace(edit @rows, [])) }
 }
 
 pub spec fn State.keeps_other_orders(self, order: Name, before: State) -> Bool {
@@ -243,15 +250,10 @@ pub spec fn State.keeps_other_orders(self, order: Name, before: State) -> Bool {
   }
 }
 
-pub type PickRow = ((Name, Name, Date, Name), Pick)
+pub type PickRow = (PickKey, Pick)
 
 // The row under `key` is new or has been raised, by `units`, and the others are as they were.
-pub spec fn raises_row(
-  before: [PickRow],
-  after: [PickRow],
-  key: (Name, Name, Date, Name),
-  units: Int,
-) -> Bool {
+pub spec fn raises_row(before: [PickRow], after: [PickRow], key: PickKey, units: Int) -> Bool {
   any at, row in after {
     row.0 == key
       and (identical(before, after.without(at)) and row.1.units == units
@@ -294,15 +296,10 @@ pub spec fn State.only_drops_load(
 // Both visits of a split may use the same truck, and then they share a pick.
 pub fn State.add_pick(edit self, order: Name, pick: Pick) {
   claim @books().take_just(pick, (old self).books())
-  claim raises_row(
-    (old self).pick_rows(),
-    @pick_rows(),
-    (order, pick.warehouse, pick.truck, pick.item),
-    pick.units,
-  )
+  claim raises_row((old self).pick_rows(), @pick_rows(), pick.key(order), pick.units)
 
   spec before = @books()
-  key: PickKey = (order, pick.warehouse, pick.truck, pick.item)
+  key = pick.key(order)
   earlier = @picks.get(key) else Pick { ..pick, units: 0, portions: [] }
   portions = earlier.portions + pick.portions
   @picks.put(key, Pick { ..pick, units: earlier.units + pick.units, portions })
@@ -317,7 +314,7 @@ pub fn State.add_pick(edit self, order: Name, pick: Pick) {
 }
 
 pub fn State.remove_pick(edit self, order: Name, pick: Pick) {
-  @picks.remove((order, pick.warehouse, pick.truck, pick.item))
+  @picks.remove(pick.key(order))
   @add_to_promised(pick, -pick.units)
 }
 
@@ -352,15 +349,10 @@ pub fn State.reduce_pick(
 ) {
   spec freed = Pick { ..pick, units }
   claim (old self).books().take_just(freed, @books())
-  claim raises_row(
-    @pick_rows(),
-    (old self).pick_rows(),
-    (order, pick.warehouse, pick.truck, pick.item),
-    units,
-  )
+  claim raises_row(@pick_rows(), (old self).pick_rows(), pick.key(order), units)
 
   spec before = @books()
-  key: PickKey = (order, pick.warehouse, pick.truck, pick.item)
+  key = pick.key(order)
   left = (@picks.get(key)?.units else panic("the order has this pick")) - units
   if left == 0 {
     @picks.remove(key)
@@ -414,16 +406,14 @@ pub fn State.shipped_loads(self, order: Name) -> List<(Name, Date)> {
 }
 
 // Gives each order that has shipped anything, with its `shipped_loads`.
-pub fn State.each_order_with_loads(self, look_at: fn(Name, [(Name, Date)])) {
-  var order: Name? = none, loads = List<(Name, Date)>()
+pub fn State.each_order_with_loads(self, look_at: fn(Name, take List<(Name, Date)>)) {
+  var walk = OrderWalk<(Name, Date)> {}
   for row in @shipped_at.all() {
-    (owner, warehouse, truck) = row.key()
-    if order is some(previous) and previous != owner { look_at(previous, replace(edit loads, [])) }
-    order = owner
-    loads.push((warehouse, truck))
+    (order, warehouse, truck) = row.key()
+    walk.add(order, (warehouse, truck), look_at)
   }
 
-  if order is some(last) { look_at(last, loads) }
+  walk.end_order(look_at)
 }
 
 pub fn State.shipped_trucks(self, order: Name, warehouse: Name) -> List<Date> {

@@ -14,12 +14,12 @@ import ./terms { arrives_by, Setting, units_picked }
 // The orders that have a stranded load, by their earliest stranded truck and then by name.
 pub fn orders(network: Network, state: State, now: Moment) -> List<Name> {
   var found = List<(Date, Name)>()
-  for order in state.orders_with_picks() {
-    trucks = portions.picks_of(network, state, order)
+  state.each_order_with_picks((order, picks) => {
+    trucks = portions.fill_in(network, state, order, picks)
       .filter(pick => pick.portions.any(portion => is_stranded(network, pick, portion.visit, now)))
       .map(pick => pick.truck)
     if trucks.min() is some(truck) { found.push((truck, order)) }
-  }
+  })
 
   found.sorted().map(((_, order)) => order)
 }

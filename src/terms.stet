@@ -5,7 +5,7 @@ import ./calendar { date_of, Day, first_possible_day, last_possible_day, weekday
 import ./catalog { Basket, Needs, units_in }
 import ./names { Name }
 import ./network { Network, PostalCode }
-import ./state { Arrivals, Books, Pick, State, Visit }
+import ./state { Arrivals, Books, Pick, PickKey, State, Visit }
 import ./trucks { Route, Warehouse }
 
 spec fn has_truck(route: Route, warehouse: Warehouse, day: Day) -> Bool {
@@ -165,14 +165,7 @@ pub spec fn Setting.units_in_time(self, state: State, order: Name, item: Name, d
   state.pick_rows().sum(row => if @brings(row.0, order, item, day) { row.1.units } else { 0 })
 }
 
-// A pick's key is its order, warehouse, truck and item.
-pub spec fn Setting.brings(
-  self,
-  key: (Name, Name, Date, Name),
-  order: Name,
-  item: Name,
-  day: Day,
-) -> Bool {
+pub spec fn Setting.brings(self, key: PickKey, order: Name, item: Name, day: Day) -> Bool {
   opaque
   key.0 == order and key.3 == item and @is_in_time(key.1, key.2.day_number(), day)
 }

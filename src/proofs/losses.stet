@@ -2,7 +2,7 @@
 part of losses
 
 proof fn losses_are_counted(order: Name, before: State, after: State, pick: Pick, lost: [Loss]) {
-  spec key = (order, pick.warehouse, pick.truck, pick.item)
+  spec key = pick.key(order)
   spec units = lost.sum(loss => loss.units)
 
   require raises_row(after.pick_rows(), before.pick_rows(), key, units)

@@ -141,9 +141,9 @@ proof fn spare_pick_harms_nobody(setting: Setting, before: Books, after: Books, 
 proof fn row_raises_sum(
   before: [PickRow],
   after: [PickRow],
-  key: (Name, Name, Date, Name),
+  key: PickKey,
   units: Int,
-  counts: fn((Name, Name, Date, Name)) -> Bool,
+  counts: fn(PickKey) -> Bool,
 ) {
   require raises_row(before, after, key, units)
   claim after.sum(row => if counts(row.0) { row.1.units } else { 0 })
@@ -152,7 +152,7 @@ proof fn row_raises_sum(
 }
 
 proof fn pick_is_counted(setting: Setting, order: Name, before: State, after: State, pick: Pick) {
-  spec key = (order, pick.warehouse, pick.truck, pick.item)
+  spec key = pick.key(order)
 
   require raises_row(before.pick_rows(), after.pick_rows(), key, pick.units)
 
@@ -179,8 +179,7 @@ proof fn pick_is_counted(setting: Setting, order: Name, before: State, after: St
 proof fn pick_is_brought(setting: Setting, order: Name, pick: Pick, day: Day) {
   require setting.is_in_time(pick.warehouse, pick.day(), day)
   claim every due: Day {
-    due < day
-      or setting.brings((order, pick.warehouse, pick.truck, pick.item), order, pick.item, due)
+    due < day or setting.brings(pick.key(order), order, pick.item, due)
   }
 }
 
