@@ -17,9 +17,8 @@ import ./portions
 import ./promise { Outlook }
 import ./protocol { Move, MoveReport }
 import ./rejection { Rejection }
-import ./risks
+import ./soundness { misses_visit }
 import ./state { Booking, Pick, State, Visit }
-import ./stranded { misses_visit }
 import ./terms { arrives_by, goods_stay_due, moves_just, Setting, units_picked }
 
 spec fn is_latest(state: State, request: Move) -> Bool {
@@ -52,7 +51,7 @@ pub fn move(edit state: State, network: Network, request: Move, now: Moment) -> 
   claim if is_current
       and request.to is none
       and (old state).order(request.order) is some(:booked(before))
-      and risks.sound_picks(network, old state, request.order, request.from, now) returns held
+      and soundness.sound_picks(network, old state, request.order, request.from, now) returns held
       and vacate(network, old state, request.order, before, request.from, [], now) returns afresh
       and vacate(
         network,
@@ -134,7 +133,7 @@ pub fn move(edit state: State, network: Network, request: Move, now: Moment) -> 
 
   if revision != booking.revision() { fail Rejection.stale_revision }
   visits = visits_on(booking, from)
-  sound = risks.sound_picks(network, state, order, from, now)
+  sound = soundness.sound_picks(network, state, order, from, now)
   to = request.to
     else next_possible_date(network, state, order, booking, from, sound, now)
     else fail Rejection.date_gone
@@ -170,7 +169,7 @@ pub fn requote(network: Network, state: State, order: Name, from: Date, now: Mom
   })
 
   // Each time that a sound pick arrives, there's more that the visit could keep.
-  sound = risks.sound_picks(network, state, order, from, now)
+  sound = soundness.sound_picks(network, state, order, from, now)
   trips =
     sound.map(pick => Trip { warehouse: pick.warehouse, depot: pick.depot, truck: pick.truck })
   for arrival in Set.of(trips.filter_map(trip => trip.arrival(network))).keys().sorted() {

@@ -2,15 +2,13 @@
 // Each page reads the tables straight through, which is much faster than looking up visits by date.
 import time { Date }
 import ./arrivals
-import ./calendar { Day }
 import ./names { Name }
 import ./network { Network }
 import ./overbooked
 import ./portions
 import ./protocol { Risk, RiskList, VisitAtRisk }
-import ./state { Pick, State }
-import ./stranded { misses_visit }
-import ./terms { arrives_by }
+import ./soundness { Inspector }
+import ./state { State }
 
 // This many fit in a datagram with the longest names.
 const visits_per_page = 200
@@ -37,60 +35,6 @@ pub fn list(
 fn read_cursor(cursor: Str) -> (Date, Name)? {
   (date, order) = cursor.cut('/')
   (try Date.parse(date), try Name.of(try order))
-}
-
-// The picks for the order's visits on `date` that give them no cause to be at risk.
-pub fn sound_picks(
-  network: Network,
-  state: State,
-  order: Name,
-  date: Date,
-  now: Moment,
-) -> List<Pick> {
-  claim every pick in result { arrives_by(network, pick, date) }
-
-  var inspector = Inspector(network, now), sound = List<Pick>()
-  for pick in portions.picks_of(network, state, order) {
-    if pick.portions.any(portion => portion.visit == date)
-        and inspector.causes(network, state, pick, date).is_empty() {
-      sound.push(pick)
-    }
-  }
-
-  sound
-}
-
-// Finds what's wrong with picks, and works out each shelf's shortages only once.
-type Inspector {
-  today_at: Map<Name, Day>,
-  short_trucks: Map<(Name, Name), Set<Day>> = Map(),  // by warehouse and item
-}
-
-fn Inspector.new(network: Network, now: Moment) -> Inspector {
-  today_at = Map.of_pairs(network.warehouses.map((name, site) => (name, site.time_zone.today(now))))
-  Inspector { today_at }
-}
-
-fn Inspector.causes(
-  edit self,
-  network: Network,
-  state: State,
-  pick: Pick,
-  visit: Date,
-) -> List<Risk> {
-  claim if result.is_empty() { arrives_by(network, pick, visit) }
-
-  (today, truck) = (@today_at[pick.warehouse], pick.truck.day_number())
-  is_short = @short_trucks
-    .get_or_insert_by((pick.warehouse, pick.item), () => {
-      state.ledger(pick.warehouse, pick.item, today).short_trucks()
-    })
-    .has(truck)
-
-  var causes = List<Risk>()
-  if is_short { causes.push(:stock) }
-  if truck < today or misses_visit(network, pick, visit) { causes.push(:truck) }
-  causes
 }
 
 fn check_picks(edit found: Shortlist, network: Network, state: State, now: Moment) {

@@ -8,8 +8,9 @@ import ./outlooks
 import ./picking
 import ./portions
 import ./rejection { Rejection }
+import ./soundness { misses_visit }
 import ./state { Pick, State }
-import ./terms { arrives_by, Setting, units_picked }
+import ./terms { Setting, units_picked }
 
 // The orders that have a stranded load, by their earliest stranded truck and then by name.
 pub fn orders(network: Network, state: State, now: Moment) -> List<Name> {
@@ -28,16 +29,6 @@ pub fn orders(network: Network, state: State, now: Moment) -> List<Name> {
 fn is_stranded(network: Network, pick: Pick, visit: Date, now: Moment) -> Bool {
   pick.truck.day_number() >= network.warehouses[pick.warehouse].time_zone.today(now)
     and misses_visit(network, pick, visit)
-}
-
-// The pick's truck no longer runs, or is no longer in time.
-pub fn misses_visit(network: Network, pick: Pick, visit: Date) -> Bool {
-  claim result == not arrives_by(network, pick, visit)
-
-  warehouse = network.warehouses[pick.warehouse]
-  truck = pick.truck.day_number()
-  route = network.route(pick.warehouse, pick.depot) else return true
-  not route.runs_on(warehouse, truck) or truck + route.transit_days > visit.day_number()
 }
 
 // Edits a draft of the State. It fails if any unit can't be placed, and the draft is then
