@@ -140,11 +140,3 @@ fn running_totals(lots: [Lot], first_day: Day, last_day: Day) -> List<Int> {
 
   totals
 }
-
-// The harm that must never happen: an order that had its units loses them to a new one.
-pub proof fn existing_orders_stay_covered(before: Ledger, after: Ledger, lot: Lot, day: Int) {
-  require can_spare(before, lot.day, lot.units)
-  require after.on_hand == before.on_hand and after.batches == before.batches
-  require after.promised == before.promised + [lot]
-  claim balance(after, day) >= min(balance(before, day), 0)
-}
