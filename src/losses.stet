@@ -48,6 +48,7 @@ pub fn release(
       units: portion.units,
     })
 
+    // A pick that loses nothing is written too, which saves the portions of an older build's.
     kept = pick.portions.filter(portion => not is_lost(pick, portion.visit))
     spec before = state
     state.reduce_pick(order, pick, lost.sum(loss => loss.units), kept)

@@ -39,9 +39,9 @@ fn read_cursor(cursor: Str) -> (Date, Name)? {
 
 fn check_picks(edit found: Shortlist, network: Network, state: State, now: Moment) {
   var inspector = Inspector(network, now)
-  state.each_order_with_picks((order, picks) => {
+  portions.each_order_with_picks(network, state, (order, picks) => {
     var goods_at_risk = List<Date>()
-    for pick in portions.fill_in(network, state, order, picks) {
+    for pick in picks {
       for portion in pick.portions {
         for cause in inspector.causes(network, state, pick, portion.visit) {
           found.add(portion.visit, order, cause)

@@ -15,8 +15,8 @@ import ./terms { Setting, units_picked }
 // The orders that have a stranded load, by their earliest stranded truck and then by name.
 pub fn orders(network: Network, state: State, now: Moment) -> List<Name> {
   var found = List<(Date, Name)>()
-  state.each_order_with_picks((order, picks) => {
-    trucks = portions.fill_in(network, state, order, picks)
+  portions.each_order_with_picks(network, state, (order, picks) => {
+    trucks = picks
       .filter(pick => pick.portions.any(portion => is_stranded(network, pick, portion.visit, now)))
       .map(pick => pick.truck)
     if trucks.min() is some(truck) { found.push((truck, order)) }

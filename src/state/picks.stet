@@ -130,6 +130,14 @@ pub fn State.reduce_pick(
   }
 }
 
+// Changes which visits a pick's units are for, and nothing else.
+pub fn State.set_portions(edit self, order: Name, pick: Pick, take portions: List<Portion>) {
+  claim raises_row(@pick_rows(), (old self).pick_rows(), pick.key(order), 0)
+
+  saved = @picks.get(pick.key(order)) else panic("the order has this pick")
+  @picks.put(pick.key(order), Pick { ..saved, portions })
+}
+
 fn State.add_to_promised(edit self, pick: Pick, change: Int) {
   key = (pick.warehouse, pick.item, pick.truck)
   units = (@promised.get(key)?.units else 0) + change

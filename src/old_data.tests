@@ -1,9 +1,10 @@
 // quotes.tests describes the example network.
 import ./desk { Desk, march, visit }
+import ./portions
 
 // Leaves the order's picks as an older build saved them.
 fn Desk.forget_portions(edit self, order: Name) {
-  for pick in @state.picks_of(order) { @state.reduce_pick(order, pick, 0, []) }
+  for pick in @state.picks_of(order) { @state.set_portions(order, pick, []) }
 }
 
 // The second visit's truck leaves Dallas on the 3rd, before the first's leaves Reno on the 4th.
@@ -56,7 +57,7 @@ test "an old pick of a bundle that has gone is for the first visit after its tru
   desk.book("a", [visit(6, "twin-set"), visit(13, "twin-set")])
   desk.forget_portions("a")
   desk.edit_network(`"twin-set"`, `"renamed"`)
-  expect picks_of(desk.network, desk.state, "a").flat_map(pick => {
+  expect portions.picks_of(desk.network, desk.state, "a").flat_map(pick => {
     pick.portions.map(portion => (pick.truck.day, portion.visit.day))
   }) is [(4, 6), (4, 6), (11, 13), (11, 13)]
 }
