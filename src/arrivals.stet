@@ -3,7 +3,8 @@ import time { Date }
 import ./calendar { date_of, Day, first_possible_day }
 import ./names { Name }
 import ./network { Network }
-import ./state { Arrivals, Booking, Portion, State, Visit }
+import ./old_data
+import ./state { Arrivals, Booking, Pick, State, Visit }
 import ./terms { Setting }
 
 pub data Trip { warehouse: Name, depot: Name, truck: Date }
@@ -17,8 +18,9 @@ pub fn Trip.can_load(self, network: Network, now: Moment) -> Bool {
   truck >= warehouse.time_zone.today(now) and route.runs_on(warehouse, truck)
 }
 
-// A load whose truck doesn't run goes on the route's next one that does, if there's one.
-pub fn Trip.arrival(self, network: Network) -> Date? {
+// When a load gets there by today's network file. If its truck doesn't run, it goes on the route's
+// next one that does, if there's one.
+pub fn Trip.scheduled_arrival(self, network: Network) -> Date? {
   claim every now: Moment, day: Day {
     (result is some(date) and date.day_number() <= day)
       == Setting.at(network, @depot, now).can_bring(@warehouse, @truck.day_number(), day)
@@ -41,19 +43,16 @@ fn Trip.has_outlived_route(self, network: Network, now: Moment) -> Bool {
   @truck.day_number() < clock.today(now)
 }
 
-// If no `portions` say which visits the load is for, it counts for each that it could be for. With
-// no truck, it's due on the visit's own date.
-pub fn Trip.arrivals(self, network: Network, visits: [Visit], portions: [Portion]) -> Arrivals {
-  var arrivals = Arrivals()
+// What's saved as these picks ship: the date on which they're due, for each visit that they're for.
+pub fn Trip.due_dates(self, network: Network, visits: [Visit], picks: [Pick]) -> Arrivals {
+  due = @scheduled_arrival(network) else panic("a load ships on a truck that runs")
+  var dates = Arrivals()
   for at, visit in visits {
-    could_be_for = not visit.basket.is_empty() and @truck < visit.date
-    if could_be_for
-        and (portions.is_empty() or portions.any(portion => portion.visit == visit.date)) {
-      arrivals[at] = @arrival(network) else visit.date
-    }
+    has_units = picks.any(pick => pick.portions.any(portion => portion.visit == visit.date))
+    if has_units and not visit.basket.is_empty() { dates[at] = due }
   }
 
-  arrivals
+  dates
 }
 
 // The day from which the crew has all that has shipped for the visits on `date`, or none if it
@@ -100,22 +99,19 @@ pub fn latest_of(
     }
 
     trip = Trip { warehouse, depot: booking.depot, truck }
-
-    // A load that wasn't saved is from an older build, and so from before any move.
-    saved = state.load(order, warehouse, truck)
-    if saved is none and has_shipped_nothing(state, order, booking, date) { continue }
-    arrivals = saved?.arrivals else trip.arrivals(network, booking.first_visits(), [])
-    day = max(day, try trip.arrival_for(network, arrivals, booking.visits, date, now))
+    due_dates = state.load(order, warehouse, truck)?.arrivals
+      else old_data.due_dates_of_unsaved_load(network, state, order, booking, trip, date)
+    day = max(day, try trip.first_delivery_day(network, due_dates, booking.visits, date, now))
   }
 
   day
 }
 
-// As `latest`, for one load.
-fn Trip.arrival_for(
+// The first day that this one load allows for the visits on `date`, or none if it never arrives.
+fn Trip.first_delivery_day(
   self,
   network: Network,
-  arrivals: Arrivals,
+  due_dates: Arrivals,
   visits: [Visit],
   date: Date,
   now: Moment,
@@ -123,35 +119,18 @@ fn Trip.arrival_for(
   spec setting = Setting.at(network, @depot, now)
   claim if result is some(first) {
     every later: Day {
-      later < first or setting.has_load_by(@warehouse, @truck, arrivals, visits, date, later)
+      later < first or setting.has_load_by(@warehouse, @truck, due_dates, visits, date, later)
     }
   }
 
   var day = first_possible_day
-  for at, due in arrivals {
+  for at, due in due_dates {
     if visits[at].date != date { continue }
 
     // A new schedule can make a load later than it was due, but never sooner.
-    arrival = if @has_outlived_route(network, now) { due } else { try @arrival(network) }
+    arrival = if @has_outlived_route(network, now) { due } else { try @scheduled_arrival(network) }
     day = max(day, max(due.day_number(), arrival.day_number()))
   }
 
   day
-}
-
-// The picks for the visits on `date` still hold their whole baskets. That's never so of a bundle,
-// which may have had other items when it was booked.
-fn has_shipped_nothing(state: State, order: Name, booking: Booking, date: Date) -> Bool {
-  var missing = Map<Name, Int>()
-  for visit in booking.visits.filter(visit => visit.date == date) {
-    for product, quantity in visit.basket { missing.get_or_insert(product, 0) += quantity }
-  }
-
-  for pick in state.picks_of(order) {
-    for portion in pick.portions {
-      if portion.visit == date { missing.get_or_insert(pick.item, 0) -= portion.units }
-    }
-  }
-
-  missing.all((_, units) => units == 0)
 }

@@ -61,6 +61,15 @@ pub fn Desk.slow_reno(edit self, transit_days: Int) {
   @edit_network(`"transit_days": 1`, "\"transit_days\": {transit_days}")
 }
 
+pub fn Desk.drop_the_dallas_route(edit self) {
+  @edit_network(
+    `1},`
+      + "\n        "
+      + `{"from": "dallas", "days": ["wed"], "transit_days": 5, "canceled": ["2027-11-24"]}`,
+    "1}",
+  )
+}
+
 fn read_network(text: Str) -> Network {
   file = json.decode_strict<NetworkFile>(text) catch e { panic("{e}") }
   Network(file) catch e { panic("{e.message}") }

@@ -3,6 +3,7 @@ import ./arrivals { Trip }
 import ./calendar { date_of }
 import ./names { Name }
 import ./network { Network }
+import ./old_data
 import ./protocol { PickLine, PickList, PickQuery, Receipt, ShelfReport, Shipment, Supply }
 import ./rejection { Rejection }
 import ./state { Load, Pick, State, Visit }
@@ -129,7 +130,11 @@ pub fn ship(edit state: State, network: Network, shipment: Shipment, now: Moment
 fn load_of(network: Network, trip: Trip, visits: [Visit], picks: [Pick]) -> Load {
   Load {
     items: Map.of(picks, pick => (pick.item, Int(pick.units))),
-    arrivals: trip.arrivals(network, visits, picks.flat_map(pick => pick.portions)),
+    arrivals: if picks.all(pick => old_data.is_old(pick)) {
+      old_data.due_dates(network, trip, visits)
+    } else {
+      trip.due_dates(network, visits, picks)
+    },
   }
 }
 

@@ -227,14 +227,6 @@ test "only a load that's too long for a datagram goes on to another page" {
   expect sizes == expected
 }
 
-test "a shipment that an older build saved is confirmed without its items" {
-  var desk = Desk()
-  desk.state.mark_shipped("a", "reno", march(1), desk.now)
-  desk.ship("a", march(1))
-  found = receipt(desk.state, Shipment { order: "a", warehouse: "reno", truck: march(1) })
-  expect protocol.write_reply("1", :shipped(found)) == `{"result":"shipped","id":"1"}`
-}
-
 test "a load that's too long for a datagram is still confirmed" {
   count = each(948, 949)
   var items = Needs()

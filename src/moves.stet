@@ -172,7 +172,7 @@ pub fn requote(network: Network, state: State, order: Name, from: Date, now: Mom
   sound = soundness.sound_picks(network, state, order, from, now)
   trips =
     sound.map(pick => Trip { warehouse: pick.warehouse, depot: pick.depot, truck: pick.truck })
-  for arrival in Set.of(trips.filter_map(trip => trip.arrival(network))).keys().sorted() {
+  for arrival in Set.of(trips.filter_map(trip => trip.scheduled_arrival(network))).keys().sorted() {
     if first is some(date) and date <= arrival { break }
     kept = in_time_for(network, sound, arrival)
     keeping = first_possible_date(network, state, order, booking, from, kept, now, date => {

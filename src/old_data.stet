@@ -1,9 +1,10 @@
 // Works out what older builds didn't save, by the rules in README.md's "Data from older builds".
 import time { Date }
+import ./arrivals { Trip }
 import ./catalog { Needs }
 import ./names { Name }
 import ./network { Network }
-import ./state { Pick, Portion, State, Visit }
+import ./state { Arrivals, Booking, Pick, Portion, State, Visit }
 
 // ## Which visit a pick's units are for
 
@@ -69,4 +70,50 @@ fn Plan.first_needs(self, network: Network, picks: [Pick], shipped: [(Name, Date
 
 fn needs_of(network: Network, visit: Visit) -> Needs? {
   network.catalog.needs(visit.basket) catch _ { return none }
+}
+
+// ## Which visits a shipped load is for
+
+// Stands in for `Trip.due_dates` if nothing says. The load counts for each visit that it could be
+// for, and if it has no truck, it's due on the visit's own date.
+pub fn due_dates(network: Network, trip: Trip, visits: [Visit]) -> Arrivals {
+  var dates = Arrivals()
+  for at, visit in visits {
+    if not visit.basket.is_empty() and trip.truck < visit.date {
+      dates[at] = trip.scheduled_arrival(network) else visit.date
+    }
+  }
+
+  dates
+}
+
+// For a question about the visits on `date`, and no others. The builds that saved no loads had no
+// moves, so the load shipped for the visits as they were first booked.
+pub fn due_dates_of_unsaved_load(
+  network: Network,
+  state: State,
+  order: Name,
+  booking: Booking,
+  trip: Trip,
+  date: Date,
+) -> Arrivals {
+  if has_shipped_nothing(state, order, booking, date) { return Arrivals() }
+  due_dates(network, trip, booking.first_visits())
+}
+
+// The picks for the visits on `date` still hold their whole baskets. That's never so of a bundle,
+// which may have had other items when it was booked.
+fn has_shipped_nothing(state: State, order: Name, booking: Booking, date: Date) -> Bool {
+  var missing = Map<Name, Int>()
+  for visit in booking.visits.filter(visit => visit.date == date) {
+    for product, quantity in visit.basket { missing.get_or_insert(product, 0) += quantity }
+  }
+
+  for pick in state.picks_of(order) {
+    for portion in pick.portions {
+      if portion.visit == date { missing.get_or_insert(pick.item, 0) -= portion.units }
+    }
+  }
+
+  missing.all((_, units) => units == 0)
 }
