@@ -14,7 +14,7 @@ import ./orders
 import ./outlooks
 import ./picking
 import ./portions
-import ./promise { Outlook }
+import ./promise { Goods }
 import ./protocol { Move, MoveReport }
 import ./rejection { Rejection }
 import ./soundness { misses_visit }
@@ -386,7 +386,7 @@ fn add_stops(edit state: State, depot: Name, visits: [Visit], to: Date) {
 }
 
 // All that decides where visits can go, once they've given up their place.
-data Options { first_day: Day, goods: Outlook, diary: Diary }
+data Options { first_day: Day, goods: Goods, diary: Diary }
 
 // Returns none if a shipped load will never arrive, or if the depot has left the network, as it may
 // once its orders have been delivered.
@@ -414,7 +414,7 @@ fn find_options(
   last_day: Day = today + network.horizon_days
   Options {
     first_day: max(today, try arrival),
-    goods: outlooks.gather_for_order(network, state, order, booking.depot, needs, now, last_day),
+    goods: outlooks.goods_for_order(network, state, order, booking.depot, needs, now, last_day),
     diary: Diary { crew: depot.crew, booked: state.workloads_from(booking.depot, today) },
   }
 }
@@ -424,5 +424,5 @@ fn Options.allow(self, visits: [Visit], needs: Needs, day: Day) -> Bool {
 
   @first_day <= day <= @goods.last_day
     and @diary.has_room_for(day, visits.size, visits.count(visit => visit.collect))
-    and @goods.has_goods(needs, day)
+    and @goods.cover(needs, day)
 }

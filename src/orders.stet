@@ -159,7 +159,7 @@ fn book_visit(
   day = visit.date.day_number()
   if not outlook.can_deliver(needs, visit.collect, day) { fail Rejection.date_gone }
 
-  picking.reserve(edit state, order, depot, outlook, needs, day, proof_only(setting))
+  picking.reserve(edit state, order, depot, outlook.goods, needs, day, proof_only(setting))
   state.add_stop(depot, visit)
   proof one_visit(setting, visit)
 }

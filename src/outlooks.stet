@@ -6,7 +6,7 @@ import ./catalog { Basket, Needs }
 import ./crews { Diary, has_room }
 import ./names { Name }
 import ./network { Network }
-import ./promise { Outlook, Source }
+import ./promise { Goods, Outlook, Source }
 import ./state { Books, State }
 import ./stock { Projection }
 import ./terms { Lane, Setting }
@@ -17,11 +17,11 @@ import ./trucks { Route, Timetable }
 pub spec fn is_faithful(outlook: Outlook, setting: Setting, state: State, needs: Needs) -> Bool {
   (every day: Day, collect: Bool {
     setting.is_open(state, collect, day)
-      == (outlook.today <= day <= outlook.last_day and has_room(outlook.diary, day, collect))
+      == (outlook.today <= day <= outlook.goods.last_day and has_room(outlook.diary, day, collect))
   })
     and every item: Name, day: Day {
-      if needs.has(item) and day <= outlook.last_day {
-        outlook.most(item, day) == setting.available(state.books(), item, day)
+      if needs.has(item) and day <= outlook.goods.last_day {
+        outlook.goods.most(item, day) == setting.available(state.books(), item, day)
       }
     }
 }
@@ -52,8 +52,8 @@ pub fn gather(
 ) -> Outlook {
   spec setting = Setting.at(network, depot_name, now)
   claim is_faithful(result, setting, state, needs)
-  claim every source in result.sources {
-    has_true_loads(source, setting, state.books(), needs, result.last_day)
+  claim every source in result.goods.sources {
+    has_true_loads(source, setting, state.books(), needs, result.goods.last_day)
   }
 
   depot = network.depots[depot_name]
@@ -72,12 +72,12 @@ pub fn gather(
   }
 
   diary = Diary { crew: depot.crew, booked: state.workloads_from(depot_name, today) }
-  Outlook(today, last_day, diary, sources)
+  Outlook { today, diary, goods: Goods(last_day, sources) }
 }
 
-// For picking more units for an order's visit on `day`, even if that's now beyond the horizon. A
+// For picking more units for an order's visit by `day`, even if that's now beyond the horizon. A
 // load ships only once, so this leaves out the trucks for which the order has shipped one.
-pub fn gather_for_order(
+pub fn goods_for_order(
   network: Network,
   state: State,
   order: Name,
@@ -85,7 +85,7 @@ pub fn gather_for_order(
   needs: Needs,
   now: Moment,
   day: Day,
-) -> Outlook {
+) -> Goods {
   claim result.last_day == day
   claim every source in result.sources {
     has_true_loads(source, Setting.at(network, depot_name, now), state.books(), needs, day)
@@ -104,16 +104,17 @@ pub fn gather_for_order(
     gather_source(network, state, route.without(shipped), needs, now, day, day)
   })
 
-  Outlook(day, day, Diary { crew: depot.crew }, sources)
+  Goods(day, sources)
 }
 
+// Its stock can be asked about from `first_day`, or from the warehouse's date if that's earlier.
 fn gather_source(
   network: Network,
   state: State,
   route: Route,
   needs: Needs,
   now: Moment,
-  today: Day,
+  first_day: Day,
   last_day: Day,
 ) -> Source {
   proved require network.warehouses.has(route.from)
@@ -146,7 +147,7 @@ fn gather_source(
     }
 
     ledger = state.ledger(route.from, item, warehouse_today)
-    projection = Projection(ledger, min(today, warehouse_today), last_day)
+    projection = Projection(ledger, min(first_day, warehouse_today), last_day)
     prove is_projected(projection, state.books(), route.from, item, warehouse_today)
     stock[item] = projection
   }

@@ -5,7 +5,7 @@ import ./calendar { date_of, Day, first_possible_day, last_possible_day }
 import ./catalog { Needs }
 import ./names { Name }
 import ./outlooks { has_true_loads }
-import ./promise { Outlook }
+import ./promise { Goods }
 import ./state { Books, Pick, PickKey, PickRow, Portion, raises_row, State }
 import ./terms { Lane, Setting, units_picked }
 import ./trucks { Route }
@@ -40,19 +40,19 @@ pub fn reserve(
   edit state: State,
   order: Name,
   depot: Name,
-  outlook: Outlook,
+  goods: Goods,
   needs: Needs,
   day: Day,
   setting: ProofOnly<Setting>,
 ) {
-  proved require day <= outlook.last_day
-  proved require every source in outlook.sources {
-    has_true_loads(source, setting, state.books(), needs, outlook.last_day)
+  proved require day <= goods.last_day
+  proved require every source in goods.sources {
+    has_true_loads(source, setting, state.books(), needs, goods.last_day)
   }
 
   claim has_reserved(setting, order, old state, state, day, item => needs.get(item) else 0)
 
-  picks = plan_picks(outlook, depot, needs, day)
+  picks = plan_picks(goods, depot, needs, day)
   for at, pick in picks {
     invariant every later in at..picks.size { is_spare(setting, state.books(), picks[later]) }
     invariant has_reserved(
@@ -85,8 +85,8 @@ fn reserve_pick(edit state: State, order: Name, pick: Pick, day: Day, setting: P
 }
 
 // What has to go on which truck, for a delivery on `day`.
-fn plan_picks(outlook: Outlook, depot: Name, needs: Needs, day: Day) -> List<Pick> {
-  claim every pick in result { needs.has(pick.item) and is_from(outlook, day, pick) }
+fn plan_picks(goods: Goods, depot: Name, needs: Needs, day: Day) -> List<Pick> {
+  claim every pick in result { needs.has(pick.item) and is_from(goods, day, pick) }
   claim result.all_distinct(pick => (pick.warehouse, pick.item))
   claim every item: Name {
     result.sum(pick => pick.units_of(item)) == (needs.get(item) else 0)
@@ -95,27 +95,27 @@ fn plan_picks(outlook: Outlook, depot: Name, needs: Needs, day: Day) -> List<Pic
   var picks = List<Pick>()
   for item, units in needs {
     invariant every pick in picks {
-      needs.has(pick.item) and not _rest.has(pick.item) and is_from(outlook, day, pick)
+      needs.has(pick.item) and not _rest.has(pick.item) and is_from(goods, day, pick)
     }
 
-    picks.append(plan_item(outlook, depot, item, units, day))
+    picks.append(plan_item(goods, depot, item, units, day))
   }
 
   picks
 }
 
-fn plan_item(outlook: Outlook, depot: Name, item: Name, units: Int, day: Day) -> List<Pick> {
-  claim every pick in result { pick.item == item and is_from(outlook, day, pick) }
+fn plan_item(goods: Goods, depot: Name, item: Name, units: Int, day: Day) -> List<Pick> {
+  claim every pick in result { pick.item == item and is_from(goods, day, pick) }
   claim result.all_distinct(pick => pick.warehouse)
   claim every each: Name {
     result.sum(pick => pick.units_of(each)) == if each == item { units } else { 0 }
   }
 
   var picks = List<Pick>()
-  shares = outlook.shares(item, units, day)
+  shares = goods.shares(item, units, day)
   for at, share in shares {
     invariant every pick in picks {
-      every later in at..shares.size { outlook.sources[later].warehouse != pick.warehouse }
+      every later in at..shares.size { goods.sources[later].warehouse != pick.warehouse }
     }
 
     invariant every each: Name {
@@ -123,7 +123,7 @@ fn plan_item(outlook: Outlook, depot: Name, item: Name, units: Int, day: Day) ->
     }
 
     if share == 0 { continue }
-    source = outlook.sources[at]
+    source = goods.sources[at]
     truck = source.trucks.last_truck_for(day) else panic("a share has a truck")
     picks.push(Pick {
       warehouse: source.warehouse,

@@ -10,25 +10,15 @@ import ./trucks { Timetable }
 // A warehouse that sends trucks to the depot. `stock` has each item that the basket needs.
 pub data Source { warehouse: Name, trucks: Timetable, stock: Map<Name, Projection> }
 
-// All that decides when one depot can deliver one basket, from `today` through `last_day`.
-pub type Outlook {
-  pub readonly today: Day,
-  pub readonly last_day: Day,
-  pub readonly diary: Diary,
-  pub readonly sources: List<Source>,
-}
+// The units that can reach one depot, on each day through `last_day`.
+pub type Goods { pub readonly last_day: Day, pub readonly sources: List<Source> }
   // `units_for` adds up the sources, so a warehouse that came twice would be counted twice.
   claim @sources.all_distinct(source => source.warehouse)
 
-pub fn Outlook.new(
-  today: Day,
-  last_day: Day,
-  take diary: Diary,
-  take sources: List<Source>,
-) -> Outlook {
+pub fn Goods.new(last_day: Day, take sources: List<Source>) -> Goods {
   proved require sources.all_distinct(source => source.warehouse)
 
-  Outlook { today, last_day, diary, sources }
+  Goods { last_day, sources }
 }
 
 pub spec fn Source.most(self, item: Name, day: Day) -> Int {
@@ -39,16 +29,10 @@ pub spec fn Source.most(self, item: Name, day: Day) -> Int {
   stock.free(truck)
 }
 
-pub spec fn Outlook.most(self, item: Name, day: Day) -> Int {
+pub spec fn Goods.most(self, item: Name, day: Day) -> Int {
   claim result >= 0
 
   @sources.sum(source => source.most(item, day))
-}
-
-pub spec fn Outlook.allows(self, needs: Needs, collect: Bool, day: Day) -> Bool {
-  @today <= day <= @last_day
-    and has_room(@diary, day, collect)
-    and every item, units in needs { units <= @most(item, day) }
 }
 
 // The most units of an item that this warehouse can get to the crew for a delivery on `day`.
@@ -69,39 +53,20 @@ pub fn Source.units_for(self, item: Name, day: Day) -> Int {
   @stock[item].free_on(truck)
 }
 
-pub fn Outlook.units_for(self, item: Name, day: Day) -> Int {
+pub fn Goods.units_for(self, item: Name, day: Day) -> Int {
   claim result == @most(item, day)
 
   @sources.sum(source => source.units_for(item, day))
 }
 
-pub fn Outlook.has_goods(self, needs: Needs, day: Day) -> Bool {
+pub fn Goods.cover(self, needs: Needs, day: Day) -> Bool {
   claim result == every item, units in needs { units <= @most(item, day) }
 
   needs.all((item, units) => units <= @units_for(item, day))
 }
 
-pub fn Outlook.can_deliver(self, needs: Needs, collect: Bool, day: Day) -> Bool {
-  claim result == @allows(needs, collect, day)
-
-  @today <= day <= @last_day and @diary.obstacle(day, collect) is none and @has_goods(needs, day)
-}
-
-pub fn Outlook.earliest(self, needs: Needs, collect: Bool) -> Day? {
-  claim if result is some(day) { @allows(needs, collect, day) }
-  claim every other: Day {
-    if @allows(needs, collect, other) { result is some(day) and day <= other }
-  }
-
-  for day in @today..@last_day + 1 {
-    if @can_deliver(needs, collect, day) { return day }
-  }
-
-  none
-}
-
 // How many of `units` to take from each source, in the order of `sources`.
-pub fn Outlook.shares(self, item: Name, units: Int, day: Day) -> List<Int> {
+pub fn Goods.shares(self, item: Name, units: Int, day: Day) -> List<Int> {
   require 0 <= units <= @units_for(item, day)
   claim result.size == @sources.size and result.sum() == units
   claim every at, share in result { 0 <= share <= @sources[at].most(item, day) }
@@ -117,4 +82,34 @@ pub fn Outlook.shares(self, item: Name, units: Int, day: Day) -> List<Int> {
   }
 
   shares
+}
+
+// All that decides when one depot can deliver one basket, from `today` through the goods' last day.
+pub data Outlook { today: Day, diary: Diary, goods: Goods }
+
+pub spec fn Outlook.allows(self, needs: Needs, collect: Bool, day: Day) -> Bool {
+  @today <= day <= @goods.last_day
+    and has_room(@diary, day, collect)
+    and every item, units in needs { units <= @goods.most(item, day) }
+}
+
+pub fn Outlook.can_deliver(self, needs: Needs, collect: Bool, day: Day) -> Bool {
+  claim result == @allows(needs, collect, day)
+
+  @today <= day <= @goods.last_day
+    and @diary.obstacle(day, collect) is none
+    and @goods.cover(needs, day)
+}
+
+pub fn Outlook.earliest(self, needs: Needs, collect: Bool) -> Day? {
+  claim if result is some(day) { @allows(needs, collect, day) }
+  claim every other: Day {
+    if @allows(needs, collect, other) { result is some(day) and day <= other }
+  }
+
+  for day in @today..@goods.last_day + 1 {
+    if @can_deliver(needs, collect, day) { return day }
+  }
+
+  none
 }

@@ -33,12 +33,14 @@ pub spec fn add_up_to(catalog: Catalog, early: Basket, rest: Basket, basket: Bas
 
 pub spec fn can_send(catalog: Catalog, outlook: Outlook, basket: Basket, day: Day) -> Bool {
   every item: Name {
-    catalog.units_needed(basket, item) <= outlook.most(item, day)
+    catalog.units_needed(basket, item) <= outlook.goods.most(item, day)
   }
 }
 
 pub spec fn can_send_one(catalog: Catalog, outlook: Outlook, product: Name, day: Day) -> Bool {
-  every item: Name { units_in(catalog, product, item) <= outlook.most(item, day) }
+  every item: Name {
+    units_in(catalog, product, item) <= outlook.goods.most(item, day)
+  }
 }
 
 // A first visit of `early` on `first_day` brings the basket's product at `at` by `day`, or else
@@ -52,7 +54,7 @@ pub spec fn puts_first(basket: Basket, at: Int, day: Day, early: Basket, first_d
 // A basket lists what matters most first. The split is on the earliest day for the first product
 // that can come before `together`.
 pub fn find(catalog: Catalog, outlook: Outlook, basket: Basket, together: Day) -> Split? {
-  proved require together <= outlook.last_day
+  proved require together <= outlook.goods.last_day
   claim succeeds == every product, _ in basket { catalog.sells(product) }
   claim if succeeds and result is some(split) {
     outlook.today <= split.day < together
@@ -142,7 +144,7 @@ fn divide(
       (taken.get(item) else 0) == catalog.units_needed(early, item)
     }
 
-    invariant every item: Name { (taken.get(item) else 0) <= outlook.most(item, day) }
+    invariant every item: Name { (taken.get(item) else 0) <= outlook.goods.most(item, day) }
     invariant every item: Name {
       catalog.units_needed(early, item) + catalog.units_needed(rest, item)
         == entries[..at].sum(done => done.value * units_in(catalog, done.key, item))
@@ -199,25 +201,25 @@ fn add_line(
 
 // Adds to `taken` the units of as many of the product as there's stock for, and returns how many.
 fn Line.take_units(self, outlook: Outlook, edit taken: Needs, day: Day) -> Int {
-  proved require every item: Name { (taken.get(item) else 0) <= outlook.most(item, day) }
+  proved require every item: Name { (taken.get(item) else 0) <= outlook.goods.most(item, day) }
   proved require every _, units in @parts { units >= 0 }
   claim 0 <= result <= @quantity
   claim every item: Name {
     (taken.get(item) else 0) == ((old taken).get(item) else 0) + result * (@parts.get(item) else 0)
-      and (taken.get(item) else 0) <= outlook.most(item, day)
+      and (taken.get(item) else 0) <= outlook.goods.most(item, day)
   }
 
   claim result > 0 or any item, units in @parts {
-    ((old taken).get(item) else 0) + units > outlook.most(item, day)
+    ((old taken).get(item) else 0) + units > outlook.goods.most(item, day)
   }
 
   var count: Int = @quantity
   for item, units in @parts {
     invariant every done, each in @parts {
-      _rest.has(done) or (taken.get(done) else 0) + count * each <= outlook.most(done, day)
+      _rest.has(done) or (taken.get(done) else 0) + count * each <= outlook.goods.most(done, day)
     }
 
-    count = min(count, (outlook.units_for(item, day) - (taken.get(item) else 0)) / units)
+    count = min(count, (outlook.goods.units_for(item, day) - (taken.get(item) else 0)) / units)
   }
 
   for item, units in @parts { taken.get_or_insert(item, 0) += count * units }

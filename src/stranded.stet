@@ -80,7 +80,7 @@ fn place(edit state: State, network: Network, order: Name, loss: Loss, now: Mome
   var needs = Needs()
   needs[loss.item] = loss.units
   day = loss.visit.day_number()
-  outlook = outlooks.gather_for_order(network, state, order, loss.depot, needs, now, day)
-  if not outlook.has_goods(needs, day) { fail Rejection.date_gone }
-  picking.reserve(edit state, order, loss.depot, outlook, needs, day, proof_only(setting))
+  goods = outlooks.goods_for_order(network, state, order, loss.depot, needs, now, day)
+  if not goods.cover(needs, day) { fail Rejection.date_gone }
+  picking.reserve(edit state, order, loss.depot, goods, needs, day, proof_only(setting))
 }

@@ -54,15 +54,15 @@ pub fn explain(outlook: Outlook, needs: Needs, collect: Bool, day: Day) -> List<
 
 // For a basket that has no delivery day.
 pub fn find_blocker(outlook: Outlook, needs: Needs, collect: Bool) -> Blocker {
-  last_day = outlook.last_day
+  last_day = outlook.goods.last_day
   for item, units in needs {
-    if outlook.sources.sum(source => source.stock[item].free_on(last_day)) < units {
+    if outlook.goods.sources.sum(source => source.stock[item].free_on(last_day)) < units {
       return Blocker { cause: :stock, item }
     }
   }
 
   for item, units in needs {
-    if outlook.units_for(item, last_day) < units { return Blocker { cause: :truck, item } }
+    if outlook.goods.units_for(item, last_day) < units { return Blocker { cause: :truck, item } }
   }
 
   // Name what's in the way on the day that comes closest to having room.
@@ -79,7 +79,7 @@ pub fn find_blocker(outlook: Outlook, needs: Needs, collect: Bool) -> Blocker {
 }
 
 fn parts_of(outlook: Outlook, needs: Needs) -> List<Part> {
-  needs.map((item, units) => Part { item, units, free_by: outlook.last_day })
+  needs.map((item, units) => Part { item, units, free_by: outlook.goods.last_day })
 }
 
 fn Part.units_from(self, source: Source, day: Day) -> Int {
@@ -88,7 +88,7 @@ fn Part.units_from(self, source: Source, day: Day) -> Int {
 
 // How many more units the crew would need on `day`.
 fn Part.missing_on(self, outlook: Outlook, day: Day) -> Int {
-  @units - outlook.sources.sum(source => @units_from(source, day))
+  @units - outlook.goods.sources.sum(source => @units_from(source, day))
 }
 
 // Counts just what's free on the first day when that's enough for a delivery on `day`.
@@ -102,7 +102,7 @@ fn Part.first_in_stock(self, outlook: Outlook, day: Day) -> Part {
 
 // The first day on which the crew could have all the goods.
 fn arrival_day(outlook: Outlook, parts: [Part]) -> Day? {
-  for day in outlook.today..=outlook.last_day {
+  for day in outlook.today..=outlook.goods.last_day {
     if parts.all(each => each.missing_on(outlook, day) <= 0) { return day }
   }
 
@@ -121,7 +121,7 @@ fn find_holdup(outlook: Outlook, parts: [Part], day: Day) -> Holdup? {
     if missing <= 0 { continue }
 
     // A batch isn't the cause if the goods could arrive without it, so use what's free soonest.
-    supplies = outlook.sources.map(source => Supply(source, part, arrival))
+    supplies = outlook.goods.sources.map(source => Supply(source, part, arrival))
     ready: Day = outlook.today + (arrival - outlook.today).partition_point(days => {
       supplies.sum(supply => supply.ready_on(outlook.today + days)) < part.units
     })
@@ -129,7 +129,7 @@ fn find_holdup(outlook: Outlook, parts: [Part], day: Day) -> Holdup? {
     for at, supply in supplies {
       late = min(missing, supply.ready_on(ready) - supply.sooner)
       if late > 0 {
-        holdups.push(Holdup(outlook.sources[at], part, supply.sooner + late, arrival))
+        holdups.push(Holdup(outlook.goods.sources[at], part, supply.sooner + late, arrival))
       }
 
       missing -= late

@@ -14,9 +14,9 @@ spec fn others_stay_spare(setting: Setting, before: Books, after: Books, pick: P
   }
 }
 
-// One of the outlook's sources has the pick's units, on its last truck that's in time for `day`.
-spec fn is_from(outlook: Outlook, day: Day, pick: Pick) -> Bool {
-  any source in outlook.sources {
+// One of the sources has the pick's units, on its last truck that's in time for `day`.
+spec fn is_from(goods: Goods, day: Day, pick: Pick) -> Bool {
+  any source in goods.sources {
     source.warehouse == pick.warehouse
       and source.trucks.last_truck_for(day) == some(pick.day())
       and 0 < pick.units <= source.most(pick.item, day)

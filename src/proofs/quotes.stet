@@ -32,7 +32,7 @@ proof fn split_can_be_kept(
   claim is_split_of(setting.network, question, together, visits)
     and setting.can_keep_all(state, visits)
 
-  prove together <= outlook.last_day
+  prove together <= outlook.goods.last_day
   prove every item: Name {
     setting.needed(split.early, item) <= setting.available(state.books(), item, split.day)
   }

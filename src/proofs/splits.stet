@@ -5,7 +5,7 @@ proof fn parts_are_one_product(catalog: Catalog, outlook: Outlook, line: Line) {
   require line.is_from(catalog)
   claim every day: Day {
     outlook.allows(line.parts, false, day)
-      == (outlook.today <= day <= outlook.last_day
+      == (outlook.today <= day <= outlook.goods.last_day
         and has_room(outlook.diary, day, false)
         and can_send_one(catalog, outlook, line.product, day))
   }
