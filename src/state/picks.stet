@@ -93,6 +93,11 @@ pub spec fn State.only_repicks(self, order: Name, before: State) -> Bool {
     and @keeps_other_picks(order, before)
 }
 
+// As `only_repicks`, but the crews' workloads may have changed too.
+pub spec fn State.only_replans(self, order: Name, before: State) -> Bool {
+  State { ..self, workloads: before.workloads }.only_repicks(order, before)
+}
+
 pub spec fn State.keeps_other_picks(self, order: Name, before: State) -> Bool {
   every key: PickKey {
     key.0 == order or identical(@picks.row(key), before.picks.row(key))

@@ -36,3 +36,9 @@ pub fn State.load(self, order: Name, warehouse: Name, truck: Date) -> Load? {
 pub fn State.add_load(edit self, order: Name, warehouse: Name, truck: Date, take load: Load) {
   @loads.insert((order, warehouse, truck), load)
 }
+
+pub spec fn State.keeps_shelves_and_shipments(self, before: State) -> Bool {
+  identical(@shelves, before.shelves)
+    and identical(@shipped_at, before.shipped_at)
+    and identical(@loads, before.loads)
+}
