@@ -23,7 +23,7 @@ pub spec fn State.keeps_other_orders(self, order: Name, before: State) -> Bool {
 // Gathers each order's rows from a table whose keys begin with the order.
 data OrderWalk<T> { order: Name? = none, rows: List<T> = [] }
 
-fn OrderWalk.add(edit self, order: Name, take row: T, look_at: fn(Name, take List<T>)) {
+fn OrderWalk.add(edit self, take order: Name, take row: T, look_at: fn(Name, take List<T>)) {
   if @order != order {
     @end_order(look_at)
     @order = order
