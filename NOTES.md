@@ -19,35 +19,36 @@
 16. A load never ships on a truck whose day has passed, or that no longer runs, and shipping it never hides that it will be late.
 
 ## Other rules
-- Shelf stock may be quoted when a batch covers a later order in time. If that batch then slips, the later order is short.
-- Stock, batches and orders arrive over the same UDP protocol as quotes.
-- A quote's last visit collects the old mattress. A booking may collect on the day of its first goods or later, and any goods count, even pillows.
-- An order that can't be kept is refused, even one from before the server was in use.
-- Refused bookings, moves and shipments aren't remembered, so a delayed copy of one may still succeed.
-- A batch's `ready` date is the first day that its units can go on a truck. If it's still listed after that day, it's overdue, and isn't counted until it's received or given a new date.
-- An order's units are needed on the day of the last truck that's in time for its visit when they're picked, even if a later one is then added or restored. They stay promised until they're shipped or canceled, even if that truck has gone.
-- One delivery may combine goods from several warehouses, which are used in the order of the depot's `trucks`.
+
+### Quotes and bookings
 - A wait is blamed on `stock` only until enough units of its `item` are free to keep the date, at any of the depot's warehouses, even if other units would reach the depot sooner, or a booking would take a later batch from the first of them. An item isn't blamed at all while another's slower truck is the holdup.
 - A split never breaks up a bundle, but may divide a product's quantity. Products that share an item get it in the basket's order. If only the collection has to wait, the second visit has an empty basket.
-- A booking may be for any day that can be kept, and not just the earliest. Orders that were taken before the server was in use are entered the same way.
-- Orders' names are never forgotten or reused, and canceling an unknown one refuses its booking if that arrives later.
+- A booking may be for any day that can be kept, and not just the earliest. Orders from before the server was in use are booked the same way, and refused if they can't be kept.
+- A booking may collect on the day of its first goods or later, and any goods count, even pillows.
+- Orders' names are never reused, and canceling an unknown one refuses its booking if that arrives later.
 - A cancel frees the crew's stops and the units that haven't shipped. Units that come back are reported by `supply`.
+- Postal codes ignore case and surrounding spaces, in a repeated booking too. Inner spaces count, so the prefix "E1 " doesn't match "E14 5AB".
+
+### Stock and loads
+- An order's units are needed on the day of the last truck that's in time for its visit when they're picked, even if a later one is then added or restored. They stay promised until they're shipped or canceled, even if that truck has gone.
 - A count that's the same as the one that made a shelf's current version, and names the same earlier version, is taken as a repeat, whoever sent it.
-- A load may ship ahead of its day, unless an earlier truck needs its units.
-- Existing orders aren't replanned when a batch slips, and `short_on` and `at_risk` report it.
-- A move takes the units that the visit gave up, even if its bundles have changed or gone since it was booked.
-- A move needs a day from today through the horizon, and room on the crew, even if `to` equals `from` or everything has shipped. A visit whose depot has left the network has no such day.
-- A shipped load that has become late refuses a move even to the date that the visit already has.
+- A pick that two visits share puts both at risk if its shelf is short.
 - A route with no `days` hasn't gone, so its shipped loads never arrive, even once their trucks' days have passed.
 - If a shipped load's warehouse has left the network, the depot's clock says whether its truck's day has passed.
-- Once a move has put both of an order's visits on one date, they can't be parted.
+
+### Moves
+- A move takes the units that the visit gave up, even if its bundles have changed or gone since it was booked.
+- A move needs a day from today through the horizon, room on the crew and its shipped loads there, even if `to` equals `from` or everything has shipped. A visit whose depot has left the network has no such day.
 - A pick that's short or late is never kept by a move, even in part, or for a day that it would be in time for.
-- A pick that two visits share puts both at risk if its shelf is short.
-- A `cursor` that can't be read gets the first page.
-- A truck no longer runs if it's canceled, its warehouse is closed, or its weekday or its whole route has gone. A cutoff that has passed strands nothing. Start-up neither moves nor names a load whose truck's day has passed.
+- Once a move has put both of an order's visits on one date, they can't be parted.
+
+### Start-up
+- A truck no longer runs if it's canceled, its warehouse is closed, or its weekday or its whole route has gone.
 - Picking again doesn't ask whether the crew has room, or whether the visit is still within the horizon.
 - Each stranded order is tried once at each start. Units that a later order frees by moving don't help it until the next.
 - An order whose new picks can't be saved is named as stranded. If a line that names an order can't be written, the server exits with code 1.
 - The server won't start on a network file that has lost a warehouse, an item or a depot that an open order uses. Goods that haven't shipped keep an order open, even after its date.
-- Postal codes ignore case and surrounding spaces, in a repeated booking too. Inner spaces count, so the prefix "E1 " doesn't match "E14 5AB".
-- A request with an unknown field is refused. One with an unknown token gets no reply if the refusal would be longer than the request.
+
+### Messages
+- A `cursor` that can't be read gets the first page.
+- A request with an unknown token gets no reply if the refusal would be longer than the request.
