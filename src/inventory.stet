@@ -108,6 +108,8 @@ pub fn ship(edit state: State, network: Network, shipment: Shipment, now: Moment
 
   for pick in picks {
     invariant state.only_drops_load(order, warehouse, truck, old state)
+
+    // This is why a shipment keeps the store's rule about versions.
     invariant state.versions_rise_from(old state)
 
     var shelf = state.shelf(warehouse, pick.item)

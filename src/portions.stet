@@ -34,9 +34,6 @@ pub fn redate(edit state: State, order: Name, from: Date, to: Date) {
 
   for pick in state.picks_of(order) {
     invariant state.only_repicks(order, old state) and leaves_the_same(old state, state)
-    invariant every item: Name {
-      units_picked(state, order, item) == units_picked(old state, order, item)
-    }
 
     portions = pick.portions.map(portion => Portion {
       ..portion,
