@@ -9,6 +9,7 @@ import json
 import os
 import socket
 import subprocess
+import sys
 import tempfile
 import time
 
@@ -39,15 +40,21 @@ def server(folder, stops, transit_days=1):
     }
     with open(f"{folder}/network.json", "w") as file:
         json.dump(network, file)
-    with subprocess.Popen(
+    with open(f"{folder}/stderr", "w") as log, subprocess.Popen(
         [PROGRAM, "--listen", "%s:%d" % ADDRESS, "--network", "network.json"],
         cwd=folder,
         env={**os.environ, "STOREFRONT_TOKEN": STOREFRONT, "WAREHOUSE_TOKEN": WAREHOUSE},
         stdout=subprocess.PIPE,
+        stderr=log,
     ) as process:
         try:
             assert process.stdout.readline().startswith(b"listening")
             yield
+        except Exception:
+            # The log would bury the timings, so it's only shown if something goes wrong.
+            with open(log.name) as lines:
+                sys.stderr.writelines(line for line in lines if not line.startswith("overbooked: "))
+            raise
         finally:
             process.kill()
 
@@ -76,15 +83,15 @@ def ask_all(token, requests):
     raise AssertionError("no reply")
 
 
-def timed(**request):
+def timed(label, **request):
     """Takes the best of three tries, since the machine may be busy."""
     times = []
     for _ in range(3):
         began = time.monotonic()
         [reply] = ask_all(STOREFRONT, [request])
         times.append(time.monotonic() - began)
-    print(f"{request['op']}: {min(times):.3f} to {max(times):.3f} s")
-    assert min(times) < 1, request
+    print(f"{min(times):.3f} to {max(times):.3f} s  {request['op']}, {label}", flush=True)
+    assert min(times) < 1, label
     return reply
 
 
@@ -110,27 +117,28 @@ def book_orders():
 
 
 def check_recovery():
-    assert timed(op="at_risk")["visits"] == []
+    assert timed("with nothing at risk", op="at_risk")["visits"] == []
     supply("queen", 1, ORDERS - 1, [{"ready": day(990), "units": 1}])
-    visits = timed(op="at_risk")["visits"]
+    visits = timed("with 200 visits short of a queen", op="at_risk")["visits"]
     orders = [f"{number:064}" for number in range(499, ORDERS, 500)]
     assert visits == [dict(order=order, date=day(519), causes=["stock"]) for order in orders]
 
     visit = {"order": orders[0], "from": day(519)}
-    assert timed(op="requote", **visit)["date"] == day(991)
-    assert timed(op="move", revision=0, to=day(991), **visit)["revision"] == 1
-    assert timed(op="order", order=orders[0])["visits"][1]["date"] == day(991)
-    assert timed(op="at_risk")["visits"] == []
+    assert timed("for one of those visits", op="requote", **visit)["date"] == day(991)
+    assert timed("to that date", op="move", revision=0, to=day(991), **visit)["revision"] == 1
+    moved = timed("for the order that moved", op="order", order=orders[0])
+    assert moved["visits"][1]["date"] == day(991)
+    assert timed("once that move has saved the rest", op="at_risk")["visits"] == []
 
     supply("queen", 2, ORDERS - 2, [{"ready": day(990), "units": 2}])
     visit = {"order": orders[1], "from": day(519)}
-    assert timed(op="move", revision=0, **visit)["date"] == day(991)
-    assert timed(op="at_risk")["visits"] == []
+    assert timed("without a date", op="move", revision=0, **visit)["date"] == day(991)
+    assert timed("once the second move has saved the rest", op="at_risk")["visits"] == []
 
 
 def check_every_visit_at_risk():
     supply("pillow", 1, 0, [])
-    visits = timed(op="at_risk")["visits"]
+    visits = timed("with every visit short and overbooked", op="at_risk")["visits"]
     assert [visit["causes"] for visit in visits] == [["stock", "crew"]] * 200
 
 
@@ -142,12 +150,13 @@ def ship_first_visits():
             for number in range(first, first + 100)
         ]
         assert all(reply["result"] == "shipped" for reply in ask_all(WAREHOUSE, loads))
-    assert timed(op="at_risk")["visits"] == []
+    assert timed("with 100,000 shipped loads in time", op="at_risk")["visits"] == []
 
 
 def check_every_collection_at_risk():
     # The page starts after thousands of late loads, whose collections are on it.
-    visits = timed(op="at_risk", cursor=f"{day(500)}/0")["visits"]
+    cursor = f"{day(500)}/0"
+    visits = timed("with 100,000 shipped loads late", op="at_risk", cursor=cursor)["visits"]
     assert len(visits) == 200
     assert {tuple(visit["causes"]) for visit in visits} == {("truck",), ("goods",)}
 
